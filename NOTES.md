@@ -1,0 +1,17 @@
+# Notes
+
+## Open questions
+- **What should happen when a keypad restarts its count?** SPEC.md says that a number that isn't newer changes nothing, so a keypad that reboots to 0 is ignored until it passes its old number, is evicted, or the collector restarts. For now, keypads have to keep their count across a reboot.
+- **Should an evicted keypad's number be remembered?** It isn't, since the table would then grow without limit. After an eviction or a restart of the collector, a keypad's next datagram is accepted whatever its number, so old datagrams can be replayed then.
+- **Should datagrams be authenticated?** SPEC.md doesn't ask for it. Anyone who can reach the port can type as any keypad, lock one out with a number far ahead, or evict it by sending a table's worth of ids between two of its scans.
+- **Is an entry that timed out complete?** We take it to be, so it's handed over, marked `timeout`. The checker can refuse those.
+- **What happens to an entry with too many digits?** It's dropped whole. Handing over its first digits would let a wrong PIN that starts with the right one open the door.
+
+## Rules that must always hold
+1. A stale or repeated datagram changes nothing, so a keypad's state never rolls back.
+2. A key counts only after it has stayed closed for the debounce count, and holding it down counts once.
+3. A bitmap with more than one key closed adds no digit.
+4. An entry never holds more digits than the maximum, and the checker never gets a shortened PIN.
+5. What one keypad sends never changes another's state, except that a new keypad evicts the longest-silent one from a full table.
+6. Forged ids can't grow the table past its size, or be chosen to clump in one bucket.
+7. The checker gets an entry at most once, and a PIN goes nowhere else, not even to the log.
