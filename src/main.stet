@@ -1,0 +1,24 @@
+// A UDP server that turns the raw scans of door keypads into PIN entries.
+import cli
+import error
+import net
+import serving
+import tasks
+import ./server
+
+// Collects PIN entries from door keypads.
+data Options is cli.Cli {
+  listen: net.Address,  // where keypads send their datagrams
+}
+
+// The exit code is 2 for a bad option, and 1 for any other failure.
+fn main() {
+  options = cli.read<Options>("keypad-collector")
+  _serving = serving.begin()
+  socket = net.listen_udp(options.listen.host, options.listen.port)
+  port = LocalPort.of_socket(socket) else panic("an open UDP socket has a port")
+  Console.line("listening on {options.listen.line_with_port(port)}")
+  was_told_to_stop =
+    tasks.cancel_when(() => server.collect(socket), () => { _ = Signal.wait_for_term() })
+  if not was_told_to_stop { fail error.other("the socket failed") }
+}
