@@ -1,0 +1,97 @@
+// Debounces one keypad's matrix: scans go in, and key presses come out.
+import ./wire { Bitmap }
+
+const key_count = 12
+
+// A key's bit in a Bitmap.
+pub type Key = Int where 0 <= it < key_count
+
+// How many scans in a row it takes for a key to count as pressed, or as released.
+pub type DebounceCount = u8 where it >= 1
+
+// `streak` counts the scans in a row that disagree with `is_down`.
+type Contact { is_down: Bool = false, streak: u8 = 0 }
+
+pub type Debouncer {
+  pub readonly count: DebounceCount,
+  contacts: [Contact; key_count] = [Contact {}; key_count],
+  scans: ProofOnly<List<Bitmap>> = proof_only([]),
+}
+  claim every key in 0..key_count { describes(@contacts[key], @scans, key, @count) }
+
+pub fn Debouncer.new(count: DebounceCount) -> Debouncer { Debouncer { count } }
+
+// Returns the key whose press this scan completes, if any.
+pub fn Debouncer.scan(edit self, bitmap: Bitmap) -> Key? {
+  claim @scans == old @scans + [bitmap] and @count == old @count
+
+  // A key is pressed exactly when it has been closed alone for long enough, and wasn't held.
+  claim every key in 0..key_count {
+    (result == key) == (scans_alone(@scans, key) >= @count and not is_held(old @scans, key, @count))
+  }
+
+  // A bitmap with several keys closed presses none.
+  claim if result is not none { bitmap.count_ones() == 1 }
+
+  var pressed: Key? = none
+  for key in 0..key_count {
+    if @contacts[key].scan(reading_of(bitmap, key), @count) { pressed = key }
+  }
+
+  @scans = proof_only(@scans + [bitmap])
+  pressed
+}
+
+// With several keys closed, a matrix can show keys that nobody touches. So such a reading doesn't
+// help to press a key, and doesn't help to release it either.
+type Reading = open | closed_alone | closed_with_others
+
+fn reading_of(bitmap: Bitmap, key: Key) -> Reading {
+  bit = u16(1) << key
+  if bitmap == bit {
+    :closed_alone
+  } else if (bitmap & bit) == 0 {
+    :open
+  } else {
+    :closed_with_others
+  }
+}
+
+// Returns true if the key has just gone down.
+fn Contact.scan(edit self, reading: Reading, count: DebounceCount) -> Bool {
+  disagrees = if @is_down { reading is :open } else { reading is :closed_alone }
+  @streak = if disagrees { @streak + 1 } else { 0 }
+  if @streak < count { return false }
+
+  self = Contact { is_down: not @is_down }
+  @is_down
+}
+
+// How many of the latest scans in a row had this key closed, and no other.
+spec fn scans_alone(scans: [Bitmap], key: Key) -> Int {
+  claim result >= 0
+
+  last = scans.last() else return 0
+  if last == 1 << key { scans_alone(scans[..scans.size - 1], key) + 1 } else { 0 }
+}
+
+// How many of the latest scans in a row had this key open.
+spec fn scans_open(scans: [Bitmap], key: Key) -> Int {
+  claim result >= 0
+
+  last = scans.last() else return 0
+  if (last >> key) % 2 == 0 { scans_open(scans[..scans.size - 1], key) + 1 } else { 0 }
+}
+
+// A key is held from its press until it has been open for `count` scans in a row.
+spec fn is_held(scans: [Bitmap], key: Key, count: Int) -> Bool {
+  if scans.is_empty() or scans_open(scans, key) >= count { return false }
+  scans_alone(scans, key) >= count or is_held(scans[..scans.size - 1], key, count)
+}
+
+spec fn describes(contact: Contact, scans: [Bitmap], key: Key, count: Int) -> Bool {
+  contact.is_down == is_held(scans, key, count)
+    and contact.streak < count
+    and contact.streak
+      == if contact.is_down { scans_open(scans, key) } else { scans_alone(scans, key) }
+}
