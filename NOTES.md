@@ -15,3 +15,8 @@
 5. What one keypad sends never changes another's state, except that a new keypad evicts the longest-silent one from a full table.
 6. Forged ids can't grow the table past its size, or be chosen to clump in one bucket.
 7. The checker gets an entry at most once, and a PIN goes nowhere else, not even to the log.
+
+## Other rules
+- The debounce count is of accepted scans. A lost datagram neither counts nor starts the count again.
+- A scan with several keys closed starts a press's count again. A key that's left alone after that counts once it has been alone for the debounce count, unless it had counted already.
+- Pound with no digits before it does nothing.

@@ -1,4 +1,5 @@
 // Helpers for tests that play keypads.
+import ./keys { Key }
 import ./wire { Scan }
 
 pub fn encode(scan: Scan) -> List<u8> {
@@ -7,4 +8,14 @@ pub fn encode(scan: Scan) -> List<u8> {
   datagram.put_be32(scan.sequence)
   datagram.put_be16(scan.bitmap)
   datagram
+}
+
+pub fn key_for(label: u8) -> Key {
+  match label {
+    '1'..='9' => label - '1'
+    '*' => 9
+    '0' => 10
+    '#' => 11
+    else => panic("there's no such key")
+  }
 }

@@ -1,0 +1,65 @@
+// Assembles one keypad's key presses into a PIN entry.
+import ./keys { Key }
+
+pub type MaxDigits = u8 where it >= 1
+
+// What an entry held when it ended. The digits of one that ran past the maximum aren't given out,
+// since they could be taken for a shorter PIN.
+pub type Typed = pin(Text) | too_long
+
+// The keys' labels, row by row.
+const labels = "123456789*0#"
+
+pub type Entry {
+  pub readonly max_digits: MaxDigits,
+  pub readonly digits: Text = "",
+  is_too_long: Bool = false,
+  // Every digit that was pressed since the entry began, however many.
+  pub readonly pressed: ProofOnly<List<u8>> = proof_only([]),
+}
+  claim @digits.size <= @max_digits
+  claim @is_too_long == (@pressed.size > @max_digits)
+  claim if @is_too_long { @digits.size == @max_digits } else { @digits.bytes == @pressed }
+
+pub fn Entry.new(max_digits: MaxDigits) -> Entry { Entry { max_digits } }
+
+pub fn Entry.is_begun(self) -> Bool { not @digits.is_empty() }
+
+// A digit is added, star clears the entry, and pound ends it and returns what it held.
+pub fn Entry.press(edit self, key: Key) -> Typed? {
+  claim @max_digits == old @max_digits
+  claim if key < 9 { @pressed == old @pressed + [u8('1' + key)] }
+  claim if key == 10 { @pressed == old @pressed + ['0'] }
+  claim if key is 9 | 11 { @pressed.is_empty() }
+  claim if key == 11 { is_outcome_of(result, old self) } else { result is none }
+
+  match labels[key] {
+    '#' => return @finish()
+    '*' => self = Entry.new(@max_digits)
+    digit => {
+      if @digits.size < @max_digits { @digits.push(digit) } else { @is_too_long = true }
+      @pressed = proof_only(@pressed + [digit])
+    }
+  }
+
+  none
+}
+
+// Ends the entry and returns what it held, or none if it hadn't begun.
+pub fn Entry.finish(edit self) -> Typed? {
+  claim @max_digits == old @max_digits and @pressed.is_empty()
+  claim is_outcome_of(result, old self)
+
+  if not @is_begun() { return none }
+  ended = replace(edit self, Entry.new(@max_digits))
+  if ended.is_too_long { :too_long } else { :pin(ended.digits) }
+}
+
+// A PIN is all of the digits that were pressed, in order, and never just some of them.
+pub spec fn is_outcome_of(typed: Typed?, entry: Entry) -> Bool {
+  match typed {
+    none => entry.pressed.is_empty()
+    some(:pin(digits)) => digits.bytes == entry.pressed and 1 <= digits.size <= entry.max_digits
+    some(:too_long) => entry.pressed.size > entry.max_digits
+  }
+}
