@@ -1,6 +1,6 @@
 // Helpers for tests that play keypads.
 import ./keys { Key }
-import ./wire { Scan }
+import ./wire { Bitmap, Scan }
 
 pub fn encode(scan: Scan) -> List<u8> {
   var datagram = copy "KPD1".bytes
@@ -19,3 +19,6 @@ pub fn key_for(label: u8) -> Key {
     else => panic("there's no such key")
   }
 }
+
+// Returns the bitmap with just these keys closed.
+pub fn closed(labels: Str) -> Bitmap { u16(labels.bytes.sum(label => 1 << key_for(label))) }

@@ -1,0 +1,31 @@
+import ./keypads { closed }
+
+expect is_newer(1, 0) and not is_newer(0, 1) and not is_newer(7, 7)
+expect is_newer(0, 0xffff_ffff) and not is_newer(0xffff_ffff, 0)
+expect is_newer(0x7fff_ffff, 0) and not is_newer(0x8000_0000, 0) and not is_newer(0, 0x8000_0000)
+
+test "a PIN can be typed while the sequence number wraps" {
+  var device = Device.new(1, debounce: 2, max_digits: 4)
+  expect device.accept(0xffff_fffe, closed("7")) == :no_press
+  expect device.accept(0xffff_ffff, closed("7")) == :pressed(none)
+  expect device.accept(0, closed("#")) == :no_press
+  expect device.accept(5, closed("#")) == :pressed(:pin("7"))
+}
+
+test "copies of one scan don't debounce a key" {
+  var device = Device.new(1, debounce: 2, max_digits: 4)
+  expect device.accept(9, closed("7")) == :no_press
+  expect device.accept(9, closed("7")) == :stale
+  expect device.accept(8, closed("7")) == :stale
+  expect device.entry.digits == ""
+}
+
+test "a late scan doesn't release a held key, and nor does a timeout" {
+  var device = Device.new(1, debounce: 1, max_digits: 4)
+  expect device.accept(2, closed("7")) == :pressed(none)
+  expect device.accept(1, closed("")) == :stale
+  expect device.accept(3, closed("7")) == :no_press
+  expect device.time_out() == :pin("7")
+  expect device.accept(4, closed("7")) == :no_press
+  expect device.time_out() is none
+}
