@@ -1,0 +1,110 @@
+// The table of devices. It uses no ports: callers pass the time, which mustn't go backwards.
+import ./device { Device, Effect }
+import ./entry { MaxDigits }
+import ./id_index { HashKey, IdIndex }
+import ./keys { DebounceCount }
+import ./timeline { Timeline }
+import ./wire { DeviceId, Scan }
+
+pub type MaxDevices = Int where 1 <= it <= 1_000_000
+
+pub data Settings { max_devices: MaxDevices, debounce: DebounceCount, max_digits: MaxDigits }
+
+// A device's slot is its position in `devices`.
+pub type Collector {
+  settings: Settings,
+  devices: List<Device> = [],
+  index: IdIndex,
+  heard: Timeline,  // when each device's last scan was accepted
+}
+  claim @devices.size <= @settings.max_devices
+  claim every device in @devices { device.entry.digits.size <= @settings.max_digits }
+  claim every device in @devices { device.entry.max_digits == @settings.max_digits }
+
+  // The index finds every device and nothing else, so no id is in the table twice.
+  claim every slot, device in @devices { @index.find(device.id) == slot }
+  claim every id: DeviceId {
+    if @index.find(id) is some(slot) { slot < @devices.size and @devices[slot].id == id }
+  }
+
+  claim @heard.slot_count() == @settings.max_devices
+  claim every slot in 0..@settings.max_devices {
+    (@heard.time_of(slot) is not none) == (slot < @devices.size)
+  }
+
+pub fn Collector.new(settings: Settings, key: HashKey) -> Collector {
+  size = settings.max_devices
+  Collector { settings, index: IdIndex.new(key, size), heard: Timeline.new(size) }
+}
+
+pub fn Collector.device(self, id: DeviceId) -> read Device? { @devices[try @index.find(id)] }
+
+spec fn Collector.last_heard(self, id: DeviceId) -> MonotonicTime? {
+  @heard.time_of(try @index.find(id))
+}
+
+// What became of a scan, and which device was evicted to make room for its sender.
+pub data Outcome { effect: Effect, evicted: DeviceId? = none }
+
+pub fn Collector.receive(edit self, scan: Scan, now: MonotonicTime) -> Outcome {
+  // A stale scan changes nothing, not even how long its device has been silent.
+  claim (result.effect is :stale)
+    == ((old self).device(scan.device) is some(known) and device.is_stale(known, scan.sequence))
+  claim if result.effect is :stale {
+    identical(self, old self)
+  } else {
+    @device(scan.device)?.last_sequence == scan.sequence and @last_heard(scan.device) == now
+  }
+
+  // Only a new device evicts, only from a full table, and nobody has been silent for longer.
+  claim (result.evicted is not none)
+    == ((old self).device(scan.device) is none and old @devices.size == @settings.max_devices)
+  claim if result.evicted is some(id) { @device(id) is none and (old self).is_longest_silent(id) }
+
+  // No other device is touched.
+  claim every other: DeviceId {
+    other == scan.device or other == result.evicted or @has_same_device(old self, other)
+  }
+
+  (slot, evicted) = match @index.find(scan.device) {
+    some(slot) => (slot, none)
+    none => @admit(scan.device, now)
+  }
+
+  effect = @devices[slot].accept(scan.sequence, scan.bitmap)
+  if effect is not :stale { @heard.put(slot, now) }
+  Outcome { effect, evicted }
+}
+
+// Gives a new device a slot. Returns that, and the id of any device that lost it.
+fn Collector.admit(edit self, id: DeviceId, now: MonotonicTime) -> (Size, DeviceId?) {
+  proved require @index.find(id) is none
+
+  newcomer = Device.new(id, @settings.debounce, @settings.max_digits)
+  var slot = @devices.size, evicted: DeviceId? = none
+  if @devices.size < @settings.max_devices {
+    @devices.push(newcomer)
+  } else {
+    slot = (@heard.earliest() else panic("a full table has a device")).0
+    oldest = replace(edit @devices[slot], newcomer)
+    @index.remove(oldest.id)
+    evicted = oldest.id
+  }
+
+  @index.add(id, slot)
+  @heard.put(slot, now)
+  (slot, evicted)
+}
+
+spec fn Collector.is_longest_silent(self, id: DeviceId) -> Bool {
+  time = @last_heard(id) else return false
+  every other: DeviceId {
+    if @device(other) is not none {
+      @last_heard(other) is some(other_time) and time <= other_time
+    }
+  }
+}
+
+spec fn Collector.has_same_device(self, before: Collector, id: DeviceId) -> Bool {
+  identical(@device(id), before.device(id)) and @last_heard(id) == before.last_heard(id)
+}

@@ -1,0 +1,54 @@
+import ./keypads { closed }
+
+fn new_collector(max_devices: MaxDevices) -> Collector {
+  Collector.new(Settings { max_devices, debounce: 1, max_digits: 4 }, [7; 16])
+}
+
+fn Collector.hear(edit self, device: DeviceId, sequence: u32, keys: Str = "") -> Outcome {
+  @receive(Scan { device, sequence, bitmap: closed(keys) }, Clock.monotonic())
+}
+
+test "keypads that are used at the same time have their own entries and numbers" {
+  var collector = new_collector(2)
+  expect collector.hear(1, 500, "1").effect == :pressed(none)
+  expect collector.hear(2, 7, "2").effect == :pressed(none)
+  expect collector.hear(1, 501, "#").effect == :pressed(:pin("1"))
+  expect collector.hear(2, 8, "#").effect == :pressed(:pin("2"))
+}
+
+test "a full table evicts the device that has been silent for longest" {
+  var collector = new_collector(3)
+  for id in [1, 2, 3, 1] {
+    expect collector.hear(u32(id), u32(collector.devices.size)).evicted is none
+  }
+
+  expect collector.hear(4, 0).evicted == 2
+  expect collector.hear(5, 0).evicted == 3
+  expect collector.hear(6, 0).evicted == 1
+}
+
+test "a stale scan doesn't save a device from eviction" {
+  var collector = new_collector(2)
+  _ = collector.hear(1, 9)
+  _ = collector.hear(2, 9)
+  expect collector.hear(1, 9) == Outcome { effect: :stale }
+  expect collector.hear(3, 9).evicted == 1
+}
+
+test "a newcomer inherits nothing from the device whose slot it takes" {
+  var collector = new_collector(1)
+  _ = collector.hear(1, 9, "5")
+  expect collector.hear(2, 3, "5") == Outcome { effect: :pressed(none), evicted: 1 }
+  expect collector.hear(2, 4, "#").effect == :pressed(:pin("5"))
+}
+
+test "a keypad that keeps scanning outlasts a flood of forged ids" {
+  var collector = new_collector(100)
+  for sequence, key in ["1", "2", "3", "4"] {
+    _ = collector.hear(0, u32(sequence), key)
+    for forged in 1..100 { _ = collector.hear(u32(sequence * 100 + forged), 0, "9") }
+  }
+
+  expect collector.hear(0, 4, "#").effect == :pressed(:pin("1234"))
+  expect collector.devices.size == 100
+}
