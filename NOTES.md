@@ -20,3 +20,4 @@
 - The debounce count is of accepted scans. A lost datagram neither counts nor starts the count again.
 - A scan with several keys closed starts a press's count again. A key that's left alone after that counts once it has been alone for the debounce count, unless it had counted already.
 - Pound with no digits before it does nothing.
+- A discarded datagram doesn't end a device's silence, so replays can't keep it in the table. An evicted device's unfinished entry is dropped.

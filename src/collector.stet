@@ -1,6 +1,6 @@
 // The table of devices. It uses no ports: callers pass the time, which mustn't go backwards.
 import ./device { Device, Effect }
-import ./entry { MaxDigits }
+import ./entry { MaxDigits, Typed }
 import ./id_index { HashKey, IdIndex }
 import ./keys { DebounceCount }
 import ./timeline { Timeline }
@@ -8,14 +8,20 @@ import ./wire { DeviceId, Scan }
 
 pub type MaxDevices = Int where 1 <= it <= 1_000_000
 
-pub data Settings { max_devices: MaxDevices, debounce: DebounceCount, max_digits: MaxDigits }
+pub data Settings {
+  max_devices: MaxDevices,
+  debounce: DebounceCount,
+  max_digits: MaxDigits,
+  entry_timeout: Duration,
+}
 
 // A device's slot is its position in `devices`.
 pub type Collector {
   settings: Settings,
   devices: List<Device> = [],
   index: IdIndex,
-  heard: Timeline,  // when each device's last scan was accepted
+  heard: Timeline,   // when each device's last scan was accepted
+  typing: Timeline,  // when each entry that has begun had its last press
 }
   claim @devices.size <= @settings.max_devices
   claim every device in @devices { device.entry.digits.size <= @settings.max_digits }
@@ -32,9 +38,21 @@ pub type Collector {
     (@heard.time_of(slot) is not none) == (slot < @devices.size)
   }
 
+  // Every entry that has begun is waiting to time out.
+  claim @typing.slot_count() == @settings.max_devices
+  claim every slot in 0..@settings.max_devices {
+    (@typing.time_of(slot) is not none)
+      == (slot < @devices.size and @devices[slot].entry.is_begun())
+  }
+
 pub fn Collector.new(settings: Settings, key: HashKey) -> Collector {
   size = settings.max_devices
-  Collector { settings, index: IdIndex.new(key, size), heard: Timeline.new(size) }
+  Collector {
+    settings,
+    index: IdIndex.new(key, size),
+    heard: Timeline.new(size),
+    typing: Timeline.new(size),
+  }
 }
 
 pub fn Collector.device(self, id: DeviceId) -> read Device? { @devices[try @index.find(id)] }
@@ -43,9 +61,14 @@ spec fn Collector.last_heard(self, id: DeviceId) -> MonotonicTime? {
   @heard.time_of(try @index.find(id))
 }
 
+spec fn Collector.deadline_of(self, id: DeviceId) -> MonotonicTime? {
+  (try @typing.time_of(try @index.find(id))) + @settings.entry_timeout
+}
+
 // What became of a scan, and which device was evicted to make room for its sender.
 pub data Outcome { effect: Effect, evicted: DeviceId? = none }
 
+// Call `time_out` first, until it returns none, or a late press would join an overdue entry.
 pub fn Collector.receive(edit self, scan: Scan, now: MonotonicTime) -> Outcome {
   // A stale scan changes nothing, not even how long its device has been silent.
   claim (result.effect is :stale)
@@ -61,6 +84,16 @@ pub fn Collector.receive(edit self, scan: Scan, now: MonotonicTime) -> Outcome {
     == ((old self).device(scan.device) is none and old @devices.size == @settings.max_devices)
   claim if result.evicted is some(id) { @device(id) is none and (old self).is_longest_silent(id) }
 
+  // A press puts off its entry's timeout, and no other scan does.
+  claim @deadline_of(scan.device)
+    == if result.effect is not :pressed(_) {
+      (old self).deadline_of(scan.device)
+    } else if @device(scan.device) is some(sender) and sender.entry.is_begun() {
+      now + @settings.entry_timeout
+    } else {
+      none
+    }
+
   // No other device is touched.
   claim every other: DeviceId {
     other == scan.device or other == result.evicted or @has_same_device(old self, other)
@@ -73,7 +106,47 @@ pub fn Collector.receive(edit self, scan: Scan, now: MonotonicTime) -> Outcome {
 
   effect = @devices[slot].accept(scan.sequence, scan.bitmap)
   if effect is not :stale { @heard.put(slot, now) }
+  if effect is :pressed(_) {
+    if @devices[slot].entry.is_begun() { @typing.put(slot, now) } else { @typing.remove(slot) }
+  }
+
   Outcome { effect, evicted }
+}
+
+// Returns when the next entry will time out, if any has begun.
+pub fn Collector.next_deadline(self) -> MonotonicTime? {
+  claim every id: DeviceId {
+    if @deadline_of(id) is some(deadline) { result is some(next) and next <= deadline }
+  }
+
+  (_, pressed_at) = try @typing.earliest()
+  pressed_at + @settings.entry_timeout
+}
+
+// Ends the entry that's most overdue and returns it, or none if no entry is due.
+pub fn Collector.time_out(edit self, now: MonotonicTime) -> (DeviceId, Typed)? {
+  claim if result is none {
+    identical(self, old self) and every id: DeviceId {
+      if @deadline_of(id) is some(deadline) { now < deadline }
+    }
+  }
+
+  claim if result is some((id, typed)) {
+    (old self).deadline_of(id) is some(deadline)
+      and deadline <= now
+      and @deadline_of(id) is none
+      and (old self).device(id) is some(before)
+      and entry.is_outcome_of(typed, before.entry)
+      and @device(id) is some(after)
+      and after.last_sequence == before.last_sequence
+      and every other: DeviceId { other == id or @has_same_device(old self, other) }
+  }
+
+  (slot, pressed_at) = try @typing.earliest()
+  if now < pressed_at + @settings.entry_timeout { return none }
+  @typing.remove(slot)
+  typed = @devices[slot].time_out() else panic("only an entry that has begun has a deadline")
+  (@devices[slot].id, typed)
 }
 
 // Gives a new device a slot. Returns that, and the id of any device that lost it.
@@ -88,6 +161,7 @@ fn Collector.admit(edit self, id: DeviceId, now: MonotonicTime) -> (Size, Device
     slot = (@heard.earliest() else panic("a full table has a device")).0
     oldest = replace(edit @devices[slot], newcomer)
     @index.remove(oldest.id)
+    @typing.remove(slot)
     evicted = oldest.id
   }
 
@@ -106,5 +180,7 @@ spec fn Collector.is_longest_silent(self, id: DeviceId) -> Bool {
 }
 
 spec fn Collector.has_same_device(self, before: Collector, id: DeviceId) -> Bool {
-  identical(@device(id), before.device(id)) and @last_heard(id) == before.last_heard(id)
+  identical(@device(id), before.device(id))
+    and @last_heard(id) == before.last_heard(id)
+    and @deadline_of(id) == before.deadline_of(id)
 }

@@ -1,7 +1,8 @@
+import tasks
 import ./keypads { closed }
 
 fn new_collector(max_devices: MaxDevices) -> Collector {
-  Collector.new(Settings { max_devices, debounce: 1, max_digits: 4 }, [7; 16])
+  Collector.new(Settings { max_devices, debounce: 1, max_digits: 4, entry_timeout: 5s }, [7; 16])
 }
 
 fn Collector.hear(edit self, device: DeviceId, sequence: u32, keys: Str = "") -> Outcome {
@@ -51,4 +52,37 @@ test "a keypad that keeps scanning outlasts a flood of forged ids" {
 
   expect collector.hear(0, 4, "#").effect == :pressed(:pin("1234"))
   expect collector.devices.size == 100
+}
+
+test "an entry times out after its last press, whether or not its keypad keeps scanning" {
+  var collector = new_collector(2)
+  start = Clock.monotonic()
+  _ = collector.hear(1, 0, "1")
+  _ = collector.hear(2, 0, "2")
+  _ = tasks.sleep(4s)
+  _ = collector.hear(1, 1, "3")
+  _ = collector.hear(2, 1, "2")
+
+  expect collector.next_deadline() == start + 5s
+  expect collector.time_out(start + 5s - 1us) is none
+  expect collector.time_out(start + 5s) == (2, :pin("2"))
+  expect collector.time_out(start + 5s) is none
+  expect collector.time_out(start + 9s) == (1, :pin("13"))
+  expect collector.next_deadline() is none
+}
+
+test "an entry that was ended, cleared or evicted doesn't time out" {
+  var collector = new_collector(1)
+  _ = collector.hear(1, 0, "1")
+  (device, keys) = each((1, "#"), (1, "*"), (2, ""))
+  _ = collector.hear(u32(device), 1, keys)
+  expect collector.next_deadline() is none
+}
+
+test "a timeout of decades is kept exactly" {
+  settings = Settings { max_devices: 1, debounce: 1, max_digits: 4, entry_timeout: forever }
+  var collector = Collector.new(settings, [7; 16])
+  _ = collector.hear(1, 0, "1")
+  expect collector.time_out(Clock.monotonic() + forever - 1us) is none
+  expect collector.time_out(Clock.monotonic() + forever) == (1, :pin("1"))
 }
