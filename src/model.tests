@@ -1,0 +1,90 @@
+// Compares the collector with a slow, plain model that's written from the spec's words, and calls
+// none of the collector's code.
+import sim
+import ./collector { Collector, Outcome, Settings }
+import ./entry { Typed }
+import ./keypads { closed }
+import ./wire { Scan }
+
+type Keypad {
+  id: u32,
+  sequence: Int,
+  scans: List<Text> = [],  // the labels of the keys that were closed in each
+  held: Set<Text> = Set(),
+  digits: Text = "",
+  pressed_at: MonotonicTime = MonotonicTime.distant_past(),
+}
+
+// The longest-silent keypad comes first.
+type Model { settings: Settings, keypads: List<Keypad> = [] }
+
+fn Keypad.finish(edit self, max_digits: Int) -> Typed? {
+  digits = replace(edit @digits, "")
+  if digits == "" { none } else if digits.size > max_digits { :too_long } else { :pin(digits) }
+}
+
+// Returns the key that this scan presses, if any.
+fn Keypad.scan(edit self, keys: Str, debounce: Int) -> Text? {
+  @scans.push(keys)
+  if @scans.size < debounce { return none }
+  latest = @scans[@scans.size - debounce..]
+  @held.retain(key => latest.any(scan => scan.contains(key)))
+  if keys.size == 1 and latest.all(scan => scan == keys) and @held.add(keys) { keys } else { none }
+}
+
+fn Model.receive(edit self, id: u32, sequence: Int, keys: Str, now: MonotonicTime) -> Outcome {
+  var keypad = Keypad { id, sequence }, evicted: u32? = none
+  if @keypads.find_where(known => known.id == id) is some(at) {
+    ahead = (sequence - @keypads[at].sequence).floor_mod(1 << 32)
+    if ahead == 0 or ahead >= 1 << 31 { return Outcome { effect: :stale } }
+    keypad = Keypad { ..@keypads.remove(at), sequence }
+  } else if @keypads.size == @settings.max_devices {
+    evicted = @keypads.remove(0).id
+  }
+
+  var outcome = Outcome { effect: :no_press, evicted }
+  if keypad.scan(keys, @settings.debounce) is some(key) {
+    keypad.pressed_at = now
+    outcome.effect = :pressed(if key == "#" { keypad.finish(@settings.max_digits) } else { none })
+    if key == "*" { keypad.digits = "" } else if key != "#" { keypad.digits += key }
+  }
+
+  @keypads.push(keypad)
+  outcome
+}
+
+fn Model.time_out(edit self, now: MonotonicTime) -> Map<u32, Typed> {
+  var ended = Map<u32, Typed>()
+  for edit keypad in @keypads {
+    if now - keypad.pressed_at < @settings.entry_timeout { continue }
+    if keypad.finish(@settings.max_digits) is some(typed) { ended[keypad.id] = typed }
+  }
+
+  ended
+}
+
+type Small = u8 where 1 <= it <= 3
+
+const bitmaps: List<Text> = ["", "", "1", "5", "0", "#", "*", "15", "5#"]
+const sequence_steps: List<Int> = [1, 1, 1, 1, 1, 1, 3, 0, -1, (1 << 31) - 1, 1 << 31]
+
+test "the collector agrees with the model" (devices: Small, debounce: Small, max_digits: Small) {
+  settings = Settings { max_devices: devices, debounce, max_digits, entry_timeout: 5s }
+  var collector = Collector.new(settings, [7; 16]), model = Model { settings }
+  var now = Clock.monotonic(), sequences = [0xffff_fff0; 4], id = 0
+  for _ in 0..100 {
+    now += 500ms * Sim.below(4)
+    var ended = Map<u32, Typed>()
+    while collector.time_out(now) is some((device, typed)) { ended[device] = typed }
+    expect ended == model.time_out(now)
+
+    // Most bursts come from the same keypad as the last, so that entries get long.
+    if Sim.below(4) == 0 { id = Sim.below(sequences.size) }
+    keys = sim.one_of(bitmaps)
+    for _ in 0..=Sim.below(4) {
+      sequences[id] = (sequences[id] + sim.one_of(sequence_steps)).floor_mod(1 << 32)
+      scan = Scan { device: u32(id), sequence: u32(sequences[id]), bitmap: closed(keys) }
+      expect collector.receive(scan, now) == model.receive(u32(id), sequences[id], keys, now)
+    }
+  }
+}
