@@ -21,3 +21,4 @@
 - A scan with several keys closed starts a press's count again. A key that's left alone after that counts once it has been alone for the debounce count, unless it had counted already.
 - Pound with no digits before it does nothing.
 - A discarded datagram doesn't end a device's silence, so replays can't keep it in the table. An evicted device's unfinished entry is dropped.
+- Up to 65,536 entries wait for the checker. A further one is dropped, and logged.

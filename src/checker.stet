@@ -1,0 +1,92 @@
+// Hands completed entries to the checker over TCP, a line for each. They wait in an outbox, so that
+// a slow checker doesn't hold up the keypads' datagrams.
+import error
+import logging
+import net
+import queue
+import settings
+import tasks
+import ./wire { DeviceId }
+
+const outbox_size = 65_536
+const max_batch_size = 4_096
+
+// Any later, and the door could open after the person who typed has gone.
+const max_age = 5s
+
+const connect_timeout = 1s
+const send_timeout = 1s
+const retry_delay = 250ms
+
+// Keeps a flood of entries from using up this machine's ports.
+const pause_between_connections = 10ms
+
+pub type Ending = pound | timeout
+
+pub data Completed { device: DeviceId, pin: Text, ending: Ending, ended_at: MonotonicTime }
+
+pub shared port Outbox = queue.Queue<Completed> { handle }
+
+fn outbox(take request: queue.Request<Completed>) -> queue.Response<Completed> {
+  Outbox.handle(request)
+}
+
+pub fn new_outbox() -> queue.Queue<Completed> { queue.Queue<Completed>.new(outbox_size) }
+
+// Never waits. Returns false, and drops the entry, if the outbox is full.
+pub fn submit(take entry: Completed) -> Bool { queue.try_put(outbox, entry) }
+
+pub fn close_outbox() { queue.close(outbox) }
+
+// Returns once the outbox is closed, and each entry in it has been sent or dropped.
+pub fn deliver(checker: settings.Peer) {
+  while queue.pop_many(outbox, max_batch_size) is :ok(batch) {
+    deliver_batch(checker, batch)
+    _ = tasks.sleep(pause_between_connections)
+  }
+}
+
+// Each batch gets a new connection, since an idle one could have died without our knowing.
+fn deliver_batch(checker: settings.Peer, take batch: List<Completed>) {
+  // Only connecting is tried again. A write that failed may still have opened a door.
+  claim Net.write.calls.size <= 1
+
+  loop {
+    attempt = tasks.limit_waits(connect_timeout, () => Net.connect(checker.host, checker.port))
+    drop_expired(edit batch, Clock.monotonic())
+    if batch.is_empty() { return }
+    if attempt is :ok(connection) {
+      return tasks.limit_waits(send_timeout, () => send(connection, batch)) catch e {
+        logging.warn("the checker may have missed entries", [
+          ("count", "{batch.size}"),
+          ("reason", "{e}"),
+        ])
+      }
+    }
+
+    if tasks.sleep(retry_delay) is not :woke { return }
+  }
+}
+
+fn drop_expired(edit batch: List<Completed>, now: MonotonicTime) {
+  claim batch == (old batch).filter(entry => now - entry.ended_at <= max_age)
+
+  size_before = batch.size
+  batch.retain(entry => now - entry.ended_at <= max_age)
+  if batch.size < size_before {
+    logging.warn("dropped entries that couldn't reach the checker in time", [
+      ("count", "{size_before - batch.size}"),
+    ])
+  }
+}
+
+// The ending comes last, so that a line that's cut off can't be taken for a shorter PIN.
+fn line_for(entry: Completed) -> Text { "{entry.device} {entry.pin} {entry.ending.name}\n" }
+
+fn send(connection: net.Conn, batch: [Completed]) fails error.Error {
+  connection.add(batch.map(line_for).join(""))
+  _ = Net.shutdown(connection)
+
+  // Wait for the checker to close. Closing first, with a reply unread, would reset the connection.
+  while connection.next() is not none {}
+}
