@@ -1,0 +1,36 @@
+// Logs what the collector discards. Anyone who can send a datagram can cause these lines, so each
+// kind has its own limit, and a flood of one can't fill the disk or hide the others.
+import logging
+import rate_limit { Bucket, BucketLimit }
+
+const limit = BucketLimit { n: 10, per: 1s, burst: 100 }
+
+pub table Warning | message: LogLine {
+  malformed       | "discarded a malformed datagram"
+  stale           | "discarded a stale or repeated datagram"
+  evicted         | "evicted the longest-silent device"
+  too_long        | "dropped an entry with too many digits"
+  outbox_full     | "dropped an entry because too many are waiting for the checker"
+}
+
+type Allowance { bucket: Bucket, skipped: Int = 0 }
+
+pub type Warnings { allowances: Map<Warning, Allowance> = Map() }
+
+pub fn Warnings.new() -> Warnings { Warnings {} }
+
+// `describe` gives the line's fields, and is only called if the line is logged. A line also says
+// how many of its kind were skipped since the last.
+pub fn Warnings.log(edit self, warning: Warning, describe: fn() -> List<(LogLine, LogLine)>) {
+  now = Clock.monotonic()
+  edit allowance = @allowances.get_or_insert(warning, Allowance { bucket: Bucket.full(limit, now) })
+  if allowance.bucket.try_take(limit, now) is not :allowed {
+    allowance.skipped += 1
+    return
+  }
+
+  var fields = describe()
+  if allowance.skipped > 0 { fields.push(("skipped", "{allowance.skipped}")) }
+  allowance.skipped = 0
+  logging.warn(warning.message, fields)
+}
