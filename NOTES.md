@@ -22,3 +22,4 @@
 - Pound with no digits before it does nothing.
 - A discarded datagram doesn't end a device's silence, so replays can't keep it in the table. An evicted device's unfinished entry is dropped.
 - Up to 65,536 entries wait for the checker. A further one is dropped, and logged.
+- A shutdown drops unfinished entries, and waits until those that had ended are sent or too old.

@@ -3,22 +3,56 @@ import cli
 import error
 import net
 import serving
+import settings
 import tasks
-import ./server
+import ./checker { Outbox }
+import ./collector { Collector, MaxDevices, Settings }
+import ./entry { MaxDigits }
+import ./id_index { HashKey }
+import ./keys { DebounceCount }
+import ./server { Devices }
 
-// Collects PIN entries from door keypads.
+type Timeout = Duration where it > 0s, "must be more than 0s"
+
+// Collects PIN entries from door keypads, and hands them to a checker.
 data Options is cli.Cli {
-  listen: net.Address,  // where keypads send their datagrams
+  listen: net.Address,               // where keypads send their datagrams
+  checker: settings.Peer,            // the TCP server that gets the entries
+  debounce: DebounceCount = 3,       // how many scans in a row make a press or a release
+  max_digits: MaxDigits = 8,         // the most digits in an entry
+  entry_timeout: Timeout = 5s,       // how long after its last press an entry ends
+  max_devices: MaxDevices = 65_536,  // how many devices the table holds
 }
 
 // The exit code is 2 for a bad option, and 1 for any other failure.
 fn main() {
   options = cli.read<Options>("keypad-collector")
+  Options { debounce, max_digits, entry_timeout, max_devices, .. } = options
+  devices =
+    Collector.new(Settings { max_devices, debounce, max_digits, entry_timeout }, new_hash_key())
+
   _serving = serving.begin()
   socket = net.listen_udp(options.listen.host, options.listen.port)
   port = LocalPort.of_socket(socket) else panic("an open UDP socket has a port")
   Console.line("listening on {options.listen.line_with_port(port)}")
+
+  with Devices = take devices, Outbox = checker.new_outbox() {
+    (was_told_to_stop, _) =
+      tasks.all(() => collect_until_stopped(socket), () => checker.deliver(options.checker))
+    if not was_told_to_stop { fail error.other("the socket failed") }
+  }
+}
+
+fn new_hash_key() -> HashKey {
+  var key: HashKey = [0; 16]
+  for at, byte in Random.bytes(key.size) { key[at] = byte }
+  key
+}
+
+// Returns false if the socket failed. Either way, the entries that had ended are still delivered.
+fn collect_until_stopped(socket: net.Socket) -> Bool {
   was_told_to_stop =
     tasks.cancel_when(() => server.collect(socket), () => { _ = Signal.wait_for_term() })
-  if not was_told_to_stop { fail error.other("the socket failed") }
+  checker.close_outbox()
+  was_told_to_stop
 }

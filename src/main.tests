@@ -1,24 +1,109 @@
 // These tests run the real main on a simulated network and clock.
-import server/scenarios { checkpoint, send_sigterm, udp_connect_to, write_bytes }
-import ./keypads { encode }
+import server/scenarios {
+  checkpoint, close, listen_at, send_sigterm, udp_connect_to, wait, write_bytes,
+}
+import ./keypads { closed, encode }
 import ./wire { Scan }
 
 with scenarios
 
-fn with_server(scenario: fn()) {
-  scenarios.run(main, settings: ["--listen", "127.0.0.1:8090"], () => {
+const addresses: List<Str> = ["--listen", "127.0.0.1:8090", "--checker", "127.0.0.1:7001"]
+
+fn with_server(options: [Str] = [], scenario: fn()) {
+  scenarios.run(main, settings: addresses + options, () => {
     udp_connect_to("keypads", 8090)
+    listen_at("checker", 7001)
     scenario()
   })
 }
 
 // The collector never replies, so nobody can use it to flood a forged sender.
 fn send(datagram: [u8]) {
-  expect write_bytes("keypads", datagram, 10ms).bytes().is_empty()
+  expect write_bytes("keypads", datagram, 1ms).bytes().is_empty()
+}
+
+// Returns what the checker gets on its next connection, if that comes in time.
+fn next_entries(within: Duration = 500ms) -> Text {
+  reply = write_bytes("checker", [], within)
+  if reply.is_closed() { close("checker") }
+  reply.bytes().utf8_lossy()
+}
+
+type Keypad { id: u32, sequence: u32 = 0 }
+
+fn Keypad.hold(edit self, keys: Str, scans: Int) {
+  for _ in 0..scans {
+    @sequence +%= 1
+    send(encode(Scan { device: @id, sequence: @sequence, bitmap: closed(keys) }))
+  }
+}
+
+fn Keypad.type_in(edit self, keys: Str) {
+  for at in 0..keys.size {
+    @hold(keys[at..at + 1], 3)
+    @hold("", 3)
+  }
+}
+
+test "a PIN reaches the checker once, and is never logged, even when it's replayed" {
+  with_server(scenario: () => {
+    since = checkpoint()
+    for expected in ["17 9055 pound\n", ""] {
+      var keypad = Keypad { id: 17, sequence: 0xffff_fff0 }
+      keypad.type_in("9055#")
+      expect next_entries(10s) == expected
+    }
+
+    lines = since.log_lines()
+    expect lines.size == 30 and not since.was_logged("9055")
+    expect lines[0].contains("discarded a stale or repeated datagram from=\"127.0.0.1:")
+    expect lines[0].ends_with(" device=17 sequence=4294967281")
+  })
+}
+
+test "an entry times out though its keypad has gone silent" {
+  with_server(["--entry-timeout", "2s"], () => {
+    var keypad = Keypad { id: 17 }
+    keypad.type_in("12")
+    expect next_entries(1900ms) == ""
+    expect next_entries(200ms) == "17 12 timeout\n"
+    keypad.type_in("3#")
+    expect next_entries() == "17 3 pound\n"
+  })
+}
+
+test "the debounce count and the maximum come from the options" {
+  with_server(["--debounce", "2", "--max-digits", "2"], () => {
+    since = checkpoint()
+    var keypad = Keypad { id: 17 }
+    keypad.type_in("123#")
+    expect next_entries() == ""
+    expect since.was_logged("dropped an entry with too many digits device=17")
+
+    for (keys, scans) in [("1", 2), ("2", 1), ("34", 9), ("5", 9), ("#", 2)] {
+      keypad.hold(keys, scans)
+    }
+
+    expect next_entries() == "17 15 pound\n"
+  })
+}
+
+test "an eviction is logged, and the evicted keypad's unfinished entry is dropped" {
+  with_server(["--max-devices", "2"], () => {
+    since = checkpoint()
+    for id in 1..=3 {
+      var keypad = Keypad { id: u32(id) }
+      keypad.type_in(if id == 2 { "*" } else { "7" })
+    }
+
+    expect since.log_lines() == ["warn: evicted the longest-silent device device=1 for=3"]
+    expect next_entries(10s) == "3 7 timeout\n"
+    expect next_entries(10s) == ""
+  })
 }
 
 test "a malformed datagram is logged, whatever its size" {
-  with_server(() => {
+  with_server(scenario: () => {
     since = checkpoint()
     send(encode(Scan { device: 1, sequence: 1, bitmap: 0 }))
     expect since.log_lines().is_empty()
@@ -32,10 +117,32 @@ test "a malformed datagram is logged, whatever its size" {
   })
 }
 
-test "SIGTERM stops the server at once" {
-  with_server(() => {
+test "SIGTERM stops the server at once, and an unfinished entry isn't handed over" {
+  with_server(scenario: () => {
+    var keypad = Keypad { id: 17 }
+    keypad.type_in("12")
     since = checkpoint()
     send_sigterm()
     expect since.exit_codes() == [0] and checkpoint().at - since.at < 1000
+    expect next_entries() == ""
   })
 }
+
+test "an option that's out of range is refused" {
+  scenarios.run(main, autostart: false, () => {
+    for option in [
+      "--debounce 0",
+      "--debounce 256",
+      "--max-digits 0",
+      "--max-digits 256",
+      "--max-devices 0",
+      "--max-devices 1000001",
+      "--entry-timeout 0s",
+    ] {
+      refusal = scenarios.run_command("{addresses.join(" ")} {option}")
+      expect refusal.exit_code == 2 and refusal.stderr.contains(option.cut(' ').0)
+    }
+  })
+}
+
+test "each run has its own hash key" { expect new_hash_key() != new_hash_key() }

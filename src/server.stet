@@ -1,11 +1,16 @@
-// Reads the keypads' datagrams from a socket.
+// Feeds the keypads' datagrams to the collector, and passes the entries that end to the checker.
 import net
 import tasks
+import ./checker { Completed, Ending }
+import ./collector { Collector }
+import ./entry { Typed }
 import ./warnings { Warnings }
-import ./wire
+import ./wire { DeviceId }
 
 // The socket silently drops a longer datagram, so this is large enough for all to be logged.
 const max_datagram_size = 65_536
+
+pub shared port Devices = Collector { receive, time_out, next_deadline }
 
 // Returns true once it's canceled, or false if the socket fails.
 pub fn collect(socket: net.Socket) -> Bool {
@@ -13,17 +18,66 @@ pub fn collect(socket: net.Socket) -> Bool {
   datagram.reserve(max_datagram_size + 1)
   loop {
     datagram.clear()
-    match Udp.receive(socket, edit datagram, max_datagram_size) {
-      :ok(_, sender) => handle_datagram(edit warnings, datagram, sender)
-      :refused | :timed_out => {}
-      :closed | :canceled | :malformed => return tasks.is_canceled()
+    received = tasks.limit_waits(
+      time_to_deadline(),
+      () => Udp.receive(socket, edit datagram, max_datagram_size),
+    )
+    if tasks.is_canceled() { return true }
+
+    // Timeouts come first, so that a late press begins a new entry.
+    now = Clock.monotonic()
+    while Devices.time_out(now) is some((device, typed)) {
+      hand_over(edit warnings, device, typed, :timeout, now)
+    }
+
+    match received {
+      :ok(_, sender) => handle_datagram(edit warnings, datagram, sender, now)
+      :timed_out | :canceled | :refused => {}  // :canceled is a deadline that had already passed.
+      :closed | :malformed => return false
     }
   }
 }
 
-fn handle_datagram(edit warnings: Warnings, datagram: [u8], sender: net.Peer) {
-  if wire.parse(datagram) is none {
-    warnings.log(:malformed, () => [("from", address_of(sender)), ("size", "{datagram.size}")])
+fn time_to_deadline() -> Duration {
+  deadline = Devices.next_deadline() else return forever
+  deadline - Clock.monotonic()
+}
+
+fn handle_datagram(edit warnings: Warnings, datagram: [u8], sender: net.Peer, now: MonotonicTime) {
+  scan = wire.parse(datagram) else return warnings.log(:malformed, () => [
+    ("from", address_of(sender)),
+    ("size", "{datagram.size}"),
+  ])
+
+  outcome = Devices.receive(scan, now)
+  if outcome.evicted is some(evicted) {
+    warnings.log(:evicted, () => [("device", "{evicted}"), ("for", "{scan.device}")])
+  }
+
+  match outcome.effect {
+    // The bitmap isn't logged, since it could show a PIN's digits.
+    :stale => warnings.log(:stale, () => [
+      ("from", address_of(sender)),
+      ("device", "{scan.device}"),
+      ("sequence", "{scan.sequence}"),
+    ])
+    :pressed(some(typed)) => hand_over(edit warnings, scan.device, typed, :pound, now)
+    :pressed(none) | :no_press => {}
+  }
+}
+
+fn hand_over(
+  edit warnings: Warnings,
+  device: DeviceId,
+  typed: Typed,
+  ending: Ending,
+  now: MonotonicTime,
+) {
+  match typed {
+    :too_long => warnings.log(:too_long, () => [("device", "{device}")])
+    :pin(pin) => if not checker.submit(Completed { device, pin, ending, ended_at: now }) {
+      warnings.log(:outbox_full, () => [("device", "{device}")])
+    }
   }
 }
 
