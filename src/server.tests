@@ -1,0 +1,161 @@
+// Several keypads type at once, while their keys bounce and their datagrams are repeated, replayed
+// and reordered. test_peers only dials over TCP, so it plays the checker, and `play` sends the
+// keypads' scripts over UDP.
+import fake_net { Network }
+import settings
+import sim
+import system
+import test_peers { Server, Step, with_peers }
+import ./checker { Outbox }
+import ./collector { Outcome, Settings }
+import ./keypads { closed, encode }
+import ./wire { Scan }
+
+// Every keypad counts from here, so its number wraps partway through.
+const first_sequence: u32 = 0xffff_ffe0
+
+const typed: List<(DeviceId, Text)> = [(1, "114#"), (2, "90#"), (3, "7")]
+const expected_lines: List<Text> = ["1 114 pound", "2 90 pound", "3 7 timeout"]
+
+// The real collector, with a record of the furthest that each device's number has been.
+shared type Watched { collector: Collector, furthest: Map<DeviceId, u32> = Map() }
+
+Watched is Devices {
+  fn receive(edit self, scan: Scan, now: MonotonicTime) -> Outcome {
+    outcome = @collector.receive(scan, now)
+    if @progress(scan.device) is some(progress) {
+      @furthest[scan.device] = max(progress, @furthest.get(scan.device) else 0)
+    }
+
+    outcome
+  }
+
+  fn time_out(edit self, now: MonotonicTime) -> (DeviceId, Typed)? { @collector.time_out(now) }
+  fn next_deadline(self) -> MonotonicTime? { @collector.next_deadline() }
+}
+
+fn Watched.progress(self, id: DeviceId) -> u32? {
+  (try @collector.device(id)?.last_sequence) -% first_sequence
+}
+
+fn new_watched() -> Watched {
+  Watched {
+    collector: Collector.new(
+      Settings { max_devices: 3, debounce: 3, max_digits: 4, entry_timeout: 1s },
+      [7; 16],
+    ),
+  }
+}
+
+with fake_net, Devices = new_watched(), Outbox = checker.new_outbox(), Log = system.FakeLog.new()
+
+fn no_sequence_went_back() -> Bool {
+  Devices.furthest.all((id, furthest) => Devices.progress(id) == furthest)
+}
+
+// A scan every 10 ms. Each key bounces as it closes and opens, and is brushed along with the 5.
+// Every third scan is sent twice, and is followed by a replay of one from the key before.
+fn script(device: DeviceId, keys: Str) -> List<Step> {
+  var datagrams = List<List<u8>>(), steps = List<Step>()
+  for at in 0..keys.size {
+    key = keys[at..at + 1]
+    for shape in "k.kkkkkkkk++.k........".bytes {
+      bitmap = closed(match shape {
+        'k' => key
+        '+' => "{key}5"
+        else => ""
+      })
+
+      count = datagrams.size
+      datagrams.push(encode(Scan { device, sequence: first_sequence +% u32(count), bitmap }))
+      steps.push(Step { after_ms: 10, action: :send(datagrams[count]) })
+      if count % 3 == 0 {
+        steps.push(Step { action: :send(datagrams[count]) })
+        steps.push(Step { action: :send(datagrams[max(count - 14, 0)]) })
+      }
+    }
+  }
+
+  steps
+}
+
+fn play(steps: [Step]) {
+  :ok(socket) = Udp.connect("127.0.0.1", 8090) else return
+  for step in steps {
+    :send(datagram) = step.action else panic("a keypad only sends")
+    if step.after_ms > 0 { _ = tasks.sleep(step.after_ms * 1ms) }
+    _ = Udp.write(socket, datagram)
+  }
+}
+
+fn serve_keypads(socket: net.Socket) {
+  _ = tasks.cancel_when(
+    () => collect(socket),
+    () => {
+      _ = tasks.map(typed, ((device, keys)) => play(script(device, keys)))
+      _ = tasks.sleep(2s)
+    },
+  )
+  checker.close_outbox()
+}
+
+// Returns the lines that the checker got, in order of device.
+fn run_keypads(socket: net.Socket) -> List<Text> {
+  address = settings.parse_peer("127.0.0.1:7001") else panic("that is an address")
+  var lines = List<Text>()
+  outcome = with_peers(
+    1h,
+    [Server { port: 7001 }],
+    [],
+    (event, received) => {
+      while test_peers.read_line(edit received) is some(line) { lines.push(line.utf8_lossy()) }
+      if event.kind is :ended { [Step { action: :close }] } else { [] }
+    },
+    () => tasks.all(() => serve_keypads(socket), () => checker.deliver(address)),
+  )
+  expect outcome.result is not none
+  lines.sorted_by(line => line[0])
+}
+
+test "every PIN arrives once, and no sequence number goes back" {
+  // Longer delays at every wait would add up to a real timeout between two presses.
+  sim.set_max_delay(1ms)
+
+  // With these delays a scan can overtake the one before it, so at least every other is accepted.
+  Network.set_faults(fake_net.Faults {
+    ..fake_net.no_faults,
+    duplicates_per_1000: 200,
+    max_datagram_delay_ms: each(0, 15),
+  })
+
+  socket = net.listen_udp("127.0.0.1", 8090)
+  lines = always(no_sequence_went_back, () => simulate(only: [], () => run_keypads(socket)))
+  expect lines == expected_lines
+  expect Devices.furthest.values().sorted() == [21, 65, 87]
+}
+
+fn is_subsequence(part: [u8], whole: [u8]) -> Bool {
+  var matched = 0
+  for byte in whole {
+    if part.get(matched) == byte { matched += 1 }
+  }
+
+  matched == part.size
+}
+
+test "whatever is lost or fails, no digit is made up or doubled, and no number goes back" {
+  Network.set_faults(fake_net.Faults {
+    losses_per_1000: 200,
+    duplicates_per_1000: 200,
+    max_datagram_delay_ms: each(15, 200),
+    resets_per_1000: 200,
+    refusals_per_1000: 200,
+  })
+
+  socket = net.listen_udp("127.0.0.1", 8090)
+  lines = always(no_sequence_went_back, () => simulate(() => run_keypads(socket)))
+  for (device, keys) in typed {
+    pins = lines.filter(line => line.starts_with("{device} ")).map(line => line.words().list()[1])
+    expect is_subsequence(pins.join(""), keys)
+  }
+}
