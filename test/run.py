@@ -1,0 +1,102 @@
+#!/usr/bin/env python3
+"""Checks the built server on real sockets, with its largest table. PROGRAM is its path."""
+import contextlib
+import itertools
+import os
+import socket
+import struct
+import subprocess
+import time
+
+TABLE_SIZE = 1_000_000
+
+
+@contextlib.contextmanager
+def running(*options):
+    """Yields the server, a socket that sends to it, and the checker's socket, not yet listening."""
+    with socket.socket() as checker, socket.socket(type=socket.SOCK_DGRAM) as udp, open("log", "w") as log:
+        checker.bind(("127.0.0.1", 0))
+        checker.settimeout(20)
+        addresses = ["--listen", "127.0.0.1:0", "--checker", "127.0.0.1:%d" % checker.getsockname()[1]]
+        command = [os.environ["PROGRAM"], *addresses, *options]
+        with subprocess.Popen(command, stdout=subprocess.PIPE, stderr=log) as server:
+            try:
+                udp.connect(("127.0.0.1", int(server.stdout.readline().split(b":")[-1])))
+                yield server, udp, checker
+            finally:
+                server.kill()
+
+
+def datagram(device, sequence, bitmap):
+    return struct.pack(">4sIIH", b"KPD1", device, sequence % 2**32, bitmap)
+
+
+def bitmaps(keys, scans):
+    for key in keys:
+        yield from [1 << "123456789*0#".index(key)] * scans + [0] * scans
+
+
+def next_entries(checker):
+    connection, _ = checker.accept()
+    with connection, connection.makefile() as lines:
+        return lines.read()
+
+
+def logged():
+    with open("log") as log:
+        return log.read()
+
+
+def wait_until_logged(text):
+    deadline = time.monotonic() + 20
+    while text not in logged():
+        assert time.monotonic() < deadline, f"never logged: {text}"
+        time.sleep(0.01)
+
+
+def check_longest_pin_outlasts_shutdown():
+    """The checker only starts to listen after the server has been told to stop."""
+    pin = ("1234567890" * 26)[:255]
+    with running("--debounce", "1", "--max-digits", "255") as (server, udp, checker):
+        for sequence, bitmap in enumerate(bitmaps(pin + "#", 1), start=2**32 - 100):
+            udp.send(datagram(17, sequence, bitmap))
+            time.sleep(0.002)
+        udp.send(bytes(65_507))
+        wait_until_logged("size=65507")
+
+        server.terminate()
+        time.sleep(0.3)
+        checker.listen()
+        assert next_entries(checker) == f"17 {pin} pound\n"
+        assert server.wait(10) == 0
+
+
+def check_flood():
+    """A real keypad still gets through while forged ids churn a full table."""
+    with running("--max-devices", str(TABLE_SIZE)) as (server, udp, checker):
+        checker.listen()
+        started = time.monotonic()
+        forged_ids = itertools.count(1_000)
+
+        def flood(count):
+            for device in itertools.islice(forged_ids, count):
+                udp.send(datagram(device, 0, 1))
+
+        while "evicted" not in logged():
+            assert time.monotonic() - started < 50, "the table never filled"
+            flood(10_000)
+        assert next(forged_ids) - 1_000 > TABLE_SIZE
+
+        # The socket may lose some of a flood, so each key is held for many scans.
+        for sequence, bitmap in enumerate(bitmaps("9055#", 200)):
+            udp.send(datagram(17, sequence, bitmap))
+            flood(100)
+        assert next_entries(checker) == "17 9055 pound\n"
+
+        server.terminate()
+        assert server.wait(10) == 0
+        assert logged().count("\n") <= 100 + 10 * (time.monotonic() - started)
+
+
+check_longest_pin_outlasts_shutdown()
+check_flood()
