@@ -51,20 +51,28 @@ fn deliver_batch(checker: settings.Peer, take batch: List<Completed>) {
   // Only connecting is tried again. A write that failed may still have opened a door.
   claim Net.write.calls.size <= 1
 
-  loop {
-    attempt = tasks.limit_waits(connect_timeout, () => Net.connect(checker.host, checker.port))
-    drop_expired(edit batch, Clock.monotonic())
-    if batch.is_empty() { return }
-    if attempt is :ok(connection) {
-      return tasks.limit_waits(send_timeout, () => send(connection, batch)) catch e {
-        logging.warn("the checker may have missed entries", [
-          ("count", "{batch.size}"),
-          ("reason", "{e}"),
-        ])
-      }
-    }
+  connection = connect_in_time(checker, edit batch) else return
+  tasks.limit_waits(send_timeout, () => send(connection, batch)) catch e {
+    logging.warn("the checker may have missed entries", [
+      ("count", "{batch.size}"),
+      ("reason", "{e}"),
+    ])
+  }
+}
 
-    if tasks.sleep(retry_delay) is not :woke { return }
+// Drops entries as they get too old. Returns none if that leaves nothing to send.
+fn connect_in_time(checker: settings.Peer, edit batch: List<Completed>) -> net.Conn? {
+  var connection: net.Conn? = none
+  loop {
+    drop_expired(edit batch, Clock.monotonic())
+    if batch.is_empty() { return none }
+    if connection is not none { return connection }
+
+    attempt = tasks.limit_waits(connect_timeout, () => Net.connect(checker.host, checker.port))
+    match take attempt {
+      :ok(opened) => connection = opened
+      else => if tasks.sleep(retry_delay) is not :woke { return none }
+    }
   }
 }
 

@@ -87,3 +87,11 @@ test "a full outbox refuses an entry" {
   for _ in 0..outbox_size { submit_pin(1, "1") }
   expect not submit(Completed { device: 2, pin: "2", ending: :pound, ended_at: Clock.monotonic() })
 }
+
+test "a backlog for a checker that never answers is dropped without a wait for each batch" {
+  for _ in 0..outbox_size { submit_pin(1, "1") }
+  started = Clock.monotonic()
+  expect lines_received(Server { port: checker_port, dials: [:silent] }, producer: () => {})
+    .is_empty()
+  expect Clock.monotonic() - started < 7s
+}
