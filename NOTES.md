@@ -11,7 +11,7 @@
 1. A stale or repeated datagram changes nothing, so a keypad's state never rolls back.
 2. A key counts only after it has stayed closed for the debounce count, and holding it down counts once.
 3. A bitmap with more than one key closed adds no digit.
-4. An entry never holds more digits than the maximum, and the checker never gets a shortened PIN.
+4. An entry never holds more digits than the maximum, and one that runs past it is never cut short and taken for a PIN.
 5. What one keypad sends never changes another's state, except that a new keypad evicts the longest-silent one from a full table.
 6. Forged ids can't grow the table past its size, or be chosen to clump in one bucket.
 7. The checker gets an entry at most once, and a PIN goes nowhere else, not even to the log.

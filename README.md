@@ -1,3 +1,71 @@
 # Door Keypad Collector
 
-A UDP server that turns the raw scans of door keypads into PIN entries.
+A UDP server that gathers raw matrix scans from many door keypads, debounces their keys, and hands each completed PIN entry to a checker. Datagrams aren't authenticated or encrypted, so run it on a network that only the keypads can reach. NOTES.md has the open questions.
+
+## Run it
+Build it with `stet build`, and start it:
+
+    tmp/main --listen 127.0.0.1:7000 --checker 127.0.0.1:7001
+
+This plays both a keypad and the checker, and prints `17 1234 pound`:
+
+```sh
+python3 - <<'END'
+import socket, struct
+checker = socket.create_server(("127.0.0.1", 7001))
+keypad = socket.socket(type=socket.SOCK_DGRAM)
+scans = [b for key in "1234#" for b in [1 << "123456789*0#".index(key)] * 3 + [0] * 3]
+for sequence, bitmap in enumerate(scans):
+    keypad.sendto(struct.pack(">4sIIH", b"KPD1", 17, sequence, bitmap), ("127.0.0.1", 7000))
+print(checker.accept()[0].makefile().read(), end="")
+END
+```
+
+A second run against the same server is a replay, and is discarded.
+
+| Option | Default | Meaning |
+|-|-|-|
+| `--debounce` | 3 | Scans in a row that make a press, or a release (1 to 255) |
+| `--max-digits` | 8 | The most digits in an entry (1 to 255) |
+| `--entry-timeout` | 5s | How long after its last press an entry ends |
+| `--max-devices` | 65536 | The table's size (1 to 1,000,000, which takes about 220 MB) |
+
+Evictions, discarded datagrams and dropped entries are logged to standard error, without any digits. After a burst of 100, each kind of line that a datagram can cause is held to 10 a second, and its next line says how many were `skipped`. SIGTERM stops the server.
+
+## Keypads
+A keypad sends one 14-byte datagram for each scan, and gets no reply. Numbers are big-endian.
+
+| Bytes | Field |
+|-|-|
+| 0-3 | `KPD1` |
+| 4-7 | The device's id |
+| 8-11 | The sequence number, which wraps. It's newer if it's 1 to 2³¹ − 1 ahead of the last that was accepted |
+| 12-13 | The closed keys. Bits 0 to 11 are `1 2 3 4 5 6 7 8 9 * 0 #`, and the rest have to be 0 |
+
+`#` ends an entry, and `*` clears it. An entry that runs past the maximum is dropped when it ends.
+
+## The checker
+The collector connects over TCP, writes a line for each waiting entry, and shuts down its side. The checker should read to the end and close. Any reply is ignored.
+
+    17 1234 pound
+    23 0042 timeout
+
+A line has the device, the digits and what ended the entry. It's sent at most once. An entry that can't be sent within 5 seconds is dropped, so that a door doesn't open long after someone has left.
+
+## What's proved
+- A datagram is read as a scan exactly when it has the format above.
+- For a device in the table, a scan is stale exactly when its number isn't newer, and a stale scan changes nothing.
+- The debouncer reports a press exactly when a key has been the only one closed for the debounce count, and hasn't already counted since it was last open for that long.
+- A bitmap with several keys closed leaves the entry as it was.
+- An entry never holds more than the maximum. The PIN that it gives is every digit pressed since it began, in order, and it gives none if there were too many.
+- The table never grows past its size, or holds an id twice. Only a new device evicts, only from a full table, and no device has been silent for longer than the one that goes. A scan touches no other device.
+- Only a press puts off an entry's timeout. When the table is asked for entries that have timed out, it gives none early, and leaves none that's due.
+- A batch of entries is written to the checker at most once.
+
+## What's only tested
+- That the parts are joined up properly, from a datagram to the checker's line, and that the server asks for timeouts on time. The table is compared with a plain model, and a simulation has several keypads type while datagrams bounce, repeat, arrive out of order and get lost.
+- That the hash spreads out chosen ids, and has a new key for each run.
+- The outbox, the 5-second limit, shutdown, the log's limits, and that no PIN is logged.
+- The built server, with the longest PIN, and with a flood of forged ids through the largest table.
+
+That the clock never goes backwards is checked at run time.
