@@ -45,7 +45,7 @@ A keypad sends one 14-byte datagram for each scan, and gets no reply. Numbers ar
 `#` ends an entry, and `*` clears it. An entry that runs past the maximum is dropped when it ends.
 
 ## The checker
-The collector connects over TCP, writes a line for each waiting entry, and shuts down its side. The checker should read to the end and close. Any reply is ignored.
+The collector connects over TCP, writes a line for each waiting entry, and shuts down its side. The checker should read to the end, act only on whole lines, and close. Any reply is ignored.
 
     17 1234 pound
     23 0042 timeout
@@ -58,7 +58,7 @@ A line has the device, the digits and what ended the entry. It's sent at most on
 - The debouncer reports a press exactly when a key has been the only one closed for the debounce count, and hasn't already counted since it was last open for that long.
 - A bitmap with several keys closed leaves the entry as it was.
 - An entry never holds more than the maximum. The PIN that it gives is every digit pressed since it began, in order, and it gives none if there were too many.
-- The table never grows past its size, or holds an id twice. Only a new device evicts, only from a full table, and no device has been silent for longer than the one that goes. A scan touches no other device.
+- The table never grows past its size, or holds an id twice. Only a new device evicts, only from a full table, and no device has been silent for longer than the one that goes. Apart from that, a scan touches only its own device.
 - Only a press puts off an entry's timeout. When the table is asked for entries that have timed out, it gives none early, and leaves none that's due.
 - A batch of entries is written to the checker at most once.
 

@@ -23,6 +23,7 @@ pub type Collector {
   heard: Timeline,   // when each device's last scan was accepted
   typing: Timeline,  // when each entry that has begun had its last press
 }
+  claim every method { @settings == old @settings }
   claim @devices.size <= @settings.max_devices
   claim every device in @devices { device.entry.digits.size <= @settings.max_digits }
   claim every device in @devices { device.entry.max_digits == @settings.max_digits }
