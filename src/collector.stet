@@ -28,6 +28,12 @@ pub type Collector {
   claim every device in @devices { device.entry.digits.size <= @settings.max_digits }
   claim every device in @devices { device.entry.max_digits == @settings.max_digits }
 
+  // The index keeps its secret key, and has a bucket for each device that the table can hold.
+  claim every method {
+    every key: HashKey { @is_keyed_by(key) == (old self).is_keyed_by(key) }
+  }
+  claim @index.bucket_count() == @settings.max_devices
+
   // The index finds every device and nothing else, so no id is in the table twice.
   claim every slot, device in @devices { @index.find(device.id) == slot }
   claim every id: DeviceId {
@@ -47,6 +53,8 @@ pub type Collector {
   }
 
 pub fn Collector.new(settings: Settings, key: HashKey) -> Collector {
+  claim result.settings == settings and result.is_keyed_by(key) and result.devices.is_empty()
+
   size = settings.max_devices
   Collector {
     settings,
@@ -57,6 +65,8 @@ pub fn Collector.new(settings: Settings, key: HashKey) -> Collector {
 }
 
 pub fn Collector.device(self, id: DeviceId) -> read Device? { @devices[try @index.find(id)] }
+
+spec fn Collector.is_keyed_by(self, key: HashKey) -> Bool { @index.is_keyed_by(key) }
 
 spec fn Collector.last_heard(self, id: DeviceId) -> MonotonicTime? {
   @heard.time_of(try @index.find(id))

@@ -8,7 +8,12 @@ pub type HashKey = [u8; 16]
 type Placed { id: DeviceId, slot: Size }
 
 pub type IdIndex { key: HashKey, buckets: List<List<Placed>> }
+  claim every method { @key == old @key and @buckets.size == old @buckets.size }
   claim @buckets.size > 0
+  // Each id is in the bucket that its hash picks, under the whole key.
+  claim every at, bucket in @buckets {
+    every placed in bucket { hash_of(@key, placed.id) % @buckets.size == at }
+  }
   // No id is in a bucket twice.
   claim every bucket in @buckets {
     every j in 0..bucket.size {
@@ -18,10 +23,17 @@ pub type IdIndex { key: HashKey, buckets: List<List<Placed>> }
 
 pub fn IdIndex.new(key: HashKey, bucket_count: Size) -> IdIndex {
   require bucket_count > 0
+  claim result.is_keyed_by(key) and result.bucket_count() == bucket_count
   claim every id: DeviceId { result.find(id) is none }
 
   IdIndex { key, buckets: List.filled(bucket_count, List<Placed>()) }
 }
+
+spec fn hash_of(key: HashKey, id: DeviceId) -> Int { siphash.siphash(key, id.be_bytes()) }
+
+pub spec fn IdIndex.is_keyed_by(self, key: HashKey) -> Bool { @key == key }
+
+pub spec fn IdIndex.bucket_count(self) -> Int { @buckets.size }
 
 fn IdIndex.bucket_of(self, id: DeviceId) -> Size {
   Int(siphash.siphash(@key, id.be_bytes()) % u64(@buckets.size))

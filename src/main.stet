@@ -24,6 +24,21 @@ data Options is cli.Cli {
   max_devices: MaxDevices = 65_536,  // how many devices the table holds
 }
 
+// The table's key is 16 bytes from the system's random source, all of them as they were drawn.
+claim before Collector.new(_, key) {
+  any Random.bytes(_) returned drawn { drawn == key[..] }
+}
+
+// The table's limits are the ones on the command line.
+claim before Collector.new(limits, _) {
+  any cli.read<Options>(_, _, _, _, _) returned options {
+    limits.max_devices == options.max_devices
+      and limits.debounce == options.debounce
+      and limits.max_digits == options.max_digits
+      and limits.entry_timeout == options.entry_timeout
+  }
+}
+
 // The exit code is 2 for a bad option, and 1 for any other failure.
 fn main() {
   options = cli.read<Options>("keypad-collector")
