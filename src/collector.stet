@@ -1,5 +1,5 @@
 // The table of devices. It uses no ports: callers pass the time, which mustn't go backwards.
-import ./device { Device, Effect }
+import ./device { Device, Effect, History }
 import ./entry { MaxDigits, Typed }
 import ./id_index { HashKey, IdIndex }
 import ./keys { DebounceCount }
@@ -27,6 +27,7 @@ pub type Collector {
   claim @devices.size <= @settings.max_devices
   claim every device in @devices { device.entry.digits.size <= @settings.max_digits }
   claim every device in @devices { device.entry.max_digits == @settings.max_digits }
+  claim every device in @devices { device.debouncer.count == @settings.debounce }
 
   // The index keeps its secret key, and has a bucket for each device that the table can hold.
   claim every method {
@@ -68,6 +69,11 @@ pub fn Collector.device(self, id: DeviceId) -> read Device? { @devices[try @inde
 
 spec fn Collector.is_keyed_by(self, key: HashKey) -> Bool { @index.is_keyed_by(key) }
 
+// A device that isn't in the table starts from nothing.
+spec fn Collector.history_of(self, id: DeviceId) -> History {
+  if @device(id) is some(known) { known.history() } else { History { scans: [], digits: [] } }
+}
+
 spec fn Collector.last_heard(self, id: DeviceId) -> MonotonicTime? {
   @heard.time_of(try @index.find(id))
 }
@@ -88,6 +94,23 @@ pub fn Collector.receive(edit self, scan: Scan, now: MonotonicTime) -> Outcome {
     identical(self, old self)
   } else {
     @device(scan.device)?.last_sequence == scan.sequence and @last_heard(scan.device) == now
+  }
+
+  // Any other scan is debounced and added to its own device's entry, by the table's settings.
+  claim result.effect is :stale
+    or device.is_effect_of(
+      result.effect,
+      scan.bitmap,
+      (old self).history_of(scan.device),
+      @history_of(scan.device),
+      @settings.debounce,
+      @settings.max_digits,
+    )
+
+  // A bitmap with several keys closed adds no digit, and ends no entry.
+  claim if scan.bitmap.count_ones() != 1 {
+    result.effect is not :pressed(_)
+      and @history_of(scan.device).digits == (old self).history_of(scan.device).digits
   }
 
   // Only a new device evicts, only from a full table, and nobody has been silent for longer.
@@ -147,7 +170,7 @@ pub fn Collector.time_out(edit self, now: MonotonicTime) -> (DeviceId, Typed)? {
       and deadline <= now
       and @deadline_of(id) is none
       and (old self).device(id) is some(before)
-      and entry.is_outcome_of(typed, before.entry)
+      and entry.is_outcome_of(typed, before.entry.pressed, @settings.max_digits)
       and @device(id) is some(after)
       and after.last_sequence == before.last_sequence
       and every other: DeviceId { other == id or @has_same_device(old self, other) }

@@ -1,6 +1,6 @@
 // One keypad's state, which only a newer scan can change.
 import ./entry { Entry, MaxDigits, Typed }
-import ./keys { DebounceCount, Debouncer }
+import ./keys { DebounceCount, Debouncer, Key }
 import ./wire { Bitmap, DeviceId, Sequence }
 
 // Compares as RFC 1982 does. Of two numbers that are exactly half the range apart, neither is
@@ -20,10 +20,12 @@ pub type Device {
   pub readonly id: DeviceId,
   pub readonly last_sequence: Sequence? = none,
   pub readonly entry: Entry,
-  debouncer: Debouncer,
+  pub readonly debouncer: Debouncer,
 }
   claim every method {
     @id == old @id
+      and @debouncer.count == old @debouncer.count
+      and @entry.max_digits == old @entry.max_digits
       and (@last_sequence == old @last_sequence
         or @last_sequence is some(sequence) and not is_stale(old self, sequence))
   }
@@ -39,9 +41,51 @@ pub spec fn is_stale(device: Device, sequence: Sequence) -> Bool {
 // `pressed` holds the entry that the key ended, if it ended one.
 pub type Effect = stale | no_press | pressed(Typed?)
 
+// What a keypad has sent, as far as that matters to its next scan.
+pub spec data History {
+  scans: List<Bitmap>,  // every bitmap that was accepted
+  digits: List<u8>,     // every digit that was pressed since its entry began, however many
+}
+
+pub spec fn Device.history(self) -> History {
+  History { scans: @debouncer.scans, digits: @entry.pressed }
+}
+
+// An accepted scan presses a key exactly when the debouncer's rule says so. That key then does to
+// the entry what the entry's rules say, and otherwise the entry stays as it was.
+pub spec fn is_effect_of(
+  effect: Effect,
+  bitmap: Bitmap,
+  before: History,
+  after: History,
+  debounce: Int,
+  max_digits: Int,
+) -> Bool {
+  after.scans == before.scans + [bitmap] and match effect {
+    :stale => false
+    :no_press => after.digits == before.digits
+      and every key: Key { not keys.is_press(before.scans, bitmap, key, debounce) }
+    :pressed(typed) => any key: Key {
+      keys.is_press(before.scans, bitmap, key, debounce)
+        and after.digits == entry.digits_after(before.digits, key)
+        and entry.is_outcome_of_press(typed, before.digits, key, max_digits)
+    }
+  }
+}
+
 pub fn Device.accept(edit self, sequence: Sequence, bitmap: Bitmap) -> Effect {
   claim (result is :stale) == is_stale(old self, sequence)
   claim if result is :stale { identical(self, old self) } else { @last_sequence == sequence }
+
+  claim result is :stale
+    or is_effect_of(
+      result,
+      bitmap,
+      (old self).history(),
+      @history(),
+      @debouncer.count,
+      @entry.max_digits,
+    )
 
   // Only a press changes the entry, and a bitmap with several keys closed is never a press.
   claim result is :pressed(_) or identical(@entry, old @entry)
@@ -55,7 +99,7 @@ pub fn Device.accept(edit self, sequence: Sequence, bitmap: Bitmap) -> Effect {
 
 // Ends the entry. A key that's held stays held, so it doesn't count again in the next entry.
 pub fn Device.time_out(edit self) -> Typed? {
-  claim entry.is_outcome_of(result, old @entry) and not @entry.is_begun()
+  claim entry.is_outcome_of(result, old @entry.pressed, @entry.max_digits) and not @entry.is_begun()
   claim identical(self, Device { ..old self, entry: @entry })
 
   @entry.finish()

@@ -28,10 +28,8 @@ pub fn Entry.is_begun(self) -> Bool { not @digits.is_empty() }
 // A digit is added, star clears the entry, and pound ends it and returns what it held.
 pub fn Entry.press(edit self, key: Key) -> Typed? {
   claim @max_digits == old @max_digits
-  claim if key < 9 { @pressed == old @pressed + [u8('1' + key)] }
-  claim if key == 10 { @pressed == old @pressed + ['0'] }
-  claim if key is 9 | 11 { @pressed.is_empty() }
-  claim if key == 11 { is_outcome_of(result, old self) } else { result is none }
+  claim @pressed == digits_after(old @pressed, key)
+  claim is_outcome_of_press(result, old @pressed, key, @max_digits)
 
   match labels[key] {
     '#' => return @finish()
@@ -48,18 +46,28 @@ pub fn Entry.press(edit self, key: Key) -> Typed? {
 // Ends the entry and returns what it held, or none if it hadn't begun.
 pub fn Entry.finish(edit self) -> Typed? {
   claim @max_digits == old @max_digits and @pressed.is_empty()
-  claim is_outcome_of(result, old self)
+  claim is_outcome_of(result, old @pressed, @max_digits)
 
   if not @is_begun() { return none }
   ended = replace(edit self, Entry.new(@max_digits))
   if ended.is_too_long { :too_long } else { :pin(ended.digits) }
 }
 
+// Key 9 is star, 10 is zero and 11 is pound.
+pub spec fn digits_after(pressed: [u8], key: Key) -> [u8] {
+  if key < 9 { pressed + [u8('1' + key)] } else if key == 10 { pressed + ['0'] } else { [] }
+}
+
+// Of the keys, only pound ends an entry.
+pub spec fn is_outcome_of_press(typed: Typed?, pressed: [u8], key: Key, max_digits: Int) -> Bool {
+  if key == 11 { is_outcome_of(typed, pressed, max_digits) } else { typed is none }
+}
+
 // A PIN is all of the digits that were pressed, in order, and never just some of them.
-pub spec fn is_outcome_of(typed: Typed?, entry: Entry) -> Bool {
+pub spec fn is_outcome_of(typed: Typed?, pressed: [u8], max_digits: Int) -> Bool {
   match typed {
-    none => entry.pressed.is_empty()
-    some(:pin(digits)) => digits.bytes == entry.pressed and 1 <= digits.size <= entry.max_digits
-    some(:too_long) => entry.pressed.size > entry.max_digits
+    none => pressed.is_empty()
+    some(:pin(digits)) => digits.bytes == pressed and 1 <= digits.size <= max_digits
+    some(:too_long) => pressed.size > max_digits
   }
 }

@@ -1,7 +1,7 @@
 // Debounces one keypad's matrix: scans go in, and key presses come out.
 import ./wire { Bitmap }
 
-const key_count = 12
+pub const key_count = 12
 
 // A key's bit in a Bitmap.
 pub type Key = Int where 0 <= it < key_count
@@ -15,7 +15,8 @@ type Contact { is_down: Bool = false, streak: u8 = 0 }
 pub type Debouncer {
   pub readonly count: DebounceCount,
   contacts: [Contact; key_count] = [Contact {}; key_count],
-  scans: ProofOnly<List<Bitmap>> = proof_only([]),
+  // Every bitmap that it has been given, in order.
+  pub readonly scans: ProofOnly<List<Bitmap>> = proof_only([]),
 }
   claim every key in 0..key_count { describes(@contacts[key], @scans, key, @count) }
 
@@ -25,10 +26,7 @@ pub fn Debouncer.new(count: DebounceCount) -> Debouncer { Debouncer { count } }
 pub fn Debouncer.scan(edit self, bitmap: Bitmap) -> Key? {
   claim @scans == old @scans + [bitmap] and @count == old @count
 
-  // A key is pressed exactly when it has been closed alone for long enough, and wasn't held.
-  claim every key in 0..key_count {
-    (result == key) == (scans_alone(@scans, key) >= @count and not is_held(old @scans, key, @count))
-  }
+  claim every key in 0..key_count { (result == key) == is_press(old @scans, bitmap, key, @count) }
 
   // A bitmap with several keys closed presses none.
   claim if result is not none { bitmap.count_ones() == 1 }
@@ -65,6 +63,12 @@ fn Contact.scan(edit self, reading: Reading, count: DebounceCount) -> Bool {
 
   self = Contact { is_down: not @is_down }
   @is_down
+}
+
+// A bitmap presses a key exactly when that has now been closed alone for long enough, and wasn't
+// held.
+pub spec fn is_press(earlier: [Bitmap], bitmap: Bitmap, key: Key, count: Int) -> Bool {
+  scans_alone(earlier + [bitmap], key) >= count and not is_held(earlier, key, count)
 }
 
 // How many of the latest scans in a row had this key closed, and no other.
