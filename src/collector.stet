@@ -153,6 +153,11 @@ pub fn Collector.next_deadline(self) -> MonotonicTime? {
     if @deadline_of(id) is some(deadline) { result is some(next) and next <= deadline }
   }
 
+  // It's some entry's deadline, so the server isn't woken for nothing.
+  claim if result is not none {
+    any device in @devices { @deadline_of(device.id) == result }
+  }
+
   (_, pressed_at) = try @typing.earliest()
   pressed_at + @settings.entry_timeout
 }
@@ -171,9 +176,26 @@ pub fn Collector.time_out(edit self, now: MonotonicTime) -> (DeviceId, Typed)? {
       and @deadline_of(id) is none
       and (old self).device(id) is some(before)
       and entry.is_outcome_of(typed, before.entry.pressed, @settings.max_digits)
-      and @device(id) is some(after)
-      and after.last_sequence == before.last_sequence
       and every other: DeviceId { other == id or @has_same_device(old self, other) }
+  }
+
+  // Its device only loses the digits. It keeps its number, its held keys and its length of silence.
+  claim if result is some((id, _)) {
+    (old self).device(id) is some(before)
+      and @device(id) is some(after)
+      and after.entry.pressed.is_empty()
+      and after.last_sequence == before.last_sequence
+      and identical(after.debouncer, before.debouncer)
+      and @last_heard(id) == (old self).last_heard(id)
+  }
+
+  // No entry that was due earlier is left waiting.
+  claim if result is some((id, _)) {
+    every other: DeviceId {
+      if @deadline_of(other) is some(later) {
+        (old self).deadline_of(id) is some(deadline) and deadline <= later
+      }
+    }
   }
 
   (slot, pressed_at) = try @typing.earliest()
