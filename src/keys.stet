@@ -71,9 +71,44 @@ pub spec fn is_press(earlier: [Bitmap], bitmap: Bitmap, key: Key, count: Int) ->
   scans_alone(earlier + [bitmap], key) >= count and not is_held(earlier, key, count)
 }
 
+// These two say what must never happen, in words that don't depend on how `is_press` is defined.
+
+// A key that bounced, or shared a scan with another, in the last `count` scans isn't pressed.
+pub proof fn a_bounce_never_counts(
+  earlier: [Bitmap],
+  bitmap: Bitmap,
+  key: Key,
+  count: DebounceCount,
+) {
+  require is_press(earlier, bitmap, key, count)
+  claim bitmap == 1 << key and earlier.size + 1 >= count
+  claim every at in earlier.size + 1 - count..earlier.size { earlier[at] == 1 << key }
+}
+
+// A key that was pressed at `pressed_at`, and has been closed in every scan since, isn't pressed
+// again.
+pub proof fn a_held_key_counts_once(
+  scans: [Bitmap],
+  pressed_at: Size,
+  bitmap: Bitmap,
+  key: Key,
+  count: DebounceCount,
+) {
+  require pressed_at < scans.size and is_press(scans[..pressed_at], scans[pressed_at], key, count)
+  require every at in pressed_at..scans.size { (scans[at] >> key) % 2 == 1 }
+  claim is_held(scans, key, count) and not is_press(scans, bitmap, key, count)
+
+  if pressed_at < scans.size - 1 {
+    a_held_key_counts_once(scans[..scans.size - 1], pressed_at, bitmap, key, count)
+  } else {
+    prove scans[..pressed_at] + [scans[pressed_at]] == scans
+  }
+}
+
 // How many of the latest scans in a row had this key closed, and no other.
 spec fn scans_alone(scans: [Bitmap], key: Key) -> Int {
-  claim result >= 0
+  claim 0 <= result <= scans.size
+  claim every at in scans.size - result..scans.size { scans[at] == 1 << key }
 
   last = scans.last() else return 0
   if last == 1 << key { scans_alone(scans[..scans.size - 1], key) + 1 } else { 0 }
