@@ -6,6 +6,7 @@ import net
 import queue
 import settings
 import tasks
+import ./pin { Pin }
 import ./wire { DeviceId }
 
 const outbox_size = 65_536
@@ -23,7 +24,7 @@ const pause_between_connections = 10ms
 
 pub type Ending = pound | timeout
 
-pub data Completed { device: DeviceId, pin: Text, ending: Ending, ended_at: MonotonicTime }
+pub data Completed { device: DeviceId, pin: Pin, ending: Ending, ended_at: MonotonicTime }
 
 pub shared port Outbox = queue.Queue<Completed> { handle }
 
@@ -89,9 +90,11 @@ fn drop_expired(edit batch: List<Completed>, now: MonotonicTime) {
 }
 
 // The ending comes last, so that a line that's cut off can't be taken for a shorter PIN.
-fn line_for(entry: Completed) -> Text { "{entry.device} {entry.pin} {entry.ending.name}\n" }
+fn line_for(entry: Completed) -> Text uses nothing {
+  "{entry.device} {entry.pin.expose()} {entry.ending.name}\n"
+}
 
-fn send(connection: net.Conn, batch: [Completed]) fails error.Error {
+fn send(connection: net.Conn, batch: [Completed]) fails error.Error uses network.io {
   connection.add(batch.map(line_for).join(""))
   _ = Net.shutdown(connection)
 

@@ -6,8 +6,8 @@ with fake_net, Outbox = new_outbox(), Log = system.FakeLog.new()
 
 const checker_port = 7001
 
-fn submit_pin(device: DeviceId, pin: Str, ending: Ending = :pound) {
-  expect submit(Completed { device, pin, ending, ended_at: Clock.monotonic() })
+fn submit_pin(device: DeviceId, digits: Str, ending: Ending = :pound) {
+  expect submit(Completed { device, pin: Pin(digits), ending, ended_at: Clock.monotonic() })
 }
 
 // Runs `producer` beside the delivery, and returns the lines that the checker got. The checker
@@ -85,7 +85,12 @@ test "an entry isn't sent again when the checker resets the connection" {
 
 test "a full outbox refuses an entry" {
   for _ in 0..outbox_size { submit_pin(1, "1") }
-  expect not submit(Completed { device: 2, pin: "2", ending: :pound, ended_at: Clock.monotonic() })
+  expect not submit(Completed {
+    device: 2,
+    pin: Pin("2"),
+    ending: :pound,
+    ended_at: Clock.monotonic(),
+  })
 }
 
 test "a backlog for a checker that never answers is dropped without a wait for each batch" {

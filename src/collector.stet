@@ -86,7 +86,7 @@ spec fn Collector.deadline_of(self, id: DeviceId) -> MonotonicTime? {
 pub data Outcome { effect: Effect, evicted: DeviceId? = none }
 
 // Call `time_out` first, until it returns none, or a late press would join an overdue entry.
-pub fn Collector.receive(edit self, scan: Scan, now: MonotonicTime) -> Outcome {
+pub fn Collector.receive(edit self, scan: Scan, now: MonotonicTime) -> Outcome uses nothing {
   // A stale scan changes nothing, not even how long its device has been silent.
   claim (result.effect is :stale)
     == ((old self).device(scan.device) is some(known) and device.is_stale(known, scan.sequence))
@@ -148,7 +148,7 @@ pub fn Collector.receive(edit self, scan: Scan, now: MonotonicTime) -> Outcome {
 }
 
 // Returns when the next entry will time out, if any has begun.
-pub fn Collector.next_deadline(self) -> MonotonicTime? {
+pub fn Collector.next_deadline(self) -> MonotonicTime? uses nothing {
   claim every id: DeviceId {
     if @deadline_of(id) is some(deadline) { result is some(next) and next <= deadline }
   }
@@ -163,7 +163,7 @@ pub fn Collector.next_deadline(self) -> MonotonicTime? {
 }
 
 // Ends the entry that's most overdue and returns it, or none if no entry is due.
-pub fn Collector.time_out(edit self, now: MonotonicTime) -> (DeviceId, Typed)? {
+pub fn Collector.time_out(edit self, now: MonotonicTime) -> (DeviceId, Typed)? uses nothing {
   claim if result is none {
     identical(self, old self) and every id: DeviceId {
       if @deadline_of(id) is some(deadline) { now < deadline }

@@ -1,5 +1,6 @@
 import tasks
 import ./keypads { closed }
+import ./pin { Pin }
 
 fn new_collector(max_devices: MaxDevices) -> Collector {
   Collector.new(Settings { max_devices, debounce: 1, max_digits: 4, entry_timeout: 5s }, [7; 16])
@@ -13,8 +14,8 @@ test "keypads that are used at the same time have their own entries and numbers"
   var collector = new_collector(2)
   expect collector.hear(1, 500, "1").effect == :pressed(none)
   expect collector.hear(2, 7, "2").effect == :pressed(none)
-  expect collector.hear(1, 501, "#").effect == :pressed(:pin("1"))
-  expect collector.hear(2, 8, "#").effect == :pressed(:pin("2"))
+  expect collector.hear(1, 501, "#").effect == :pressed(:pin(Pin("1")))
+  expect collector.hear(2, 8, "#").effect == :pressed(:pin(Pin("2")))
 }
 
 test "a full table evicts the device that has been silent for longest" {
@@ -40,7 +41,7 @@ test "a newcomer inherits nothing from the device whose slot it takes" {
   var collector = new_collector(1)
   _ = collector.hear(1, 9, "5")
   expect collector.hear(2, 3, "5") == Outcome { effect: :pressed(none), evicted: 1 }
-  expect collector.hear(2, 4, "#").effect == :pressed(:pin("5"))
+  expect collector.hear(2, 4, "#").effect == :pressed(:pin(Pin("5")))
 }
 
 test "a keypad that keeps scanning outlasts a flood of forged ids" {
@@ -50,7 +51,7 @@ test "a keypad that keeps scanning outlasts a flood of forged ids" {
     for forged in 1..100 { _ = collector.hear(u32(sequence * 100 + forged), 0, "9") }
   }
 
-  expect collector.hear(0, 4, "#").effect == :pressed(:pin("1234"))
+  expect collector.hear(0, 4, "#").effect == :pressed(:pin(Pin("1234")))
   expect collector.devices.size == 100
 }
 
@@ -65,9 +66,9 @@ test "an entry times out after its last press, whether or not its keypad keeps s
 
   expect collector.next_deadline() == start + 5s
   expect collector.time_out(start + 5s - 1us) is none
-  expect collector.time_out(start + 5s) == (2, :pin("2"))
+  expect collector.time_out(start + 5s) == (2, :pin(Pin("2")))
   expect collector.time_out(start + 5s) is none
-  expect collector.time_out(start + 9s) == (1, :pin("13"))
+  expect collector.time_out(start + 9s) == (1, :pin(Pin("13")))
   expect collector.next_deadline() is none
 }
 
@@ -84,5 +85,5 @@ test "a timeout of decades is kept exactly" {
   var collector = Collector.new(settings, [7; 16])
   _ = collector.hear(1, 0, "1")
   expect collector.time_out(Clock.monotonic() + forever - 1us) is none
-  expect collector.time_out(Clock.monotonic() + forever) == (1, :pin("1"))
+  expect collector.time_out(Clock.monotonic() + forever) == (1, :pin(Pin("1")))
 }

@@ -1,4 +1,5 @@
 import ./keypads { closed }
+import ./pin { Pin }
 
 expect is_newer(1, 0) and not is_newer(0, 1) and not is_newer(7, 7)
 expect is_newer(0, 0xffff_ffff) and not is_newer(0xffff_ffff, 0)
@@ -9,7 +10,7 @@ test "a PIN can be typed while the sequence number wraps" {
   expect device.accept(0xffff_fffe, closed("7")) == :no_press
   expect device.accept(0xffff_ffff, closed("7")) == :pressed(none)
   expect device.accept(0, closed("#")) == :no_press
-  expect device.accept(5, closed("#")) == :pressed(:pin("7"))
+  expect device.accept(5, closed("#")) == :pressed(:pin(Pin("7")))
 }
 
 test "copies of one scan don't debounce a key" {
@@ -25,7 +26,7 @@ test "a late scan doesn't release a held key, and nor does a timeout" {
   expect device.accept(2, closed("7")) == :pressed(none)
   expect device.accept(1, closed("")) == :stale
   expect device.accept(3, closed("7")) == :no_press
-  expect device.time_out() == :pin("7")
+  expect device.time_out() == :pin(Pin("7"))
   expect device.accept(4, closed("7")) == :no_press
   expect device.time_out() is none
 }

@@ -1,11 +1,12 @@
 // Assembles one keypad's key presses into a PIN entry.
 import ./keys { Key }
+import ./pin { Pin }
 
 pub type MaxDigits = u8 where it >= 1
 
 // What an entry held when it ended. The digits of one that ran past the maximum aren't given out,
 // since they could be taken for a shorter PIN.
-pub type Typed = pin(Text) | too_long
+pub type Typed = pin(Pin) | too_long
 
 // The keys' labels, row by row.
 const labels = "123456789*0#"
@@ -50,7 +51,7 @@ pub fn Entry.finish(edit self) -> Typed? {
 
   if not @is_begun() { return none }
   ended = replace(edit self, Entry.new(@max_digits))
-  if ended.is_too_long { :too_long } else { :pin(ended.digits) }
+  if ended.is_too_long { :too_long } else { :pin(Pin(ended.digits)) }
 }
 
 // Key 9 is star, 10 is zero and 11 is pound.
@@ -67,7 +68,7 @@ pub spec fn is_outcome_of_press(typed: Typed?, pressed: [u8], key: Key, max_digi
 pub spec fn is_outcome_of(typed: Typed?, pressed: [u8], max_digits: Int) -> Bool {
   match typed {
     none => pressed.is_empty()
-    some(:pin(digits)) => digits.bytes == pressed and 1 <= digits.size <= max_digits
+    some(:pin(given)) => given.bytes() == pressed and 1 <= pressed.size <= max_digits
     some(:too_long) => pressed.size > max_digits
   }
 }

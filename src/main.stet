@@ -10,6 +10,7 @@ import ./collector { Collector, MaxDevices, Settings }
 import ./entry { MaxDigits }
 import ./id_index { HashKey }
 import ./keys { DebounceCount }
+import ./pin
 import ./server { Devices }
 
 type Timeout = Duration where it > 0s, "must be more than 0s"
@@ -38,6 +39,19 @@ claim before Collector.new(limits, _) {
       and limits.entry_timeout == options.entry_timeout
   }
 }
+
+// A PIN's digits are only read for the checker's line, which only `send` asks for. Nothing else is
+// written to the network, so a keypad gets no reply.
+claim never uses pin.Pin.expose except [checker.line_for]
+claim never uses checker.line_for except [checker.send]
+
+claim never uses network except [
+  net.listen_udp,
+  LocalPort.of_socket,
+  Udp.receive,
+  Net.connect,
+  checker.send,
+]
 
 // The exit code is 2 for a bad option, and 1 for any other failure.
 fn main() {

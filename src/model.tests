@@ -4,6 +4,7 @@ import sim
 import ./collector { Collector, Outcome, Settings }
 import ./entry { Typed }
 import ./keypads { closed }
+import ./pin { Pin }
 import ./wire { Scan }
 
 type Keypad {
@@ -20,7 +21,7 @@ type Model { settings: Settings, keypads: List<Keypad> = [] }
 
 fn Keypad.finish(edit self, max_digits: Int) -> Typed? {
   digits = replace(edit @digits, "")
-  if digits == "" { none } else if digits.size > max_digits { :too_long } else { :pin(digits) }
+  if digits == "" { none } else if digits.size > max_digits { :too_long } else { :pin(Pin(digits)) }
 }
 
 // Returns the key that this scan presses, if any.
