@@ -11,8 +11,13 @@ fn submit_pin(device: DeviceId, digits: Str, ending: Ending = :pound) {
 }
 
 // Runs `producer` beside the delivery, and returns the lines that the checker got. The checker
-// takes the steps in `reply` after each line.
-fn lines_received(server: Server, reply: [Step] = [], producer: concurrent fn()) -> List<Text> {
+// takes the steps in `reply` after each line, and closes `linger_ms` after the last.
+fn lines_received(
+  server: Server,
+  reply: [Step] = [],
+  linger_ms: Int = 0,
+  producer: concurrent fn(),
+) -> List<Text> {
   checker = settings.parse_peer("127.0.0.1:7001") else panic("that is an address")
   var lines = List<Text>()
   outcome = with_peers(
@@ -26,7 +31,7 @@ fn lines_received(server: Server, reply: [Step] = [], producer: concurrent fn())
         steps.extend(reply)
       }
 
-      if event.kind is :ended { steps.push(Step { action: :close }) }
+      if event.kind is :ended { steps.push(Step { after_ms: linger_ms, action: :close }) }
       steps
     },
     () => {
@@ -52,12 +57,18 @@ fn two_entries_apart() {
 
 const both_lines: List<Text> = ["1 0042 pound", "4294967295 7 timeout"]
 
-fn warnings(text: Str) -> Int { Log.lines.count(line => line.contains(text)) }
+// The tests compare whole lines of the log, so that none can carry a PIN in any form.
+const too_old = "warn: dropped entries that couldn't reach the checker in time count=1"
+
+fn maybe_missed(reason: Str) -> Text {
+  "warn: the checker may have missed entries count=1 reason={reason}"
+}
 
 test "each entry is a line, whether or not the checker replies" {
   reply: List<Step> = each([], [test_peers.send(0, "ok\n")])
-  expect lines_received(Server { port: checker_port }, reply, two_entries_apart) == both_lines
-  expect warnings("") == 0
+  expect lines_received(Server { port: checker_port }, reply, producer: two_entries_apart)
+    == both_lines
+  expect Log.lines.is_empty()
 }
 
 test "entries wait for a checker that's restarting" {
@@ -68,19 +79,31 @@ test "entries wait for a checker that's restarting" {
 test "an entry that has waited over five seconds is dropped" {
   server = Server { port: checker_port, opens_at_ms: 5_100 }
   expect lines_received(server, producer: two_entries_apart) == both_lines[1..]
-  expect warnings("couldn't reach the checker in time count=1") == 1
+  expect Log.lines == [too_old]
 }
 
 test "a checker that never answers doesn't keep the delivery from ending" {
   server = Server { port: checker_port, dials: [:silent] }
   expect lines_received(server, producer: two_entries_apart).is_empty()
-  expect warnings("couldn't reach the checker in time count=1") == 2
+  expect Log.lines == [too_old, too_old]
 }
 
 test "an entry isn't sent again when the checker resets the connection" {
   reply = [Step { action: :reset }]
-  expect lines_received(Server { port: checker_port }, reply, two_entries_apart) == both_lines
-  expect warnings("the checker may have missed entries") == 2
+  expect lines_received(Server { port: checker_port }, reply, producer: two_entries_apart)
+    == both_lines
+  expect Log.lines == List.filled(2, maybe_missed("the connection was lost"))
+}
+
+test "a checker that echoes an entry and stays connected is left, and its reply isn't logged" {
+  reply = [test_peers.send(0, "1 0042 pound\n")]
+  expect lines_received(
+    Server { port: checker_port },
+    reply,
+    linger_ms: 10_000,
+    producer: two_entries_apart,
+  ) == both_lines
+  expect Log.lines == List.filled(2, maybe_missed("the peer timed out"))
 }
 
 test "a full outbox refuses an entry" {

@@ -61,6 +61,47 @@ test "a PIN reaches the checker once, and is never logged, even when it's replay
   })
 }
 
+// A leak needn't spell the PIN out, so this expects the very same output whatever was typed. The
+// malformed and the replayed datagram both have a key closed.
+test "the log doesn't depend on the keys that were pressed, whatever becomes of their entry" {
+  digits = each("9055", "1", "3872")
+  with_server(["--max-digits", "4", "--max-devices", "1"], () => {
+    since = checkpoint()
+    var keypad = Keypad { id: 17 }
+    keypad.type_in("{digits}#")
+    expect next_entries() == "17 {digits} pound\n"
+    keypad.type_in(digits)
+    expect next_entries(10s) == "17 {digits} timeout\n"
+    keypad.type_in("{digits}*")
+    expect since.log_lines().is_empty()
+
+    keypad.type_in("{digits.repeat(5)}#{digits.repeat(5)}")
+    wait(6s)
+    replayed = encode(Scan { device: 17, sequence: 1, bitmap: closed(digits[..1]) })
+    send(replayed)
+    send(replayed + [0])
+
+    keypad.type_in(digits)
+    keypad = Keypad { id: 18 }
+    keypad.type_in("{digits}#")
+    wait(10s)  // The checker doesn't accept this connection.
+    keypad.type_in("{digits}#")
+    expect next_entries() == "18 {digits} pound\n"
+    keypad.type_in(digits)
+    send_sigterm()
+
+    expect since.output() == "" and since.exit_codes() == [0]
+    expect since.log_lines() == [
+      "warn: dropped an entry with too many digits device=17",
+      "warn: dropped an entry with too many digits device=17",
+      `warn: discarded a stale or repeated datagram from="127.0.0.1:40001" device=17 sequence=1`,
+      `warn: discarded a malformed datagram from="127.0.0.1:40001" size=15`,
+      "warn: evicted the longest-silent device device=17 for=18",
+      "warn: dropped entries that couldn't reach the checker in time count=1",
+    ]
+  })
+}
+
 test "an entry times out though its keypad has gone silent" {
   with_server(["--entry-timeout", "2s"], () => {
     var keypad = Keypad { id: 17 }

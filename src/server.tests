@@ -9,6 +9,7 @@ import test_peers { Server, Step, with_peers }
 import ./checker { Outbox }
 import ./collector { Outcome, Settings }
 import ./keypads { closed, encode }
+import ./pin { Pin }
 import ./wire { Scan }
 
 // Every keypad counts from here, so its number wraps partway through.
@@ -158,4 +159,14 @@ test "whatever is lost or fails, no digit is made up or doubled, and no number g
     pins = lines.filter(line => line.starts_with("{device} ")).map(line => line.words().list()[1])
     expect is_subsequence(pins.join(""), keys)
   }
+}
+
+test "an entry that finds the outbox full is logged without its digits" {
+  var warnings = Warnings.new()
+  for _ in 0..=65_536 {
+    hand_over(edit warnings, 17, :pin(Pin("9055")), :pound, Clock.monotonic())
+  }
+
+  expect Log.lines
+    == ["warn: dropped an entry because too many are waiting for the checker device=17"]
 }
