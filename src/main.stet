@@ -40,6 +40,10 @@ claim before Collector.new(limits, _) {
   }
 }
 
+// Scans reach the table, and entries reach the outbox, only where claims say which may.
+claim never uses Devices except [server.collect]
+claim never uses checker.submit except [server.end_overdue_entry, server.handle_datagram]
+
 // A PIN's digits are only read for the checker's line, which only `send` asks for. Nothing else is
 // written to the network, so a keypad gets no reply.
 claim never uses pin.Pin.expose except [checker.line_for]

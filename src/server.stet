@@ -2,7 +2,7 @@
 import net
 import tasks
 import ./checker { Completed, Ending }
-import ./collector { Collector }
+import ./collector { Collector, Outcome }
 import ./entry { Typed }
 import ./warnings { Warnings }
 import ./wire { DeviceId }
@@ -14,6 +14,13 @@ pub shared port Devices = Collector { receive, time_out, next_deadline }
 
 // Returns true once it's canceled, or false if the socket fails.
 pub fn collect(socket: net.Socket) -> Bool {
+  // The table only gets a scan once it has said that no entry is overdue, so that a late press
+  // begins a new entry. The time that it's told was read after the datagram came.
+  claim before Devices.receive(_, now) { last Devices.time_out(now) returned none }
+  claim before Devices.time_out(now) {
+    after Udp.receive(_, _, _) returned _ { Clock.monotonic returned now }
+  }
+
   var warnings = Warnings.new(), datagram = List<u8>()
   datagram.reserve(max_datagram_size + 1)
   loop {
@@ -24,11 +31,8 @@ pub fn collect(socket: net.Socket) -> Bool {
     )
     if tasks.is_canceled() { return true }
 
-    // Timeouts come first, so that a late press begins a new entry.
     now = Clock.monotonic()
-    while Devices.time_out(now) is some((device, typed)) {
-      hand_over(edit warnings, device, typed, :timeout, now)
-    }
+    while end_overdue_entry(edit warnings, now) {}
 
     match received {
       :ok(_, sender) => handle_datagram(edit warnings, datagram, sender, now)
@@ -43,7 +47,37 @@ fn time_to_deadline() -> Duration {
   deadline - Clock.monotonic()
 }
 
+// Returns false if no entry is overdue.
+fn end_overdue_entry(edit warnings: Warnings, now: MonotonicTime) -> Bool {
+  // The checker is offered the PIN that timed out, once and as its own device's, and nothing else.
+  claim Devices.time_out.calls.size == 1 and checker.submit.calls.size <= 1
+  claim checker.submit called == (Devices.time_out returned some((_, :pin(_))))
+  claim before checker.submit(entry) {
+    last Devices.time_out(now) returned some((device, :pin(pin)))
+      and entry == Completed { device, pin, ending: :timeout, ended_at: now }
+  }
+
+  (device, typed) = Devices.time_out(now) else return false
+  hand_over(edit warnings, device, typed, :timeout, now)
+  true
+}
+
 fn handle_datagram(edit warnings: Warnings, datagram: [u8], sender: net.Peer, now: MonotonicTime) {
+  // The table gets the datagram's scan once, and nothing if it's malformed.
+  claim Devices.receive.calls.size == if wire.parse(datagram) is none { 0 } else { 1 }
+  claim before Devices.receive(scan, at) { scan == wire.parse(datagram) and at == now }
+
+  // The checker is offered the PIN that pound ended, once and as its own device's, and nothing
+  // else.
+  claim checker.submit.calls.size <= 1
+  claim checker.submit called
+    == (Devices.receive returned Outcome { effect: :pressed(some(:pin(_))), .. })
+  claim before checker.submit(entry) {
+    last Devices.receive(scan, _) returned outcome
+      and outcome.effect is :pressed(some(:pin(pin)))
+      and entry == Completed { device: scan.device, pin, ending: :pound, ended_at: now }
+  }
+
   scan = wire.parse(datagram) else return warnings.log(:malformed, () => [
     ("from", address_of(sender)),
     ("size", "{datagram.size}"),

@@ -2,12 +2,13 @@
 // and reordered. test_peers only dials over TCP, so it plays the checker, and `play` sends the
 // keypads' scripts over UDP.
 import fake_net { Network }
+import queue
 import settings
 import sim
 import system
 import test_peers { Server, Step, with_peers }
 import ./checker { Outbox }
-import ./collector { Outcome, Settings }
+import ./collector { Settings }
 import ./keypads { closed, encode }
 import ./pin { Pin }
 import ./wire { Scan }
@@ -169,4 +170,55 @@ test "an entry that finds the outbox full is logged without its digits" {
 
   expect Log.lines
     == ["warn: dropped an entry because too many are waiting for the checker device=17"]
+}
+
+// A table that never asks to be woken, as when the process doesn't get to run at a deadline.
+shared type Oversleeping { collector: Collector }
+
+Oversleeping is Devices {
+  fn receive(edit self, scan: Scan, now: MonotonicTime) -> Outcome { @collector.receive(scan, now) }
+  fn time_out(edit self, now: MonotonicTime) -> (DeviceId, Typed)? { @collector.time_out(now) }
+  fn next_deadline(self) -> MonotonicTime? { none }
+}
+
+fn new_oversleeping() -> Oversleeping {
+  Oversleeping {
+    collector: Collector.new(
+      Settings { max_devices: 3, debounce: 1, max_digits: 4, entry_timeout: 1s },
+      [7; 16],
+    ),
+  }
+}
+
+fn press(after_ms: Int, device: DeviceId, sequence: u32, key: Str) -> Step {
+  Step { after_ms, action: :send(encode(Scan { device, sequence, bitmap: closed(key) })) }
+}
+
+test "a late press doesn't join an overdue entry, even if it's what wakes the server"
+    with Devices = new_oversleeping() {
+  Network.set_faults(fake_net.no_faults)
+  socket = net.listen_udp("127.0.0.1", 8090)
+  _ = tasks.cancel_when(
+    () => collect(socket),
+    () => {
+      play([
+        press(0, 1, 1, "1"),
+        press(10, 2, 1, "2"),
+        press(2_000, 2, 2, "3"),
+        press(10, 2, 3, "#"),
+      ])
+      _ = tasks.sleep(100ms)
+    },
+  )
+
+  :ok(entries) =
+    queue.pop_many<Completed>(request => Outbox.handle(request), 10) else panic("there are entries")
+  expect entries.map(entry => (entry.device, entry.pin, entry.ending))
+    == [(1, Pin("1"), Ending.timeout), (2, Pin("2"), Ending.timeout), (2, Pin("3"), Ending.pound)]
+}
+
+test "the server gives up when its socket fails" {
+  socket = net.listen_udp("127.0.0.1", 8090)
+  Udp.receive.answer_next(each(:closed, :malformed))
+  expect not collect(socket)
 }
