@@ -35,12 +35,26 @@ fn outbox(take request: queue.Request<Completed>) -> queue.Response<Completed> {
 pub fn new_outbox() -> queue.Queue<Completed> { queue.Queue<Completed>.new(outbox_size) }
 
 // Never waits. Returns false, and drops the entry, if the outbox is full.
-pub fn submit(take entry: Completed) -> Bool { queue.try_put(outbox, entry) }
+pub fn submit(take entry: Completed) -> Bool {
+  claim Outbox.handle.calls.size == 1
+  claim before Outbox.handle(request) { request is :put(queued) and queued == entry }
+
+  queue.try_put(outbox, entry)
+}
 
 pub fn close_outbox() { queue.close(outbox) }
 
 // Returns once the outbox is closed, and each entry in it has been sent or dropped.
 pub fn deliver(checker: settings.Peer) {
+  // Each batch that's taken from the outbox is delivered at most once, and nothing is put back.
+  claim before deliver_batch(_, batch) {
+    last queue.pop_many<Completed>(_, _) returned :ok(popped)
+      and batch == popped
+      and deliver_batch.calls.size < queue.pop_many.calls.size
+  }
+
+  claim before Outbox.handle(request) { request is not :put(_) }
+
   while queue.pop_many(outbox, max_batch_size) is :ok(batch) {
     deliver_batch(checker, batch)
     _ = tasks.sleep(pause_between_connections)
@@ -51,6 +65,18 @@ pub fn deliver(checker: settings.Peer) {
 fn deliver_batch(checker: settings.Peer, take batch: List<Completed>) {
   // Only connecting is tried again. A write that failed may still have opened a door.
   claim Net.write.calls.size <= 1
+
+  // Only this batch's entries are sent, none more often than it's in the batch, and none that was
+  // over 5 seconds old when the clock was read after connecting.
+  claim before send(_, sent) {
+    every entry in sent { sent.count_of(entry) <= batch.count_of(entry) }
+  }
+
+  claim before send(_, sent) {
+    last Clock.monotonic returned now
+      and every entry in sent { now - entry.ended_at <= 5s }
+      and after Net.connect(_, _) returned _ { Clock.monotonic called }
+  }
 
   connection = connect_in_time(checker, edit batch) else return
   tasks.limit_waits(send_timeout, () => send(connection, batch)) catch e {
@@ -91,13 +117,25 @@ fn drop_expired(edit batch: List<Completed>, now: MonotonicTime) {
 
 // The ending comes last, so that a line that's cut off can't be taken for a shorter PIN.
 fn line_for(entry: Completed) -> Text uses nothing {
+  claim result.bytes == line_of(entry)
+
   "{entry.device} {entry.pin.expose()} {entry.ending.name}\n"
 }
 
 fn send(connection: net.Conn, batch: [Completed]) fails error.Error uses network.io {
+  // It writes a line for each entry, in order, and nothing else.
+  claim never uses network except [Net.write, Net.shutdown, net.Conn.next]
+  claim Net.write.calls.size == 1
+  claim before Net.write(_, bytes) { bytes == batch.flat_map(entry => line_of(entry)) }
+
   connection.add(batch.map(line_for).join(""))
   _ = Net.shutdown(connection)
 
   // Wait for the checker to close. Closing first, with a reply unread, would reset the connection.
   while connection.next() is not none {}
+}
+
+spec fn line_of(entry: Completed) -> [u8] {
+  ending = if entry.ending is :pound { " pound\n" } else { " timeout\n" }
+  signed_decimal(entry.device) + [' '] + entry.pin.bytes() + ending.bytes
 }

@@ -44,6 +44,11 @@ claim before Collector.new(limits, _) {
 claim never uses Devices except [server.collect]
 claim never uses checker.submit except [server.end_overdue_entry, server.handle_datagram]
 
+// From the outbox, there's one way to the checker.
+claim never uses Outbox except [checker.submit, checker.close_outbox, checker.deliver]
+claim never uses checker.deliver_batch except [checker.deliver]
+claim never uses checker.send except [checker.deliver_batch]
+
 // A PIN's digits are only read for the checker's line, which only `send` asks for. Nothing else is
 // written to the network, so a keypad gets no reply.
 claim never uses pin.Pin.expose except [checker.line_for]
