@@ -60,8 +60,8 @@ const both_lines: List<Text> = ["1 0042 pound", "4294967295 7 timeout"]
 // The tests compare whole lines of the log, so that none can carry a PIN in any form.
 const too_old = "warn: dropped entries that couldn't reach the checker in time count=1"
 
-fn maybe_missed(reason: Str) -> Text {
-  "warn: the checker may have missed entries count=1 reason={reason}"
+fn maybe_missed(reason: Str, count: Int = 1) -> Text {
+  "warn: the checker may have missed entries count={count} reason={reason}"
 }
 
 test "each entry is a line, whether or not the checker replies" {
@@ -122,4 +122,43 @@ test "a backlog for a checker that never answers is dropped without a wait for e
   expect lines_received(Server { port: checker_port, dials: [:silent] }, producer: () => {})
     .is_empty()
   expect Clock.monotonic() - started < 7s
+}
+
+test "a backlog of several batches arrives whole, once and in order" {
+  count = 2 * max_batch_size + 1
+  for device in 0..count { submit_pin(u32(device), "1") }
+  expect lines_received(Server { port: checker_port }, producer: () => {})
+    == List.filled_by(count, device => "{device} 1 pound")
+}
+
+test "only the entries of a batch that are too old are dropped" {
+  submit_pin(1, "1")
+  _ = tasks.sleep(1s)
+  submit_pin(2, "2")
+  server = Server { port: checker_port, opens_at_ms: 4_500 }
+  expect lines_received(server, producer: () => {}) == ["2 2 pound"]
+  expect Log.lines == [too_old]
+}
+
+test "an entry that gets too old while its connection opens is dropped" {
+  submit_pin(1, "1")
+  _ = tasks.sleep(4_500ms)
+  server = Server { port: checker_port, dials: [:delay(900)] }
+  expect lines_received(server, producer: () => {}).is_empty()
+  expect Log.lines == [too_old]
+}
+
+test "a batch that's cut off partway isn't sent again, and doesn't hold up the next" {
+  longest = "7".repeat(255)
+  for device in 0..max_batch_size { submit_pin(u32(device), longest) }
+  submit_pin(9_999, "5")
+  lines =
+    lines_received(Server { port: checker_port }, [Step { action: :reset }], producer: () => {})
+  expect 1 < lines.size < max_batch_size
+  expect lines
+    == List.filled_by(lines.size - 1, device => "{device} {longest} pound") + ["9999 5 pound"]
+  expect Log.lines == [
+    maybe_missed("the connection is closed for writing", count: max_batch_size),
+    maybe_missed("the connection was lost"),
+  ]
 }

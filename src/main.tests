@@ -129,6 +129,17 @@ test "the debounce count and the maximum come from the options" {
   })
 }
 
+test "by default a press takes 3 scans, a PIN has up to 8 digits, and an entry lasts 5 seconds" {
+  with_server(scenario: () => {
+    var keypad = Keypad { id: 17 }
+    keypad.type_in("123456789#")
+    keypad.hold("9", 2)
+    keypad.type_in("12345678")
+    expect next_entries(4_900ms) == ""
+    expect next_entries(200ms) == "17 12345678 timeout\n"
+  })
+}
+
 test "an eviction is logged, and the evicted keypad's unfinished entry is dropped" {
   with_server(["--max-devices", "2"], () => {
     since = checkpoint()
@@ -166,6 +177,19 @@ test "SIGTERM stops the server at once, and an unfinished entry isn't handed ove
     send_sigterm()
     expect since.exit_codes() == [0] and checkpoint().at - since.at < 1000
     expect next_entries() == ""
+  })
+}
+
+test "SIGTERM waits for a checker that's down, until an entry that had ended is too old" {
+  with_server(scenario: () => {
+    close("checker")
+    var keypad = Keypad { id: 17 }
+    keypad.type_in("12#")
+    since = checkpoint()
+    send_sigterm()
+    expect since.exit_codes() == [0] and 4_900 < checkpoint().at - since.at < 5_500
+    expect since.log_lines()
+      == ["warn: dropped entries that couldn't reach the checker in time count=1"]
   })
 }
 
