@@ -78,6 +78,14 @@ fn deliver_batch(checker: settings.Peer, take batch: List<Completed>) {
       and after Net.connect(_, _) returned _ { Clock.monotonic called }
   }
 
+  // Unless the task is interrupted, an entry only goes unsent because it got too old.
+  claim every entry in old batch {
+    (any send(_, sent) returned _ { sent.has(entry) })
+      or (any send(_, sent) failed _ { sent.has(entry) })
+      or got_too_old(entry)
+      or wait_to_retry returned false
+  }
+
   connection = connect_in_time(checker, edit batch) else return
   tasks.limit_waits(send_timeout, () => send(connection, batch)) catch e {
     logging.warn("the checker may have missed entries", [
@@ -89,8 +97,13 @@ fn deliver_batch(checker: settings.Peer, take batch: List<Completed>) {
 
 // Drops entries as they get too old. Returns none if that leaves nothing to send.
 fn connect_in_time(checker: settings.Peer, edit batch: List<Completed>) -> net.Conn? {
+  claim every entry in old batch { batch.has(entry) or got_too_old(entry) }
+  claim if result is none { batch.is_empty() or wait_to_retry returned false }
+
   var connection: net.Conn? = none
   loop {
+    invariant every entry in old batch { batch.has(entry) or got_too_old(entry) }
+
     drop_expired(edit batch, Clock.monotonic())
     if batch.is_empty() { return none }
     if connection is not none { return connection }
@@ -98,10 +111,17 @@ fn connect_in_time(checker: settings.Peer, edit batch: List<Completed>) -> net.C
     attempt = tasks.limit_waits(connect_timeout, () => Net.connect(checker.host, checker.port))
     match take attempt {
       :ok(opened) => connection = opened
-      else => if tasks.sleep(retry_delay) is not :woke { return none }
+      else => if not wait_to_retry() { return none }
     }
   }
 }
+
+spec fn got_too_old(entry: Completed) -> Bool {
+  any Clock.monotonic returned now { now - entry.ended_at > 5s }
+}
+
+// Returns false if the task is interrupted.
+fn wait_to_retry() -> Bool { tasks.sleep(retry_delay) is :woke }
 
 fn drop_expired(edit batch: List<Completed>, now: MonotonicTime) {
   claim batch == (old batch).filter(entry => now - entry.ended_at <= max_age)

@@ -42,6 +42,8 @@ claim before Collector.new(limits, _) {
 
 // Scans reach the table, and entries reach the outbox, only where claims say which may.
 claim never uses Devices except [server.collect]
+claim never uses Devices.receive except [server.handle_datagram]
+claim never uses Devices.time_out except [server.end_overdue_entry]
 claim never uses checker.submit except [server.end_overdue_entry, server.handle_datagram]
 
 // From the outbox, there's one way to the checker.
@@ -64,6 +66,8 @@ claim never uses network except [
 
 // The exit code is 2 for a bad option, and 1 for any other failure.
 fn main() {
+  claim if server.collect returned false { fails }
+
   options = cli.read<Options>("keypad-collector")
   Options { debounce, max_digits, entry_timeout, max_devices, .. } = options
   devices =

@@ -210,4 +210,12 @@ test "an option that's out of range is refused" {
   })
 }
 
+test "the table holds 65,536 devices by default" {
+  scenarios.run(main, autostart: false, () => {
+    help = scenarios.run_command("--help").stdout
+    expect help.lines()
+      .any(line => line.contains("--max-devices") and line.ends_with("(65536 by default)"))
+  })
+}
+
 test "each run has its own hash key" { expect new_hash_key() != new_hash_key() }

@@ -21,6 +21,11 @@ pub fn collect(socket: net.Socket) -> Bool {
     after Udp.receive(_, _, _) returned _ { Clock.monotonic returned now }
   }
 
+  // Each datagram is handled before the next is read.
+  claim before Udp.receive(_, _, _) {
+    after Udp.receive(_, _, _) returned :ok(_, _) { handle_datagram called }
+  }
+
   var warnings = Warnings.new(), datagram = List<u8>()
   datagram.reserve(max_datagram_size + 1)
   loop {
