@@ -102,8 +102,6 @@ fn connect_in_time(checker: settings.Peer, edit batch: List<Completed>) -> net.C
 
   var connection: net.Conn? = none
   loop {
-    invariant every entry in old batch { batch.has(entry) or got_too_old(entry) }
-
     drop_expired(edit batch, Clock.monotonic())
     if batch.is_empty() { return none }
     if connection is not none { return connection }

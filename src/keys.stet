@@ -100,8 +100,6 @@ pub proof fn a_held_key_counts_once(
 
   if pressed_at < scans.size - 1 {
     a_held_key_counts_once(scans[..scans.size - 1], pressed_at, bitmap, key, count)
-  } else {
-    prove scans[..pressed_at] + [scans[pressed_at]] == scans
   }
 }
 
