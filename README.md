@@ -53,19 +53,29 @@ The collector connects over TCP, writes a line for each waiting entry, and shuts
 A line has the device, the digits and what ended the entry. It's sent at most once. An entry that can't be sent within 5 seconds is dropped, so that a door doesn't open long after someone has left.
 
 ## What's proved
-- A datagram is read as a scan exactly when it has the format above.
+Of the table, by the calls that the server makes:
 - For a device in the table, a scan is stale exactly when its number isn't newer, and a stale scan changes nothing.
-- The debouncer reports a press exactly when a key has been the only one closed for the debounce count, and hasn't already counted since it was last open for that long.
+- Any other scan is a press exactly when a key has been the only one closed for the debounce count, and hasn't already counted since it was last open for that long. So a bounce never counts, and a held key counts once.
 - A bitmap with several keys closed leaves the entry as it was.
 - An entry never holds more than the maximum. The PIN that it gives is every digit pressed since it began, in order, and it gives none if there were too many.
-- The table never grows past its size, or holds an id twice. Only a new device evicts, only from a full table, and no device has been silent for longer than the one that goes. Apart from that, a scan touches only its own device.
-- Only a press puts off an entry's timeout. When the table is asked for entries that have timed out, it gives none early, and leaves none that's due.
-- A batch of entries is written to the checker at most once.
+- The table never grows past its size, or holds an id twice. Only a new device evicts, only from a full table, and no device has been silent for longer than the one that goes. The newcomer inherits no keys or digits. Apart from that, a scan touches only its own device.
+- Only a press puts off an entry's timeout. When the table is asked for entries that have timed out, it gives none early, and leaves none that's due. The device loses its digits, and keeps its number, its held keys and its length of silence.
+- Each id is in the bucket that its SipHash picks, under a key of 16 bytes that the run drew at random. There's a bucket for each device that the table can hold. That SipHash then spreads out chosen ids is only tested.
+- The table's limits are those of the options.
+
+Of the server around it:
+- A datagram is read as a scan exactly when it has the format above, and the table gets that scan once. It first gives up every overdue entry, by a time that was read after the datagram came, so a late press begins a new entry.
+- Each PIN that the table gives is offered to the outbox once, with its device and what ended it. Nothing else is.
+- A batch that's taken from the outbox is written at most once, as a line for each entry, with none added or repeated. An entry that's over 5 seconds old once the connection has opened is left out, and no other is, unless the delivery is interrupted. That doesn't say when the line arrives, or that it does.
+- If the loop that reads datagrams reports that its socket failed, the server ends with a failure.
+
+The compiler also checks that a completed PIN can't be printed, that its digits are only read to make the checker's line, and that nothing else is written to the network.
 
 ## What's only tested
-- That the parts are joined up properly, from a datagram to the checker's line, and that the server asks for timeouts on time. The table is compared with a plain model, and a simulation has several keypads type while datagrams bounce, repeat, arrive out of order and get lost.
-- That the hash spreads out chosen ids, and has a new key for each run.
-- The outbox, the 5-second limit, shutdown, the log's limits, and that no PIN is logged.
+- That the parts are joined up properly, from a datagram to the checker's line, and that the server wakes for a timeout on time. The table is compared with a plain model, and a simulation has several keypads type while datagrams bounce, repeat, arrive out of order and get lost.
+- That the outbox passes on each entry once and in order, and refuses one when it's full.
+- That the log shows no keys. The compiler's check doesn't cover a raw bitmap, or the reason why a write failed. So tests expect exact lines for an entry that's delivered, timed out, cleared, too long, replayed, evicted, too old, cut off or refused by the outbox.
+- Shutdown, the options' defaults and the log's limits.
 - The built server, with the longest PIN, and with a flood of forged ids through the largest table.
 
-That the clock never goes backwards is checked at run time.
+That the clock never goes backwards is checked at run time. The server isn't proved free of panics.
