@@ -3,6 +3,7 @@
 import contextlib
 import itertools
 import os
+import select
 import socket
 import struct
 import subprocess
@@ -71,6 +72,31 @@ def check_longest_pin_outlasts_shutdown():
         assert server.wait(10) == 0
 
 
+def check_nothing_is_sent_late():
+    """A checker takes the start of a backlog and stalls. It never gets the rest."""
+    devices = range(1_000, 2_000)
+    with running("--debounce", "1") as (server, udp, checker):
+        checker.setsockopt(socket.SOL_SOCKET, socket.SO_RCVBUF, 1024)
+        for device in devices:
+            for sequence, bitmap in enumerate(bitmaps("1#", 1)):
+                udp.send(datagram(device, sequence, bitmap))
+            time.sleep(0.001)
+        checker.listen()
+        time.sleep(6)
+        server.terminate()
+        assert server.wait(10) == 0
+
+        in_time = 0
+        while select.select([checker], [], [], 0)[0]:
+            connection, _ = checker.accept()
+            with connection, contextlib.suppress(ConnectionResetError):
+                connection.settimeout(20)
+                arrived = connection.recv(1 << 20, socket.MSG_PEEK)
+                in_time += len(connection.recv(len(arrived)))
+                assert connection.recv(100) == b"", "entries were sent over 6 seconds late"
+        assert 0 < in_time < len("1000 1 pound\n") * len(devices), "the checker never stalled"
+
+
 def check_flood():
     """A real keypad still gets through while forged ids churn a full table."""
     with running("--max-devices", str(TABLE_SIZE)) as (server, udp, checker):
@@ -99,4 +125,5 @@ def check_flood():
 
 
 check_longest_pin_outlasts_shutdown()
+check_nothing_is_sent_late()
 check_flood()
