@@ -78,6 +78,12 @@ fn deliver_batch(checker: settings.Peer, take batch: List<Completed>) {
       and after Net.connect(_, _) returned _ { Clock.monotonic called }
   }
 
+  // Nothing is left for the system to send later: the checker's machine has it all, or the
+  // connection is reset.
+  claim after Net.write(_, _) returned _ {
+    last Net.unacked_bytes(_) returned 0 or net.reset called
+  }
+
   // Unless the task is interrupted, an entry only goes unsent because it got too old.
   claim every entry in old batch {
     (any send(_, sent) returned _ { sent.has(entry) })

@@ -11,11 +11,13 @@ fn submit_pin(device: DeviceId, digits: Str, ending: Ending = :pound) {
 }
 
 // Runs `producer` beside the delivery, and returns the lines that the checker got. The checker
-// takes the steps in `reply` after each line, and closes `linger_ms` after the last.
+// takes the steps in `on_open` when a connection opens and those in `reply` after each line, and
+// closes `linger_ms` after the last.
 fn lines_received(
   server: Server,
   reply: [Step] = [],
   linger_ms: Int = 0,
+  on_open: [Step] = [],
   producer: concurrent fn(),
 ) -> List<Text> {
   checker = settings.parse_peer("127.0.0.1:7001") else panic("that is an address")
@@ -26,6 +28,7 @@ fn lines_received(
     [],
     (event, received) => {
       var steps = List<Step>()
+      if event.kind is :opened { steps.extend(on_open) }
       while test_peers.read_line(edit received) is some(line) {
         lines.push(line.utf8_lossy())
         steps.extend(reply)
@@ -161,4 +164,56 @@ test "a batch that's cut off partway isn't sent again, and doesn't hold up the n
     maybe_missed("the connection is closed for writing", count: max_batch_size),
     maybe_missed("the connection was lost"),
   ]
+}
+
+// The simulated network says that every write is acknowledged at once. With this, none is until the
+// stall is over.
+type Stalled { until: MonotonicTime }
+
+Stalled is Net {
+  forward listen,
+    listen_as,
+    accept,
+    connect,
+    connect_public,
+    read,
+    write,
+    write_pieces,
+    write_counted,
+    read_some,
+    peek,
+    write_some,
+    wait_for_any,
+    wait_for_close,
+    bytes_written,
+    peer_key,
+    cancel_on_close,
+    shutdown,
+    cancel_holder,
+    close,
+    reset_on_close,
+    is_open,
+    keep_open,
+    attach_to_task
+
+  fn unacked_bytes(self, connection: net.Conn) -> Int {
+    if Clock.monotonic() < @until { Net.bytes_written(connection) } else { 0 }
+  }
+}
+
+test "an entry whose connection stalls arrives if it's still in time, and otherwise never" {
+  waited_ms = each(0, 3_000)
+  stall_ms = each(500, 1_900, 2_100, 4_900, 5_100, 30_000)
+  shuts_down_first = each(false, true)
+
+  submit_pin(1, "1")
+  _ = tasks.sleep(waited_ms * 1ms)
+  var on_open: List<Step> = if shuts_down_first { [Step { action: :shutdown }] } else { [] }
+  on_open.push(Step { action: :limit_reads(0, 1) })
+  on_open.push(Step { after_ms: stall_ms, action: :limit_reads(1_000, 1) })
+  lines = with Net = Stalled { until: Clock.monotonic() + stall_ms * 1ms } {
+    lines_received(Server { port: checker_port }, on_open: on_open, producer: () => {})
+  }
+
+  expect lines == if waited_ms + stall_ms < 5_000 { ["1 1 pound"] } else { [] }
 }
