@@ -50,7 +50,7 @@ The collector connects over TCP, writes a line for each waiting entry, and shuts
     17 1234 pound
     23 0042 timeout
 
-A line has the device, the digits and what ended the entry. It's sent at most once. An entry that can't be sent within 5 seconds is dropped, so that a door doesn't open long after someone has left.
+A line has the device, the digits and what ended the entry. It's sent at most once. An entry that can't be sent within 5 seconds is dropped, so that a door doesn't open long after someone has left. If a connection stalls, it's reset when its oldest entry is 5 seconds old, or up to a second later. A line that has reached the checker's machine can't be taken back, however late the checker reads it.
 
 ## What's proved
 Of the table, by the calls that the server makes:
@@ -67,6 +67,7 @@ Of the server around it:
 - A datagram is read as a scan exactly when it has the format above, and the table gets that scan once. It first gives up every overdue entry, by a time that was read after the datagram came, so a late press begins a new entry.
 - Each PIN that the table gives is offered to the outbox once, with its device and what ended it. Nothing else is.
 - A batch that's taken from the outbox is written at most once, as a line for each entry, with none added or repeated. An entry that's over 5 seconds old once the connection has opened is left out, and no other is, unless the delivery is interrupted. That doesn't say when the line arrives, or that it does.
+- After a write, the connection is reset unless the system says that the checker's machine has all of it. That this happens on time is only tested.
 - If the loop that reads datagrams reports that its socket failed, the server ends with a failure.
 
 The compiler also checks that a completed PIN can't be printed, that its digits are only read to make the checker's line, and that nothing else is written to the network.

@@ -18,6 +18,7 @@ const max_age = 5s
 const connect_timeout = 1s
 const send_timeout = 1s
 const retry_delay = 250ms
+const receipt_poll_interval = 10ms
 
 // Keeps a flood of entries from using up this machine's ports.
 const pause_between_connections = 10ms
@@ -93,12 +94,32 @@ fn deliver_batch(checker: settings.Peer, take batch: List<Completed>) {
   }
 
   connection = connect_in_time(checker, edit batch) else return
-  tasks.limit_waits(send_timeout, () => send(connection, batch)) catch e {
+  var problem: LogLine? = none
+  tasks.limit_waits(send_timeout, () => send(connection, batch)) catch e { problem = "{e}" }
+
+  // After an ordinary close, the system would go on trying to send for minutes.
+  if not wait_for_receipt(connection, deadline: batch[0].ended_at + max_age) {
+    net.reset(connection)
+    problem = problem else "they weren't all received"
+  }
+
+  if problem is some(reason) {
     logging.warn("the checker may have missed entries", [
       ("count", "{batch.size}"),
-      ("reason", "{e}"),
+      ("reason", reason),
     ])
   }
+}
+
+// Returns true once the checker's machine has all that was written, or false if the connection
+// breaks or the deadline passes first.
+fn wait_for_receipt(connection: net.Conn, deadline: MonotonicTime) -> Bool {
+  while Net.unacked_bytes(connection) > 0 {
+    if Net.peek(connection) is :broken or Clock.monotonic() >= deadline { return false }
+    if tasks.sleep(receipt_poll_interval) is not :woke { return false }
+  }
+
+  true
 }
 
 // Drops entries as they get too old. Returns none if that leaves nothing to send.

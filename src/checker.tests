@@ -217,3 +217,15 @@ test "an entry whose connection stalls arrives if it's still in time, and otherw
 
   expect lines == if waited_ms + stall_ms < 5_000 { ["1 1 pound"] } else { [] }
 }
+
+test "a stalled connection that breaks is logged once, and isn't waited for" {
+  submit_pin(1, "1")
+  started = Clock.monotonic()
+  on_open = [Step { action: :limit_reads(0, 1) }, Step { after_ms: 1_500, action: :reset }]
+  lines = with Net = Stalled { until: started + 30s } {
+    lines_received(Server { port: checker_port }, on_open: on_open, producer: () => {})
+  }
+
+  expect lines.is_empty() and Clock.monotonic() - started < 2s
+  expect Log.lines == [maybe_missed("the peer timed out")]
+}

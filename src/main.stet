@@ -61,6 +61,9 @@ claim never uses network except [
   LocalPort.of_socket,
   Udp.receive,
   Net.connect,
+  Net.unacked_bytes,
+  Net.peek,
+  net.reset,
   checker.send,
 ]
 

@@ -72,16 +72,21 @@ def check_longest_pin_outlasts_shutdown():
         assert server.wait(10) == 0
 
 
+def build_backlog(udp, checker):
+    """Ends more entries than the checker can buffer, before it listens. Returns their lines' size."""
+    checker.setsockopt(socket.SOL_SOCKET, socket.SO_RCVBUF, 1024)
+    for device in range(1_000, 2_000):
+        for sequence, bitmap in enumerate(bitmaps("1#", 1)):
+            udp.send(datagram(device, sequence, bitmap))
+        time.sleep(0.001)
+    checker.listen()
+    return 1_000 * len("1000 1 pound\n")
+
+
 def check_nothing_is_sent_late():
     """A checker takes the start of a backlog and stalls. It never gets the rest."""
-    devices = range(1_000, 2_000)
     with running("--debounce", "1") as (server, udp, checker):
-        checker.setsockopt(socket.SOL_SOCKET, socket.SO_RCVBUF, 1024)
-        for device in devices:
-            for sequence, bitmap in enumerate(bitmaps("1#", 1)):
-                udp.send(datagram(device, sequence, bitmap))
-            time.sleep(0.001)
-        checker.listen()
+        backlog_size = build_backlog(udp, checker)
         time.sleep(6)
         server.terminate()
         assert server.wait(10) == 0
@@ -94,7 +99,18 @@ def check_nothing_is_sent_late():
                 arrived = connection.recv(1 << 20, socket.MSG_PEEK)
                 in_time += len(connection.recv(len(arrived)))
                 assert connection.recv(100) == b"", "entries were sent over 6 seconds late"
-        assert 0 < in_time < len("1000 1 pound\n") * len(devices), "the checker never stalled"
+        assert 0 < in_time < backlog_size, "the checker never stalled"
+
+
+def check_unread_entries_are_logged():
+    """A checker shuts down its side first, as if it had finished, and then closes without reading."""
+    with running("--debounce", "1") as (_, udp, checker):
+        build_backlog(udp, checker)
+        assert next_entries(checker).startswith("1000 1 pound\n")
+        with checker.accept()[0] as connection:
+            connection.shutdown(socket.SHUT_WR)
+            time.sleep(0.3)
+        wait_until_logged("reason=they weren't all received")
 
 
 def check_flood():
@@ -126,4 +142,5 @@ def check_flood():
 
 check_longest_pin_outlasts_shutdown()
 check_nothing_is_sent_late()
+check_unread_entries_are_logged()
 check_flood()
