@@ -229,3 +229,16 @@ test "a stalled connection that breaks is logged once, and isn't waited for" {
   expect lines.is_empty() and Clock.monotonic() - started < 2s
   expect Log.lines == [maybe_missed("the peer timed out")]
 }
+
+test "a checker that resets every connection doesn't flood the log" {
+  lines = lines_received(Server { port: checker_port }, [Step { action: :reset }], producer: () => {
+    for _ in 0..500 {
+      submit_pin(1, "1")
+      _ = tasks.sleep(20ms)
+    }
+  })
+
+  // That took 10 seconds, so there's room for the burst and 100 more.
+  expect lines.size == 500 and 190 <= Log.lines.size <= 200
+  expect Log.lines.last() == maybe_missed("the connection was lost") + " skipped=4"
+}
