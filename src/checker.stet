@@ -7,6 +7,7 @@ import queue
 import settings
 import tasks
 import ./pin { Pin }
+import ./warnings { Warnings }
 import ./wire { DeviceId }
 
 const outbox_size = 65_536
@@ -55,6 +56,9 @@ pub fn deliver(checker: settings.Peer) {
   }
 
   claim before Outbox.handle(request) { request is not :put(_) }
+
+  // Every line that's logged is held to its kind's limit.
+  claim never uses Log except [Warnings.log]
 
   while queue.pop_many(outbox, max_batch_size) is :ok(batch) {
     deliver_batch(checker, batch)

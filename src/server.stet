@@ -26,6 +26,9 @@ pub fn collect(socket: net.Socket) -> Bool {
     after Udp.receive(_, _, _) returned :ok(_, _) { handle_datagram called }
   }
 
+  // Every line that's logged is held to its kind's limit.
+  claim never uses Log except [Warnings.log]
+
   var warnings = Warnings.new(), datagram = List<u8>()
   datagram.reserve(max_datagram_size + 1)
   loop {
