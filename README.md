@@ -30,7 +30,7 @@ A second run against the same server is a replay, and is discarded.
 | `--entry-timeout` | 5s | How long after its last press an entry ends |
 | `--max-devices` | 65536 | The table's size (1 to 1,000,000, which takes about 220 MB) |
 
-Evictions, discarded datagrams and dropped entries are logged to standard error, without any digits. After a burst of 100, each kind of line that a datagram can cause is held to 10 a second, and its next line says how many were `skipped`. SIGTERM stops the server.
+Evictions, discarded datagrams and dropped entries are logged to standard error, without any digits. After a burst of 100, each kind of line is held to 10 a second, and its next line says how many were `skipped`. SIGTERM stops the server.
 
 ## Keypads
 A keypad sends one 14-byte datagram for each scan, and gets no reply. Numbers are big-endian.

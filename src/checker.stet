@@ -1,7 +1,6 @@
 // Hands completed entries to the checker over TCP, a line for each. They wait in an outbox, so that
 // a slow checker doesn't hold up the keypads' datagrams.
 import error
-import logging
 import net
 import queue
 import settings
@@ -60,14 +59,15 @@ pub fn deliver(checker: settings.Peer) {
   // Every line that's logged is held to its kind's limit.
   claim never uses Log except [Warnings.log]
 
+  var warnings = Warnings.new()
   while queue.pop_many(outbox, max_batch_size) is :ok(batch) {
-    deliver_batch(checker, batch)
+    deliver_batch(checker, batch, edit warnings)
     _ = tasks.sleep(pause_between_connections)
   }
 }
 
 // Each batch gets a new connection, since an idle one could have died without our knowing.
-fn deliver_batch(checker: settings.Peer, take batch: List<Completed>) {
+fn deliver_batch(checker: settings.Peer, take batch: List<Completed>, edit warnings: Warnings) {
   // Only connecting is tried again. A write that failed may still have opened a door.
   claim Net.write.calls.size <= 1
 
@@ -97,7 +97,7 @@ fn deliver_batch(checker: settings.Peer, take batch: List<Completed>) {
       or wait_to_retry returned false
   }
 
-  connection = connect_in_time(checker, edit batch) else return
+  connection = connect_in_time(checker, edit batch, edit warnings) else return
   var problem: LogLine? = none
   tasks.limit_waits(send_timeout, () => send(connection, batch)) catch e { problem = "{e}" }
 
@@ -108,7 +108,7 @@ fn deliver_batch(checker: settings.Peer, take batch: List<Completed>) {
   }
 
   if problem is some(reason) {
-    logging.warn("the checker may have missed entries", [
+    warnings.log(:maybe_missed, Clock.monotonic(), () => [
       ("count", "{batch.size}"),
       ("reason", reason),
     ])
@@ -127,13 +127,17 @@ fn wait_for_receipt(connection: net.Conn, deadline: MonotonicTime) -> Bool {
 }
 
 // Drops entries as they get too old. Returns none if that leaves nothing to send.
-fn connect_in_time(checker: settings.Peer, edit batch: List<Completed>) -> net.Conn? {
+fn connect_in_time(
+  checker: settings.Peer,
+  edit batch: List<Completed>,
+  edit warnings: Warnings,
+) -> net.Conn? {
   claim every entry in old batch { batch.has(entry) or got_too_old(entry) }
   claim if result is none { batch.is_empty() or wait_to_retry returned false }
 
   var connection: net.Conn? = none
   loop {
-    drop_expired(edit batch, Clock.monotonic())
+    drop_expired(edit batch, Clock.monotonic(), edit warnings)
     if batch.is_empty() { return none }
     if connection is not none { return connection }
 
@@ -152,15 +156,13 @@ spec fn got_too_old(entry: Completed) -> Bool {
 // Returns false if the task is interrupted.
 fn wait_to_retry() -> Bool { tasks.sleep(retry_delay) is :woke }
 
-fn drop_expired(edit batch: List<Completed>, now: MonotonicTime) {
+fn drop_expired(edit batch: List<Completed>, now: MonotonicTime, edit warnings: Warnings) {
   claim batch == (old batch).filter(entry => now - entry.ended_at <= max_age)
 
   size_before = batch.size
   batch.retain(entry => now - entry.ended_at <= max_age)
   if batch.size < size_before {
-    logging.warn("dropped entries that couldn't reach the checker in time", [
-      ("count", "{size_before - batch.size}"),
-    ])
+    warnings.log(:too_old, now, () => [("count", "{size_before - batch.size}")])
   }
 }
 

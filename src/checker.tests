@@ -236,9 +236,14 @@ test "a checker that resets every connection doesn't flood the log" {
       submit_pin(1, "1")
       _ = tasks.sleep(20ms)
     }
+
+    // This one's line is logged, with the last count of those that were skipped.
+    _ = tasks.sleep(1s)
+    submit_pin(1, "1")
   })
 
-  // That took 10 seconds, so there's room for the burst and 100 more.
-  expect lines.size == 500 and 190 <= Log.lines.size <= 200
-  expect Log.lines.last() == maybe_missed("the connection was lost") + " skipped=4"
+  // The flood took 10 seconds, so there's room for the burst and 100 more.
+  expect lines.size == 501 and 190 <= Log.lines.size - 1 <= 200
+  skipped = Log.lines.filter_map(line => line.cut_text(" skipped=").1?.to_int())
+  expect Log.lines.size + skipped.sum() == 501
 }

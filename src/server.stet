@@ -86,19 +86,19 @@ fn handle_datagram(edit warnings: Warnings, datagram: [u8], sender: net.Peer, no
       and entry == Completed { device: scan.device, pin, ending: :pound, ended_at: now }
   }
 
-  scan = wire.parse(datagram) else return warnings.log(:malformed, () => [
+  scan = wire.parse(datagram) else return warnings.log(:malformed, now, () => [
     ("from", address_of(sender)),
     ("size", "{datagram.size}"),
   ])
 
   outcome = Devices.receive(scan, now)
   if outcome.evicted is some(evicted) {
-    warnings.log(:evicted, () => [("device", "{evicted}"), ("for", "{scan.device}")])
+    warnings.log(:evicted, now, () => [("device", "{evicted}"), ("for", "{scan.device}")])
   }
 
   match outcome.effect {
     // The bitmap isn't logged, since it could show a PIN's digits.
-    :stale => warnings.log(:stale, () => [
+    :stale => warnings.log(:stale, now, () => [
       ("from", address_of(sender)),
       ("device", "{scan.device}"),
       ("sequence", "{scan.sequence}"),
@@ -116,9 +116,9 @@ fn hand_over(
   now: MonotonicTime,
 ) {
   match typed {
-    :too_long => warnings.log(:too_long, () => [("device", "{device}")])
+    :too_long => warnings.log(:too_long, now, () => [("device", "{device}")])
     :pin(pin) => if not checker.submit(Completed { device, pin, ending, ended_at: now }) {
-      warnings.log(:outbox_full, () => [("device", "{device}")])
+      warnings.log(:outbox_full, now, () => [("device", "{device}")])
     }
   }
 }

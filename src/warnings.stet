@@ -11,6 +11,8 @@ pub table Warning | message: LogLine {
   evicted         | "evicted the longest-silent device"
   too_long        | "dropped an entry with too many digits"
   outbox_full     | "dropped an entry because too many are waiting for the checker"
+  too_old         | "dropped entries that couldn't reach the checker in time"
+  maybe_missed    | "the checker may have missed entries"
 }
 
 type Allowance { bucket: Bucket, skipped: Int = 0 }
@@ -21,8 +23,12 @@ pub fn Warnings.new() -> Warnings { Warnings {} }
 
 // `describe` gives the line's fields, and is only called if the line is logged. A line also says
 // how many of its kind were skipped since the last.
-pub fn Warnings.log(edit self, warning: Warning, describe: fn() -> List<(LogLine, LogLine)>) {
-  now = Clock.monotonic()
+pub fn Warnings.log(
+  edit self,
+  warning: Warning,
+  now: MonotonicTime,
+  describe: fn() -> List<(LogLine, LogLine)>,
+) {
   edit allowance = @allowances.get_or_insert(warning, Allowance { bucket: Bucket.full(limit, now) })
   if allowance.bucket.try_take(limit, now) is not :allowed {
     allowance.skipped += 1
