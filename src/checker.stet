@@ -56,6 +56,13 @@ pub fn deliver(checker: settings.Peer) {
 
   claim before Outbox.handle(request) { request is not :put(_) }
 
+  // No batch is passed over: each is delivered before the next is taken, and so is the last.
+  claim before queue.pop_many<Completed>(_, _) {
+    after queue.pop_many<Completed>(_, _) returned :ok(_) { deliver_batch called }
+  }
+
+  claim after queue.pop_many<Completed>(_, _) returned :ok(_) { deliver_batch called }
+
   // Every line that's logged is held to its kind's limit.
   claim never uses Log except [Warnings.log]
 
