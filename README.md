@@ -28,7 +28,7 @@ A second run against the same server is a replay, and is discarded.
 | `--debounce` | 3 | Scans in a row that make a press, or a release (1 to 255) |
 | `--max-digits` | 8 | The most digits in an entry (1 to 255) |
 | `--entry-timeout` | 5s | How long after its last press an entry ends |
-| `--max-devices` | 65536 | The table's size (1 to 1,000,000, which takes about 220 MB) |
+| `--max-devices` | 65536 | The table's size (1 to 1,000,000). The largest takes about 200 MB when it's full, and creeps toward 300 MB under a long flood of forged ids |
 
 Evictions, discarded datagrams and dropped entries are logged to standard error, without any digits. After a burst of 100, each kind of line is held to 10 a second, and its next line says how many were `skipped`. SIGTERM stops the server.
 
@@ -55,7 +55,7 @@ A line has the device, the digits and what ended the entry. It's sent at most on
 ## What's proved
 Of the table, by the calls that the server makes:
 - For a device in the table, a scan is stale exactly when its number isn't newer, and a stale scan changes nothing.
-- Any other scan is a press exactly when a key has been the only one closed for the debounce count, and hasn't already counted since it was last open for that long. So a bounce never counts, and a held key counts once.
+- Any other scan is a press exactly when a key has been the only one closed for the debounce count, and hasn't already counted since it was last open for that long. So a bounce never counts, and a held key counts once. That goes by the scans that were accepted: if some are lost or late, a bounce can count, and a real press can be missed.
 - A bitmap with several keys closed leaves the entry as it was.
 - An entry never holds more than the maximum. The PIN that it gives is every digit pressed since it began, in order, and it gives none if there were too many.
 - The table never grows past its size, or holds an id twice. Only a new device evicts, only from a full table, and no device has been silent for longer than the one that goes. The newcomer inherits no keys or digits. Apart from that, a scan touches only its own device.
@@ -66,17 +66,17 @@ Of the table, by the calls that the server makes:
 Of the server around it:
 - A datagram is read as a scan exactly when it has the format above, and the table gets that scan once. It first gives up every overdue entry, by a time that was read after the datagram came, so a late press begins a new entry.
 - Each PIN that the table gives is offered to the outbox once, with its device and what ended it. Nothing else is.
-- A batch that's taken from the outbox is written at most once, as a line for each entry, with none added or repeated. An entry that's over 5 seconds old once the connection has opened is left out, and no other is, unless the delivery is interrupted. That doesn't say when the line arrives, or that it does.
+- A batch that's taken from the outbox is written at most once, as a line for each entry, with none added or repeated. An entry that's over 5 seconds old once the connection has opened is left out, and no other is, unless the delivery is interrupted. Its age counts from when the collector ended it, and not from when it was typed. That doesn't say when the line arrives, or that it does.
 - After a write, the connection is reset unless the system says that the checker's machine has all of it. That this happens on time is only tested.
 - If the loop that reads datagrams reports that its socket failed, the server ends with a failure.
 
-The compiler also checks that a completed PIN can't be printed, that its digits are only read to make the checker's line, and that nothing else is written to the network.
+The compiler also checks that a completed PIN can't be printed, that its digits are only read to make the checker's line, that nothing else is written to the network, and that every warning goes through the log's limiter.
 
 ## What's only tested
 - That the parts are joined up properly, from a datagram to the checker's line, and that the server wakes for a timeout on time. The table is compared with a plain model, and a simulation has several keypads type while datagrams bounce, repeat, arrive out of order and get lost.
 - That the outbox passes on each entry once and in order, and refuses one when it's full.
 - That the log shows no keys. The compiler's check doesn't cover a raw bitmap, or the reason why a write failed. So tests expect exact lines for an entry that's delivered, timed out, cleared, too long, replayed, evicted, too old, cut off or refused by the outbox.
 - Shutdown, the options' defaults and the log's limits.
-- The built server, with the longest PIN, and with a flood of forged ids through the largest table.
+- The built server, with the longest PIN, with a checker that stalls, and with a flood of forged ids through the largest table.
 
 That the clock never goes backwards is checked at run time. The server isn't proved free of panics.
