@@ -42,7 +42,7 @@ A keypad sends one 14-byte datagram for each scan, and gets no reply. Numbers ar
 | 8-11 | The sequence number, which wraps. It's newer if it's 1 to 2³¹ − 1 ahead of the last that was accepted |
 | 12-13 | The closed keys. Bits 0 to 11 are `1 2 3 4 5 6 7 8 9 * 0 #`, and the rest have to be 0 |
 
-`#` ends an entry, and `*` clears it. An entry that runs past the maximum is dropped when it ends.
+`#` ends an entry, and `*` clears it. An entry that times out is handed over, marked `timeout`. One that runs past the maximum is dropped whole when it ends.
 
 ## The checker
 The collector connects over TCP, writes a line for each waiting entry, and shuts down its side. The checker should read to the end, act only on whole lines, and close. Any reply is ignored.
@@ -51,6 +51,11 @@ The collector connects over TCP, writes a line for each waiting entry, and shuts
     23 0042 timeout
 
 A line has the device, the digits and what ended the entry. It's sent at most once. An entry that can't be sent within 5 seconds is dropped, so that a door doesn't open long after someone has left. If a connection stalls, it's reset when its oldest entry is 5 seconds old, or up to a second later. A line that has reached the checker's machine can't be taken back, however late the checker reads it.
+
+## Limits
+- A keypad has to keep its count across a reboot. One that restarts at 0 is ignored until it passes its old number, is evicted, or the collector restarts.
+- An evicted keypad's number is forgotten. After an eviction or a restart of the collector, its next datagram is accepted whatever its number, so old datagrams can be replayed then. A key that's held across it counts again, and the digits typed after it make an entry of their own.
+- Datagrams aren't authenticated. Anyone who can reach the port can type as any keypad, lock one out with a number far ahead, or evict it by sending a table's worth of ids between two of its scans.
 
 ## What's proved
 Of the table, by the calls that the server makes:
