@@ -102,6 +102,39 @@ test "the log doesn't depend on the keys that were pressed, whatever becomes of 
   })
 }
 
+// Expects just this line, with E for an expiry that's at most 200 ms before `latest`.
+fn expect_line(received: Str, line: Str, latest: Int) {
+  expiry = received.words().get(2)?.to_int() else 0
+  expect received == line.replace("E", "{expiry}") + "\n"
+  expect latest - 200 <= expiry <= latest
+}
+
+test "a line expires 5 seconds after its pound or its timeout" {
+  with_server(scenario: () => {
+    var keypad = Keypad { id: 17 }
+    keypad.type_in("1234#")
+    pound_at = checkpoint().at
+    expect_line(next_entries(), "17 1234 E pound", pound_at + 5_000)
+
+    keypad.type_in("42")
+    pressed_at = checkpoint().at
+    expect_line(next_entries(6s), "17 42 E timeout", pressed_at + 10_000)
+  })
+}
+
+test "waiting for the checker doesn't put off a line's expiry" {
+  with_server(scenario: () => {
+    close("checker")
+    var keypad = Keypad { id: 17 }
+    keypad.type_in("1234#")
+    pound_at = checkpoint().at
+    wait(3s)
+    listen_at("checker", 7001)
+    expect_line(next_entries(), "17 1234 E pound", pound_at + 5_000)
+    expect next_entries(10s) == ""
+  })
+}
+
 test "an entry times out though its keypad has gone silent" {
   with_server(["--entry-timeout", "2s"], () => {
     var keypad = Keypad { id: 17 }

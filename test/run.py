@@ -72,6 +72,24 @@ def check_longest_pin_outlasts_shutdown():
         assert server.wait(10) == 0
 
 
+def type_in(udp, keys, sequences):
+    for bitmap in bitmaps(keys, 3):
+        udp.send(datagram(17, next(sequences), bitmap))
+
+
+def check_hung_checker_can_tell_a_line_is_old():
+    with running() as (_, udp, checker):
+        checker.listen()
+        type_in(udp, "1234#", itertools.count())
+        typed_at = time.time()
+        with checker.accept()[0] as connection, connection.makefile() as lines:
+            accepted_at = time.time()
+            time.sleep(7)
+            device, digits, expiry, ending = lines.read().split()
+        assert (device, digits, ending) == ("17", "1234", "pound")
+        assert typed_at + 4.8 <= int(expiry) / 1000 <= accepted_at + 5 < time.time()
+
+
 def build_backlog(udp, checker):
     """Ends more entries than the checker can buffer, before it listens. Returns their lines' size."""
     checker.setsockopt(socket.SOL_SOCKET, socket.SO_RCVBUF, 1024)
@@ -141,6 +159,7 @@ def check_flood():
 
 
 check_longest_pin_outlasts_shutdown()
+check_hung_checker_can_tell_a_line_is_old()
 check_nothing_is_sent_late()
 check_unread_entries_are_logged()
 check_flood()
