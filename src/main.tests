@@ -1,6 +1,7 @@
 // These tests run the real main on a simulated network and clock.
 import server/scenarios {
-  checkpoint, close, listen_at, send_sigterm, udp_connect_to, wait, write_bytes,
+  checkpoint, close, listen_at, main_host, move_clock, send_sigterm, udp_connect_to, wait,
+  write_bytes,
 }
 import ./keypads { closed, encode }
 import ./wire { Scan }
@@ -132,6 +133,43 @@ test "waiting for the checker doesn't put off a line's expiry" {
     listen_at("checker", 7001)
     expect_line(next_entries(), "17 1234 E pound", pound_at + 5_000)
     expect next_entries(10s) == ""
+  })
+}
+
+type ShortPauseMs = Int where 0 <= it < 500
+type OutageMs = Int where 0 <= it <= 7_000
+
+test "an entry's expiry and its 5 seconds go by when it ended, whatever happens next" (
+  times_out: Bool,
+  pause_ms: ShortPauseMs,
+  outage_ms: OutageMs,
+  jump_seconds: i16,
+) {
+  with_server(["--entry-timeout", "1s"], () => {
+    close("checker")
+    var keypad = Keypad { id: 17 }
+    keypad.type_in(if times_out { "42" } else { "42#" })
+    ended_at = checkpoint().at + if times_out { 1_000 } else { 0 }
+    if times_out { wait(950ms) }
+
+    // This can make the collector late to notice the timeout.
+    main_host().pause(pause_ms * 1ms)
+    wait(510ms + outage_ms * 1ms)
+    age_ms = checkpoint().at - ended_at
+    move_clock(Int(jump_seconds) * 1s)
+    listen_at("checker", 7001)
+
+    // The collector may take a quarter of a second to find that the checker is back.
+    received = next_entries()
+    if age_ms > 5_000 {
+      expect received == ""
+    } else if age_ms < 4_700 or received != "" {
+      expect_line(
+        received,
+        "17 42 E {if times_out { "timeout" } else { "pound" }}",
+        ended_at + 5_000,
+      )
+    }
   })
 }
 
