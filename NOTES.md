@@ -1,7 +1,6 @@
 # Notes
 
 ## Open questions
-- **Should the checker's line say when its entry ended?** It doesn't, so a checker that hangs while its machine still accepts connections reads old lines when it recovers, and opens those doors however late that is. Only the checker could prevent that, by a time on the line or by greeting each connection before it's written to.
 - **Should a scan be timed from when it arrived?** It's timed from when the collector reads it. If the collector is paused, the scans that waited count as new: a door can open late, and digits that were typed far apart can join in one entry.
 - **Is a second long enough to connect to the checker?** An attempt is given up after that, and another is made. So a checker that always takes longer to reach, as behind a slow name lookup, gets no entries, and each is logged as too old.
 
@@ -13,10 +12,12 @@
 5. What one keypad sends never changes another's state, except that a new keypad evicts the longest-silent one from a full table.
 6. Forged ids can't grow the table past its size, or be chosen to clump in one bucket.
 7. The checker gets an entry at most once, and a PIN goes nowhere else, not even to the log.
+8. A line's expiry is never more than 5 seconds after its entry ended, however long it waited to be sent.
 
 ## Other rules
 - The debounce count is of accepted scans. A lost datagram neither counts nor starts the count again. So a bouncing key counts if its open scans are lost or late, and `1123` arrives as `123` if the release between the 1s is lost.
 - A scan with several keys closed starts a press's count again. A key that's left alone after that counts once it has been alone for the debounce count, unless it had counted already.
+- An entry that times out ends at its deadline, even if the collector notices later. Its expiry is then fixed, and doesn't follow a later jump of the wall clock.
 - Pound with no digits before it does nothing.
 - A discarded datagram doesn't end a device's silence, so replays can't keep it in the table. An evicted device's unfinished entry is dropped.
 - Up to 65,536 entries wait for the checker. A further one is dropped, and logged.

@@ -7,17 +7,21 @@ Build it with `stet build`, and start it:
 
     tmp/main --listen 127.0.0.1:7000 --checker 127.0.0.1:7001
 
-This plays both a keypad and the checker, and prints `17 1234 pound`:
+This plays both a keypad and the checker, and prints `17 1234 pound` if the line hasn't expired:
 
 ```sh
 python3 - <<'END'
-import socket, struct
+import socket, struct, time
 checker = socket.create_server(("127.0.0.1", 7001))
 keypad = socket.socket(type=socket.SOCK_DGRAM)
 scans = [b for key in "1234#" for b in [1 << "123456789*0#".index(key)] * 3 + [0] * 3]
 for sequence, bitmap in enumerate(scans):
     keypad.sendto(struct.pack(">4sIIH", b"KPD1", 17, sequence, bitmap), ("127.0.0.1", 7000))
-print(checker.accept()[0].makefile().read(), end="")
+for line in checker.accept()[0].makefile():
+    if line.endswith("\n"):
+        device, digits, expiry, ending = line.split()
+        if time.time() * 1000 <= int(expiry):
+            print(device, digits, ending)
 END
 ```
 
@@ -47,10 +51,14 @@ A keypad sends one 14-byte datagram for each scan, and gets no reply. Numbers ar
 ## The checker
 The collector connects over TCP, writes a line for each waiting entry, and shuts down its side. The checker should read to the end, act only on whole lines, and close. Any reply is ignored.
 
-    17 1234 pound
-    23 0042 timeout
+    17 1234 1799314497250 pound
+    23 0042 1799314498003 timeout
 
-A line has the device, the digits and what ended the entry. It's sent at most once. An entry that can't be sent within 5 seconds is dropped, so that a door doesn't open long after someone has left. If a connection stalls, it's reset when its oldest entry is 5 seconds old, or up to a second later. A line that has reached the checker's machine can't be taken back, however late the checker reads it.
+A line has the device, the digits, an expiry and what ended the entry. The expiry is the moment when the entry is 5 seconds old, in whole milliseconds since 1970 UTC, by the collector's wall clock. Waiting for the checker doesn't put it off.
+
+**The checker has to refuse a line after its expiry, and the two machines' clocks have to agree.** Otherwise a door can open after the person has gone, since a line that has reached the checker's machine can't be taken back, however late the checker reads it.
+
+A line is sent at most once. An entry that can't be sent within 5 seconds is dropped, even if the wall clock jumps. If a connection stalls, it's reset when its oldest entry is 5 seconds old, or up to a second later.
 
 ## Limits
 - A keypad has to keep its count across a reboot. One that restarts at 0 is ignored until it passes its old number, is evicted, or the collector restarts.
@@ -71,11 +79,12 @@ Of the table, by the calls that the server makes:
 Of the server around it:
 - A datagram is read as a scan exactly when it has the format above, and the table gets that scan once. It first gives up every overdue entry, by a time that was read after the datagram came, so a late press begins a new entry.
 - Each PIN that the table gives is offered to the outbox once, with its device and what ended it. Nothing else is.
-- A batch that's taken from the outbox is written at most once, as a line for each entry, with none added or repeated. An entry that's over 5 seconds old once the connection has opened is left out, and no other is, unless the delivery is interrupted. Its age counts from when the collector ended it, and not from when it was typed. That doesn't say when the line arrives, or that it does.
+- A batch that's taken from the outbox is written at most once, as a line for each entry, with none added or repeated. An entry that's over 5 seconds old once the connection has opened is left out, and no other is, unless the delivery is interrupted. That doesn't say when the line arrives, or that it does.
+- An entry's age counts from its timeout's deadline, or from when the collector read its pound. Its line's expiry is 5 seconds after that, by the wall clock as it was read when the entry was given to the outbox.
 - After a write, the connection is reset unless the system says that the checker's machine has all of it. That this happens on time is only tested.
 - If the loop that reads datagrams reports that its socket failed, the server ends with a failure.
 
-The compiler also checks that a completed PIN can't be printed, that its digits are only read to make the checker's line, that nothing else is written to the network, and that every warning goes through the log's limiter.
+The compiler also checks that a completed PIN can't be printed, that its digits are only read to make the checker's line, that nothing else is written to the network, that the delivery never goes by the wall clock, and that every warning goes through the log's limiter.
 
 ## What's only tested
 - That the parts are joined up properly, from a datagram to the checker's line, and that the server wakes for a timeout on time. The table is compared with a plain model, and a simulation has several keypads type while datagrams bounce, repeat, arrive out of order and get lost.

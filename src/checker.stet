@@ -25,7 +25,14 @@ const pause_between_connections = 10ms
 
 pub type Ending = pound | timeout
 
-pub data Completed { device: DeviceId, pin: Pin, ending: Ending, ended_at: MonotonicTime }
+// The wall clock can jump, so it only gives the line's expiry. An entry's age goes by `ended_at`.
+pub data Completed {
+  device: DeviceId,
+  pin: Pin,
+  ending: Ending,
+  ended_at: MonotonicTime,
+  wall_ended_at: Moment,
+}
 
 pub shared port Outbox = queue.Queue<Completed> { handle }
 
@@ -62,6 +69,9 @@ pub fn deliver(checker: settings.Peer) {
   }
 
   claim after queue.pop_many<Completed>(_, _) returned :ok(_) { deliver_batch called }
+
+  // No jump of the wall clock can change what's sent or dropped.
+  claim never uses Clock.now except [Warnings.log]
 
   // Every line that's logged is held to its kind's limit.
   claim never uses Log except [Warnings.log]
@@ -177,7 +187,8 @@ fn drop_expired(edit batch: List<Completed>, now: MonotonicTime, edit warnings: 
 fn line_for(entry: Completed) -> Text uses nothing {
   claim result.bytes == line_of(entry)
 
-  "{entry.device} {entry.pin.expose()} {entry.ending.name}\n"
+  expiry = entry.wall_ended_at + max_age
+  "{entry.device} {entry.pin.expose()} {expiry.ms()} {entry.ending.name}\n"
 }
 
 fn send(connection: net.Conn, batch: [Completed]) fails error.Error uses network.io {
@@ -195,5 +206,6 @@ fn send(connection: net.Conn, batch: [Completed]) fails error.Error uses network
 
 spec fn line_of(entry: Completed) -> [u8] {
   ending = if entry.ending is :pound { " pound\n" } else { " timeout\n" }
-  signed_decimal(entry.device) + [' '] + entry.pin.bytes() + ending.bytes
+  expiry = signed_decimal((entry.wall_ended_at + 5s).ms())
+  signed_decimal(entry.device) + [' '] + entry.pin.bytes() + [' '] + expiry + ending.bytes
 }

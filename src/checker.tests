@@ -6,8 +6,20 @@ with fake_net, Outbox = new_outbox(), Log = system.FakeLog.new()
 
 const checker_port = 7001
 
+// By the wall clock, these entries all end in 1970. That gives them an expiry of 5000, and mustn't
+// make them too old to send.
+fn just_ended(device: DeviceId, digits: Str, ending: Ending = :pound) -> Completed {
+  Completed {
+    device,
+    pin: Pin(digits),
+    ending,
+    ended_at: Clock.monotonic(),
+    wall_ended_at: Moment.epoch(),
+  }
+}
+
 fn submit_pin(device: DeviceId, digits: Str, ending: Ending = :pound) {
-  expect submit(Completed { device, pin: Pin(digits), ending, ended_at: Clock.monotonic() })
+  expect submit(just_ended(device, digits, ending))
 }
 
 // Runs `producer` beside the delivery, and returns the lines that the checker got. The checker
@@ -58,7 +70,7 @@ fn two_entries_apart() {
   submit_pin(0xffff_ffff, "7", :timeout)
 }
 
-const both_lines: List<Text> = ["1 0042 pound", "4294967295 7 timeout"]
+const both_lines: List<Text> = ["1 0042 5000 pound", "4294967295 7 5000 timeout"]
 
 // The tests compare whole lines of the log, so that none can carry a PIN in any form.
 const too_old = "warn: dropped entries that couldn't reach the checker in time count=1"
@@ -99,7 +111,7 @@ test "an entry isn't sent again when the checker resets the connection" {
 }
 
 test "a checker that echoes an entry and stays connected is left, and its reply isn't logged" {
-  reply = [test_peers.send(0, "1 0042 pound\n")]
+  reply = [test_peers.send(0, "1 0042 5000 pound\n")]
   expect lines_received(
     Server { port: checker_port },
     reply,
@@ -111,12 +123,7 @@ test "a checker that echoes an entry and stays connected is left, and its reply 
 
 test "a full outbox refuses an entry" {
   for _ in 0..outbox_size { submit_pin(1, "1") }
-  expect not submit(Completed {
-    device: 2,
-    pin: Pin("2"),
-    ending: :pound,
-    ended_at: Clock.monotonic(),
-  })
+  expect not submit(just_ended(2, "2"))
 }
 
 test "a backlog for a checker that never answers is dropped without a wait for each batch" {
@@ -131,7 +138,7 @@ test "a backlog of several batches arrives whole, once and in order" {
   count = 2 * max_batch_size + 1
   for device in 0..count { submit_pin(u32(device), "1") }
   expect lines_received(Server { port: checker_port }, producer: () => {})
-    == List.filled_by(count, device => "{device} 1 pound")
+    == List.filled_by(count, device => "{device} 1 5000 pound")
 }
 
 test "only the entries of a batch that are too old are dropped" {
@@ -139,7 +146,7 @@ test "only the entries of a batch that are too old are dropped" {
   _ = tasks.sleep(1s)
   submit_pin(2, "2")
   server = Server { port: checker_port, opens_at_ms: 4_500 }
-  expect lines_received(server, producer: () => {}) == ["2 2 pound"]
+  expect lines_received(server, producer: () => {}) == ["2 2 5000 pound"]
   expect Log.lines == [too_old]
 }
 
@@ -159,7 +166,8 @@ test "a batch that's cut off partway isn't sent again, and doesn't hold up the n
     lines_received(Server { port: checker_port }, [Step { action: :reset }], producer: () => {})
   expect 1 < lines.size < max_batch_size
   expect lines
-    == List.filled_by(lines.size - 1, device => "{device} {longest} pound") + ["9999 5 pound"]
+    == List.filled_by(lines.size - 1, device => "{device} {longest} 5000 pound")
+      + ["9999 5 5000 pound"]
   expect Log.lines == [
     maybe_missed("the connection is closed for writing", count: max_batch_size),
     maybe_missed("the connection was lost"),
@@ -215,7 +223,7 @@ test "an entry whose connection stalls arrives if it's still in time, and otherw
     lines_received(Server { port: checker_port }, on_open: on_open, producer: () => {})
   }
 
-  expect lines == if waited_ms + stall_ms < 5_000 { ["1 1 pound"] } else { [] }
+  expect lines == if waited_ms + stall_ms < 5_000 { ["1 1 5000 pound"] } else { [] }
 }
 
 test "a stalled connection that breaks is logged once, and isn't waited for" {

@@ -162,16 +162,18 @@ pub fn Collector.next_deadline(self) -> MonotonicTime? uses nothing {
   pressed_at + @settings.entry_timeout
 }
 
+pub data TimedOut { device: DeviceId, typed: Typed, deadline: MonotonicTime }
+
 // Ends the entry that's most overdue and returns it, or none if no entry is due.
-pub fn Collector.time_out(edit self, now: MonotonicTime) -> (DeviceId, Typed)? uses nothing {
+pub fn Collector.time_out(edit self, now: MonotonicTime) -> TimedOut? uses nothing {
   claim if result is none {
     identical(self, old self) and every id: DeviceId {
       if @deadline_of(id) is some(deadline) { now < deadline }
     }
   }
 
-  claim if result is some((id, typed)) {
-    (old self).deadline_of(id) is some(deadline)
+  claim if result is some(TimedOut { device: id, typed, deadline }) {
+    (old self).deadline_of(id) == deadline
       and deadline <= now
       and @deadline_of(id) is none
       and (old self).device(id) is some(before)
@@ -180,7 +182,7 @@ pub fn Collector.time_out(edit self, now: MonotonicTime) -> (DeviceId, Typed)? u
   }
 
   // Its device only loses the digits. It keeps its number, its held keys and its length of silence.
-  claim if result is some((id, _)) {
+  claim if result is some(TimedOut { device: id, .. }) {
     (old self).device(id) is some(before)
       and @device(id) is some(after)
       and after.entry.pressed.is_empty()
@@ -190,7 +192,7 @@ pub fn Collector.time_out(edit self, now: MonotonicTime) -> (DeviceId, Typed)? u
   }
 
   // No entry that was due earlier is left waiting.
-  claim if result is some((id, _)) {
+  claim if result is some(TimedOut { device: id, .. }) {
     every other: DeviceId {
       if @deadline_of(other) is some(later) {
         (old self).deadline_of(id) is some(deadline) and deadline <= later
@@ -199,10 +201,11 @@ pub fn Collector.time_out(edit self, now: MonotonicTime) -> (DeviceId, Typed)? u
   }
 
   (slot, pressed_at) = try @typing.earliest()
-  if now < pressed_at + @settings.entry_timeout { return none }
+  deadline = pressed_at + @settings.entry_timeout
+  if now < deadline { return none }
   @typing.remove(slot)
   typed = @devices[slot].time_out() else panic("only an entry that has begun has a deadline")
-  (@devices[slot].id, typed)
+  TimedOut { device: @devices[slot].id, typed, deadline }
 }
 
 // Gives a new device a slot. Returns that, and the id of any device that lost it.

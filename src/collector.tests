@@ -10,6 +10,10 @@ fn Collector.hear(edit self, device: DeviceId, sequence: u32, keys: Str = "") ->
   @receive(Scan { device, sequence, bitmap: closed(keys) }, Clock.monotonic())
 }
 
+fn timed_out(device: DeviceId, digits: Str, deadline: MonotonicTime) -> TimedOut {
+  TimedOut { device, typed: :pin(Pin(digits)), deadline }
+}
+
 test "keypads that are used at the same time have their own entries and numbers" {
   var collector = new_collector(2)
   expect collector.hear(1, 500, "1").effect == :pressed(none)
@@ -66,9 +70,9 @@ test "an entry times out after its last press, whether or not its keypad keeps s
 
   expect collector.next_deadline() == start + 5s
   expect collector.time_out(start + 5s - 1us) is none
-  expect collector.time_out(start + 5s) == (2, :pin(Pin("2")))
+  expect collector.time_out(start + 5s) == timed_out(2, "2", start + 5s)
   expect collector.time_out(start + 5s) is none
-  expect collector.time_out(start + 9s) == (1, :pin(Pin("13")))
+  expect collector.time_out(start + 9s) == timed_out(1, "13", start + 9s)
   expect collector.next_deadline() is none
 }
 
@@ -84,6 +88,7 @@ test "a timeout of decades is kept exactly" {
   settings = Settings { max_devices: 1, debounce: 1, max_digits: 4, entry_timeout: forever }
   var collector = Collector.new(settings, [7; 16])
   _ = collector.hear(1, 0, "1")
-  expect collector.time_out(Clock.monotonic() + forever - 1us) is none
-  expect collector.time_out(Clock.monotonic() + forever) == (1, :pin(Pin("1")))
+  deadline = Clock.monotonic() + forever
+  expect collector.time_out(deadline - 1us) is none
+  expect collector.time_out(deadline) == timed_out(1, "1", deadline)
 }

@@ -22,3 +22,14 @@ pub fn key_for(label: u8) -> Key {
 
 // Returns the bitmap with just these keys closed.
 pub fn closed(labels: Str) -> Bitmap { u16(labels.bytes.sum(label => 1 << key_for(label))) }
+
+// Replaces the expiry on each of the checker's lines with E.
+pub fn with_e_for_expiry(lines: Str) -> Text {
+  lines.split('\n')
+    .map(line => match line.split(' ').list() {
+      [device, digits, expiry, ending] if expiry.to_u64() is not none =>
+        "{device} {digits} E {ending}"
+      else => "{line}"
+    })
+    .join("\n")
+}

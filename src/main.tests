@@ -3,7 +3,7 @@ import server/scenarios {
   checkpoint, close, listen_at, main_host, move_clock, send_sigterm, udp_connect_to, wait,
   write_bytes,
 }
-import ./keypads { closed, encode }
+import ./keypads { closed, encode, with_e_for_expiry }
 import ./wire { Scan }
 
 with scenarios
@@ -24,11 +24,13 @@ fn send(datagram: [u8]) {
 }
 
 // Returns what the checker gets on its next connection, if that comes in time.
-fn next_entries(within: Duration = 500ms) -> Text {
+fn next_lines(within: Duration = 500ms) -> Text {
   reply = write_bytes("checker", [], within)
   if reply.is_closed() { close("checker") }
   reply.bytes().utf8_lossy()
 }
+
+fn next_entries(within: Duration = 500ms) -> Text { with_e_for_expiry(next_lines(within)) }
 
 type Keypad { id: u32, sequence: u32 = 0 }
 
@@ -49,7 +51,7 @@ fn Keypad.type_in(edit self, keys: Str) {
 test "a PIN reaches the checker once, and is never logged, even when it's replayed" {
   with_server(scenario: () => {
     since = checkpoint()
-    for expected in ["17 9055 pound\n", ""] {
+    for expected in ["17 9055 E pound\n", ""] {
       var keypad = Keypad { id: 17, sequence: 0xffff_fff0 }
       keypad.type_in("9055#")
       expect next_entries(10s) == expected
@@ -70,9 +72,9 @@ test "the log doesn't depend on the keys that were pressed, whatever becomes of 
     since = checkpoint()
     var keypad = Keypad { id: 17 }
     keypad.type_in("{digits}#")
-    expect next_entries() == "17 {digits} pound\n"
+    expect next_entries() == "17 {digits} E pound\n"
     keypad.type_in(digits)
-    expect next_entries(10s) == "17 {digits} timeout\n"
+    expect next_entries(10s) == "17 {digits} E timeout\n"
     keypad.type_in("{digits}*")
     expect since.log_lines().is_empty()
 
@@ -87,7 +89,7 @@ test "the log doesn't depend on the keys that were pressed, whatever becomes of 
     keypad.type_in("{digits}#")
     wait(10s)  // The checker doesn't accept this connection.
     keypad.type_in("{digits}#")
-    expect next_entries() == "18 {digits} pound\n"
+    expect next_entries() == "18 {digits} E pound\n"
     keypad.type_in(digits)
     send_sigterm()
 
@@ -115,11 +117,11 @@ test "a line expires 5 seconds after its pound or its timeout" {
     var keypad = Keypad { id: 17 }
     keypad.type_in("1234#")
     pound_at = checkpoint().at
-    expect_line(next_entries(), "17 1234 E pound", pound_at + 5_000)
+    expect_line(next_lines(), "17 1234 E pound", pound_at + 5_000)
 
     keypad.type_in("42")
     pressed_at = checkpoint().at
-    expect_line(next_entries(6s), "17 42 E timeout", pressed_at + 10_000)
+    expect_line(next_lines(6s), "17 42 E timeout", pressed_at + 10_000)
   })
 }
 
@@ -131,7 +133,7 @@ test "waiting for the checker doesn't put off a line's expiry" {
     pound_at = checkpoint().at
     wait(3s)
     listen_at("checker", 7001)
-    expect_line(next_entries(), "17 1234 E pound", pound_at + 5_000)
+    expect_line(next_lines(), "17 1234 E pound", pound_at + 5_000)
     expect next_entries(10s) == ""
   })
 }
@@ -160,7 +162,7 @@ test "an entry's expiry and its 5 seconds go by when it ended, whatever happens 
     listen_at("checker", 7001)
 
     // The collector may take a quarter of a second to find that the checker is back.
-    received = next_entries()
+    received = next_lines()
     if age_ms > 5_000 {
       expect received == ""
     } else if age_ms < 4_700 or received != "" {
@@ -178,9 +180,9 @@ test "an entry times out though its keypad has gone silent" {
     var keypad = Keypad { id: 17 }
     keypad.type_in("12")
     expect next_entries(1900ms) == ""
-    expect next_entries(200ms) == "17 12 timeout\n"
+    expect next_entries(200ms) == "17 12 E timeout\n"
     keypad.type_in("3#")
-    expect next_entries() == "17 3 pound\n"
+    expect next_entries() == "17 3 E pound\n"
   })
 }
 
@@ -196,7 +198,7 @@ test "the debounce count and the maximum come from the options" {
       keypad.hold(keys, scans)
     }
 
-    expect next_entries() == "17 15 pound\n"
+    expect next_entries() == "17 15 E pound\n"
   })
 }
 
@@ -207,7 +209,7 @@ test "by default a press takes 3 scans, a PIN has up to 8 digits, and an entry l
     keypad.hold("9", 2)
     keypad.type_in("12345678")
     expect next_entries(4_900ms) == ""
-    expect next_entries(200ms) == "17 12345678 timeout\n"
+    expect next_entries(200ms) == "17 12345678 E timeout\n"
   })
 }
 
@@ -220,7 +222,7 @@ test "an eviction is logged, and the evicted keypad's unfinished entry is droppe
     }
 
     expect since.log_lines() == ["warn: evicted the longest-silent device device=1 for=3"]
-    expect next_entries(10s) == "3 7 timeout\n"
+    expect next_entries(10s) == "3 7 E timeout\n"
     expect next_entries(10s) == ""
   })
 }

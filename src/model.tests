@@ -54,11 +54,13 @@ fn Model.receive(edit self, id: u32, sequence: Int, keys: Str, now: MonotonicTim
   outcome
 }
 
-fn Model.time_out(edit self, now: MonotonicTime) -> Map<u32, Typed> {
-  var ended = Map<u32, Typed>()
+fn Model.time_out(edit self, now: MonotonicTime) -> Map<u32, (Typed, MonotonicTime)> {
+  var ended = Map<u32, (Typed, MonotonicTime)>()
   for edit keypad in @keypads {
     if now - keypad.pressed_at < @settings.entry_timeout { continue }
-    if keypad.finish(@settings.max_digits) is some(typed) { ended[keypad.id] = typed }
+    if keypad.finish(@settings.max_digits) is some(typed) {
+      ended[keypad.id] = (typed, keypad.pressed_at + @settings.entry_timeout)
+    }
   }
 
   ended
@@ -75,8 +77,8 @@ test "the collector agrees with the model" (devices: Small, debounce: Small, max
   var now = Clock.monotonic(), sequences = [0xffff_fff0; 4], id = 0
   for _ in 0..100 {
     now += 500ms * Sim.below(4)
-    var ended = Map<u32, Typed>()
-    while collector.time_out(now) is some((device, typed)) { ended[device] = typed }
+    var ended = Map<u32, (Typed, MonotonicTime)>()
+    while collector.time_out(now) is some(due) { ended[due.device] = (due.typed, due.deadline) }
     expect ended == model.time_out(now)
 
     // Most bursts come from the same keypad as the last, so that entries get long.

@@ -2,7 +2,7 @@
 import net
 import tasks
 import ./checker { Completed, Ending }
-import ./collector { Collector, Outcome }
+import ./collector { Collector, Outcome, TimedOut }
 import ./entry { Typed }
 import ./warnings { Warnings }
 import ./wire { DeviceId }
@@ -12,6 +12,8 @@ const max_datagram_size = 65_536
 
 pub shared port Devices = Collector { receive, time_out, next_deadline }
 
+data Now { steady: MonotonicTime, wall: Moment }
+
 // Returns true once it's canceled, or false if the socket fails.
 pub fn collect(socket: net.Socket) -> Bool {
   // The table only gets a scan once it has said that no entry is overdue, so that a late press
@@ -20,6 +22,11 @@ pub fn collect(socket: net.Socket) -> Bool {
   claim before Devices.time_out(now) {
     after Udp.receive(_, _, _) returned _ { Clock.monotonic returned now }
   }
+
+  // Entries are dated by a reading of the wall clock from just before that time. One from after it
+  // would put off their expiry, if the process were paused between the two.
+  claim before end_overdue_entry(_, now) { was_just_read(now) }
+  claim before handle_datagram(_, _, _, now) { was_just_read(now) }
 
   // Each datagram is handled before the next is read.
   claim before Udp.receive(_, _, _) {
@@ -39,7 +46,7 @@ pub fn collect(socket: net.Socket) -> Bool {
     )
     if tasks.is_canceled() { return true }
 
-    now = Clock.monotonic()
+    now = read_clocks()
     while end_overdue_entry(edit warnings, now) {}
 
     match received {
@@ -50,30 +57,50 @@ pub fn collect(socket: net.Socket) -> Bool {
   }
 }
 
+fn read_clocks() -> Now {
+  wall = Clock.now()
+  Now { wall, steady: Clock.monotonic() }
+}
+
+spec fn was_just_read(now: Now) -> Bool {
+  last Clock.now returned wall
+    and wall == now.wall
+    and (after Udp.receive(_, _, _) returned _ { Clock.now called })
+    and after Clock.now returned _ { Clock.monotonic returned now.steady }
+}
+
 fn time_to_deadline() -> Duration {
   deadline = Devices.next_deadline() else return forever
   deadline - Clock.monotonic()
 }
 
 // Returns false if no entry is overdue.
-fn end_overdue_entry(edit warnings: Warnings, now: MonotonicTime) -> Bool {
+fn end_overdue_entry(edit warnings: Warnings, now: Now) -> Bool {
   // The checker is offered the PIN that timed out, once and as its own device's, and nothing else.
   claim Devices.time_out.calls.size == 1 and checker.submit.calls.size <= 1
-  claim checker.submit called == (Devices.time_out returned some((_, :pin(_))))
+  claim checker.submit called == (Devices.time_out returned some(TimedOut { typed: :pin(_), .. }))
+
+  // It ended at its deadline, however late that's noticed.
   claim before checker.submit(entry) {
-    last Devices.time_out(now) returned some((device, :pin(pin)))
-      and entry == Completed { device, pin, ending: :timeout, ended_at: now }
+    last Devices.time_out(now.steady) returned some(TimedOut { device, typed: :pin(pin), deadline })
+      and entry == Completed {
+        device,
+        pin,
+        ending: :timeout,
+        ended_at: deadline,
+        wall_ended_at: now.wall - (now.steady - deadline),
+      }
   }
 
-  (device, typed) = Devices.time_out(now) else return false
-  hand_over(edit warnings, device, typed, :timeout, now)
+  TimedOut { device, typed, deadline } = Devices.time_out(now.steady) else return false
+  hand_over(edit warnings, device, typed, :timeout, deadline, now)
   true
 }
 
-fn handle_datagram(edit warnings: Warnings, datagram: [u8], sender: net.Peer, now: MonotonicTime) {
+fn handle_datagram(edit warnings: Warnings, datagram: [u8], sender: net.Peer, now: Now) {
   // The table gets the datagram's scan once, and nothing if it's malformed.
   claim Devices.receive.calls.size == if wire.parse(datagram) is none { 0 } else { 1 }
-  claim before Devices.receive(scan, at) { scan == wire.parse(datagram) and at == now }
+  claim before Devices.receive(scan, at) { scan == wire.parse(datagram) and at == now.steady }
 
   // The checker is offered the PIN that pound ended, once and as its own device's, and nothing
   // else.
@@ -83,27 +110,33 @@ fn handle_datagram(edit warnings: Warnings, datagram: [u8], sender: net.Peer, no
   claim before checker.submit(entry) {
     last Devices.receive(scan, _) returned outcome
       and outcome.effect is :pressed(some(:pin(pin)))
-      and entry == Completed { device: scan.device, pin, ending: :pound, ended_at: now }
+      and entry == Completed {
+        device: scan.device,
+        pin,
+        ending: :pound,
+        ended_at: now.steady,
+        wall_ended_at: now.wall,
+      }
   }
 
-  scan = wire.parse(datagram) else return warnings.log(:malformed, now, () => [
+  scan = wire.parse(datagram) else return warnings.log(:malformed, now.steady, () => [
     ("from", address_of(sender)),
     ("size", "{datagram.size}"),
   ])
 
-  outcome = Devices.receive(scan, now)
+  outcome = Devices.receive(scan, now.steady)
   if outcome.evicted is some(evicted) {
-    warnings.log(:evicted, now, () => [("device", "{evicted}"), ("for", "{scan.device}")])
+    warnings.log(:evicted, now.steady, () => [("device", "{evicted}"), ("for", "{scan.device}")])
   }
 
   match outcome.effect {
     // The bitmap isn't logged, since it could show a PIN's digits.
-    :stale => warnings.log(:stale, now, () => [
+    :stale => warnings.log(:stale, now.steady, () => [
       ("from", address_of(sender)),
       ("device", "{scan.device}"),
       ("sequence", "{scan.sequence}"),
     ])
-    :pressed(some(typed)) => hand_over(edit warnings, scan.device, typed, :pound, now)
+    :pressed(some(typed)) => hand_over(edit warnings, scan.device, typed, :pound, now.steady, now)
     :pressed(none) | :no_press => {}
   }
 }
@@ -113,12 +146,14 @@ fn hand_over(
   device: DeviceId,
   typed: Typed,
   ending: Ending,
-  now: MonotonicTime,
+  ended_at: MonotonicTime,
+  now: Now,
 ) {
+  wall_ended_at = now.wall - (now.steady - ended_at)
   match typed {
-    :too_long => warnings.log(:too_long, now, () => [("device", "{device}")])
-    :pin(pin) => if not checker.submit(Completed { device, pin, ending, ended_at: now }) {
-      warnings.log(:outbox_full, now, () => [("device", "{device}")])
+    :too_long => warnings.log(:too_long, now.steady, () => [("device", "{device}")])
+    :pin(pin) => if not checker.submit(Completed { device, pin, ending, ended_at, wall_ended_at }) {
+      warnings.log(:outbox_full, now.steady, () => [("device", "{device}")])
     }
   }
 }

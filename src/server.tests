@@ -9,7 +9,7 @@ import system
 import test_peers { Server, Step, with_peers }
 import ./checker { Outbox }
 import ./collector { Settings }
-import ./keypads { closed, encode }
+import ./keypads { closed, encode, with_e_for_expiry }
 import ./pin { Pin }
 import ./wire { Scan }
 
@@ -17,7 +17,7 @@ import ./wire { Scan }
 const first_sequence: u32 = 0xffff_ffe0
 
 const typed: List<(DeviceId, Text)> = [(1, "114#"), (2, "90#"), (3, "7")]
-const expected_lines: List<Text> = ["1 114 pound", "2 90 pound", "3 7 timeout"]
+const expected_lines: List<Text> = ["1 114 E pound", "2 90 E pound", "3 7 E timeout"]
 
 // The real collector, with a record of the furthest that each device's number has been.
 shared type Watched { collector: Collector, furthest: Map<DeviceId, u32> = Map() }
@@ -32,7 +32,7 @@ Watched is Devices {
     outcome
   }
 
-  fn time_out(edit self, now: MonotonicTime) -> (DeviceId, Typed)? { @collector.time_out(now) }
+  fn time_out(edit self, now: MonotonicTime) -> TimedOut? { @collector.time_out(now) }
   fn next_deadline(self) -> MonotonicTime? { @collector.next_deadline() }
 }
 
@@ -110,7 +110,10 @@ fn run_keypads(socket: net.Socket) -> List<Text> {
     [Server { port: 7001 }],
     [],
     (event, received) => {
-      while test_peers.read_line(edit received) is some(line) { lines.push(line.utf8_lossy()) }
+      while test_peers.read_line(edit received) is some(line) {
+        lines.push(with_e_for_expiry(line.utf8_lossy()))
+      }
+
       if event.kind is :ended { [Step { action: :close }] } else { [] }
     },
     () => tasks.all(() => serve_keypads(socket), () => checker.deliver(address)),
@@ -165,7 +168,8 @@ test "whatever is lost or fails, no digit is made up or doubled, and no number g
 test "an entry that finds the outbox full is logged without its digits" {
   var warnings = Warnings.new()
   for _ in 0..=65_536 {
-    hand_over(edit warnings, 17, :pin(Pin("9055")), :pound, Clock.monotonic())
+    now = read_clocks()
+    hand_over(edit warnings, 17, :pin(Pin("9055")), :pound, now.steady, now)
   }
 
   expect Log.lines
@@ -177,7 +181,7 @@ shared type Oversleeping { collector: Collector }
 
 Oversleeping is Devices {
   fn receive(edit self, scan: Scan, now: MonotonicTime) -> Outcome { @collector.receive(scan, now) }
-  fn time_out(edit self, now: MonotonicTime) -> (DeviceId, Typed)? { @collector.time_out(now) }
+  fn time_out(edit self, now: MonotonicTime) -> TimedOut? { @collector.time_out(now) }
   fn next_deadline(self) -> MonotonicTime? { none }
 }
 

@@ -3,6 +3,7 @@
 import contextlib
 import itertools
 import os
+import re
 import select
 import socket
 import struct
@@ -38,9 +39,10 @@ def bitmaps(keys, scans):
 
 
 def next_entries(checker):
+    """Returns the lines of the next connection, with E for each expiry."""
     connection, _ = checker.accept()
     with connection, connection.makefile() as lines:
-        return lines.read()
+        return re.sub(r"(?m)^(\d+ \d+) \d+ ", r"\1 E ", lines.read())
 
 
 def logged():
@@ -68,7 +70,7 @@ def check_longest_pin_outlasts_shutdown():
         server.terminate()
         time.sleep(0.3)
         checker.listen()
-        assert next_entries(checker) == f"17 {pin} pound\n"
+        assert next_entries(checker) == f"17 {pin} E pound\n"
         assert server.wait(10) == 0
 
 
@@ -98,7 +100,7 @@ def build_backlog(udp, checker):
             udp.send(datagram(device, sequence, bitmap))
         time.sleep(0.001)
     checker.listen()
-    return 1_000 * len("1000 1 pound\n")
+    return 1_000 * len("1000 1 1799314497250 pound\n")
 
 
 def check_nothing_is_sent_late():
@@ -124,7 +126,7 @@ def check_unread_entries_are_logged():
     """A checker shuts down its side first, as if it had finished, and then closes without reading."""
     with running("--debounce", "1") as (_, udp, checker):
         build_backlog(udp, checker)
-        assert next_entries(checker).startswith("1000 1 pound\n")
+        assert next_entries(checker).startswith("1000 1 E pound\n")
         with checker.accept()[0] as connection:
             connection.shutdown(socket.SHUT_WR)
             time.sleep(0.3)
@@ -151,7 +153,7 @@ def check_flood():
         for sequence, bitmap in enumerate(bitmaps("9055#", 200)):
             udp.send(datagram(17, sequence, bitmap))
             flood(100)
-        assert next_entries(checker) == "17 9055 pound\n"
+        assert next_entries(checker) == "17 9055 E pound\n"
 
         server.terminate()
         assert server.wait(10) == 0
