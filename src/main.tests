@@ -175,6 +175,66 @@ test "an entry's expiry and its 5 seconds go by when it ended, whatever happens 
   })
 }
 
+// Stops the process for this long, and meanwhile does `during`.
+fn pause(time: Duration, during: fn()) {
+  resumes_at = checkpoint().at + time.ms()
+  main_host().pause(time)
+  during()
+  wait((resumes_at - checkpoint().at) * 1ms)
+}
+
+const spoiled: Text =
+  "warn: dropped an entry that was being typed while the collector was held up device=17"
+
+test "a PIN that's typed during a hold-up is dropped, and its scans' numbers still count" {
+  with_server(scenario: () => {
+    since = checkpoint()
+    var keypad = Keypad { id: 17 }
+    pause(2s, () => keypad.type_in("1234#"))
+    expect next_entries(1s) == "" and since.log_lines() == [spoiled]
+
+    keypad = Keypad { id: 17 }
+    keypad.type_in("1234#")
+    expect since.log_lines().count(line => line.contains("stale or repeated")) == 30
+    keypad.type_in("5678#")
+    expect next_entries() == "17 5678 E pound\n" and next_entries(10s) == ""
+  })
+}
+
+test "an entry that was unfinished at a hold-up is dropped with its later digits, unless cleared" {
+  (rest, lines, drops) = each(("34#", "", 1), ("34", "", 1), ("*1234#", "17 1234 E pound\n", 0))
+  with_server(scenario: () => {
+    since = checkpoint()
+    var keypad = Keypad { id: 17 }
+    keypad.type_in("12")
+    pause(2s, () => {})
+    wait(1s)
+    keypad.type_in(rest)
+    expect next_entries(10s) == lines and since.log_lines() == List.filled(drops, spoiled)
+  })
+}
+
+test "an entry that's due during a hold-up is dropped, and so is the one after it" {
+  with_server(scenario: () => {
+    since = checkpoint()
+    var keypad = Keypad { id: 17 }
+    keypad.type_in("12")
+    pause(7s, () => keypad.type_in("34#"))
+    expect next_entries(20s) == "" and since.log_lines() == [spoiled, spoiled]
+  })
+}
+
+test "a short pause spoils nothing, and nor does a time without traffic" {
+  with_server(scenario: () => {
+    var keypad = Keypad { id: 17 }
+    keypad.type_in("12")
+    pause(200ms, () => keypad.type_in("3"))
+    wait(3s)
+    keypad.type_in("4#")
+    expect next_entries() == "17 1234 E pound\n"
+  })
+}
+
 test "an entry times out though its keypad has gone silent" {
   with_server(["--entry-timeout", "2s"], () => {
     var keypad = Keypad { id: 17 }

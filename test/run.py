@@ -5,6 +5,7 @@ import itertools
 import os
 import re
 import select
+import signal
 import socket
 import struct
 import subprocess
@@ -92,6 +93,33 @@ def check_hung_checker_can_tell_a_line_is_old():
         assert typed_at + 4.8 <= int(expiry) / 1000 <= accepted_at + 5 < time.time()
 
 
+@contextlib.contextmanager
+def paused(server, seconds):
+    server.send_signal(signal.SIGSTOP)
+    os.waitpid(server.pid, os.WUNTRACED)
+    yield
+    time.sleep(seconds)
+    server.send_signal(signal.SIGCONT)
+
+
+def check_hold_up():
+    """A PIN waits behind as many other scans as are sure to fit in the socket."""
+    with running() as (server, udp, checker):
+        checker.listen()
+        sequences = itertools.count()
+        with paused(server, 1.1):
+            for device in range(1_000, 1_150):
+                udp.send(datagram(device, 0, 0))
+            type_in(udp, "1234#", sequences)
+        assert not select.select([checker], [], [], 1)[0], "an old PIN was sent"
+        wait_until_logged("held up device=17")
+
+        type_in(udp, "56", sequences)
+        with paused(server, 0.2):
+            type_in(udp, "78#", sequences)
+        assert next_entries(checker) == "17 5678 E pound\n"
+
+
 def build_backlog(udp, checker):
     """Ends more entries than the checker can buffer, before it listens. Returns their lines' size."""
     checker.setsockopt(socket.SOL_SOCKET, socket.SO_RCVBUF, 1024)
@@ -162,6 +190,7 @@ def check_flood():
 
 check_longest_pin_outlasts_shutdown()
 check_hung_checker_can_tell_a_line_is_old()
+check_hold_up()
 check_nothing_is_sent_late()
 check_unread_entries_are_logged()
 check_flood()
