@@ -3,6 +3,7 @@ import server/scenarios {
   checkpoint, close, listen_at, main_host, move_clock, send_sigterm, udp_connect_to, wait,
   write_bytes,
 }
+import sim
 import ./keypads { closed, encode, with_e_for_expiry }
 import ./wire { Scan }
 
@@ -233,6 +234,86 @@ test "a short pause spoils nothing, and nor does a time without traffic" {
     keypad.type_in("4#")
     expect next_entries() == "17 1234 E pound\n"
   })
+}
+
+// A plain model of what the checker and the log get when keypads 17 and 18 type the same keys.
+type Expected { digits: Text = "", is_spoiled: Bool = false, lines: Text = "", drops: Int = 0 }
+
+fn Expected.end(edit self, ending: Str) {
+  if @is_spoiled {
+    @drops += 1
+  } else if @digits != "" {
+    for id in [17, 18] { @lines += "{id} {@digits} E {ending}\n" }
+  }
+
+  self = Expected { lines: @lines, drops: @drops }
+}
+
+fn Expected.type_in(edit self, keys: Str, has_waited: Bool) {
+  for key in keys.chars {
+    match key {
+      '#' => @end("pound")
+      '*' => self = Expected { lines: @lines, drops: @drops }
+      else => {
+        @digits.push_char(key)
+        @is_spoiled = @is_spoiled or has_waited
+      }
+    }
+  }
+}
+
+const pauses: List<Duration> = [0s, 499ms, 1_001ms, 6s]
+const typings: List<Text> = ["", "1", "23", "#", "4#", "*", "*5", "6#7"]
+
+test "whenever the collector is paused, the checker gets just the entries that weren't spoiled" (
+  _run: u32,
+) {
+  with_server(["--max-digits", "255"], () => {
+    since = checkpoint()
+    var keypads = [Keypad { id: 17 }, Keypad { id: 18 }], expected = Expected {}, received = ""
+    for _ in 0..5 {
+      // The pause begins at any point in the collector's own waits.
+      wait(Sim.below(300) * 1ms)
+      time = sim.one_of(pauses)
+      during = if time == 0s { "" } else { sim.one_of(typings) }
+      pause(time, () => type_on_each(edit keypads, during))
+      if time > 1s and expected.digits != "" { expected.is_spoiled = true }
+      if time > 5s { expected.end("timeout") }
+      expected.type_in(during, has_waited: time > 1s)
+
+      // There's always a press here, so only the long waits last until a timeout.
+      wait(10ms)
+      later = sim.one_of(typings[1..])
+      type_on_each(edit keypads, later)
+      expected.type_in(later, has_waited: false)
+      received += all_entries(300ms)
+      if Sim.below(4) == 0 {
+        received += all_entries(6s)
+        expected.end("timeout")
+      }
+
+      expect received == expected.lines
+    }
+
+    expect since.log_lines()
+      == List.filled(expected.drops, [spoiled, spoiled.replace("17", "18")]).flat_map(pair => pair)
+  })
+}
+
+fn type_on_each(edit keypads: [Keypad], keys: Str) {
+  for at in 0..keys.size {
+    for edit keypad in keypads { keypad.type_in(keys[at..at + 1]) }
+  }
+}
+
+// Returns what the checker gets until it has had nothing for this long.
+fn all_entries(silence: Duration) -> Text {
+  var lines = ""
+  loop {
+    more = next_entries(silence)
+    if more == "" { return lines }
+    lines += more
+  }
 }
 
 test "an entry times out though its keypad has gone silent" {
