@@ -1,7 +1,8 @@
 # Notes
 
 ## Open questions
-- **Should a scan be timed from when it arrived?** It's timed from when the collector reads it. If the collector is paused, the scans that waited count as new: a door can open late, and digits that were typed far apart can join in one entry.
+- **Should scans that were lost in a hold-up spoil an entry?** They don't. If the socket's buffer fills, the rest are lost like any others. So if `12` is lost that way and `34#` is typed after the hold-up, the checker gets `34`.
+- **Is a suspend of the whole machine a hold-up?** Only if the steady clock goes on counting, and on Linux it doesn't. An entry that was unfinished then goes on afterward, and one that was waiting is sent with its old expiry. The wall clock would show the gap, but then setting it forward would spoil entries too.
 - **Is a second long enough to connect to the checker?** An attempt is given up after that, and another is made. So a checker that always takes longer to reach, as behind a slow name lookup, gets no entries, and each is logged as too old.
 
 ## Rules that must always hold
@@ -13,11 +14,15 @@
 6. Forged ids can't grow the table past its size, or be chosen to clump in one bucket.
 7. The checker gets an entry at most once, and a PIN goes nowhere else, not even to the log.
 8. A line's expiry is never more than 5 seconds after its entry ended, however long it waited to be sent.
+9. No part of a spoiled entry ever reaches the checker.
 
 ## Other rules
 - The debounce count is of accepted scans. A lost datagram neither counts nor starts the count again. So a bouncing key counts if its open scans are lost or late, and `1123` arrives as `123` if the release between the 1s is lost.
 - A scan with several keys closed starts a press's count again. A key that's left alone after that counts once it has been alone for the debounce count, unless it had counted already.
 - An entry that times out ends at its deadline, even if the collector notices later. Its expiry is then fixed, and doesn't follow a later jump of the wall clock.
+- After a hold-up, every datagram counts as having waited until the socket is found empty, so a few that came just after it may too. Under a flood that keeps it from emptying, the first 200,000 do.
+- A press has waited if the scan that completes its debounce count has. It's timed from when that scan is read.
+- An entry that's both spoiled and too long is logged as spoiled.
 - Pound with no digits before it does nothing.
 - A discarded datagram doesn't end a device's silence, so replays can't keep it in the table. An evicted device's unfinished entry is dropped.
 - Up to 65,536 entries wait for the checker. A further one is dropped, and logged.

@@ -48,6 +48,14 @@ A keypad sends one 14-byte datagram for each scan, and gets no reply. Numbers ar
 
 `#` ends an entry, and `*` clears it. An entry that times out is handed over, marked `timeout`. One that runs past the maximum is dropped whole when it ends.
 
+## Hold-ups
+If the collector is held up, as when its process is stopped, it can't know when the waiting scans came. So an entry is *spoiled* if it was unfinished when the hold-up began, or if any of its digits or its pound is among the scans that waited.
+- A spoiled entry is dropped whole when it ends, by pound or timeout, along with any digits added later. That's logged with its device.
+- `*` clears it, and the next entry is an ordinary one.
+- The scans that waited still count for sequence numbers, held keys and silence.
+
+**The limit is 750 ms** between two of the collector's checks, which it makes at least every 100 ms. So a longer hold-up always counts, even while it's idle. One of under half a second never does, and nor does a time without traffic.
+
 ## The checker
 The collector connects over TCP, writes a line for each waiting entry, and shuts down its side. The checker should read to the end, act only on whole lines, and close. Any reply is ignored.
 
@@ -71,6 +79,7 @@ Of the table, by the calls that the server makes:
 - Any other scan is a press exactly when a key has been the only one closed for the debounce count, and hasn't already counted since it was last open for that long. So a bounce never counts, and a held key counts once. That goes by the scans that were accepted: if some are lost or late, a bounce can count, and a real press can be missed.
 - A bitmap with several keys closed leaves the entry as it was.
 - An entry never holds more than the maximum. The PIN that it gives is every digit pressed since it began, in order, and it gives none if there were too many.
+- An entry is spoiled exactly when it had begun as the table was told of a hold-up, or a scan that waited pressed one of its digits or its pound. It stays so until it ends or is cleared, and never gives a PIN. Otherwise a scan that waited counts like any other.
 - The table never grows past its size, or holds an id twice. Only a new device evicts, only from a full table, and no device has been silent for longer than the one that goes. The newcomer inherits no keys or digits. Apart from that, a scan touches only its own device.
 - Only a press puts off an entry's timeout. When the table is asked for entries that have timed out, it gives none early, and leaves none that's due. The device loses its digits, and keeps its number, its held keys and its length of silence.
 - Each id is in the bucket that its SipHash picks, under a key of 16 bytes that the run drew at random. There's a bucket for each device that the table can hold. That SipHash then spreads out chosen ids is only tested.
@@ -78,6 +87,7 @@ Of the table, by the calls that the server makes:
 
 Of the server around it:
 - A datagram is read as a scan exactly when it has the format above, and the table gets that scan once. It first gives up every overdue entry, by a time that was read after the datagram came, so a late press begins a new entry.
+- Over a second between two of the server's checks is a hold-up, and under 600 ms isn't. The table is told of it before it gives up another entry or gets another scan. From then on, scans count as having waited until the socket is found empty, or more have been read than 2 MiB can hold.
 - Each PIN that the table gives is offered to the outbox once, with its device and what ended it. Nothing else is.
 - A batch that's taken from the outbox is written at most once, as a line for each entry, with none added or repeated. An entry that's over 5 seconds old once the connection has opened is left out, and no other is, unless the delivery is interrupted. That doesn't say when the line arrives, or that it does.
 - An entry's age counts from its timeout's deadline, or from when the collector read its pound. Its line's expiry is 5 seconds after that, by the wall clock as it was read when the entry was given to the outbox.
@@ -88,9 +98,10 @@ The compiler also checks that a completed PIN can't be printed, that its digits 
 
 ## What's only tested
 - That the parts are joined up properly, from a datagram to the checker's line, and that the server wakes for a timeout on time. The table is compared with a plain model, and a simulation has several keypads type while datagrams bounce, repeat, arrive out of order and get lost.
+- That the server checks for a hold-up every 100 ms, from before its socket opens, and looks for the end of the waiting scans at once. Pauses and typing are drawn at random, and compared with a plain model.
 - That the outbox passes on each entry once and in order, and refuses one when it's full.
-- That the log shows no keys. The compiler's check doesn't cover a raw bitmap, or the reason why a write failed. So tests expect exact lines for an entry that's delivered, timed out, cleared, too long, replayed, evicted, too old, cut off or refused by the outbox.
+- That the log shows no keys. The compiler's check doesn't cover a raw bitmap, or the reason why a write failed. So tests expect exact lines for an entry that's delivered, timed out, cleared, too long, spoiled, replayed, evicted, too old, cut off or refused by the outbox.
 - Shutdown, the options' defaults and the log's limits.
-- The built server, with the longest PIN, with a checker that stalls, and with a flood of forged ids through the largest table.
+- The built server, with the longest PIN, with a checker that hangs or stalls, when it's paused, and with a flood of forged ids through the largest table.
 
 That the clock never goes backwards is checked at run time. The server isn't proved free of panics.

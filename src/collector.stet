@@ -71,7 +71,11 @@ spec fn Collector.is_keyed_by(self, key: HashKey) -> Bool { @index.is_keyed_by(k
 
 // A device that isn't in the table starts from nothing.
 spec fn Collector.history_of(self, id: DeviceId) -> History {
-  if @device(id) is some(known) { known.history() } else { History { scans: [], digits: [] } }
+  if @device(id) is some(known) {
+    known.history()
+  } else {
+    History { scans: [], digits: [], is_spoiled: false }
+  }
 }
 
 spec fn Collector.last_heard(self, id: DeviceId) -> MonotonicTime? {
@@ -86,7 +90,9 @@ spec fn Collector.deadline_of(self, id: DeviceId) -> MonotonicTime? {
 pub data Outcome { effect: Effect, evicted: DeviceId? = none }
 
 // Call `time_out` first, until it returns none, or a late press would join an overdue entry.
-pub fn Collector.receive(edit self, scan: Scan, now: MonotonicTime) -> Outcome uses nothing {
+// `has_waited` says that the scan may have waited through a hold-up.
+pub fn Collector.receive(edit self, scan: Scan, now: MonotonicTime, has_waited: Bool) -> Outcome
+    uses nothing {
   // A stale scan changes nothing, not even how long its device has been silent.
   claim (result.effect is :stale)
     == ((old self).device(scan.device) is some(known) and device.is_stale(known, scan.sequence))
@@ -101,11 +107,17 @@ pub fn Collector.receive(edit self, scan: Scan, now: MonotonicTime) -> Outcome u
     or device.is_effect_of(
       result.effect,
       scan.bitmap,
+      has_waited,
       (old self).history_of(scan.device),
       @history_of(scan.device),
       @settings.debounce,
       @settings.max_digits,
     )
+
+  // No door opens for a scan that waited, or for an entry that was spoiled before it.
+  claim if result.effect is :pressed(some(:pin(_))) {
+    not has_waited and not (old self).history_of(scan.device).is_spoiled
+  }
 
   // A bitmap with several keys closed adds no digit, and ends no entry.
   claim if scan.bitmap.count_ones() != 1 {
@@ -138,13 +150,22 @@ pub fn Collector.receive(edit self, scan: Scan, now: MonotonicTime) -> Outcome u
     none => @admit(scan.device, now)
   }
 
-  effect = @devices[slot].accept(scan.sequence, scan.bitmap)
+  effect = @devices[slot].accept(scan.sequence, scan.bitmap, has_waited)
   if effect is not :stale { @heard.put(slot, now) }
   if effect is :pressed(_) {
     if @devices[slot].entry.is_begun() { @typing.put(slot, now) } else { @typing.remove(slot) }
   }
 
   Outcome { effect, evicted }
+}
+
+// Call this after a hold-up, before the next scan or timeout.
+pub fn Collector.spoil_unfinished_entries(edit self) uses nothing {
+  claim identical(self, Collector { ..old self, devices: @devices })
+  claim @devices.size == old @devices.size
+  claim every slot, after in @devices { device.is_spoiling_of(after, (old @devices)[slot]) }
+
+  for edit known in @devices { known.spoil_entry() }
 }
 
 // Returns when the next entry will time out, if any has begun.
@@ -177,7 +198,9 @@ pub fn Collector.time_out(edit self, now: MonotonicTime) -> TimedOut? uses nothi
       and deadline <= now
       and @deadline_of(id) is none
       and (old self).device(id) is some(before)
-      and entry.is_outcome_of(typed, before.entry.pressed, @settings.max_digits)
+      and entry.is_outcome_of(
+        typed, before.entry.pressed, before.entry.is_spoiled, @settings.max_digits,
+      )
       and every other: DeviceId { other == id or @has_same_device(old self, other) }
   }
 

@@ -7,7 +7,7 @@ fn new_collector(max_devices: MaxDevices) -> Collector {
 }
 
 fn Collector.hear(edit self, device: DeviceId, sequence: u32, keys: Str = "") -> Outcome {
-  @receive(Scan { device, sequence, bitmap: closed(keys) }, Clock.monotonic())
+  @receive(Scan { device, sequence, bitmap: closed(keys) }, Clock.monotonic(), has_waited: false)
 }
 
 fn timed_out(device: DeviceId, digits: Str, deadline: MonotonicTime) -> TimedOut {

@@ -45,10 +45,11 @@ pub type Effect = stale | no_press | pressed(Typed?)
 pub spec data History {
   scans: List<Bitmap>,  // every bitmap that was accepted
   digits: List<u8>,     // every digit that was pressed since its entry began, however many
+  is_spoiled: Bool,
 }
 
 pub spec fn Device.history(self) -> History {
-  History { scans: @debouncer.scans, digits: @entry.pressed }
+  History { scans: @debouncer.scans, digits: @entry.pressed, is_spoiled: @entry.is_spoiled }
 }
 
 // An accepted scan presses a key exactly when the debouncer's rule says so. That key then does to
@@ -56,6 +57,7 @@ pub spec fn Device.history(self) -> History {
 pub spec fn is_effect_of(
   effect: Effect,
   bitmap: Bitmap,
+  has_waited: Bool,
   before: History,
   after: History,
   debounce: Int,
@@ -64,16 +66,29 @@ pub spec fn is_effect_of(
   after.scans == before.scans + [bitmap] and match effect {
     :stale => false
     :no_press => after.digits == before.digits
+      and after.is_spoiled == before.is_spoiled
       and every key: Key { not keys.is_press(before.scans, bitmap, key, debounce) }
     :pressed(typed) => any key: Key {
       keys.is_press(before.scans, bitmap, key, debounce)
         and after.digits == entry.digits_after(before.digits, key)
-        and entry.is_outcome_of_press(typed, before.digits, key, max_digits)
+        and after.is_spoiled == ((before.is_spoiled or has_waited) and not after.digits.is_empty())
+        and entry.is_outcome_of_press(
+          typed,
+          before.digits,
+          before.is_spoiled or has_waited,
+          key,
+          max_digits,
+        )
     }
   }
 }
 
-pub fn Device.accept(edit self, sequence: Sequence, bitmap: Bitmap) -> Effect {
+pub fn Device.accept(
+  edit self,
+  sequence: Sequence,
+  bitmap: Bitmap,
+  has_waited: Bool = false,
+) -> Effect {
   claim (result is :stale) == is_stale(old self, sequence)
   claim if result is :stale { identical(self, old self) } else { @last_sequence == sequence }
 
@@ -81,6 +96,7 @@ pub fn Device.accept(edit self, sequence: Sequence, bitmap: Bitmap) -> Effect {
     or is_effect_of(
       result,
       bitmap,
+      has_waited,
       (old self).history(),
       @history(),
       @debouncer.count,
@@ -94,13 +110,27 @@ pub fn Device.accept(edit self, sequence: Sequence, bitmap: Bitmap) -> Effect {
   if @last_sequence is some(last) and not is_newer(sequence, last) { return :stale }
   @last_sequence = sequence
   key = @debouncer.scan(bitmap) else return :no_press
-  :pressed(@entry.press(key))
+  :pressed(@entry.press(key, has_waited))
 }
 
 // Ends the entry. A key that's held stays held, so it doesn't count again in the next entry.
 pub fn Device.time_out(edit self) -> Typed? {
-  claim entry.is_outcome_of(result, old @entry.pressed, @entry.max_digits) and not @entry.is_begun()
+  claim entry.is_outcome_of(result, old @entry.pressed, old @entry.is_spoiled, @entry.max_digits)
+  claim not @entry.is_begun()
   claim identical(self, Device { ..old self, entry: @entry })
 
   @entry.finish()
+}
+
+pub fn Device.spoil_entry(edit self) { @entry.spoil() }
+
+// Nothing has changed, except that an entry that had begun is spoiled.
+pub spec fn is_spoiling_of(after: Device, before: Device) -> Bool {
+  after.id == before.id
+    and after.last_sequence == before.last_sequence
+    and identical(after.debouncer, before.debouncer)
+    and after.entry.max_digits == before.entry.max_digits
+    and after.entry.digits == before.entry.digits
+    and after.entry.pressed == before.entry.pressed
+    and after.entry.is_spoiled == before.entry.is_begun()
 }

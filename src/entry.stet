@@ -5,8 +5,8 @@ import ./pin { Pin }
 pub type MaxDigits = u8 where it >= 1
 
 // What an entry held when it ended. The digits of one that ran past the maximum aren't given out,
-// since they could be taken for a shorter PIN.
-pub type Typed = pin(Pin) | too_long
+// since they could be taken for a shorter PIN. Nor are a spoiled one's, since they could be old.
+pub type Typed = pin(Pin) | too_long | spoiled
 
 // The keys' labels, row by row.
 const labels = "123456789*0#"
@@ -15,29 +15,40 @@ pub type Entry {
   pub readonly max_digits: MaxDigits,
   pub readonly digits: Text = "",
   is_too_long: Bool = false,
+  pub readonly is_spoiled: Bool = false,
   // Every digit that was pressed since the entry began, however many.
   pub readonly pressed: ProofOnly<List<u8>> = proof_only([]),
 }
   claim @digits.size <= @max_digits
   claim @is_too_long == (@pressed.size > @max_digits)
   claim if @is_too_long { @digits.size == @max_digits } else { @digits.bytes == @pressed }
+  claim if @is_spoiled { not @digits.is_empty() }
 
 pub fn Entry.new(max_digits: MaxDigits) -> Entry { Entry { max_digits } }
 
 pub fn Entry.is_begun(self) -> Bool { not @digits.is_empty() }
 
-// A digit is added, star clears the entry, and pound ends it and returns what it held.
-pub fn Entry.press(edit self, key: Key) -> Typed? {
+// Does nothing to an entry that hasn't begun.
+pub fn Entry.spoil(edit self) { @is_spoiled = @is_begun() }
+
+// A digit is added, star clears the entry, and pound ends it and returns what it held. A digit or a
+// pound that has waited through a hold-up spoils the entry.
+pub fn Entry.press(edit self, key: Key, has_waited: Bool = false) -> Typed? {
   claim @max_digits == old @max_digits
   claim @pressed == digits_after(old @pressed, key)
-  claim is_outcome_of_press(result, old @pressed, key, @max_digits)
+  claim @is_spoiled == ((old @is_spoiled or has_waited) and not @pressed.is_empty())
+  claim is_outcome_of_press(result, old @pressed, old @is_spoiled or has_waited, key, @max_digits)
 
   match labels[key] {
-    '#' => return @finish()
+    '#' => {
+      if has_waited { @spoil() }
+      return @finish()
+    }
     '*' => self = Entry.new(@max_digits)
     digit => {
       if @digits.size < @max_digits { @digits.push(digit) } else { @is_too_long = true }
       @pressed = proof_only(@pressed + [digit])
+      if has_waited { @spoil() }
     }
   }
 
@@ -47,10 +58,11 @@ pub fn Entry.press(edit self, key: Key) -> Typed? {
 // Ends the entry and returns what it held, or none if it hadn't begun.
 pub fn Entry.finish(edit self) -> Typed? {
   claim @max_digits == old @max_digits and @pressed.is_empty()
-  claim is_outcome_of(result, old @pressed, @max_digits)
+  claim is_outcome_of(result, old @pressed, old @is_spoiled, @max_digits)
 
   if not @is_begun() { return none }
   ended = replace(edit self, Entry.new(@max_digits))
+  if ended.is_spoiled { return :spoiled }
   if ended.is_too_long { :too_long } else { :pin(Pin(ended.digits)) }
 }
 
@@ -60,15 +72,23 @@ pub spec fn digits_after(pressed: [u8], key: Key) -> [u8] {
 }
 
 // Of the keys, only pound ends an entry.
-pub spec fn is_outcome_of_press(typed: Typed?, pressed: [u8], key: Key, max_digits: Int) -> Bool {
-  if key == 11 { is_outcome_of(typed, pressed, max_digits) } else { typed is none }
+pub spec fn is_outcome_of_press(
+  typed: Typed?,
+  pressed: [u8],
+  is_spoiled: Bool,
+  key: Key,
+  max_digits: Int,
+) -> Bool {
+  if key == 11 { is_outcome_of(typed, pressed, is_spoiled, max_digits) } else { typed is none }
 }
 
 // A PIN is all of the digits that were pressed, in order, and never just some of them.
-pub spec fn is_outcome_of(typed: Typed?, pressed: [u8], max_digits: Int) -> Bool {
+pub spec fn is_outcome_of(typed: Typed?, pressed: [u8], is_spoiled: Bool, max_digits: Int) -> Bool {
   match typed {
     none => pressed.is_empty()
-    some(:pin(given)) => given.bytes() == pressed and 1 <= pressed.size <= max_digits
-    some(:too_long) => pressed.size > max_digits
+    some(:pin(given)) =>
+      not is_spoiled and given.bytes() == pressed and 1 <= pressed.size <= max_digits
+    some(:too_long) => not is_spoiled and pressed.size > max_digits
+    some(:spoiled) => is_spoiled and not pressed.is_empty()
   }
 }

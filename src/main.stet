@@ -60,6 +60,7 @@ claim never uses network except [
   net.listen_udp,
   LocalPort.of_socket,
   Udp.receive,
+  Udp.receive_now,
   Net.connect,
   Net.unacked_bytes,
   Net.peek,
@@ -77,13 +78,16 @@ fn main() {
     Collector.new(Settings { max_devices, debounce, max_digits, entry_timeout }, new_hash_key())
 
   _serving = serving.begin()
+  started_at = Clock.monotonic()
   socket = net.listen_udp(options.listen.host, options.listen.port)
   port = LocalPort.of_socket(socket) else panic("an open UDP socket has a port")
   Console.line("listening on {options.listen.line_with_port(port)}")
 
   with Devices = take devices, Outbox = checker.new_outbox() {
-    (was_told_to_stop, _) =
-      tasks.all(() => collect_until_stopped(socket), () => checker.deliver(options.checker))
+    (was_told_to_stop, _) = tasks.all(
+      () => collect_until_stopped(socket, started_at),
+      () => checker.deliver(options.checker),
+    )
     if not was_told_to_stop { fail error.other("the socket failed") }
   }
 }
@@ -95,9 +99,11 @@ fn new_hash_key() -> HashKey {
 }
 
 // Returns false if the socket failed. Either way, the entries that had ended are still delivered.
-fn collect_until_stopped(socket: net.Socket) -> Bool {
-  was_told_to_stop =
-    tasks.cancel_when(() => server.collect(socket), () => { _ = Signal.wait_for_term() })
+fn collect_until_stopped(socket: net.Socket, started_at: MonotonicTime) -> Bool {
+  was_told_to_stop = tasks.cancel_when(
+    () => server.collect(socket, started_at),
+    () => { _ = Signal.wait_for_term() },
+  )
   checker.close_outbox()
   was_told_to_stop
 }

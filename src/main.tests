@@ -153,7 +153,7 @@ test "an entry's expiry and its 5 seconds go by when it ended, whatever happens 
     var keypad = Keypad { id: 17 }
     keypad.type_in(if times_out { "42" } else { "42#" })
     ended_at = checkpoint().at + if times_out { 1_000 } else { 0 }
-    if times_out { wait(950ms) }
+    if times_out { wait(750ms) }
 
     // This can make the collector late to notice the timeout.
     main_host().pause(pause_ms * 1ms)
@@ -270,13 +270,14 @@ test "whenever the collector is paused, the checker gets just the entries that w
 ) {
   with_server(["--max-digits", "255"], () => {
     since = checkpoint()
-    var keypads = [Keypad { id: 17 }, Keypad { id: 18 }], expected = Expected {}, received = ""
+    :ok(socket) = Udp.connect("127.0.0.1", 8090) else panic("the network is up")
+    var sequence: u32 = 0, expected = Expected {}, received = ""
     for _ in 0..5 {
       // The pause begins at any point in the collector's own waits.
       wait(Sim.below(300) * 1ms)
       time = sim.one_of(pauses)
       during = if time == 0s { "" } else { sim.one_of(typings) }
-      pause(time, () => type_on_each(edit keypads, during))
+      pause(time, () => type_on_both(socket, edit sequence, during))
       if time > 1s and expected.digits != "" { expected.is_spoiled = true }
       if time > 5s { expected.end("timeout") }
       expected.type_in(during, has_waited: time > 1s)
@@ -284,7 +285,7 @@ test "whenever the collector is paused, the checker gets just the entries that w
       // There's always a press here, so only the long waits last until a timeout.
       wait(10ms)
       later = sim.one_of(typings[1..])
-      type_on_each(edit keypads, later)
+      type_on_both(socket, edit sequence, later)
       expected.type_in(later, has_waited: false)
       received += all_entries(300ms)
       if Sim.below(4) == 0 {
@@ -300,9 +301,15 @@ test "whenever the collector is paused, the checker gets just the entries that w
   })
 }
 
-fn type_on_each(edit keypads: [Keypad], keys: Str) {
+// This takes no time. `send` takes about 30 ms for each scan, and would outlast a pause.
+fn type_on_both(socket: net.Socket, edit sequence: u32, keys: Str) {
   for at in 0..keys.size {
-    for edit keypad in keypads { keypad.type_in(keys[at..at + 1]) }
+    for bitmap in List.filled(3, closed(keys[at..at + 1])) + [0, 0, 0] {
+      sequence += 1
+      for device in [17, 18] {
+        expect Udp.write(socket, encode(Scan { device: u32(device), sequence, bitmap })) is :sent
+      }
+    }
   }
 }
 

@@ -13,6 +13,7 @@ type Keypad {
   scans: List<Text> = [],  // the labels of the keys that were closed in each
   held: Set<Text> = Set(),
   digits: Text = "",
+  is_spoiled: Bool = false,
   pressed_at: MonotonicTime = MonotonicTime.distant_past(),
 }
 
@@ -21,7 +22,15 @@ type Model { settings: Settings, keypads: List<Keypad> = [] }
 
 fn Keypad.finish(edit self, max_digits: Int) -> Typed? {
   digits = replace(edit @digits, "")
-  if digits == "" { none } else if digits.size > max_digits { :too_long } else { :pin(Pin(digits)) }
+  is_spoiled = replace(edit @is_spoiled, false)
+  if digits == "" { return none }
+  if is_spoiled {
+    :spoiled
+  } else if digits.size > max_digits {
+    :too_long
+  } else {
+    :pin(Pin(digits))
+  }
 }
 
 // Returns the key that this scan presses, if any.
@@ -33,7 +42,14 @@ fn Keypad.scan(edit self, keys: Str, debounce: Int) -> Text? {
   if keys.size == 1 and latest.all(scan => scan == keys) and @held.add(keys) { keys } else { none }
 }
 
-fn Model.receive(edit self, id: u32, sequence: Int, keys: Str, now: MonotonicTime) -> Outcome {
+fn Model.receive(
+  edit self,
+  id: u32,
+  sequence: Int,
+  keys: Str,
+  now: MonotonicTime,
+  has_waited: Bool,
+) -> Outcome {
   var keypad = Keypad { id, sequence }, evicted: u32? = none
   if @keypads.find_where(known => known.id == id) is some(at) {
     ahead = (sequence - @keypads[at].sequence).floor_mod(1 << 32)
@@ -46,12 +62,23 @@ fn Model.receive(edit self, id: u32, sequence: Int, keys: Str, now: MonotonicTim
   var outcome = Outcome { effect: :no_press, evicted }
   if keypad.scan(keys, @settings.debounce) is some(key) {
     keypad.pressed_at = now
+    if has_waited { keypad.is_spoiled = true }
     outcome.effect = :pressed(if key == "#" { keypad.finish(@settings.max_digits) } else { none })
-    if key == "*" { keypad.digits = "" } else if key != "#" { keypad.digits += key }
+    if key == "*" {
+      _ = keypad.finish(@settings.max_digits)
+    } else if key != "#" {
+      keypad.digits += key
+    }
   }
 
   @keypads.push(keypad)
   outcome
+}
+
+fn Model.hold_up(edit self) {
+  for edit keypad in @keypads {
+    if keypad.digits != "" { keypad.is_spoiled = true }
+  }
 }
 
 fn Model.time_out(edit self, now: MonotonicTime) -> Map<u32, (Typed, MonotonicTime)> {
@@ -77,6 +104,11 @@ test "the collector agrees with the model" (devices: Small, debounce: Small, max
   var now = Clock.monotonic(), sequences = [0xffff_fff0; 4], id = 0
   for _ in 0..100 {
     now += 500ms * Sim.below(4)
+    if Sim.below(16) == 0 {
+      collector.spoil_unfinished_entries()
+      model.hold_up()
+    }
+
     var ended = Map<u32, (Typed, MonotonicTime)>()
     while collector.time_out(now) is some(due) { ended[due.device] = (due.typed, due.deadline) }
     expect ended == model.time_out(now)
@@ -84,10 +116,12 @@ test "the collector agrees with the model" (devices: Small, debounce: Small, max
     // Most bursts come from the same keypad as the last, so that entries get long.
     if Sim.below(4) == 0 { id = Sim.below(sequences.size) }
     keys = sim.one_of(bitmaps)
+    has_waited = Sim.below(16) == 0
     for _ in 0..=Sim.below(4) {
       sequences[id] = (sequences[id] + sim.one_of(sequence_steps)).floor_mod(1 << 32)
       scan = Scan { device: u32(id), sequence: u32(sequences[id]), bitmap: closed(keys) }
-      expect collector.receive(scan, now) == model.receive(u32(id), sequences[id], keys, now)
+      expect collector.receive(scan, now, has_waited)
+        == model.receive(u32(id), sequences[id], keys, now, has_waited)
     }
   }
 }

@@ -4,56 +4,110 @@ import tasks
 import ./checker { Completed, Ending }
 import ./collector { Collector, Outcome, TimedOut }
 import ./entry { Typed }
+import ./hold_ups { HoldUps, check_interval }
 import ./warnings { Warnings }
 import ./wire { DeviceId }
 
-// The socket silently drops a longer datagram, so this is large enough for all to be logged.
-const max_datagram_size = 65_536
+// The socket silently drops a longer datagram, so this is large enough for all to be logged. With
+// 65,536, `Udp.receive_now` would switch the socket to receiving in bursts.
+const max_datagram_size = 65_535
 
-pub shared port Devices = Collector { receive, time_out, next_deadline }
+pub shared port Devices = Collector { receive, spoil_unfinished_entries, time_out, next_deadline }
 
 data Now { steady: MonotonicTime, wall: Moment }
 
-// Returns true once it's canceled, or false if the socket fails.
-pub fn collect(socket: net.Socket) -> Bool {
+// What came of trying to read a datagram. Only `empty` shows that none was waiting.
+type Received = datagram(net.Peer) | empty | nothing | failed
+
+// Returns true once it's canceled, or false if the socket fails. `started_at` is from before the
+// socket was opened.
+pub fn collect(socket: net.Socket, started_at: MonotonicTime) -> Bool {
   // The table only gets a scan once it has said that no entry is overdue, so that a late press
   // begins a new entry. The time that it's told was read after the datagram came.
-  claim before Devices.receive(_, now) { last Devices.time_out(now) returned none }
+  claim before Devices.receive(_, now, _) { last Devices.time_out(now) returned none }
   claim before Devices.time_out(now) {
-    after Udp.receive(_, _, _) returned _ { Clock.monotonic returned now }
+    after receive_datagram(_, _, _) returned _ { Clock.monotonic returned now }
   }
 
   // Entries are dated by a reading of the wall clock from just before that time. One from after it
   // would put off their expiry, if the process were paused between the two.
   claim before end_overdue_entry(_, now) { was_just_read(now) }
-  claim before handle_datagram(_, _, _, now) { was_just_read(now) }
+  claim before handle_datagram(_, _, _, now, _) { was_just_read(now) }
+
+  claim never uses Udp except [receive_datagram]
+
+  // Before the table gives up an entry or gets a scan, the time has been checked for a hold-up, and
+  // each that was found has spoiled the unfinished entries. Nothing else spoils them.
+  claim before Devices.time_out(now) {
+    last HoldUps.check(_, now, _) returned _
+      and after HoldUps.check(_, _, _) returned true { Devices.spoil_unfinished_entries called }
+  }
+
+  claim before Devices.spoil_unfinished_entries() { last HoldUps.check(_, _, _) returned true }
+  claim before HoldUps.check(_, _, was_socket_empty) {
+    was_socket_empty == (last receive_datagram(_, _, _) returned :empty)
+  }
+
+  // The table is told whether a scan waited, by what's known since that check.
+  claim before Devices.receive(_, _, has_waited) {
+    after HoldUps.check(_, _, _) returned _ { last HoldUps.is_behind(_) returned has_waited }
+  }
 
   // Each datagram is handled before the next is read.
-  claim before Udp.receive(_, _, _) {
-    after Udp.receive(_, _, _) returned :ok(_, _) { handle_datagram called }
+  claim before receive_datagram(_, _, _) {
+    after receive_datagram(_, _, _) returned :datagram(_) { handle_datagram called }
   }
 
   // Every line that's logged is held to its kind's limit.
   claim never uses Log except [Warnings.log]
 
-  var warnings = Warnings.new(), datagram = List<u8>()
+  var warnings = Warnings.new(), hold_ups = HoldUps.new(started_at), datagram = List<u8>()
   datagram.reserve(max_datagram_size + 1)
   loop {
-    datagram.clear()
-    received = tasks.limit_waits(
-      time_to_deadline(),
-      () => Udp.receive(socket, edit datagram, max_datagram_size),
-    )
+    received = receive_datagram(socket, edit datagram, hold_ups.is_behind())
     if tasks.is_canceled() { return true }
 
     now = read_clocks()
+    if hold_ups.check(now.steady, was_socket_empty: received is :empty) {
+      Devices.spoil_unfinished_entries()
+    }
+
     while end_overdue_entry(edit warnings, now) {}
 
     match received {
-      :ok(_, sender) => handle_datagram(edit warnings, datagram, sender, now)
-      :timed_out | :canceled | :refused => {}  // :canceled is a deadline that had already passed.
-      :closed | :malformed => return false
+      :datagram(sender) =>
+        handle_datagram(edit warnings, datagram, sender, now, has_waited: hold_ups.is_behind())
+      :empty | :nothing => {}
+      :failed => return false
     }
+  }
+}
+
+// While the server is behind, this doesn't wait, so that it finds where the old datagrams end.
+fn receive_datagram(socket: net.Socket, edit datagram: List<u8>, is_behind: Bool) -> Received {
+  claim Udp.receive.calls.size + Udp.receive_now.calls.size == 1
+  claim (result is :datagram(_))
+    == (Udp.receive returned :ok(_, _) or Udp.receive_now returned :ok(_, _))
+  claim (result is :empty) == (Udp.receive_now returned :empty)
+
+  datagram.clear()
+  if is_behind {
+    _ = tasks.yield_now()
+    return match Udp.receive_now(socket, edit datagram, max_datagram_size) {
+      :ok(_, sender) => :datagram(sender)
+      :empty => :empty
+      :refused => :nothing
+      :closed => :failed
+    }
+  }
+
+  match tasks.limit_waits(
+    time_to_wait(),
+    () => Udp.receive(socket, edit datagram, max_datagram_size),
+  ) {
+    :ok(_, sender) => :datagram(sender)
+    :timed_out | :canceled | :refused => :nothing  // :canceled is a deadline that had passed.
+    :closed | :malformed => :failed
   }
 }
 
@@ -65,13 +119,13 @@ fn read_clocks() -> Now {
 spec fn was_just_read(now: Now) -> Bool {
   last Clock.now returned wall
     and wall == now.wall
-    and (after Udp.receive(_, _, _) returned _ { Clock.now called })
+    and (after receive_datagram(_, _, _) returned _ { Clock.now called })
     and after Clock.now returned _ { Clock.monotonic returned now.steady }
 }
 
-fn time_to_deadline() -> Duration {
-  deadline = Devices.next_deadline() else return forever
-  deadline - Clock.monotonic()
+fn time_to_wait() -> Duration {
+  deadline = Devices.next_deadline() else return check_interval
+  min(deadline - Clock.monotonic(), check_interval)
 }
 
 // Returns false if no entry is overdue.
@@ -97,10 +151,16 @@ fn end_overdue_entry(edit warnings: Warnings, now: Now) -> Bool {
   true
 }
 
-fn handle_datagram(edit warnings: Warnings, datagram: [u8], sender: net.Peer, now: Now) {
+fn handle_datagram(
+  edit warnings: Warnings,
+  datagram: [u8],
+  sender: net.Peer,
+  now: Now,
+  has_waited: Bool,
+) {
   // The table gets the datagram's scan once, and nothing if it's malformed.
   claim Devices.receive.calls.size == if wire.parse(datagram) is none { 0 } else { 1 }
-  claim before Devices.receive(scan, at) { scan == wire.parse(datagram) and at == now.steady }
+  claim before Devices.receive(scan, at, _) { scan == wire.parse(datagram) and at == now.steady }
 
   // The checker is offered the PIN that pound ended, once and as its own device's, and nothing
   // else.
@@ -108,7 +168,7 @@ fn handle_datagram(edit warnings: Warnings, datagram: [u8], sender: net.Peer, no
   claim checker.submit called
     == (Devices.receive returned Outcome { effect: :pressed(some(:pin(_))), .. })
   claim before checker.submit(entry) {
-    last Devices.receive(scan, _) returned outcome
+    last Devices.receive(scan, _, _) returned outcome
       and outcome.effect is :pressed(some(:pin(pin)))
       and entry == Completed {
         device: scan.device,
@@ -124,7 +184,7 @@ fn handle_datagram(edit warnings: Warnings, datagram: [u8], sender: net.Peer, no
     ("size", "{datagram.size}"),
   ])
 
-  outcome = Devices.receive(scan, now.steady)
+  outcome = Devices.receive(scan, now.steady, has_waited)
   if outcome.evicted is some(evicted) {
     warnings.log(:evicted, now.steady, () => [("device", "{evicted}"), ("for", "{scan.device}")])
   }
@@ -152,6 +212,7 @@ fn hand_over(
   wall_ended_at = now.wall - (now.steady - ended_at)
   match typed {
     :too_long => warnings.log(:too_long, now.steady, () => [("device", "{device}")])
+    :spoiled => warnings.log(:spoiled, now.steady, () => [("device", "{device}")])
     :pin(pin) => if not checker.submit(Completed { device, pin, ending, ended_at, wall_ended_at }) {
       warnings.log(:outbox_full, now.steady, () => [("device", "{device}")])
     }

@@ -23,8 +23,8 @@ const expected_lines: List<Text> = ["1 114 E pound", "2 90 E pound", "3 7 E time
 shared type Watched { collector: Collector, furthest: Map<DeviceId, u32> = Map() }
 
 Watched is Devices {
-  fn receive(edit self, scan: Scan, now: MonotonicTime) -> Outcome {
-    outcome = @collector.receive(scan, now)
+  fn receive(edit self, scan: Scan, now: MonotonicTime, has_waited: Bool) -> Outcome {
+    outcome = @collector.receive(scan, now, has_waited)
     if @progress(scan.device) is some(progress) {
       @furthest[scan.device] = max(progress, @furthest.get(scan.device) else 0)
     }
@@ -32,6 +32,7 @@ Watched is Devices {
     outcome
   }
 
+  fn spoil_unfinished_entries(edit self) { @collector.spoil_unfinished_entries() }
   fn time_out(edit self, now: MonotonicTime) -> TimedOut? { @collector.time_out(now) }
   fn next_deadline(self) -> MonotonicTime? { @collector.next_deadline() }
 }
@@ -92,7 +93,7 @@ fn play(steps: [Step]) {
 
 fn serve_keypads(socket: net.Socket) {
   _ = tasks.cancel_when(
-    () => collect(socket),
+    () => collect(socket, Clock.monotonic()),
     () => {
       _ = tasks.map(typed, ((device, keys)) => play(script(device, keys)))
       _ = tasks.sleep(2s)
@@ -180,7 +181,11 @@ test "an entry that finds the outbox full is logged without its digits" {
 shared type Oversleeping { collector: Collector }
 
 Oversleeping is Devices {
-  fn receive(edit self, scan: Scan, now: MonotonicTime) -> Outcome { @collector.receive(scan, now) }
+  fn receive(edit self, scan: Scan, now: MonotonicTime, has_waited: Bool) -> Outcome {
+    @collector.receive(scan, now, has_waited)
+  }
+
+  fn spoil_unfinished_entries(edit self) { @collector.spoil_unfinished_entries() }
   fn time_out(edit self, now: MonotonicTime) -> TimedOut? { @collector.time_out(now) }
   fn next_deadline(self) -> MonotonicTime? { none }
 }
@@ -203,7 +208,7 @@ test "a late press doesn't join an overdue entry, even if it's what wakes the se
   Network.set_faults(fake_net.no_faults)
   socket = net.listen_udp("127.0.0.1", 8090)
   _ = tasks.cancel_when(
-    () => collect(socket),
+    () => collect(socket, Clock.monotonic()),
     () => {
       play([
         press(0, 1, 1, "1"),
@@ -224,5 +229,23 @@ test "a late press doesn't join an overdue entry, even if it's what wakes the se
 test "the server gives up when its socket fails" {
   socket = net.listen_udp("127.0.0.1", 8090)
   Udp.receive.answer_next(each(:closed, :malformed))
-  expect not collect(socket)
+  expect not collect(socket, Clock.monotonic())
+}
+
+test "the server gives up when its socket fails after a hold-up" {
+  socket = net.listen_udp("127.0.0.1", 8090)
+  Udp.receive_now.answer_next(:closed)
+  expect not collect(socket, Clock.monotonic() - 2s)
+}
+
+test "scans that waited for the server to start are spoiled too" {
+  Network.set_faults(fake_net.no_faults)
+  started_at = Clock.monotonic()
+  socket = net.listen_udp("127.0.0.1", 8090)
+  play(List.filled_by(6, at => press(1, 1, u32(at), if at < 3 { "1" } else { "#" })))
+  _ = tasks.sleep(2s)
+  _ = tasks.cancel_when(() => collect(socket, started_at), () => { _ = tasks.sleep(100ms) })
+  expect Outbox.handle never called
+  expect Log.lines
+    == ["warn: dropped an entry that was being typed while the collector was held up device=1"]
 }

@@ -10,6 +10,7 @@ pub table Warning | message: LogLine {
   stale           | "discarded a stale or repeated datagram"
   evicted         | "evicted the longest-silent device"
   too_long        | "dropped an entry with too many digits"
+  spoiled         | "dropped an entry that was being typed while the collector was held up"
   outbox_full     | "dropped an entry because too many are waiting for the checker"
   too_old         | "dropped entries that couldn't reach the checker in time"
   maybe_missed    | "the checker may have missed entries"
