@@ -103,6 +103,19 @@ test "a checker that never answers doesn't keep the delivery from ending" {
   expect Log.lines == [too_old, too_old]
 }
 
+test "a checker that takes up to three seconds to reach gets each entry once" {
+  server = Server { port: checker_port, dials: [:delay(each(1_100, 2_000, 3_000))] }
+  expect lines_received(server, producer: two_entries_apart) == both_lines
+  expect Log.lines.is_empty()
+}
+
+test "a checker that takes six seconds to reach gets nothing" {
+  submit_pin(1, "1234")
+  server = Server { port: checker_port, dials: [:delay(6_000)] }
+  expect lines_received(server, producer: () => {}).is_empty()
+  expect Log.lines == [too_old]
+}
+
 test "an entry isn't sent again when the checker resets the connection" {
   reply = [Step { action: :reset }]
   expect lines_received(Server { port: checker_port }, reply, producer: two_entries_apart)
