@@ -1,4 +1,4 @@
-import fake_net
+import fake_net { ConnectOutcome, Network }
 import system
 import test_peers { Server, Step, with_peers }
 
@@ -114,6 +114,52 @@ test "a checker that takes six seconds to reach gets nothing" {
   server = Server { port: checker_port, dials: [:delay(6_000)] }
   expect lines_received(server, producer: () => {}).is_empty()
   expect Log.lines == [too_old]
+}
+
+// Times are in tenths of a second.
+type ConnectTime = Int where 0 <= it <= 30
+type Time = Int where 0 <= it <= 90
+type Times = List<Time> where it.size <= 6
+
+test "whenever the checker comes back, and however slowly, it gets each entry that's in time" (
+  endings: Times,
+  back_at: Time,
+  connect_time: ConnectTime,
+) {
+  while_down: ConnectOutcome = each(:silent, :refused(:not_listening))
+  when_up: ConnectOutcome = :delay(connect_time * 100)
+  server = Server { port: checker_port, dials: [if back_at > 0 { while_down } else { when_up }] }
+  ended_at = endings.sorted()
+  lines = lines_received(server, producer: () => {
+    started = Clock.monotonic()
+    for time in 0..=90 {
+      _ = tasks.sleep(started + time * 100ms - Clock.monotonic())
+      if time == back_at { Network.dials(checker_port, 0, [when_up]) }
+      for device in 0..ended_at.size {
+        if ended_at[device] == time { submit_pin(u32(device), "1") }
+      }
+    }
+  })
+
+  // The collector may take a quarter of a second to find that the checker is back.
+  var expected = List<Text>()
+  for device, time in ended_at {
+    line = "{device} 1 5000 pound"
+    age = max(time, back_at) + connect_time - time
+    if age <= 47 or (age <= 50 and lines.has(line)) { expected.push(line) }
+  }
+
+  expect lines == expected
+  dropped = Log.lines.filter_map(line => line.cut_text(" in time count=").1?.to_int())
+  expect dropped.size == Log.lines.size and dropped.sum() == ended_at.size - lines.size
+}
+
+test "a checker that's slow to reach gets the whole of any backlog" {
+  count = each(2, max_batch_size + 1, outbox_size)
+  for device in 0..count { submit_pin(u32(device), "1") }
+  server = Server { port: checker_port, dials: [:delay(each(240, 260, 900, 3_000))] }
+  expect lines_received(server, producer: () => {})
+    == List.filled_by(count, device => "{device} 1 5000 pound")
 }
 
 test "an entry isn't sent again when the checker resets the connection" {
