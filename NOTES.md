@@ -3,7 +3,6 @@
 ## Open questions
 - **Should scans that were lost in a hold-up spoil an entry?** They don't. If the socket's buffer fills, the rest are lost like any others. So if `12` is lost that way and `34#` is typed after the hold-up, the checker gets `34`.
 - **Is a suspend of the whole machine a hold-up?** Only if the steady clock goes on counting, and on Linux it doesn't. An entry that was unfinished then goes on afterward, and one that was waiting is sent with its old expiry. The wall clock would show the gap, but then setting it forward would spoil entries too.
-- **Is a second long enough to connect to the checker?** An attempt is given up after that, and another is made. So a checker that always takes longer to reach, as behind a slow name lookup, gets no entries, and each is logged as too old.
 
 ## Rules that must always hold
 1. A stale or repeated datagram changes nothing, so a keypad's state never rolls back.
@@ -26,5 +25,5 @@
 - Pound with no digits before it does nothing.
 - A discarded datagram doesn't end a device's silence, so replays can't keep it in the table. An evicted device's unfinished entry is dropped.
 - Up to 65,536 entries wait for the checker. A further one is dropped, and logged.
-- Entries go to the checker in batches of up to 4,096, one connection at a time. A stalled connection holds up later entries until it's reset, and takes with it whatever of its batch hadn't arrived, even the newer entries.
+- Entries go to the checker in batches of up to 4,096, one connection at a time. A batch is filled up when its connection opens. If that took over 250 ms, it takes every waiting entry, however many. A stalled connection holds up later entries until it's reset, and takes with it whatever of its batch hadn't arrived, even the newer entries.
 - A shutdown drops unfinished entries, and waits until those that had ended are sent or too old.

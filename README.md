@@ -57,7 +57,7 @@ If the collector is held up, as when its process is stopped, it can't know when 
 **The limit is 750 ms** between two of the collector's checks, which it makes at least every 100 ms. So a longer hold-up always counts, even while it's idle. One of under half a second never does, and nor does a time without traffic.
 
 ## The checker
-The collector connects over TCP, writes a line for each waiting entry, and shuts down its side. The checker should read to the end, act only on whole lines, and close. Any reply is ignored.
+The collector connects over TCP, writes a line for each waiting entry, and shuts down its side. The checker should read to the end, act only on whole lines, and close. Any reply is ignored, and a connection may carry no lines.
 
     17 1234 1799314497250 pound
     23 0042 1799314498003 timeout
@@ -65,6 +65,8 @@ The collector connects over TCP, writes a line for each waiting entry, and shuts
 A line has the device, the digits, an expiry and what ended the entry. The expiry is the moment when the entry is 5 seconds old, in whole milliseconds since 1970 UTC, by the collector's wall clock. Waiting for the checker doesn't put it off.
 
 **The checker has to refuse a line after its expiry, and the two machines' clocks have to agree.** Otherwise a door can open after the person has gone, since a line that has reached the checker's machine can't be taken back, however late the checker reads it.
+
+A checker that takes up to 3 seconds to connect to, or that's down and comes back, gets each entry that's still in time when the connection opens. While entries wait, the collector begins an attempt every 250 ms, gives each 5 seconds, and uses the first that opens.
 
 A line is sent at most once. An entry that can't be sent within 5 seconds is dropped, even if the wall clock jumps. If a connection stalls, it's reset when its oldest entry is 5 seconds old, or up to a second later.
 
@@ -89,7 +91,7 @@ Of the server around it:
 - A datagram is read as a scan exactly when it has the format above, and the table gets that scan once. It first gives up every overdue entry, by a time that was read after the datagram came, so a late press begins a new entry.
 - Over a second between two of the server's checks is a hold-up, and under 600 ms isn't. The table is told of it before it gives up another entry or gets another scan. From then on, scans count as having waited until the socket is found empty, or more have been read than 2 MiB can hold.
 - Each PIN that the table gives is offered to the outbox once, with its device and what ended it. Nothing else is.
-- A batch that's taken from the outbox is written at most once, as a line for each entry, with none added or repeated. An entry that's over 5 seconds old once the connection has opened is left out, and no other is, unless the delivery is interrupted. That doesn't say when the line arrives, or that it does.
+- A batch that's taken from the outbox, with any entries that join it while its connection opens, is written at most once, as a line for each entry, with none added or repeated. An entry that's over 5 seconds old once the connection has opened is left out, and no other is, unless the delivery is interrupted. That doesn't say when the line arrives, or that it does.
 - An entry's age counts from its timeout's deadline, or from when the collector read its pound. Its line's expiry is 5 seconds after that, by the wall clock as it was read when the entry was given to the outbox.
 - After a write, the connection is reset unless the system says that the checker's machine has all of it. That this happens on time is only tested.
 - If the loop that reads datagrams reports that its socket failed, the server ends with a failure.
@@ -99,6 +101,7 @@ The compiler also checks that a completed PIN can't be printed, that its digits 
 ## What's only tested
 - That the parts are joined up properly, from a datagram to the checker's line, and that the server wakes for a timeout on time. The table is compared with a plain model, and a simulation has several keypads type while datagrams bounce, repeat, arrive out of order and get lost.
 - That the server checks for a hold-up every 100 ms, from before its socket opens, and looks for the end of the waiting scans at once. Pauses and typing are drawn at random, and compared with a plain model.
+- That a checker that's slow to reach, or that comes back, gets its entries. The proofs would allow waiting until they're too old.
 - That the outbox passes on each entry once and in order, and refuses one when it's full.
 - That the log shows no keys. The compiler's check doesn't cover a raw bitmap, or the reason why a write failed. So tests expect exact lines for an entry that's delivered, timed out, cleared, too long, spoiled, replayed, evicted, too old, cut off or refused by the outbox.
 - Shutdown, the options' defaults and the log's limits.

@@ -15,7 +15,9 @@ const max_batch_size = 4_096
 // Any later, and the door could open after the person who typed has gone.
 const max_age = 5s
 
-const connect_timeout = 1s
+// A full outbox only gets through in time, a batch at a time, if connections open faster than this.
+const slow_connect = 250ms
+
 const send_timeout = 1s
 const retry_delay = 250ms
 const receipt_poll_interval = 10ms
@@ -85,19 +87,27 @@ pub fn deliver(checker: settings.Peer) {
 
 // Each batch gets a new connection, since an idle one could have died without our knowing.
 fn deliver_batch(checker: settings.Peer, take batch: List<Completed>, edit warnings: Warnings) {
+  // The claims below see every entry that's taken, and every connection.
+  claim never uses Outbox except [next_waiting]
+  claim never uses Net.connect except [connect_while_needed]
+
   // Only connecting is tried again. A write that failed may still have opened a door.
   claim Net.write.calls.size <= 1
 
-  // Only this batch's entries are sent, none more often than it's in the batch, and none that was
-  // over 5 seconds old when the clock was read after connecting.
+  // Only this batch's entries and those that joined it are sent, none more often than it was taken,
+  // and none that was over 5 seconds old when the clock was read after connecting.
   claim before send(_, sent) {
-    every entry in sent { sent.count_of(entry) <= batch.count_of(entry) }
+    every entry in sent {
+      sent.count_of(entry) <= batch.count_of(entry) + times_taken(entry)
+    }
   }
 
   claim before send(_, sent) {
-    last Clock.monotonic returned now
-      and every entry in sent { now - entry.ended_at <= 5s }
-      and after Net.connect(_, _) returned _ { Clock.monotonic called }
+    connect_while_needed called and after connect_while_needed(_, _, _) returned _ {
+      any Clock.monotonic returned now {
+        every entry in sent { now - entry.ended_at <= 5s }
+      }
+    }
   }
 
   // Nothing is left for the system to send later: the checker's machine has it all, or the
@@ -107,12 +117,7 @@ fn deliver_batch(checker: settings.Peer, take batch: List<Completed>, edit warni
   }
 
   // Unless the task is interrupted, an entry only goes unsent because it got too old.
-  claim every entry in old batch {
-    (any send(_, sent) returned _ { sent.has(entry) })
-      or (any send(_, sent) failed _ { sent.has(entry) })
-      or got_too_old(entry)
-      or wait_to_retry returned false
-  }
+  claim every entry: Completed { not was_held(old batch, entry) or is_accounted_for(entry) }
 
   connection = connect_in_time(checker, edit batch, edit warnings) else return
   var problem: LogLine? = none
@@ -143,28 +148,131 @@ fn wait_for_receipt(connection: net.Conn, deadline: MonotonicTime) -> Bool {
   true
 }
 
-// Drops entries as they get too old. Returns none if that leaves nothing to send.
+// Drops entries as they get too old, and may add others from the outbox. Returns none if that
+// leaves nothing to send.
 fn connect_in_time(
   checker: settings.Peer,
   edit batch: List<Completed>,
   edit warnings: Warnings,
 ) -> net.Conn? {
-  claim every entry in old batch { batch.has(entry) or got_too_old(entry) }
-  claim if result is none { batch.is_empty() or wait_to_retry returned false }
+  claim loses_only_the_old(old batch, batch)
+  claim repeats_none(old batch, batch)
+  claim if result is none { batch.is_empty() or was_interrupted() }
 
-  var connection: net.Conn? = none
-  loop {
+  drop_expired(edit batch, Clock.monotonic(), edit warnings)
+  if batch.is_empty() { return none }
+  Opened { connection, connect_time } =
+    take try connect_while_needed(checker, edit batch, edit warnings)
+
+  // The next connection may be too late for the entries that have come meanwhile. If it will be
+  // slow, that goes for any backlog too.
+  top_up(edit batch, max_batch_size + if connect_time > slow_connect { outbox_size } else { 0 })
+  drop_expired(edit batch, Clock.monotonic(), edit warnings)
+  if batch.is_empty() { none } else { connection }
+}
+
+fn connect_while_needed(
+  checker: settings.Peer,
+  edit batch: List<Completed>,
+  edit warnings: Warnings,
+) -> Opened? {
+  (_, opened) =
+    tasks.race(() => wait_while_needed(edit batch, edit warnings), () => connect(checker))
+  opened
+}
+
+// Returns once it's canceled, or no entry is in time. A batch that gets too old gives way to the
+// next, since an attempt that's under way may be that one's only chance.
+fn wait_while_needed(edit batch: List<Completed>, edit warnings: Warnings) {
+  claim loses_only_the_old(old batch, batch)
+  claim repeats_none(old batch, batch)
+  claim batch.is_empty() or wait_to_retry returned false
+
+  while not batch.is_empty() and wait_to_retry() {
     drop_expired(edit batch, Clock.monotonic(), edit warnings)
-    if batch.is_empty() { return none }
-    if connection is not none { return connection }
-
-    attempt = tasks.limit_waits(connect_timeout, () => Net.connect(checker.host, checker.port))
-    match take attempt {
-      :ok(opened) => connection = opened
-      else => if not wait_to_retry() { return none }
+    while batch.is_empty() {
+      top_up(edit batch, max_batch_size)
+      if batch.is_empty() { return }
+      drop_expired(edit batch, Clock.monotonic(), edit warnings)
     }
   }
 }
+
+fn top_up(edit batch: List<Completed>, size: Int) {
+  claim loses_only_the_old(old batch, batch)
+  claim repeats_none(old batch, batch)
+
+  while batch.size < size and next_waiting() is some(entry) { batch.push(entry) }
+}
+
+fn next_waiting() -> Completed? {
+  if queue.try_pop(outbox) is :ok(entry) { entry } else { none }
+}
+
+type Opened { connection: net.Conn, connect_time: Duration }
+
+// Begins an attempt after each `retry_delay`, until one opens or the task is canceled. They
+// overlap, since a checker that's slow looks just like one that's down and doesn't answer.
+fn connect(checker: settings.Peer) -> Opened? {
+  started = Clock.monotonic()
+  attempts = tasks.map_index(max_age / retry_delay, turn => {
+    opened = keep_connecting(checker, first_at: started + retry_delay * turn)
+    tasks.cancel_siblings()
+    opened
+  })
+
+  for attempt in take attempts {
+    if attempt is not none { return attempt }
+  }
+
+  none
+}
+
+// Makes an attempt once in each `max_age`, and gives it that long. Returns none if it's canceled.
+fn keep_connecting(checker: settings.Peer, first_at: MonotonicTime) -> Opened? {
+  var next_at = first_at
+  while tasks.sleep(next_at - Clock.monotonic()) is :woke {
+    started = Clock.monotonic()
+    attempt = tasks.limit_waits(max_age, () => Net.connect(checker.host, checker.port))
+    if take attempt is :ok(connection) {
+      return Opened { connection, connect_time: Clock.monotonic() - started }
+    }
+
+    next_at += max_age
+  }
+
+  none
+}
+
+spec fn times_taken(entry: Completed) -> Int {
+  next_waiting.calls.count(call => call.result is some(some(taken)) and taken == entry)
+}
+
+spec fn repeats_none(before: [Completed], after: [Completed]) -> Bool {
+  every entry: Completed {
+    after.count_of(entry) <= before.count_of(entry) + times_taken(entry)
+  }
+}
+
+spec fn loses_only_the_old(before: [Completed], after: [Completed]) -> Bool {
+  every entry: Completed {
+    not was_held(before, entry) or after.has(entry) or got_too_old(entry)
+  }
+}
+
+spec fn was_held(batch: [Completed], entry: Completed) -> Bool {
+  batch.has(entry) or times_taken(entry) > 0
+}
+
+spec fn is_accounted_for(entry: Completed) -> Bool {
+  (any send(_, sent) returned _ { sent.has(entry) })
+    or (any send(_, sent) failed _ { sent.has(entry) })
+    or got_too_old(entry)
+    or was_interrupted()
+}
+
+// A connection that opens also ends the wait, and that's no excuse.
+spec fn was_interrupted() -> Bool { wait_to_retry returned false and connect returned none }
 
 spec fn got_too_old(entry: Completed) -> Bool {
   any Clock.monotonic returned now { now - entry.ended_at > 5s }

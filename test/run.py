@@ -154,8 +154,8 @@ def check_unread_entries_are_logged():
     """A checker shuts down its side first, as if it had finished, and then closes without reading."""
     with running("--debounce", "1") as (_, udp, checker):
         build_backlog(udp, checker)
-        assert next_entries(checker).startswith("1000 1 E pound\n")
         with checker.accept()[0] as connection:
+            assert connection.recv(7, socket.MSG_PEEK) == b"1000 1 "
             connection.shutdown(socket.SHUT_WR)
             time.sleep(0.3)
         wait_until_logged("reason=they weren't all received")
