@@ -431,6 +431,14 @@ test "an option that's out of range is refused" {
   })
 }
 
+test "a count that's too large is refused with its real range" {
+  option = each("--debounce", "--max-digits")
+  scenarios.run(main, autostart: false, () => {
+    refusal = scenarios.run_command("{addresses.join(" ")} {option} 256")
+    expect refusal.exit_code == 2 and refusal.stderr.contains("{option} must be 1 to 255\n")
+  })
+}
+
 test "the table holds 65,536 devices by default" {
   scenarios.run(main, autostart: false, () => {
     help = scenarios.run_command("--help").stdout
