@@ -439,6 +439,35 @@ test "a count that's too large is refused with its real range" {
   })
 }
 
+test "each whole-number option accepts just the range that its help and its refusals give" {
+  scenarios.run(main, autostart: false, () => {
+    helps = scenarios.run_command("--help").stdout.lines().filter(line => line.contains(" N "))
+    expect helps.size == 3
+    for help in helps {
+      option = help.words().list()[0]
+      command = "{addresses.join(" ")} {option}"
+      message = scenarios.run_command("{command} 1000000000").stderr
+      [.., from, "to", to] = message.words().list() else panic("no range in {message}")
+      low = from.to_int() else panic("no range in {message}")
+      high = to.to_int() else panic("no range in {message}")
+
+      for value in [low, high] {
+        process = scenarios.start_command("{command} {value}")
+        expect process.wait_for_exit(1s) is none
+        process.signal(:term)
+        expect process.wait_for_exit(1s) == 0
+      }
+
+      for value in [-1, low - 1, high + 1] {
+        refusal = scenarios.run_command("{command} {value}")
+        expect refusal.exit_code == 2 and refusal.stderr == message
+      }
+
+      expect help.contains("({low} to {high})")
+    }
+  })
+}
+
 test "the table holds 65,536 devices by default" {
   scenarios.run(main, autostart: false, () => {
     help = scenarios.run_command("--help").stdout
