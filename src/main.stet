@@ -7,11 +7,12 @@ import settings
 import tasks
 import ./checker { Outbox }
 import ./collector { Collector, MaxDevices, Settings }
-import ./entry { MaxDigits }
 import ./id_index { HashKey }
-import ./keys { DebounceCount }
 import ./pin
 import ./server { Devices }
+
+// The table keeps these as bytes. But an option of that type would give its range as 0 to 255.
+type Count = Int where 1 <= it <= 255
 
 type Timeout = Duration where it > 0s, "must be more than 0s"
 
@@ -19,8 +20,8 @@ type Timeout = Duration where it > 0s, "must be more than 0s"
 data Options is cli.Cli {
   listen: net.Address,               // where keypads send their datagrams
   checker: settings.Peer,            // the TCP server that gets the entries
-  debounce: DebounceCount = 3,       // how many scans in a row make a press or a release
-  max_digits: MaxDigits = 8,         // the most digits in an entry
+  debounce: Count = 3,               // how many scans in a row make a press or a release
+  max_digits: Count = 8,             // the most digits in an entry
   entry_timeout: Timeout = 5s,       // how long after its last press an entry ends
   max_devices: MaxDevices = 65_536,  // how many devices the table holds
 }
@@ -74,8 +75,10 @@ fn main() {
 
   options = cli.read<Options>("keypad-collector")
   Options { debounce, max_digits, entry_timeout, max_devices, .. } = options
-  devices =
-    Collector.new(Settings { max_devices, debounce, max_digits, entry_timeout }, new_hash_key())
+  devices = Collector.new(
+    Settings { max_devices, debounce: u8(debounce), max_digits: u8(max_digits), entry_timeout },
+    new_hash_key(),
+  )
 
   _serving = serving.begin()
   started_at = Clock.monotonic()
