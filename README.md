@@ -54,7 +54,7 @@ If the collector is held up, as when its process is stopped, it can't know when 
 - `*` clears it, and the next entry is an ordinary one.
 - The scans that waited still count for sequence numbers, held keys and silence.
 
-**The limit is 750 ms** between two of the collector's checks, which it makes at least every 100 ms. So a longer hold-up always counts, even while it's idle. One of under half a second never does, and nor does a time without traffic.
+**The limit is 750 ms** between two of the collector's checks, which it makes at least every 100 ms. So a longer hold-up always counts, even while it's idle. One of under half a second never does, and nor does a time without traffic. That's by the steady clock, which may not count a suspend of the whole machine.
 
 ## The checker
 The collector connects over TCP, writes a line for each waiting entry, and shuts down its side. The checker should read to the end, act only on whole lines, and close. Any reply is ignored, and a connection may carry no lines.

@@ -83,14 +83,14 @@ def type_in(udp, keys, sequences):
 def check_hung_checker_can_tell_a_line_is_old():
     with running() as (_, udp, checker):
         checker.listen()
+        began_at = time.time()
         type_in(udp, "1234#", itertools.count())
-        typed_at = time.time()
         with checker.accept()[0] as connection, connection.makefile() as lines:
             accepted_at = time.time()
             time.sleep(7)
             device, digits, expiry, ending = lines.read().split()
         assert (device, digits, ending) == ("17", "1234", "pound")
-        assert typed_at + 4.8 <= int(expiry) / 1000 <= accepted_at + 5 < time.time()
+        assert began_at + 4.999 <= int(expiry) / 1000 <= accepted_at + 5 < time.time()
 
 
 @contextlib.contextmanager
