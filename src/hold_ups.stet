@@ -31,7 +31,7 @@ pub fn HoldUps.check(edit self, now: MonotonicTime, was_socket_empty: Bool) -> B
 
   // Only a hold-up puts the server behind. It stays so until the socket has been empty, or it has
   // read more scans than 2 MiB can hold.
-  claim @is_behind() == (@backlog > 0)
+  claim @is_behind() == (result or (old @backlog > 1 and not was_socket_empty))
   claim if result {
     @backlog * 14 > 2 * 1024 * 1024
   } else {
