@@ -4,6 +4,7 @@ import server/scenarios {
   write_bytes,
 }
 import sim
+import tasks
 import ./keypads { closed, encode, with_e_for_expiry }
 import ./wire { Scan }
 
@@ -46,6 +47,19 @@ fn Keypad.type_in(edit self, keys: Str) {
   for at in 0..keys.size {
     @hold(keys[at..at + 1], 3)
     @hold("", 3)
+  }
+}
+
+// Types on each of these keypads in no time. `send` takes about 30 ms for each scan.
+fn type_at_once(devices: [u32], edit sequence: u32, keys: Str) {
+  :ok(socket) = Udp.connect("127.0.0.1", 8090) else panic("the network is up")
+  for at in 0..keys.size {
+    for bitmap in List.filled(3, closed(keys[at..at + 1])) + [0, 0, 0] {
+      sequence += 1
+      for device in devices {
+        expect Udp.write(socket, encode(Scan { device, sequence, bitmap })) is :sent
+      }
+    }
   }
 }
 
@@ -150,28 +164,28 @@ test "an entry's expiry and its 5 seconds go by when it ended, whatever happens 
 ) {
   with_server(["--entry-timeout", "1s"], () => {
     close("checker")
-    var keypad = Keypad { id: 17 }
-    keypad.type_in(if times_out { "42" } else { "42#" })
-    ended_at = checkpoint().at + if times_out { 1_000 } else { 0 }
-    if times_out { wait(750ms) }
+    var sequence: u32 = 0
+    type_at_once([17], edit sequence, if times_out { "42" } else { "42#" })
+    _ = tasks.sleep(2ms)
+    until_end = if times_out { 1s } else { 0s }
+    ended_at = Clock.monotonic() + until_end
+    latest_expiry = (Clock.now() + until_end + 5s).ms()
+    if times_out { wait(850ms) }
 
     // This can make the collector late to notice the timeout.
     main_host().pause(pause_ms * 1ms)
     wait(510ms + outage_ms * 1ms)
-    age_ms = checkpoint().at - ended_at
     move_clock(Int(jump_seconds) * 1s)
+    age_while_down = Clock.monotonic() - ended_at
     listen_at("checker", 7001)
+    age_once_back = Clock.monotonic() - ended_at
 
     // The collector may take a quarter of a second to find that the checker is back.
     received = next_lines()
-    if age_ms > 5_000 {
+    if age_while_down > 5s {
       expect received == ""
-    } else if age_ms < 4_700 or received != "" {
-      expect_line(
-        received,
-        "17 42 E {if times_out { "timeout" } else { "pound" }}",
-        ended_at + 5_000,
-      )
+    } else if age_once_back < 4_700ms or received != "" {
+      expect_line(received, "17 42 E {if times_out { "timeout" } else { "pound" }}", latest_expiry)
     }
   })
 }
@@ -270,14 +284,13 @@ test "whenever the collector is paused, the checker gets just the entries that w
 ) {
   with_server(["--max-digits", "255"], () => {
     since = checkpoint()
-    :ok(socket) = Udp.connect("127.0.0.1", 8090) else panic("the network is up")
     var sequence: u32 = 0, expected = Expected {}, received = ""
     for _ in 0..5 {
       // The pause begins at any point in the collector's own waits.
       wait(Sim.below(300) * 1ms)
       time = sim.one_of(pauses)
       during = if time == 0s { "" } else { sim.one_of(typings) }
-      pause(time, () => type_on_both(socket, edit sequence, during))
+      pause(time, () => type_at_once([17, 18], edit sequence, during))
       if time > 1s and expected.digits != "" { expected.is_spoiled = true }
       if time > 5s { expected.end("timeout") }
       expected.type_in(during, has_waited: time > 1s)
@@ -285,7 +298,7 @@ test "whenever the collector is paused, the checker gets just the entries that w
       // There's always a press here, so only the long waits last until a timeout.
       wait(10ms)
       later = sim.one_of(typings[1..])
-      type_on_both(socket, edit sequence, later)
+      type_at_once([17, 18], edit sequence, later)
       expected.type_in(later, has_waited: false)
       received += all_entries(300ms)
       if Sim.below(4) == 0 {
@@ -299,18 +312,6 @@ test "whenever the collector is paused, the checker gets just the entries that w
     expect since.log_lines()
       == List.filled(expected.drops, [spoiled, spoiled.replace("17", "18")]).flat_map(pair => pair)
   })
-}
-
-// This takes no time. `send` takes about 30 ms for each scan, and would outlast a pause.
-fn type_on_both(socket: net.Socket, edit sequence: u32, keys: Str) {
-  for at in 0..keys.size {
-    for bitmap in List.filled(3, closed(keys[at..at + 1])) + [0, 0, 0] {
-      sequence += 1
-      for device in [17, 18] {
-        expect Udp.write(socket, encode(Scan { device: u32(device), sequence, bitmap })) is :sent
-      }
-    }
-  }
 }
 
 // Returns what the checker gets until it has had nothing for this long.
