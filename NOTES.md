@@ -1,8 +1,7 @@
 # Notes
 
 ## Open questions
-- **Should scans that were lost in a hold-up spoil an entry?** They don't. If the socket's buffer fills, the rest are lost like any others. So if `12` is lost that way and `34#` is typed after the hold-up, the checker gets `34`.
-- **Is a suspend of the whole machine a hold-up?** Only if the steady clock goes on counting, and on Linux it doesn't. An entry that was unfinished then goes on afterward, and one that was waiting is sent with its old expiry. The wall clock would show the gap, but then setting it forward would spoil entries too.
+- **May DIR say which key was held when an entry timed out?** It doesn't, since that's a digit. It only says that one was, or a replay of the later scans would give that digit again. So after a restart, that keypad takes every key for held until it has been open for the debounce count. Idle scans see to that, but a press that's already under way at its very first scans is missed.
 
 ## Rules that must always hold
 1. A stale or repeated datagram changes nothing, so a keypad's state never rolls back.
@@ -14,6 +13,9 @@
 7. The checker gets an entry at most once, and a PIN goes nowhere else, not even to the log.
 8. A line's expiry is never more than 5 seconds after its entry ended, however long it waited to be sent.
 9. No part of a spoiled entry ever reaches the checker.
+10. With `--keys`, a datagram that wasn't sealed with its keypad's key changes nothing but the log.
+11. With `--keys`, no recording of the traffic can make the checker get an entry again, or any part of one, whatever restarts come between.
+12. No message shows a key, and DIR holds no digits or keys.
 
 ## Other rules
 - The debounce count is of accepted scans. A lost datagram neither counts nor starts the count again. So a bouncing key counts if its open scans are lost or late, and `1123` arrives as `123` if the release between the 1s is lost.
@@ -27,3 +29,11 @@
 - Up to 65,536 entries wait for the checker. A further one is dropped, and logged.
 - Entries go to the checker in batches of up to 4,096, one connection at a time. A batch is filled up when its connection opens. If that took over 250 ms, it takes every waiting entry, however many. A stalled connection holds up later entries until it's reset, and takes with it whatever of its batch hadn't arrived, even the newer entries.
 - A shutdown drops unfinished entries, and waits until those that had ended are sent or too old.
+- In FILE, a line may end in CR LF, and one of only spaces or tabs is blank. Any other extra space makes a bad line.
+- A datagram with a good seal, and a key outside the matrix, is malformed.
+- A keypad's first boot count isn't a rise, unless DIR has a lower one for it. The datagram that brings a rise spoils the entry first, and then counts as a scan.
+- An entry that both a hold-up and a reboot have spoiled is logged with the later one.
+- DIR knows a keypad by its id and key together, and keeps a record for each such pair that has ever ended an entry.
+- The end of an entry that's spoiled or too long is saved too, so that a replay after a restart doesn't revive it. As with any datagrams that weren't saved, a restart before then lets them be accepted again.
+- A save that fails is tried again every 250 ms, until its entries are 5 seconds old. Up to 65,536 entries queue for a save, and a further one is dropped, and logged.
+- A DIR without its file is taken for a new one.

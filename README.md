@@ -54,7 +54,7 @@ If the collector is held up, as when its process is stopped, it can't know when 
 - `*` clears it, and the next entry is an ordinary one.
 - The scans that waited still count for sequence numbers, held keys and silence.
 
-**The limit is 750 ms** between two of the collector's checks, which it makes at least every 100 ms. So a longer hold-up always counts, even while it's idle. One of under half a second never does, and nor does a time without traffic. That's by the steady clock, which may not count a suspend of the whole machine.
+**The limit is 750 ms** between two of the collector's checks, which it makes at least every 100 ms. So a longer hold-up always counts, even while it's idle. One of under half a second never does, and nor does a time without traffic.
 
 ## The checker
 The collector connects over TCP, writes a line for each waiting entry, and shuts down its side. The checker should read to the end, act only on whole lines, and close. Any reply is ignored, and a connection may carry no lines.
@@ -74,6 +74,8 @@ A line is sent at most once. An entry that can't be sent within 5 seconds is dro
 - A keypad has to keep its count across a reboot. One that restarts at 0 is ignored until it passes its old number, is evicted, or the collector restarts.
 - An evicted keypad's number is forgotten. After an eviction or a restart of the collector, its next datagram is accepted whatever its number, so old datagrams can be replayed then. A key that's held across it counts again, and the digits typed after it make an entry of their own.
 - Datagrams aren't authenticated. Anyone who can reach the port can type as any keypad, lock one out with a number far ahead, or evict it by sending a table's worth of ids between two of its scans.
+- Scans that are lost in a hold-up, when the socket's buffer fills, spoil nothing. So the end of a PIN can arrive alone.
+- A suspend of the whole machine isn't a hold-up if the steady clock misses it, as it does on Linux. An unfinished entry goes on afterward, and one that was waiting is sent with its old expiry.
 
 ## What's proved
 Of the table, by the calls that the server makes:
