@@ -86,8 +86,9 @@ spec fn Collector.deadline_of(self, id: DeviceId) -> MonotonicTime? {
   (try @typing.time_of(try @index.find(id))) + @settings.entry_timeout
 }
 
-// What became of a scan, and which device was evicted to make room for its sender.
-pub data Outcome { effect: Effect, evicted: DeviceId? = none }
+// What became of a scan, which device was evicted to make room for its sender, and whether the
+// sender's boot count rose.
+pub data Outcome { effect: Effect, evicted: DeviceId? = none, has_rebooted: Bool = false }
 
 // Call `time_out` first, until it returns none, or a late press would join an overdue entry.
 // `has_waited` says that the scan may have waited through a hold-up.
@@ -95,12 +96,20 @@ pub fn Collector.receive(edit self, scan: Scan, now: MonotonicTime, has_waited: 
     uses nothing {
   // A stale scan changes nothing, not even how long its device has been silent.
   claim (result.effect is :stale)
-    == ((old self).device(scan.device) is some(known) and device.is_stale(known, scan.sequence))
+    == ((old self).device(scan.device) is some(known)
+      and device.is_stale(known, scan.boot, scan.sequence))
   claim if result.effect is :stale {
     identical(self, old self)
   } else {
-    @device(scan.device)?.last_sequence == scan.sequence and @last_heard(scan.device) == now
+    @device(scan.device)?.boot == scan.boot
+      and @device(scan.device)?.last_sequence == scan.sequence
+      and @last_heard(scan.device) == now
   }
+
+  claim result.has_rebooted
+    == ((old self).device(scan.device) is some(known)
+      and known.last_sequence is not none
+      and scan.boot > known.boot)
 
   // Any other scan is debounced and added to its own device's entry, by the table's settings.
   claim result.effect is :stale
@@ -108,15 +117,16 @@ pub fn Collector.receive(edit self, scan: Scan, now: MonotonicTime, has_waited: 
       result.effect,
       scan.bitmap,
       has_waited,
-      (old self).history_of(scan.device),
+      (old self).history_of(scan.device).after_reboot_if(result.has_rebooted),
       @history_of(scan.device),
       @settings.debounce,
       @settings.max_digits,
     )
 
-  // No door opens for a scan that waited, or for an entry that was spoiled before it.
+  // No door opens for a scan that waited, for a reboot's first scan, or for an entry that was
+  // spoiled before it.
   claim if result.effect is :pressed(some(:pin(_))) {
-    not has_waited and not (old self).history_of(scan.device).is_spoiled
+    not has_waited and not result.has_rebooted and not (old self).history_of(scan.device).is_spoiled
   }
 
   // A bitmap with several keys closed adds no digit, and ends no entry.
@@ -150,13 +160,14 @@ pub fn Collector.receive(edit self, scan: Scan, now: MonotonicTime, has_waited: 
     none => @admit(scan.device, now)
   }
 
-  effect = @devices[slot].accept(scan.sequence, scan.bitmap, has_waited)
+  has_rebooted = @devices[slot].is_rise(scan.boot)
+  effect = @devices[slot].accept(scan.sequence, scan.bitmap, has_waited, scan.boot)
   if effect is not :stale { @heard.put(slot, now) }
   if effect is :pressed(_) {
     if @devices[slot].entry.is_begun() { @typing.put(slot, now) } else { @typing.remove(slot) }
   }
 
-  Outcome { effect, evicted }
+  Outcome { effect, evicted, has_rebooted }
 }
 
 // Call this after a hold-up, before the next scan or timeout.
@@ -209,6 +220,7 @@ pub fn Collector.time_out(edit self, now: MonotonicTime) -> TimedOut? uses nothi
     (old self).device(id) is some(before)
       and @device(id) is some(after)
       and after.entry.pressed.is_empty()
+      and after.boot == before.boot
       and after.last_sequence == before.last_sequence
       and identical(after.debouncer, before.debouncer)
       and @last_heard(id) == (old self).last_heard(id)

@@ -1,7 +1,7 @@
 // One keypad's state, which only a newer scan can change.
 import ./entry { Entry, MaxDigits, Typed }
 import ./keys { DebounceCount, Debouncer, Key }
-import ./wire { Bitmap, DeviceId, Sequence }
+import ./wire { Bitmap, BootCount, DeviceId, Sequence }
 
 // Compares as RFC 1982 does. Of two numbers that are exactly half the range apart, neither is
 // newer.
@@ -18,6 +18,7 @@ pub proof fn newer_goes_one_way(a: Sequence, b: Sequence) {
 
 pub type Device {
   pub readonly id: DeviceId,
+  pub readonly boot: BootCount = 0,
   pub readonly last_sequence: Sequence? = none,
   pub readonly entry: Entry,
   pub readonly debouncer: Debouncer,
@@ -26,17 +27,21 @@ pub type Device {
     @id == old @id
       and @debouncer.count == old @debouncer.count
       and @entry.max_digits == old @entry.max_digits
-      and (@last_sequence == old @last_sequence
-        or @last_sequence is some(sequence) and not is_stale(old self, sequence))
+      and (@boot == old @boot and @last_sequence == old @last_sequence
+        or @last_sequence is some(sequence) and not is_stale(old self, @boot, sequence))
   }
 
 pub fn Device.new(id: DeviceId, debounce: DebounceCount, max_digits: MaxDigits) -> Device {
   Device { id, entry: Entry.new(max_digits), debouncer: Debouncer.new(debounce) }
 }
 
-pub spec fn is_stale(device: Device, sequence: Sequence) -> Bool {
-  device.last_sequence is some(last) and not is_newer(sequence, last)
+pub spec fn is_stale(device: Device, boot: BootCount, sequence: Sequence) -> Bool {
+  device.last_sequence is some(last)
+    and (boot < device.boot or boot == device.boot and not is_newer(sequence, last))
 }
+
+// Whether a scan with this boot count shows that the keypad has rebooted.
+pub fn Device.is_rise(self, boot: BootCount) -> Bool { @last_sequence is not none and boot > @boot }
 
 // `pressed` holds the entry that the key ended, if it ended one.
 pub type Effect = stale | no_press | pressed(Typed?)
@@ -50,6 +55,11 @@ pub spec data History {
 
 pub spec fn Device.history(self) -> History {
   History { scans: @debouncer.scans, digits: @entry.pressed, is_spoiled: @entry.is_spoiled }
+}
+
+// A reboot spoils an entry that has begun, and changes nothing else.
+pub spec fn History.after_reboot_if(self, has_rebooted: Bool) -> History {
+  History { ..self, is_spoiled: @is_spoiled or has_rebooted and not @digits.is_empty() }
 }
 
 // An accepted scan presses a key exactly when the debouncer's rule says so. That key then does to
@@ -88,26 +98,38 @@ pub fn Device.accept(
   sequence: Sequence,
   bitmap: Bitmap,
   has_waited: Bool = false,
+  boot: BootCount = 0,
 ) -> Effect {
-  claim (result is :stale) == is_stale(old self, sequence)
-  claim if result is :stale { identical(self, old self) } else { @last_sequence == sequence }
+  claim (result is :stale) == is_stale(old self, boot, sequence)
+  claim if result is :stale {
+    identical(self, old self)
+  } else {
+    @boot == boot and @last_sequence == sequence
+  }
 
   claim result is :stale
     or is_effect_of(
       result,
       bitmap,
       has_waited,
-      (old self).history(),
+      (old self).history().after_reboot_if((old self).is_rise(boot)),
       @history(),
       @debouncer.count,
       @entry.max_digits,
     )
 
-  // Only a press changes the entry, and a bitmap with several keys closed is never a press.
-  claim result is :pressed(_) or identical(@entry, old @entry)
+  // Only a press or a reboot changes the entry, and a bitmap with several keys closed is never a
+  // press.
+  claim result is :pressed(_) or (old self).is_rise(boot) or identical(@entry, old @entry)
   claim if bitmap.count_ones() != 1 { result is not :pressed(_) }
 
-  if @last_sequence is some(last) and not is_newer(sequence, last) { return :stale }
+  if @is_rise(boot) {
+    @entry.spoil(:reboot)
+  } else if @last_sequence is some(last) and (boot < @boot or not is_newer(sequence, last)) {
+    return :stale
+  }
+
+  @boot = boot
   @last_sequence = sequence
   key = @debouncer.scan(bitmap) else return :no_press
   :pressed(@entry.press(key, has_waited))
@@ -122,11 +144,12 @@ pub fn Device.time_out(edit self) -> Typed? {
   @entry.finish()
 }
 
-pub fn Device.spoil_entry(edit self) { @entry.spoil() }
+pub fn Device.spoil_entry(edit self) { @entry.spoil(:hold_up) }
 
 // Nothing has changed, except that an entry that had begun is spoiled.
 pub spec fn is_spoiling_of(after: Device, before: Device) -> Bool {
   after.id == before.id
+    and after.boot == before.boot
     and after.last_sequence == before.last_sequence
     and identical(after.debouncer, before.debouncer)
     and after.entry.max_digits == before.entry.max_digits

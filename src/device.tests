@@ -30,3 +30,21 @@ test "a late scan doesn't release a held key, and nor does a timeout" {
   expect device.accept(4, closed("7")) == :no_press
   expect device.time_out() is none
 }
+
+test "a higher boot count is newer whatever its number, and boot counts don't wrap" {
+  var device = Device.new(1, debounce: 1, max_digits: 4)
+  expect device.accept(4_000_000, 0, boot: 1) == :no_press
+  expect device.accept(0, 0, boot: 2) == :no_press
+  expect device.accept(1, 0, boot: 1) == :stale
+  expect device.accept(0, 0, boot: 0xffff_ffff) == :no_press
+  expect device.accept(1, 0, boot: 0) == :stale
+}
+
+test "a reboot spoils an unfinished entry, and a key that's held across it counts once" {
+  var device = Device.new(1, debounce: 1, max_digits: 4)
+  expect device.accept(9, closed("7"), boot: 1) == :pressed(none)
+  expect device.accept(0, closed("7"), boot: 2) == :no_press
+  expect device.accept(1, closed("#"), boot: 2) == :pressed(:spoiled(:reboot))
+  expect device.accept(0, closed("8"), boot: 3) == :pressed(none)
+  expect device.accept(1, closed("#"), boot: 3) == :pressed(:pin(Pin("8")))
+}

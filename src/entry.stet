@@ -6,7 +6,9 @@ pub type MaxDigits = u8 where it >= 1
 
 // What an entry held when it ended. The digits of one that ran past the maximum aren't given out,
 // since they could be taken for a shorter PIN. Nor are a spoiled one's, since they could be old.
-pub type Typed = pin(Pin) | too_long | spoiled
+pub type Typed = pin(Pin) | too_long | spoiled(Interruption)
+
+pub type Interruption = hold_up | reboot
 
 // The keys' labels, row by row.
 const labels = "123456789*0#"
@@ -16,6 +18,7 @@ pub type Entry {
   pub readonly digits: Text = "",
   is_too_long: Bool = false,
   pub readonly is_spoiled: Bool = false,
+  spoiled_by: Interruption = :hold_up,  // only for the log
   // Every digit that was pressed since the entry began, however many.
   pub readonly pressed: ProofOnly<List<u8>> = proof_only([]),
 }
@@ -29,7 +32,10 @@ pub fn Entry.new(max_digits: MaxDigits) -> Entry { Entry { max_digits } }
 pub fn Entry.is_begun(self) -> Bool { not @digits.is_empty() }
 
 // Does nothing to an entry that hasn't begun.
-pub fn Entry.spoil(edit self) { @is_spoiled = @is_begun() }
+pub fn Entry.spoil(edit self, cause: Interruption) {
+  @is_spoiled = @is_begun()
+  @spoiled_by = cause
+}
 
 // A digit is added, star clears the entry, and pound ends it and returns what it held. A digit or a
 // pound that has waited through a hold-up spoils the entry.
@@ -41,14 +47,14 @@ pub fn Entry.press(edit self, key: Key, has_waited: Bool = false) -> Typed? {
 
   match labels[key] {
     '#' => {
-      if has_waited { @spoil() }
+      if has_waited { @spoil(:hold_up) }
       return @finish()
     }
     '*' => self = Entry.new(@max_digits)
     digit => {
       if @digits.size < @max_digits { @digits.push(digit) } else { @is_too_long = true }
       @pressed = proof_only(@pressed + [digit])
-      if has_waited { @spoil() }
+      if has_waited { @spoil(:hold_up) }
     }
   }
 
@@ -62,7 +68,7 @@ pub fn Entry.finish(edit self) -> Typed? {
 
   if not @is_begun() { return none }
   ended = replace(edit self, Entry.new(@max_digits))
-  if ended.is_spoiled { return :spoiled }
+  if ended.is_spoiled { return :spoiled(ended.spoiled_by) }
   if ended.is_too_long { :too_long } else { :pin(Pin(ended.digits)) }
 }
 
@@ -89,6 +95,6 @@ pub spec fn is_outcome_of(typed: Typed?, pressed: [u8], is_spoiled: Bool, max_di
     some(:pin(given)) =>
       not is_spoiled and given.bytes() == pressed and 1 <= pressed.size <= max_digits
     some(:too_long) => not is_spoiled and pressed.size > max_digits
-    some(:spoiled) => is_spoiled and not pressed.is_empty()
+    some(:spoiled(_)) => is_spoiled and not pressed.is_empty()
   }
 }

@@ -2,18 +2,19 @@
 // none of the collector's code.
 import sim
 import ./collector { Collector, Outcome, Settings }
-import ./entry { Typed }
+import ./entry { Interruption, Typed }
 import ./keypads { closed }
 import ./pin { Pin }
 import ./wire { Scan }
 
 type Keypad {
   id: u32,
+  boot: Int,
   sequence: Int,
   scans: List<Text> = [],  // the labels of the keys that were closed in each
   held: Set<Text> = Set(),
   digits: Text = "",
-  is_spoiled: Bool = false,
+  spoiled_by: Interruption? = none,
   pressed_at: MonotonicTime = MonotonicTime.distant_past(),
 }
 
@@ -22,10 +23,10 @@ type Model { settings: Settings, keypads: List<Keypad> = [] }
 
 fn Keypad.finish(edit self, max_digits: Int) -> Typed? {
   digits = replace(edit @digits, "")
-  is_spoiled = replace(edit @is_spoiled, false)
+  spoiled_by = @spoiled_by.take()
   if digits == "" { return none }
-  if is_spoiled {
-    :spoiled
+  if spoiled_by is some(cause) {
+    :spoiled(cause)
   } else if digits.size > max_digits {
     :too_long
   } else {
@@ -45,24 +46,28 @@ fn Keypad.scan(edit self, keys: Str, debounce: Int) -> Text? {
 fn Model.receive(
   edit self,
   id: u32,
+  boot: Int,
   sequence: Int,
   keys: Str,
   now: MonotonicTime,
   has_waited: Bool,
 ) -> Outcome {
-  var keypad = Keypad { id, sequence }, evicted: u32? = none
+  var keypad = Keypad { id, boot, sequence }, evicted: u32? = none, has_rebooted = false
   if @keypads.find_where(known => known.id == id) is some(at) {
     ahead = (sequence - @keypads[at].sequence).floor_mod(1 << 32)
-    if ahead == 0 or ahead >= 1 << 31 { return Outcome { effect: :stale } }
-    keypad = Keypad { ..@keypads.remove(at), sequence }
+    if boot < @keypads[at].boot { return Outcome { effect: :stale } }
+    has_rebooted = boot > @keypads[at].boot
+    if not has_rebooted and (ahead == 0 or ahead >= 1 << 31) { return Outcome { effect: :stale } }
+    keypad = Keypad { ..@keypads.remove(at), boot, sequence }
+    if has_rebooted and keypad.digits != "" { keypad.spoiled_by = :reboot }
   } else if @keypads.size == @settings.max_devices {
     evicted = @keypads.remove(0).id
   }
 
-  var outcome = Outcome { effect: :no_press, evicted }
+  var outcome = Outcome { effect: :no_press, evicted, has_rebooted }
   if keypad.scan(keys, @settings.debounce) is some(key) {
     keypad.pressed_at = now
-    if has_waited { keypad.is_spoiled = true }
+    if has_waited { keypad.spoiled_by = :hold_up }
     outcome.effect = :pressed(if key == "#" { keypad.finish(@settings.max_digits) } else { none })
     if key == "*" {
       _ = keypad.finish(@settings.max_digits)
@@ -77,7 +82,7 @@ fn Model.receive(
 
 fn Model.hold_up(edit self) {
   for edit keypad in @keypads {
-    if keypad.digits != "" { keypad.is_spoiled = true }
+    if keypad.digits != "" { keypad.spoiled_by = :hold_up }
   }
 }
 
@@ -101,7 +106,7 @@ const sequence_steps: List<Int> = [1, 1, 1, 1, 1, 1, 3, 0, -1, (1 << 31) - 1, 1 
 test "the collector agrees with the model" (devices: Small, debounce: Small, max_digits: Small) {
   settings = Settings { max_devices: devices, debounce, max_digits, entry_timeout: 5s }
   var collector = Collector.new(settings, [7; 16]), model = Model { settings }
-  var now = Clock.monotonic(), sequences = [0xffff_fff0; 4], id = 0
+  var now = Clock.monotonic(), sequences = [0xffff_fff0; 4], boots = [1; 4], id = 0
   for _ in 0..100 {
     now += 500ms * Sim.below(4)
     if Sim.below(16) == 0 {
@@ -117,11 +122,19 @@ test "the collector agrees with the model" (devices: Small, debounce: Small, max
     if Sim.below(4) == 0 { id = Sim.below(sequences.size) }
     keys = sim.one_of(bitmaps)
     has_waited = Sim.below(16) == 0
+    if Sim.below(16) == 0 { boots[id] += 1 }
+    boot = if Sim.below(16) == 0 { boots[id] - 1 } else { boots[id] }
     for _ in 0..=Sim.below(4) {
       sequences[id] = (sequences[id] + sim.one_of(sequence_steps)).floor_mod(1 << 32)
-      scan = Scan { device: u32(id), sequence: u32(sequences[id]), bitmap: closed(keys) }
+      scan = Scan {
+        device: u32(id),
+        boot: u32(boot),
+        sequence: u32(sequences[id]),
+        bitmap: closed(keys),
+      }
+
       expect collector.receive(scan, now, has_waited)
-        == model.receive(u32(id), sequences[id], keys, now, has_waited)
+        == model.receive(u32(id), boot, sequences[id], keys, now, has_waited)
     }
   }
 }

@@ -189,6 +189,13 @@ fn handle_datagram(
     warnings.log(:evicted, now.steady, () => [("device", "{evicted}"), ("for", "{scan.device}")])
   }
 
+  if outcome.has_rebooted {
+    warnings.log(:rebooted, now.steady, () => [
+      ("device", "{scan.device}"),
+      ("boot", "{scan.boot}"),
+    ])
+  }
+
   match outcome.effect {
     // The bitmap isn't logged, since it could show a PIN's digits.
     :stale => warnings.log(:stale, now.steady, () => [
@@ -212,7 +219,8 @@ fn hand_over(
   wall_ended_at = now.wall - (now.steady - ended_at)
   match typed {
     :too_long => warnings.log(:too_long, now.steady, () => [("device", "{device}")])
-    :spoiled => warnings.log(:spoiled, now.steady, () => [("device", "{device}")])
+    :spoiled(:hold_up) => warnings.log(:spoiled, now.steady, () => [("device", "{device}")])
+    :spoiled(:reboot) => warnings.log(:cut_by_reboot, now.steady, () => [("device", "{device}")])
     :pin(pin) => if not checker.submit(Completed { device, pin, ending, ended_at, wall_ended_at }) {
       warnings.log(:outbox_full, now.steady, () => [("device", "{device}")])
     }

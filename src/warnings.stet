@@ -11,6 +11,8 @@ pub table Warning | message: LogLine {
   evicted         | "evicted the longest-silent device"
   too_long        | "dropped an entry with too many digits"
   spoiled         | "dropped an entry that was being typed while the collector was held up"
+  rebooted        | "a keypad has rebooted"
+  cut_by_reboot   | "dropped an entry that was being typed while its keypad rebooted"
   outbox_full     | "dropped an entry because too many are waiting for the checker"
   too_old         | "dropped entries that couldn't reach the checker in time"
   maybe_missed    | "the checker may have missed entries"

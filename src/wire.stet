@@ -9,12 +9,14 @@ const magic = "KPD1"
 const datagram_size = 14
 
 pub type DeviceId = u32
+pub type BootCount = u32
 pub type Sequence = u32
 
 // Bit `3 * row + column` is set if that key of the 4 by 3 matrix is closed.
 pub type Bitmap = u16 where it < 1 << 12
 
-pub data Scan { device: DeviceId, sequence: Sequence, bitmap: Bitmap }
+// A plain datagram has no boot count, and counts as having 0.
+pub data Scan { device: DeviceId, boot: BootCount = 0, sequence: Sequence, bitmap: Bitmap }
 
 // Returns none unless the datagram is exactly one scan.
 pub fn parse(datagram: [u8]) -> Scan? {
@@ -22,6 +24,7 @@ pub fn parse(datagram: [u8]) -> Scan? {
     == (datagram.size == 14 and datagram.starts_with("KPD1") and datagram[12] < 16)
   claim if result is some(scan) {
     scan.device == big_endian(datagram[4..8])
+      and scan.boot == 0
       and scan.sequence == big_endian(datagram[8..12])
       and scan.bitmap == big_endian(datagram[12..14])
   }

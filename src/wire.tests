@@ -3,7 +3,7 @@ import ./keypads { encode }
 expect parse(['K', 'P', 'D', '1', 0, 0, 1, 2, 0xff, 0, 0, 3, 0x08, 0x01])
   == Scan { device: 258, sequence: 0xff00_0003, bitmap: 0x801 }
 
-test "a scan reads back" (scan: Scan) { expect parse(encode(scan)) == scan }
+test "a scan reads back" (scan: Scan) { expect parse(encode(scan)) == Scan { ..scan, boot: 0 } }
 
 test "a datagram that's cut short or has more after it is refused" (scan: Scan, extra: u8) {
   datagram = encode(scan)
