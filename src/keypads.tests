@@ -1,4 +1,5 @@
 // Helpers for tests that play keypads.
+import codec
 import ./keys { Key }
 import ./wire { Bitmap, Scan }
 
@@ -9,6 +10,12 @@ pub fn encode(scan: Scan) -> List<u8> {
   datagram.put_be16(scan.bitmap)
   datagram
 }
+
+// Returns the secret key whose bytes count up from `first`.
+pub fn key_from(first: u8) -> List<u8> { List.filled_by(32, at => u8(first + at)) }
+
+// Returns the line that gives a keypad that key.
+pub fn line_for(device: u32, first: u8) -> Text { "{device} {codec.hex(key_from(first))}\n" }
 
 pub fn key_for(label: u8) -> Key {
   match label {

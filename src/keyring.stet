@@ -1,0 +1,62 @@
+// The keypads' secret keys. They're private to this module, so code that puts a SecretKey in a
+// message or a file doesn't compile.
+import arrays
+import codec
+import sha256
+import ./wire { DeviceId }
+
+pub type SecretKey { bytes: [u8; 32] }
+
+pub fn SecretKey.hmac(self, message: [u8]) -> [u8; 32] {
+  claim result[..] == @hmac_of(message)
+
+  sha256.hmac_bytes(@bytes, message)
+}
+
+pub spec fn SecretKey.hmac_of(self, message: [u8]) -> [u8] { sha256.hmac_of(@bytes, message) }
+
+pub type Keyring { pub readonly keys: Map<DeviceId, SecretKey> }
+
+// Why a file of keys was refused. A line is only given by its number, since it may hold a key.
+pub type BadKeys =
+  | bad_line(Int)
+  | repeated_id(Int)
+  | repeated_key(Int)
+  | no_keypads
+  | too_many_keypads
+
+pub BadKeys is Shown {
+  fn text(self) -> LogLine {
+    match self {
+      :bad_line(number) => "line {number} isn't an id, a space and 64 hex digits"
+      :repeated_id(number) => "line {number} repeats an id"
+      :repeated_key(number) => "line {number} repeats a key"
+      :no_keypads => "it lists no keypad"
+      :too_many_keypads => "it lists more keypads than --max-devices"
+    }
+  }
+}
+
+pub fn parse(file: [u8], max_keypads: Int) -> Keyring {
+  claim if succeeds { 1 <= result.keys.size <= max_keypads }
+
+  var keys = Map<DeviceId, SecretKey>(), seen = Set<[u8; 32]>()
+  for at, line in file.split('\n').list() {
+    if line.trim().is_empty() or line.starts_with("#") { continue }
+    (id, key) = parse_line(line.strip_suffix("\r") else line) else fail BadKeys.bad_line(at + 1)
+    if keys.has(id) { fail BadKeys.repeated_id(at + 1) }
+    if not seen.add(key.bytes) { fail BadKeys.repeated_key(at + 1) }
+    keys[id] = key
+  }
+
+  if keys.is_empty() { fail BadKeys.no_keypads }
+  if keys.size > max_keypads { fail BadKeys.too_many_keypads }
+  Keyring { keys }
+}
+
+fn parse_line(line: [u8]) -> (DeviceId, SecretKey)? {
+  (decimal, hex) = line.cut(' ')
+  id = try DeviceId.of(try decimal.parse_digits(10))
+  bytes: [u8; 32]? = arrays.from_list(try codec.from_hex(try hex))
+  (id, SecretKey { bytes: try bytes })
+}
