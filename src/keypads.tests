@@ -1,5 +1,6 @@
 // Helpers for tests that play keypads.
 import codec
+import sha256
 import ./keys { Key }
 import ./wire { Bitmap, Scan }
 
@@ -9,6 +10,17 @@ pub fn encode(scan: Scan) -> List<u8> {
   datagram.put_be32(scan.sequence)
   datagram.put_be16(scan.bitmap)
   datagram
+}
+
+pub fn sealed(scan: Scan, key: [u8]) -> List<u8> {
+  sealed_bits(scan.device, scan.boot, scan.sequence, scan.bitmap, key)
+}
+
+pub fn sealed_bits(device: u32, boot: u32, sequence: u32, bits: u16, key: [u8]) -> List<u8> {
+  var datagram = copy "KPD2".bytes
+  for number in [device, boot, sequence] { datagram.put_be32(number) }
+  datagram.put_be16(bits ^ (sha256.hmac_bytes(key, datagram).be16(0) else panic("it's longer")))
+  datagram + sha256.hmac_bytes(key, datagram)[..16]
 }
 
 // Returns the secret key whose bytes count up from `first`.

@@ -5,6 +5,8 @@ import ./checker { Completed, Ending }
 import ./collector { Collector, Outcome, TimedOut }
 import ./entry { Typed }
 import ./hold_ups { HoldUps, check_interval }
+import ./keyring { Keyring }
+import ./seal
 import ./warnings { Warnings }
 import ./wire { DeviceId }
 
@@ -21,7 +23,7 @@ type Received = datagram(net.Peer) | empty | nothing | failed
 
 // Returns true once it's canceled, or false if the socket fails. `started_at` is from before the
 // socket was opened.
-pub fn collect(socket: net.Socket, started_at: MonotonicTime) -> Bool {
+pub fn collect(socket: net.Socket, started_at: MonotonicTime, keyring: Keyring? = none) -> Bool {
   // The table only gets a scan once it has said that no entry is overdue, so that a late press
   // begins a new entry. The time that it's told was read after the datagram came.
   claim before Devices.receive(_, now, _) { last Devices.time_out(now) returned none }
@@ -32,7 +34,9 @@ pub fn collect(socket: net.Socket, started_at: MonotonicTime) -> Bool {
   // Entries are dated by a reading of the wall clock from just before that time. One from after it
   // would put off their expiry, if the process were paused between the two.
   claim before end_overdue_entry(_, now) { was_just_read(now) }
-  claim before handle_datagram(_, _, _, now, _) { was_just_read(now) }
+  claim before handle_datagram(_, _, _, now, _, _) { was_just_read(now) }
+
+  claim before seal.read(_, keys) { identical(keys, keyring) }
 
   claim never uses Udp except [receive_datagram]
 
@@ -76,7 +80,7 @@ pub fn collect(socket: net.Socket, started_at: MonotonicTime) -> Bool {
 
     match received {
       :datagram(sender) =>
-        handle_datagram(edit warnings, datagram, sender, now, has_waited: hold_ups.is_behind())
+        handle_datagram(edit warnings, datagram, sender, now, hold_ups.is_behind(), keyring)
       :empty | :nothing => {}
       :failed => return false
     }
@@ -157,10 +161,18 @@ fn handle_datagram(
   sender: net.Peer,
   now: Now,
   has_waited: Bool,
+  keyring: Keyring?,
 ) {
-  // The table gets the datagram's scan once, and nothing if it's malformed.
-  claim Devices.receive.calls.size == if wire.parse(datagram) is none { 0 } else { 1 }
-  claim before Devices.receive(scan, at, _) { scan == wire.parse(datagram) and at == now.steady }
+  // The table gets the datagram's scan once, and nothing if it has none.
+  claim Devices.receive.calls.size == if seal.read(datagram, keyring) is :scan(_) { 1 } else { 0 }
+  claim before Devices.receive(scan, at, _) {
+    seal.read(datagram, keyring) == :scan(scan) and at == now.steady
+  }
+
+  // With keys, a datagram that wasn't sealed with its keypad's key only reaches the log.
+  claim if keyring is some(listed) and not seal.is_sealed_scan(datagram, listed) {
+    Devices.receive never called and hand_over never called
+  }
 
   // The checker is offered the PIN that pound ended, once and as its own device's, and nothing
   // else.
@@ -179,10 +191,15 @@ fn handle_datagram(
       }
   }
 
-  scan = wire.parse(datagram) else return warnings.log(:malformed, now.steady, () => [
-    ("from", address_of(sender)),
-    ("size", "{datagram.size}"),
-  ])
+  scan = match seal.read(datagram, keyring) {
+    :scan(found) => found
+    :malformed => return warnings.log(:malformed, now.steady, () => [
+      ("from", address_of(sender)),
+      ("size", "{datagram.size}"),
+    ])
+    :unlisted(id) => return warnings.log(:unlisted, now.steady, () => origin(sender, id))
+    :wrong_seal(id) => return warnings.log(:wrong_seal, now.steady, () => origin(sender, id))
+  }
 
   outcome = Devices.receive(scan, now.steady, has_waited)
   if outcome.evicted is some(evicted) {
@@ -198,11 +215,12 @@ fn handle_datagram(
 
   match outcome.effect {
     // The bitmap isn't logged, since it could show a PIN's digits.
-    :stale => warnings.log(:stale, now.steady, () => [
-      ("from", address_of(sender)),
-      ("device", "{scan.device}"),
-      ("sequence", "{scan.sequence}"),
-    ])
+    :stale => warnings.log(:stale, now.steady, () => {
+      var fields = origin(sender, scan.device)
+      if keyring is not none { fields.push(("boot", "{scan.boot}")) }
+      fields.push(("sequence", "{scan.sequence}"))
+      fields
+    })
     :pressed(some(typed)) => hand_over(edit warnings, scan.device, typed, :pound, now.steady, now)
     :pressed(none) | :no_press => {}
   }
@@ -225,6 +243,10 @@ fn hand_over(
       warnings.log(:outbox_full, now.steady, () => [("device", "{device}")])
     }
   }
+}
+
+fn origin(sender: net.Peer, device: DeviceId) -> List<(LogLine, LogLine)> {
+  [("from", address_of(sender)), ("device", "{device}")]
 }
 
 fn address_of(sender: net.Peer) -> LogLine {

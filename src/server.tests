@@ -9,7 +9,7 @@ import system
 import test_peers { Server, Step, with_peers }
 import ./checker { Outbox }
 import ./collector { Settings }
-import ./keypads { closed, encode, with_e_for_expiry }
+import ./keypads { closed, encode, key_from, line_for, sealed, with_e_for_expiry }
 import ./pin { Pin }
 import ./wire { Scan }
 
@@ -248,4 +248,37 @@ test "scans that waited for the server to start are spoiled too" {
   expect Outbox.handle never called
   expect Log.lines
     == ["warn: dropped an entry that was being typed while the collector was held up device=1"]
+}
+
+test "with keys, only a sealed scan reaches the table, and the log says why the others didn't" {
+  Network.set_faults(fake_net.no_faults)
+  socket = net.listen_udp("127.0.0.1", 8090)
+  keys = keyring.parse(line_for(17, 0), 1)
+  scan = Scan { device: 17, boot: 2, sequence: 9, bitmap: closed("5") }
+  datagrams = [
+    encode(scan),
+    sealed(Scan { ..scan, device: 18 }, key_from(0)),
+    sealed(scan, key_from(32)),
+    sealed(scan, key_from(0)),
+    sealed(Scan { ..scan, boot: 1 }, key_from(0)),
+    sealed(Scan { ..scan, boot: 3 }, key_from(0)),
+  ]
+
+  _ = tasks.cancel_when(
+    () => collect(socket, Clock.monotonic(), keys),
+    () => {
+      play(datagrams.map(datagram => Step { after_ms: 1, action: :send(datagram) }))
+      _ = tasks.sleep(100ms)
+    },
+  )
+
+  expect Devices.receive.calls.map(call => call.args.scan.boot) == [2, 1, 3]
+  from = `from="127.0.0.1:40001"`
+  expect Log.lines == [
+    "warn: discarded a malformed datagram {from} size=14",
+    "warn: discarded a datagram from an unlisted id {from} device=18",
+    "warn: discarded a datagram with a wrong seal {from} device=17",
+    "warn: discarded a stale or repeated datagram {from} device=17 boot=1 sequence=9",
+    "warn: a keypad has rebooted device=17 boot=3",
+  ]
 }

@@ -7,6 +7,8 @@ const limit = BucketLimit { n: 10, per: 1s, burst: 100 }
 
 pub table Warning | message: LogLine {
   malformed       | "discarded a malformed datagram"
+  unlisted        | "discarded a datagram from an unlisted id"
+  wrong_seal      | "discarded a datagram with a wrong seal"
   stale           | "discarded a stale or repeated datagram"
   evicted         | "evicted the longest-silent device"
   too_long        | "dropped an entry with too many digits"
