@@ -1,5 +1,5 @@
 // The table of devices. It uses no ports: callers pass the time, which mustn't go backwards.
-import ./device { Device, Effect, History }
+import ./device { Device, Effect, History, Mark }
 import ./entry { MaxDigits, Typed }
 import ./id_index { HashKey, IdIndex }
 import ./keys { DebounceCount }
@@ -67,6 +67,17 @@ pub fn Collector.new(settings: Settings, key: HashKey) -> Collector {
 
 pub fn Collector.device(self, id: DeviceId) -> read Device? { @devices[try @index.find(id)] }
 
+pub fn Collector.mark_of(self, id: DeviceId) -> Mark? uses nothing { (try @device(id)).mark() }
+
+// Adds a device that an earlier run had heard. The table must have room for it.
+pub fn Collector.resume(edit self, id: DeviceId, mark: Mark, now: MonotonicTime) uses nothing {
+  require @device(id) is none and @devices.size < @settings.max_devices
+  claim @device(id) is some(resumed) and device.is_resumed_from(resumed, mark)
+  claim every other: DeviceId { other == id or @has_same_device(old self, other) }
+
+  _ = @admit(Device.resumed(id, mark, @settings.debounce, @settings.max_digits), now)
+}
+
 spec fn Collector.is_keyed_by(self, key: HashKey) -> Bool { @index.is_keyed_by(key) }
 
 // A device that isn't in the table starts from nothing.
@@ -74,7 +85,7 @@ spec fn Collector.history_of(self, id: DeviceId) -> History {
   if @device(id) is some(known) {
     known.history()
   } else {
-    History { scans: [], digits: [], is_spoiled: false }
+    History { began_held: false, scans: [], digits: [], is_spoiled: false }
   }
 }
 
@@ -157,7 +168,7 @@ pub fn Collector.receive(edit self, scan: Scan, now: MonotonicTime, has_waited: 
 
   (slot, evicted) = match @index.find(scan.device) {
     some(slot) => (slot, none)
-    none => @admit(scan.device, now)
+    none => @admit(Device.new(scan.device, @settings.debounce, @settings.max_digits), now)
   }
 
   has_rebooted = @devices[slot].is_rise(scan.boot)
@@ -244,10 +255,12 @@ pub fn Collector.time_out(edit self, now: MonotonicTime) -> TimedOut? uses nothi
 }
 
 // Gives a new device a slot. Returns that, and the id of any device that lost it.
-fn Collector.admit(edit self, id: DeviceId, now: MonotonicTime) -> (Size, DeviceId?) {
-  proved require @index.find(id) is none
+fn Collector.admit(edit self, take newcomer: Device, now: MonotonicTime) -> (Size, DeviceId?) {
+  proved require @index.find(newcomer.id) is none and not newcomer.entry.is_begun()
+  proved require newcomer.debouncer.count == @settings.debounce
+  proved require newcomer.entry.max_digits == @settings.max_digits
 
-  newcomer = Device.new(id, @settings.debounce, @settings.max_digits)
+  id = newcomer.id
   var slot = @devices.size, evicted: DeviceId? = none
   if @devices.size < @settings.max_devices {
     @devices.push(newcomer)

@@ -92,3 +92,39 @@ test "a timeout of decades is kept exactly" {
   expect collector.time_out(deadline - 1us) is none
   expect collector.time_out(deadline) == timed_out(1, "1", deadline)
 }
+
+// Returns the table that the next run would start with.
+fn Collector.restarted(self, id: DeviceId) -> Collector {
+  var next = new_collector(2)
+  next.resume(id, @mark_of(id) else panic("it has been heard"), Clock.monotonic())
+  next
+}
+
+test "after a restart, scans up to the mark are stale, and the next press counts" {
+  var collector = new_collector(2)
+  _ = collector.hear(1, 8, "5")
+  _ = collector.hear(1, 9, "#")
+  expect collector.mark_of(1) == Mark { boot: 0, sequence: 9, is_key_held: false }
+
+  collector = collector.restarted(1)
+  expect collector.hear(1, 8, "5").effect == :stale and collector.hear(1, 9, "#").effect == :stale
+  expect collector.hear(1, 10, "5").effect == :pressed(none)
+  expect collector.hear(1, 11, "#").effect == :pressed(:pin(Pin("5")))
+}
+
+test "a key that was held at a timeout doesn't count again after a restart" {
+  digit = each("1", "5", "0")
+  var collector = new_collector(2)
+  _ = collector.hear(1, 8, digit)
+  _ = tasks.sleep(5s)
+  expect collector.time_out(Clock.monotonic()) is not none
+  expect collector.mark_of(1) == Mark { boot: 0, sequence: 8, is_key_held: true }
+
+  collector = collector.restarted(1)
+  for sequence, keys in [digit, "{digit}9", digit, ""] {
+    expect collector.hear(1, u32(9 + sequence), keys).effect == :no_press
+  }
+
+  expect collector.hear(1, 13, digit).effect == :pressed(none)
+  expect collector.hear(1, 14, "#").effect == :pressed(:pin(Pin(digit)))
+}

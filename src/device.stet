@@ -26,6 +26,7 @@ pub type Device {
   claim every method {
     @id == old @id
       and @debouncer.count == old @debouncer.count
+      and @debouncer.began_held == old @debouncer.began_held
       and @entry.max_digits == old @entry.max_digits
       and (@boot == old @boot and @last_sequence == old @last_sequence
         or @last_sequence is some(sequence) and not is_stale(old self, @boot, sequence))
@@ -33,6 +34,44 @@ pub type Device {
 
 pub fn Device.new(id: DeviceId, debounce: DebounceCount, max_digits: MaxDigits) -> Device {
   Device { id, entry: Entry.new(max_digits), debouncer: Debouncer.new(debounce) }
+}
+
+// What has to outlast a restart once an entry has ended: the last scan that was accepted, and
+// whether a key was still held, whose later scans would otherwise press it again. It doesn't say
+// which key, since that's a digit. Pound is left out, as it does nothing to an empty entry.
+pub data Mark { boot: BootCount, sequence: Sequence, is_key_held: Bool }
+
+// Returns none if the device has never been heard.
+pub fn Device.mark(self) -> Mark? {
+  Mark {
+    boot: @boot,
+    sequence: try @last_sequence,
+    is_key_held: @debouncer.is_holding_other_than(entry.pound),
+  }
+}
+
+pub fn Device.resumed(
+  id: DeviceId,
+  mark: Mark,
+  debounce: DebounceCount,
+  max_digits: MaxDigits,
+) -> Device {
+  claim result.id == id and is_resumed_from(result, mark)
+
+  Device {
+    id,
+    boot: mark.boot,
+    last_sequence: mark.sequence,
+    entry: Entry.new(max_digits),
+    debouncer: Debouncer.new(debounce, began_held: mark.is_key_held),
+  }
+}
+
+pub spec fn is_resumed_from(device: Device, mark: Mark) -> Bool {
+  device.boot == mark.boot
+    and device.last_sequence == mark.sequence
+    and device.history()
+      == History { began_held: mark.is_key_held, scans: [], digits: [], is_spoiled: false }
 }
 
 pub spec fn is_stale(device: Device, boot: BootCount, sequence: Sequence) -> Bool {
@@ -48,13 +87,19 @@ pub type Effect = stale | no_press | pressed(Typed?)
 
 // What a keypad has sent, as far as that matters to its next scan.
 pub spec data History {
+  began_held: Bool,     // whether every key was taken for held at first
   scans: List<Bitmap>,  // every bitmap that was accepted
   digits: List<u8>,     // every digit that was pressed since its entry began, however many
   is_spoiled: Bool,
 }
 
 pub spec fn Device.history(self) -> History {
-  History { scans: @debouncer.scans, digits: @entry.pressed, is_spoiled: @entry.is_spoiled }
+  History {
+    began_held: @debouncer.began_held,
+    scans: @debouncer.scans,
+    digits: @entry.pressed,
+    is_spoiled: @entry.is_spoiled,
+  }
 }
 
 // A reboot spoils an entry that has begun, and changes nothing else.
@@ -73,24 +118,29 @@ pub spec fn is_effect_of(
   debounce: Int,
   max_digits: Int,
 ) -> Bool {
-  after.scans == before.scans + [bitmap] and match effect {
-    :stale => false
-    :no_press => after.digits == before.digits
-      and after.is_spoiled == before.is_spoiled
-      and every key: Key { not keys.is_press(before.scans, bitmap, key, debounce) }
-    :pressed(typed) => any key: Key {
-      keys.is_press(before.scans, bitmap, key, debounce)
-        and after.digits == entry.digits_after(before.digits, key)
-        and after.is_spoiled == ((before.is_spoiled or has_waited) and not after.digits.is_empty())
-        and entry.is_outcome_of_press(
-          typed,
-          before.digits,
-          before.is_spoiled or has_waited,
-          key,
-          max_digits,
-        )
+  after.began_held == before.began_held
+    and after.scans == before.scans + [bitmap]
+    and match effect {
+      :stale => false
+      :no_press => after.digits == before.digits
+        and after.is_spoiled == before.is_spoiled
+        and every key: Key {
+          not keys.is_press(before.scans, bitmap, key, debounce, before.began_held)
+        }
+      :pressed(typed) => any key: Key {
+        keys.is_press(before.scans, bitmap, key, debounce, before.began_held)
+          and after.digits == entry.digits_after(before.digits, key)
+          and after.is_spoiled
+            == ((before.is_spoiled or has_waited) and not after.digits.is_empty())
+          and entry.is_outcome_of_press(
+            typed,
+            before.digits,
+            before.is_spoiled or has_waited,
+            key,
+            max_digits,
+          )
+      }
     }
-  }
 }
 
 pub fn Device.accept(

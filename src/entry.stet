@@ -12,6 +12,7 @@ pub type Interruption = hold_up | reboot
 
 // The keys' labels, row by row.
 const labels = "123456789*0#"
+pub const pound: Key = 11
 
 pub type Entry {
   pub readonly max_digits: MaxDigits,
