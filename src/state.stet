@@ -1,0 +1,71 @@
+// What the collector keeps in its folder: one file, which has each keypad's latest mark and ends
+// with a checksum. It's replaced whole, so no crash can leave a file that looks damaged.
+import arrays
+import bytes { Bytes }
+import cores
+import error
+import io
+import sha256
+import ./device { Mark }
+import ./keyring { SecretKey }
+import ./wire { DeviceId }
+
+const checksum_size = 32
+
+// Stands for an id and a key together, and shows neither.
+type Fingerprint = [u8; 16]
+
+// Marks are never removed, since a key that has left the list may come back.
+pub type Marks { by_keypad: Map<Fingerprint, Mark> = Map() }
+Marks is Bytes
+
+pub fn Marks.get(self, id: DeviceId, key: SecretKey) -> Mark? {
+  @by_keypad.get(fingerprint(id, key))
+}
+
+pub fn Marks.put(edit self, id: DeviceId, key: SecretKey, mark: Mark) {
+  claim @get(id, key) == mark
+
+  @by_keypad[fingerprint(id, key)] = mark
+}
+
+// The message is unlike any datagram's, so this is no use for making a seal or reading a bitmap.
+fn fingerprint(id: DeviceId, key: SecretKey) -> Fingerprint {
+  hmac = key.hmac(concat(["state", id.be_bytes()]))
+  arrays.filled_by(at => hmac[at])
+}
+
+fn encode(marks: Marks) -> List<u8> {
+  var file = bytes.encode(marks)
+  file.extend(sha256.sha256(file))
+  file
+}
+
+// Returns none if the file is damaged.
+fn decode(file: [u8]) -> Marks? {
+  end = try Size.of(file.size - checksum_size)
+  if sha256.sha256(file[..end])[..] != file[end..] { return none }
+  bytes.try_decode<Marks>(file[..end])
+}
+
+// Creates the folder if it's missing. Other collectors are kept out until the result is dropped.
+pub fn lock(folder: Path) -> io.Lock {
+  io.make_folders(folder)
+  io.lock("{folder}/", 0s) catch io.Error { reason: :busy, .. } {
+    fail error.other("the state in {folder.display()} is in use by another collector")
+  }
+}
+
+pub fn load(folder: Path) -> Marks {
+  file = io.read("{folder}/marks") catch io.Error { reason: :missing, .. } { return Marks {} }
+  decode(file) else fail error.other("the state in {folder.display()} is damaged")
+}
+
+// The marks survive a power cut once this returns. Only main's own task may call it.
+pub fn save(folder: Path, marks: Marks) {
+  // `without_blocking` lets a shutdown give up on a disk that hangs. But it still renames the file
+  // on its own core, so that mustn't be the one that reads scans.
+  cores.each(2, core => if core == 1 {
+    cores.without_blocking(() => io.save("{folder}/marks", encode(marks)))
+  })
+}

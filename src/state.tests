@@ -1,0 +1,41 @@
+import system { FakeDisk }
+import ./keypads { line_for }
+
+with Fs, Disk, FileInfo, FileControl = FakeDisk.new()
+
+fn key(first: u8) -> SecretKey { keyring.parse(line_for(1, first), 1).keys[1] }
+
+fn one_mark(mark: Mark) -> Marks {
+  var marks = Marks {}
+  marks.put(17, key(0), mark)
+  marks
+}
+
+test "a mark reads back, and only for its own id and key" (mark: Mark) {
+  _lock = lock("new/state")
+  expect load("new/state").get(17, key(0)) is none
+  save("new/state", one_mark(mark))
+
+  marks = load("new/state")
+  expect marks.get(17, key(0)) == mark
+  expect marks.get(17, key(32)) is none and marks.get(23, key(0)) is none
+}
+
+test "a file that's changed, cut short or has more after it is damaged" {
+  file = encode(one_mark(Mark { boot: 1, sequence: 29, is_key_held: false }))
+  for bit in 0..file.size * 8 {
+    var changed = copy file
+    changed[bit / 8] ^= u8(1 << (bit % 8))
+    expect decode(changed) is none
+  }
+
+  for size in 0..file.size { expect decode(file[..size]) is none }
+  expect decode(file + [0]) is none
+}
+
+test "a folder can only be locked once at a time" {
+  first = lock("state")
+  expect lock("state") fails e and "{e}".contains("in use by another collector")
+  _ = take first
+  _second = lock("state")
+}
