@@ -13,7 +13,7 @@ const outbox_size = 65_536
 const max_batch_size = 4_096
 
 // Any later, and the door could open after the person who typed has gone.
-const max_age = 5s
+pub const max_age = 5s
 
 // A full outbox only gets through in time, a batch at a time, if connections open faster than this.
 const slow_connect = 250ms

@@ -1,0 +1,138 @@
+// With keys, an entry only goes to the checker's outbox once its keypad's mark is on the disk.
+// Entries queue for that here, so that a slow disk doesn't hold up the keypads' datagrams.
+import queue
+import tasks
+import ./checker { Completed }
+import ./device { Mark }
+import ./keyring { Keyring }
+import ./state { Marks }
+import ./warnings { Warnings }
+import ./wire { DeviceId }
+
+const queue_size = 65_536
+const retry_delay = 250ms
+const check_interval = 100ms
+
+// An entry that gave no PIN still has its mark saved, so that a replay can't revive it.
+pub data Ended { device: DeviceId, mark: Mark, entry: Completed? }
+
+pub shared port Unsaved = queue.Queue<Ended> { handle }
+
+fn unsaved(take request: queue.Request<Ended>) -> queue.Response<Ended> { Unsaved.handle(request) }
+
+pub fn new_queue() -> queue.Queue<Ended> { queue.Queue<Ended>.new(queue_size) }
+
+// Never waits. Returns false, and drops the entry, if the queue is full.
+pub fn submit(take ended: Ended) -> Bool {
+  claim Unsaved.handle.calls.size == 1
+  claim before Unsaved.handle(request) { request is :put(queued) and queued == ended }
+
+  queue.try_put(unsaved, ended)
+}
+
+pub fn close_queue() { queue.close(unsaved) }
+
+// What has been taken from the queue, and still waits for the disk.
+type Backlog {
+  new_marks: Map<DeviceId, Mark> = Map(),  // those that came since the latest save began
+  later: List<Completed> = [],             // their entries
+  covered: List<Completed> = [],           // the entries that the latest save would let through
+  is_closed: Bool = false,                 // whether the queue is closed and empty
+  warnings: Warnings = Warnings.new(),
+}
+
+// Returns once the queue is closed, and each entry in it has been passed on or dropped. `marks` is
+// what the folder has. Only main's own task may call this.
+pub fn run(folder: Path, keyring: Keyring, take marks: Marks) {
+  // Every line that's logged is held to its kind's limit.
+  claim never uses Log except [Warnings.log]
+
+  var backlog = Backlog {}
+  while backlog.wait_for_work() {
+    backlog.cover(edit marks, keyring)
+    if save_and_pass_on(folder, marks, edit backlog) { continue }
+    if backlog.is_done() { return }
+    _ = tasks.sleep(retry_delay)
+  }
+}
+
+// Returns false if the save failed, or was given up for a shutdown.
+fn save_and_pass_on(folder: Path, marks: Marks, edit backlog: Backlog) -> Bool {
+  // A save has no time limit. One that was abandoned could still finish, and undo the next.
+  tasks.cancel_when_with(edit backlog, () => state.save(folder, marks), watch) catch e {
+    backlog.warnings.log(:save_failed, Clock.monotonic(), () => [("reason", "{e}")])
+    return false
+  }
+
+  backlog.catch_up()
+  for entry in replace(edit backlog.covered, []) {
+    device = entry.device
+    if not checker.submit(entry) {
+      backlog.warnings.log(:outbox_full, Clock.monotonic(), () => [("device", "{device}")])
+    }
+  }
+
+  true
+}
+
+// Drops entries on time while the disk stalls, until it's canceled or nothing is left to wait for.
+fn watch(edit backlog: Backlog) {
+  while tasks.sleep(check_interval) is :woke {
+    backlog.catch_up()
+    if backlog.is_done() { return }
+  }
+}
+
+// Returns false if there will never be any.
+fn Backlog.wait_for_work(edit self) -> Bool {
+  @catch_up()
+  if @new_marks.is_empty() and @covered.is_empty() {
+    if not queue.wait_for_item(unsaved) { return false }
+    @catch_up()
+  }
+
+  true
+}
+
+fn Backlog.is_done(self) -> Bool { @is_closed and @later.is_empty() and @covered.is_empty() }
+
+// Takes all that's in the queue, and drops the entries that have got too old.
+fn Backlog.catch_up(edit self) {
+  loop {
+    match queue.try_pop(unsaved) {
+      :ok(ended) => {
+        @new_marks[ended.device] = ended.mark
+        if ended.entry is some(entry) { @later.push(entry) }
+      }
+      :not_yet => break
+      :done => {
+        @is_closed = true
+        break
+      }
+    }
+  }
+
+  now = Clock.monotonic()
+  drop_expired(edit @covered, now, edit @warnings)
+  drop_expired(edit @later, now, edit @warnings)
+}
+
+// Moves the new marks to `marks`, so that a save of those covers every entry so far.
+fn Backlog.cover(edit self, edit marks: Marks, keyring: Keyring) {
+  for device, mark in @new_marks {
+    marks.put(device, keyring.keys.get(device) else panic("only listed keypads are heard"), mark)
+  }
+
+  @new_marks.clear()
+  @covered.append(replace(edit @later, []))
+}
+
+fn drop_expired(edit entries: List<Completed>, now: MonotonicTime, edit warnings: Warnings) {
+  for entry in entries {
+    if now - entry.ended_at > checker.max_age {
+      warnings.log(:not_saved, now, () => [("device", "{entry.device}")])
+    }
+  }
+
+  entries.retain(entry => now - entry.ended_at <= checker.max_age)
+}

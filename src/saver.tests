@@ -1,0 +1,85 @@
+import io
+import system { FakeDisk }
+import ./checker { Outbox }
+import ./keypads { line_for }
+import ./pin { Pin }
+
+with Unsaved = new_queue(), Outbox = checker.new_outbox(), Log = system.FakeLog.new()
+with Fs, Disk, FileInfo, FileControl = FakeDisk.new()
+
+fn keys() -> Keyring { keyring.parse(line_for(17, 0) + line_for(23, 32), 2) }
+
+fn mark_at(sequence: u32) -> Mark { Mark { boot: 1, sequence, is_key_held: false } }
+
+fn end_entry(device: DeviceId, sequence: u32, digits: Str) {
+  entry = Completed {
+    device,
+    pin: Pin(digits),
+    ending: :pound,
+    ended_at: Clock.monotonic(),
+    wall_ended_at: Clock.now(),
+  }
+
+  expect submit(Ended { device, mark: mark_at(sequence), entry })
+}
+
+// Runs `producer` beside the saver, and returns the PINs that reached the outbox.
+fn passed_on(producer: concurrent fn()) -> List<Pin> {
+  io.make_folders("state")
+  _ = tasks.all(
+    () => run("state", keys(), state.load("state")),
+    () => {
+      producer()
+      close_queue()
+    },
+  )
+
+  queue.drain<Completed>(request => Outbox.handle(request)).map(entry => entry.pin)
+}
+
+fn saved(device: DeviceId) -> Mark? { state.load("state").get(device, keys().keys[device]) }
+
+test "entries are passed on in order, and each keypad's last mark outlasts a power cut" {
+  gap = each(0s, 1s)
+  pins = passed_on(() => {
+    for (device, sequence) in [(17, 1), (23, 2), (17, 3)] {
+      end_entry(u32(device), u32(sequence), "{sequence}")
+      _ = tasks.sleep(gap)
+    }
+  })
+
+  Disk.restart(0)
+  expect pins == [Pin("1"), Pin("2"), Pin("3")] and Log.lines.is_empty()
+  expect saved(17) == mark_at(3) and saved(23) == mark_at(2)
+}
+
+test "an entry that gave no PIN has its mark saved" {
+  expect passed_on(() => {
+    expect submit(Ended { device: 17, mark: mark_at(7), entry: none })
+  }).is_empty()
+
+  expect saved(17) == mark_at(7)
+}
+
+test "a failed save is tried again until its entries are too old, and then no more" {
+  pins = passed_on(() => {
+    Disk.failing_syncs = 1_000
+    end_entry(17, 1, "9055")
+    _ = tasks.sleep(5_300ms)
+    expect Log.lines.last() == "warn: dropped an entry that couldn't be saved in time device=17"
+    changes = Disk.changes_tried
+    _ = tasks.sleep(1m)
+    expect Disk.changes_tried == changes
+
+    end_entry(23, 2, "3872")
+    _ = tasks.sleep(4_500ms)
+    Disk.failing_syncs = 0
+  })
+
+  expect pins == [Pin("3872")] and saved(17) == mark_at(1) and saved(23) == mark_at(2)
+}
+
+test "a full queue refuses an entry" {
+  for _ in 0..queue_size { end_entry(17, 1, "1") }
+  expect not submit(Ended { device: 17, mark: mark_at(1), entry: none })
+}
