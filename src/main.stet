@@ -1,6 +1,7 @@
 // A UDP server that turns the raw scans of door keypads into PIN entries.
 import cli
 import error
+import io
 import net
 import serving
 import settings
@@ -8,8 +9,13 @@ import tasks
 import ./checker { Outbox }
 import ./collector { Collector, MaxDevices, Settings }
 import ./id_index { HashKey }
+import ./keyring { BadKeys, Keyring }
 import ./pin
+import ./saver { Unsaved }
 import ./server { Devices }
+import ./state { Marks }
+
+const program = "keypad-collector"
 
 // The table keeps these as bytes. But an option of that type would give its range as 0 to 255.
 type Count = Int where 1 <= it <= 255
@@ -24,6 +30,8 @@ data Options is cli.Cli {
   max_digits: Count = 8,             // the most digits in an entry
   entry_timeout: Timeout = 5s,       // how long after its last press an entry ends
   max_devices: MaxDevices = 65_536,  // how many devices the table holds
+  keys: cli.File?,                   // the keypads' keys, with which datagrams must be sealed
+  state: cli.File?,                  // the folder that stops replays after a restart, with --keys
 }
 
 // The table's key is 16 bytes from the system's random source, all of them as they were drawn.
@@ -45,7 +53,10 @@ claim before Collector.new(limits, _) {
 claim never uses Devices except [server.collect]
 claim never uses Devices.receive except [server.handle_datagram]
 claim never uses Devices.time_out except [server.end_overdue_entry]
-claim never uses checker.submit except [server.end_overdue_entry, server.handle_datagram]
+claim never uses server.pass_on except [server.end_overdue_entry, server.handle_datagram]
+claim never uses saver.submit except [server.pass_on]
+claim never uses Unsaved except [saver.submit, saver.close_queue, saver.run]
+claim never uses checker.submit except [server.pass_on, saver.save_and_pass_on]
 
 // From the outbox, there's one way to the checker.
 claim never uses Outbox except [checker.submit, checker.close_outbox, checker.deliver]
@@ -69,16 +80,22 @@ claim never uses network except [
   checker.send,
 ]
 
-// The exit code is 2 for a bad option, and 1 for any other failure.
+// The exit code is 2 for a bad option or file of keys, and 1 for any other failure.
 fn main() {
   claim if server.collect returned false { fails }
 
-  options = cli.read<Options>("keypad-collector")
+  options = cli.read<Options>(program)
   Options { debounce, max_digits, entry_timeout, max_devices, .. } = options
-  devices = Collector.new(
+  keyring = read_keys(options)
+  var devices = Collector.new(
     Settings { max_devices, debounce: u8(debounce), max_digits: u8(max_digits), entry_timeout },
     new_hash_key(),
   )
+
+  var folder: Folder? = none
+  if keyring is some(listed) and options.state is some(given) {
+    folder = open_folder(given.path(), listed, edit devices)
+  }
 
   _serving = serving.begin()
   started_at = Clock.monotonic()
@@ -86,13 +103,48 @@ fn main() {
   port = LocalPort.of_socket(socket) else panic("an open UDP socket has a port")
   Console.line("listening on {options.listen.line_with_port(port)}")
 
-  with Devices = take devices, Outbox = checker.new_outbox() {
-    (was_told_to_stop, _) = tasks.all(
-      () => collect_until_stopped(socket, started_at),
+  with Devices = take devices, Outbox = checker.new_outbox(), Unsaved = saver.new_queue() {
+    (_, was_told_to_stop, _) = tasks.all(
+      () => if keyring is some(listed) and edit folder is some(opened) {
+        saver.run(opened.path, listed, edit opened.marks)
+        checker.close_outbox()
+      },
+      () => collect_until_stopped(socket, started_at, keyring),
       () => checker.deliver(options.checker),
     )
     if not was_told_to_stop { fail error.other("the socket failed") }
   }
+}
+
+// Returns none if the server runs without keys.
+fn read_keys(options: Options) -> Keyring? {
+  claim if succeeds { (result is none) == (options.keys is none) }
+  claim if succeeds { (result is none) == (options.state is none) }
+
+  if (options.keys is none) != (options.state is none) {
+    fail cli.invalid(program, "--keys and --state go together")
+  }
+
+  // The file's name isn't shown, in case a key was given in its place.
+  file = io.read((try options.keys).path()) catch e {
+    fail cli.invalid(program, "--keys: the file can't be read: {e.reason}")
+  }
+
+  keyring.parse(file, options.max_devices) catch e { fail cli.invalid(program, "--keys: {e}") }
+}
+
+type Folder { path: Path, marks: Marks, _lock: io.Lock }
+
+// Has the table resume each listed keypad that the folder has a mark for.
+fn open_folder(path: Path, listed: Keyring, edit devices: Collector) -> Folder {
+  lock = state.lock(path)
+  marks = state.load(path)
+  now = Clock.monotonic()
+  for id, key in listed.keys {
+    if marks.get(id, key) is some(mark) { devices.resume(id, mark, now) }
+  }
+
+  Folder { path, marks, _lock: lock }
 }
 
 fn new_hash_key() -> HashKey {
@@ -102,11 +154,11 @@ fn new_hash_key() -> HashKey {
 }
 
 // Returns false if the socket failed. Either way, the entries that had ended are still delivered.
-fn collect_until_stopped(socket: net.Socket, started_at: MonotonicTime) -> Bool {
+fn collect_until_stopped(socket: net.Socket, started_at: MonotonicTime, keyring: Keyring?) -> Bool {
   was_told_to_stop = tasks.cancel_when(
-    () => server.collect(socket, started_at),
+    () => server.collect(socket, started_at, keyring),
     () => { _ = Signal.wait_for_term() },
   )
-  checker.close_outbox()
+  if keyring is none { checker.close_outbox() } else { saver.close_queue() }
   was_told_to_stop
 }

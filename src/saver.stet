@@ -43,7 +43,7 @@ type Backlog {
 
 // Returns once the queue is closed, and each entry in it has been passed on or dropped. `marks` is
 // what the folder has. Only main's own task may call this.
-pub fn run(folder: Path, keyring: Keyring, take marks: Marks) {
+pub fn run(folder: Path, keyring: Keyring, edit marks: Marks) {
   // Every line that's logged is held to its kind's limit.
   claim never uses Log except [Warnings.log]
 

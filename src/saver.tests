@@ -26,8 +26,9 @@ fn end_entry(device: DeviceId, sequence: u32, digits: Str) {
 // Runs `producer` beside the saver, and returns the PINs that reached the outbox.
 fn passed_on(producer: concurrent fn()) -> List<Pin> {
   io.make_folders("state")
+  var marks = state.load("state")
   _ = tasks.all(
-    () => run("state", keys(), state.load("state")),
+    () => run("state", keys(), edit marks),
     () => {
       producer()
       close_queue()

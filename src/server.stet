@@ -6,6 +6,7 @@ import ./collector { Collector, Outcome, TimedOut }
 import ./entry { Typed }
 import ./hold_ups { HoldUps, check_interval }
 import ./keyring { Keyring }
+import ./saver { Ended }
 import ./seal
 import ./warnings { Warnings }
 import ./wire { DeviceId }
@@ -14,7 +15,13 @@ import ./wire { DeviceId }
 // 65,536, `Udp.receive_now` would switch the socket to receiving in bursts.
 const max_datagram_size = 65_535
 
-pub shared port Devices = Collector { receive, spoil_unfinished_entries, time_out, next_deadline }
+pub shared port Devices = Collector {
+  receive,
+  spoil_unfinished_entries,
+  time_out,
+  next_deadline,
+  mark_of,
+}
 
 data Now { steady: MonotonicTime, wall: Moment }
 
@@ -33,10 +40,12 @@ pub fn collect(socket: net.Socket, started_at: MonotonicTime, keyring: Keyring? 
 
   // Entries are dated by a reading of the wall clock from just before that time. One from after it
   // would put off their expiry, if the process were paused between the two.
-  claim before end_overdue_entry(_, now) { was_just_read(now) }
+  claim before end_overdue_entry(_, now, _) { was_just_read(now) }
   claim before handle_datagram(_, _, _, now, _, _) { was_just_read(now) }
 
-  claim before seal.read(_, keys) { identical(keys, keyring) }
+  // Every datagram and every entry is held to the keys, if there are any.
+  claim before handle_datagram(_, _, _, _, _, keys) { identical(keys, keyring) }
+  claim before end_overdue_entry(_, _, has_keys) { has_keys == (keyring is not none) }
 
   claim never uses Udp except [receive_datagram]
 
@@ -76,7 +85,7 @@ pub fn collect(socket: net.Socket, started_at: MonotonicTime, keyring: Keyring? 
       Devices.spoil_unfinished_entries()
     }
 
-    while end_overdue_entry(edit warnings, now) {}
+    while end_overdue_entry(edit warnings, now, has_keys: keyring is not none) {}
 
     match received {
       :datagram(sender) =>
@@ -133,25 +142,31 @@ fn time_to_wait() -> Duration {
 }
 
 // Returns false if no entry is overdue.
-fn end_overdue_entry(edit warnings: Warnings, now: Now) -> Bool {
-  // The checker is offered the PIN that timed out, once and as its own device's, and nothing else.
-  claim Devices.time_out.calls.size == 1 and checker.submit.calls.size <= 1
-  claim checker.submit called == (Devices.time_out returned some(TimedOut { typed: :pin(_), .. }))
+fn end_overdue_entry(edit warnings: Warnings, now: Now, has_keys: Bool) -> Bool {
+  // The entry that timed out is passed on, once and as its own device's, and nothing else.
+  claim Devices.time_out.calls.size == 1 and pass_on.calls.size <= 1
+  claim pass_on called == (Devices.time_out returned some(_))
 
   // It ended at its deadline, however late that's noticed.
-  claim before checker.submit(entry) {
-    last Devices.time_out(now.steady) returned some(TimedOut { device, typed: :pin(pin), deadline })
-      and entry == Completed {
-        device,
-        pin,
-        ending: :timeout,
-        ended_at: deadline,
-        wall_ended_at: now.wall - (now.steady - deadline),
+  claim before pass_on(_, from, entry, must_save, _) {
+    last Devices.time_out(now.steady) returned some(TimedOut { device, typed, deadline })
+      and from == device
+      and must_save == has_keys
+      and if typed is :pin(pin) {
+        entry == Completed {
+          device,
+          pin,
+          ending: :timeout,
+          ended_at: deadline,
+          wall_ended_at: now.wall - (now.steady - deadline),
+        }
+      } else {
+        entry is none
       }
   }
 
   TimedOut { device, typed, deadline } = Devices.time_out(now.steady) else return false
-  hand_over(edit warnings, device, typed, :timeout, deadline, now)
+  hand_over(edit warnings, device, typed, :timeout, deadline, now, has_keys)
   true
 }
 
@@ -171,23 +186,26 @@ fn handle_datagram(
 
   // With keys, a datagram that wasn't sealed with its keypad's key only reaches the log.
   claim if keyring is some(listed) and not seal.is_sealed_scan(datagram, listed) {
-    Devices.receive never called and hand_over never called
+    Devices.receive never called and pass_on never called
   }
 
-  // The checker is offered the PIN that pound ended, once and as its own device's, and nothing
-  // else.
-  claim checker.submit.calls.size <= 1
-  claim checker.submit called
-    == (Devices.receive returned Outcome { effect: :pressed(some(:pin(_))), .. })
-  claim before checker.submit(entry) {
+  // The entry that pound ended is passed on, once and as its own device's, and nothing else.
+  claim pass_on.calls.size <= 1
+  claim pass_on called == (Devices.receive returned Outcome { effect: :pressed(some(_)), .. })
+  claim before pass_on(_, from, entry, must_save, _) {
     last Devices.receive(scan, _, _) returned outcome
-      and outcome.effect is :pressed(some(:pin(pin)))
-      and entry == Completed {
-        device: scan.device,
-        pin,
-        ending: :pound,
-        ended_at: now.steady,
-        wall_ended_at: now.wall,
+      and from == scan.device
+      and must_save == (keyring is not none)
+      and if outcome.effect is :pressed(some(:pin(pin))) {
+        entry == Completed {
+          device: scan.device,
+          pin,
+          ending: :pound,
+          ended_at: now.steady,
+          wall_ended_at: now.wall,
+        }
+      } else {
+        entry is none
       }
   }
 
@@ -221,7 +239,8 @@ fn handle_datagram(
       fields.push(("sequence", "{scan.sequence}"))
       fields
     })
-    :pressed(some(typed)) => hand_over(edit warnings, scan.device, typed, :pound, now.steady, now)
+    :pressed(some(typed)) =>
+      hand_over(edit warnings, scan.device, typed, :pound, now.steady, now, keyring is not none)
     :pressed(none) | :no_press => {}
   }
 }
@@ -233,15 +252,44 @@ fn hand_over(
   ending: Ending,
   ended_at: MonotonicTime,
   now: Now,
+  has_keys: Bool,
 ) {
   wall_ended_at = now.wall - (now.steady - ended_at)
+  var entry: Completed? = none
   match typed {
     :too_long => warnings.log(:too_long, now.steady, () => [("device", "{device}")])
     :spoiled(:hold_up) => warnings.log(:spoiled, now.steady, () => [("device", "{device}")])
     :spoiled(:reboot) => warnings.log(:cut_by_reboot, now.steady, () => [("device", "{device}")])
-    :pin(pin) => if not checker.submit(Completed { device, pin, ending, ended_at, wall_ended_at }) {
-      warnings.log(:outbox_full, now.steady, () => [("device", "{device}")])
+    :pin(pin) => entry = Completed { device, pin, ending, ended_at, wall_ended_at }
+  }
+
+  pass_on(edit warnings, device, entry, must_save: has_keys, now: now.steady)
+}
+
+// Call this as soon as an entry has ended. `entry` is none if it gave no PIN.
+fn pass_on(
+  edit warnings: Warnings,
+  device: DeviceId,
+  take entry: Completed?,
+  must_save: Bool,
+  now: MonotonicTime,
+) {
+  // It goes either to the saver, with its device's mark, or else straight to the checker's outbox.
+  claim saver.submit.calls.size == if must_save { 1 } else { 0 }
+  claim checker.submit.calls.size == if must_save or entry is none { 0 } else { 1 }
+  claim before checker.submit(offered) { offered == entry }
+  claim before saver.submit(ended) {
+    last Devices.mark_of(device) returned some(mark) and ended == Ended { device, mark, entry }
+  }
+
+  if must_save {
+    has_pin = entry is not none
+    mark = Devices.mark_of(device) else panic("a device that ends an entry has been heard")
+    if not saver.submit(Ended { device, mark, entry }) and has_pin {
+      warnings.log(:queue_full, now, () => [("device", "{device}")])
     }
+  } else if entry is some(completed) and not checker.submit(completed) {
+    warnings.log(:outbox_full, now, () => [("device", "{device}")])
   }
 }
 

@@ -9,8 +9,10 @@ import system
 import test_peers { Server, Step, with_peers }
 import ./checker { Outbox }
 import ./collector { Settings }
+import ./device { Mark }
 import ./keypads { closed, encode, key_from, line_for, sealed, with_e_for_expiry }
 import ./pin { Pin }
+import ./saver { Unsaved }
 import ./wire { Scan }
 
 // Every keypad counts from here, so its number wraps partway through.
@@ -34,6 +36,7 @@ Watched is Devices {
 
   fn spoil_unfinished_entries(edit self) { @collector.spoil_unfinished_entries() }
   fn time_out(edit self, now: MonotonicTime) -> TimedOut? { @collector.time_out(now) }
+  fn mark_of(self, id: DeviceId) -> Mark? { @collector.mark_of(id) }
   fn next_deadline(self) -> MonotonicTime? { @collector.next_deadline() }
 }
 
@@ -51,6 +54,7 @@ fn new_watched() -> Watched {
 }
 
 with fake_net, Devices = new_watched(), Outbox = checker.new_outbox(), Log = system.FakeLog.new()
+with Unsaved = saver.new_queue()
 
 fn no_sequence_went_back() -> Bool {
   Devices.furthest.all((id, furthest) => Devices.progress(id) == furthest)
@@ -170,11 +174,23 @@ test "an entry that finds the outbox full is logged without its digits" {
   var warnings = Warnings.new()
   for _ in 0..=65_536 {
     now = read_clocks()
-    hand_over(edit warnings, 17, :pin(Pin("9055")), :pound, now.steady, now)
+    hand_over(edit warnings, 17, :pin(Pin("9055")), :pound, now.steady, now, has_keys: false)
   }
 
   expect Log.lines
     == ["warn: dropped an entry because too many are waiting for the checker device=17"]
+}
+
+test "an entry that finds the saver's queue full is logged without its digits" {
+  var warnings = Warnings.new()
+  now = read_clocks()
+  _ = Devices.receive(Scan { device: 17, sequence: 1, bitmap: 0 }, now.steady, false)
+  for _ in 0..=65_536 {
+    hand_over(edit warnings, 17, :pin(Pin("9055")), :pound, now.steady, now, has_keys: true)
+  }
+
+  expect Outbox.handle never called
+  expect Log.lines == ["warn: dropped an entry because too many are waiting to be saved device=17"]
 }
 
 // A table that never asks to be woken, as when the process doesn't get to run at a deadline.
@@ -187,6 +203,7 @@ Oversleeping is Devices {
 
   fn spoil_unfinished_entries(edit self) { @collector.spoil_unfinished_entries() }
   fn time_out(edit self, now: MonotonicTime) -> TimedOut? { @collector.time_out(now) }
+  fn mark_of(self, id: DeviceId) -> Mark? { @collector.mark_of(id) }
   fn next_deadline(self) -> MonotonicTime? { none }
 }
 
