@@ -1,7 +1,10 @@
 // These tests run the real main with --keys and --state, on a simulated network, disk and clock.
 import codec
 import tasks
-import server/scenarios { checkpoint, close, listen_at, wait, write_bytes, write_file }
+import server/scenarios {
+  DiskFault, checkpoint, close, kill, listen_at, main_host, power_loss, read_file_bytes,
+  remove_file, send_sigterm, set_disk_fault, start, wait, write_bytes, write_file,
+}
 import ./keypads { closed, encode, key_from, line_for, sealed, with_e_for_expiry }
 import ./main
 import ./wire { Scan }
@@ -201,5 +204,241 @@ test "a folder that's in use stops the start" {
     expect refusal.exit_code == 1 and refusal.stderr.contains("in use by another collector")
     type_on(Keypad {}, "1#")
     expect entries() == "17 1 E pound\n"
+  })
+}
+
+fn restart() {
+  if each(false, true) { power_loss() } else { kill() }
+  start([])
+}
+
+test "an entry isn't given again after a kill or a power cut" {
+  with_server(scenario: () => {
+    var keypad = Keypad {}
+    recording = keypad.typing("1234#")
+    send(recording)
+    expect with_e_for_expiry(next_lines()) == "17 1234 E pound\n"
+    restart()
+    send(recording)
+    expect entries() == ""
+
+    later = keypad.typing("42")
+    send(later)
+    expect entries(6s) == "17 42 E timeout\n"
+    restart()
+    send(later)
+    expect entries(7s) == ""
+  })
+}
+
+test "a key that was held through a timeout isn't given again after a restart" {
+  with_server(scenario: () => {
+    var keypad = Keypad {}
+    send(keypad.typing("4") + keypad.holding("5"))
+    expect entries(6s) == "17 45 E timeout\n"
+    still_held = keypad.holding("5", 20) + keypad.holding("")
+    send(still_held)
+
+    for _ in 0..2 {
+      restart()
+      send(still_held)
+      expect entries(7s) == ""
+    }
+
+    send(keypad.typing("56#"))
+    expect entries() == "17 56 E pound\n"
+  })
+}
+
+test "a replay after a restart doesn't revive an entry that was spoiled or too long" {
+  with_server(scenario: () => {
+    type_on(Keypad {}, "12")
+    var keypad = Keypad { boot: 2 }
+    spoiled = keypad.typing("34#")
+    too_long = keypad.typing("123456789#")
+    for (recording, replayed) in [(spoiled, spoiled), (too_long, copy too_long[12..])] {
+      send(recording)
+      expect entries() == ""
+      restart()
+      send(replayed)
+      expect entries(6s) == ""
+    }
+  })
+}
+
+fn restart_with(keys: Str) {
+  kill()
+  write_file("keys", keys)
+  start([])
+}
+
+test "a new key starts afresh, and one that's put back has forgotten nothing" {
+  with_server(scenario: () => {
+    var keypad = Keypad { boot: 5 }
+    recording = keypad.typing("1234#")
+    send(recording)
+    expect entries() == "17 1234 E pound\n"
+
+    restart_with(line_for(17, 64) + line_for(23, 32))
+    type_on(Keypad { first_key_byte: 64, boot: 0 }, "5678#")
+    expect entries() == "17 5678 E pound\n"
+    restart_with(line_for(23, 32))
+    type_on(Keypad { id: 23, first_key_byte: 32 }, "1#")
+    expect entries() == "23 1 E pound\n"
+
+    restart_with(both_keys)
+    send(recording)
+    expect entries(6s) == ""
+    send(keypad.typing("9#"))
+    expect entries() == "17 9 E pound\n"
+  })
+}
+
+test "a disk that stalls doesn't hold up scans, or put off an expiry" {
+  with_server(scenario: () => {
+    since = checkpoint()
+    var other = Keypad { id: 23, first_key_byte: 32 }
+    send(other.typing("56"))
+    set_disk_fault(each(DiskFault.stalled("var/state"), DiskFault.slow(2s)))
+    ended_at = checkpoint().at
+    type_on(Keypad {}, "1234#")
+    expect next_lines(1s) == ""
+    send(other.typing("7"))
+    expect next_lines(900ms) == ""
+    set_disk_fault(:ok)
+
+    line = next_lines()
+    expect with_e_for_expiry(line) == "17 1234 E pound\n"
+    expect line.words().get(2)?.to_int() is some(expiry) and (expiry - ended_at - 5_000).abs() < 200
+    send(other.typing("8#"))
+    expect entries() == "23 5678 E pound\n" and since.log_lines().is_empty()
+  })
+}
+
+fn not_saved(device: Int) -> Text {
+  "warn: dropped an entry that couldn't be saved in time device={device}"
+}
+
+test "entries that can't be saved are dropped and logged on time, and later ones get through" {
+  (fault, reason) = each(
+    (DiskFault.full, `"var/state/marks": the disk is full`),
+    (DiskFault.error, `"var/state/marks": the system reported an error`),
+    (DiskFault.stalled("var/state"), ""),
+  )
+  with_server(scenario: () => {
+    since = checkpoint()
+    set_disk_fault(fault)
+    var keypad = Keypad {}
+    send(keypad.typing("1234#"))
+    wait(1s)
+    type_on(Keypad { id: 23, first_key_byte: 32 }, "5678#")
+    expect entries(5_500ms) == ""
+    failure = "warn: couldn't save the state reason={reason}"
+    expect since.log_lines().filter(line => line != failure) == [not_saved(17), not_saved(23)]
+
+    set_disk_fault(:ok)
+    send(keypad.typing("9#"))
+    expect entries(6s) == "17 9 E pound\n"
+  })
+}
+
+test "SIGTERM waits for an entry to be saved, but not for a disk that never answers" {
+  is_stalled = each(false, true)
+  gave_up: Text = "warn: couldn't save the state reason=\"gave up waiting for the disk, "
+    + "and a change may have been made or may still happen\""
+  with_server(scenario: () => {
+    since = checkpoint()
+    set_disk_fault(if is_stalled { :stalled("var/state") } else { :slow(1s) })
+    type_on(Keypad {}, "1234#")
+    (_, lines) = tasks.all(send_sigterm, () => with_e_for_expiry(next_lines(5s)))
+    expect since.exit_codes() == [0] and checkpoint().at - since.at < 5_500
+    expect lines == if is_stalled { "" } else { "17 1234 E pound\n" }
+    expect since.log_lines() == if is_stalled { [not_saved(17), gave_up] } else { [] }
+  })
+}
+
+const marks_file = "var/state/marks"
+
+test "idle keypads cause no writes, and the state doesn't grow with entries" {
+  with_server(scenario: () => {
+    var keypad = Keypad { sequence: 1_000_000 }
+    send(keypad.typing("1#"))
+    expect entries() == "17 1 E pound\n"
+    size = read_file_bytes(marks_file)?.size
+    for _ in 0..50 { send(keypad.typing("1#")) }
+    expect entries() == "17 1 E pound\n".repeat(50) and read_file_bytes(marks_file)?.size == size
+
+    changes = main_host().edit_disk(disk => disk.changes_tried)
+    for boot in 2..5 {
+      keypad = Keypad { boot: u32(boot) }
+      send(keypad.holding("", 100))
+      wait(10s)
+    }
+
+    expect main_host().edit_disk(disk => disk.changes_tried) == changes
+  })
+}
+
+test "the state holds no key, and doesn't depend on the digits" {
+  with_server(scenario: () => {
+    var files = List<List<u8>>()
+    for (typed, held) in [("905", "5"), ("387", "2")] {
+      var keypad = Keypad {}
+      send(keypad.typing(typed) + keypad.holding(held))
+      expect entries(6s) == "17 {typed}{held} E timeout\n"
+      kill()
+      files.push(read_file_bytes(marks_file) else panic("an entry was saved"))
+      remove_file(marks_file)
+      start([])
+    }
+
+    expect files[0] == files[1] and not files[0].contains(key_from(0)[..4])
+  })
+}
+
+test "damaged state stops the start" {
+  with_server(scenario: () => {
+    type_on(Keypad {}, "1#")
+    expect entries() == "17 1 E pound\n"
+    kill()
+    write_file(marks_file, Random.bytes(each(100, 0)))
+    refusal = run_with(keyed.join(" "))
+    expect refusal.exit_code == 1 and refusal.stderr.contains("is damaged")
+  })
+}
+
+// Returns every PIN's digits that the checker gets, even on a line that's cut off.
+fn digits_received(silence: Duration = 500ms) -> Text {
+  var digits = ""
+  loop {
+    reply = write_bytes("checker", [], silence)
+    for line in reply.bytes().utf8_lossy().lines() { digits.add(line.words().get(1) else "") }
+    if reply.is_closed() { close("checker") } else if reply.bytes().is_empty() { return digits }
+  }
+}
+
+test "whatever fails while two keypads type, no replay gives any part of an entry again" {
+  with_server(scenario: () => {
+    var first = Keypad {}, second = Keypad { id: 23, first_key_byte: 32 }
+    recordings = [first.typing("12#"), second.typing("34#"), first.typing("56#")]
+    var received = ""
+    simulate(() => {
+      _ = tasks.map(recordings[..2], recording => send(recording))
+      received += digits_received()
+      send(recordings[2])
+      received += digits_received()
+    })
+
+    received += digits_received(6s)
+    power_loss()
+    close("checker")  // It may be stuck on a connection that stalled.
+    listen_at("checker", 7001)
+    start([])
+    for recording in recordings { send(recording) }
+    received += digits_received(6s)
+    expect received.bytes.all(digit => received.bytes.count(other => other == digit) == 1)
+
+    send(first.typing("*78#"))
+    expect entries() == "17 78 E pound\n"
   })
 }
