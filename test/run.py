@@ -1,6 +1,7 @@
 #!/usr/bin/env python3
 """Checks the built server on real sockets, with its largest table. PROGRAM is its path."""
 import contextlib
+import hmac
 import itertools
 import os
 import re
@@ -188,9 +189,58 @@ def check_flood():
         assert logged().count("\n") <= 100 + 10 * (time.monotonic() - started)
 
 
+def key_of(device):
+    return device.to_bytes(32, "big")
+
+
+def sealed(device, sequence, bitmap):
+    head = struct.pack(">4sIII", b"KPD2", device, 1, sequence)
+    pad = int.from_bytes(hmac.digest(key_of(device), head, "sha256")[:2], "big")
+    body = head + struct.pack(">H", bitmap ^ pad)
+    return body + hmac.digest(key_of(device), body, "sha256")[:16]
+
+
+def check_replay_after_kill():
+    """With the longest list of keys, a burst of entries is given once, though the server is killed."""
+    with open("keys", "w") as keys:
+        keys.writelines(f"{device} {key_of(device).hex()}\n" for device in range(TABLE_SIZE))
+    options = ["--keys", "keys", "--state", "var/state", "--max-devices", str(TABLE_SIZE), "--debounce", "1"]
+    devices = range(0, TABLE_SIZE, 50_000)  # as many as are sure to fit in the socket at once
+
+    def type_on_all(udp, keys):
+        for device in devices:
+            for sequence, bitmap in enumerate(bitmaps(keys, 1)):
+                udp.send(sealed(device, sequence, bitmap))
+
+    def expect_from_all(checker, digits):
+        lines = ""
+        while lines.count("\n") < len(devices):
+            lines += next_entries(checker)
+        assert lines == "".join(f"{device} {digits} E pound\n" for device in devices)
+
+    def refusal():
+        command = [os.environ["PROGRAM"], "--listen", "127.0.0.1:0", "--checker", "127.0.0.1:1", *options]
+        result = subprocess.run(command, capture_output=True, text=True, timeout=30)
+        assert result.returncode == 1
+        return result.stderr
+
+    for keys, digits in [("1#", "1"), ("1#2#", "2")]:
+        with running(*options) as (_, udp, checker):
+            checker.listen()
+            assert "in use" in refusal()
+            type_on_all(udp, keys)
+            expect_from_all(checker, digits)
+
+    for name in os.listdir("var/state"):
+        with open(f"var/state/{name}", "wb") as file:
+            file.write(os.urandom(100))
+    assert "damaged" in refusal()
+
+
 check_longest_pin_outlasts_shutdown()
 check_hung_checker_can_tell_a_line_is_old()
 check_hold_up()
 check_nothing_is_sent_late()
 check_unread_entries_are_logged()
 check_flood()
+check_replay_after_kill()
