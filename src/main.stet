@@ -14,6 +14,7 @@ import ./pin
 import ./saver { Unsaved }
 import ./server { Devices }
 import ./state { Marks }
+import ./seal
 
 const program = "keypad-collector"
 
@@ -48,6 +49,15 @@ claim before Collector.new(limits, _) {
       and limits.entry_timeout == options.entry_timeout
   }
 }
+
+// The server goes without keys only if the command line gives none.
+claim before server.collect(_, _, keys) {
+  any cli.read<Options>(_, _, _, _, _) returned options { (keys is none) == (options.keys is none) }
+}
+
+// A key is only used to check a datagram or to make its fingerprint, and only marks are saved.
+claim never uses keyring.SecretKey.hmac except [seal.unseal, state.fingerprint]
+claim never uses files except [files.read, state.lock, state.save]
 
 // Scans reach the table, and entries reach the outbox, only where claims say which may.
 claim never uses Devices except [server.collect]
@@ -141,6 +151,7 @@ fn open_folder(path: Path, listed: Keyring, edit devices: Collector) -> Folder {
   marks = state.load(path)
   now = Clock.monotonic()
   for id, key in listed.keys {
+    // allow(slow-guard): it only searches one of the table's buckets.
     if marks.get(id, key) is some(mark) { devices.resume(id, mark, now) }
   }
 

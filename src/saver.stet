@@ -58,6 +58,15 @@ pub fn run(folder: Path, keyring: Keyring, edit marks: Marks) {
 
 // Returns false if the save failed, or was given up for a shutdown.
 fn save_and_pass_on(folder: Path, marks: Marks, edit backlog: Backlog) -> Bool {
+  // Only the entries that were covered before the save began go on, and only once it has succeeded.
+  claim before checker.submit(entry) {
+    (old backlog).covered.has(entry)
+      and any state.save(to, saved) returned _ { to == folder and identical(saved, marks) }
+  }
+
+  // They can't go on again with the next save.
+  claim if result { backlog.covered.is_empty() } else { checker.submit never called }
+
   // A save has no time limit. One that was abandoned could still finish, and undo the next.
   tasks.cancel_when_with(edit backlog, () => state.save(folder, marks), watch) catch e {
     backlog.warnings.log(:save_failed, Clock.monotonic(), () => [("reason", "{e}")])
@@ -77,6 +86,8 @@ fn save_and_pass_on(folder: Path, marks: Marks, edit backlog: Backlog) -> Bool {
 
 // Drops entries on time while the disk stalls, until it's canceled or nothing is left to wait for.
 fn watch(edit backlog: Backlog) {
+  claim every entry in backlog.covered { (old backlog).covered.has(entry) }
+
   while tasks.sleep(check_interval) is :woke {
     backlog.catch_up()
     if backlog.is_done() { return }
