@@ -2,6 +2,7 @@
 
 ## Open questions
 - **May DIR say which key was held when an entry timed out?** It doesn't, since that's a digit. It only says that one was, or a replay of the later scans would give that digit again. So after a restart, that keypad takes every key for held until it has been open for the debounce count. Idle scans see to that, but a press that's already under way at its very first scans is missed.
+- **Is a bounce after an entry's end a part of that entry?** It isn't taken for one. If a key bounces while it's held past its timeout, a replay after a restart can pick out just the open scans, and make the key count again, as losing the others would have. Rule 11 holds apart from that.
 
 ## Rules that must always hold
 1. A stale or repeated datagram changes nothing, so a keypad's state never rolls back.

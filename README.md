@@ -1,6 +1,6 @@
 # Door Keypad Collector
 
-A UDP server that gathers raw matrix scans from many door keypads, debounces their keys, and hands each completed PIN entry to a checker. Datagrams aren't authenticated or encrypted, so run it on a network that only the keypads can reach. NOTES.md has the open questions.
+A UDP server that gathers raw matrix scans from many door keypads, debounces their keys, and hands each completed PIN entry to a checker. With `--keys`, it only hears your own keypads. Without it, datagrams aren't authenticated or encrypted, so run it on a network that only the keypads can reach. NOTES.md has the open questions.
 
 ## Run it
 Build it with `stet build`, and start it:
@@ -33,11 +33,13 @@ A second run against the same server is a replay, and is discarded.
 | `--max-digits` | 8 | The most digits in an entry (1 to 255) |
 | `--entry-timeout` | 5s | How long after its last press an entry ends |
 | `--max-devices` | 65536 | The table's size (1 to 1,000,000). The largest takes about 200 MB when it's full, and creeps toward 300 MB under a long flood of forged ids |
+| `--keys` | | The file of keypads' keys. It needs `--state` |
+| `--state` | | The folder for what has to outlast a restart. It needs `--keys` |
 
-Evictions, discarded datagrams and dropped entries are logged to standard error, without any digits. After a burst of 100, each kind of line is held to 10 a second, and its next line says how many were `skipped`. SIGTERM stops the server.
+Evictions, reboots, failed saves, discarded datagrams and dropped entries are logged to standard error, without any digits. After a burst of 100, each kind of line is held to 10 a second, and its next line says how many were `skipped`. SIGTERM stops the server.
 
 ## Keypads
-A keypad sends one 14-byte datagram for each scan, and gets no reply. Numbers are big-endian.
+Without `--keys`, a keypad sends one 14-byte datagram for each scan, and gets no reply. Numbers are big-endian.
 
 | Bytes | Field |
 |-|-|
@@ -47,6 +49,40 @@ A keypad sends one 14-byte datagram for each scan, and gets no reply. Numbers ar
 | 12-13 | The closed keys. Bits 0 to 11 are `1 2 3 4 5 6 7 8 9 * 0 #`, and the rest have to be 0 |
 
 `#` ends an entry, and `*` clears it. An entry that times out is handed over, marked `timeout`. One that runs past the maximum is dropped whole when it ends.
+
+## Keys
+    tmp/main --listen 127.0.0.1:7000 --checker 127.0.0.1:7001 --keys keys.txt --state state
+
+Each line of the file has a keypad's id in decimal, a space, and its 32-byte key as 64 hex digits, in either case. Blank lines, and lines that begin with `#`, are skipped. Give each keypad a random key of its own:
+
+    echo "17 $(python3 -c 'import secrets; print(secrets.token_hex(32))')" >> keys.txt
+
+The file is read at the start. A bad line, or a repeated id or key, stops it with exit code 2 and the line's number. A file that's unreadable, lists no keypad, or lists more than `--max-devices` gives code 2 as well. So no keypad is ever evicted.
+
+Only this 34-byte datagram is then accepted, and only from a listed keypad. Numbers are big-endian, and HMAC means HMAC-SHA-256 with that keypad's key.
+
+| Bytes | Field |
+|-|-|
+| 0-3 | `KPD2` |
+| 4-7 | The device's id |
+| 8-11 | The boot count |
+| 12-15 | The sequence number |
+| 16-17 | The closed keys, as above, XORed with the first 2 bytes of the HMAC of bytes 0-15 |
+| 18-33 | The first 16 bytes of the HMAC of bytes 0-17, as sent |
+
+Anything else is discarded, and logged as malformed, as from an unlisted id, or as having a wrong seal.
+
+### Reboots
+**A keypad must raise its boot count at every start, and before it has sent 2³¹ datagrams under one count.** Under one count, it numbers its datagrams one after another. A keypad that breaks this can be ignored, or have its datagrams replayed or read.
+- Boot counts don't wrap. A higher one is newer, whatever the sequence number, and a lower one is stale. With an equal one, the sequence number decides.
+- A rise is logged, and spoils that keypad's unfinished entry, as a hold-up does. Otherwise it's like a gap in the numbers, so a key that's held across it counts once.
+
+### Restarts
+When an entry ends, the collector saves its keypad's *mark* in the state folder, which it creates if it's missing. A mark is the boot count and number of the last datagram that had been accepted, and whether a key was still held. The entry only goes to the checker once that's on the disk. So its datagrams stay stale after a restart, even after a kill or a power cut.
+- An entry whose mark can't be saved within its 5 seconds is dropped, and logged. A slow disk doesn't hold up scans, or put off an expiry. Idle keypads cause no writes.
+- State that's damaged, or in use by another collector, stops the start with exit code 1. What a kill or a power cut leaves isn't damage.
+- The folder holds no digits or keys. Its one file takes about 30 bytes for each key that has been used, and is rewritten for each batch of entries.
+- A replaced keypad gets a new key, and starts afresh under its old id. Taking a line out of the file, or changing its key, and later putting it back forgets nothing.
 
 ## Hold-ups
 If the collector is held up, as when its process is stopped, it can't know when the waiting scans came. So an entry is *spoiled* if it was unfinished when the hold-up began, or if any of its digits or its pound is among the scans that waited.
@@ -71,42 +107,56 @@ A checker that takes up to 3 seconds to connect to, or that's down and comes bac
 A line is sent at most once. An entry that can't be sent within 5 seconds is dropped, even if the wall clock jumps. If a connection stalls, it's reset when its oldest entry is 5 seconds old, or up to a second later.
 
 ## Limits
+With `--keys`:
+- **Datagrams after a keypad's mark may be accepted again after a restart, until a newer one arrives.** So a recording can then give the checker an entry that it never got, such as one that was typed while the collector was down, or all or the end of one that was dropped before its mark was saved. And a key that bounced while it was held past its timeout can count again, if the replay leaves out the scans between the bounces.
+- If a keypad's last entry timed out with a key held, a press that's under way at its very first scans after a restart doesn't count.
+- Deleting the state, or restoring an old copy, lets old datagrams be replayed. If it's lost or damaged, give every keypad a new key before you start afresh.
+- Someone who can hold back a keypad's datagrams can deliver them late, and a flood can still crowd them out. The lines to the checker aren't sealed.
+
+Without it:
 - A keypad has to keep its count across a reboot. One that restarts at 0 is ignored until it passes its old number, is evicted, or the collector restarts.
 - An evicted keypad's number is forgotten. After an eviction or a restart of the collector, its next datagram is accepted whatever its number, so old datagrams can be replayed then. A key that's held across it counts again, and the digits typed after it make an entry of their own.
 - Datagrams aren't authenticated. Anyone who can reach the port can type as any keypad, lock one out with a number far ahead, or evict it by sending a table's worth of ids between two of its scans.
+
+Either way:
 - Scans that are lost in a hold-up, when the socket's buffer fills, spoil nothing. So the end of a PIN can arrive alone.
 - A suspend of the whole machine isn't a hold-up if the steady clock misses it, as it does on Linux. An unfinished entry goes on afterward, and one that was waiting is sent with its old expiry.
 
 ## What's proved
 Of the table, by the calls that the server makes:
-- For a device in the table, a scan is stale exactly when its number isn't newer, and a stale scan changes nothing.
+- For a device in the table, a scan is stale exactly when its boot count is lower, or is equal and its number isn't newer, and a stale scan changes nothing.
 - Any other scan is a press exactly when a key has been the only one closed for the debounce count, and hasn't already counted since it was last open for that long. So a bounce never counts, and a held key counts once. That goes by the scans that were accepted: if some are lost or late, a bounce can count, and a real press can be missed.
 - A bitmap with several keys closed leaves the entry as it was.
 - An entry never holds more than the maximum. The PIN that it gives is every digit pressed since it began, in order, and it gives none if there were too many.
-- An entry is spoiled exactly when it had begun as the table was told of a hold-up, or a scan that waited pressed one of its digits or its pound. It stays so until it ends or is cleared, and never gives a PIN. Otherwise a scan that waited counts like any other.
+- An entry is spoiled exactly when it had begun as the table was told of a hold-up or its keypad's boot count rose, or a scan that waited pressed one of its digits or its pound. It stays so until it ends or is cleared, and never gives a PIN. Otherwise a scan that waited counts like any other.
 - The table never grows past its size, or holds an id twice. Only a new device evicts, only from a full table, and no device has been silent for longer than the one that goes. The newcomer inherits no keys or digits. Apart from that, a scan touches only its own device.
 - Only a press puts off an entry's timeout. When the table is asked for entries that have timed out, it gives none early, and leaves none that's due. The device loses its digits, and keeps its number, its held keys and its length of silence.
 - Each id is in the bucket that its SipHash picks, under a key of 16 bytes that the run drew at random. There's a bucket for each device that the table can hold. That SipHash then spreads out chosen ids is only tested.
+- A keypad that's resumed from a mark has that boot count and number, and no digits. If the mark says that a key was held, no key counts while it has been closed in every scan since.
 - The table's limits are those of the options.
 
 Of the server around it:
-- A datagram is read as a scan exactly when it has the format above, and the table gets that scan once. It first gives up every overdue entry, by a time that was read after the datagram came, so a late press begins a new entry.
+- With `--keys`, a datagram is read as a scan exactly when it's sealed as above with the key that's listed for its id. Any other never reaches the table, the saver or the outbox. Without `--keys`, it's read exactly when it has the plain format.
+- The table gets a datagram's scan once. It first gives up every overdue entry, by a time that was read after the datagram came, so a late press begins a new entry.
 - Over a second between two of the server's checks is a hold-up, and under 600 ms isn't. The table is told of it before it gives up another entry or gets another scan. From then on, scans count as having waited until the socket is found empty, or more have been read than 2 MiB can hold.
-- Each PIN that the table gives is offered to the outbox once, with its device and what ended it. Nothing else is.
+- Each PIN that the table gives is offered once, with its device and what ended it, and nothing else is. Without `--keys` it's offered to the outbox. With it, it's offered to the saver, along with the mark that the table then gives for its device.
+- The saver only offers the outbox entries that it had set aside before a save began, and only once that save has succeeded. That the save has their marks, and that they last, is only tested.
 - A batch that's taken from the outbox, with any entries that join it while its connection opens, is written at most once, as a line for each entry, with none added or repeated. An entry that's over 5 seconds old once the connection has opened is left out, and no other is, unless the delivery is interrupted. That doesn't say when the line arrives, or that it does.
-- An entry's age counts from its timeout's deadline, or from when the collector read its pound. Its line's expiry is 5 seconds after that, by the wall clock as it was read when the entry was given to the outbox.
+- An entry's age counts from its timeout's deadline, or from when the collector read its pound. Its line's expiry is 5 seconds after that, by the wall clock as it was read when the table gave up the entry.
 - After a write, the connection is reset unless the system says that the checker's machine has all of it. That this happens on time is only tested.
 - If the loop that reads datagrams reports that its socket failed, the server ends with a failure.
 
-The compiler also checks that a completed PIN can't be printed, that its digits are only read to make the checker's line, that nothing else is written to the network, that the delivery never goes by the wall clock, and that every warning goes through the log's limiter.
+The compiler also checks that a completed PIN can't be printed, that its digits are only read to make the checker's line, that nothing else is written to the network, that a key can't be printed and is only used to check a datagram or to name its mark, that the delivery never goes by the wall clock, and that every warning goes through the log's limiter.
 
 ## What's only tested
 - That the parts are joined up properly, from a datagram to the checker's line, and that the server wakes for a timeout on time. The table is compared with a plain model, and a simulation has several keypads type while datagrams bounce, repeat, arrive out of order and get lost.
 - That the server checks for a hold-up every 100 ms, from before its socket opens, and looks for the end of the waiting scans at once. Pauses and typing are drawn at random, and compared with a plain model.
 - That a checker that's slow to reach, or that comes back, gets its entries. The proofs would allow waiting until they're too old.
+- That no replay gives an entry again. A simulation kills the server, cuts the power and fails the disk while two keypads type, and then replays it all. Other tests change the keys, hold a key through a timeout, stall the disk, and damage or share the folder.
+- Reading the file of keys, that a keyed table never evicts, and that the state doesn't depend on the digits. That HMAC can't be forged is assumed.
 - That the outbox passes on each entry once and in order, and refuses one when it's full.
-- That the log shows no keys. The compiler's check doesn't cover a raw bitmap, or the reason why a write failed. So tests expect exact lines for an entry that's delivered, timed out, cleared, too long, spoiled, replayed, evicted, too old, cut off or refused by the outbox.
+- That the log shows no keys. The compiler's check doesn't cover a raw bitmap, or the reason why a write failed. So tests expect exact lines for an entry that's delivered, timed out, cleared, too long, spoiled, replayed, evicted, too old, cut off, not saved, or refused by the saver or the outbox.
 - Shutdown, the options' defaults and the log's limits.
-- The built server, with the longest PIN, with a checker that hangs or stalls, when it's paused, and with a flood of forged ids through the largest table.
+- The built server, with the longest PIN, with a checker that hangs or stalls, when it's paused, when it's killed and replayed with a million keys, and with a flood of forged ids through the largest table.
 
 That the clock never goes backwards is checked at run time. The server isn't proved free of panics.
