@@ -1,6 +1,5 @@
 // The keypads' secret keys. They're private to this module, so code that puts a SecretKey in a
 // message or a file doesn't compile.
-import arrays
 import codec
 import sha256
 import ./wire { DeviceId }
@@ -57,6 +56,9 @@ pub fn parse(file: [u8], max_keypads: Int) -> Keyring {
 fn parse_line(line: [u8]) -> (DeviceId, SecretKey)? {
   (decimal, hex) = line.cut(' ')
   id = try DeviceId.of(try decimal.parse_digits(10))
-  bytes: [u8; 32]? = arrays.from_list(try codec.from_hex(try hex))
-  (id, SecretKey { bytes: try bytes })
+  given = try codec.from_hex(try hex)
+  var key = SecretKey { bytes: [0; 32] }
+  if given.size != key.bytes.size { return none }
+  for at, byte in given { key.bytes[at] = byte }
+  (id, key)
 }

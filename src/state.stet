@@ -1,6 +1,5 @@
 // What the collector keeps in its folder: one file, which has each keypad's latest mark and ends
 // with a checksum. It's replaced whole, so no crash can leave a file that looks damaged.
-import arrays
 import bytes { Bytes }
 import cores
 import error
@@ -32,7 +31,9 @@ pub fn Marks.put(edit self, id: DeviceId, key: SecretKey, mark: Mark) {
 // The message is unlike any datagram's, so this is no use for making a seal or reading a bitmap.
 fn fingerprint(id: DeviceId, key: SecretKey) -> Fingerprint {
   hmac = key.hmac(concat(["state", id.be_bytes()]))
-  arrays.filled_by(at => hmac[at])
+  var start: Fingerprint = [0; 16]
+  for at in 0..start.size { start[at] = hmac[at] }
+  start
 }
 
 fn encode(marks: Marks) -> List<u8> {

@@ -1,3 +1,4 @@
+import codec
 import system { FakeDisk }
 import ./keypads { line_for }
 
@@ -39,3 +40,6 @@ test "a folder can only be locked once at a time" {
   _ = take first
   _second = lock("state")
 }
+
+// If this changed, the next version would take every keypad for a new one, and accept replays.
+expect codec.hex(fingerprint(17, key(0))) == "e876e0758e28aaab3e124ad97f50362e"
