@@ -146,7 +146,7 @@ Of the server around it:
 - After a write, the connection is reset unless the system says that the checker's machine has all of it. That this happens on time is only tested.
 - If the loop that reads datagrams reports that its socket failed, the server ends with a failure.
 
-The compiler also checks that a completed PIN can't be printed, that its digits are only read to make the checker's line, that nothing else is written to the network, that a key can't be printed and is only used to check a datagram or to name its mark, that the delivery never goes by the wall clock, and that every warning goes through the log's limiter.
+The compiler also checks that a completed PIN can't be printed, that its digits are only read to make the checker's line, that nothing else is written to the network, that once a key has been read it can't be printed, and is only used to check a datagram or to name its mark, that the delivery never goes by the wall clock, and that every warning goes through the log's limiter.
 
 ## What's only tested
 - That the parts are joined up properly, from a datagram to the checker's line, and that the server wakes for a timeout on time. The table is compared with a plain model, and a simulation has several keypads type while datagrams bounce, repeat, arrive out of order and get lost.
@@ -154,7 +154,7 @@ The compiler also checks that a completed PIN can't be printed, that its digits 
 - That a checker that's slow to reach, or that comes back, gets its entries. The proofs would allow waiting until they're too old.
 - That no replay gives an entry again. A simulation kills the server, cuts the power and fails the disk while two keypads type, and then replays it all. Other tests change the keys, hold a key through a timeout, stall the disk, and damage or share the folder.
 - Reading the file of keys, that a keyed table never evicts, and that the state doesn't depend on the digits. That HMAC can't be forged is assumed.
-- That the outbox passes on each entry once and in order, and refuses one when it's full.
+- That the saver and the outbox pass on each entry unchanged, once and in order, and refuse one when they're full.
 - That the log shows no keys. The compiler's check doesn't cover a raw bitmap, or the reason why a write failed. So tests expect exact lines for an entry that's delivered, timed out, cleared, too long, spoiled, replayed, evicted, too old, cut off, not saved, or refused by the saver or the outbox.
 - Shutdown, the options' defaults and the log's limits.
 - The built server, with the longest PIN, with a checker that hangs or stalls, when it's paused, when it's killed and replayed with a million keys, and with a flood of forged ids through the largest table.
