@@ -1,8 +1,7 @@
 # Notes
 
 ## Open questions
-- **May DIR say which key was held when an entry timed out?** It doesn't, since that's a digit. It only says that one was, or a replay of the later scans would give that digit again. So after a restart, that keypad takes every key for held until it has been open for the debounce count. Idle scans see to that, but a press that's already under way at its very first scans is missed.
-- **Is a bounce after an entry's end a part of that entry?** It isn't taken for one. If a key bounces while it's held past its timeout, a replay after a restart can pick out just the open scans, and make the key count again, as losing the others would have. Rule 11 holds apart from that.
+None.
 
 ## Rules that must always hold
 1. A stale or repeated datagram changes nothing, so a keypad's state never rolls back.
@@ -15,8 +14,11 @@
 8. A line's expiry is never more than 5 seconds after its entry ended, however long it waited to be sent.
 9. No part of a spoiled entry ever reaches the checker.
 10. With `--keys`, a datagram that wasn't sealed with its keypad's key changes nothing but the log.
-11. With `--keys`, no recording of the traffic can make the checker get an entry again, or any part of one, whatever restarts come between.
-12. No message shows a key, and DIR holds no digits or keys.
+11. With `--keys`, no recording of the traffic can make the checker get an entry again, or any part of one, whatever restarts or reloads come between. A bounce after an entry's end isn't a part of that entry.
+12. No message shows a key, and DIR holds no digits or keys. So it doesn't say which key was held when an entry ended.
+13. Once a reload is logged, only datagrams that are sealed with a key in the new list are accepted.
+14. A FILE that's refused changes nothing but the log.
+15. A reload never disturbs a keypad whose id and key are the same.
 
 ## Other rules
 - The debounce count is of accepted scans. A lost datagram neither counts nor starts the count again. So a bouncing key counts if its open scans are lost or late, and `1123` arrives as `123` if the release between the 1s is lost.
@@ -35,6 +37,10 @@
 - A keypad's first boot count isn't a rise, unless DIR has a lower one for it. The datagram that brings a rise spoils the entry first, and then counts as a scan.
 - An entry that both a hold-up and a reboot have spoiled is logged with the later one.
 - DIR knows a keypad by its id and key together, and keeps a record for each such pair that has ever ended an entry.
-- The end of an entry that's spoiled or too long is saved too, so that a replay after a restart doesn't revive it. As with any datagrams that weren't saved, a restart before then lets them be accepted again.
+- The end of an entry that's spoiled, too long or dropped by a reload is saved too, so that a replay after a restart doesn't revive it. As with any datagrams that weren't saved, a restart before then lets them be accepted again.
 - A save that fails is tried again every 250 ms, until its entries are 5 seconds old. Up to 65,536 entries queue for a save, and a further one is dropped, and logged.
 - A DIR without its file is taken for a new one.
+- A reload takes effect between the signal and its line in the log. Keypads that are removed or changed are shut out one at a time, and then the new keys are all let in together.
+- SIGHUPs that come during the start, or during a reload, cause one more reload after it. One that comes during a shutdown does nothing.
+- An entry whose timeout had passed when its keypad was shut out has ended, even if the collector hadn't noticed yet. An unfinished one is logged as dropped by the reload, even if it was spoiled or too long.
+- A keypad that's shut out is remembered by its last accepted datagram until the collector stops, even if that didn't end an entry. So if it's put back with the same key, what was stale is still stale.
