@@ -115,8 +115,8 @@ fn main() {
 
   with Devices = take devices, Outbox = checker.new_outbox(), Unsaved = saver.new_queue() {
     (_, was_told_to_stop, _) = tasks.all(
-      () => if keyring is some(listed) and edit folder is some(opened) {
-        saver.run(opened.path, listed, edit opened.marks)
+      () => if edit folder is some(opened) {
+        saver.run(opened.path, edit opened.marks)
         checker.close_outbox()
       },
       () => collect_until_stopped(socket, started_at, keyring),
@@ -152,7 +152,7 @@ fn open_folder(path: Path, listed: Keyring, edit devices: Collector) -> Folder {
   now = Clock.monotonic()
   for id, key in listed.keys {
     // allow(slow-guard): it only searches one of the table's buckets.
-    if marks.get(id, key) is some(mark) { devices.resume(id, mark, now) }
+    if marks.get(state.fingerprint(id, key)) is some(mark) { devices.resume(id, mark, now) }
   }
 
   Folder { path, marks, _lock: lock }

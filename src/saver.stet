@@ -4,17 +4,16 @@ import queue
 import tasks
 import ./checker { Completed }
 import ./device { Mark }
-import ./keyring { Keyring }
-import ./state { Marks }
+import ./state { Fingerprint, Marks }
 import ./warnings { Warnings }
-import ./wire { DeviceId }
 
 const queue_size = 65_536
 const retry_delay = 250ms
 const check_interval = 100ms
 
-// An entry that gave no PIN still has its mark saved, so that a replay can't revive it.
-pub data Ended { device: DeviceId, mark: Mark, entry: Completed? }
+// An entry that gave no PIN still has its mark saved, so that a replay can't revive it. `keypad`
+// stands for the key that it was typed under, which may have left the list by the time of the save.
+pub data Ended { keypad: Fingerprint, mark: Mark, entry: Completed? }
 
 pub shared port Unsaved = queue.Queue<Ended> { handle }
 
@@ -34,22 +33,22 @@ pub fn close_queue() { queue.close(unsaved) }
 
 // What has been taken from the queue, and still waits for the disk.
 type Backlog {
-  new_marks: Map<DeviceId, Mark> = Map(),  // those that came since the latest save began
-  later: List<Completed> = [],             // their entries
-  covered: List<Completed> = [],           // the entries that the latest save would let through
-  is_closed: Bool = false,                 // whether the queue is closed and empty
+  new_marks: Map<Fingerprint, Mark> = Map(),  // those that came since the latest save began
+  later: List<Completed> = [],                // their entries
+  covered: List<Completed> = [],              // the entries that the latest save would let through
+  is_closed: Bool = false,                    // whether the queue is closed and empty
   warnings: Warnings = Warnings.new(),
 }
 
 // Returns once the queue is closed, and each entry in it has been passed on or dropped. `marks` is
 // what the folder has. Only main's own task may call this.
-pub fn run(folder: Path, keyring: Keyring, edit marks: Marks) {
+pub fn run(folder: Path, edit marks: Marks) {
   // Every line that's logged is held to its kind's limit.
   claim never uses Log except [Warnings.log]
 
   var backlog = Backlog {}
   while backlog.wait_for_work() {
-    backlog.cover(edit marks, keyring)
+    backlog.cover(edit marks)
     if save_and_pass_on(folder, marks, edit backlog) { continue }
     if backlog.is_done() { return }
     _ = tasks.sleep(retry_delay)
@@ -112,7 +111,7 @@ fn Backlog.catch_up(edit self) {
   loop {
     match queue.try_pop(unsaved) {
       :ok(ended) => {
-        @new_marks[ended.device] = ended.mark
+        @new_marks[ended.keypad] = ended.mark
         if ended.entry is some(entry) { @later.push(entry) }
       }
       :not_yet => break
@@ -129,11 +128,8 @@ fn Backlog.catch_up(edit self) {
 }
 
 // Moves the new marks to `marks`, so that a save of those covers every entry so far.
-fn Backlog.cover(edit self, edit marks: Marks, keyring: Keyring) {
-  for device, mark in @new_marks {
-    marks.put(device, keyring.keys.get(device) else panic("only listed keypads are heard"), mark)
-  }
-
+fn Backlog.cover(edit self, edit marks: Marks) {
+  for keypad, mark in @new_marks { marks.put(keypad, mark) }
   @new_marks.clear()
   @covered.append(replace(edit @later, []))
 }

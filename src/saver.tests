@@ -2,12 +2,16 @@ import io
 import system { FakeDisk }
 import ./checker { Outbox }
 import ./keypads { line_for }
+import ./keyring
 import ./pin { Pin }
+import ./wire { DeviceId }
 
 with Unsaved = new_queue(), Outbox = checker.new_outbox(), Log = system.FakeLog.new()
 with Fs, Disk, FileInfo, FileControl = FakeDisk.new()
 
-fn keys() -> Keyring { keyring.parse(line_for(17, 0) + line_for(23, 32), 2) }
+fn keypad(id: DeviceId, first_key_byte: u8 = 0) -> Fingerprint {
+  state.fingerprint(id, keyring.parse(line_for(id, first_key_byte), 1).keys[id])
+}
 
 fn mark_at(sequence: u32) -> Mark { Mark { boot: 1, sequence, is_key_held: false } }
 
@@ -20,7 +24,7 @@ fn end_entry(device: DeviceId, sequence: u32, digits: Str) {
     wall_ended_at: Clock.now(),
   }
 
-  expect submit(Ended { device, mark: mark_at(sequence), entry })
+  expect submit(Ended { keypad: keypad(device), mark: mark_at(sequence), entry })
 }
 
 // Runs `producer` beside the saver, and returns the PINs that reached the outbox.
@@ -28,7 +32,7 @@ fn passed_on(producer: concurrent fn()) -> List<Pin> {
   io.make_folders("state")
   var marks = state.load("state")
   _ = tasks.all(
-    () => run("state", keys(), edit marks),
+    () => run("state", edit marks),
     () => {
       producer()
       close_queue()
@@ -38,7 +42,7 @@ fn passed_on(producer: concurrent fn()) -> List<Pin> {
   queue.drain<Completed>(request => Outbox.handle(request)).map(entry => entry.pin)
 }
 
-fn saved(device: DeviceId) -> Mark? { state.load("state").get(device, keys().keys[device]) }
+fn saved(device: DeviceId) -> Mark? { state.load("state").get(keypad(device)) }
 
 test "entries are passed on in order, and each keypad's last mark outlasts a power cut" {
   gap = each(0s, 1s)
@@ -56,10 +60,19 @@ test "entries are passed on in order, and each keypad's last mark outlasts a pow
 
 test "an entry that gave no PIN has its mark saved" {
   expect passed_on(() => {
-    expect submit(Ended { device: 17, mark: mark_at(7), entry: none })
+    expect submit(Ended { keypad: keypad(17), mark: mark_at(7), entry: none })
   }).is_empty()
 
   expect saved(17) == mark_at(7)
+}
+
+test "one save keeps the marks of an id's old key and its new one" {
+  _ = passed_on(() => {
+    expect submit(Ended { keypad: keypad(17), mark: mark_at(7), entry: none })
+    expect submit(Ended { keypad: keypad(17, 64), mark: mark_at(2), entry: none })
+  })
+
+  expect saved(17) == mark_at(7) and state.load("state").get(keypad(17, 64)) == mark_at(2)
 }
 
 test "a failed save is tried again until its entries are too old, and then no more" {
@@ -82,5 +95,5 @@ test "a failed save is tried again until its entries are too old, and then no mo
 
 test "a full queue refuses an entry" {
   for _ in 0..queue_size { end_entry(17, 1, "1") }
-  expect not submit(Ended { device: 17, mark: mark_at(1), entry: none })
+  expect not submit(Ended { keypad: keypad(17), mark: mark_at(1), entry: none })
 }

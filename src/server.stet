@@ -8,6 +8,7 @@ import ./hold_ups { HoldUps, check_interval }
 import ./keyring { Keyring }
 import ./saver { Ended }
 import ./seal
+import ./state
 import ./warnings { Warnings }
 import ./wire { DeviceId }
 
@@ -45,7 +46,7 @@ pub fn collect(socket: net.Socket, started_at: MonotonicTime, keyring: Keyring? 
 
   // Every datagram and every entry is held to the keys, if there are any.
   claim before handle_datagram(_, _, _, _, _, keys) { identical(keys, keyring) }
-  claim before end_overdue_entry(_, _, has_keys) { has_keys == (keyring is not none) }
+  claim before end_overdue_entry(_, _, keys) { identical(keys, keyring) }
 
   claim never uses Udp except [receive_datagram]
 
@@ -85,7 +86,7 @@ pub fn collect(socket: net.Socket, started_at: MonotonicTime, keyring: Keyring? 
       Devices.spoil_unfinished_entries()
     }
 
-    while end_overdue_entry(edit warnings, now, has_keys: keyring is not none) {}
+    while end_overdue_entry(edit warnings, now, keyring) {}
 
     match received {
       :datagram(sender) =>
@@ -142,16 +143,16 @@ fn time_to_wait() -> Duration {
 }
 
 // Returns false if no entry is overdue.
-fn end_overdue_entry(edit warnings: Warnings, now: Now, has_keys: Bool) -> Bool {
+fn end_overdue_entry(edit warnings: Warnings, now: Now, keyring: Keyring?) -> Bool {
   // The entry that timed out is passed on, once and as its own device's, and nothing else.
   claim Devices.time_out.calls.size == 1 and pass_on.calls.size <= 1
   claim pass_on called == (Devices.time_out returned some(_))
 
   // It ended at its deadline, however late that's noticed.
-  claim before pass_on(_, from, entry, must_save, _) {
+  claim before pass_on(_, from, entry, keys, _) {
     last Devices.time_out(now.steady) returned some(TimedOut { device, typed, deadline })
       and from == device
-      and must_save == has_keys
+      and identical(keys, keyring)
       and if typed is :pin(pin) {
         entry == Completed {
           device,
@@ -166,7 +167,7 @@ fn end_overdue_entry(edit warnings: Warnings, now: Now, has_keys: Bool) -> Bool 
   }
 
   TimedOut { device, typed, deadline } = Devices.time_out(now.steady) else return false
-  hand_over(edit warnings, device, typed, :timeout, deadline, now, has_keys)
+  hand_over(edit warnings, device, typed, :timeout, deadline, now, keyring)
   true
 }
 
@@ -192,10 +193,10 @@ fn handle_datagram(
   // The entry that pound ended is passed on, once and as its own device's, and nothing else.
   claim pass_on.calls.size <= 1
   claim pass_on called == (Devices.receive returned Outcome { effect: :pressed(some(_)), .. })
-  claim before pass_on(_, from, entry, must_save, _) {
+  claim before pass_on(_, from, entry, keys, _) {
     last Devices.receive(scan, _, _) returned outcome
       and from == scan.device
-      and must_save == (keyring is not none)
+      and identical(keys, keyring)
       and if outcome.effect is :pressed(some(:pin(pin))) {
         entry == Completed {
           device: scan.device,
@@ -240,7 +241,7 @@ fn handle_datagram(
       fields
     })
     :pressed(some(typed)) =>
-      hand_over(edit warnings, scan.device, typed, :pound, now.steady, now, keyring is not none)
+      hand_over(edit warnings, scan.device, typed, :pound, now.steady, now, keyring)
     :pressed(none) | :no_press => {}
   }
 }
@@ -252,7 +253,7 @@ fn hand_over(
   ending: Ending,
   ended_at: MonotonicTime,
   now: Now,
-  has_keys: Bool,
+  keyring: Keyring?,
 ) {
   wall_ended_at = now.wall - (now.steady - ended_at)
   var entry: Completed? = none
@@ -263,7 +264,7 @@ fn hand_over(
     :pin(pin) => entry = Completed { device, pin, ending, ended_at, wall_ended_at }
   }
 
-  pass_on(edit warnings, device, entry, must_save: has_keys, now: now.steady)
+  pass_on(edit warnings, device, entry, keyring, now.steady)
 }
 
 // Call this as soon as an entry has ended. `entry` is none if it gave no PIN.
@@ -271,21 +272,25 @@ fn pass_on(
   edit warnings: Warnings,
   device: DeviceId,
   take entry: Completed?,
-  must_save: Bool,
+  keyring: Keyring?,
   now: MonotonicTime,
 ) {
   // It goes either to the saver, with its device's mark, or else straight to the checker's outbox.
-  claim saver.submit.calls.size == if must_save { 1 } else { 0 }
-  claim checker.submit.calls.size == if must_save or entry is none { 0 } else { 1 }
+  claim saver.submit.calls.size == if keyring is not none { 1 } else { 0 }
+  claim checker.submit.calls.size == if keyring is not none or entry is none { 0 } else { 1 }
   claim before checker.submit(offered) { offered == entry }
   claim before saver.submit(ended) {
-    last Devices.mark_of(device) returned some(mark) and ended == Ended { device, mark, entry }
+    last Devices.mark_of(device) returned some(mark)
+      and keyring is some(listed)
+      and listed.keys.get(device) is some(key)
+      and ended == Ended { keypad: state.fingerprint(device, key), mark, entry }
   }
 
-  if must_save {
+  if keyring is some(listed) {
     has_pin = entry is not none
+    key = listed.keys.get(device) else panic("only listed keypads are heard")
     mark = Devices.mark_of(device) else panic("a device that ends an entry has been heard")
-    if not saver.submit(Ended { device, mark, entry }) and has_pin {
+    if not saver.submit(Ended { keypad: state.fingerprint(device, key), mark, entry }) and has_pin {
       warnings.log(:queue_full, now, () => [("device", "{device}")])
     }
   } else if entry is some(completed) and not checker.submit(completed) {

@@ -174,7 +174,7 @@ test "an entry that finds the outbox full is logged without its digits" {
   var warnings = Warnings.new()
   for _ in 0..=65_536 {
     now = read_clocks()
-    hand_over(edit warnings, 17, :pin(Pin("9055")), :pound, now.steady, now, has_keys: false)
+    hand_over(edit warnings, 17, :pin(Pin("9055")), :pound, now.steady, now, keyring: none)
   }
 
   expect Log.lines
@@ -183,10 +183,11 @@ test "an entry that finds the outbox full is logged without its digits" {
 
 test "an entry that finds the saver's queue full is logged without its digits" {
   var warnings = Warnings.new()
+  keys = keyring.parse(line_for(17, 0), 1)
   now = read_clocks()
   _ = Devices.receive(Scan { device: 17, sequence: 1, bitmap: 0 }, now.steady, false)
   for _ in 0..=65_536 {
-    hand_over(edit warnings, 17, :pin(Pin("9055")), :pound, now.steady, now, has_keys: true)
+    hand_over(edit warnings, 17, :pin(Pin("9055")), :pound, now.steady, now, keys)
   }
 
   expect Outbox.handle never called

@@ -12,24 +12,22 @@ import ./wire { DeviceId }
 const checksum_size = 32
 
 // Stands for an id and a key together, and shows neither.
-type Fingerprint = [u8; 16]
+pub type Fingerprint = [u8; 16]
 
 // Marks are never removed, since a key that has left the list may come back.
 pub type Marks { by_keypad: Map<Fingerprint, Mark> = Map() }
 Marks is Bytes
 
-pub fn Marks.get(self, id: DeviceId, key: SecretKey) -> Mark? {
-  @by_keypad.get(fingerprint(id, key))
-}
+pub fn Marks.get(self, keypad: Fingerprint) -> Mark? { @by_keypad.get(keypad) }
 
-pub fn Marks.put(edit self, id: DeviceId, key: SecretKey, mark: Mark) {
-  claim @get(id, key) == mark
+pub fn Marks.put(edit self, keypad: Fingerprint, mark: Mark) {
+  claim @get(keypad) == mark
 
-  @by_keypad[fingerprint(id, key)] = mark
+  @by_keypad[keypad] = mark
 }
 
 // The message is unlike any datagram's, so this is no use for making a seal or reading a bitmap.
-fn fingerprint(id: DeviceId, key: SecretKey) -> Fingerprint {
+pub fn fingerprint(id: DeviceId, key: SecretKey) -> Fingerprint {
   hmac = key.hmac(concat(["state", id.be_bytes()]))
   var start: Fingerprint = [0; 16]
   for at in 0..start.size { start[at] = hmac[at] }
