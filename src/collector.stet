@@ -69,13 +69,48 @@ pub fn Collector.device(self, id: DeviceId) -> read Device? { @devices[try @inde
 
 pub fn Collector.mark_of(self, id: DeviceId) -> Mark? uses nothing { (try @device(id)).mark() }
 
-// Adds a device that an earlier run had heard. The table must have room for it.
+// Adds a device that was heard before it was removed, or by an earlier run. The table must have
+// room for it.
 pub fn Collector.resume(edit self, id: DeviceId, mark: Mark, now: MonotonicTime) uses nothing {
   require @device(id) is none and @devices.size < @settings.max_devices
   claim @device(id) is some(resumed) and device.is_resumed_from(resumed, mark)
   claim every other: DeviceId { other == id or @has_same_device(old self, other) }
 
   _ = @admit(Device.resumed(id, mark, @settings.debounce, @settings.max_digits), now)
+}
+
+// What's left of a device that has been removed. Its unfinished entry, if it had one, is lost.
+pub data Removed { mark: Mark, had_entry: Bool }
+
+// Returns none if the device hasn't been heard. Call `time_out` first, until it returns none, or an
+// entry that has ended could be lost.
+pub fn Collector.remove(edit self, id: DeviceId) -> Removed? uses nothing {
+  claim @device(id) is none and @deadline_of(id) is none
+  claim @devices.size == old @devices.size - if (old self).device(id) is none { 0 } else { 1 }
+  claim result?.mark == (old self).mark_of(id)
+  claim if result is some(removed) {
+    removed.had_entry == not (old self).history_of(id).digits.is_empty()
+  }
+
+  // No other device is touched.
+  claim every other: DeviceId { other == id or @has_same_device(old self, other) }
+
+  slot = try @index.find(id)
+  @index.remove(id)
+  @heard.remove(slot)
+  @typing.remove(slot)
+
+  // The last device fills the gap.
+  last = @devices.size - 1
+  if slot != last {
+    @index.remove(@devices[last].id)
+    @index.add(@devices[last].id, slot)
+    @heard.move(last, slot)
+    @typing.move(last, slot)
+  }
+
+  removed = @devices.swap_remove(slot)
+  Removed { mark: try removed.mark(), had_entry: removed.entry.is_begun() }
 }
 
 spec fn Collector.is_keyed_by(self, key: HashKey) -> Bool { @index.is_keyed_by(key) }

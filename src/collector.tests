@@ -128,3 +128,26 @@ test "a key that was held at a timeout doesn't count again after a restart" {
   expect collector.hear(1, 13, digit).effect == :pressed(none)
   expect collector.hear(1, 14, "#").effect == :pressed(:pin(Pin(digit)))
 }
+
+test "a device that's removed loses its entry and makes room, and the others notice nothing" {
+  gone = u32(each(1, 2, 3))
+  var collector = new_collector(3)
+  start = Clock.monotonic()
+  for id in 1..=3 {
+    _ = collector.hear(u32(id), 9, "{id}")
+    _ = tasks.sleep(1s)
+  }
+
+  expect collector.remove(gone)
+    == Removed { mark: Mark { boot: 0, sequence: 9, is_key_held: true }, had_entry: true }
+  expect collector.remove(gone) is none
+  expect collector.hear(4, 0).evicted is none
+
+  for id in 1..=3 {
+    if id == gone { continue }
+    expect collector.hear(u32(id), 9).effect == :stale
+    expect collector.time_out(start + 1m) == timed_out(u32(id), "{id}", start + 4s + 1s * id)
+  }
+
+  expect collector.time_out(start + 1m) is none
+}

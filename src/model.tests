@@ -1,7 +1,8 @@
 // Compares the collector with a slow, plain model that's written from the spec's words, and calls
 // none of the collector's code.
 import sim
-import ./collector { Collector, Outcome, Settings }
+import ./collector { Collector, Outcome, Removed, Settings }
+import ./device { Mark }
 import ./entry { Interruption, Typed }
 import ./keypads { closed }
 import ./pin { Pin }
@@ -80,6 +81,18 @@ fn Model.receive(
   outcome
 }
 
+fn Model.remove(edit self, id: u32) -> Removed? {
+  keypad = @keypads.remove(try @keypads.find_where(known => known.id == id))
+  Removed {
+    mark: Mark {
+      boot: u32(keypad.boot),
+      sequence: u32(keypad.sequence),
+      is_key_held: keypad.held.any(key => key != "#"),
+    },
+    had_entry: keypad.digits != "",
+  }
+}
+
 fn Model.hold_up(edit self) {
   for edit keypad in @keypads {
     if keypad.digits != "" { keypad.spoiled_by = :hold_up }
@@ -117,6 +130,11 @@ test "the collector agrees with the model" (devices: Small, debounce: Small, max
     var ended = Map<u32, (Typed, MonotonicTime)>()
     while collector.time_out(now) is some(due) { ended[due.device] = (due.typed, due.deadline) }
     expect ended == model.time_out(now)
+
+    if Sim.below(16) == 0 {
+      gone = u32(Sim.below(sequences.size))
+      expect collector.remove(gone) == model.remove(gone)
+    }
 
     // Most bursts come from the same keypad as the last, so that entries get long.
     if Sim.below(4) == 0 { id = Sim.below(sequences.size) }

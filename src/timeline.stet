@@ -82,6 +82,22 @@ pub fn Timeline.remove(edit self, slot: Size) {
   }
 }
 
+// Gives one slot's time, and its place in the order, to another that has none.
+pub fn Timeline.move(edit self, from: Size, to: Size) {
+  require from < @slot_count() and to < @slot_count() and @time_of(to) is none
+  claim @slot_count() == (old self).slot_count()
+  claim @time_of(to) == (old self).time_of(from) and @time_of(from) is none
+  claim every other in 0..@slot_count() {
+    other == from or other == to or @time_of(other) == (old self).time_of(other)
+  }
+
+  if @nodes[from].time is none { return }
+  node = replace(edit @nodes[from], Node {})
+  if node.previous is some(previous) { @nodes[previous].next = to } else { @first = to }
+  if node.next is some(next) { @nodes[next].previous = to } else { @last = to }
+  @nodes[to] = node
+}
+
 pub spec fn has_same_others(now: Timeline, before: Timeline, slot: Size) -> Bool {
   now.slot_count() == before.slot_count() and every other in 0..now.slot_count() {
     other == slot or now.time_of(other) == before.time_of(other)
