@@ -16,6 +16,8 @@ pub spec fn SecretKey.hmac_of(self, message: [u8]) -> [u8] { sha256.hmac_of(@byt
 
 pub type Keyring { pub readonly keys: Map<DeviceId, SecretKey> }
 
+pub fn Keyring.remove(edit self, id: DeviceId) -> SecretKey? { @keys.swap_remove(id) }
+
 // Why a file of keys was refused. A line is only given by its number, since it may hold a key.
 pub type BadKeys =
   | bad_line(Int)

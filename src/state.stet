@@ -18,6 +18,8 @@ pub type Fingerprint = [u8; 16]
 pub type Marks { by_keypad: Map<Fingerprint, Mark> = Map() }
 Marks is Bytes
 
+pub fn Marks.new() -> Marks { Marks {} }
+
 pub fn Marks.get(self, keypad: Fingerprint) -> Mark? { @by_keypad.get(keypad) }
 
 pub fn Marks.put(edit self, keypad: Fingerprint, mark: Mark) {

@@ -1,0 +1,102 @@
+// The list of keypads that's in force, and its changeover to a new one. That goes a keypad at a
+// time, so that the server can read scans in between, however long the lists are. It uses no ports.
+import ./device { Mark }
+import ./keyring { Keyring }
+import ./state { Fingerprint, Marks }
+import ./wire { DeviceId }
+
+// How many ids are new, how many have gone, and how many have a different key.
+pub data Changes { added: Int = 0, removed: Int = 0, changed: Int = 0 }
+
+pub type Roster {
+  pub readonly keyring: Keyring,
+  pub readonly next: Keyring? = none,  // the list that's taking its place
+  old_ids: List<DeviceId> = [],        // those of `keyring` that haven't had their step yet
+  new_ids: List<DeviceId> = [],        // the same, of `next`
+  changes: Changes = Changes {},
+  marks: Marks,  // up to date for the keypads that aren't in the table
+}
+  // An old key that has had its step is only in force if the new list has it too.
+  claim if @next is some(list) {
+    every id, key in @keyring.keys { @old_ids.has(id) or list.keys.get(id) == key }
+  }
+
+pub fn Roster.new(take keyring: Keyring, take marks: Marks) -> Roster { Roster { keyring, marks } }
+
+pub fn Roster.is_changing(self) -> Bool { @next is not none }
+
+pub fn Roster.begin_change(edit self, take list: Keyring) {
+  require not @is_changing()
+  claim identical(@next, list) and identical(@keyring, old @keyring)
+
+  @old_ids = @keyring.keys.keys()
+  @new_ids = list.keys.keys()
+  @next = list
+}
+
+// What the server has to do about a step. Every `shut_out` comes before any `resume`, so a table
+// that has room for each list has room throughout.
+pub type Step =
+  | nothing
+  | shut_out(DeviceId, Fingerprint)  // This key is no longer accepted.
+  | resume(DeviceId, Mark)           // This keypad is about to be let in, and was heard before.
+  | finished(Changes)
+
+// Returns none unless the list is changing.
+pub fn Roster.step(edit self) -> Step? {
+  claim (result is none) == (old @next is none)
+
+  // Once it's finished, the new list is in force, whole.
+  claim if result is some(:finished(_)) {
+    identical(old @next, @keyring) and @next is none
+  } else {
+    identical(@next, old @next)
+  }
+
+  // No key is let in before then, and none stops being accepted without a `shut_out`.
+  claim every id, key in old @keyring.keys {
+    @keyring.keys.get(id)
+      == if result is some(:shut_out(gone, _)) and gone == id { none } else { key }
+  }
+
+  claim result is some(:finished(_)) or every id, _ in @keyring.keys { (old @keyring).keys.has(id) }
+
+  // A keypad whose id and key are the same is neither shut out nor resumed.
+  claim if result is some(:shut_out(id, keypad)) {
+    (old @keyring).keys.get(id) is some(key)
+      and keypad == state.fingerprint(id, key)
+      and @next is some(list)
+      and list.keys.get(id) != key
+  }
+
+  claim if result is some(:resume(id, mark)) {
+    not @keyring.keys.has(id)
+      and @next is some(list)
+      and list.keys.get(id) is some(key)
+      and @marks.get(state.fingerprint(id, key)) == mark
+  }
+
+  list = try @next
+  if @old_ids.pop() is some(id) {
+    if list.keys.get(id) == @keyring.keys.get(id) { return :nothing }
+    key = @keyring.remove(id) else panic("each old id has one step")
+    if list.keys.has(id) { @changes.changed += 1 } else { @changes.removed += 1 }
+    return :shut_out(id, state.fingerprint(id, key))
+  }
+
+  if @new_ids.pop() is some(id) {
+    if @keyring.keys.has(id) { return :nothing }
+    return :resume(id, @marks.get(state.fingerprint(id, list.keys[id])) else return :nothing)
+  }
+
+  @changes.added = list.keys.size - @keyring.keys.size - @changes.changed
+  @keyring = try @next.take()
+  :finished(replace(edit @changes, Changes {}))
+}
+
+// Call this with the mark of a keypad that's been shut out, in case its key comes back.
+pub fn Roster.remember(edit self, keypad: Fingerprint, mark: Mark) {
+  claim identical(self, Roster { ..old self, marks: @marks }) and @marks.get(keypad) == mark
+
+  @marks.put(keypad, mark)
+}
