@@ -11,6 +11,8 @@ import ./collector { Collector, MaxDevices, Settings }
 import ./id_index { HashKey }
 import ./keyring { BadKeys, Keyring }
 import ./pin
+import ./reload { Handover, Reloads }
+import ./roster { Roster }
 import ./saver { Unsaved }
 import ./server { Devices }
 import ./state { Marks }
@@ -60,11 +62,12 @@ claim never uses keyring.SecretKey.hmac except [seal.unseal, state.fingerprint]
 claim never uses files except [files.read, state.lock, state.save]
 
 // Scans reach the table, and entries reach the outbox, only where claims say which may.
-claim never uses Devices except [server.collect]
+claim never uses Devices except [server.collect, open_folder]
 claim never uses Devices.receive except [server.handle_datagram]
 claim never uses Devices.time_out except [server.end_overdue_entry]
+claim never uses Devices.remove except [server.shut_out]
 claim never uses server.pass_on except [server.end_overdue_entry, server.handle_datagram]
-claim never uses saver.submit except [server.pass_on]
+claim never uses saver.submit except [server.pass_on, server.shut_out]
 claim never uses Unsaved except [saver.submit, saver.close_queue, saver.run]
 claim never uses checker.submit except [server.pass_on, saver.save_and_pass_on]
 
@@ -97,14 +100,17 @@ fn main() {
   options = cli.read<Options>(program)
   Options { debounce, max_digits, entry_timeout, max_devices, .. } = options
   keyring = read_keys(options)
+  has_keys = keyring is not none
   var devices = Collector.new(
     Settings { max_devices, debounce: u8(debounce), max_digits: u8(max_digits), entry_timeout },
     new_hash_key(),
   )
 
-  var folder: Folder? = none
-  if keyring is some(listed) and options.state is some(given) {
-    folder = open_folder(given.path(), listed, edit devices)
+  var folder: Folder? = none, roster: Roster? = none
+  if take keyring is some(listed) and options.state is some(given) {
+    opened = open_folder(given.path(), listed, edit devices)
+    roster = Roster.new(listed, opened.marks)
+    folder = opened
   }
 
   _serving = serving.begin()
@@ -113,18 +119,29 @@ fn main() {
   port = LocalPort.of_socket(socket) else panic("an open UDP socket has a port")
   Console.line("listening on {options.listen.line_with_port(port)}")
 
-  with Devices = take devices, Outbox = checker.new_outbox(), Unsaved = saver.new_queue() {
+  with Devices = take devices,
+      Outbox = checker.new_outbox(),
+      Unsaved = saver.new_queue(),
+      FirstRoster = Parcel { roster },
+      Reloads = Handover.new() {
     (_, was_told_to_stop, _) = tasks.all(
       () => if edit folder is some(opened) {
         saver.run(opened.path, edit opened.marks)
         checker.close_outbox()
       },
-      () => collect_until_stopped(socket, started_at, keyring),
+      () => collect_until_stopped(socket, started_at, has_keys),
       () => checker.deliver(options.checker),
     )
     if not was_told_to_stop { fail error.other("the socket failed") }
   }
 }
+
+// Moves the roster into the server's task. If that captured it, main would keep a copy for good.
+shared port FirstRoster = Parcel { take_out }
+
+type Parcel { roster: Roster? }
+
+fn Parcel.take_out(edit self) -> Roster { @roster.take() else panic("with keys, there's a roster") }
 
 // Returns none if the server runs without keys.
 fn read_keys(options: Options) -> Keyring? {
@@ -165,11 +182,11 @@ fn new_hash_key() -> HashKey {
 }
 
 // Returns false if the socket failed. Either way, the entries that had ended are still delivered.
-fn collect_until_stopped(socket: net.Socket, started_at: MonotonicTime, keyring: Keyring?) -> Bool {
+fn collect_until_stopped(socket: net.Socket, started_at: MonotonicTime, has_keys: Bool) -> Bool {
   was_told_to_stop = tasks.cancel_when(
-    () => server.collect(socket, started_at, keyring),
+    () => server.collect(socket, started_at, if has_keys { FirstRoster.take_out() } else { none }),
     () => { _ = Signal.wait_for_term() },
   )
-  if keyring is none { checker.close_outbox() } else { saver.close_queue() }
+  if has_keys { saver.close_queue() } else { checker.close_outbox() }
   was_told_to_stop
 }

@@ -16,7 +16,7 @@ const datagram_size = 34
 pub type Reading = scan(Scan) | malformed | unlisted(DeviceId) | wrong_seal(DeviceId)
 
 // With keys, only a sealed datagram is a scan. Without them, only a plain one is.
-pub fn read(datagram: [u8], keyring: Keyring?) -> Reading uses nothing {
+pub fn read(datagram: [u8], keyring: read Keyring?) -> Reading uses nothing {
   claim if keyring is some(listed) {
     (result is :scan(_)) == is_sealed_scan(datagram, listed)
   } else {

@@ -2,13 +2,15 @@
 import net
 import tasks
 import ./checker { Completed, Ending }
-import ./collector { Collector, Outcome, TimedOut }
+import ./collector { Collector, Outcome, Removed, TimedOut }
 import ./entry { Typed }
 import ./hold_ups { HoldUps, check_interval }
 import ./keyring { Keyring }
+import ./reload { Reloads }
+import ./roster { Roster }
 import ./saver { Ended }
 import ./seal
-import ./state
+import ./state { Fingerprint }
 import ./warnings { Warnings }
 import ./wire { DeviceId }
 
@@ -16,12 +18,19 @@ import ./wire { DeviceId }
 // 65,536, `Udp.receive_now` would switch the socket to receiving in bursts.
 const max_datagram_size = 65_535
 
+// How many keypads a reload gets through between two reads of the socket. Scans come first, but a
+// flood mustn't keep a stolen keypad on the list.
+const reload_steps_when_idle = 256
+const reload_steps_when_busy = 4
+
 pub shared port Devices = Collector {
   receive,
   spoil_unfinished_entries,
   time_out,
   next_deadline,
   mark_of,
+  remove,
+  resume,
 }
 
 data Now { steady: MonotonicTime, wall: Moment }
@@ -31,7 +40,7 @@ type Received = datagram(net.Peer) | empty | nothing | failed
 
 // Returns true once it's canceled, or false if the socket fails. `started_at` is from before the
 // socket was opened.
-pub fn collect(socket: net.Socket, started_at: MonotonicTime, keyring: Keyring? = none) -> Bool {
+pub fn collect(socket: net.Socket, started_at: MonotonicTime, take roster: Roster? = none) -> Bool {
   // The table only gets a scan once it has said that no entry is overdue, so that a late press
   // begins a new entry. The time that it's told was read after the datagram came.
   claim before Devices.receive(_, now, _) { last Devices.time_out(now) returned none }
@@ -45,8 +54,8 @@ pub fn collect(socket: net.Socket, started_at: MonotonicTime, keyring: Keyring? 
   claim before handle_datagram(_, _, _, now, _, _) { was_just_read(now) }
 
   // Every datagram and every entry is held to the keys, if there are any.
-  claim before handle_datagram(_, _, _, _, _, keys) { identical(keys, keyring) }
-  claim before end_overdue_entry(_, _, keys) { identical(keys, keyring) }
+  claim before handle_datagram(_, _, _, _, _, keys) { identical(keys, roster?.keyring) }
+  claim before end_overdue_entry(_, _, keys) { identical(keys, roster?.keyring) }
 
   claim never uses Udp except [receive_datagram]
 
@@ -78,7 +87,8 @@ pub fn collect(socket: net.Socket, started_at: MonotonicTime, keyring: Keyring? 
   var warnings = Warnings.new(), hold_ups = HoldUps.new(started_at), datagram = List<u8>()
   datagram.reserve(max_datagram_size + 1)
   loop {
-    received = receive_datagram(socket, edit datagram, hold_ups.is_behind())
+    is_reloading = roster is some(listed) and listed.is_changing()
+    received = receive_datagram(socket, edit datagram, not (hold_ups.is_behind() or is_reloading))
     if tasks.is_canceled() { return true }
 
     now = read_clocks()
@@ -86,26 +96,32 @@ pub fn collect(socket: net.Socket, started_at: MonotonicTime, keyring: Keyring? 
       Devices.spoil_unfinished_entries()
     }
 
-    while end_overdue_entry(edit warnings, now, keyring) {}
+    while end_overdue_entry(edit warnings, now, roster?.keyring) {}
 
     match received {
       :datagram(sender) =>
-        handle_datagram(edit warnings, datagram, sender, now, hold_ups.is_behind(), keyring)
+        handle_datagram(edit warnings, datagram, sender, now, hold_ups.is_behind(), roster?.keyring)
       :empty | :nothing => {}
       :failed => return false
+    }
+
+    if edit roster is some(listed) {
+      steps = if received is :datagram(_) { reload_steps_when_busy } else { reload_steps_when_idle }
+      advance_reload(edit warnings, edit listed, steps, now.steady)
     }
   }
 }
 
-// While the server is behind, this doesn't wait, so that it finds where the old datagrams end.
-fn receive_datagram(socket: net.Socket, edit datagram: List<u8>, is_behind: Bool) -> Received {
+// The server doesn't wait while it's behind, so that it finds where the old datagrams end, or while
+// it has a reload to get on with.
+fn receive_datagram(socket: net.Socket, edit datagram: List<u8>, may_wait: Bool) -> Received {
   claim Udp.receive.calls.size + Udp.receive_now.calls.size == 1
   claim (result is :datagram(_))
     == (Udp.receive returned :ok(_, _) or Udp.receive_now returned :ok(_, _))
   claim (result is :empty) == (Udp.receive_now returned :empty)
 
   datagram.clear()
-  if is_behind {
+  if not may_wait {
     _ = tasks.yield_now()
     return match Udp.receive_now(socket, edit datagram, max_datagram_size) {
       :ok(_, sender) => :datagram(sender)
@@ -143,7 +159,7 @@ fn time_to_wait() -> Duration {
 }
 
 // Returns false if no entry is overdue.
-fn end_overdue_entry(edit warnings: Warnings, now: Now, keyring: Keyring?) -> Bool {
+fn end_overdue_entry(edit warnings: Warnings, now: Now, keyring: read Keyring?) -> Bool {
   // The entry that timed out is passed on, once and as its own device's, and nothing else.
   claim Devices.time_out.calls.size == 1 and pass_on.calls.size <= 1
   claim pass_on called == (Devices.time_out returned some(_))
@@ -177,7 +193,7 @@ fn handle_datagram(
   sender: net.Peer,
   now: Now,
   has_waited: Bool,
-  keyring: Keyring?,
+  keyring: read Keyring?,
 ) {
   // The table gets the datagram's scan once, and nothing if it has none.
   claim Devices.receive.calls.size == if seal.read(datagram, keyring) is :scan(_) { 1 } else { 0 }
@@ -253,7 +269,7 @@ fn hand_over(
   ending: Ending,
   ended_at: MonotonicTime,
   now: Now,
-  keyring: Keyring?,
+  keyring: read Keyring?,
 ) {
   wall_ended_at = now.wall - (now.steady - ended_at)
   var entry: Completed? = none
@@ -272,7 +288,7 @@ fn pass_on(
   edit warnings: Warnings,
   device: DeviceId,
   take entry: Completed?,
-  keyring: Keyring?,
+  keyring: read Keyring?,
   now: MonotonicTime,
 ) {
   // It goes either to the saver, with its device's mark, or else straight to the checker's outbox.
@@ -295,6 +311,42 @@ fn pass_on(
     }
   } else if entry is some(completed) and not checker.submit(completed) {
     warnings.log(:outbox_full, now, () => [("device", "{device}")])
+  }
+}
+
+// Does nothing unless a new list has been offered, or is being changed to.
+fn advance_reload(edit warnings: Warnings, edit roster: Roster, steps: Int, now: MonotonicTime) {
+  if not roster.is_changing() { roster.begin_change(Reloads.take_list() else return) }
+  for _ in 0..steps {
+    match roster.step() else return {
+      :nothing => {}
+      :shut_out(device, keypad) => shut_out(edit warnings, edit roster, device, keypad, now)
+      :resume(device, mark) => Devices.resume(device, mark, now)
+      :finished(changes) => Reloads.finish(changes)
+    }
+  }
+}
+
+fn shut_out(
+  edit warnings: Warnings,
+  edit roster: Roster,
+  device: DeviceId,
+  keypad: Fingerprint,
+  now: MonotonicTime,
+) {
+  // Its entry is never passed on. Only the mark is saved, so that a replay can't revive it.
+  claim checker.submit never called
+  claim saver.submit called == (Devices.remove returned some(Removed { had_entry: true, .. }))
+  claim before saver.submit(ended) {
+    last Devices.remove(device) returned some(removed)
+      and ended == Ended { keypad, mark: removed.mark, entry: none }
+  }
+
+  Removed { mark, had_entry } = Devices.remove(device) else return
+  roster.remember(keypad, mark)
+  if had_entry {
+    warnings.log(:cut_by_reload, now, () => [("device", "{device}")])
+    _ = saver.submit(Ended { keypad, mark, entry: none })
   }
 }
 

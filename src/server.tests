@@ -37,6 +37,12 @@ Watched is Devices {
   fn spoil_unfinished_entries(edit self) { @collector.spoil_unfinished_entries() }
   fn time_out(edit self, now: MonotonicTime) -> TimedOut? { @collector.time_out(now) }
   fn mark_of(self, id: DeviceId) -> Mark? { @collector.mark_of(id) }
+  fn remove(edit self, id: DeviceId) -> Removed? { @collector.remove(id) }
+
+  fn resume(edit self, id: DeviceId, mark: Mark, now: MonotonicTime) {
+    @collector.resume(id, mark, now)
+  }
+
   fn next_deadline(self) -> MonotonicTime? { @collector.next_deadline() }
 }
 
@@ -54,7 +60,7 @@ fn new_watched() -> Watched {
 }
 
 with fake_net, Devices = new_watched(), Outbox = checker.new_outbox(), Log = system.FakeLog.new()
-with Unsaved = saver.new_queue()
+with Unsaved = saver.new_queue(), Reloads = reload.Handover.new()
 
 fn no_sequence_went_back() -> Bool {
   Devices.furthest.all((id, furthest) => Devices.progress(id) == furthest)
@@ -205,6 +211,12 @@ Oversleeping is Devices {
   fn spoil_unfinished_entries(edit self) { @collector.spoil_unfinished_entries() }
   fn time_out(edit self, now: MonotonicTime) -> TimedOut? { @collector.time_out(now) }
   fn mark_of(self, id: DeviceId) -> Mark? { @collector.mark_of(id) }
+  fn remove(edit self, id: DeviceId) -> Removed? { @collector.remove(id) }
+
+  fn resume(edit self, id: DeviceId, mark: Mark, now: MonotonicTime) {
+    @collector.resume(id, mark, now)
+  }
+
   fn next_deadline(self) -> MonotonicTime? { none }
 }
 
@@ -283,7 +295,7 @@ test "with keys, only a sealed scan reaches the table, and the log says why the 
   ]
 
   _ = tasks.cancel_when(
-    () => collect(socket, Clock.monotonic(), keys),
+    () => collect(socket, Clock.monotonic(), Roster.new(keys, state.Marks.new())),
     () => {
       play(datagrams.map(datagram => Step { after_ms: 1, action: :send(datagram) }))
       _ = tasks.sleep(100ms)
@@ -299,4 +311,64 @@ test "with keys, only a sealed scan reaches the table, and the log says why the 
     "warn: discarded a stale or repeated datagram {from} device=17 boot=1 sequence=9",
     "warn: a keypad has rebooted device=17 boot=3",
   ]
+}
+
+// Runs the server with these keys until `scenario` ends.
+fn with_keys(file: Str, scenario: concurrent fn()) {
+  Network.set_faults(fake_net.no_faults)
+  socket = net.listen_udp("127.0.0.1", 8090)
+  _ = tasks.cancel_when(
+    () => collect(socket, Clock.monotonic(), Roster.new(keyring.parse(file, 3), state.Marks.new())),
+    scenario,
+  )
+}
+
+fn sealed_press(device: u8, sequence: u32, key: Str) -> Step {
+  scan = Scan { device, sequence, bitmap: closed(key) }
+  Step { after_ms: 1, action: :send(sealed(scan, key_from(device))) }
+}
+
+fn lines_for(devices: [u8]) -> Text { devices.map(device => line_for(device, device)).join("") }
+
+fn reload_with(devices: [u8]) -> roster.Changes? {
+  reload.put_in_force(keyring.parse(lines_for(devices), 3))
+}
+
+test "a keypad that's shut out loses its entry, unless that had timed out unnoticed"
+    with Devices = new_oversleeping() {
+  (after, is_overdue) = each((850ms, false), (950ms, true))
+  with_keys(lines_for([1, 2]), () => {
+    play([sealed_press(1, 1, "5")])
+    _ = tasks.sleep(after)
+    expect reload_with([2]) == roster.Changes { removed: 1 }
+    _ = tasks.sleep(2s)
+  })
+
+  [ended] = queue.drain<Ended>(request => Unsaved.handle(request)) else panic("one mark is saved")
+  expect ended.entry?.pin == if is_overdue { Pin("5") } else { none }
+  expect Log.lines
+    == if is_overdue {
+      []
+    } else {
+      ["warn: dropped an entry that was being typed when its keypad was shut out device=1"]
+    }
+}
+
+test "keypads that take the place of others in a full table evict nobody"
+    with Devices = new_oversleeping() {
+  with_keys(lines_for([1, 2, 3]), () => {
+    play([sealed_press(1, 1, "5"), sealed_press(2, 1, ""), sealed_press(3, 1, "")])
+    for sequence, others in [[4, 5], [2, 3], [5, 2]] {
+      listed = others.map(device => u8(device))
+      expect reload_with([1] + listed) is not none
+      play(listed.map(device => sealed_press(device, u32(2 + sequence), "")))
+    }
+
+    play([sealed_press(1, 2, "#")])
+    _ = tasks.sleep(10ms)
+  })
+
+  expect queue.drain<Ended>(request => Unsaved.handle(request)).map(ended => ended.entry?.pin)
+    == [Pin("5")]
+  expect Log.lines.is_empty()
 }

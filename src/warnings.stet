@@ -15,6 +15,7 @@ pub table Warning | message: LogLine {
   spoiled         | "dropped an entry that was being typed while the collector was held up"
   rebooted        | "a keypad has rebooted"
   cut_by_reboot   | "dropped an entry that was being typed while its keypad rebooted"
+  cut_by_reload   | "dropped an entry that was being typed when its keypad was shut out"
   queue_full      | "dropped an entry because too many are waiting to be saved"
   not_saved       | "dropped an entry that couldn't be saved in time"
   save_failed     | "couldn't save the state"
