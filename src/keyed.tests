@@ -3,7 +3,7 @@ import codec
 import tasks
 import server/scenarios {
   DiskFault, checkpoint, close, kill, listen_at, main_host, power_loss, read_file_bytes,
-  remove_file, send_sigterm, set_disk_fault, start, wait, write_bytes, write_file,
+  reload_config, remove_file, send_sigterm, set_disk_fault, start, wait, write_bytes, write_file,
 }
 import ./keypads { closed, encode, key_from, line_for, sealed, with_e_for_expiry }
 import ./main
@@ -440,5 +440,121 @@ test "whatever fails while two keypads type, no replay gives any part of an entr
 
     send(first.typing("*78#"))
     expect entries() == "17 78 E pound\n"
+  })
+}
+
+const only_17: Text = line_for(17, 0)
+const only_23: Text = line_for(23, 32)
+
+fn keypad_23() -> Keypad { Keypad { id: 23, first_key_byte: 32 } }
+
+fn keypad_31() -> Keypad { Keypad { id: 31, first_key_byte: 64 } }
+
+// Writes the file, or removes it, and sends SIGHUP. Returns what's logged, up to the reload's line.
+fn reload(keys: Str?) -> List<Text> {
+  since = checkpoint()
+  if keys is some(file) {
+    reload_config([("keys", file.bytes)])
+  } else {
+    remove_file("keys")
+    reload_config([])
+  }
+
+  scenarios.wait_for(1s, () => since.was_logged("keys"))
+  since.log_lines()
+}
+
+fn reloaded(counts: Str) -> Text { "info: reloaded the keys {counts}" }
+
+fn refused(reason: Str) -> Text {
+  "warn: refused the file of keys, and kept the old list reason={reason}"
+}
+
+fn shut_out(device: Int) -> Text {
+  "warn: dropped an entry that was being typed when its keypad was shut out device={device}"
+}
+
+fn expect_discarded(datagrams: Datagrams, as_what: Str) {
+  since = checkpoint()
+  send(datagrams)
+  expect since.log_lines().map(line => line.contains(as_what)) == datagrams.map(_ => true)
+}
+
+test "a keypad that's added is heard after the signal, and not before" {
+  with_server(scenario: () => {
+    var keypad = Keypad {}, added = keypad_31()
+    send(keypad.typing("12"))
+    write_file("keys", both_keys + line_for(31, 64))
+    wait(2s)
+    expect_discarded(added.typing("9#"), "from an unlisted id")
+
+    expect reload(both_keys + line_for(31, 64)) == [reloaded("added=1 removed=0 changed=0")]
+    send(added.typing("56#") + keypad.typing("34#"))
+    expect entries(6s) == "31 56 E pound\n17 1234 E pound\n"
+  })
+}
+
+test "a keypad that's removed loses its entry, and is no longer heard" {
+  with_server(scenario: () => {
+    var keypad = keypad_23()
+    send(keypad.typing("56"))
+    expect reload(only_17) == [shut_out(23), reloaded("added=0 removed=1 changed=0")]
+    expect_discarded(keypad.typing("78#"), "from an unlisted id")
+    expect entries(7s) == ""
+  })
+}
+
+test "a keypad whose key is changed loses its entry, and starts afresh" {
+  with_server(scenario: () => {
+    var keypad = Keypad { boot: 5 }
+    send(keypad.typing("12"))
+    expect reload(line_for(17, 64) + only_23)
+      == [shut_out(17), reloaded("added=0 removed=0 changed=1")]
+    expect_discarded(keypad.typing("34#"), "with a wrong seal")
+    type_on(Keypad { first_key_byte: 64, boot: 0 }, "5678#")
+    expect entries(6s) == "17 5678 E pound\n"
+  })
+}
+
+test "a file that's refused changes nothing but the log" {
+  with_server(keyed + ["--max-devices", "2"], () => {
+    var keypad = Keypad {}
+    send(keypad.typing("12"))
+    expect reload("{line_for(31, 64)}17 {codec.hex(key_from(0))[1..]}\n")
+      == [refused("line 2 isn't an id, a space and 64 hex digits")]
+    expect reload("") == [refused("it lists no keypad")]
+    expect reload(none) == [refused("the file can't be read: no such file or folder")]
+    expect reload(both_keys + line_for(31, 64))
+      == [refused("it lists more keypads than --max-devices")]
+
+    type_on(keypad_31(), "9#")
+    send(keypad.typing("34#"))
+    type_on(keypad_23(), "7#")
+    expect entries(6s) == "17 1234 E pound\n23 7 E pound\n"
+    expect reload(only_23) == [reloaded("added=0 removed=1 changed=0")]
+  })
+}
+
+test "a keypad that's the same keeps its entry and its held key, among 10,000" {
+  lines = [only_17] + List.filled_by(9_999, at => "{100 + at} {(0xabc000 + at).hex(64)}\n")
+  with_server(scenario: () => {
+    restart_with(lines.join(""))
+    var keypad = Keypad {}
+    send(keypad.typing("12") + keypad.holding("3"))
+    expect reload("# doors\n{lines.reversed().join("").upper_ascii()}")
+      == [reloaded("added=0 removed=0 changed=0")]
+    send(keypad.holding("3") + keypad.holding("") + keypad.typing("4#"))
+    expect entries(6s) == "17 1234 E pound\n"
+  })
+}
+
+test "an entry that waits for the checker is delivered after its keypad is removed" {
+  scenarios.run(main.main, settings: addresses + keyed, files: [("keys", both_keys)], () => {
+    type_on(keypad_23(), "56#")
+    wait(500ms)
+    expect reload(only_17) == [reloaded("added=0 removed=1 changed=0")]
+    wait(1s)
+    listen_at("checker", 7001)
+    expect entries(6s) == "23 56 E pound\n"
   })
 }

@@ -1,7 +1,9 @@
 // The keypads' secret keys. They're private to this module, so code that puts a SecretKey in a
 // message or a file doesn't compile.
 import codec
+import io
 import sha256
+import system { FsError }
 import ./wire { DeviceId }
 
 pub type SecretKey { bytes: [u8; 32] }
@@ -20,6 +22,7 @@ pub fn Keyring.remove(edit self, id: DeviceId) -> SecretKey? { @keys.swap_remove
 
 // Why a file of keys was refused. A line is only given by its number, since it may hold a key.
 pub type BadKeys =
+  | unreadable(FsError)
   | bad_line(Int)
   | repeated_id(Int)
   | repeated_key(Int)
@@ -29,6 +32,7 @@ pub type BadKeys =
 pub BadKeys is Shown {
   fn text(self) -> LogLine {
     match self {
+      :unreadable(reason) => "the file can't be read: {reason}"
       :bad_line(number) => "line {number} isn't an id, a space and 64 hex digits"
       :repeated_id(number) => "line {number} repeats an id"
       :repeated_key(number) => "line {number} repeats a key"
@@ -36,6 +40,11 @@ pub BadKeys is Shown {
       :too_many_keypads => "it lists more keypads than --max-devices"
     }
   }
+}
+
+// A failure doesn't show the file's name, in case a key was given in its place.
+pub fn read_file(path: Path) -> List<u8> {
+  io.read(path) catch e { fail BadKeys.unreadable(e.reason) }
 }
 
 pub fn parse(file: [u8], max_keypads: Int) -> Keyring {

@@ -97,10 +97,10 @@ claim never uses network except [
 fn main() {
   claim if server.collect returned false { fails }
 
+  reload.catch_signal()
   options = cli.read<Options>(program)
   Options { debounce, max_digits, entry_timeout, max_devices, .. } = options
   keyring = read_keys(options)
-  has_keys = keyring is not none
   var devices = Collector.new(
     Settings { max_devices, debounce: u8(debounce), max_digits: u8(max_digits), entry_timeout },
     new_hash_key(),
@@ -129,7 +129,7 @@ fn main() {
         saver.run(opened.path, edit opened.marks)
         checker.close_outbox()
       },
-      () => collect_until_stopped(socket, started_at, has_keys),
+      () => collect_until_stopped(socket, started_at, options),
       () => checker.deliver(options.checker),
     )
     if not was_told_to_stop { fail error.other("the socket failed") }
@@ -152,12 +152,9 @@ fn read_keys(options: Options) -> Keyring? {
     fail cli.invalid(program, "--keys and --state go together")
   }
 
-  // The file's name isn't shown, in case a key was given in its place.
-  file = io.read((try options.keys).path()) catch e {
-    fail cli.invalid(program, "--keys: the file can't be read: {e.reason}")
+  keyring.parse(keyring.read_file((try options.keys).path()), options.max_devices) catch e {
+    fail cli.invalid(program, "--keys: {e}")
   }
-
-  keyring.parse(file, options.max_devices) catch e { fail cli.invalid(program, "--keys: {e}") }
 }
 
 type Folder { path: Path, marks: Marks, _lock: io.Lock }
@@ -182,10 +179,14 @@ fn new_hash_key() -> HashKey {
 }
 
 // Returns false if the socket failed. Either way, the entries that had ended are still delivered.
-fn collect_until_stopped(socket: net.Socket, started_at: MonotonicTime, has_keys: Bool) -> Bool {
+fn collect_until_stopped(socket: net.Socket, started_at: MonotonicTime, options: Options) -> Bool {
+  keys_file = options.keys?.path()
+  has_keys = keys_file is not none
   was_told_to_stop = tasks.cancel_when(
     () => server.collect(socket, started_at, if has_keys { FirstRoster.take_out() } else { none }),
-    () => { _ = Signal.wait_for_term() },
+    () => {
+      _ = tasks.race(() => Signal.wait_for_term(), () => reload.run(keys_file, options.max_devices))
+    },
   )
   if has_keys { saver.close_queue() } else { checker.close_outbox() }
   was_told_to_stop

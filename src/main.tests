@@ -1,7 +1,7 @@
 // These tests run the real main on a simulated network and clock.
 import server/scenarios {
-  checkpoint, close, listen_at, main_host, move_clock, send_sigterm, udp_connect_to, wait,
-  write_bytes,
+  checkpoint, close, listen_at, main_host, move_clock, reload_config, send_sigterm, udp_connect_to,
+  wait, write_bytes,
 }
 import sim
 import tasks
@@ -478,3 +478,15 @@ test "the table holds 65,536 devices by default" {
 }
 
 test "each run has its own hash key" { expect new_hash_key() != new_hash_key() }
+
+test "without keys, SIGHUP is logged and changes nothing" {
+  with_server(scenario: () => {
+    since = checkpoint()
+    var keypad = Keypad { id: 17 }
+    keypad.type_in("12")
+    reload_config([])
+    keypad.type_in("34#")
+    expect next_entries() == "17 1234 E pound\n"
+    expect since.log_lines() == ["warn: ignored SIGHUP, since there's no --keys"]
+  })
+}

@@ -1,6 +1,10 @@
-// Hands a new list of keypads to the server, which changes over to it between datagrams.
+// Reads the file of keys again on SIGHUP, and hands a good list to the server, which changes over
+// to it between datagrams.
+import cores
+import logging
+import net { Reload }
 import tasks
-import ./keyring { Keyring }
+import ./keyring { BadKeys, Keyring }
 import ./roster { Changes }
 
 pub type Handover {
@@ -24,6 +28,47 @@ pub fn Handover.finish(edit self, changes: Changes) {
 }
 
 pub fn Handover.take_changes(edit self) -> Changes? { @changes.take() }
+
+// From now on, SIGHUP doesn't end the process, and `run` will see to any that has come.
+pub fn catch_signal() { _ = Reload.wait(-1) }
+
+// Returns once it's canceled. Only the owner can cause this module's lines, and may be waiting for
+// one, so they don't go through the log's limiter.
+pub fn run(keys: Path?, max_keypads: Int) {
+  var seen = 0
+  while Reload.wait(seen) is :again(total) {
+    seen = total
+    if keys is some(path) {
+      reload(path, max_keypads)
+    } else {
+      logging.warn("ignored SIGHUP, since there's no --keys")
+    }
+  }
+}
+
+fn reload(path: Path, max_keypads: Int) {
+  list = try_load(path, max_keypads) catch e {
+    logging.warn("refused the file of keys, and kept the old list", [("reason", "{e}")])
+    return
+  }
+
+  Changes { added, removed, changed } = put_in_force(list else return) else return
+  logging.info("reloaded the keys", [
+    ("added", "{added}"),
+    ("removed", "{removed}"),
+    ("changed", "{changed}"),
+  ])
+}
+
+// Returns none if it's canceled. Other threads do the work, since a slow disk or a long file would
+// otherwise be a hold-up, and spoil every keypad's entry.
+fn try_load(path: Path, max_keypads: Int) -> Keyring? fails BadKeys {
+  file = cores.without_blocking(() => keyring.read_file(path)) catch cores.Interrupted(_) {
+    return none
+  }
+
+  (try cores.compute(() => Frozen.of(keyring.parse(file, max_keypads)))).into_owned()
+}
 
 // Waits until the server has put the list in force. Returns none if it's canceled first.
 pub fn put_in_force(take list: Keyring) -> Changes? {

@@ -23,6 +23,7 @@ const max_datagram_size = 65_535
 const reload_steps_when_idle = 256
 const reload_steps_when_busy = 4
 
+// allow(slow-guard): `resume` only searches one of the table's buckets.
 pub shared port Devices = Collector {
   receive,
   spoil_unfinished_entries,
