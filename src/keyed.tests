@@ -558,3 +558,164 @@ test "an entry that waits for the checker is delivered after its keypad is remov
     expect entries(6s) == "23 56 E pound\n"
   })
 }
+
+test "a keypad that's put back has forgotten nothing, whether or not its entry had ended" {
+  (keys, lines) = each(("1234#", "17 1234 E pound\n"), ("12", ""), ("12*", ""))
+  meanwhile = each(only_23, line_for(17, 64))
+  with_server(scenario: () => {
+    var keypad = Keypad { boot: 5 }
+    recording = keypad.typing(keys)
+    send(recording)
+    _ = reload(meanwhile)
+    type_on(Keypad { first_key_byte: 64, boot: 9 }, "*")
+    _ = reload(both_keys)
+    expect_discarded(recording, "stale or repeated")
+    expect entries(6s) == lines
+
+    send(keypad.typing("9#"))
+    expect entries() == "17 9 E pound\n"
+  })
+}
+
+test "a keypad that's added resumes from the mark that an earlier run saved" {
+  with_server(scenario: () => {
+    var keypad = Keypad {}
+    recording = keypad.typing("1234#")
+    send(recording)
+    expect entries() == "17 1234 E pound\n"
+
+    restart_with(only_23)
+    expect reload(both_keys) == [reloaded("added=1 removed=0 changed=0")]
+    send(recording + keypad.typing("9#"))
+    expect entries(6s) == "17 9 E pound\n"
+  })
+}
+
+test "a key that's held while its keypad is removed and put back counts once" {
+  with_server(scenario: () => {
+    var keypad = Keypad {}
+    send(keypad.holding("5"))
+    expect entries(6s) == "17 5 E timeout\n"
+    _ = reload(only_23)
+    _ = reload(both_keys)
+    send(keypad.holding("5", 20) + keypad.holding("") + keypad.typing("6#"))
+    expect entries(6s) == "17 6 E pound\n"
+  })
+}
+
+test "an entry that waits for the disk is delivered, and saved under the key that typed it" {
+  meanwhile = each(only_23, line_for(17, 64))
+  with_server(scenario: () => {
+    var keypad = Keypad {}
+    recording = keypad.typing("12#34#")
+    set_disk_fault(:stalled("var/state"))
+    send(recording)
+    _ = reload(meanwhile)
+    _ = reload(both_keys)
+    expect_discarded(recording, "stale or repeated")
+    _ = reload(meanwhile)
+    set_disk_fault(:ok)
+    expect entries() == "17 12 E pound\n17 34 E pound\n"
+
+    restart_with(both_keys)
+    send(recording)
+    expect entries(6s) == ""
+  })
+}
+
+test "a replay after a restart doesn't revive an entry that a reload dropped" {
+  with_server(scenario: () => {
+    var keypad = keypad_23()
+    recording = keypad.typing("56")
+    send(recording)
+    _ = reload(only_17)
+    wait(100ms)
+    restart_with(both_keys)
+    send(recording)
+    expect entries(7s) == ""
+  })
+}
+
+test "a file that's slow to read holds up neither scans nor a shutdown" {
+  with_server(scenario: () => {
+    since = checkpoint()
+    var keypad = Keypad {}
+    send(keypad.typing("12"))
+    write_file("keys", only_23)
+    set_disk_fault(:stalled("keys"))
+    reload_config([])
+    wait(2s)
+    send(keypad.typing("34#"))
+    expect entries() == "17 1234 E pound\n"
+    send_sigterm()
+    expect since.exit_codes() == [0] and since.log_lines().is_empty()
+  })
+}
+
+test "a signal that comes during a reload isn't lost" {
+  with_server(scenario: () => {
+    since = checkpoint()
+    for file in [only_17, "", only_23] { reload_config([("keys", file.bytes)]) }
+    wait(1s)
+    type_on(Keypad {}, "1#")
+    type_on(keypad_23(), "2#")
+    expect entries() == "23 2 E pound\n"
+    expect since.log_lines().filter(line => line.contains("keys")).last()
+      == reloaded("added=1 removed=1 changed=0")
+  })
+}
+
+test "200 keypads that type through reloads lose no digit, and no line of a reload is skipped" {
+  keypads = List.filled_by(200, at => Keypad { id: u32(100 + at), first_key_byte: u8(at) })
+  listed = keypads.map(keypad => line_for(keypad.id, keypad.first_key_byte)).join("")
+  files = [listed + line_for(5, 210), listed + line_for(5, 211) + line_for(6, 212), "bad", listed]
+  with_server(scenario: () => {
+    restart_with(listed)
+    since = checkpoint()
+    (_, lines, _) = tasks.all(
+      () => for turn in 0..200 { expect reload(files[turn % files.size]).size == 1 },
+      () => entries(4s),
+      () => tasks.map(keypads, keypad => {
+        var typist = copy keypad
+        _ = tasks.sleep(1ms * keypad.id)
+        for datagram in typist.typing("{keypad.id}#") {
+          send([datagram])
+          _ = tasks.sleep(100ms)
+        }
+      }),
+    )
+
+    expect lines.lines().sorted().join(",")
+      == keypads.map(keypad => "{keypad.id} {keypad.id} E pound").join(",")
+    expect since.log_lines().size == 200
+  })
+}
+
+test "whatever fails while keypads come and go, no replay gives any part of an entry again" {
+  with_server(scenario: () => {
+    var first = Keypad {}, second = keypad_23()
+    recordings = [first.typing("12#"), second.typing("34#5")]
+    var received = ""
+    simulate(() => {
+      for file in [only_17, both_keys, only_23] {
+        _ = tasks.map(recordings, recording => send(recording))
+        reload_config([("keys", file.bytes)])
+        received += digits_received()
+      }
+    })
+
+    received += digits_received(6s)
+    power_loss()
+    close("checker")  // It may be stuck on a connection that stalled.
+    listen_at("checker", 7001)
+    write_file("keys", only_17)
+    start([])
+    _ = reload(both_keys)
+    for recording in recordings { send(recording) }
+    received += digits_received(6s)
+    expect received.bytes.all(digit => received.bytes.count(other => other == digit) == 1)
+
+    send(second.typing("*78#"))
+    expect entries() == "23 78 E pound\n"
+  })
+}
