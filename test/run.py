@@ -237,6 +237,64 @@ def check_replay_after_kill():
     assert "damaged" in refusal()
 
 
+def replace_keys(lines):
+    with open("keys.new", "w") as keys:
+        keys.writelines(lines)
+    os.replace("keys.new", "keys")
+
+
+def check_reload_of_longest_list():
+    """Keypad 0 keeps typing while all the others are kept, given new keys, and then removed."""
+    lines = [f"{device} {key_of(device).hex()}\n" for device in range(TABLE_SIZE)]
+    rekeyed = lines[:1] + [f"{device} f{key_of(device).hex()[1:]}\n" for device in range(1, TABLE_SIZE)]
+    replace_keys(lines)
+    options = ["--keys", "keys", "--state", "reloaded", "--max-devices", str(TABLE_SIZE), "--entry-timeout", "1m"]
+    with running(*options) as (server, udp, checker):
+        checker.listen()
+        sequences = itertools.count()
+
+        def type_slowly(keys):
+            for bitmap in bitmaps(keys, 3):
+                udp.send(sealed(0, next(sequences), bitmap))
+                time.sleep(0.005)
+
+        for file, line in [
+            (reversed(lines), "added=0 removed=0 changed=0"),
+            (lines + ["bad\n"], f"line {TABLE_SIZE + 1} isn't"),
+            (rekeyed, f"added=0 removed=0 changed={TABLE_SIZE - 1}"),
+            (lines[:1], f"added=0 removed={TABLE_SIZE - 1} changed=0"),
+        ]:
+            replace_keys(file)
+            type_slowly("12")
+            server.send_signal(signal.SIGHUP)
+
+            # A hold-up would spoil one of these entries.
+            deadline = time.monotonic() + 40
+            while True:
+                is_reloaded = line in logged()
+                type_slowly("34#12")
+                assert next_entries(checker) == "0 1234 E pound\n"
+                if is_reloaded:
+                    break
+                assert time.monotonic() < deadline, f"never logged: {line}"
+            type_slowly("*")
+
+        udp.send(sealed(1, 0, 0))
+        wait_until_logged("unlisted id")
+        assert logged().count("\n") == 5
+
+
+def check_sighup_without_keys():
+    with running() as (server, udp, checker):
+        checker.listen()
+        sequences = itertools.count()
+        type_in(udp, "12", sequences)
+        server.send_signal(signal.SIGHUP)
+        wait_until_logged("ignored SIGHUP")
+        type_in(udp, "34#", sequences)
+        assert next_entries(checker) == "17 1234 E pound\n"
+
+
 check_longest_pin_outlasts_shutdown()
 check_hung_checker_can_tell_a_line_is_old()
 check_hold_up()
@@ -244,3 +302,5 @@ check_nothing_is_sent_late()
 check_unread_entries_are_logged()
 check_flood()
 check_replay_after_kill()
+check_reload_of_longest_list()
+check_sighup_without_keys()
