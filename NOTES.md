@@ -41,6 +41,6 @@ None.
 - A save that fails is tried again every 250 ms, until its entries are 5 seconds old. Up to 65,536 entries queue for a save, and a further one is dropped, and logged.
 - A DIR without its file is taken for a new one.
 - A reload takes effect between the signal and its line in the log. Keypads that are removed or changed are shut out one at a time, and then the new keys are all let in together.
-- SIGHUPs that come during the start, or during a reload, cause one more reload after it. One that comes during a shutdown does nothing.
+- SIGHUPs that come during the start, or during a reload, cause one more reload after it. If FILE was still being read, that read is given up, so the two share one line in the log. One that comes during a shutdown does nothing.
 - An entry whose timeout had passed when its keypad was shut out has ended, even if the collector hadn't noticed yet. An unfinished one is logged as dropped by the reload, even if it was spoiled or too long.
 - A keypad that's shut out is remembered by its last accepted datagram until the collector stops, even if that didn't end an entry. So if it's put back with the same key, what was stale is still stale.

@@ -39,15 +39,15 @@ pub fn run(keys: Path?, max_keypads: Int) {
   while Reload.wait(seen) is :again(total) {
     seen = total
     if keys is some(path) {
-      reload(path, max_keypads)
+      reload(path, max_keypads, seen)
     } else {
       logging.warn("ignored SIGHUP, since there's no --keys")
     }
   }
 }
 
-fn reload(path: Path, max_keypads: Int) {
-  list = try_load(path, max_keypads) catch e {
+fn reload(path: Path, max_keypads: Int, signals_seen: Int) {
+  list = try_load(path, max_keypads, signals_seen) catch e {
     logging.warn("refused the file of keys, and kept the old list", [("reason", "{e}")])
     return
   }
@@ -62,8 +62,12 @@ fn reload(path: Path, max_keypads: Int) {
 
 // Returns none if it's canceled. Other threads do the work, since a slow disk or a long file would
 // otherwise be a hold-up, and spoil every keypad's entry.
-fn try_load(path: Path, max_keypads: Int) -> Keyring? fails BadKeys {
-  file = cores.without_blocking(() => keyring.read_file(path)) catch cores.Interrupted(_) {
+fn try_load(path: Path, max_keypads: Int, signals_seen: Int) -> Keyring? fails BadKeys {
+  // The next signal cancels the read, or one that never ended would stop every later reload.
+  file = tasks.cancel_when(
+    () => cores.without_blocking(() => keyring.read_file(path)),
+    () => { _ = Reload.wait(signals_seen) },
+  ) catch cores.Interrupted(_) {
     return none
   }
 

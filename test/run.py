@@ -284,6 +284,19 @@ def check_reload_of_longest_list():
         assert logged().count("\n") == 5
 
 
+def check_read_that_hangs():
+    """Nobody writes to the pipe that takes the file's place. The next reload still works."""
+    replace_keys([f"17 {key_of(17).hex()}\n"])
+    with running("--keys", "keys", "--state", "reloaded") as (server, _, _):
+        os.remove("keys")
+        os.mkfifo("keys")
+        server.send_signal(signal.SIGHUP)
+        time.sleep(0.3)
+        replace_keys([f"23 {key_of(23).hex()}\n"])
+        server.send_signal(signal.SIGHUP)
+        wait_until_logged("added=1 removed=1 changed=0")
+
+
 def check_sighup_without_keys():
     with running() as (server, udp, checker):
         checker.listen()
@@ -303,4 +316,5 @@ check_unread_entries_are_logged()
 check_flood()
 check_replay_after_kill()
 check_reload_of_longest_list()
+check_read_that_hangs()
 check_sighup_without_keys()
