@@ -57,6 +57,11 @@ claim before server.collect(_, _, keys) {
   any cli.read<Options>(_, _, _, _, _) returned options { (keys is none) == (options.keys is none) }
 }
 
+// A reload is held to the same number of keypads as the table.
+claim before reload.run(_, max_keypads) {
+  any cli.read<Options>(_, _, _, _, _) returned options { max_keypads == options.max_devices }
+}
+
 // A key is only used to check a datagram or to make its fingerprint, and only marks are saved.
 claim never uses keyring.SecretKey.hmac except [seal.unseal, state.fingerprint]
 claim never uses files except [files.read, state.lock, state.save]
@@ -70,6 +75,11 @@ claim never uses server.pass_on except [server.end_overdue_entry, server.handle_
 claim never uses saver.submit except [server.pass_on, server.shut_out]
 claim never uses Unsaved except [saver.submit, saver.close_queue, saver.run]
 claim never uses checker.submit except [server.pass_on, saver.save_and_pass_on]
+
+// A new list reaches the server in one way, and only the server can say that it's in force.
+claim never uses Reloads except [reload.put_in_force, server.advance_reload]
+claim never uses Reloads.finish except [server.advance_reload]
+claim never uses reload.put_in_force except [reload.reload]
 
 // From the outbox, there's one way to the checker.
 claim never uses Outbox except [checker.submit, checker.close_outbox, checker.deliver]

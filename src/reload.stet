@@ -22,7 +22,8 @@ pub fn Handover.offer(edit self, take list: Keyring) { @list = list }
 
 pub fn Handover.take_list(edit self) -> Keyring? { @list.take() }
 
-pub fn Handover.finish(edit self, changes: Changes) {
+// `_list` is the one that's now in force, for claims to look back at.
+pub fn Handover.finish(edit self, changes: Changes, _list: ProofOnly<Keyring>) {
   @changes = changes
   finished.wake_all()
 }
@@ -47,6 +48,18 @@ pub fn run(keys: Path?, max_keypads: Int) {
 }
 
 fn reload(path: Path, max_keypads: Int, signals_seen: Int) {
+  // The server only hears of a file that passes the rules for the start, and gets its list whole.
+  claim before put_in_force(list) {
+    any keyring.read_file(from) returned file {
+      from == path and any keyring.parse(parsed, most) returned good {
+        parsed == file and most == max_keypads and identical(list, good)
+      }
+    }
+  }
+
+  // A reload is only logged once the server has finished it.
+  claim before logging.info(_, _) { last put_in_force(_) returned some(_) }
+
   list = try_load(path, max_keypads, signals_seen) catch e {
     logging.warn("refused the file of keys, and kept the old list", [("reason", "{e}")])
     return
@@ -76,6 +89,13 @@ fn try_load(path: Path, max_keypads: Int, signals_seen: Int) -> Keyring? fails B
 
 // Waits until the server has put the list in force. Returns none if it's canceled first.
 pub fn put_in_force(take list: Keyring) -> Changes? {
+  claim Reloads.offer.calls.size == 1
+  claim before Reloads.offer(offered) { identical(offered, list) }
+  claim if result is some(changes) { Reloads.take_changes returned some(changes) }
+
   Reloads.offer(list)
-  if finished.wait_for_item(() => Reloads.take_changes()) is :ok(changes) { changes } else { none }
+  loop {
+    if Reloads.take_changes() is some(changes) { return changes }
+    if finished.wait() is not :woke { return none }
+  }
 }

@@ -15,19 +15,35 @@ pub type Roster {
   new_ids: List<DeviceId> = [],        // the same, of `next`
   changes: Changes = Changes {},
   marks: Marks,  // up to date for the keypads that aren't in the table
+  // The list that `keyring` was when it was last whole.
+  pub readonly whole: ProofOnly<Keyring>,
 }
+  // Only the keys of that list are accepted, and all of them are, unless the next list lacks them.
+  claim every id, key in @keyring.keys { @whole.keys.get(id) == key }
+  claim if @next is some(list) {
+    every id, key in @whole.keys { @keyring.keys.get(id) == key or list.keys.get(id) != key }
+  } else {
+    identical(@keyring, @whole)
+  }
+
   // An old key that has had its step is only in force if the new list has it too.
   claim if @next is some(list) {
     every id, key in @keyring.keys { @old_ids.has(id) or list.keys.get(id) == key }
   }
 
-pub fn Roster.new(take keyring: Keyring, take marks: Marks) -> Roster { Roster { keyring, marks } }
+pub fn Roster.new(take keyring: Keyring, take marks: Marks) -> Roster {
+  claim identical(result.keyring, keyring) and not result.is_changing()
+
+  Roster { whole: proof_only(keyring), keyring, marks }
+}
 
 pub fn Roster.is_changing(self) -> Bool { @next is not none }
 
 pub fn Roster.begin_change(edit self, take list: Keyring) {
   require not @is_changing()
-  claim identical(@next, list) and identical(@keyring, old @keyring)
+  claim identical(@next, list)
+    and identical(@keyring, old @keyring)
+    and identical(@whole, old @whole)
 
   @old_ids = @keyring.keys.keys()
   @new_ids = list.keys.keys()
@@ -50,7 +66,7 @@ pub fn Roster.step(edit self) -> Step? {
   claim if result is some(:finished(_)) {
     identical(old @next, @keyring) and @next is none
   } else {
-    identical(@next, old @next)
+    identical(@next, old @next) and identical(@whole, old @whole)
   }
 
   // No key is let in before then, and none stops being accepted without a `shut_out`.
@@ -91,6 +107,7 @@ pub fn Roster.step(edit self) -> Step? {
 
   @changes.added = list.keys.size - @keyring.keys.size - @changes.changed
   @keyring = try @next.take()
+  @whole = proof_only(@keyring)
   :finished(replace(edit @changes, Changes {}))
 }
 

@@ -42,6 +42,8 @@ type Received = datagram(net.Peer) | empty | nothing | failed
 // Returns true once it's canceled, or false if the socket fails. `started_at` is from before the
 // socket was opened.
 pub fn collect(socket: net.Socket, started_at: MonotonicTime, take roster: Roster? = none) -> Bool {
+  require if roster is some(first) { not first.is_changing() }
+
   // The table only gets a scan once it has said that no entry is overdue, so that a late press
   // begins a new entry. The time that it's told was read after the datagram came.
   claim before Devices.receive(_, now, _) { last Devices.time_out(now) returned none }
@@ -55,8 +57,25 @@ pub fn collect(socket: net.Socket, started_at: MonotonicTime, take roster: Roste
   claim before handle_datagram(_, _, _, now, _, _) { was_just_read(now) }
 
   // Every datagram and every entry is held to the keys, if there are any.
-  claim before handle_datagram(_, _, _, _, _, keys) { identical(keys, roster?.keyring) }
-  claim before end_overdue_entry(_, _, keys) { identical(keys, roster?.keyring) }
+  claim before handle_datagram(_, _, _, _, _, keys) { are_in_force(keys, roster?.keyring) }
+  claim before end_overdue_entry(_, _, keys) { are_in_force(keys, roster?.keyring) }
+
+  // A reload finishes with the list that was offered. It only takes a keypad out of the table if
+  // that list lacks its key, and only once the table has said that no entry is overdue.
+  claim before Reloads.finish(_, list) {
+    last Reloads.take_list returned some(offered) and identical(list, offered)
+  }
+
+  claim before Devices.remove(id) {
+    roster is some(first)
+      and if last Reloads.finish(_, list) returned _ {
+        is_leaving(id, list)
+      } else {
+        is_leaving(id, first.keyring)
+      }
+  }
+
+  claim before advance_reload(_, _, _, now) { last Devices.time_out(now) returned none }
 
   claim never uses Udp except [receive_datagram]
 
@@ -88,6 +107,11 @@ pub fn collect(socket: net.Socket, started_at: MonotonicTime, take roster: Roste
   var warnings = Warnings.new(), hold_ups = HoldUps.new(started_at), datagram = List<u8>()
   datagram.reserve(max_datagram_size + 1)
   loop {
+    invariant (roster is none) == (old roster is none)
+    invariant if roster is some(current) and old roster is some(first) {
+      is_up_to_date(current, first.keyring)
+    }
+
     is_reloading = roster is some(listed) and listed.is_changing()
     received = receive_datagram(socket, edit datagram, not (hold_ups.is_behind() or is_reloading))
     if tasks.is_canceled() { return true }
@@ -111,6 +135,41 @@ pub fn collect(socket: net.Socket, started_at: MonotonicTime, take roster: Roste
       advance_reload(edit warnings, edit listed, steps, now.steady)
     }
   }
+}
+
+// The keys are those of the latest reload to finish, or else those that the server began with.
+spec fn are_in_force(keys: read Keyring?, first: read Keyring?) -> Bool {
+  (keys is none) == (first is none)
+    and if keys is some(accepted) and first is some(original) {
+      if last Reloads.finish(_, list) returned _ {
+        is_kept_of(accepted, list)
+      } else {
+        is_kept_of(accepted, original)
+      }
+    }
+}
+
+// It has no key but the list's, and lacks none that the reload under way would keep.
+spec fn is_kept_of(accepted: Keyring, list: Keyring) -> Bool {
+  (every id, key in accepted.keys { list.keys.get(id) == key })
+    and every id, key in list.keys { accepted.keys.get(id) == key or is_leaving(id, list) }
+}
+
+spec fn is_leaving(id: DeviceId, list: Keyring) -> Bool {
+  last Reloads.take_list returned some(next)
+    and list.keys.get(id) is some(key)
+    and next.keys.get(id) != key
+}
+
+spec fn is_up_to_date(roster: Roster, first: Keyring) -> Bool {
+  (if last Reloads.finish(_, list) returned _ {
+    identical(roster.whole, list)
+  } else {
+    identical(roster.whole, first)
+  })
+    and if roster.next is some(next) {
+      last Reloads.take_list returned some(offered) and identical(next, offered)
+    }
 }
 
 // The server doesn't wait while it's behind, so that it finds where the old datagrams end, or while
@@ -317,13 +376,32 @@ fn pass_on(
 
 // Does nothing unless a new list has been offered, or is being changed to.
 fn advance_reload(edit warnings: Warnings, edit roster: Roster, steps: Int, now: MonotonicTime) {
+  claim if last Reloads.finish(_, list) returned _ {
+    identical(roster.whole, list) and not roster.is_changing()
+  } else {
+    identical(roster.whole, old roster.whole)
+  }
+
+  claim Reloads.take_list called == not (old roster).is_changing()
+  claim if roster.next is some(next) {
+    if last Reloads.take_list returned some(offered) {
+      identical(next, offered)
+    } else {
+      identical(old roster.next, next)
+    }
+  }
+
   if not roster.is_changing() { roster.begin_change(Reloads.take_list() else return) }
+  spec target = roster.next
   for _ in 0..steps {
-    match roster.step() else return {
+    invariant identical(roster.next, target) and identical(roster.whole, old roster.whole)
+    invariant Reloads.finish never called
+
+    match roster.step() else panic("a change is under way") {
       :nothing => {}
       :shut_out(device, keypad) => shut_out(edit warnings, edit roster, device, keypad, now)
       :resume(device, mark) => Devices.resume(device, mark, now)
-      :finished(changes) => Reloads.finish(changes)
+      :finished(changes) => return Reloads.finish(changes, roster.whole)
     }
   }
 }
