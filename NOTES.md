@@ -1,7 +1,7 @@
 # Notes
 
 ## Open questions
-None.
+- **Should every entry that a reload drops have its own line in the log?** They're held to the same limit as other dropped entries. So if one reload shuts out over 100 keypads in mid-entry, only about the first 100 are named. The reload's own line is never skipped.
 
 ## Rules that must always hold
 1. A stale or repeated datagram changes nothing, so a keypad's state never rolls back.

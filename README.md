@@ -1,6 +1,6 @@
 # Door Keypad Collector
 
-A UDP server that gathers raw matrix scans from many door keypads, debounces their keys, and hands each completed PIN entry to a checker. With `--keys`, it only hears your own keypads. Without it, datagrams aren't authenticated or encrypted, so run it on a network that only the keypads can reach. NOTES.md has the open questions.
+A UDP server that gathers raw matrix scans from many door keypads, debounces their keys, and hands each completed PIN entry to a checker. With `--keys`, it only hears your own keypads. Without it, datagrams aren't authenticated or encrypted, so run it on a network that only the keypads can reach. NOTES.md has the rules, and any open questions.
 
 ## Run it
 Build it with `stet build`, and start it:
@@ -33,10 +33,10 @@ A second run against the same server is a replay, and is discarded.
 | `--max-digits` | 8 | The most digits in an entry (1 to 255) |
 | `--entry-timeout` | 5s | How long after its last press an entry ends |
 | `--max-devices` | 65536 | The table's size (1 to 1,000,000). The largest takes about 200 MB when it's full, and creeps toward 300 MB under a long flood of forged ids |
-| `--keys` | | The file of keypads' keys. It needs `--state` |
+| `--keys` | | The file of keypads' keys, which SIGHUP reloads. It needs `--state` |
 | `--state` | | The folder for what has to outlast a restart. It needs `--keys` |
 
-Evictions, reboots, failed saves, discarded datagrams and dropped entries are logged to standard error, without any digits. After a burst of 100, each kind of line is held to 10 a second, and its next line says how many were `skipped`. SIGTERM stops the server.
+Evictions, reboots, failed saves, discarded datagrams and dropped entries are logged to standard error, without any digits. After a burst of 100, each kind of line is held to 10 a second, and its next line says how many were `skipped`. SIGTERM stops the server. SIGHUP reloads the keys, or without `--keys` is only logged. The line that answers a SIGHUP isn't held to that limit.
 
 ## Keypads
 Without `--keys`, a keypad sends one 14-byte datagram for each scan, and gets no reply. Numbers are big-endian.
@@ -57,7 +57,7 @@ Each line of the file has a keypad's id in decimal, a space, and its 32-byte key
 
     echo "17 $(python3 -c 'import secrets; print(secrets.token_hex(32))')" >> keys.txt
 
-The file is read at the start. A bad line, or a repeated id or key, stops it with exit code 2 and the line's number. A file that's unreadable, lists no keypad, or lists more than `--max-devices` gives code 2 as well. So no keypad is ever evicted.
+The file is read at the start, and again on SIGHUP. A bad line, or a repeated id or key, stops the start with exit code 2 and the line's number. A file that's unreadable, lists no keypad, or lists more than `--max-devices` gives code 2 as well. So no keypad is ever evicted.
 
 Only this 34-byte datagram is then accepted, and only from a listed keypad. Numbers are big-endian, and HMAC means HMAC-SHA-256 with that keypad's key.
 
@@ -72,6 +72,30 @@ Only this 34-byte datagram is then accepted, and only from a listed keypad. Numb
 
 Anything else is discarded, and logged as malformed, as from an unlisted id, or as having a wrong seal.
 
+### Adding a keypad, or shutting one out
+Write a new file, rename it over the old one, and send SIGHUP. A file that's edited in place can be read half written, and whatever it lacks is then shut out. Changing the file does nothing without the signal.
+
+With the server's process id in `$pid`, this adds keypad 31:
+
+    cp -p keys.txt keys.new
+    echo "31 $(python3 -c 'import secrets; print(secrets.token_hex(32))')" >> keys.new
+    mv keys.new keys.txt && kill -HUP "$pid"
+
+And this shuts out keypad 23:
+
+    cp -p keys.txt keys.new
+    grep -v '^23 ' keys.txt > keys.new
+    mv keys.new keys.txt && kill -HUP "$pid"
+
+**Then look for the reload's line in the log.** From that line on, only the new list's keys are accepted. It counts the ids that are new, those that have gone, and those whose key differs. If the file would have stopped the start, the old list stays, and the line says why. That goes for an empty list too, so shut out the last keypad by changing its key.
+
+    info: reloaded the keys added=1 removed=0 changed=0
+    warn: refused the file of keys, and kept the old list reason=line 2 repeats an id
+
+- A keypad whose id and key are the same notices nothing, and its entry goes on.
+- One that's removed, or whose key is changed, loses its unfinished entry, which is logged with its device. An entry that had already ended is still delivered.
+- A reload usually takes up to 0.1 s, and scans are read meanwhile. With a million keypads it takes a second or two, and up to about 350 MB more.
+
 ### Reboots
 **A keypad must raise its boot count at every start, and before it has sent 2³¹ datagrams under one count.** Under one count, it numbers its datagrams one after another. A keypad that breaks this can be ignored, or have its datagrams replayed or read.
 - Boot counts don't wrap. A higher one is newer, whatever the sequence number, and a lower one is stale. With an equal one, the sequence number decides.
@@ -82,7 +106,7 @@ When an entry ends, the collector saves its keypad's *mark* in the state folder,
 - An entry whose mark can't be saved within its 5 seconds is dropped, and logged. A slow disk doesn't hold up scans, or put off an expiry. Idle keypads cause no writes.
 - State that's damaged, or in use by another collector, stops the start with exit code 1. What a kill or a power cut leaves isn't damage.
 - The folder holds no digits or keys. Its one file takes about 30 bytes for each key that has been used, and is rewritten for each batch of entries.
-- A replaced keypad gets a new key, and starts afresh under its old id. Taking a line out of the file, or changing its key, and later putting it back forgets nothing.
+- A replaced keypad gets a new key, and starts afresh under its old id. Taking a line out of the file, or changing its key, and later putting it back forgets nothing, whether by a restart or a reload.
 
 ## Hold-ups
 If the collector is held up, as when its process is stopped, it can't know when the waiting scans came. So an entry is *spoiled* if it was unfinished when the hold-up began, or if any of its digits or its pound is among the scans that waited.
@@ -109,7 +133,9 @@ A line is sent at most once. An entry that can't be sent within 5 seconds is dro
 ## Limits
 With `--keys`:
 - **Datagrams after a keypad's mark may be accepted again after a restart, until a newer one arrives.** So a recording can then give the checker an entry that it never got, such as one that was typed while the collector was down, or all or the end of one that was dropped before its mark was saved. And a key that bounced while it was held past its timeout can count again, if the replay leaves out the scans between the bounces.
-- If a keypad's last entry timed out with a key held, a press that's under way at its very first scans after a restart doesn't count.
+- If a keypad's last entry timed out with a key held, a press that's under way at its very first scans after a restart doesn't count. The same goes for a keypad that was shut out with a key held, and is put back.
+- What a keypad sent while it was off the list can be replayed if it's put back with the same key, until a newer datagram arrives. So give a keypad that was stolen a new key.
+- If a keypad is let in partway through a PIN, the end of that PIN arrives alone.
 - Deleting the state, or restoring an old copy, lets old datagrams be replayed. If it's lost or damaged, give every keypad a new key before you start afresh.
 - Someone who can hold back a keypad's datagrams can deliver them late, and a flood can still crowd them out. The lines to the checker aren't sealed.
 
@@ -133,30 +159,35 @@ Of the table, by the calls that the server makes:
 - Only a press puts off an entry's timeout. When the table is asked for entries that have timed out, it gives none early, and leaves none that's due. The device loses its digits, and keeps its number, its held keys and its length of silence.
 - Each id is in the bucket that its SipHash picks, under a key of 16 bytes that the run drew at random. There's a bucket for each device that the table can hold. That SipHash then spreads out chosen ids is only tested.
 - A keypad that's resumed from a mark has that boot count and number, and no digits. If the mark says that a key was held, no key counts while it has been closed in every scan since.
+- A device that's removed leaves the table with its entry, and gives its mark but no PIN. No other device is touched.
 - The table's limits are those of the options.
 
 Of the server around it:
 - With `--keys`, a datagram is read as a scan exactly when it's sealed as above with the key that's listed for its id. Any other never reaches the table, the saver or the outbox. Without `--keys`, it's read exactly when it has the plain format.
 - The table gets a datagram's scan once. It first gives up every overdue entry, by a time that was read after the datagram came, so a late press begins a new entry.
 - Over a second between two of the server's checks is a hold-up, and under 600 ms isn't. The table is told of it before it gives up another entry or gets another scan. From then on, scans count as having waited until the socket is found empty, or more have been read than 2 MiB can hold.
-- Each PIN that the table gives is offered once, with its device and what ended it, and nothing else is. Without `--keys` it's offered to the outbox. With it, it's offered to the saver, along with the mark that the table then gives for its device.
+- Each PIN that the table gives is offered once, with its device and what ended it, and nothing else is. Without `--keys` it's offered to the outbox. With it, it's offered to the saver, along with the mark that the table then gives for its device, under the key that's then listed for it.
+- A reload only offers the server a list whose file has passed the same check as at the start, so a refused file changes nothing. The `reloaded` line is only logged once the server has answered. That the list and the answer pass between the two unchanged is only tested.
+- The keys that datagrams are held to are those of the latest reload to finish, or else the first ones. While a reload is under way, none is added, and the only ones that go are those that its list lacks.
+- A reload only removes a keypad from the table if its list lacks that keypad's key, and only after every overdue entry has been given up. If that loses an entry, the saver is offered its mark alone.
 - The saver only offers the outbox entries that it had set aside before a save began, and only once that save has succeeded. That the save has their marks, and that they last, is only tested.
 - A batch that's taken from the outbox, with any entries that join it while its connection opens, is written at most once, as a line for each entry, with none added or repeated. An entry that's over 5 seconds old once the connection has opened is left out, and no other is, unless the delivery is interrupted. That doesn't say when the line arrives, or that it does.
 - An entry's age counts from its timeout's deadline, or from when the collector read its pound. Its line's expiry is 5 seconds after that, by the wall clock as it was read when the table gave up the entry.
 - After a write, the connection is reset unless the system says that the checker's machine has all of it. That this happens on time is only tested.
 - If the loop that reads datagrams reports that its socket failed, the server ends with a failure.
 
-The compiler also checks that a completed PIN can't be printed, that its digits are only read to make the checker's line, that nothing else is written to the network, that once a key has been read it can't be printed, and is only used to check a datagram or to name its mark, that the delivery never goes by the wall clock, and that every warning goes through the log's limiter.
+The compiler also checks that a completed PIN can't be printed, that its digits are only read to make the checker's line, that nothing else is written to the network, that once a key has been read it can't be printed, and is only used to check a datagram or to name its mark, that the delivery never goes by the wall clock, and that every warning but a SIGHUP's goes through the log's limiter.
 
 ## What's only tested
 - That the parts are joined up properly, from a datagram to the checker's line, and that the server wakes for a timeout on time. The table is compared with a plain model, and a simulation has several keypads type while datagrams bounce, repeat, arrive out of order and get lost.
 - That the server checks for a hold-up every 100 ms, from before its socket opens, and looks for the end of the waiting scans at once. Pauses and typing are drawn at random, and compared with a plain model.
 - That a checker that's slow to reach, or that comes back, gets its entries. The proofs would allow waiting until they're too old.
 - That no replay gives an entry again. A simulation kills the server, cuts the power and fails the disk while two keypads type, and then replays it all. Other tests change the keys, hold a key through a timeout, stall the disk, and damage or share the folder.
+- That SIGHUP leads to a reload, that it finishes, and its counts. That every keypad that's shut out does leave the table, and that one that's put back resumes from its latest mark. That a reload isn't a hold-up, while 200 keypads type or the disk stalls. A simulation also has keypads come and go while the server and the disk fail, and then replays it all.
 - Reading the file of keys, that a keyed table never evicts, and that the state doesn't depend on the digits. That HMAC can't be forged is assumed.
 - That the saver and the outbox pass on each entry unchanged, once and in order, and refuse one when they're full.
-- That the log shows no keys. The compiler's check doesn't cover a raw bitmap, or the reason why a write failed. So tests expect exact lines for an entry that's delivered, timed out, cleared, too long, spoiled, replayed, evicted, too old, cut off, not saved, or refused by the saver or the outbox.
+- That the log shows no keys. The compiler's check doesn't cover a raw bitmap, or the reason why a write failed. So tests expect exact lines for an entry that's delivered, timed out, cleared, too long, spoiled, replayed, evicted, too old, cut off, shut out, not saved, or refused by the saver or the outbox.
 - Shutdown, the options' defaults and the log's limits.
-- The built server, with the longest PIN, with a checker that hangs or stalls, when it's paused, when it's killed and replayed with a million keys, and with a flood of forged ids through the largest table.
+- The built server, with the longest PIN, with a checker that hangs or stalls, when it's paused, when it's killed and replayed with a million keys, when it reloads that many while a keypad types, and with a flood of forged ids through the largest table.
 
 That the clock never goes backwards is checked at run time. The server isn't proved free of panics.
