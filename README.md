@@ -149,7 +149,9 @@ Either way:
 - A suspend of the whole machine isn't a hold-up if the steady clock misses it, as it does on Linux. An unfinished entry goes on afterward, and one that was waiting is sent with its old expiry.
 
 ## What's proved
-Of the table, by the calls that the server makes:
+The *table* holds each keypad's state. An entry that ends goes from there to the *outbox*, where it waits for the checker. With `--keys`, it first waits in the *saver* until its mark is on the disk. The outbox and the saver refuse what they're *offered* when they're full. No proof says that an entry reaches the checker, or that a mark reaches the disk.
+
+Of the table:
 - For a device in the table, a scan is stale exactly when its boot count is lower, or is equal and its number isn't newer, and a stale scan changes nothing.
 - Any other scan is a press exactly when a key has been the only one closed for the debounce count, and hasn't already counted since it was last open for that long. So a bounce never counts, and a held key counts once. That goes by the scans that were accepted: if some are lost or late, a bounce can count, and a real press can be missed.
 - A bitmap with several keys closed leaves the entry as it was.
@@ -158,35 +160,40 @@ Of the table, by the calls that the server makes:
 - The table never grows past its size, or holds an id twice. Only a new device evicts, only from a full table, and no device has been silent for longer than the one that goes. The newcomer inherits no keys or digits. Apart from that, a scan touches only its own device.
 - Only a press puts off an entry's timeout. When the table is asked for entries that have timed out, it gives none early, and leaves none that's due. The device loses its digits, and keeps its number, its held keys and its length of silence.
 - Each id is in the bucket that its SipHash picks, under a key of 16 bytes that the run drew at random. There's a bucket for each device that the table can hold. That SipHash then spreads out chosen ids is only tested.
-- A keypad that's resumed from a mark has that boot count and number, and no digits. If the mark says that a key was held, no key counts while it has been closed in every scan since.
-- A device that's removed leaves the table with its entry, and gives its mark but no PIN. No other device is touched.
+- A keypad that's resumed from a mark has that boot count and number, and no digits. If the mark says that a key was held, no key counts while it has been closed in every scan since. That a mark is taken correctly, and that each keypad is resumed from its latest, is only tested.
+- Removing a device from the table drops its unfinished entry, and gives its mark but no PIN. No other device is touched.
 - The table's limits are those of the options.
 
 Of the server around it:
 - With `--keys`, a datagram is read as a scan exactly when it's sealed as above with the key that's listed for its id. Any other never reaches the table, the saver or the outbox. Without `--keys`, it's read exactly when it has the plain format.
 - The table gets a datagram's scan once. It first gives up every overdue entry, by a time that was read after the datagram came, so a late press begins a new entry.
 - Over a second between two of the server's checks is a hold-up, and under 600 ms isn't. The table is told of it before it gives up another entry or gets another scan. From then on, scans count as having waited until the socket is found empty, or more have been read than 2 MiB can hold.
-- Each PIN that the table gives is offered once, with its device and what ended it, and nothing else is. Without `--keys` it's offered to the outbox. With it, it's offered to the saver, along with the mark that the table then gives for its device, under the key that's then listed for it.
-- A reload only offers the server a list whose file has passed the same check as at the start, so a refused file changes nothing. The `reloaded` line is only logged once the server has answered. That the list and the answer pass between the two unchanged is only tested.
-- The keys that datagrams are held to are those of the latest reload to finish, or else the first ones. While a reload is under way, none is added, and the only ones that go are those that its list lacks.
-- A reload only removes a keypad from the table if its list lacks that keypad's key, and only after every overdue entry has been given up. If that loses an entry, the saver is offered its mark alone.
+- Each PIN that the table gives is offered once, with its device and what ended it, and no other PIN is. Without `--keys` it's offered to the outbox. With `--keys` it's offered to the saver, along with its keypad's mark, under that keypad's current key.
+- A file that a reload refuses changes nothing. The `reloaded` line is only logged once the server has answered that the reload is done. That the file's list reaches the server unchanged, and that the answer is for that list, is only tested.
+- Datagrams are checked against the keys of the latest reload to finish, or else the ones that the server began with. While a reload is under way, no key is added, and only those that the new list lacks are dropped.
+- A reload never shuts out a keypad whose id and key are the same, or removes it from the table. That the keypad notices nothing else is only tested, and it can lose entries if hundreds of thousands of others are shut out in mid-entry (see REVIEWS.md).
+- Before a reload shuts a keypad out, the table gives up every overdue entry. If the keypad loses an unfinished entry, the saver is offered its mark, and no PIN.
 - The saver only offers the outbox entries that it had set aside before a save began, and only once that save has succeeded. That the save has their marks, and that they last, is only tested.
 - A batch that's taken from the outbox, with any entries that join it while its connection opens, is written at most once, as a line for each entry, with none added or repeated. An entry that's over 5 seconds old once the connection has opened is left out, and no other is, unless the delivery is interrupted. That doesn't say when the line arrives, or that it does.
 - An entry's age counts from its timeout's deadline, or from when the collector read its pound. Its line's expiry is 5 seconds after that, by the wall clock as it was read when the table gave up the entry.
 - After a write, the connection is reset unless the system says that the checker's machine has all of it. That this happens on time is only tested.
 - If the loop that reads datagrams reports that its socket failed, the server ends with a failure.
 
-The compiler also checks that a completed PIN can't be printed, that its digits are only read to make the checker's line, that nothing else is written to the network, that once a key has been read it can't be printed, and is only used to check a datagram or to name its mark, that the delivery never goes by the wall clock, and that every warning but a SIGHUP's goes through the log's limiter.
+The compiler also checks that:
+- A completed PIN can't be printed. Its digits are only read to make the checker's line, and nothing else is written to the network.
+- Once a secret key has been read, it can't be printed, and is only used to check a datagram or to name its mark.
+- The delivery never goes by the wall clock.
+- Every warning but a SIGHUP's goes through the log's limiter.
 
 ## What's only tested
 - That the parts are joined up properly, from a datagram to the checker's line, and that the server wakes for a timeout on time. The table is compared with a plain model, and a simulation has several keypads type while datagrams bounce, repeat, arrive out of order and get lost.
 - That the server checks for a hold-up every 100 ms, from before its socket opens, and looks for the end of the waiting scans at once. Pauses and typing are drawn at random, and compared with a plain model.
 - That a checker that's slow to reach, or that comes back, gets its entries. The proofs would allow waiting until they're too old.
-- That no replay gives an entry again. A simulation kills the server, cuts the power and fails the disk while two keypads type, and then replays it all. Other tests change the keys, hold a key through a timeout, stall the disk, and damage or share the folder.
-- That SIGHUP leads to a reload, that it finishes, and its counts. That every keypad that's shut out does leave the table, and that one that's put back resumes from its latest mark. That a reload isn't a hold-up, while 200 keypads type or the disk stalls. A simulation also has keypads come and go while the server and the disk fail, and then replays it all.
+- That no replay gives an entry again, or revives one that was dropped. REVIEWS.md has two cases where a dropped one is revived. A simulation kills the server, cuts the power and fails the disk while two keypads type, and then replays it all. Other tests change the keys, hold a key through a timeout, stall the disk, and damage or share the folder.
+- That SIGHUP leads to a reload, that it finishes, and its counts. That every keypad that's shut out does leave the table. That a reload isn't a hold-up, while 200 keypads type or the disk stalls. A simulation also has keypads come and go while the server and the disk fail, and then replays it all.
 - Reading the file of keys, that a keyed table never evicts, and that the state doesn't depend on the digits. That HMAC can't be forged is assumed.
 - That the saver and the outbox pass on each entry unchanged, once and in order, and refuse one when they're full.
-- That the log shows no keys. The compiler's check doesn't cover a raw bitmap, or the reason why a write failed. So tests expect exact lines for an entry that's delivered, timed out, cleared, too long, spoiled, replayed, evicted, too old, cut off, shut out, not saved, or refused by the saver or the outbox.
+- That the log shows no digits or secret keys. The compiler's check doesn't cover a raw bitmap, an unfinished entry, the text of the file of keys, or the reason why a write failed. So tests expect exact lines for an entry that's delivered, timed out, cleared, too long, spoiled, replayed, evicted, too old, cut off, shut out, not saved, or refused by the saver or the outbox.
 - Shutdown, the options' defaults and the log's limits.
 - The built server, with the longest PIN, with a checker that hangs or stalls, when it's paused, when it's killed and replayed with a million keys, when it reloads that many while a keypad types, and with a flood of forged ids through the largest table.
 
