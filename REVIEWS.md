@@ -1,5 +1,39 @@
 # Reviews
 
+## 2027-01-07, a second review, at 19a8267
+One more bug, which takes a busy site. This review looked at steady traffic from many keypads, at the checker's side, and at faults in system calls. All of it was seen on the built server, on 4 processors with Linux's default socket buffer of 212,992 bytes. The code hasn't changed since the review below, so its two bugs stand.
+
+### Bug 3: on a busy site, a reload that changes nothing gives the checker wrong PINs
+Input, with `--keys`, an empty DIR and the default options:
+1. List ids 0 to 65,535. Keypads 0 to 9,999 each send 10 scans a second, evenly spaced, so 100,000 arrive in a second.
+2. Each of them types `1234#` once, with three scans for each press and each release. Keypad `n` begins after `n % 30` idle scans, and sends idle scans afterward.
+3. After 2.5 s, send SIGHUP, with FILE untouched.
+
+Right answer: `1234` from all 10,000, as in every run without step 3. TICKET.md says that a keypad whose id and key are the same "notices nothing, and its entry goes on, even with 10,000 keypads listed". That's a must-hold, and rule 15.
+
+What it did: 23 to 80 PINs were lost or wrong in each of five runs. Most arrived with a digit missing, as `123`, `124`, `134` or `234`. The log had only `added=0 removed=0 changed=0`. The socket's count of drops in /proc/net/udp rose by 52 to 182 in the 0.3 s after the signal, and at no other time.
+
+| Listed | Sending | Lost or wrong, with one reload | With none |
+|-|-|-|-|
+| 10,000 | 10,000, at 10 scans a second | 1 to 7 of 10,000, in 3 runs of 10 | 0, in 10 runs |
+| 65,536 | 10,000, at 10 | 23 to 80 of 10,000, in 5 runs of 5 | 0, in 2 runs |
+| 1,000,000, with `--max-devices` to match | 1,000, at 50, typing over and over | 346 of 19,000, in 1 run | 0, in 1 run |
+
+Where a pound was lost, two entries arrived as one, `12341234`. Unlike bug 2, this needs no keypad to be shut out. With 10,000 listed, only a run's first reload lost scans, and with a million, each one did. Presses of four scans came through the last row's load, but not twice its rate. Nothing was lost with 1,000 of 65,536 keypads at 50 scans a second, or with 200 of a million.
+
+### For the owner to decide
+- **A pause that's too short to be a hold-up changes PINs, and nothing is logged.** 200 keypads typed `1234#` over and over at 50 scans a second, and the server was stopped for 0.1 s. Of 1,800 PINs, 232 were lost or wrong. After 0.4 s, some arrived as `1`, `12334` or `121234`. 20 keypads were enough at 0.4 s. README.md says that lost scans can hide a press, but its limit on a full socket only speaks of hold-ups and of the end of a PIN.
+- **A stranger with no key can change a PIN by flooding.** Under three senders of wrong seals, five entries of `1234#`, with 40 scans to a press, arrived as `12334`, `123` and `14`. README.md only says that a flood can crowd datagrams out. A checker may count these as wrong tries.
+- **The checker has one second to finish with a connection, which README.md doesn't say.** One that took 0.3 s over each line, and answered it, got a broken pipe and handled 5 of a batch of 8, though all were in time. README.md does tell it to read to the end first. One that read everything after 1.2 s lost nothing, but each batch was logged as `the checker may have missed entries`.
+
+### What else was tried, with nothing found
+- The checker: it greets first, shuts down its side first, never closes, or replies without end. It's down, or never answers, for 90 s of entries and 393 reloads, and then comes back. Memory, threads and open files didn't grow.
+- The disk: a sync or a rename that stalls for 2 s while a keypad types and the keys are reloaded, also with DIR behind a link. A sync or a rename that fails. A kill at a save's write, its rename and its last sync, and then a replay. A DIR with a million marks, under 1,000 typists.
+- The network: a sender's port of 0, a bad checksum, IPv6 with 65,527 bytes, host names, a second collector on the same port, and failures of `socket`, `connect`, `sendto` and `recvfrom`. Floods of stale datagrams and of forged entries, and SIGTERM during each.
+- A log that's on a full disk, unread or closed. `--debounce 255` with `--max-digits 1` and `--max-devices 1`, across a wrap.
+
+A jump of the real wall clock, a slow name server and a suspend of the machine weren't tried.
+
 ## 2027-01-07, at cb5f39c
 Two bugs. Neither shows in ordinary use: the first needs a failed save, and the second close to the largest table. All of this was seen on the built server. Keypads type as in TICKET.md's cases.
 
