@@ -719,3 +719,69 @@ test "whatever fails while keypads come and go, no replay gives any part of an e
     expect entries() == "23 78 E pound\n"
   })
 }
+
+// Saves fail from the start of `during` until this long after it, and then work for a second.
+fn while_saves_fail(time: Duration, during: fn()) {
+  set_disk_fault(:error)
+  during()
+  wait(time)
+  set_disk_fault(:ok)
+  wait(1s)
+}
+
+fn hold_up() {
+  main_host().pause(1_200ms)
+  wait(1_300ms)
+}
+
+test "a spoiled entry that ends while saves fail doesn't come back after a kill" {
+  with_server(scenario: () => {
+    var keypad = Keypad {}
+    (start_of_pin, rest) = (keypad.typing("12"), keypad.typing("34#"))
+    send(start_of_pin)
+    hold_up()
+    while_saves_fail(100ms, () => send(rest))
+    restart()
+    send(start_of_pin + rest)
+    expect entries(6s) == ""
+  })
+}
+
+test "no part of a long entry that ends while saves fail comes back after a kill" {
+  with_server(scenario: () => {
+    var keypad = Keypad {}
+    (start_of_pin, rest) = (keypad.typing("12345"), keypad.typing("6789#"))
+    while_saves_fail(100ms, () => send(start_of_pin + rest))
+    restart()
+    send(rest)
+    expect entries(6s) == ""
+  })
+}
+
+test "an entry that a reload drops while saves fail doesn't come back after a kill" {
+  with_server(scenario: () => {
+    var keypad = Keypad {}
+    recording = keypad.typing("12")
+    send(recording)
+    write_file("keys", only_23)
+    while_saves_fail(100ms, () => reload_config([]))
+    restart_with(both_keys)
+    send(recording)
+    expect entries(6s) == ""
+  })
+}
+
+test "a PIN that was too old by the time that saves worked doesn't come back after a kill" {
+  with_server(scenario: () => {
+    since = checkpoint()
+    var keypad = Keypad {}
+    recording = keypad.typing("1234#")
+    while_saves_fail(5_500ms, () => send(recording))
+    expect since.log_lines().has(not_saved(17))
+    restart()
+    send(recording)
+    expect entries(6s) == ""
+    send(keypad.typing("56#"))
+    expect entries() == "17 56 E pound\n"
+  })
+}
