@@ -1,5 +1,6 @@
 // These tests run the real main with --keys and --state, on a simulated network, disk and clock.
 import codec
+import sim
 import tasks
 import server/scenarios {
   DiskFault, checkpoint, close, kill, listen_at, main_host, power_loss, read_file_bytes,
@@ -783,5 +784,69 @@ test "a PIN that was too old by the time that saves worked doesn't come back aft
     expect entries(6s) == ""
     send(keypad.typing("56#"))
     expect entries() == "17 56 E pound\n"
+  })
+}
+
+type Event = digit | many_digits | pound | time_out | hold_up | reboot | shut_out | disk(Disk)
+type Disk = working | full | broken | stalled
+
+type Events = List<Event> where it.size <= 8
+
+// Returns what keypad 17 sent meanwhile.
+fn Keypad.go_through(edit self, event: Event) -> Datagrams {
+  var sent = Datagrams()
+  match event {
+    :digit => sent = @typing("5")
+    :many_digits => sent = @typing("123456789")
+    :pound => sent = @typing("#")
+    :time_out => wait(5_100ms)
+    :hold_up => hold_up()
+    :reboot => {
+      self = Keypad { boot: @boot + 1 }
+      sent = @holding("")
+    }
+    :shut_out => for file in [only_23, both_keys] { _ = reload(file) }
+    :disk(disk) => set_disk_fault(fault_for(disk), optional: true)
+  }
+
+  send(sent)
+  sent
+}
+
+fn fault_for(disk: Disk) -> DiskFault {
+  match disk {
+    :working => :ok
+    :full => :full
+    :broken => :error
+    :stalled => :stalled("var/state")
+  }
+}
+
+type Recovery = at_once | after_seconds | after_a_minute
+
+test "once an entry has ended and the disk works, no part of a recording brings it back" (
+  disk: Disk,
+  events: Events,
+  recovery: Recovery,
+) {
+  with_server(scenario: () => {
+    var keypad = Keypad {}, recording = Datagrams()
+    for event in [Event.disk(disk), :digit] + events { recording.append(keypad.go_through(event)) }
+
+    recording.append(keypad.go_through(sim.one_of([Event.pound, :time_out, :shut_out])))
+    wait([100ms, 5_500ms, 1m][Int(recovery)])
+    set_disk_fault(:ok, optional: true)
+    wait(300ms)
+    power_loss()
+    _ = entries()
+
+    // The replay leaves out any amount of the recording's start, and of its end.
+    start([])
+    from = Sim.below(recording.size)
+    send(recording[from..recording.size - Sim.below(recording.size - from)])
+    expect entries(6s) == ""
+
+    send(keypad.holding("") + keypad.typing("78#"))
+    expect entries() == "17 78 E pound\n"
   })
 }
