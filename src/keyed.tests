@@ -343,6 +343,8 @@ test "entries that can't be saved are dropped and logged on time, and later ones
   })
 }
 
+const stopped_unsaved: Text = "warn: couldn't save the state before stopping"
+
 test "SIGTERM waits for an entry to be saved, but not for a disk that never answers" {
   is_stalled = each(false, true)
   gave_up: Text = "warn: couldn't save the state reason=\"gave up waiting for the disk, "
@@ -354,7 +356,8 @@ test "SIGTERM waits for an entry to be saved, but not for a disk that never answ
     (_, lines) = tasks.all(send_sigterm, () => with_e_for_expiry(next_lines(5s)))
     expect since.exit_codes() == [0] and checkpoint().at - since.at < 5_500
     expect lines == if is_stalled { "" } else { "17 1234 E pound\n" }
-    expect since.log_lines() == if is_stalled { [not_saved(17), gave_up] } else { [] }
+    expect since.log_lines()
+      == if is_stalled { [not_saved(17), gave_up, stopped_unsaved] } else { [] }
   })
 }
 

@@ -10,6 +10,7 @@ import ./warnings { Warnings }
 const queue_size = 65_536
 const retry_delay = 250ms
 const check_interval = 100ms
+const max_wait_at_stop = 5s
 
 // An entry that gave no PIN still has its mark saved, so that a replay can't revive it. `keypad`
 // stands for the key that it was typed under, which may have left the list by the time of the save.
@@ -36,12 +37,12 @@ type Backlog {
   new_marks: Map<Fingerprint, Mark> = Map(),  // those that came since the latest save began
   later: List<Completed> = [],                // their entries
   covered: List<Completed> = [],              // the entries that the latest save would let through
-  is_closed: Bool = false,                    // whether the queue is closed and empty
+  closed_at: MonotonicTime? = none,           // when the queue was found closed and empty
   warnings: Warnings = Warnings.new(),
 }
 
-// Returns once the queue is closed, and each entry in it has been passed on or dropped. `marks` is
-// what the folder has. Only main's own task may call this.
+// Returns once the queue is closed and every mark is saved, or 5 seconds later. `marks` is what the
+// folder has. Only main's own task may call this.
 pub fn run(folder: Path, edit marks: Marks) {
   // Every line that's logged is held to its kind's limit.
   claim never uses Log except [Warnings.log]
@@ -49,9 +50,15 @@ pub fn run(folder: Path, edit marks: Marks) {
   var backlog = Backlog {}
   while backlog.wait_for_work() {
     backlog.cover(edit marks)
-    if save_and_pass_on(folder, marks, edit backlog) { continue }
-    if backlog.is_done() { return }
-    _ = tasks.sleep(retry_delay)
+    while not save_and_pass_on(folder, marks, edit backlog) {
+      if not backlog.is_out_of_time() { _ = tasks.sleep(retry_delay) }
+      backlog.catch_up()
+      if backlog.is_out_of_time() {
+        return backlog.warnings.log(:stopped_unsaved, Clock.monotonic(), () => [])
+      }
+
+      backlog.cover(edit marks)
+    }
   }
 }
 
@@ -83,20 +90,20 @@ fn save_and_pass_on(folder: Path, marks: Marks, edit backlog: Backlog) -> Bool {
   true
 }
 
-// Drops entries on time while the disk stalls, until it's canceled or nothing is left to wait for.
+// Drops entries on time while the disk stalls, until it's canceled or a stop runs out of time.
 fn watch(edit backlog: Backlog) {
   claim every entry in backlog.covered { (old backlog).covered.has(entry) }
 
   while tasks.sleep(check_interval) is :woke {
     backlog.catch_up()
-    if backlog.is_done() { return }
+    if backlog.is_out_of_time() { return }
   }
 }
 
 // Returns false if there will never be any.
 fn Backlog.wait_for_work(edit self) -> Bool {
   @catch_up()
-  if @new_marks.is_empty() and @covered.is_empty() {
+  if @new_marks.is_empty() {
     if not queue.wait_for_item(unsaved) { return false }
     @catch_up()
   }
@@ -104,7 +111,9 @@ fn Backlog.wait_for_work(edit self) -> Bool {
   true
 }
 
-fn Backlog.is_done(self) -> Bool { @is_closed and @later.is_empty() and @covered.is_empty() }
+fn Backlog.is_out_of_time(self) -> Bool {
+  @closed_at is some(time) and Clock.monotonic() - time >= max_wait_at_stop
+}
 
 // Takes all that's in the queue, and drops the entries that have got too old.
 fn Backlog.catch_up(edit self) {
@@ -116,7 +125,7 @@ fn Backlog.catch_up(edit self) {
       }
       :not_yet => break
       :done => {
-        @is_closed = true
+        @closed_at = @closed_at else Clock.monotonic()
         break
       }
     }

@@ -1,4 +1,5 @@
 import io
+import sim
 import system { FakeDisk }
 import ./checker { Outbox }
 import ./keypads { line_for }
@@ -75,15 +76,16 @@ test "one save keeps the marks of an id's old key and its new one" {
   expect saved(17) == mark_at(7) and state.load("state").get(keypad(17, 64)) == mark_at(2)
 }
 
-test "a failed save is tried again until its entries are too old, and then no more" {
+test "a failed save is tried again every 250 ms, even once its entries are too old" {
+  sim.set_max_delay(0ms)  // Otherwise each try takes 2 ms.
   pins = passed_on(() => {
     Disk.failing_syncs = 1_000
     end_entry(17, 1, "9055")
     _ = tasks.sleep(5_300ms)
-    expect Log.lines.last() == "warn: dropped an entry that couldn't be saved in time device=17"
-    changes = Disk.changes_tried
+    expect Log.lines.has("warn: dropped an entry that couldn't be saved in time device=17")
+    failures_left = Disk.failing_syncs
     _ = tasks.sleep(1m)
-    expect Disk.changes_tried == changes
+    expect failures_left - Disk.failing_syncs == 240
 
     end_entry(23, 2, "3872")
     _ = tasks.sleep(4_500ms)

@@ -19,6 +19,7 @@ pub table Warning | message: LogLine {
   queue_full      | "dropped an entry because too many are waiting to be saved"
   not_saved       | "dropped an entry that couldn't be saved in time"
   save_failed     | "couldn't save the state"
+  stopped_unsaved | "couldn't save the state before stopping"
   outbox_full     | "dropped an entry because too many are waiting for the checker"
   too_old         | "dropped entries that couldn't reach the checker in time"
   maybe_missed    | "the checker may have missed entries"
