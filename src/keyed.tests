@@ -790,6 +790,41 @@ test "a PIN that was too old by the time that saves worked doesn't come back aft
   })
 }
 
+test "an entry that was cleared, or unfinished at SIGTERM, doesn't come back after a restart" {
+  with_server(scenario: () => {
+    var keypad = Keypad {}, other = keypad_23()
+    (cleared, unfinished) = (keypad.typing("1234"), other.typing("78"))
+    send(cleared + keypad.typing("*"))
+    wait(1s)
+    restart()
+    send(cleared)
+    expect entries(6s) == ""
+
+    send(unfinished)
+    since = checkpoint()
+    send_sigterm()
+    expect since.exit_codes() == [0] and checkpoint().at - since.at < 200
+    expect since.log_lines().is_empty()
+    start([])
+    send(unfinished + cleared)
+    expect entries(6s) == ""
+
+    send(keypad.holding("") + keypad.typing("56#"))
+    expect entries() == "17 56 E pound\n"
+  })
+}
+
+test "a stop that can't save an unfinished entry's end says so, and exits with 0 after 5 seconds" {
+  with_server(scenario: () => {
+    type_on(Keypad {}, "12")
+    set_disk_fault(each(DiskFault.error, DiskFault.stalled("var/state")))
+    since = checkpoint()
+    send_sigterm()
+    expect since.exit_codes() == [0] and 5_000 <= checkpoint().at - since.at < 5_500
+    expect since.log_lines().last() == stopped_unsaved and entries() == ""
+  })
+}
+
 type Event = digit | many_digits | pound | time_out | hold_up | reboot | shut_out | disk(Disk)
 type Disk = working | full | broken | stalled
 
