@@ -175,6 +175,11 @@ pub fn Collector.receive(edit self, scan: Scan, now: MonotonicTime, has_waited: 
     not has_waited and not result.has_rebooted and not (old self).history_of(scan.device).is_spoiled
   }
 
+  // An entry's digits never go without its end being reported, and no other end is.
+  claim (result.effect is :pressed(some(_)))
+    == (not (old self).history_of(scan.device).digits.is_empty()
+      and @history_of(scan.device).digits.is_empty())
+
   // A bitmap with several keys closed adds no digit, and ends no entry.
   claim if scan.bitmap.count_ones() != 1 {
     result.effect is not :pressed(_)

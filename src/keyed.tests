@@ -825,7 +825,17 @@ test "a stop that can't save an unfinished entry's end says so, and exits with 0
   })
 }
 
-type Event = digit | many_digits | pound | time_out | hold_up | reboot | shut_out | disk(Disk)
+type Event =
+  | digit
+  | many_digits
+  | pound
+  | star
+  | time_out
+  | hold_up
+  | reboot
+  | shut_out
+  | disk(Disk)
+
 type Disk = working | full | broken | stalled
 
 type Events = List<Event> where it.size <= 8
@@ -837,6 +847,7 @@ fn Keypad.go_through(edit self, event: Event) -> Datagrams {
     :digit => sent = @typing("5")
     :many_digits => sent = @typing("123456789")
     :pound => sent = @typing("#")
+    :star => sent = @typing("*")
     :time_out => wait(5_100ms)
     :hold_up => hold_up()
     :reboot => {
@@ -860,7 +871,14 @@ fn fault_for(disk: Disk) -> DiskFault {
   }
 }
 
-type Recovery = at_once | after_seconds | after_a_minute
+type Recovery = soon | later | much_later
+
+// Leaves the disk as it is for this long, and then has it work for just long enough.
+fn recover_after(time: Duration) {
+  wait(time)
+  set_disk_fault(:ok, optional: true)
+  wait(300ms)
+}
 
 test "once an entry has ended and the disk works, no part of a recording brings it back" (
   disk: Disk,
@@ -871,10 +889,14 @@ test "once an entry has ended and the disk works, no part of a recording brings 
     var keypad = Keypad {}, recording = Datagrams()
     for event in [Event.disk(disk), :digit] + events { recording.append(keypad.go_through(event)) }
 
-    recording.append(keypad.go_through(sim.one_of([Event.pound, :time_out, :shut_out])))
-    wait([100ms, 5_500ms, 1m][Int(recovery)])
-    set_disk_fault(:ok, optional: true)
-    wait(300ms)
+    if sim.one_of([Event.pound, :star, :time_out, :shut_out, none]) is some(ending) {
+      recording.append(keypad.go_through(ending))
+      recover_after([100ms, 5_500ms, 1m][Int(recovery)])
+    } else {
+      // It's left to a clean stop, which only waits 5 seconds for the disk.
+      _ = tasks.all(send_sigterm, () => recover_after([0s, 100ms, 4_500ms][Int(recovery)]))
+    }
+
     power_loss()
     _ = entries()
 
