@@ -19,6 +19,7 @@
 13. Once a reload is logged, only datagrams that are sealed with a key in the new list are accepted.
 14. A FILE that's refused changes nothing but the log.
 15. A reload never disturbs a keypad whose id and key are the same.
+16. With `--keys`, the end of an entry that's dropped or cleared is saved as soon as the disk allows. After that, no recording brings any of it back.
 
 ## Other rules
 - The debounce count is of accepted scans. A lost datagram neither counts nor starts the count again. So a bouncing key counts if its open scans are lost or late, and `1123` arrives as `123` if the release between the 1s is lost.
@@ -31,13 +32,13 @@
 - A discarded datagram doesn't end a device's silence, so replays can't keep it in the table. An evicted device's unfinished entry is dropped.
 - Up to 65,536 entries wait for the checker. A further one is dropped, and logged.
 - Entries go to the checker in batches of up to 4,096, one connection at a time. A batch is filled up when its connection opens. If that took over 250 ms, it takes every waiting entry, however many. A stalled connection holds up later entries until it's reset, and takes with it whatever of its batch hadn't arrived, even the newer entries.
-- A shutdown drops unfinished entries, and waits until those that had ended are sent or too old.
+- A shutdown drops unfinished entries without logging them, and waits until those that had ended are sent or too old. Scans that are still in the socket aren't read. A failure of the socket stops the collector in the same way.
 - In FILE, a line may end in CR LF, and one of only spaces or tabs is blank. Any other extra space makes a bad line.
 - A datagram with a good seal, and a key outside the matrix, is malformed.
 - A keypad's first boot count isn't a rise, unless DIR has a lower one for it. The datagram that brings a rise spoils the entry first, and then counts as a scan.
 - An entry that both a hold-up and a reboot have spoiled is logged with the later one.
 - DIR knows a keypad by its id and key together, and keeps a record for each such pair that has ever ended an entry.
-- The end of an entry that's spoiled, too long or dropped by a reload is saved too, so that a replay after a restart doesn't revive it. As with any datagrams that weren't saved, a restart before then lets them be accepted again.
+- A mark doesn't count `*` or `#` as a held key, so neither hides the first press after a restart.
 - A save that fails is tried again every 250 ms until it works, whether or not any entry still waits for it. Up to 65,536 entries queue for a save, and a further one is dropped, and logged.
 - A DIR without its file is taken for a new one.
 - A reload takes effect between the signal and its line in the log. Keypads that are removed or changed are shut out one at a time, and then the new keys are all let in together.

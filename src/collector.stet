@@ -69,6 +69,13 @@ pub fn Collector.device(self, id: DeviceId) -> read Device? { @devices[try @inde
 
 pub fn Collector.mark_of(self, id: DeviceId) -> Mark? uses nothing { (try @device(id)).mark() }
 
+// Returns the devices whose entries have begun.
+pub fn Collector.typists(self) -> List<DeviceId> uses nothing {
+  claim every id: DeviceId { result.has(id) == not @history_of(id).digits.is_empty() }
+
+  @devices.filter_map(known => if known.entry.is_begun() { known.id } else { none })
+}
+
 // Adds a device that was heard before it was removed, or by an earlier run. The table must have
 // room for it.
 pub fn Collector.resume(edit self, id: DeviceId, mark: Mark, now: MonotonicTime) uses nothing {

@@ -38,7 +38,8 @@ pub fn Device.new(id: DeviceId, debounce: DebounceCount, max_digits: MaxDigits) 
 
 // What has to outlast a restart once an entry has ended: the last scan that was accepted, and
 // whether a key was still held, whose later scans would otherwise press it again. It doesn't say
-// which key, since that's a digit. Pound is left out, as it does nothing to an empty entry.
+// which key, since that's a digit. Star and pound are left out, as they do nothing to an empty
+// entry.
 pub data Mark { boot: BootCount, sequence: Sequence, is_key_held: Bool }
 
 // Returns none if the device has never been heard.
@@ -46,7 +47,7 @@ pub fn Device.mark(self) -> Mark? {
   Mark {
     boot: @boot,
     sequence: try @last_sequence,
-    is_key_held: @debouncer.is_holding_other_than(entry.pound),
+    is_key_held: @debouncer.is_holding_other_than([entry.star, entry.pound]),
   }
 }
 

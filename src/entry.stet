@@ -6,12 +6,13 @@ pub type MaxDigits = u8 where it >= 1
 
 // What an entry held when it ended. The digits of one that ran past the maximum aren't given out,
 // since they could be taken for a shorter PIN. Nor are a spoiled one's, since they could be old.
-pub type Typed = pin(Pin) | too_long | spoiled(Interruption)
+pub type Typed = pin(Pin) | too_long | spoiled(Interruption) | cleared
 
 pub type Interruption = hold_up | reboot
 
 // The keys' labels, row by row.
 const labels = "123456789*0#"
+pub const star: Key = 9
 pub const pound: Key = 11
 
 pub type Entry {
@@ -38,8 +39,8 @@ pub fn Entry.spoil(edit self, cause: Interruption) {
   @spoiled_by = cause
 }
 
-// A digit is added, star clears the entry, and pound ends it and returns what it held. A digit or a
-// pound that has waited through a hold-up spoils the entry.
+// A digit is added. Star and pound end an entry that has begun, and only pound returns what it
+// held. A digit or a pound that has waited through a hold-up spoils the entry.
 pub fn Entry.press(edit self, key: Key, has_waited: Bool = false) -> Typed? {
   claim @max_digits == old @max_digits
   claim @pressed == digits_after(old @pressed, key)
@@ -51,7 +52,7 @@ pub fn Entry.press(edit self, key: Key, has_waited: Bool = false) -> Typed? {
       if has_waited { @spoil(:hold_up) }
       return @finish()
     }
-    '*' => self = Entry.new(@max_digits)
+    '*' => if @finish() is not none { return :cleared }
     digit => {
       if @digits.size < @max_digits { @digits.push(digit) } else { @is_too_long = true }
       @pressed = proof_only(@pressed + [digit])
@@ -78,7 +79,7 @@ pub spec fn digits_after(pressed: [u8], key: Key) -> [u8] {
   if key < 9 { pressed + [u8('1' + key)] } else if key == 10 { pressed + ['0'] } else { [] }
 }
 
-// Of the keys, only pound ends an entry.
+// Of the keys, only pound can give a PIN, and only star can clear an entry.
 pub spec fn is_outcome_of_press(
   typed: Typed?,
   pressed: [u8],
@@ -86,7 +87,8 @@ pub spec fn is_outcome_of_press(
   key: Key,
   max_digits: Int,
 ) -> Bool {
-  if key == 11 { is_outcome_of(typed, pressed, is_spoiled, max_digits) } else { typed is none }
+  if key == 11 { return is_outcome_of(typed, pressed, is_spoiled, max_digits) }
+  if key == 9 and not pressed.is_empty() { typed is some(:cleared) } else { typed is none }
 }
 
 // A PIN is all of the digits that were pressed, in order, and never just some of them.
@@ -97,5 +99,6 @@ pub spec fn is_outcome_of(typed: Typed?, pressed: [u8], is_spoiled: Bool, max_di
       not is_spoiled and given.bytes() == pressed and 1 <= pressed.size <= max_digits
     some(:too_long) => not is_spoiled and pressed.size > max_digits
     some(:spoiled(_)) => is_spoiled and not pressed.is_empty()
+    some(:cleared) => false
   }
 }

@@ -14,7 +14,8 @@ test "pound ends an entry, and the next starts empty" {
 
 test "star clears an entry, and an empty one is nothing" {
   var entry = Entry.new(4)
-  expect entry.type_in("#12*#12*34#123456*78#") == [:pin(Pin("34")), :pin(Pin("78"))]
+  expect entry.type_in("#*12*#12**34#123456*78#")
+    == [:cleared, :cleared, :pin(Pin("34")), :cleared, :pin(Pin("78"))]
 }
 
 test "an entry that runs past the maximum gives no digits" {

@@ -363,7 +363,7 @@ test "SIGTERM waits for an entry to be saved, but not for a disk that never answ
 
 const marks_file = "var/state/marks"
 
-test "idle keypads cause no writes, and the state doesn't grow with entries" {
+test "idle keypads and empty entries cause no writes, and the state doesn't grow with entries" {
   with_server(scenario: () => {
     var keypad = Keypad { sequence: 1_000_000 }
     send(keypad.typing("1#"))
@@ -375,7 +375,7 @@ test "idle keypads cause no writes, and the state doesn't grow with entries" {
     changes = main_host().edit_disk(disk => disk.changes_tried)
     for boot in 2..5 {
       keypad = Keypad { boot: u32(boot) }
-      send(keypad.holding("", 100))
+      send(keypad.holding("", 100) + keypad.typing("*#"))
       wait(10s)
     }
 
@@ -810,6 +810,17 @@ test "an entry that was cleared, or unfinished at SIGTERM, doesn't come back aft
     expect entries(6s) == ""
 
     send(keypad.holding("") + keypad.typing("56#"))
+    expect entries() == "17 56 E pound\n"
+  })
+}
+
+test "the star that cleared an entry doesn't hide the first press after a restart" {
+  with_server(scenario: () => {
+    var keypad = Keypad {}
+    send(keypad.typing("12*"))
+    wait(1s)
+    restart()
+    send(keypad.typing("56#"))
     expect entries() == "17 56 E pound\n"
   })
 }

@@ -26,12 +26,13 @@ pub fn Debouncer.new(count: DebounceCount, began_held: Bool = false) -> Debounce
   Debouncer { count, contacts: [Contact { is_down: began_held }; key_count], began_held }
 }
 
-pub fn Debouncer.is_holding_other_than(self, ignored: Key) -> Bool {
-  claim result
-    == any key in 0..key_count { key != ignored and is_held(@scans, key, @count, @began_held) }
+pub fn Debouncer.is_holding_other_than(self, ignored: [Key]) -> Bool {
+  claim result == any key in 0..key_count {
+    not ignored.has(key) and is_held(@scans, key, @count, @began_held)
+  }
 
   for key in 0..key_count {
-    if key != ignored and @contacts[key].is_down { return true }
+    if not ignored.has(key) and @contacts[key].is_down { return true }
   }
 
   false

@@ -71,7 +71,13 @@ claim never uses Devices except [server.collect, open_folder]
 claim never uses Devices.receive except [server.handle_datagram]
 claim never uses Devices.time_out except [server.end_overdue_entry]
 claim never uses Devices.remove except [server.shut_out]
-claim never uses server.pass_on except [server.end_overdue_entry, server.handle_datagram]
+
+claim never uses server.pass_on except [
+  server.end_overdue_entry,
+  server.handle_datagram,
+  server.drop_unfinished_entries,
+]
+
 claim never uses saver.submit except [server.pass_on, server.shut_out]
 claim never uses Unsaved except [saver.submit, saver.close_queue, saver.run]
 claim never uses checker.submit except [server.pass_on, saver.save_and_pass_on]

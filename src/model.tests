@@ -71,7 +71,7 @@ fn Model.receive(
     if has_waited { keypad.spoiled_by = :hold_up }
     outcome.effect = :pressed(if key == "#" { keypad.finish(@settings.max_digits) } else { none })
     if key == "*" {
-      _ = keypad.finish(@settings.max_digits)
+      if keypad.finish(@settings.max_digits) is not none { outcome.effect = :pressed(:cleared) }
     } else if key != "#" {
       keypad.digits += key
     }
@@ -87,7 +87,7 @@ fn Model.remove(edit self, id: u32) -> Removed? {
     mark: Mark {
       boot: u32(keypad.boot),
       sequence: u32(keypad.sequence),
-      is_key_held: keypad.held.any(key => key != "#"),
+      is_key_held: keypad.held.any(key => key != "#" and key != "*"),
     },
     had_entry: keypad.digits != "",
   }
@@ -130,6 +130,8 @@ test "the collector agrees with the model" (devices: Small, debounce: Small, max
     var ended = Map<u32, (Typed, MonotonicTime)>()
     while collector.time_out(now) is some(due) { ended[due.device] = (due.typed, due.deadline) }
     expect ended == model.time_out(now)
+    expect collector.typists().sorted()
+      == model.keypads.filter(keypad => keypad.digits != "").map(keypad => keypad.id).sorted()
 
     if Sim.below(16) == 0 {
       gone = u32(Sim.below(sequences.size))

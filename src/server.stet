@@ -30,6 +30,7 @@ pub shared port Devices = Collector {
   time_out,
   next_deadline,
   mark_of,
+  typists,
   remove,
   resume,
 }
@@ -101,10 +102,16 @@ pub fn collect(socket: net.Socket, started_at: MonotonicTime, take roster: Roste
     after receive_datagram(_, _, _) returned :datagram(_) { handle_datagram called }
   }
 
+  // With keys, whatever ends the loop, the entries that it leaves unfinished have their ends saved.
+  claim drop_unfinished_entries called == (old roster is not none)
+  claim before Devices.receive(_, _, _) { drop_unfinished_entries never called }
+  claim before drop_unfinished_entries(_, keys) { are_in_force(keys, roster?.keyring) }
+
   // Every line that's logged is held to its kind's limit.
   claim never uses Log except [Warnings.log]
 
   var warnings = Warnings.new(), hold_ups = HoldUps.new(started_at), datagram = List<u8>()
+  var has_failed = false
   datagram.reserve(max_datagram_size + 1)
   loop {
     invariant (roster is none) == (old roster is none)
@@ -114,7 +121,7 @@ pub fn collect(socket: net.Socket, started_at: MonotonicTime, take roster: Roste
 
     is_reloading = roster is some(listed) and listed.is_changing()
     received = receive_datagram(socket, edit datagram, not (hold_ups.is_behind() or is_reloading))
-    if tasks.is_canceled() { return true }
+    if tasks.is_canceled() { break }
 
     now = read_clocks()
     if hold_ups.check(now.steady, was_socket_empty: received is :empty) {
@@ -127,7 +134,10 @@ pub fn collect(socket: net.Socket, started_at: MonotonicTime, take roster: Roste
       :datagram(sender) =>
         handle_datagram(edit warnings, datagram, sender, now, hold_ups.is_behind(), roster?.keyring)
       :empty | :nothing => {}
-      :failed => return false
+      :failed => {
+        has_failed = true
+        break
+      }
     }
 
     if edit roster is some(listed) {
@@ -135,6 +145,9 @@ pub fn collect(socket: net.Socket, started_at: MonotonicTime, take roster: Roste
       advance_reload(edit warnings, edit listed, steps, now.steady)
     }
   }
+
+  if roster is some(listed) { drop_unfinished_entries(edit warnings, listed.keyring) }
+  not has_failed
 }
 
 // The keys are those of the latest reload to finish, or else those that the server began with.
@@ -337,10 +350,23 @@ fn hand_over(
     :too_long => warnings.log(:too_long, now.steady, () => [("device", "{device}")])
     :spoiled(:hold_up) => warnings.log(:spoiled, now.steady, () => [("device", "{device}")])
     :spoiled(:reboot) => warnings.log(:cut_by_reboot, now.steady, () => [("device", "{device}")])
+    :cleared => {}
     :pin(pin) => entry = Completed { device, pin, ending, ended_at, wall_ended_at }
   }
 
   pass_on(edit warnings, device, entry, keyring, now.steady)
+}
+
+fn drop_unfinished_entries(edit warnings: Warnings, keyring: Keyring) {
+  // Each of them is passed on, and without its digits.
+  claim last Devices.typists returned ids and every id in ids { pass_on(device: id) called }
+  claim before pass_on(_, _, entry, keys, _) { entry is none and identical(keys, keyring) }
+
+  now = Clock.monotonic()
+  for device in Devices.typists() {
+    pass_on(edit warnings, device, none, keyring, now)
+    _ = tasks.yield_now()  // There may be a million, and the checker is still owed its entries.
+  }
 }
 
 // Call this as soon as an entry has ended. `entry` is none if it gave no PIN.

@@ -37,6 +37,7 @@ Watched is Devices {
   fn spoil_unfinished_entries(edit self) { @collector.spoil_unfinished_entries() }
   fn time_out(edit self, now: MonotonicTime) -> TimedOut? { @collector.time_out(now) }
   fn mark_of(self, id: DeviceId) -> Mark? { @collector.mark_of(id) }
+  fn typists(self) -> List<DeviceId> { @collector.typists() }
   fn remove(edit self, id: DeviceId) -> Removed? { @collector.remove(id) }
 
   fn resume(edit self, id: DeviceId, mark: Mark, now: MonotonicTime) {
@@ -211,6 +212,7 @@ Oversleeping is Devices {
   fn spoil_unfinished_entries(edit self) { @collector.spoil_unfinished_entries() }
   fn time_out(edit self, now: MonotonicTime) -> TimedOut? { @collector.time_out(now) }
   fn mark_of(self, id: DeviceId) -> Mark? { @collector.mark_of(id) }
+  fn typists(self) -> List<DeviceId> { @collector.typists() }
   fn remove(edit self, id: DeviceId) -> Removed? { @collector.remove(id) }
 
   fn resume(edit self, id: DeviceId, mark: Mark, now: MonotonicTime) {
