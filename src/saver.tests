@@ -99,3 +99,22 @@ test "a full queue refuses an entry" {
   for _ in 0..queue_size { end_entry(17, 1, "1") }
   expect not submit(Ended { keypad: keypad(17), mark: mark_at(1), entry: none })
 }
+
+test "the ends of very many dropped entries are all saved, and don't crowd out a PIN" {
+  dropped = List.filled_by(70_000, at => {
+    var fingerprint: Fingerprint = [0; 16]
+    for place, byte in u32(at).be_bytes().reversed() { fingerprint[place] = byte }
+    fingerprint
+  })
+
+  pins = passed_on(() => {
+    for gone in dropped {
+      _ = submit(Ended { keypad: gone, mark: mark_at(7), entry: none })
+    }
+
+    end_entry(17, 1, "12")
+  })
+
+  marks = state.load("state")
+  expect pins == [Pin("12")] and dropped.all(gone => marks.get(gone) == mark_at(7))
+}

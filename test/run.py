@@ -16,12 +16,12 @@ TABLE_SIZE = 1_000_000
 
 
 @contextlib.contextmanager
-def running(*options):
+def running(*options, port=0):
     """Yields the server, a socket that sends to it, and the checker's socket, not yet listening."""
     with socket.socket() as checker, socket.socket(type=socket.SOCK_DGRAM) as udp, open("log", "w") as log:
         checker.bind(("127.0.0.1", 0))
         checker.settimeout(20)
-        addresses = ["--listen", "127.0.0.1:0", "--checker", "127.0.0.1:%d" % checker.getsockname()[1]]
+        addresses = ["--listen", f"127.0.0.1:{port}", "--checker", "127.0.0.1:%d" % checker.getsockname()[1]]
         command = [os.environ["PROGRAM"], *addresses, *options]
         with subprocess.Popen(command, stdout=subprocess.PIPE, stderr=log) as server:
             try:
@@ -308,13 +308,14 @@ def check_sighup_without_keys():
         assert next_entries(checker) == "17 1234 E pound\n"
 
 
-check_longest_pin_outlasts_shutdown()
-check_hung_checker_can_tell_a_line_is_old()
-check_hold_up()
-check_nothing_is_sent_late()
-check_unread_entries_are_logged()
-check_flood()
-check_replay_after_kill()
-check_reload_of_longest_list()
-check_read_that_hangs()
-check_sighup_without_keys()
+if __name__ == "__main__":
+    check_longest_pin_outlasts_shutdown()
+    check_hung_checker_can_tell_a_line_is_old()
+    check_hold_up()
+    check_nothing_is_sent_late()
+    check_unread_entries_are_logged()
+    check_flood()
+    check_replay_after_kill()
+    check_reload_of_longest_list()
+    check_read_that_hangs()
+    check_sighup_without_keys()

@@ -1,0 +1,106 @@
+#!/usr/bin/env python3
+"""Reloads the built server at its largest sizes. PROGRAM is its path, and the arguments may name
+the checks to run. It needs Linux, and a machine with nothing else to do."""
+import collections
+import contextlib
+import itertools
+import multiprocessing
+import os
+import signal
+import socket
+import sys
+import tempfile
+import time
+
+sys.path.insert(0, os.path.join(os.path.dirname(os.path.abspath(__file__)), "..", "test"))
+from run import TABLE_SIZE, bitmaps, key_of, logged, replace_keys, running, sealed
+
+
+def list_keypads(count):
+    replace_keys(f"{device} {key_of(device).hex()}\n" for device in range(count))
+
+
+def fixed_port():
+    with socket.socket(type=socket.SOCK_DGRAM) as probe:
+        probe.bind(("127.0.0.1", 0))
+        return probe.getsockname()[1]
+
+
+def socket_state(udp):
+    """Returns how many bytes wait in the server's socket, and how many datagrams it has lost."""
+    with open("/proc/net/udp") as table:
+        row = next(row for row in map(str.split, table) if row[1].endswith(":%04X" % udp.getpeername()[1]))
+    return int(row[4].split(":")[1], 16), int(row[-1])
+
+
+def send_all(udp, datagrams):
+    """Sends them no faster than the server reads them."""
+    for at in range(0, len(datagrams), 200):
+        for datagram in datagrams[at : at + 200]:
+            udp.send(datagram)
+        while socket_state(udp)[0] > 0:
+            pass
+    assert socket_state(udp)[1] == 0
+
+
+@contextlib.contextmanager
+def counting(checker):
+    """Plays the checker in another process. Afterward, the result counts each device and PIN."""
+
+    def serve(pipe):
+        received = b""
+        checker.settimeout(1)
+        while True:
+            try:
+                with checker.accept()[0] as connection, connection.makefile("rb") as lines:
+                    received += lines.read()
+            except TimeoutError:
+                if pipe.poll():
+                    return pipe.send(received.decode())
+
+    checker.listen()
+    pins = collections.Counter()
+    ours, theirs = multiprocessing.Pipe()
+    multiprocessing.get_context("fork").Process(target=serve, args=(theirs,), daemon=True).start()
+    yield pins
+    ours.send("stop")
+    pins.update((int(words[0]), words[1]) for words in map(str.split, ours.recv().splitlines()))
+
+
+def check_dropping_every_entry():
+    """Every keypad but 0 has an unfinished entry, which a reload drops, or else SIGTERM does."""
+    presses = [sealed(device, 0, 1) for device in range(1, TABLE_SIZE)]
+    pounds = [sealed(device, *scan) for device in range(1, TABLE_SIZE, 500) for scan in [(1, 0), (2, 1 << 11)]]
+    for has_reload in [True, False]:
+        options = ["--keys", "keys", "--state", f"dropped-{has_reload}", "--max-devices", str(TABLE_SIZE)]
+        options += ["--debounce", "1", "--entry-timeout", "10m"]
+        list_keypads(TABLE_SIZE)
+        with running(*options, port=fixed_port()) as (server, udp, checker), counting(checker) as pins:
+            send_all(udp, presses)
+            typed, sequences = 0, itertools.count()
+            if has_reload:
+                list_keypads(1)
+                server.send_signal(signal.SIGHUP)
+                began_at = time.monotonic()
+                while time.monotonic() < began_at + 3 or "reloaded" not in logged():
+                    assert time.monotonic() < began_at + 60, "the reload never finished"
+                    typed += 1
+                    for bitmap in bitmaps("12#", 1):
+                        udp.send(sealed(0, next(sequences), bitmap))
+                        time.sleep(0.003)
+            server.terminate()
+            assert server.wait(6) == 0
+        assert pins == collections.Counter({(0, "12"): typed}), f"of {typed} PINs, it got {pins}"
+        assert "save" not in logged()
+
+        list_keypads(TABLE_SIZE)
+        with running(*options, port=fixed_port()) as (_, udp, checker), counting(checker) as pins:
+            send_all(udp, presses + pounds)
+        assert not pins, f"{len(pins)} dropped digits came back"
+
+
+os.environ["PROGRAM"] = os.path.abspath(os.environ["PROGRAM"])
+with tempfile.TemporaryDirectory() as folder, contextlib.chdir(folder):
+    for name in sys.argv[1:] or [name for name in list(globals()) if name.startswith("check_")]:
+        globals()[name]()
+        print(name, "passed")
