@@ -27,6 +27,9 @@ pub fn submit(take ended: Ended) -> Bool {
   claim Unsaved.handle.calls.size == 1
   claim before Unsaved.handle(request) { request is :put(queued) and queued == ended }
 
+  // A mark is never refused.
+  claim result or ended.entry is not none
+
   queue.try_put(unsaved, ended)
 }
 
