@@ -39,7 +39,7 @@
 - An entry that both a hold-up and a reboot have spoiled is logged with the later one.
 - DIR knows a keypad by its id and key together, and keeps a record for each such pair that has ever ended an entry.
 - A mark doesn't count `*` or `#` as a held key, so neither hides the first press after a restart.
-- A save that fails is tried again every 250 ms until it works, whether or not any entry still waits for it. Up to 65,536 entries queue for a save, and a further one is dropped, and logged.
+- A save that fails is tried again every 250 ms until it works, whether or not any entry still waits for it. Up to 65,536 PINs queue for the next save. A further one is dropped, and logged, and its end is saved all the same.
 - A DIR without its file is taken for a new one.
 - A reload takes effect between the signal and its line in the log. Keypads that are removed or changed are shut out one at a time, and then the new keys are all let in together.
 - SIGHUPs that come during the start, or during a reload, cause one more reload after it. If FILE was still being read, that read is given up, so the two share one line in the log. One that comes during a shutdown does nothing.

@@ -347,8 +347,6 @@ const stopped_unsaved: Text = "warn: couldn't save the state before stopping"
 
 test "SIGTERM waits for an entry to be saved, but not for a disk that never answers" {
   is_stalled = each(false, true)
-  gave_up: Text = "warn: couldn't save the state reason=\"gave up waiting for the disk, "
-    + "and a change may have been made or may still happen\""
   with_server(scenario: () => {
     since = checkpoint()
     set_disk_fault(if is_stalled { :stalled("var/state") } else { :slow(1s) })
@@ -356,8 +354,7 @@ test "SIGTERM waits for an entry to be saved, but not for a disk that never answ
     (_, lines) = tasks.all(send_sigterm, () => with_e_for_expiry(next_lines(5s)))
     expect since.exit_codes() == [0] and checkpoint().at - since.at < 5_500
     expect lines == if is_stalled { "" } else { "17 1234 E pound\n" }
-    expect since.log_lines()
-      == if is_stalled { [not_saved(17), gave_up, stopped_unsaved] } else { [] }
+    expect since.log_lines() == if is_stalled { [not_saved(17), stopped_unsaved] } else { [] }
   })
 }
 

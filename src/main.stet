@@ -13,7 +13,7 @@ import ./keyring { BadKeys, Keyring }
 import ./pin
 import ./reload { Handover, Reloads }
 import ./roster { Roster }
-import ./saver { Unsaved }
+import ./saver { Backlog, Unsaved }
 import ./server { Devices }
 import ./state { Marks }
 import ./seal
@@ -78,9 +78,12 @@ claim never uses server.pass_on except [
   server.drop_unfinished_entries,
 ]
 
-claim never uses saver.submit except [server.pass_on, server.shut_out]
-claim never uses Unsaved except [saver.submit, saver.close_queue, saver.run]
-claim never uses checker.submit except [server.pass_on, saver.save_and_pass_on]
+claim never uses Unsaved.add except [server.pass_on, server.shut_out]
+claim never uses Unsaved.close except [server.drop_unfinished_entries]
+claim never uses Unsaved.begin_save except [saver.save_marks]
+claim never uses Unsaved.finish_save except [saver.save_marks]
+claim never uses Unsaved.take_saved except [saver.pass_on_entries]
+claim never uses checker.submit except [server.pass_on, saver.pass_on_entries]
 
 // A new list reaches the server in one way, and only the server can say that it's in force.
 claim never uses Reloads except [reload.put_in_force, server.advance_reload]
@@ -137,7 +140,7 @@ fn main() {
 
   with Devices = take devices,
       Outbox = checker.new_outbox(),
-      Unsaved = saver.new_queue(),
+      Unsaved = Backlog.new(),
       FirstRoster = Parcel { roster },
       Reloads = Handover.new() {
     (_, was_told_to_stop, _) = tasks.all(
@@ -204,6 +207,6 @@ fn collect_until_stopped(socket: net.Socket, started_at: MonotonicTime, options:
       _ = tasks.race(() => Signal.wait_for_term(), () => reload.run(keys_file, options.max_devices))
     },
   )
-  if has_keys { saver.close_queue() } else { checker.close_outbox() }
+  if not has_keys { checker.close_outbox() }
   was_told_to_stop
 }

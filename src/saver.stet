@@ -1,13 +1,13 @@
 // With keys, an entry only goes to the checker's outbox once its keypad's mark is on the disk.
-// Entries queue for that here, so that a slow disk doesn't hold up the keypads' datagrams.
-import queue
+// Entries and marks wait for that here, so that a slow disk doesn't hold up the keypads' datagrams.
 import tasks
 import ./checker { Completed }
 import ./device { Mark }
 import ./state { Fingerprint, Marks }
 import ./warnings { Warnings }
+import ./wire { DeviceId }
 
-const queue_size = 65_536
+const max_queued_entries = 65_536
 const retry_delay = 250ms
 const check_interval = 100ms
 const max_wait_at_stop = 5s
@@ -16,142 +16,197 @@ const max_wait_at_stop = 5s
 // stands for the key that it was typed under, which may have left the list by the time of the save.
 pub data Ended { keypad: Fingerprint, mark: Mark, entry: Completed? }
 
-pub shared port Unsaved = queue.Queue<Ended> { handle }
-
-fn unsaved(take request: queue.Request<Ended>) -> queue.Response<Ended> { Unsaved.handle(request) }
-
-pub fn new_queue() -> queue.Queue<Ended> { queue.Queue<Ended>.new(queue_size) }
-
-// Never waits. Returns false, and drops the entry, if the queue is full.
-pub fn submit(take ended: Ended) -> Bool {
-  claim Unsaved.handle.calls.size == 1
-  claim before Unsaved.handle(request) { request is :put(queued) and queued == ended }
-
-  // A mark is never refused.
-  claim result or ended.entry is not none
-
-  queue.try_put(unsaved, ended)
-}
-
-pub fn close_queue() { queue.close(unsaved) }
-
-// What has been taken from the queue, and still waits for the disk.
-type Backlog {
+// It only keeps each keypad's latest mark, so it needs no limit on those.
+pub type Backlog {
   new_marks: Map<Fingerprint, Mark> = Map(),  // those that came since the latest save began
-  later: List<Completed> = [],                // their entries
-  covered: List<Completed> = [],              // the entries that the latest save would let through
-  closed_at: MonotonicTime? = none,           // when the queue was found closed and empty
-  warnings: Warnings = Warnings.new(),
+  queued: List<Completed> = [],               // their entries
+  is_saving: Bool = false,                    // whether that save has yet to succeed
+  covered: List<Completed> = [],              // the entries that it would let through
+  saved: List<Completed> = [],                // those whose marks are on the disk
+  give_up_at: MonotonicTime? = none,          // set once nothing more will be added
 }
 
-// Returns once the queue is closed and every mark is saved, or 5 seconds later. `marks` is what the
-// folder has. Only main's own task may call this.
+pub shared port Unsaved = Backlog {
+  add,
+  close,
+  begin_save,
+  finish_save,
+  drop_expired,
+  take_saved,
+  has_unsaved_marks,
+  is_done,
+  time_left,
+}
+
+const wakes_saving = tasks.Notify.new()
+const wakes_passing_on = tasks.Notify.new()
+
+pub fn Backlog.new() -> Backlog { Backlog {} }
+
+// Returns false, and keeps just the mark, if too many entries are queued.
+pub fn Backlog.add(edit self, take ended: Ended) -> Bool {
+  // A mark is never refused, and only takes the place of its own keypad's.
+  claim every keypad: Fingerprint {
+    @new_marks.get(keypad)
+      == if keypad == ended.keypad { ended.mark } else { (old @new_marks).get(keypad) }
+  }
+
+  // An entry is only ever crowded out by others that gave PINs.
+  claim result == (ended.entry is none or old @queued.size < 65_536)
+  claim @queued
+    == if result and ended.entry is some(entry) { old @queued + [entry] } else { old @queued }
+  claim @covered == old @covered and @saved == old @saved
+
+  @new_marks.put(ended.keypad, ended.mark)
+  wakes_saving.wake_all()
+  entry = take ended.entry else return true
+  if @queued.size >= max_queued_entries { return false }
+  @queued.push(entry)
+  true
+}
+
+// Call this once nothing more will be added, with the time when the server began to stop.
+pub fn Backlog.close(edit self, stopped_at: MonotonicTime) {
+  claim identical(self, Backlog { ..old self, give_up_at: stopped_at + 5s })
+
+  @give_up_at = stopped_at + max_wait_at_stop
+  wakes_saving.wake_all()
+  wakes_passing_on.wake_all()
+}
+
+// Returns the marks that a save needs, besides those of earlier calls, to cover every entry so far.
+pub fn Backlog.begin_save(edit self) -> Map<Fingerprint, Mark> {
+  claim identical(result, old @new_marks) and @has_unsaved_marks()
+  claim @covered == old @covered + old @queued and @queued.is_empty() and @saved == old @saved
+
+  @is_saving = true
+  @covered.append(replace(edit @queued, []))
+  replace(edit @new_marks, Map())
+}
+
+pub fn Backlog.finish_save(edit self) {
+  claim @saved == old @saved + old @covered and @covered.is_empty() and @queued == old @queued
+  claim identical(@new_marks, old @new_marks)
+
+  @is_saving = false
+  @saved.append(replace(edit @covered, []))
+  wakes_passing_on.wake_all()
+}
+
+// Drops the entries that have got too old, and returns their devices. Their marks are still saved.
+pub fn Backlog.drop_expired(edit self, now: MonotonicTime) -> List<DeviceId> {
+  claim identical(self, Backlog { ..old self, queued: @queued, covered: @covered, saved: @saved })
+  claim @queued == in_time(old @queued, now)
+    and @covered == in_time(old @covered, now)
+    and @saved == in_time(old @saved, now)
+
+  remove_expired(edit @saved, now)
+    + remove_expired(edit @covered, now)
+    + remove_expired(edit @queued, now)
+}
+
+spec fn in_time(entries: [Completed], now: MonotonicTime) -> [Completed] {
+  entries.filter(entry => now - entry.ended_at <= 5s)
+}
+
+fn remove_expired(edit entries: List<Completed>, now: MonotonicTime) -> List<DeviceId> {
+  devices =
+    entries.filter(entry => now - entry.ended_at > checker.max_age).map(entry => entry.device)
+  entries.retain(entry => now - entry.ended_at <= checker.max_age)
+  devices
+}
+
+pub fn Backlog.take_saved(edit self) -> List<Completed> {
+  claim result == old @saved and identical(self, Backlog { ..old self, saved: [] })
+
+  replace(edit @saved, [])
+}
+
+pub fn Backlog.has_unsaved_marks(self) -> Bool { @is_saving or not @new_marks.is_empty() }
+
+// Whether it's closed, and every mark is on the disk.
+pub fn Backlog.is_done(self) -> Bool { @give_up_at is not none and not @has_unsaved_marks() }
+
+pub fn Backlog.time_left(self, now: MonotonicTime) -> Duration {
+  (@give_up_at else return forever) - now
+}
+
+// Returns once the backlog is closed and every mark is saved, or its time is up. `marks` is what
+// the folder has. Only main's own task may call this.
 pub fn run(folder: Path, edit marks: Marks) {
+  tasks.cancel_when(
+    () => {
+      save_marks(folder, edit marks)
+      _ = tasks.sleep(forever)
+    },
+    () => { _ = pass_on_entries() },
+  )
+}
+
+// Returns once the backlog is closed and every mark is saved, or it's canceled.
+fn save_marks(folder: Path, edit marks: Marks) {
+  // A save only counts once it has succeeded, and only for what the backlog had before it began.
+  claim before Unsaved.finish_save() {
+    last Unsaved.begin_save returned _
+      and after Unsaved.begin_save returned _ {
+        any state.save(to, _) returned _ { to == folder }
+      }
+  }
+
   // Every line that's logged is held to its kind's limit.
   claim never uses Log except [Warnings.log]
 
-  var backlog = Backlog {}
-  while backlog.wait_for_work() {
-    backlog.cover(edit marks)
-    while not save_and_pass_on(folder, marks, edit backlog) {
-      if not backlog.is_out_of_time() { _ = tasks.sleep(retry_delay) }
-      backlog.catch_up()
-      if backlog.is_out_of_time() {
-        return backlog.warnings.log(:stopped_unsaved, Clock.monotonic(), () => [])
-      }
+  var warnings = Warnings.new()
+  while wakes_saving.wait_until(() => Unsaved.has_unsaved_marks() or Unsaved.is_done())
+      and not Unsaved.is_done() {
+    for keypad, mark in Unsaved.begin_save() { marks.put(keypad, mark) }
 
-      backlog.cover(edit marks)
+    // A save has no time limit. One that was abandoned could still finish, and undo the next.
+    state.save(folder, marks) catch e {
+      if tasks.is_canceled() { return }
+      warnings.log(:save_failed, Clock.monotonic(), () => [("reason", "{e}")])
+      if tasks.sleep(retry_delay) is :woke { continue } else { return }
     }
+
+    Unsaved.finish_save()
   }
 }
 
-// Returns false if the save failed, or was given up for a shutdown.
-fn save_and_pass_on(folder: Path, marks: Marks, edit backlog: Backlog) -> Bool {
-  // Only the entries that were covered before the save began go on, and only once it has succeeded.
-  claim before checker.submit(entry) {
-    (old backlog).covered.has(entry)
-      and any state.save(to, saved) returned _ { to == folder and identical(saved, marks) }
+// Moves entries to the outbox as they're saved, and drops them on time while the disk fails or
+// stalls. Returns true once the backlog is closed and every mark is saved, or else false.
+fn pass_on_entries() -> Bool {
+  claim before checker.submit(entry) { last Unsaved.take_saved returned saved and saved.has(entry) }
+
+  // It only ends with marks unsaved if it has logged that.
+  claim if result {
+    last Unsaved.is_done returned true
+  } else {
+    last Warnings.log(_, warning, _, _) returned _ and warning is :stopped_unsaved
   }
 
-  // They can't go on again with the next save.
-  claim if result { backlog.covered.is_empty() } else { checker.submit never called }
+  // Every line that's logged is held to its kind's limit.
+  claim never uses Log except [Warnings.log]
 
-  // A save has no time limit. One that was abandoned could still finish, and undo the next.
-  tasks.cancel_when_with(edit backlog, () => state.save(folder, marks), watch) catch e {
-    backlog.warnings.log(:save_failed, Clock.monotonic(), () => [("reason", "{e}")])
-    return false
-  }
-
-  backlog.catch_up()
-  for entry in replace(edit backlog.covered, []) {
-    device = entry.device
-    if not checker.submit(entry) {
-      backlog.warnings.log(:outbox_full, Clock.monotonic(), () => [("device", "{device}")])
-    }
-  }
-
-  true
-}
-
-// Drops entries on time while the disk stalls, until it's canceled or a stop runs out of time.
-fn watch(edit backlog: Backlog) {
-  claim every entry in backlog.covered { (old backlog).covered.has(entry) }
-
-  while tasks.sleep(check_interval) is :woke {
-    backlog.catch_up()
-    if backlog.is_out_of_time() { return }
-  }
-}
-
-// Returns false if there will never be any.
-fn Backlog.wait_for_work(edit self) -> Bool {
-  @catch_up()
-  if @new_marks.is_empty() {
-    if not queue.wait_for_item(unsaved) { return false }
-    @catch_up()
-  }
-
-  true
-}
-
-fn Backlog.is_out_of_time(self) -> Bool {
-  @closed_at is some(time) and Clock.monotonic() - time >= max_wait_at_stop
-}
-
-// Takes all that's in the queue, and drops the entries that have got too old.
-fn Backlog.catch_up(edit self) {
+  var warnings = Warnings.new()
   loop {
-    match queue.try_pop(unsaved) {
-      :ok(ended) => {
-        @new_marks[ended.keypad] = ended.mark
-        if ended.entry is some(entry) { @later.push(entry) }
-      }
-      :not_yet => break
-      :done => {
-        @closed_at = @closed_at else Clock.monotonic()
-        break
+    is_done = Unsaved.is_done()
+    now = Clock.monotonic()
+    for device in Unsaved.drop_expired(now) {
+      warnings.log(:not_saved, now, () => [("device", "{device}")])
+    }
+
+    for entry in Unsaved.take_saved() {
+      device = entry.device
+      if not checker.submit(entry) {
+        warnings.log(:outbox_full, now, () => [("device", "{device}")])
       }
     }
-  }
 
-  now = Clock.monotonic()
-  drop_expired(edit @covered, now, edit @warnings)
-  drop_expired(edit @later, now, edit @warnings)
-}
-
-// Moves the new marks to `marks`, so that a save of those covers every entry so far.
-fn Backlog.cover(edit self, edit marks: Marks) {
-  for keypad, mark in @new_marks { marks.put(keypad, mark) }
-  @new_marks.clear()
-  @covered.append(replace(edit @later, []))
-}
-
-fn drop_expired(edit entries: List<Completed>, now: MonotonicTime, edit warnings: Warnings) {
-  for entry in entries {
-    if now - entry.ended_at > checker.max_age {
-      warnings.log(:not_saved, now, () => [("device", "{entry.device}")])
+    if is_done { return true }
+    time_left = Unsaved.time_left(now)
+    if time_left <= 0s or wakes_passing_on.wait(min(time_left, check_interval)) is :canceled {
+      warnings.log(:stopped_unsaved, now, () => [])
+      return false
     }
   }
-
-  entries.retain(entry => now - entry.ended_at <= checker.max_age)
 }

@@ -1,13 +1,13 @@
 import io
+import queue
 import sim
 import system { FakeDisk }
 import ./checker { Outbox }
 import ./keypads { line_for }
 import ./keyring
 import ./pin { Pin }
-import ./wire { DeviceId }
 
-with Unsaved = new_queue(), Outbox = checker.new_outbox(), Log = system.FakeLog.new()
+with Unsaved = Backlog.new(), Outbox = checker.new_outbox(), Log = system.FakeLog.new()
 with Fs, Disk, FileInfo, FileControl = FakeDisk.new()
 
 fn keypad(id: DeviceId, first_key_byte: u8 = 0) -> Fingerprint {
@@ -16,16 +16,19 @@ fn keypad(id: DeviceId, first_key_byte: u8 = 0) -> Fingerprint {
 
 fn mark_at(sequence: u32) -> Mark { Mark { boot: 1, sequence, is_key_held: false } }
 
-fn end_entry(device: DeviceId, sequence: u32, digits: Str) {
-  entry = Completed {
+fn just_ended(device: DeviceId, digits: Str) -> Completed {
+  Completed {
     device,
     pin: Pin(digits),
     ending: :pound,
     ended_at: Clock.monotonic(),
     wall_ended_at: Clock.now(),
   }
+}
 
-  expect submit(Ended { keypad: keypad(device), mark: mark_at(sequence), entry })
+fn end_entry(device: DeviceId, sequence: u32, digits: Str) {
+  entry = just_ended(device, digits)
+  expect Unsaved.add(Ended { keypad: keypad(device), mark: mark_at(sequence), entry })
 }
 
 // Runs `producer` beside the saver, and returns the PINs that reached the outbox.
@@ -36,7 +39,7 @@ fn passed_on(producer: concurrent fn()) -> List<Pin> {
     () => run("state", edit marks),
     () => {
       producer()
-      close_queue()
+      Unsaved.close(Clock.monotonic())
     },
   )
 
@@ -61,7 +64,7 @@ test "entries are passed on in order, and each keypad's last mark outlasts a pow
 
 test "an entry that gave no PIN has its mark saved" {
   expect passed_on(() => {
-    expect submit(Ended { keypad: keypad(17), mark: mark_at(7), entry: none })
+    expect Unsaved.add(Ended { keypad: keypad(17), mark: mark_at(7), entry: none })
   }).is_empty()
 
   expect saved(17) == mark_at(7)
@@ -69,8 +72,8 @@ test "an entry that gave no PIN has its mark saved" {
 
 test "one save keeps the marks of an id's old key and its new one" {
   _ = passed_on(() => {
-    expect submit(Ended { keypad: keypad(17), mark: mark_at(7), entry: none })
-    expect submit(Ended { keypad: keypad(17, 64), mark: mark_at(2), entry: none })
+    expect Unsaved.add(Ended { keypad: keypad(17), mark: mark_at(7), entry: none })
+    expect Unsaved.add(Ended { keypad: keypad(17, 64), mark: mark_at(2), entry: none })
   })
 
   expect saved(17) == mark_at(7) and state.load("state").get(keypad(17, 64)) == mark_at(2)
@@ -95,9 +98,19 @@ test "a failed save is tried again every 250 ms, even once its entries are too o
   expect pins == [Pin("3872")] and saved(17) == mark_at(1) and saved(23) == mark_at(2)
 }
 
-test "a full queue refuses an entry" {
-  for _ in 0..queue_size { end_entry(17, 1, "1") }
-  expect not submit(Ended { keypad: keypad(17), mark: mark_at(1), entry: none })
+test "a full queue refuses a PIN, and still saves its mark" {
+  pins = passed_on(() => {
+    entry = just_ended(17, "1")
+    first = Ended { keypad: keypad(17), mark: mark_at(1), entry }
+    for _ in 0..max_queued_entries { expect Unsaved.add(first) }
+    expect not Unsaved.add(Ended {
+      keypad: keypad(23),
+      mark: mark_at(2),
+      entry: just_ended(23, "2"),
+    })
+  })
+
+  expect pins == List.filled(65_536, Pin("1")) and saved(23) == mark_at(2)
 }
 
 test "the ends of very many dropped entries are all saved, and don't crowd out a PIN" {
@@ -109,7 +122,7 @@ test "the ends of very many dropped entries are all saved, and don't crowd out a
 
   pins = passed_on(() => {
     for gone in dropped {
-      _ = submit(Ended { keypad: gone, mark: mark_at(7), entry: none })
+      _ = Unsaved.add(Ended { keypad: gone, mark: mark_at(7), entry: none })
     }
 
     end_entry(17, 1, "12")

@@ -8,7 +8,7 @@ import ./hold_ups { HoldUps, check_interval }
 import ./keyring { Keyring }
 import ./reload { Reloads }
 import ./roster { Roster }
-import ./saver { Ended }
+import ./saver { Ended, Unsaved }
 import ./seal
 import ./state { Fingerprint }
 import ./warnings { Warnings }
@@ -357,16 +357,21 @@ fn hand_over(
   pass_on(edit warnings, device, entry, keyring, now.steady)
 }
 
+// This is the last that the saver hears from the server.
 fn drop_unfinished_entries(edit warnings: Warnings, keyring: Keyring) {
   // Each of them is passed on, and without its digits.
   claim last Devices.typists returned ids and every id in ids { pass_on(device: id) called }
   claim before pass_on(_, _, entry, keys, _) { entry is none and identical(keys, keyring) }
+  claim Unsaved.close called
+  claim before Unsaved.add(_) { Unsaved.close never called }
 
   now = Clock.monotonic()
   for device in Devices.typists() {
     pass_on(edit warnings, device, none, keyring, now)
     _ = tasks.yield_now()  // There may be a million, and the checker is still owed its entries.
   }
+
+  Unsaved.close(stopped_at: now)
 }
 
 // Call this as soon as an entry has ended. `entry` is none if it gave no PIN.
@@ -378,10 +383,10 @@ fn pass_on(
   now: MonotonicTime,
 ) {
   // It goes either to the saver, with its device's mark, or else straight to the checker's outbox.
-  claim saver.submit.calls.size == if keyring is not none { 1 } else { 0 }
+  claim Unsaved.add.calls.size == if keyring is not none { 1 } else { 0 }
   claim checker.submit.calls.size == if keyring is not none or entry is none { 0 } else { 1 }
   claim before checker.submit(offered) { offered == entry }
-  claim before saver.submit(ended) {
+  claim before Unsaved.add(ended) {
     last Devices.mark_of(device) returned some(mark)
       and keyring is some(listed)
       and listed.keys.get(device) is some(key)
@@ -389,10 +394,9 @@ fn pass_on(
   }
 
   if keyring is some(listed) {
-    has_pin = entry is not none
     key = listed.keys.get(device) else panic("only listed keypads are heard")
     mark = Devices.mark_of(device) else panic("a device that ends an entry has been heard")
-    if not saver.submit(Ended { keypad: state.fingerprint(device, key), mark, entry }) and has_pin {
+    if not Unsaved.add(Ended { keypad: state.fingerprint(device, key), mark, entry }) {
       warnings.log(:queue_full, now, () => [("device", "{device}")])
     }
   } else if entry is some(completed) and not checker.submit(completed) {
@@ -441,8 +445,8 @@ fn shut_out(
 ) {
   // Its entry is never passed on. Only the mark is saved, so that a replay can't revive it.
   claim checker.submit never called
-  claim saver.submit called == (Devices.remove returned some(Removed { had_entry: true, .. }))
-  claim before saver.submit(ended) {
+  claim Unsaved.add called == (Devices.remove returned some(Removed { had_entry: true, .. }))
+  claim before Unsaved.add(ended) {
     last Devices.remove(device) returned some(removed)
       and ended == Ended { keypad, mark: removed.mark, entry: none }
   }
@@ -451,7 +455,7 @@ fn shut_out(
   roster.remember(keypad, mark)
   if had_entry {
     warnings.log(:cut_by_reload, now, () => [("device", "{device}")])
-    _ = saver.submit(Ended { keypad, mark, entry: none })
+    _ = Unsaved.add(Ended { keypad, mark, entry: none })
   }
 }
 

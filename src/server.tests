@@ -12,7 +12,6 @@ import ./collector { Settings }
 import ./device { Mark }
 import ./keypads { closed, encode, key_from, line_for, sealed, with_e_for_expiry }
 import ./pin { Pin }
-import ./saver { Unsaved }
 import ./wire { Scan }
 
 // Every keypad counts from here, so its number wraps partway through.
@@ -61,7 +60,7 @@ fn new_watched() -> Watched {
 }
 
 with fake_net, Devices = new_watched(), Outbox = checker.new_outbox(), Log = system.FakeLog.new()
-with Unsaved = saver.new_queue(), Reloads = reload.Handover.new()
+with Unsaved = saver.Backlog.new(), Reloads = reload.Handover.new()
 
 fn no_sequence_went_back() -> Bool {
   Devices.furthest.all((id, furthest) => Devices.progress(id) == furthest)
@@ -346,7 +345,7 @@ test "a keypad that's shut out loses its entry, unless that had timed out unnoti
     _ = tasks.sleep(2s)
   })
 
-  [ended] = queue.drain<Ended>(request => Unsaved.handle(request)) else panic("one mark is saved")
+  [ended] = Unsaved.add.calls.map(call => call.args.ended) else panic("one mark is saved")
   expect ended.entry?.pin == if is_overdue { Pin("5") } else { none }
   expect Log.lines
     == if is_overdue {
@@ -370,7 +369,6 @@ test "keypads that take the place of others in a full table evict nobody"
     _ = tasks.sleep(10ms)
   })
 
-  expect queue.drain<Ended>(request => Unsaved.handle(request)).map(ended => ended.entry?.pin)
-    == [Pin("5")]
+  expect Unsaved.add.calls.map(call => call.args.ended).map(ended => ended.entry?.pin) == [Pin("5")]
   expect Log.lines.is_empty()
 }
