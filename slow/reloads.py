@@ -13,7 +13,7 @@ import tempfile
 import time
 
 sys.path.insert(0, os.path.join(os.path.dirname(os.path.abspath(__file__)), "..", "test"))
-from run import TABLE_SIZE, bitmaps, key_of, logged, replace_keys, running, sealed
+from run import TABLE_SIZE, bitmaps, key_of, logged, replace_keys, running, sealed, wait_until_logged
 
 
 def list_keypads(count):
@@ -65,6 +65,56 @@ def counting(checker):
     yield pins
     ours.send("stop")
     pins.update((int(words[0]), words[1]) for words in map(str.split, ours.recv().splitlines()))
+
+
+def typing(keypads, scans, times):
+    """Returns the datagrams of keypads that each type 1234# so many times, after a few idle scans."""
+    typed = list(bitmaps("1234#" * times, 3))
+    scripts = [[0] * idle + typed + [0] * scans for idle in range(30)]
+    return [sealed(device, at, scripts[device % 30][at]) for at in range(scans) for device in range(keypads)]
+
+
+def send_evenly(udp, datagrams, per_second):
+    began_at, sent = time.monotonic(), 0
+    while sent < len(datagrams):
+        due = min(int((time.monotonic() - began_at) * per_second), sent + 32)
+        for datagram in datagrams[sent:due]:
+            udp.send(datagram)
+        sent = due
+
+
+def reload_while_typing(listed, keypads, rate, seconds, times, signal_at, port, prepare=lambda udp: None):
+    datagrams = typing(keypads, round(rate * seconds), times)
+    per_second = keypads * rate
+    earlier, later = datagrams[: round(per_second * signal_at)], datagrams[round(per_second * signal_at) :]
+    list_keypads(listed)
+    options = ["--keys", "keys", "--state", tempfile.mkdtemp(dir="."), "--max-devices", str(listed)]
+    with running(*options, "--entry-timeout", "10m", port=port) as (server, udp, checker), counting(checker) as pins:
+        prepare(udp)
+        send_evenly(udp, earlier, per_second)
+        assert socket_state(udp)[1] == 0, "this machine loses scans at this rate, even without a reload"
+        server.send_signal(signal.SIGHUP)
+        send_evenly(udp, later, per_second)
+        wait_until_logged("reloaded the keys")
+        lost = socket_state(udp)[1]
+    right = collections.Counter({(device, "1234"): times for device in range(keypads)})
+    assert pins == right, f"{(right - pins).total()} PINs were lost or wrong, and {lost} scans were lost"
+
+
+def check_busy_site_with_small_socket():
+    reload_while_typing(listed=65_536, keypads=10_000, rate=10, seconds=6, times=1, signal_at=2.5, port=0)
+
+
+def check_busy_site_with_longest_list():
+    reload_while_typing(TABLE_SIZE, keypads=3_000, rate=50, seconds=3.6, times=5, signal_at=1.5, port=fixed_port())
+
+
+def check_busy_site_while_all_others_are_shut_out():
+    def begin_entries_and_unlist(udp):
+        send_all(udp, [sealed(device, at, 1) for device in range(3_000, TABLE_SIZE) for at in range(3)])
+        list_keypads(3_000)
+
+    reload_while_typing(TABLE_SIZE, 3_000, 50, 9, 14, 0.5, fixed_port(), prepare=begin_entries_and_unlist)
 
 
 def check_dropping_every_entry():
