@@ -199,6 +199,11 @@ fn new_hash_key() -> HashKey {
 
 // Returns false if the socket failed. Either way, the entries that had ended are still delivered.
 fn collect_until_stopped(socket: net.Socket, started_at: MonotonicTime, options: Options) -> Bool {
+  // The core that reads scans does nothing that takes as long as a list does. Even `cores.compute`
+  // spends its first 5 ms on its caller's.
+  claim never uses keyring.read_file
+  claim never uses keyring.parse
+
   keys_file = options.keys?.path()
   has_keys = keys_file is not none
   was_told_to_stop = tasks.cancel_when(

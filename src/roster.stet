@@ -1,5 +1,6 @@
 // The list of keypads that's in force, and its changeover to a new one. That goes a keypad at a
 // time, so that the server can read scans in between, however long the lists are. It uses no ports.
+import cost
 import ./device { Mark }
 import ./keyring { Keyring }
 import ./state { Fingerprint, Marks }
@@ -44,6 +45,7 @@ pub fn Roster.begin_change(edit self, take list: Keyring) {
   claim identical(@next, list)
     and identical(@keyring, old @keyring)
     and identical(@whole, old @whole)
+  claim cost.steps() <= 1_000
 
   @old_ids = @keyring.keys.keys()
   @new_ids = list.keys.keys()
@@ -61,6 +63,10 @@ pub type Step =
 // Returns none unless the list is changing.
 pub fn Roster.step(edit self) -> Step? {
   claim (result is none) == (old @next is none)
+
+  // However long the lists are, a step is short, and never gives one's memory back.
+  claim cost.steps() <= 10_000
+  claim never frees
 
   // Once it's finished, the new list is in force, whole.
   claim if result is some(:finished(_)) {
@@ -114,6 +120,7 @@ pub fn Roster.step(edit self) -> Step? {
 // Call this with the mark of a keypad that's been shut out, in case its key comes back.
 pub fn Roster.remember(edit self, keypad: Fingerprint, mark: Mark) {
   claim identical(self, Roster { ..old self, marks: @marks }) and @marks.get(keypad) == mark
+  claim cost.steps() <= 1_000
 
   @marks.put(keypad, mark)
 }
