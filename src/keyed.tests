@@ -825,7 +825,7 @@ test "the star that cleared an entry doesn't hide the first press after a restar
 test "a stop that can't save an unfinished entry's end says so, and exits with 0 after 5 seconds" {
   with_server(scenario: () => {
     type_on(Keypad {}, "12")
-    set_disk_fault(each(DiskFault.error, DiskFault.stalled("var/state")))
+    set_disk_fault(each(DiskFault.error, DiskFault.stalled("var/state"), DiskFault.slow(20s)))
     since = checkpoint()
     send_sigterm()
     expect since.exit_codes() == [0] and 5_000 <= checkpoint().at - since.at < 5_500

@@ -1,7 +1,7 @@
 // A UDP server that turns the raw scans of door keypads into PIN entries.
 import cli
+import cores
 import error
-import io
 import net
 import serving
 import settings
@@ -67,7 +67,7 @@ claim never uses keyring.SecretKey.hmac except [seal.unseal, state.fingerprint]
 claim never uses files except [files.read, state.lock, state.save]
 
 // Scans reach the table, and entries reach the outbox, only where claims say which may.
-claim never uses Devices except [server.collect, open_folder]
+claim never uses Devices except [server.collect, resume_keypads]
 claim never uses Devices.receive except [server.handle_datagram]
 claim never uses Devices.time_out except [server.end_overdue_entry]
 claim never uses Devices.remove except [server.shut_out]
@@ -112,12 +112,23 @@ claim never uses network except [
   checker.send,
 ]
 
+// The work that would keep the server from its socket. Each job gets a thread until the stop.
+type Job = save_marks(Marks) | reload_keys
+
+locked port Helpers = cores.Crew<Job>
+
 // The exit code is 2 for a bad option or file of keys, and 1 for any other failure.
 fn main() {
   claim if server.collect returned false { fails }
 
   reload.catch_signal()
   options = cli.read<Options>(program)
+  with Unsaved = Backlog.new(), Reloads = Handover.new(), Helpers = cores.Crew<Job>.new() {
+    cores.with_threads(Helpers, () => start(options), job => work(job, options))
+  }
+}
+
+fn start(options: Options) {
   Options { debounce, max_digits, entry_timeout, max_devices, .. } = options
   keyring = read_keys(options)
   var devices = Collector.new(
@@ -125,42 +136,41 @@ fn main() {
     new_hash_key(),
   )
 
-  var folder: Folder? = none, roster: Roster? = none
+  _lock = if options.state is some(folder) { state.lock(folder.path()) } else { none }
+  var roster: Roster? = none
   if take keyring is some(listed) and options.state is some(given) {
-    opened = open_folder(given.path(), listed, edit devices)
-    roster = Roster.new(listed, opened.marks)
-    folder = opened
+    marks = state.load(given.path())
+    resume_keypads(edit devices, listed, marks)
+    roster = Roster.new(listed, marks)
+    start_job(:save_marks(marks))
   }
 
   _serving = serving.begin()
   started_at = Clock.monotonic()
   socket = net.listen_udp(options.listen.host, options.listen.port)
   port = LocalPort.of_socket(socket) else panic("an open UDP socket has a port")
+  start_job(:reload_keys)
   Console.line("listening on {options.listen.line_with_port(port)}")
 
-  with Devices = take devices,
-      Outbox = checker.new_outbox(),
-      Unsaved = Backlog.new(),
-      FirstRoster = Parcel { roster },
-      Reloads = Handover.new() {
-    (_, was_told_to_stop, _) = tasks.all(
-      () => if edit folder is some(opened) {
-        saver.run(opened.path, edit opened.marks)
-        checker.close_outbox()
-      },
-      () => collect_until_stopped(socket, started_at, options),
-      () => checker.deliver(options.checker),
-    )
-    if not was_told_to_stop { fail error.other("the socket failed") }
+  with Devices = take devices, Outbox = checker.new_outbox() {
+    serve(socket, started_at, roster, options.checker)
   }
 }
 
-// Moves the roster into the server's task. If that captured it, main would keep a copy for good.
-shared port FirstRoster = Parcel { take_out }
+fn start_job(take job: Job) {
+  if not Helpers.start(job) { fail error.other("the system refused to start a thread") }
+}
 
-type Parcel { roster: Roster? }
-
-fn Parcel.take_out(edit self) -> Roster { @roster.take() else panic("with keys, there's a roster") }
+fn work(take job: Job, options: Options) {
+  match take job {
+    :save_marks(marks) =>
+      saver.save_marks(options.state?.path() else panic("marks come from --state"), marks)
+    :reload_keys => {
+      keys_file = options.keys?.path()
+      _ = tasks.race(() => Signal.wait_for_term(), () => reload.run(keys_file, options.max_devices))
+    }
+  }
+}
 
 // Returns none if the server runs without keys.
 fn read_keys(options: Options) -> Keyring? {
@@ -176,19 +186,13 @@ fn read_keys(options: Options) -> Keyring? {
   }
 }
 
-type Folder { path: Path, marks: Marks, _lock: io.Lock }
-
-// Has the table resume each listed keypad that the folder has a mark for.
-fn open_folder(path: Path, listed: Keyring, edit devices: Collector) -> Folder {
-  lock = state.lock(path)
-  marks = state.load(path)
+// Has the table resume each listed keypad that has a mark.
+fn resume_keypads(edit devices: Collector, listed: Keyring, marks: Marks) {
   now = Clock.monotonic()
   for id, key in listed.keys {
     // allow(slow-guard): it only searches one of the table's buckets.
     if marks.get(state.fingerprint(id, key)) is some(mark) { devices.resume(id, mark, now) }
   }
-
-  Folder { path, marks, _lock: lock }
 }
 
 fn new_hash_key() -> HashKey {
@@ -197,21 +201,35 @@ fn new_hash_key() -> HashKey {
   key
 }
 
-// Returns false if the socket failed. Either way, the entries that had ended are still delivered.
-fn collect_until_stopped(socket: net.Socket, started_at: MonotonicTime, options: Options) -> Bool {
+// Runs until SIGTERM, or fails if the socket does. Either way, the entries that had ended are still
+// delivered.
+fn serve(socket: net.Socket, started_at: MonotonicTime, take roster: Roster?, peer: settings.Peer) {
   // The core that reads scans does nothing that takes as long as a list does. Even `cores.compute`
   // spends its first 5 ms on its caller's.
-  claim never uses keyring.read_file
+  claim never uses files
   claim never uses keyring.parse
 
-  keys_file = options.keys?.path()
-  has_keys = keys_file is not none
-  was_told_to_stop = tasks.cancel_when(
-    () => server.collect(socket, started_at, if has_keys { FirstRoster.take_out() } else { none }),
+  has_keys = roster is not none
+  (was_told_to_stop, is_saved, _) = tasks.all(
     () => {
-      _ = tasks.race(() => Signal.wait_for_term(), () => reload.run(keys_file, options.max_devices))
+      was_canceled = tasks.cancel_when(
+        () => server.collect(socket, started_at, roster.take()),
+        () => { _ = Signal.wait_for_term() },
+      )
+      if not has_keys { checker.close_outbox() }
+      was_canceled
     },
+    () => {
+      if not has_keys { return true }
+      has_saved_all = saver.pass_on_entries()
+      checker.close_outbox()
+      has_saved_all
+    },
+    () => checker.deliver(peer),
   )
-  if not has_keys { checker.close_outbox() }
-  was_told_to_stop
+
+  if not was_told_to_stop { fail error.other("the socket failed") }
+
+  // Returning would wait for the thread that saves, which may be stuck on the disk.
+  if not is_saved { tasks.quit(0) }
 }

@@ -1,5 +1,6 @@
 // Reads the file of keys again on SIGHUP, and hands a good list to the server, which changes over
-// to it between datagrams.
+// to it between datagrams. This runs on a thread of its own, since even freeing a long list takes
+// long enough to lose scans.
 import cores
 import logging
 import net { Reload }
@@ -8,11 +9,11 @@ import ./keyring { BadKeys, Keyring }
 import ./roster { Changes }
 
 pub type Handover {
-  list: Keyring? = none,     // until the server takes it
-  changes: Changes? = none,  // once it's in force
+  list: Keyring? = none,                // until the server takes it
+  answer: (Changes, Keyring?)? = none,  // with the old list, once the new one is in force
 }
 
-pub shared port Reloads = Handover { offer, take_list, finish, take_changes }
+pub locked port Reloads = Handover { offer, take_list, finish, take_answer }
 
 const finished = tasks.Notify.new()
 
@@ -23,12 +24,17 @@ pub fn Handover.offer(edit self, take list: Keyring) { @list = list }
 pub fn Handover.take_list(edit self) -> Keyring? { @list.take() }
 
 // `_list` is the one that's now in force, for claims to look back at.
-pub fn Handover.finish(edit self, changes: Changes, _list: ProofOnly<Keyring>) {
-  @changes = changes
+pub fn Handover.finish(
+  edit self,
+  changes: Changes,
+  take retired: Keyring?,
+  _list: ProofOnly<Keyring>,
+) {
+  @answer = (changes, retired)
   finished.wake_all()
 }
 
-pub fn Handover.take_changes(edit self) -> Changes? { @changes.take() }
+pub fn Handover.take_answer(edit self) -> (Changes, Keyring?)? { @answer.take() }
 
 // From now on, SIGHUP doesn't end the process, and `run` will see to any that has come.
 pub fn catch_signal() { _ = Reload.wait(-1) }
@@ -73,8 +79,8 @@ fn reload(path: Path, max_keypads: Int, signals_seen: Int) {
   ])
 }
 
-// Returns none if it's canceled. Other threads do the work, since a slow disk or a long file would
-// otherwise be a hold-up, and spoil every keypad's entry.
+// Returns none if it's canceled. Other threads do the work, so that a slow disk or a long file can
+// be given up.
 fn try_load(path: Path, max_keypads: Int, signals_seen: Int) -> Keyring? fails BadKeys {
   // The next signal cancels the read, or one that never ended would stop every later reload.
   file = tasks.cancel_when(
@@ -91,11 +97,13 @@ fn try_load(path: Path, max_keypads: Int, signals_seen: Int) -> Keyring? fails B
 pub fn put_in_force(take list: Keyring) -> Changes? {
   claim Reloads.offer.calls.size == 1
   claim before Reloads.offer(offered) { identical(offered, list) }
-  claim if result is some(changes) { Reloads.take_changes returned some(changes) }
+  claim if result is some(changes) {
+    last Reloads.take_answer returned some((given, _)) and given == changes
+  }
 
   Reloads.offer(list)
   loop {
-    if Reloads.take_changes() is some(changes) { return changes }
+    if Reloads.take_answer() is some((changes, _)) { return changes }
     if finished.wait() is not :woke { return none }
   }
 }

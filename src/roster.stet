@@ -12,8 +12,8 @@ pub data Changes { added: Int = 0, removed: Int = 0, changed: Int = 0 }
 pub type Roster {
   pub readonly keyring: Keyring,
   pub readonly next: Keyring? = none,  // the list that's taking its place
-  old_ids: List<DeviceId> = [],        // those of `keyring` that haven't had their step yet
-  new_ids: List<DeviceId> = [],        // the same, of `next`
+  old_left: Size = 0,  // how many at the start of `keyring` haven't had their step yet
+  new_left: Size = 0,  // the same, of `next`
   changes: Changes = Changes {},
   marks: Marks,  // up to date for the keypads that aren't in the table
   // The list that `keyring` was when it was last whole.
@@ -29,7 +29,11 @@ pub type Roster {
 
   // An old key that has had its step is only in force if the new list has it too.
   claim if @next is some(list) {
-    every id, key in @keyring.keys { @old_ids.has(id) or list.keys.get(id) == key }
+    @old_left <= @keyring.keys.size
+      and @new_left <= list.keys.size
+      and every at in @old_left..@keyring.keys.size {
+        list.keys.get(@keyring.keys.key_at(at)) == @keyring.keys.value_at(at)
+      }
   }
 
 pub fn Roster.new(take keyring: Keyring, take marks: Marks) -> Roster {
@@ -47,8 +51,8 @@ pub fn Roster.begin_change(edit self, take list: Keyring) {
     and identical(@whole, old @whole)
   claim cost.steps() <= 1_000
 
-  @old_ids = @keyring.keys.keys()
-  @new_ids = list.keys.keys()
+  @old_left = @keyring.keys.size
+  @new_left = list.keys.size
   @next = list
 }
 
@@ -58,7 +62,7 @@ pub type Step =
   | nothing
   | shut_out(DeviceId, Fingerprint)  // This key is no longer accepted.
   | resume(DeviceId, Mark)           // This keypad is about to be let in, and was heard before.
-  | finished(Changes)
+  | finished(Changes, Keyring?)      // This is what's left of the old list, which is slow to free.
 
 // Returns none unless the list is changing.
 pub fn Roster.step(edit self) -> Step? {
@@ -69,7 +73,7 @@ pub fn Roster.step(edit self) -> Step? {
   claim never frees
 
   // Once it's finished, the new list is in force, whole.
-  claim if result is some(:finished(_)) {
+  claim if result is some(:finished(_, _)) {
     identical(old @next, @keyring) and @next is none
   } else {
     identical(@next, old @next) and identical(@whole, old @whole)
@@ -81,7 +85,8 @@ pub fn Roster.step(edit self) -> Step? {
       == if result is some(:shut_out(gone, _)) and gone == id { none } else { key }
   }
 
-  claim result is some(:finished(_)) or every id, _ in @keyring.keys { (old @keyring).keys.has(id) }
+  claim result is some(:finished(_, _))
+    or every id, _ in @keyring.keys { (old @keyring).keys.has(id) }
 
   // A keypad whose id and key are the same is neither shut out nor resumed.
   claim if result is some(:shut_out(id, keypad)) {
@@ -99,22 +104,27 @@ pub fn Roster.step(edit self) -> Step? {
   }
 
   list = try @next
-  if @old_ids.pop() is some(id) {
+  if @old_left > 0 {
+    // This goes backward, since a removal fills its gap from the end.
+    @old_left -= 1
+    id = @keyring.keys.key_at(@old_left)
     if list.keys.get(id) == @keyring.keys.get(id) { return :nothing }
     key = @keyring.remove(id) else panic("each old id has one step")
     if list.keys.has(id) { @changes.changed += 1 } else { @changes.removed += 1 }
     return :shut_out(id, state.fingerprint(id, key))
   }
 
-  if @new_ids.pop() is some(id) {
+  if @new_left > 0 {
+    @new_left -= 1
+    id = list.keys.key_at(@new_left)
     if @keyring.keys.has(id) { return :nothing }
     return :resume(id, @marks.get(state.fingerprint(id, list.keys[id])) else return :nothing)
   }
 
   @changes.added = list.keys.size - @keyring.keys.size - @changes.changed
-  @keyring = try @next.take()
+  if edit @next is some(incoming) { swap(edit @keyring, edit incoming) }
   @whole = proof_only(@keyring)
-  :finished(replace(edit @changes, Changes {}))
+  :finished(replace(edit @changes, Changes {}), @next.take())
 }
 
 // Call this with the mark of a keypad that's been shut out, in case its key comes back.

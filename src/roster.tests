@@ -9,12 +9,18 @@ fn keypad(id: DeviceId, first: u8) -> Fingerprint {
   state.fingerprint(id, list_of([(id, first)]).keys[id])
 }
 
-// Returns the steps that call for anything.
+fn finished(changes: Changes) -> Step { :finished(changes, list_of([(0, 0)])) }
+
+// Returns the steps that call for anything, with the last one's old list left out.
 fn Roster.change_to(edit self, keypads: [(DeviceId, u8)]) -> List<Step> {
   @begin_change(list_of(keypads))
   var steps = List<Step>()
   while @step() is some(step) {
-    if step is not :nothing { steps.push(step) }
+    match step {
+      :nothing => {}
+      :finished(changes, _) => steps.push(finished(changes))
+      else => steps.push(step)
+    }
   }
 
   expect @keyring.keys == list_of(keypads).keys
@@ -23,7 +29,7 @@ fn Roster.change_to(edit self, keypads: [(DeviceId, u8)]) -> List<Step> {
 
 test "the same keypads in another order change nothing" {
   var roster = Roster.new(list_of([(17, 0), (23, 32)]), Marks.new())
-  expect roster.change_to([(23, 32), (17, 0)]) == [:finished(Changes {})]
+  expect roster.change_to([(23, 32), (17, 0)]) == [finished(Changes {})]
 }
 
 test "keypads that swap their keys have both changed" {
@@ -31,7 +37,7 @@ test "keypads that swap their keys have both changed" {
   expect roster.change_to([(17, 32), (23, 0)]) == [
     :shut_out(23, keypad(23, 32)),
     :shut_out(17, keypad(17, 0)),
-    :finished(Changes { changed: 2 }),
+    finished(Changes { changed: 2 }),
   ]
 }
 
@@ -44,12 +50,12 @@ test "a keypad resumes from its own id and key's latest mark, once the others ha
   expect roster.change_to([(23, 32)]) == [
     :shut_out(17, keypad(17, 0)),
     :resume(23, saved),
-    :finished(Changes { added: 1, removed: 1 }),
+    finished(Changes { added: 1, removed: 1 }),
   ]
 
   roster.remember(keypad(23, 32), later)
   expect roster.change_to([(23, 64), (31, 32)])
-    == [:shut_out(23, keypad(23, 32)), :finished(Changes { added: 1, changed: 1 })]
+    == [:shut_out(23, keypad(23, 32)), finished(Changes { added: 1, changed: 1 })]
   expect roster.change_to([(23, 32), (31, 0)]).has(:resume(23, later))
 }
 
@@ -81,7 +87,7 @@ test "the counts and the steps agree with a plain comparison" (lists: List<[List
     }
 
     steps = roster.change_to(keypads_of(after))
-    expect steps.last() == :finished(changes)
+    expect steps.last() == finished(changes)
     expect steps.filter_map(step => if step is :shut_out(id, _) { id } else { none }).sorted()
       == leaving
     before = after

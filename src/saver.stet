@@ -26,7 +26,7 @@ pub type Backlog {
   give_up_at: MonotonicTime? = none,          // set once nothing more will be added
 }
 
-pub shared port Unsaved = Backlog {
+pub locked port Unsaved = Backlog {
   add,
   close,
   begin_save,
@@ -131,20 +131,9 @@ pub fn Backlog.time_left(self, now: MonotonicTime) -> Duration {
   (@give_up_at else return forever) - now
 }
 
-// Returns once the backlog is closed and every mark is saved, or its time is up. `marks` is what
-// the folder has. Only main's own task may call this.
-pub fn run(folder: Path, edit marks: Marks) {
-  tasks.cancel_when(
-    () => {
-      save_marks(folder, edit marks)
-      _ = tasks.sleep(forever)
-    },
-    () => { _ = pass_on_entries() },
-  )
-}
-
-// Returns once the backlog is closed and every mark is saved, or it's canceled.
-fn save_marks(folder: Path, edit marks: Marks) {
+// Returns once the backlog is closed and every mark is saved, or it's canceled. `marks` is what the
+// folder has. This needs a thread of its own.
+pub fn save_marks(folder: Path, take marks: Marks) {
   // A save only counts once it has succeeded, and only for what the backlog had before it began.
   claim before Unsaved.finish_save() {
     last Unsaved.begin_save returned _
@@ -174,7 +163,7 @@ fn save_marks(folder: Path, edit marks: Marks) {
 
 // Moves entries to the outbox as they're saved, and drops them on time while the disk fails or
 // stalls. Returns true once the backlog is closed and every mark is saved, or else false.
-fn pass_on_entries() -> Bool {
+pub fn pass_on_entries() -> Bool {
   claim before checker.submit(entry) { last Unsaved.take_saved returned saved and saved.has(entry) }
 
   // It only ends with marks unsaved if it has logged that.

@@ -34,9 +34,9 @@ fn end_entry(device: DeviceId, sequence: u32, digits: Str) {
 // Runs `producer` beside the saver, and returns the PINs that reached the outbox.
 fn passed_on(producer: concurrent fn()) -> List<Pin> {
   io.make_folders("state")
-  var marks = state.load("state")
   _ = tasks.all(
-    () => run("state", edit marks),
+    () => save_marks("state", state.load("state")),
+    () => { expect pass_on_entries() },
     () => {
       producer()
       Unsaved.close(Clock.monotonic())

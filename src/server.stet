@@ -63,13 +63,13 @@ pub fn collect(socket: net.Socket, started_at: MonotonicTime, take roster: Roste
 
   // A reload finishes with the list that was offered. It only takes a keypad out of the table if
   // that list lacks its key, and only once the table has said that no entry is overdue.
-  claim before Reloads.finish(_, list) {
+  claim before Reloads.finish(_, _, list) {
     last Reloads.take_list returned some(offered) and identical(list, offered)
   }
 
   claim before Devices.remove(id) {
     roster is some(first)
-      and if last Reloads.finish(_, list) returned _ {
+      and if last Reloads.finish(_, _, list) returned _ {
         is_leaving(id, list)
       } else {
         is_leaving(id, first.keyring)
@@ -154,7 +154,7 @@ pub fn collect(socket: net.Socket, started_at: MonotonicTime, take roster: Roste
 spec fn are_in_force(keys: read Keyring?, first: read Keyring?) -> Bool {
   (keys is none) == (first is none)
     and if keys is some(accepted) and first is some(original) {
-      if last Reloads.finish(_, list) returned _ {
+      if last Reloads.finish(_, _, list) returned _ {
         is_kept_of(accepted, list)
       } else {
         is_kept_of(accepted, original)
@@ -175,7 +175,7 @@ spec fn is_leaving(id: DeviceId, list: Keyring) -> Bool {
 }
 
 spec fn is_up_to_date(roster: Roster, first: Keyring) -> Bool {
-  (if last Reloads.finish(_, list) returned _ {
+  (if last Reloads.finish(_, _, list) returned _ {
     identical(roster.whole, list)
   } else {
     identical(roster.whole, first)
@@ -406,7 +406,7 @@ fn pass_on(
 
 // Does nothing unless a new list has been offered, or is being changed to.
 fn advance_reload(edit warnings: Warnings, edit roster: Roster, steps: Int, now: MonotonicTime) {
-  claim if last Reloads.finish(_, list) returned _ {
+  claim if last Reloads.finish(_, _, list) returned _ {
     identical(roster.whole, list) and not roster.is_changing()
   } else {
     identical(roster.whole, old roster.whole)
@@ -431,7 +431,7 @@ fn advance_reload(edit warnings: Warnings, edit roster: Roster, steps: Int, now:
       :nothing => {}
       :shut_out(device, keypad) => shut_out(edit warnings, edit roster, device, keypad, now)
       :resume(device, mark) => Devices.resume(device, mark, now)
-      :finished(changes) => return Reloads.finish(changes, roster.whole)
+      :finished(changes, retired) => return Reloads.finish(changes, retired, roster.whole)
     }
   }
 }

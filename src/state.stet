@@ -30,7 +30,8 @@ pub fn Marks.put(edit self, keypad: Fingerprint, mark: Mark) {
 
 // The message is unlike any datagram's, so this is no use for making a seal or reading a bitmap.
 pub fn fingerprint(id: DeviceId, key: SecretKey) -> Fingerprint {
-  hmac = key.hmac(concat(["state", id.be_bytes()]))
+  [a, b, c, d] = id.be_bytes()
+  hmac = key.hmac(['s', 't', 'a', 't', 'e', a, b, c, d])
   var start: Fingerprint = [0; 16]
   for at in 0..start.size { start[at] = hmac[at] }
   start
@@ -62,11 +63,7 @@ pub fn load(folder: Path) -> Marks {
   decode(file) else fail error.other("the state in {folder.display()} is damaged")
 }
 
-// The marks survive a power cut once this returns. Only main's own task may call it.
+// The marks survive a power cut once this returns. It can block its core, as it renames the file.
 pub fn save(folder: Path, marks: Marks) {
-  // `without_blocking` lets a shutdown give up on a disk that hangs. But it still renames the file
-  // on its own core, so that mustn't be the one that reads scans.
-  cores.each(2, core => if core == 1 {
-    cores.without_blocking(() => io.save("{folder}/marks", encode(marks)))
-  })
+  cores.without_blocking(() => io.save("{folder}/marks", encode(marks)))
 }
