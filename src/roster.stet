@@ -3,6 +3,7 @@
 import cost
 import ./device { Mark }
 import ./keyring { Keyring }
+import ./mark_table { MarkTable }
 import ./state { Fingerprint, Marks }
 import ./wire { DeviceId }
 
@@ -15,7 +16,7 @@ pub type Roster {
   old_left: Size = 0,  // how many at the start of `keyring` haven't had their step yet
   new_left: Size = 0,  // the same, of `next`
   changes: Changes = Changes {},
-  marks: Marks,  // up to date for the keypads that aren't in the table
+  marks: MarkTable,  // up to date for the keypads that aren't in the table
   // The list that `keyring` was when it was last whole.
   pub readonly whole: ProofOnly<Keyring>,
 }
@@ -36,10 +37,10 @@ pub type Roster {
       }
   }
 
-pub fn Roster.new(take keyring: Keyring, take marks: Marks) -> Roster {
+pub fn Roster.new(take keyring: Keyring, marks: Marks) -> Roster {
   claim identical(result.keyring, keyring) and not result.is_changing()
 
-  Roster { whole: proof_only(keyring), keyring, marks }
+  Roster { whole: proof_only(keyring), keyring, marks: MarkTable.of(marks) }
 }
 
 pub fn Roster.is_changing(self) -> Bool { @next is not none }

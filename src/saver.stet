@@ -3,6 +3,7 @@
 import tasks
 import ./checker { Completed }
 import ./device { Mark }
+import ./mark_table { MarkTable }
 import ./state { Fingerprint, Marks }
 import ./warnings { Warnings }
 import ./wire { DeviceId }
@@ -18,12 +19,12 @@ pub data Ended { keypad: Fingerprint, mark: Mark, entry: Completed? }
 
 // It only keeps each keypad's latest mark, so it needs no limit on those.
 pub type Backlog {
-  new_marks: Map<Fingerprint, Mark> = Map(),  // those that came since the latest save began
-  queued: List<Completed> = [],               // their entries
-  is_saving: Bool = false,                    // whether that save has yet to succeed
-  covered: List<Completed> = [],              // the entries that it would let through
-  saved: List<Completed> = [],                // those whose marks are on the disk
-  give_up_at: MonotonicTime? = none,          // set once nothing more will be added
+  new_marks: MarkTable = MarkTable.new(),  // those that came since the latest save began
+  queued: List<Completed> = [],            // their entries
+  is_saving: Bool = false,                 // whether that save has yet to succeed
+  covered: List<Completed> = [],           // the entries that it would let through
+  saved: List<Completed> = [],             // those whose marks are on the disk
+  give_up_at: MonotonicTime? = none,       // set once nothing more will be added
 }
 
 pub locked port Unsaved = Backlog {
@@ -75,13 +76,13 @@ pub fn Backlog.close(edit self, stopped_at: MonotonicTime) {
 }
 
 // Returns the marks that a save needs, besides those of earlier calls, to cover every entry so far.
-pub fn Backlog.begin_save(edit self) -> Map<Fingerprint, Mark> {
+pub fn Backlog.begin_save(edit self) -> MarkTable {
   claim identical(result, old @new_marks) and @has_unsaved_marks()
   claim @covered == old @covered + old @queued and @queued.is_empty() and @saved == old @saved
 
   @is_saving = true
   @covered.append(replace(edit @queued, []))
-  replace(edit @new_marks, Map())
+  replace(edit @new_marks, MarkTable.new())
 }
 
 pub fn Backlog.finish_save(edit self) {
@@ -148,7 +149,7 @@ pub fn save_marks(folder: Path, take marks: Marks) {
   var warnings = Warnings.new()
   while wakes_saving.wait_until(() => Unsaved.has_unsaved_marks() or Unsaved.is_done())
       and not Unsaved.is_done() {
-    for keypad, mark in Unsaved.begin_save() { marks.put(keypad, mark) }
+    Unsaved.begin_save().copy_to(edit marks)
 
     // A save has no time limit. One that was abandoned could still finish, and undo the next.
     state.save(folder, marks) catch e {

@@ -15,7 +15,7 @@ const checksum_size = 32
 pub type Fingerprint = [u8; 16]
 
 // Marks are never removed, since a key that has left the list may come back.
-pub type Marks { by_keypad: Map<Fingerprint, Mark> = Map() }
+pub type Marks { pub readonly by_keypad: Map<Fingerprint, Mark> = Map() }
 Marks is Bytes
 
 pub fn Marks.new() -> Marks { Marks {} }

@@ -1,0 +1,41 @@
+// Marks by keypad, for the core that reads scans. A single Map of a million stops that core for
+// 20 ms when it grows, so this has 256, and fingerprints spread evenly over them.
+import ./device { Mark }
+import ./state { Fingerprint, Marks }
+
+pub type MarkTable { parts: List<Map<Fingerprint, Mark>> }
+  claim @parts.size == 256
+
+pub fn MarkTable.new() -> MarkTable {
+  claim every keypad: Fingerprint { result.get(keypad) is none }
+
+  MarkTable { parts: List.filled(256, Map<Fingerprint, Mark>()) }
+}
+
+pub fn MarkTable.of(marks: Marks) -> MarkTable {
+  var table = MarkTable.new()
+  for keypad, mark in marks.by_keypad { table.put(keypad, mark) }
+  table
+}
+
+pub fn MarkTable.is_empty(self) -> Bool {
+  claim every keypad: Fingerprint { not result or @get(keypad) is none }
+
+  @parts.all(part => part.is_empty())
+}
+
+pub fn MarkTable.get(self, keypad: Fingerprint) -> Mark? { @parts[keypad[0]].get(keypad) }
+
+pub fn MarkTable.put(edit self, keypad: Fingerprint, mark: Mark) {
+  claim every other: Fingerprint {
+    @get(other) == if other == keypad { mark } else { (old self).get(other) }
+  }
+
+  @parts[keypad[0]].put(keypad, mark)
+}
+
+pub fn MarkTable.copy_to(self, edit marks: Marks) {
+  for part in @parts {
+    for keypad, mark in part { marks.put(keypad, mark) }
+  }
+}
