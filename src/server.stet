@@ -18,10 +18,12 @@ import ./wire { DeviceId }
 // 65,536, `Udp.receive_now` would switch the socket to receiving in bursts.
 const max_datagram_size = 65_535
 
-// How many keypads a reload gets through between two reads of the socket. Scans come first, but a
-// flood mustn't keep a stolen keypad on the list.
-const reload_steps_when_idle = 256
-const reload_steps_when_busy = 4
+// A reload takes short turns between reads of the socket. Scans come first, so it gets one when the
+// socket is empty. But a flood mustn't keep a stolen keypad on the list, so it gets one anyway
+// after this many datagrams in a row.
+const max_reads_between_turns = 32
+const max_turn_time = 20us
+const max_steps_in_turn = 256
 
 // allow(slow-guard): `resume` only searches one of the table's buckets.
 pub shared port Devices = Collector {
@@ -76,7 +78,7 @@ pub fn collect(socket: net.Socket, started_at: MonotonicTime, take roster: Roste
       }
   }
 
-  claim before advance_reload(_, _, _, now) { last Devices.time_out(now) returned none }
+  claim before advance_reload(_, _, now) { last Devices.time_out(now) returned none }
 
   claim never uses Udp except [receive_datagram]
 
@@ -111,7 +113,7 @@ pub fn collect(socket: net.Socket, started_at: MonotonicTime, take roster: Roste
   claim never uses Log except [Warnings.log]
 
   var warnings = Warnings.new(), hold_ups = HoldUps.new(started_at), datagram = List<u8>()
-  var has_failed = false
+  var has_failed = false, reads_since_turn = 0
   datagram.reserve(max_datagram_size + 1)
   loop {
     invariant (roster is none) == (old roster is none)
@@ -140,9 +142,13 @@ pub fn collect(socket: net.Socket, started_at: MonotonicTime, take roster: Roste
       }
     }
 
-    if edit roster is some(listed) {
-      steps = if received is :datagram(_) { reload_steps_when_busy } else { reload_steps_when_idle }
-      advance_reload(edit warnings, edit listed, steps, now.steady)
+    if is_reloading
+        and received is :datagram(_)
+        and reads_since_turn + 1 < max_reads_between_turns {
+      reads_since_turn += 1
+    } else if edit roster is some(listed) {
+      reads_since_turn = 0
+      advance_reload(edit warnings, edit listed, now.steady)
     }
   }
 
@@ -405,7 +411,7 @@ fn pass_on(
 }
 
 // Does nothing unless a new list has been offered, or is being changed to.
-fn advance_reload(edit warnings: Warnings, edit roster: Roster, steps: Int, now: MonotonicTime) {
+fn advance_reload(edit warnings: Warnings, edit roster: Roster, now: MonotonicTime) {
   claim if last Reloads.finish(_, _, list) returned _ {
     identical(roster.whole, list) and not roster.is_changing()
   } else {
@@ -423,7 +429,7 @@ fn advance_reload(edit warnings: Warnings, edit roster: Roster, steps: Int, now:
 
   if not roster.is_changing() { roster.begin_change(Reloads.take_list() else return) }
   spec target = roster.next
-  for _ in 0..steps {
+  for _ in 0..max_steps_in_turn {
     invariant identical(roster.next, target) and identical(roster.whole, old roster.whole)
     invariant Reloads.finish never called
 
@@ -433,6 +439,8 @@ fn advance_reload(edit warnings: Warnings, edit roster: Roster, steps: Int, now:
       :resume(device, mark) => Devices.resume(device, mark, now)
       :finished(changes, retired) => return Reloads.finish(changes, retired, roster.whole)
     }
+
+    if Clock.monotonic() - now >= max_turn_time { return }
   }
 }
 

@@ -372,3 +372,19 @@ test "keypads that take the place of others in a full table evict nobody"
   expect Unsaved.add.calls.map(call => call.args.ended).map(ended => ended.entry?.pin) == [Pin("5")]
   expect Log.lines.is_empty()
 }
+
+test "a reload lets waiting scans go first, but doesn't wait for the end of a flood" {
+  Network.set_faults(fake_net.no_faults)
+  socket = net.listen_udp("127.0.0.1", 8090)
+  others = List.filled_by(600, at => "{100 + at} {(0xabc000 + at).hex(64)}\n").join("")
+  listed = Roster.new(keyring.parse(lines_for([1]) + others, 601), state.Marks.new())
+  play(List.filled_by(200, at => Step { ..sealed_press(1, u32(at), ""), after_ms: 0 }))
+  Reloads.offer(keyring.parse(lines_for([2]), 1))
+  _ = tasks.cancel_when(
+    () => collect(socket, Clock.monotonic(), listed),
+    () => { _ = tasks.sleep(100ms) },
+  )
+
+  // Keypad 1 is shut out last, in the third turn.
+  expect Devices.receive.calls.size == 1 + 2 * 32 and Reloads.finish called
+}
