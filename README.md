@@ -17,7 +17,9 @@ keypad = socket.socket(type=socket.SOCK_DGRAM)
 scans = [b for key in "1234#" for b in [1 << "123456789*0#".index(key)] * 3 + [0] * 3]
 for sequence, bitmap in enumerate(scans):
     keypad.sendto(struct.pack(">4sIIH", b"KPD1", 17, sequence, bitmap), ("127.0.0.1", 7000))
-for line in checker.accept()[0].makefile():
+with checker.accept()[0] as connection, connection.makefile() as received:
+    lines = received.readlines()
+for line in lines:
     if line.endswith("\n"):
         device, digits, expiry, ending = line.split()
         if time.time() * 1000 <= int(expiry):
@@ -117,7 +119,7 @@ If the collector is held up, as when its process is stopped, it can't know when 
 **The limit is 750 ms** between two of the collector's checks, which it makes at least every 100 ms. So a longer hold-up always counts, even while it's idle. One of under half a second never does, and nor does a time without traffic.
 
 ## The checker
-The collector connects over TCP, writes a line for each waiting entry, and shuts down its side. The checker should read to the end, act only on whole lines, and close. Any reply is ignored, and a connection may carry no lines.
+The collector connects over TCP, writes a line for each waiting entry, and shuts down its side. **The checker should read to the end and close, and only then act,** on whole lines alone. Any reply is ignored, and a connection may carry no lines.
 
     17 1234 1799314497250 pound
     23 0042 1799314498003 timeout
@@ -125,6 +127,8 @@ The collector connects over TCP, writes a line for each waiting entry, and shuts
 A line has the device, the digits, an expiry and what ended the entry. The expiry is the moment when the entry is 5 seconds old, in whole milliseconds since 1970 UTC, by the collector's wall clock. Waiting for the checker doesn't put it off.
 
 **The checker has to refuse a line after its expiry, and the two machines' clocks have to agree.** Otherwise a door can open after the person has gone, since a line that has reached the checker's machine can't be taken back, however late the checker reads it.
+
+**The checker has one second to read a connection and close it,** from when it opens, however many lines it carries. Later entries wait meanwhile. Past that, the collector logs `the checker may have missed entries`, whether or not it did, and closes the connection as soon as the checker's machine has every line. A checker that's still replying then gets a broken pipe, and can lose the lines that it hasn't handled. They aren't sent again.
 
 A checker that takes up to 3 seconds to connect to, or that's down and comes back, gets each entry that's still in time when the connection opens. While entries wait, the collector begins an attempt every 250 ms, gives each 5 seconds, and uses the first that opens.
 

@@ -180,6 +180,16 @@ test "a checker that echoes an entry and stays connected is left, and its reply 
   expect Log.lines == List.filled(2, maybe_missed("the peer timed out"))
 }
 
+test "a checker has one second to close its connection" {
+  (linger_ms, logged) = each((950, 0), (1_050, 2))
+  expect lines_received(
+    Server { port: checker_port },
+    linger_ms: linger_ms,
+    producer: two_entries_apart,
+  ) == both_lines
+  expect Log.lines == List.filled(logged, maybe_missed("the peer timed out"))
+}
+
 test "a full outbox refuses an entry" {
   for _ in 0..outbox_size { submit_pin(1, "1") }
   expect not submit(just_ended(2, "2"))
