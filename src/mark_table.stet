@@ -5,6 +5,9 @@ import ./state { Fingerprint, Marks }
 
 pub type MarkTable { parts: List<Map<Fingerprint, Mark>> }
   claim @parts.size == 256
+  claim every at, part in @parts {
+    every keypad, _ in part { keypad[0] == at }
+  }
 
 pub fn MarkTable.new() -> MarkTable {
   claim every keypad: Fingerprint { result.get(keypad) is none }
@@ -35,7 +38,20 @@ pub fn MarkTable.put(edit self, keypad: Fingerprint, mark: Mark) {
 }
 
 pub fn MarkTable.copy_to(self, edit marks: Marks) {
-  for part in @parts {
+  claim every keypad: Fingerprint {
+    marks.get(keypad) == (@get(keypad) else (old marks).get(keypad))
+  }
+
+  for at, part in @parts {
+    invariant every keypad: Fingerprint {
+      marks.get(keypad)
+        == if keypad[0] < at {
+          @get(keypad) else (old marks).get(keypad)
+        } else {
+          (old marks).get(keypad)
+        }
+    }
+
     for keypad, mark in part { marks.put(keypad, mark) }
   }
 }

@@ -143,6 +143,13 @@ pub fn save_marks(folder: Path, take marks: Marks) {
       }
   }
 
+  // Each save has the marks that it took from the backlog.
+  claim before state.save(_, saved) {
+    last Unsaved.begin_save returned taken and every keypad: Fingerprint {
+      taken.get(keypad) is none or saved.get(keypad) == taken.get(keypad)
+    }
+  }
+
   // Every line that's logged is held to its kind's limit.
   claim never uses Log except [Warnings.log]
 
