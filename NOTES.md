@@ -1,7 +1,7 @@
 # Notes
 
 ## Open questions
-- **Should every entry that a reload drops have its own line in the log?** They're held to the same limit as other dropped entries. So if one reload shuts out over 100 keypads in mid-entry, only about the first 100 are named. The reload's own line is never skipped.
+None.
 
 ## Rules that must always hold
 1. A stale or repeated datagram changes nothing, so a keypad's state never rolls back.
@@ -20,6 +20,7 @@
 14. A FILE that's refused changes nothing but the log.
 15. A reload never disturbs a keypad whose id and key are the same.
 16. With `--keys`, the end of an entry that's dropped or cleared is saved as soon as the disk allows. After that, no recording brings any of it back.
+17. A slow or failing disk never holds up scans, and idle keypads cause no new marks.
 
 ## Other rules
 - The debounce count is of accepted scans. A lost datagram neither counts nor starts the count again. So a bouncing key counts if its open scans are lost or late, and `1123` arrives as `123` if the release between the 1s is lost.
@@ -39,9 +40,10 @@
 - An entry that both a hold-up and a reboot have spoiled is logged with the later one.
 - DIR knows a keypad by its id and key together, and keeps a record for each such pair that has ever ended an entry.
 - A mark doesn't count `*` or `#` as a held key, so neither hides the first press after a restart.
-- A save that fails is tried again every 250 ms until it works, whether or not any entry still waits for it. Up to 65,536 PINs queue for the next save. A further one is dropped, and logged, and its end is saved all the same.
+- Up to 65,536 PINs queue for the next save. A further one is dropped, and logged, and its end is saved all the same.
 - A DIR without its file is taken for a new one.
 - A reload takes effect between the signal and its line in the log. Keypads that are removed or changed are shut out one at a time, and then the new keys are all let in together.
 - SIGHUPs that come during the start, or during a reload, cause one more reload after it. If FILE was still being read, that read is given up, so the two share one line in the log. One that comes during a shutdown does nothing.
 - An entry whose timeout had passed when its keypad was shut out has ended, even if the collector hadn't noticed yet. An unfinished one is logged as dropped by the reload, even if it was spoiled or too long.
+- Entries that a reload drops are held to the log's limit. So if it shuts out over 100 keypads in mid-entry, only about the first 100 are named.
 - A keypad that's shut out is remembered by its last accepted datagram until the collector stops, even if that didn't end an entry. So if it's put back with the same key, what was stale is still stale.

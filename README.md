@@ -96,7 +96,7 @@ And this shuts out keypad 23:
 
 - A keypad whose id and key are the same notices nothing, and its entry goes on.
 - One that's removed, or whose key is changed, loses its unfinished entry, which is logged with its device. An entry that had already ended is still delivered.
-- A reload usually takes up to 0.1 s, and scans are read meanwhile. With a million keypads it takes a second or two, and up to about 350 MB more.
+- A reload usually takes up to 0.1 s. With a million keypads it takes a second or two, or about 5 s if they're all shut out in mid-entry, and up to about 350 MB more. Scans come first, so a flood slows it down, though it still finishes.
 
 ### Reboots
 **A keypad must raise its boot count at every start, and before it has sent 2³¹ datagrams under one count.** Under one count, it numbers its datagrams one after another. A keypad that breaks this can be ignored, or have its datagrams replayed or read.
@@ -104,8 +104,10 @@ And this shuts out keypad 23:
 - A rise is logged, and spoils that keypad's unfinished entry, as a hold-up does. Otherwise it's like a gap in the numbers, so a key that's held across it counts once.
 
 ### Restarts
-When an entry ends, the collector saves its keypad's *mark* in the state folder, which it creates if it's missing. A mark is the boot count and number of the last datagram that had been accepted, and whether a key was still held. The entry only goes to the checker once that's on the disk. So its datagrams stay stale after a restart, even after a kill or a power cut.
-- An entry whose mark can't be saved within its 5 seconds is dropped, and logged. A slow disk doesn't hold up scans, or put off an expiry. Idle keypads cause no writes.
+When an entry ends, the collector saves its keypad's *mark* in the state folder, which it creates if it's missing. A mark is the boot count and number of the last datagram that had been accepted, and whether a digit's key was still held. The entry only goes to the checker once that's on the disk. So its datagrams stay stale after a restart, even after a kill or a power cut.
+- An entry that gives no PIN has its mark saved too, whether it was cleared, spoiled, too long, or dropped by a reload or a stop. A `*` or `#` with no digits before it causes no new mark, and nor does an idle keypad.
+- A save that fails is logged, and tried again every 250 ms for as long as it takes. An entry whose mark can't be saved within its 5 seconds is dropped, and logged, and its mark is still saved when the disk allows. A slow disk doesn't hold up scans, or put off an expiry.
+- SIGTERM waits at most 5 seconds for every mark to be saved. If that fails, it logs `couldn't save the state before stopping`, and still exits with 0.
 - State that's damaged, or in use by another collector, stops the start with exit code 1. What a kill or a power cut leaves isn't damage.
 - The folder holds no digits or keys. Its one file takes about 30 bytes for each key that has been used, and is rewritten for each batch of entries.
 - A replaced keypad gets a new key, and starts afresh under its old id. Taking a line out of the file, or changing its key, and later putting it back forgets nothing, whether by a restart or a reload.
@@ -136,12 +138,12 @@ A line is sent at most once. An entry that can't be sent within 5 seconds is dro
 
 ## Limits
 With `--keys`:
-- **Datagrams after a keypad's mark may be accepted again after a restart, until a newer one arrives.** So a recording can then give the checker an entry that it never got, such as one that was typed while the collector was down, or all or the end of one that was dropped before its mark was saved. And a key that bounced while it was held past its timeout can count again, if the replay leaves out the scans between the bounces.
-- If a keypad's last entry timed out with a key held, a press that's under way at its very first scans after a restart doesn't count. The same goes for a keypad that was shut out with a key held, and is put back.
+- **Datagrams after a keypad's mark may be accepted again after a restart, until a newer one arrives.** So a recording can then give the checker an entry that it never got, such as one that was typed while the collector was down, or all or part of one whose mark was never saved. That can happen if the collector is killed or loses power while the entry is unfinished or waits for the disk, or if the disk never recovers before a stop. And a key that bounced while it was held past its timeout can count again, if the replay leaves out the scans between the bounces.
+- If a keypad's last entry timed out with a key held, a press that's under way at its very first scans after a restart doesn't count. The same goes for one whose entry a stop dropped with a key held, and for one that was shut out with a key held and is put back.
 - What a keypad sent while it was off the list can be replayed if it's put back with the same key, until a newer datagram arrives. So give a keypad that was stolen a new key.
 - If a keypad is let in partway through a PIN, the end of that PIN arrives alone.
 - Deleting the state, or restoring an old copy, lets old datagrams be replayed. If it's lost or damaged, give every keypad a new key before you start afresh.
-- Someone who can hold back a keypad's datagrams can deliver them late, and a flood can still crowd them out. The lines to the checker aren't sealed.
+- Someone who can hold back a keypad's datagrams can deliver them late. The lines to the checker aren't sealed.
 
 Without it:
 - A keypad has to keep its count across a reboot. One that restarts at 0 is ignored until it passes its old number, is evicted, or the collector restarts.
@@ -149,11 +151,11 @@ Without it:
 - Datagrams aren't authenticated. Anyone who can reach the port can type as any keypad, lock one out with a number far ahead, or evict it by sending a table's worth of ids between two of its scans.
 
 Either way:
-- Scans that are lost in a hold-up, when the socket's buffer fills, spoil nothing. So the end of a PIN can arrive alone.
+- **Scans that the socket can't hold are lost, and spoil nothing. So a short pause or a flood can change a PIN, with nothing logged:** `1234` can arrive as `124`, `12334` or just its end, and two entries can arrive as one. The pause can be far too short to be a hold-up, such as 0.1 s with 200 busy keypads, and the flood needs no key. Listen on a fixed port, since port 0 gets a smaller buffer.
 - A suspend of the whole machine isn't a hold-up if the steady clock misses it, as it does on Linux. An unfinished entry goes on afterward, and one that was waiting is sent with its old expiry.
 
 ## What's proved
-The *table* holds each keypad's state. An entry that ends goes from there to the *outbox*, where it waits for the checker. With `--keys`, it first waits in the *saver* until its mark is on the disk. The outbox and the saver refuse what they're *offered* when they're full. No proof says that an entry reaches the checker, or that a mark reaches the disk.
+The *table* holds each keypad's state. An entry that ends goes from there to the *outbox*, where it waits for the checker. With `--keys`, it first waits in the *saver* until its mark is on the disk. The outbox and the saver refuse an entry that they're *offered* when they're full. No proof says that an entry reaches the checker, or that a mark reaches the disk.
 
 Of the table:
 - For a device in the table, a scan is stale exactly when its boot count is lower, or is equal and its number isn't newer, and a stale scan changes nothing.
@@ -161,6 +163,7 @@ Of the table:
 - A bitmap with several keys closed leaves the entry as it was.
 - An entry never holds more than the maximum. The PIN that it gives is every digit pressed since it began, in order, and it gives none if there were too many.
 - An entry is spoiled exactly when it had begun as the table was told of a hold-up or its keypad's boot count rose, or a scan that waited pressed one of its digits or its pound. It stays so until it ends or is cleared, and never gives a PIN. Otherwise a scan that waited counts like any other.
+- A scan never takes away an entry's digits, as `*` and `#` do, without the table reporting that the entry has ended.
 - The table never grows past its size, or holds an id twice. Only a new device evicts, only from a full table, and no device has been silent for longer than the one that goes. The newcomer inherits no keys or digits. Apart from that, a scan touches only its own device.
 - Only a press puts off an entry's timeout. When the table is asked for entries that have timed out, it gives none early, and leaves none that's due. The device loses its digits, and keeps its number, its held keys and its length of silence.
 - Each id is in the bucket that its SipHash picks, under a key of 16 bytes that the run drew at random. There's a bucket for each device that the table can hold. That SipHash then spreads out chosen ids is only tested.
@@ -173,11 +176,15 @@ Of the server around it:
 - The table gets a datagram's scan once. It first gives up every overdue entry, by a time that was read after the datagram came, so a late press begins a new entry.
 - Over a second between two of the server's checks is a hold-up, and under 600 ms isn't. The table is told of it before it gives up another entry or gets another scan. From then on, scans count as having waited until the socket is found empty, or more have been read than 2 MiB can hold.
 - Each PIN that the table gives is offered once, with its device and what ended it, and no other PIN is. Without `--keys` it's offered to the outbox. With `--keys` it's offered to the saver, along with its keypad's mark, under that keypad's current key.
+- With `--keys`, the saver is offered the mark of each entry that the table reports as ended, even if it gave no PIN. When the server stops reading datagrams, it's also offered the mark of each that's unfinished, and no PIN.
+- The saver never refuses a mark, and only other PINs can crowd out a PIN.
 - A file that a reload refuses changes nothing. The `reloaded` line is only logged once the server has answered that the reload is done. That the file's list reaches the server unchanged, and that the answer is for that list, is only tested.
 - Datagrams are checked against the keys of the latest reload to finish, or else the ones that the server began with. While a reload is under way, no key is added, and only those that the new list lacks are dropped.
-- A reload never shuts out a keypad whose id and key are the same, or removes it from the table. That the keypad notices nothing else is only tested, and it can lose entries if hundreds of thousands of others are shut out in mid-entry (see REVIEWS.md).
+- A reload never shuts out a keypad whose id and key are the same, or removes it from the table. That the keypad notices nothing else is only tested.
+- The work of beginning a reload, and of choosing what to do with each keypad, doesn't grow with the lists. That leaves out the time that a hash map takes to grow.
 - Before a reload shuts a keypad out, the table gives up every overdue entry. If the keypad loses an unfinished entry, the saver is offered its mark, and no PIN.
-- The saver only offers the outbox entries that it had set aside before a save began, and only once that save has succeeded. That the save has their marks, and that they last, is only tested.
+- The saver only offers the outbox entries that it had set aside before a save began, and only once that save has succeeded. Each save has the marks that came since the one before it began. That it keeps the earlier marks too, and that they last, is only tested.
+- If the saver stops waiting with a mark unsaved, it logs that, within the log's limit.
 - A batch that's taken from the outbox, with any entries that join it while its connection opens, is written at most once, as a line for each entry, with none added or repeated. An entry that's over 5 seconds old once the connection has opened is left out, and no other is, unless the delivery is interrupted. That doesn't say when the line arrives, or that it does.
 - An entry's age counts from its timeout's deadline, or from when the collector read its pound. Its line's expiry is 5 seconds after that, by the wall clock as it was read when the table gave up the entry.
 - After a write, the connection is reset unless the system says that the checker's machine has all of it. That this happens on time is only tested.
@@ -186,6 +193,7 @@ Of the server around it:
 The compiler also checks that:
 - A completed PIN can't be printed. Its digits are only read to make the checker's line, and nothing else is written to the network.
 - Once a secret key has been read, it can't be printed, and is only used to check a datagram or to name its mark.
+- Once it's listening, the thread that reads scans never uses a file, or parses a list of keys.
 - The delivery never goes by the wall clock.
 - Every warning but a SIGHUP's goes through the log's limiter.
 
@@ -193,12 +201,15 @@ The compiler also checks that:
 - That the parts are joined up properly, from a datagram to the checker's line, and that the server wakes for a timeout on time. The table is compared with a plain model, and a simulation has several keypads type while datagrams bounce, repeat, arrive out of order and get lost.
 - That the server checks for a hold-up every 100 ms, from before its socket opens, and looks for the end of the waiting scans at once. Pauses and typing are drawn at random, and compared with a plain model.
 - That a checker that's slow to reach, or that comes back, gets its entries. The proofs would allow waiting until they're too old.
-- That no replay gives an entry again, or revives one that was dropped. REVIEWS.md has two cases where a dropped one is revived. A simulation kills the server, cuts the power and fails the disk while two keypads type, and then replays it all. Other tests change the keys, hold a key through a timeout, stall the disk, and damage or share the folder.
+- That no replay gives an entry again, or revives one that was dropped. Entries, their ends and faults of the disk are drawn at random, and any part of the recording is replayed after a power cut. A simulation kills the server, cuts the power and fails the disk while two keypads type, and then replays it all. Other tests change the keys, hold a key through a timeout, stall the disk, and damage or share the folder.
+- That a failed save is tried again until it works, and that a stop waits 5 seconds for the disk.
 - That SIGHUP leads to a reload, that it finishes, and its counts. That every keypad that's shut out does leave the table. That a reload isn't a hold-up, while 200 keypads type or the disk stalls. A simulation also has keypads come and go while the server and the disk fail, and then replays it all.
 - Reading the file of keys, that a keyed table never evicts, and that the state doesn't depend on the digits. That HMAC can't be forged is assumed.
 - That the saver and the outbox pass on each entry unchanged, once and in order, and refuse one when they're full.
 - That the log shows no digits or secret keys. The compiler's check doesn't cover a raw bitmap, an unfinished entry, the text of the file of keys, or the reason why a write failed. So tests expect exact lines for an entry that's delivered, timed out, cleared, too long, spoiled, replayed, evicted, too old, cut off, shut out, not saved, or refused by the saver or the outbox.
+- That a checker has one second.
 - Shutdown, the options' defaults and the log's limits.
 - The built server, with the longest PIN, with a checker that hangs or stalls, when it's paused, when it's killed and replayed with a million keys, when it reloads that many while a keypad types, and with a flood of forged ids through the largest table.
+- That a reload loses no scans while thousands of keypads type, and that dropping a million entries at once loses no mark. These need a quiet machine and a few minutes, so run them by hand, with `PROGRAM=tmp/main slow/reloads.py`.
 
 That the clock never goes backwards is checked at run time. The server isn't proved free of panics.
