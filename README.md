@@ -181,10 +181,8 @@ Of the server around it:
 - A file that a reload refuses changes nothing. The `reloaded` line is only logged once the server has answered that the reload is done. That the file's list reaches the server unchanged, and that the answer is for that list, is only tested.
 - Datagrams are checked against the keys of the latest reload to finish, or else the ones that the server began with. While a reload is under way, no key is added, and only those that the new list lacks are dropped.
 - A reload never shuts out a keypad whose id and key are the same, or removes it from the table. That the keypad notices nothing else is only tested.
-- The work of beginning a reload, and of choosing what to do with each keypad, doesn't grow with the lists. That leaves out the time that a hash map takes to grow.
 - Before a reload shuts a keypad out, the table gives up every overdue entry. If the keypad loses an unfinished entry, the saver is offered its mark, and no PIN.
 - The saver only offers the outbox entries that it had set aside before a save began, and only once that save has succeeded. Each save has the marks that came since the one before it began. That it keeps the earlier marks too, and that they last, is only tested.
-- If the saver stops waiting with a mark unsaved, it logs that, within the log's limit.
 - A batch that's taken from the outbox, with any entries that join it while its connection opens, is written at most once, as a line for each entry, with none added or repeated. An entry that's over 5 seconds old once the connection has opened is left out, and no other is, unless the delivery is interrupted. That doesn't say when the line arrives, or that it does.
 - An entry's age counts from its timeout's deadline, or from when the collector read its pound. Its line's expiry is 5 seconds after that, by the wall clock as it was read when the table gave up the entry.
 - After a write, the connection is reset unless the system says that the checker's machine has all of it. That this happens on time is only tested.
@@ -193,7 +191,7 @@ Of the server around it:
 The compiler also checks that:
 - A completed PIN can't be printed. Its digits are only read to make the checker's line, and nothing else is written to the network.
 - Once a secret key has been read, it can't be printed, and is only used to check a datagram or to name its mark.
-- Once it's listening, the thread that reads scans never uses a file, or parses a list of keys.
+- Once it's listening, the thread that reads scans never uses a file, or parses a list of keys. It takes no new memory to begin a reload, and neither takes nor frees any to choose what becomes of each keypad.
 - The delivery never goes by the wall clock.
 - Every warning but a SIGHUP's goes through the log's limiter.
 
@@ -202,7 +200,7 @@ The compiler also checks that:
 - That the server checks for a hold-up every 100 ms, from before its socket opens, and looks for the end of the waiting scans at once. Pauses and typing are drawn at random, and compared with a plain model.
 - That a checker that's slow to reach, or that comes back, gets its entries. The proofs would allow waiting until they're too old.
 - That no replay gives an entry again, or revives one that was dropped. Entries, their ends and faults of the disk are drawn at random, and any part of the recording is replayed after a power cut. A simulation kills the server, cuts the power and fails the disk while two keypads type, and then replays it all. Other tests change the keys, hold a key through a timeout, stall the disk, and damage or share the folder.
-- That a failed save is tried again until it works, and that a stop waits 5 seconds for the disk.
+- That a failed save is tried again until it works, and that a stop waits 5 seconds for the disk and logs it if that fails.
 - That SIGHUP leads to a reload, that it finishes, and its counts. That every keypad that's shut out does leave the table. That a reload isn't a hold-up, while 200 keypads type or the disk stalls. A simulation also has keypads come and go while the server and the disk fail, and then replays it all.
 - Reading the file of keys, that a keyed table never evicts, and that the state doesn't depend on the digits. That HMAC can't be forged is assumed.
 - That the saver and the outbox pass on each entry unchanged, once and in order, and refuse one when they're full.

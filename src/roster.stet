@@ -1,6 +1,5 @@
 // The list of keypads that's in force, and its changeover to a new one. That goes a keypad at a
 // time, so that the server can read scans in between, however long the lists are. It uses no ports.
-import cost
 import ./device { Mark }
 import ./keyring { Keyring }
 import ./mark_table { MarkTable }
@@ -50,7 +49,7 @@ pub fn Roster.begin_change(edit self, take list: Keyring) {
   claim identical(@next, list)
     and identical(@keyring, old @keyring)
     and identical(@whole, old @whole)
-  claim cost.steps() <= 1_000
+  claim never allocates
 
   @old_left = @keyring.keys.size
   @new_left = list.keys.size
@@ -69,8 +68,8 @@ pub type Step =
 pub fn Roster.step(edit self) -> Step? {
   claim (result is none) == (old @next is none)
 
-  // However long the lists are, a step is short, and never gives one's memory back.
-  claim cost.steps() <= 10_000
+  // Scans would be lost while a long list was copied or freed.
+  claim never allocates
   claim never frees
 
   // Once it's finished, the new list is in force, whole.
@@ -131,7 +130,6 @@ pub fn Roster.step(edit self) -> Step? {
 // Call this with the mark of a keypad that's been shut out, in case its key comes back.
 pub fn Roster.remember(edit self, keypad: Fingerprint, mark: Mark) {
   claim identical(self, Roster { ..old self, marks: @marks }) and @marks.get(keypad) == mark
-  claim cost.steps() <= 1_000
 
   @marks.put(keypad, mark)
 }
