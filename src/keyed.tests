@@ -6,74 +6,20 @@ import server/scenarios {
   DiskFault, checkpoint, close, kill, listen_at, main_host, power_loss, read_file_bytes,
   reload_config, remove_file, send_sigterm, set_disk_fault, start, wait, write_bytes, write_file,
 }
-import ./keypads { closed, encode, key_from, line_for, sealed, with_e_for_expiry }
+import ./keypads {
+  Datagrams, Keypad, closed, encode, key_from, line_for, sealed, with_e_for_expiry,
+}
 import ./main
+import ./scenes {
+  addresses, all_entries, both_keys, next_entries, next_lines, pause, send, with_server,
+}
 import ./wire { Scan }
 
 with scenarios
 
-const addresses: List<Str> = ["--listen", "127.0.0.1:8090", "--checker", "127.0.0.1:7001"]
 const keyed: List<Str> = ["--keys", "keys", "--state", "var/state"]
-const both_keys: Text = line_for(17, 0) + line_for(23, 32)
 
-fn with_server(options: [Str] = keyed, scenario: fn()) {
-  scenarios.run(main.main, settings: addresses + options, files: [("keys", both_keys)], () => {
-    listen_at("checker", 7001)
-    scenario()
-  })
-}
-
-type Datagrams = List<List<u8>>
-
-fn send(datagrams: [List<u8>]) {
-  :ok(socket) = Udp.connect("127.0.0.1", 8090) else panic("the network is up")
-  for at, datagram in datagrams {
-    _ = Udp.write(socket, datagram)
-    if at % 50 == 49 { _ = tasks.sleep(1ms) }  // The socket's buffer would fill.
-  }
-
-  _ = tasks.sleep(1ms)
-}
-
-// Returns what the checker gets on its next connection, if that comes in time.
-fn next_lines(within: Duration = 500ms) -> Text {
-  reply = write_bytes("checker", [], within)
-  if reply.is_closed() { close("checker") }
-  reply.bytes().utf8_lossy()
-}
-
-// Returns what the checker gets until it has had nothing for this long.
-fn entries(silence: Duration = 500ms) -> Text {
-  var lines = ""
-  loop {
-    more = next_lines(silence)
-    if more == "" { return with_e_for_expiry(lines) }
-    lines += more
-  }
-}
-
-type Keypad { id: u32 = 17, first_key_byte: u8 = 0, boot: u32 = 1, sequence: u32 = 0 }
-
-fn Keypad.holding(edit self, keys: Str, scans: Int = 3) -> Datagrams {
-  var datagrams = Datagrams()
-  for _ in 0..scans {
-    scan = Scan { device: @id, boot: @boot, sequence: @sequence, bitmap: closed(keys) }
-    datagrams.push(sealed(scan, key_from(@first_key_byte)))
-    @sequence +%= 1
-  }
-
-  datagrams
-}
-
-fn Keypad.typing(edit self, keys: Str) -> Datagrams {
-  var datagrams = Datagrams()
-  for at in 0..keys.size {
-    datagrams.append(@holding(keys[at..at + 1]))
-    datagrams.append(@holding(""))
-  }
-
-  datagrams
-}
+fn with_keys(options: [Str] = [], scenario: fn()) { with_server(keyed + options, scenario) }
 
 fn type_on(take keypad: Keypad, keys: Str) { send(keypad.typing(keys)) }
 
@@ -88,14 +34,14 @@ test "sealed datagrams make an entry, and a server without keys discards them" {
       ].map(hex => codec.from_hex(hex) else panic("that is hex"))
     )
 
-    expect entries(6s) == if has_keys { "17 7 E pound\n" } else { "" }
+    expect all_entries(6s) == if has_keys { "17 7 E pound\n" } else { "" }
     expect since.log_lines().count(line => line.contains("malformed"))
       == if has_keys { 0 } else { 2 }
   })
 }
 
 test "forged datagrams change nothing but the log" {
-  with_server(keyed + ["--max-devices", "2"], () => {
+  with_keys(["--max-devices", "2"], () => {
     since = checkpoint()
     var keypad = Keypad {}
     send(keypad.typing("12"))
@@ -120,7 +66,7 @@ test "forged datagrams change nothing but the log" {
     }))
 
     send(keypad.typing("34#"))
-    expect entries(6s) == "17 1234 E pound\n"
+    expect all_entries(6s) == "17 1234 E pound\n"
     expect since.was_logged("from an unlisted id") and since.was_logged("with a wrong seal")
     expect since.log_lines().all(line => line.starts_with("warn: discarded a"))
     expect since.log_lines().size < 300
@@ -128,23 +74,23 @@ test "forged datagrams change nothing but the log" {
 }
 
 test "a higher boot count is newer, a lower one is stale, and they don't wrap" {
-  with_server(scenario: () => {
+  with_keys(scenario: () => {
     type_on(Keypad { sequence: 4_000_000 }, "1234#")
     type_on(Keypad { boot: 2 }, "5678#")
     type_on(Keypad { boot: 1, sequence: 5_000_000 }, "9#")
     type_on(Keypad { boot: 4_294_967_295, sequence: 4_294_967_290 }, "42#")
     type_on(Keypad { boot: 0 }, "9#")
-    expect entries(6s) == "17 1234 E pound\n17 5678 E pound\n17 42 E pound\n"
+    expect all_entries(6s) == "17 1234 E pound\n17 5678 E pound\n17 42 E pound\n"
   })
 }
 
 test "a reboot spoils the unfinished entry, and a key that's held across it counts once" {
-  with_server(scenario: () => {
+  with_keys(scenario: () => {
     since = checkpoint()
     type_on(Keypad {}, "12")
     var keypad = Keypad { boot: 2 }
     send(keypad.typing("34#"))
-    expect entries() == ""
+    expect all_entries() == ""
       and since.log_lines() == [
         "warn: a keypad has rebooted device=17 boot=2",
         "warn: dropped an entry that was being typed while its keypad rebooted device=17",
@@ -153,15 +99,15 @@ test "a reboot spoils the unfinished entry, and a key that's held across it coun
     send(keypad.typing("12"))
     keypad = Keypad { boot: 3 }
     send(keypad.typing("*1234#"))
-    expect entries() == "17 1234 E pound\n"
+    expect all_entries() == "17 1234 E pound\n"
 
     send(keypad.holding("5", 20))
-    expect entries(6s) == "17 5 E timeout\n"
+    expect all_entries(6s) == "17 5 E timeout\n"
     keypad = Keypad { boot: 4 }
     send(keypad.holding("5"))
     send(keypad.holding(""))
     send(keypad.typing("6#"))
-    expect entries(6s) == "17 6 E pound\n"
+    expect all_entries(6s) == "17 6 E pound\n"
   })
 }
 
@@ -200,11 +146,11 @@ test "a bad file of keys is refused, and no key is shown" {
 }
 
 test "a folder that's in use stops the start" {
-  with_server(scenario: () => {
+  with_keys(scenario: () => {
     refusal = run_with(keyed.join(" "))
     expect refusal.exit_code == 1 and refusal.stderr.contains("in use by another collector")
     type_on(Keypad {}, "1#")
-    expect entries() == "17 1 E pound\n"
+    expect all_entries() == "17 1 E pound\n"
   })
 }
 
@@ -214,55 +160,55 @@ fn restart() {
 }
 
 test "an entry isn't given again after a kill or a power cut" {
-  with_server(scenario: () => {
+  with_keys(scenario: () => {
     var keypad = Keypad {}
     recording = keypad.typing("1234#")
     send(recording)
-    expect with_e_for_expiry(next_lines()) == "17 1234 E pound\n"
+    expect next_entries() == "17 1234 E pound\n"
     restart()
     send(recording)
-    expect entries() == ""
+    expect all_entries() == ""
 
     later = keypad.typing("42")
     send(later)
-    expect entries(6s) == "17 42 E timeout\n"
+    expect all_entries(6s) == "17 42 E timeout\n"
     restart()
     send(later)
-    expect entries(7s) == ""
+    expect all_entries(7s) == ""
   })
 }
 
 test "a key that was held through a timeout isn't given again after a restart" {
-  with_server(scenario: () => {
+  with_keys(scenario: () => {
     var keypad = Keypad {}
     send(keypad.typing("4") + keypad.holding("5"))
-    expect entries(6s) == "17 45 E timeout\n"
+    expect all_entries(6s) == "17 45 E timeout\n"
     still_held = keypad.holding("5", 20) + keypad.holding("")
     send(still_held)
 
     for _ in 0..2 {
       restart()
       send(still_held)
-      expect entries(7s) == ""
+      expect all_entries(7s) == ""
     }
 
     send(keypad.typing("56#"))
-    expect entries() == "17 56 E pound\n"
+    expect all_entries() == "17 56 E pound\n"
   })
 }
 
 test "a replay after a restart doesn't revive an entry that was spoiled or too long" {
-  with_server(scenario: () => {
+  with_keys(scenario: () => {
     type_on(Keypad {}, "12")
     var keypad = Keypad { boot: 2 }
     spoiled = keypad.typing("34#")
     too_long = keypad.typing("123456789#")
     for (recording, replayed) in [(spoiled, spoiled), (too_long, copy too_long[12..])] {
       send(recording)
-      expect entries() == ""
+      expect all_entries() == ""
       restart()
       send(replayed)
-      expect entries(6s) == ""
+      expect all_entries(6s) == ""
     }
   })
 }
@@ -274,29 +220,29 @@ fn restart_with(keys: Str) {
 }
 
 test "a new key starts afresh, and one that's put back has forgotten nothing" {
-  with_server(scenario: () => {
+  with_keys(scenario: () => {
     var keypad = Keypad { boot: 5 }
     recording = keypad.typing("1234#")
     send(recording)
-    expect entries() == "17 1234 E pound\n"
+    expect all_entries() == "17 1234 E pound\n"
 
     restart_with(line_for(17, 64) + line_for(23, 32))
     type_on(Keypad { first_key_byte: 64, boot: 0 }, "5678#")
-    expect entries() == "17 5678 E pound\n"
+    expect all_entries() == "17 5678 E pound\n"
     restart_with(line_for(23, 32))
     type_on(Keypad { id: 23, first_key_byte: 32 }, "1#")
-    expect entries() == "23 1 E pound\n"
+    expect all_entries() == "23 1 E pound\n"
 
     restart_with(both_keys)
     send(recording)
-    expect entries(6s) == ""
+    expect all_entries(6s) == ""
     send(keypad.typing("9#"))
-    expect entries() == "17 9 E pound\n"
+    expect all_entries() == "17 9 E pound\n"
   })
 }
 
 test "a disk that stalls doesn't hold up scans, or put off an expiry" {
-  with_server(scenario: () => {
+  with_keys(scenario: () => {
     since = checkpoint()
     var other = Keypad { id: 23, first_key_byte: 32 }
     send(other.typing("56"))
@@ -312,7 +258,7 @@ test "a disk that stalls doesn't hold up scans, or put off an expiry" {
     expect with_e_for_expiry(line) == "17 1234 E pound\n"
     expect line.words().get(2)?.to_int() is some(expiry) and (expiry - ended_at - 5_000).abs() < 200
     send(other.typing("8#"))
-    expect entries() == "23 5678 E pound\n" and since.log_lines().is_empty()
+    expect all_entries() == "23 5678 E pound\n" and since.log_lines().is_empty()
   })
 }
 
@@ -326,20 +272,20 @@ test "entries that can't be saved are dropped and logged on time, and later ones
     (DiskFault.error, `"var/state/marks": the system reported an error`),
     (DiskFault.stalled("var/state"), ""),
   )
-  with_server(scenario: () => {
+  with_keys(scenario: () => {
     since = checkpoint()
     set_disk_fault(fault)
     var keypad = Keypad {}
     send(keypad.typing("1234#"))
     wait(1s)
     type_on(Keypad { id: 23, first_key_byte: 32 }, "5678#")
-    expect entries(5_500ms) == ""
+    expect all_entries(5_500ms) == ""
     failure = "warn: couldn't save the state reason={reason}"
     expect since.log_lines().filter(line => line != failure) == [not_saved(17), not_saved(23)]
 
     set_disk_fault(:ok)
     send(keypad.typing("9#"))
-    expect entries(6s) == "17 9 E pound\n"
+    expect all_entries(6s) == "17 9 E pound\n"
   })
 }
 
@@ -347,11 +293,11 @@ const stopped_unsaved: Text = "warn: couldn't save the state before stopping"
 
 test "SIGTERM waits for an entry to be saved, but not for a disk that never answers" {
   is_stalled = each(false, true)
-  with_server(scenario: () => {
+  with_keys(scenario: () => {
     since = checkpoint()
     set_disk_fault(if is_stalled { :stalled("var/state") } else { :slow(1s) })
     type_on(Keypad {}, "1234#")
-    (_, lines) = tasks.all(send_sigterm, () => with_e_for_expiry(next_lines(5s)))
+    (_, lines) = tasks.all(send_sigterm, () => next_entries(5s))
     expect since.exit_codes() == [0] and checkpoint().at - since.at < 5_500
     expect lines == if is_stalled { "" } else { "17 1234 E pound\n" }
     expect since.log_lines() == if is_stalled { [not_saved(17), stopped_unsaved] } else { [] }
@@ -361,13 +307,14 @@ test "SIGTERM waits for an entry to be saved, but not for a disk that never answ
 const marks_file = "var/state/marks"
 
 test "idle keypads and empty entries cause no writes, and the state doesn't grow with entries" {
-  with_server(scenario: () => {
+  with_keys(scenario: () => {
     var keypad = Keypad { sequence: 1_000_000 }
     send(keypad.typing("1#"))
-    expect entries() == "17 1 E pound\n"
+    expect all_entries() == "17 1 E pound\n"
     size = read_file_bytes(marks_file)?.size
     for _ in 0..50 { send(keypad.typing("1#")) }
-    expect entries() == "17 1 E pound\n".repeat(50) and read_file_bytes(marks_file)?.size == size
+    expect all_entries() == "17 1 E pound\n".repeat(50)
+      and read_file_bytes(marks_file)?.size == size
 
     changes = main_host().edit_disk(disk => disk.changes_tried)
     for boot in 2..5 {
@@ -381,12 +328,12 @@ test "idle keypads and empty entries cause no writes, and the state doesn't grow
 }
 
 test "the state holds no key, and doesn't depend on the digits" {
-  with_server(scenario: () => {
+  with_keys(scenario: () => {
     var files = List<List<u8>>()
     for (typed, held) in [("905", "5"), ("387", "2")] {
       var keypad = Keypad {}
       send(keypad.typing(typed) + keypad.holding(held))
-      expect entries(6s) == "17 {typed}{held} E timeout\n"
+      expect all_entries(6s) == "17 {typed}{held} E timeout\n"
       kill()
       files.push(read_file_bytes(marks_file) else panic("an entry was saved"))
       remove_file(marks_file)
@@ -398,9 +345,9 @@ test "the state holds no key, and doesn't depend on the digits" {
 }
 
 test "damaged state stops the start" {
-  with_server(scenario: () => {
+  with_keys(scenario: () => {
     type_on(Keypad {}, "1#")
-    expect entries() == "17 1 E pound\n"
+    expect all_entries() == "17 1 E pound\n"
     kill()
     write_file(marks_file, Random.bytes(each(100, 0)))
     refusal = run_with(keyed.join(" "))
@@ -419,7 +366,7 @@ fn digits_received(silence: Duration = 500ms) -> Text {
 }
 
 test "whatever fails while two keypads type, no replay gives any part of an entry again" {
-  with_server(scenario: () => {
+  with_keys(scenario: () => {
     var first = Keypad {}, second = Keypad { id: 23, first_key_byte: 32 }
     recordings = [first.typing("12#"), second.typing("34#"), first.typing("56#")]
     var received = ""
@@ -440,7 +387,7 @@ test "whatever fails while two keypads type, no replay gives any part of an entr
     expect received.bytes.all(digit => received.bytes.count(other => other == digit) == 1)
 
     send(first.typing("*78#"))
-    expect entries() == "17 78 E pound\n"
+    expect all_entries() == "17 78 E pound\n"
   })
 }
 
@@ -482,7 +429,7 @@ fn expect_discarded(datagrams: Datagrams, as_what: Str) {
 }
 
 test "a keypad that's added is heard after the signal, and not before" {
-  with_server(scenario: () => {
+  with_keys(scenario: () => {
     var keypad = Keypad {}, added = keypad_31()
     send(keypad.typing("12"))
     write_file("keys", both_keys + line_for(31, 64))
@@ -491,34 +438,34 @@ test "a keypad that's added is heard after the signal, and not before" {
 
     expect reload(both_keys + line_for(31, 64)) == [reloaded("added=1 removed=0 changed=0")]
     send(added.typing("56#") + keypad.typing("34#"))
-    expect entries(6s) == "31 56 E pound\n17 1234 E pound\n"
+    expect all_entries(6s) == "31 56 E pound\n17 1234 E pound\n"
   })
 }
 
 test "a keypad that's removed loses its entry, and is no longer heard" {
-  with_server(scenario: () => {
+  with_keys(scenario: () => {
     var keypad = keypad_23()
     send(keypad.typing("56"))
     expect reload(only_17) == [shut_out(23), reloaded("added=0 removed=1 changed=0")]
     expect_discarded(keypad.typing("78#"), "from an unlisted id")
-    expect entries(7s) == ""
+    expect all_entries(7s) == ""
   })
 }
 
 test "a keypad whose key is changed loses its entry, and starts afresh" {
-  with_server(scenario: () => {
+  with_keys(scenario: () => {
     var keypad = Keypad { boot: 5 }
     send(keypad.typing("12"))
     expect reload(line_for(17, 64) + only_23)
       == [shut_out(17), reloaded("added=0 removed=0 changed=1")]
     expect_discarded(keypad.typing("34#"), "with a wrong seal")
     type_on(Keypad { first_key_byte: 64, boot: 0 }, "5678#")
-    expect entries(6s) == "17 5678 E pound\n"
+    expect all_entries(6s) == "17 5678 E pound\n"
   })
 }
 
 test "a file that's refused changes nothing but the log" {
-  with_server(keyed + ["--max-devices", "2"], () => {
+  with_keys(["--max-devices", "2"], () => {
     var keypad = Keypad {}
     send(keypad.typing("12"))
     expect reload("{line_for(31, 64)}17 {codec.hex(key_from(0))[1..]}\n")
@@ -531,21 +478,21 @@ test "a file that's refused changes nothing but the log" {
     type_on(keypad_31(), "9#")
     send(keypad.typing("34#"))
     type_on(keypad_23(), "7#")
-    expect entries(6s) == "17 1234 E pound\n23 7 E pound\n"
+    expect all_entries(6s) == "17 1234 E pound\n23 7 E pound\n"
     expect reload(only_23) == [reloaded("added=0 removed=1 changed=0")]
   })
 }
 
 test "a keypad that's the same keeps its entry and its held key, among 10,000" {
   lines = [only_17] + List.filled_by(9_999, at => "{100 + at} {(0xabc000 + at).hex(64)}\n")
-  with_server(scenario: () => {
+  with_keys(scenario: () => {
     restart_with(lines.join(""))
     var keypad = Keypad {}
     send(keypad.typing("12") + keypad.holding("3"))
     expect reload("# doors\n{lines.reversed().join("").upper_ascii()}")
       == [reloaded("added=0 removed=0 changed=0")]
     send(keypad.holding("3") + keypad.holding("") + keypad.typing("4#"))
-    expect entries(6s) == "17 1234 E pound\n"
+    expect all_entries(6s) == "17 1234 E pound\n"
   })
 }
 
@@ -556,14 +503,14 @@ test "an entry that waits for the checker is delivered after its keypad is remov
     expect reload(only_17) == [reloaded("added=0 removed=1 changed=0")]
     wait(1s)
     listen_at("checker", 7001)
-    expect entries(6s) == "23 56 E pound\n"
+    expect all_entries(6s) == "23 56 E pound\n"
   })
 }
 
 test "a keypad that's put back has forgotten nothing, whether or not its entry had ended" {
   (keys, lines) = each(("1234#", "17 1234 E pound\n"), ("12", ""), ("12*", ""))
   meanwhile = each(only_23, line_for(17, 64))
-  with_server(scenario: () => {
+  with_keys(scenario: () => {
     var keypad = Keypad { boot: 5 }
     recording = keypad.typing(keys)
     send(recording)
@@ -571,42 +518,42 @@ test "a keypad that's put back has forgotten nothing, whether or not its entry h
     type_on(Keypad { first_key_byte: 64, boot: 9 }, "*")
     _ = reload(both_keys)
     expect_discarded(recording, "stale or repeated")
-    expect entries(6s) == lines
+    expect all_entries(6s) == lines
 
     send(keypad.typing("9#"))
-    expect entries() == "17 9 E pound\n"
+    expect all_entries() == "17 9 E pound\n"
   })
 }
 
 test "a keypad that's added resumes from the mark that an earlier run saved" {
-  with_server(scenario: () => {
+  with_keys(scenario: () => {
     var keypad = Keypad {}
     recording = keypad.typing("1234#")
     send(recording)
-    expect entries() == "17 1234 E pound\n"
+    expect all_entries() == "17 1234 E pound\n"
 
     restart_with(only_23)
     expect reload(both_keys) == [reloaded("added=1 removed=0 changed=0")]
     send(recording + keypad.typing("9#"))
-    expect entries(6s) == "17 9 E pound\n"
+    expect all_entries(6s) == "17 9 E pound\n"
   })
 }
 
 test "a key that's held while its keypad is removed and put back counts once" {
-  with_server(scenario: () => {
+  with_keys(scenario: () => {
     var keypad = Keypad {}
     send(keypad.holding("5"))
-    expect entries(6s) == "17 5 E timeout\n"
+    expect all_entries(6s) == "17 5 E timeout\n"
     _ = reload(only_23)
     _ = reload(both_keys)
     send(keypad.holding("5", 20) + keypad.holding("") + keypad.typing("6#"))
-    expect entries(6s) == "17 6 E pound\n"
+    expect all_entries(6s) == "17 6 E pound\n"
   })
 }
 
 test "an entry that waits for the disk is delivered, and saved under the key that typed it" {
   meanwhile = each(only_23, line_for(17, 64))
-  with_server(scenario: () => {
+  with_keys(scenario: () => {
     var keypad = Keypad {}
     recording = keypad.typing("12#34#")
     set_disk_fault(:stalled("var/state"))
@@ -616,16 +563,16 @@ test "an entry that waits for the disk is delivered, and saved under the key tha
     expect_discarded(recording, "stale or repeated")
     _ = reload(meanwhile)
     set_disk_fault(:ok)
-    expect entries() == "17 12 E pound\n17 34 E pound\n"
+    expect all_entries() == "17 12 E pound\n17 34 E pound\n"
 
     restart_with(both_keys)
     send(recording)
-    expect entries(6s) == ""
+    expect all_entries(6s) == ""
   })
 }
 
 test "a replay after a restart doesn't revive an entry that a reload dropped" {
-  with_server(scenario: () => {
+  with_keys(scenario: () => {
     var keypad = keypad_23()
     recording = keypad.typing("56")
     send(recording)
@@ -633,12 +580,12 @@ test "a replay after a restart doesn't revive an entry that a reload dropped" {
     wait(100ms)
     restart_with(both_keys)
     send(recording)
-    expect entries(7s) == ""
+    expect all_entries(7s) == ""
   })
 }
 
 test "a file that's slow to read holds up neither scans nor a shutdown" {
-  with_server(scenario: () => {
+  with_keys(scenario: () => {
     since = checkpoint()
     var keypad = Keypad {}
     send(keypad.typing("12"))
@@ -647,20 +594,20 @@ test "a file that's slow to read holds up neither scans nor a shutdown" {
     reload_config([])
     wait(2s)
     send(keypad.typing("34#"))
-    expect entries() == "17 1234 E pound\n"
+    expect all_entries() == "17 1234 E pound\n"
     send_sigterm()
     expect since.exit_codes() == [0] and since.log_lines().is_empty()
   })
 }
 
 test "a signal that comes during a reload isn't lost" {
-  with_server(scenario: () => {
+  with_keys(scenario: () => {
     since = checkpoint()
     for file in [only_17, "", only_23] { reload_config([("keys", file.bytes)]) }
     wait(1s)
     type_on(Keypad {}, "1#")
     type_on(keypad_23(), "2#")
-    expect entries() == "23 2 E pound\n"
+    expect all_entries() == "23 2 E pound\n"
     expect since.log_lines().filter(line => line.contains("keys")).last()
       == reloaded("added=1 removed=1 changed=0")
   })
@@ -668,14 +615,14 @@ test "a signal that comes during a reload isn't lost" {
 
 test "200 keypads that type through reloads lose no digit, and no line of a reload is skipped" {
   keypads = List.filled_by(200, at => Keypad { id: u32(100 + at), first_key_byte: u8(at) })
-  listed = keypads.map(keypad => line_for(keypad.id, keypad.first_key_byte)).join("")
+  listed = List.filled_by(200, at => line_for(u32(100 + at), u8(at))).join("")
   files = [listed + line_for(5, 210), listed + line_for(5, 211) + line_for(6, 212), "bad", listed]
-  with_server(scenario: () => {
+  with_keys(scenario: () => {
     restart_with(listed)
     since = checkpoint()
     (_, lines, _) = tasks.all(
       () => for turn in 0..200 { expect reload(files[turn % files.size]).size == 1 },
-      () => entries(4s),
+      () => all_entries(4s),
       () => tasks.map(keypads, keypad => {
         var typist = copy keypad
         _ = tasks.sleep(1ms * keypad.id)
@@ -693,7 +640,7 @@ test "200 keypads that type through reloads lose no digit, and no line of a relo
 }
 
 test "whatever fails while keypads come and go, no replay gives any part of an entry again" {
-  with_server(scenario: () => {
+  with_keys(scenario: () => {
     var first = Keypad {}, second = keypad_23()
     recordings = [first.typing("12#"), second.typing("34#5")]
     var received = ""
@@ -717,7 +664,7 @@ test "whatever fails while keypads come and go, no replay gives any part of an e
     expect received.bytes.all(digit => received.bytes.count(other => other == digit) == 1)
 
     send(second.typing("*78#"))
-    expect entries() == "23 78 E pound\n"
+    expect all_entries() == "23 78 E pound\n"
   })
 }
 
@@ -731,12 +678,12 @@ fn while_saves_fail(time: Duration, during: fn()) {
 }
 
 fn hold_up() {
-  main_host().pause(1_200ms)
-  wait(1_300ms)
+  pause(1_200ms, () => {})
+  wait(100ms)
 }
 
 test "a spoiled entry that ends while saves fail doesn't come back after a kill" {
-  with_server(scenario: () => {
+  with_keys(scenario: () => {
     var keypad = Keypad {}
     (start_of_pin, rest) = (keypad.typing("12"), keypad.typing("34#"))
     send(start_of_pin)
@@ -744,23 +691,23 @@ test "a spoiled entry that ends while saves fail doesn't come back after a kill"
     while_saves_fail(100ms, () => send(rest))
     restart()
     send(start_of_pin + rest)
-    expect entries(6s) == ""
+    expect all_entries(6s) == ""
   })
 }
 
 test "no part of a long entry that ends while saves fail comes back after a kill" {
-  with_server(scenario: () => {
+  with_keys(scenario: () => {
     var keypad = Keypad {}
     (start_of_pin, rest) = (keypad.typing("12345"), keypad.typing("6789#"))
     while_saves_fail(100ms, () => send(start_of_pin + rest))
     restart()
     send(rest)
-    expect entries(6s) == ""
+    expect all_entries(6s) == ""
   })
 }
 
 test "an entry that a reload drops while saves fail doesn't come back after a kill" {
-  with_server(scenario: () => {
+  with_keys(scenario: () => {
     var keypad = Keypad {}
     recording = keypad.typing("12")
     send(recording)
@@ -768,12 +715,12 @@ test "an entry that a reload drops while saves fail doesn't come back after a ki
     while_saves_fail(100ms, () => reload_config([]))
     restart_with(both_keys)
     send(recording)
-    expect entries(6s) == ""
+    expect all_entries(6s) == ""
   })
 }
 
 test "a PIN that was too old by the time that saves worked doesn't come back after a kill" {
-  with_server(scenario: () => {
+  with_keys(scenario: () => {
     since = checkpoint()
     var keypad = Keypad {}
     recording = keypad.typing("1234#")
@@ -781,21 +728,21 @@ test "a PIN that was too old by the time that saves worked doesn't come back aft
     expect since.log_lines().has(not_saved(17))
     restart()
     send(recording)
-    expect entries(6s) == ""
+    expect all_entries(6s) == ""
     send(keypad.typing("56#"))
-    expect entries() == "17 56 E pound\n"
+    expect all_entries() == "17 56 E pound\n"
   })
 }
 
 test "an entry that was cleared, or unfinished at SIGTERM, doesn't come back after a restart" {
-  with_server(scenario: () => {
+  with_keys(scenario: () => {
     var keypad = Keypad {}, other = keypad_23()
     (cleared, unfinished) = (keypad.typing("1234"), other.typing("78"))
     send(cleared + keypad.typing("*"))
     wait(1s)
     restart()
     send(cleared)
-    expect entries(6s) == ""
+    expect all_entries(6s) == ""
 
     send(unfinished)
     since = checkpoint()
@@ -804,32 +751,32 @@ test "an entry that was cleared, or unfinished at SIGTERM, doesn't come back aft
     expect since.log_lines().is_empty()
     start([])
     send(unfinished + cleared)
-    expect entries(6s) == ""
+    expect all_entries(6s) == ""
 
     send(keypad.holding("") + keypad.typing("56#"))
-    expect entries() == "17 56 E pound\n"
+    expect all_entries() == "17 56 E pound\n"
   })
 }
 
 test "the star that cleared an entry doesn't hide the first press after a restart" {
-  with_server(scenario: () => {
+  with_keys(scenario: () => {
     var keypad = Keypad {}
     send(keypad.typing("12*"))
     wait(1s)
     restart()
     send(keypad.typing("56#"))
-    expect entries() == "17 56 E pound\n"
+    expect all_entries() == "17 56 E pound\n"
   })
 }
 
 test "a stop that can't save an unfinished entry's end says so, and exits with 0 after 5 seconds" {
-  with_server(scenario: () => {
+  with_keys(scenario: () => {
     type_on(Keypad {}, "12")
     set_disk_fault(each(DiskFault.error, DiskFault.stalled("var/state"), DiskFault.slow(20s)))
     since = checkpoint()
     send_sigterm()
     expect since.exit_codes() == [0] and 5_000 <= checkpoint().at - since.at < 5_500
-    expect since.log_lines().last() == stopped_unsaved and entries() == ""
+    expect since.log_lines().last() == stopped_unsaved and all_entries() == ""
   })
 }
 
@@ -893,7 +840,7 @@ test "once an entry has ended and the disk works, no part of a recording brings 
   events: Events,
   recovery: Recovery,
 ) {
-  with_server(scenario: () => {
+  with_keys(scenario: () => {
     var keypad = Keypad {}, recording = Datagrams()
     for event in [Event.disk(disk), :digit] + events { recording.append(keypad.go_through(event)) }
 
@@ -906,15 +853,15 @@ test "once an entry has ended and the disk works, no part of a recording brings 
     }
 
     power_loss()
-    _ = entries()
+    _ = all_entries()
 
     // The replay leaves out any amount of the recording's start, and of its end.
     start([])
     from = Sim.below(recording.size)
     send(recording[from..recording.size - Sim.below(recording.size - from)])
-    expect entries(6s) == ""
+    expect all_entries(6s) == ""
 
     send(keypad.holding("") + keypad.typing("78#"))
-    expect entries() == "17 78 E pound\n"
+    expect all_entries() == "17 78 E pound\n"
   })
 }

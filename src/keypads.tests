@@ -42,6 +42,36 @@ pub fn key_for(label: u8) -> Key {
 // Returns the bitmap with just these keys closed.
 pub fn closed(labels: Str) -> Bitmap { u16(labels.bytes.sum(label => 1 << key_for(label))) }
 
+pub type Datagrams = List<List<u8>>
+
+// It seals its scans with `key_from(first_key_byte)`, or without that sends plain ones.
+pub data Keypad { id: u32 = 17, first_key_byte: u8? = 0, boot: u32 = 1, sequence: u32 = 0 }
+
+pub fn plain_keypad(id: u32 = 17) -> Keypad { Keypad { id, first_key_byte: none } }
+
+pub fn Keypad.holding(edit self, labels: Str, scans: Int = 3) -> Datagrams {
+  var datagrams = Datagrams()
+  for _ in 0..scans {
+    scan = Scan { device: @id, boot: @boot, sequence: @sequence, bitmap: closed(labels) }
+    datagrams.push(
+      if @first_key_byte is some(first) { sealed(scan, key_from(first)) } else { encode(scan) }
+    )
+    @sequence +%= 1
+  }
+
+  datagrams
+}
+
+pub fn Keypad.typing(edit self, labels: Str) -> Datagrams {
+  var datagrams = Datagrams()
+  for at in 0..labels.size {
+    datagrams.append(@holding(labels[at..at + 1]))
+    datagrams.append(@holding(""))
+  }
+
+  datagrams
+}
+
 // Replaces the expiry on each of the checker's lines with E.
 pub fn with_e_for_expiry(lines: Str) -> Text {
   lines.split('\n')

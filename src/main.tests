@@ -1,56 +1,18 @@
 // These tests run the real main on a simulated network and clock.
 import server/scenarios {
-  checkpoint, close, listen_at, main_host, move_clock, reload_config, send_sigterm, udp_connect_to,
-  wait, write_bytes,
+  checkpoint, close, listen_at, main_host, move_clock, reload_config, send_sigterm, wait,
 }
 import sim
 import tasks
-import ./keypads { closed, encode, with_e_for_expiry }
+import ./keypads { Keypad, closed, encode, plain_keypad }
+import ./scenes {
+  addresses, all_entries, next_entries, next_lines, pause, send_slowly, with_server,
+}
 import ./wire { Scan }
 
 with scenarios
 
-const addresses: List<Str> = ["--listen", "127.0.0.1:8090", "--checker", "127.0.0.1:7001"]
-
-fn with_server(options: [Str] = [], scenario: fn()) {
-  scenarios.run(main, settings: addresses + options, () => {
-    udp_connect_to("keypads", 8090)
-    listen_at("checker", 7001)
-    scenario()
-  })
-}
-
-// The collector never replies, so nobody can use it to flood a forged sender.
-fn send(datagram: [u8]) {
-  expect write_bytes("keypads", datagram, 1ms).bytes().is_empty()
-}
-
-// Returns what the checker gets on its next connection, if that comes in time.
-fn next_lines(within: Duration = 500ms) -> Text {
-  reply = write_bytes("checker", [], within)
-  if reply.is_closed() { close("checker") }
-  reply.bytes().utf8_lossy()
-}
-
-fn next_entries(within: Duration = 500ms) -> Text { with_e_for_expiry(next_lines(within)) }
-
-type Keypad { id: u32, sequence: u32 = 0 }
-
-fn Keypad.hold(edit self, keys: Str, scans: Int) {
-  for _ in 0..scans {
-    @sequence +%= 1
-    send(encode(Scan { device: @id, sequence: @sequence, bitmap: closed(keys) }))
-  }
-}
-
-fn Keypad.type_in(edit self, keys: Str) {
-  for at in 0..keys.size {
-    @hold(keys[at..at + 1], 3)
-    @hold("", 3)
-  }
-}
-
-// Types on each of these keypads in no time. `send` takes about 30 ms for each scan.
+// Types on each of these keypads in no time.
 fn type_at_once(devices: [u32], edit sequence: u32, keys: Str) {
   :ok(socket) = Udp.connect("127.0.0.1", 8090) else panic("the network is up")
   for at in 0..keys.size {
@@ -67,8 +29,8 @@ test "a PIN reaches the checker once, and is never logged, even when it's replay
   with_server(scenario: () => {
     since = checkpoint()
     for expected in ["17 9055 E pound\n", ""] {
-      var keypad = Keypad { id: 17, sequence: 0xffff_fff0 }
-      keypad.type_in("9055#")
+      var keypad = Keypad { ..plain_keypad(), sequence: 0xffff_fff1 }
+      send_slowly(keypad.typing("9055#"))
       expect next_entries(10s) == expected
     }
 
@@ -85,27 +47,26 @@ test "the log doesn't depend on the keys that were pressed, whatever becomes of 
   digits = each("9055", "1", "3872")
   with_server(["--max-digits", "4", "--max-devices", "1"], () => {
     since = checkpoint()
-    var keypad = Keypad { id: 17 }
-    keypad.type_in("{digits}#")
+    var keypad = plain_keypad()
+    send_slowly(keypad.typing("{digits}#"))
     expect next_entries() == "17 {digits} E pound\n"
-    keypad.type_in(digits)
+    send_slowly(keypad.typing(digits))
     expect next_entries(10s) == "17 {digits} E timeout\n"
-    keypad.type_in("{digits}*")
+    send_slowly(keypad.typing("{digits}*"))
     expect since.log_lines().is_empty()
 
-    keypad.type_in("{digits.repeat(5)}#{digits.repeat(5)}")
+    send_slowly(keypad.typing("{digits.repeat(5)}#{digits.repeat(5)}"))
     wait(6s)
     replayed = encode(Scan { device: 17, sequence: 1, bitmap: closed(digits[..1]) })
-    send(replayed)
-    send(replayed + [0])
+    send_slowly([replayed, replayed + [0]])
 
-    keypad.type_in(digits)
-    keypad = Keypad { id: 18 }
-    keypad.type_in("{digits}#")
+    send_slowly(keypad.typing(digits))
+    keypad = plain_keypad(18)
+    send_slowly(keypad.typing("{digits}#"))
     wait(10s)  // The checker doesn't accept this connection.
-    keypad.type_in("{digits}#")
+    send_slowly(keypad.typing("{digits}#"))
     expect next_entries() == "18 {digits} E pound\n"
-    keypad.type_in(digits)
+    send_slowly(keypad.typing(digits))
     send_sigterm()
 
     expect since.output() == "" and since.exit_codes() == [0]
@@ -129,12 +90,12 @@ fn expect_line(received: Str, line: Str, latest: Int) {
 
 test "a line expires 5 seconds after its pound or its timeout" {
   with_server(scenario: () => {
-    var keypad = Keypad { id: 17 }
-    keypad.type_in("1234#")
+    var keypad = plain_keypad()
+    send_slowly(keypad.typing("1234#"))
     pound_at = checkpoint().at
     expect_line(next_lines(), "17 1234 E pound", pound_at + 5_000)
 
-    keypad.type_in("42")
+    send_slowly(keypad.typing("42"))
     pressed_at = checkpoint().at
     expect_line(next_lines(6s), "17 42 E timeout", pressed_at + 10_000)
   })
@@ -143,8 +104,8 @@ test "a line expires 5 seconds after its pound or its timeout" {
 test "waiting for the checker doesn't put off a line's expiry" {
   with_server(scenario: () => {
     close("checker")
-    var keypad = Keypad { id: 17 }
-    keypad.type_in("1234#")
+    var keypad = plain_keypad()
+    send_slowly(keypad.typing("1234#"))
     pound_at = checkpoint().at
     wait(3s)
     listen_at("checker", 7001)
@@ -190,28 +151,20 @@ test "an entry's expiry and its 5 seconds go by when it ended, whatever happens 
   })
 }
 
-// Stops the process for this long, and meanwhile does `during`.
-fn pause(time: Duration, during: fn()) {
-  resumes_at = checkpoint().at + time.ms()
-  main_host().pause(time)
-  during()
-  wait((resumes_at - checkpoint().at) * 1ms)
-}
-
 const spoiled: Text =
   "warn: dropped an entry that was being typed while the collector was held up device=17"
 
 test "a PIN that's typed during a hold-up is dropped, and its scans' numbers still count" {
   with_server(scenario: () => {
     since = checkpoint()
-    var keypad = Keypad { id: 17 }
-    pause(2s, () => keypad.type_in("1234#"))
+    var keypad = plain_keypad()
+    pause(2s, () => send_slowly(keypad.typing("1234#")))
     expect next_entries(1s) == "" and since.log_lines() == [spoiled]
 
-    keypad = Keypad { id: 17 }
-    keypad.type_in("1234#")
+    keypad = plain_keypad()
+    send_slowly(keypad.typing("1234#"))
     expect since.log_lines().count(line => line.contains("stale or repeated")) == 30
-    keypad.type_in("5678#")
+    send_slowly(keypad.typing("5678#"))
     expect next_entries() == "17 5678 E pound\n" and next_entries(10s) == ""
   })
 }
@@ -220,11 +173,11 @@ test "an entry that was unfinished at a hold-up is dropped with its later digits
   (rest, lines, drops) = each(("34#", "", 1), ("34", "", 1), ("*1234#", "17 1234 E pound\n", 0))
   with_server(scenario: () => {
     since = checkpoint()
-    var keypad = Keypad { id: 17 }
-    keypad.type_in("12")
+    var keypad = plain_keypad()
+    send_slowly(keypad.typing("12"))
     pause(2s, () => {})
     wait(1s)
-    keypad.type_in(rest)
+    send_slowly(keypad.typing(rest))
     expect next_entries(10s) == lines and since.log_lines() == List.filled(drops, spoiled)
   })
 }
@@ -232,20 +185,20 @@ test "an entry that was unfinished at a hold-up is dropped with its later digits
 test "an entry that's due during a hold-up is dropped, and so is the one after it" {
   with_server(scenario: () => {
     since = checkpoint()
-    var keypad = Keypad { id: 17 }
-    keypad.type_in("12")
-    pause(7s, () => keypad.type_in("34#"))
+    var keypad = plain_keypad()
+    send_slowly(keypad.typing("12"))
+    pause(7s, () => send_slowly(keypad.typing("34#")))
     expect next_entries(20s) == "" and since.log_lines() == [spoiled, spoiled]
   })
 }
 
 test "a short pause spoils nothing, and nor does a time without traffic" {
   with_server(scenario: () => {
-    var keypad = Keypad { id: 17 }
-    keypad.type_in("12")
-    pause(200ms, () => keypad.type_in("3"))
+    var keypad = plain_keypad()
+    send_slowly(keypad.typing("12"))
+    pause(200ms, () => send_slowly(keypad.typing("3")))
     wait(3s)
-    keypad.type_in("4#")
+    send_slowly(keypad.typing("4#"))
     expect next_entries() == "17 1234 E pound\n"
   })
 }
@@ -314,23 +267,13 @@ test "whenever the collector is paused, the checker gets just the entries that w
   })
 }
 
-// Returns what the checker gets until it has had nothing for this long.
-fn all_entries(silence: Duration) -> Text {
-  var lines = ""
-  loop {
-    more = next_entries(silence)
-    if more == "" { return lines }
-    lines += more
-  }
-}
-
 test "an entry times out though its keypad has gone silent" {
   with_server(["--entry-timeout", "2s"], () => {
-    var keypad = Keypad { id: 17 }
-    keypad.type_in("12")
+    var keypad = plain_keypad()
+    send_slowly(keypad.typing("12"))
     expect next_entries(1900ms) == ""
     expect next_entries(200ms) == "17 12 E timeout\n"
-    keypad.type_in("3#")
+    send_slowly(keypad.typing("3#"))
     expect next_entries() == "17 3 E pound\n"
   })
 }
@@ -338,13 +281,13 @@ test "an entry times out though its keypad has gone silent" {
 test "the debounce count and the maximum come from the options" {
   with_server(["--debounce", "2", "--max-digits", "2"], () => {
     since = checkpoint()
-    var keypad = Keypad { id: 17 }
-    keypad.type_in("123#")
+    var keypad = plain_keypad()
+    send_slowly(keypad.typing("123#"))
     expect next_entries() == ""
     expect since.was_logged("dropped an entry with too many digits device=17")
 
     for (keys, scans) in [("1", 2), ("2", 1), ("34", 9), ("5", 9), ("#", 2)] {
-      keypad.hold(keys, scans)
+      send_slowly(keypad.holding(keys, scans))
     }
 
     expect next_entries() == "17 15 E pound\n"
@@ -353,10 +296,10 @@ test "the debounce count and the maximum come from the options" {
 
 test "by default a press takes 3 scans, a PIN has up to 8 digits, and an entry lasts 5 seconds" {
   with_server(scenario: () => {
-    var keypad = Keypad { id: 17 }
-    keypad.type_in("123456789#")
-    keypad.hold("9", 2)
-    keypad.type_in("12345678")
+    var keypad = plain_keypad()
+    send_slowly(keypad.typing("123456789#"))
+    send_slowly(keypad.holding("9", 2))
+    send_slowly(keypad.typing("12345678"))
     expect next_entries(4_900ms) == ""
     expect next_entries(200ms) == "17 12345678 E timeout\n"
   })
@@ -366,8 +309,8 @@ test "an eviction is logged, and the evicted keypad's unfinished entry is droppe
   with_server(["--max-devices", "2"], () => {
     since = checkpoint()
     for id in 1..=3 {
-      var keypad = Keypad { id: u32(id) }
-      keypad.type_in(if id == 2 { "*" } else { "7" })
+      var keypad = plain_keypad(u32(id))
+      send_slowly(keypad.typing(if id == 2 { "*" } else { "7" }))
     }
 
     expect since.log_lines() == ["warn: evicted the longest-silent device device=1 for=3"]
@@ -379,11 +322,11 @@ test "an eviction is logged, and the evicted keypad's unfinished entry is droppe
 test "a malformed datagram is logged, whatever its size" {
   with_server(scenario: () => {
     since = checkpoint()
-    send(encode(Scan { device: 1, sequence: 1, bitmap: 0 }))
+    send_slowly([encode(Scan { device: 1, sequence: 1, bitmap: 0 })])
     expect since.log_lines().is_empty()
 
     for size in [1, 14, 65_507] {
-      send(List.filled(size, u8(0)))
+      send_slowly([List.filled(size, u8(0))])
       expect since.log_lines().last() is some(line) and line.ends_with("size={size}")
     }
 
@@ -393,8 +336,8 @@ test "a malformed datagram is logged, whatever its size" {
 
 test "SIGTERM stops the server at once, and an unfinished entry isn't handed over" {
   with_server(scenario: () => {
-    var keypad = Keypad { id: 17 }
-    keypad.type_in("12")
+    var keypad = plain_keypad()
+    send_slowly(keypad.typing("12"))
     since = checkpoint()
     send_sigterm()
     expect since.exit_codes() == [0] and checkpoint().at - since.at < 1000
@@ -405,8 +348,8 @@ test "SIGTERM stops the server at once, and an unfinished entry isn't handed ove
 test "SIGTERM waits for a checker that's down, until an entry that had ended is too old" {
   with_server(scenario: () => {
     close("checker")
-    var keypad = Keypad { id: 17 }
-    keypad.type_in("12#")
+    var keypad = plain_keypad()
+    send_slowly(keypad.typing("12#"))
     since = checkpoint()
     send_sigterm()
     expect since.exit_codes() == [0] and 4_900 < checkpoint().at - since.at < 5_500
@@ -482,10 +425,10 @@ test "each run has its own hash key" { expect new_hash_key() != new_hash_key() }
 test "without keys, SIGHUP is logged and changes nothing" {
   with_server(scenario: () => {
     since = checkpoint()
-    var keypad = Keypad { id: 17 }
-    keypad.type_in("12")
+    var keypad = plain_keypad()
+    send_slowly(keypad.typing("12"))
     reload_config([])
-    keypad.type_in("34#")
+    send_slowly(keypad.typing("34#"))
     expect next_entries() == "17 1234 E pound\n"
     expect since.log_lines() == ["warn: ignored SIGHUP, since there's no --keys"]
   })
