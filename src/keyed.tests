@@ -6,158 +6,15 @@ import server/scenarios {
   DiskFault, checkpoint, close, kill, listen_at, main_host, power_loss, read_file_bytes,
   reload_config, remove_file, send_sigterm, set_disk_fault, start, wait, write_bytes, write_file,
 }
-import ./keypads {
-  Datagrams, Keypad, closed, encode, key_from, line_for, sealed, with_e_for_expiry,
-}
+import ./keypads { Datagrams, Keypad, key_from, line_for, with_e_for_expiry }
 import ./main
-import ./scenes {
-  addresses, all_entries, both_keys, next_entries, next_lines, pause, send, with_server,
+import ./scenes { addresses, all_entries, both_keys, next_entries, next_lines, send }
+import ./keyed/helpers {
+  hold_up, keyed, keypad_23, keypad_31, marks_file, not_saved, only_17, only_23, reload, reloaded,
+  restart, restart_with, shut_out, type_on, with_keys,
 }
-import ./wire { Scan }
 
 with scenarios
-
-const keyed: List<Str> = ["--keys", "keys", "--state", "var/state"]
-
-fn with_keys(options: [Str] = [], scenario: fn()) { with_server(keyed + options, scenario) }
-
-fn type_on(take keypad: Keypad, keys: Str) { send(keypad.typing(keys)) }
-
-test "sealed datagrams make an entry, and a server without keys discards them" {
-  has_keys = each(true, false)
-  with_server(if has_keys { keyed + ["--debounce", "1"] } else { ["--debounce", "1"] }, () => {
-    since = checkpoint()
-    send(
-      [
-        "4b50443200000011000000010000000010937aa477b4afc96bbafd348cfedc7ce388",
-        "4b504432000000110000000100000001d36f57fbd4a0c0ad1d8e82f644d1e43f1a31",
-      ].map(hex => codec.from_hex(hex) else panic("that is hex"))
-    )
-
-    expect all_entries(6s) == if has_keys { "17 7 E pound\n" } else { "" }
-    expect since.log_lines().count(line => line.contains("malformed"))
-      == if has_keys { 0 } else { 2 }
-  })
-}
-
-test "forged datagrams change nothing but the log" {
-  with_keys(["--max-devices", "2"], () => {
-    since = checkpoint()
-    var keypad = Keypad {}
-    send(keypad.typing("12"))
-
-    send(List.filled_by(12, at => encode(Scan {
-      device: 17,
-      sequence: u32(100 + at),
-      bitmap: closed(["9", "", "#", ""][at / 3]),
-    })))
-
-    type_on(Keypad { first_key_byte: 32, boot: 99 }, "9#")
-    var ahead = copy keypad
-    next = ahead.holding("3", 1)[0]
-    send(List.filled_by(272, bit => {
-      var changed = copy next
-      changed[bit / 8] ^= u8(1 << (bit % 8))
-      changed
-    }))
-
-    send(List.filled_by(1_000, at => {
-      sealed(Scan { device: u32(100 + at), sequence: 0, bitmap: 1 }, key_from(0))
-    }))
-
-    send(keypad.typing("34#"))
-    expect all_entries(6s) == "17 1234 E pound\n"
-    expect since.was_logged("from an unlisted id") and since.was_logged("with a wrong seal")
-    expect since.log_lines().all(line => line.starts_with("warn: discarded a"))
-    expect since.log_lines().size < 300
-  })
-}
-
-test "a higher boot count is newer, a lower one is stale, and they don't wrap" {
-  with_keys(scenario: () => {
-    type_on(Keypad { sequence: 4_000_000 }, "1234#")
-    type_on(Keypad { boot: 2 }, "5678#")
-    type_on(Keypad { boot: 1, sequence: 5_000_000 }, "9#")
-    type_on(Keypad { boot: 4_294_967_295, sequence: 4_294_967_290 }, "42#")
-    type_on(Keypad { boot: 0 }, "9#")
-    expect all_entries(6s) == "17 1234 E pound\n17 5678 E pound\n17 42 E pound\n"
-  })
-}
-
-test "a reboot spoils the unfinished entry, and a key that's held across it counts once" {
-  with_keys(scenario: () => {
-    since = checkpoint()
-    type_on(Keypad {}, "12")
-    var keypad = Keypad { boot: 2 }
-    send(keypad.typing("34#"))
-    expect all_entries() == ""
-      and since.log_lines() == [
-        "warn: a keypad has rebooted device=17 boot=2",
-        "warn: dropped an entry that was being typed while its keypad rebooted device=17",
-      ]
-
-    send(keypad.typing("12"))
-    keypad = Keypad { boot: 3 }
-    send(keypad.typing("*1234#"))
-    expect all_entries() == "17 1234 E pound\n"
-
-    send(keypad.holding("5", 20))
-    expect all_entries(6s) == "17 5 E timeout\n"
-    keypad = Keypad { boot: 4 }
-    send(keypad.holding("5"))
-    send(keypad.holding(""))
-    send(keypad.typing("6#"))
-    expect all_entries(6s) == "17 6 E pound\n"
-  })
-}
-
-fn run_with(options: Str) -> scenarios.CommandResult {
-  scenarios.run_command("--listen 127.0.0.1:8091 --checker 127.0.0.1:7001 {options}")
-}
-
-test "--keys and --state go together" {
-  scenarios.run(main.main, autostart: false, files: [("keys", both_keys)], () => {
-    for option in ["--keys keys", "--state state"] {
-      refusal = run_with(option)
-      expect refusal.exit_code == 2 and refusal.stderr.contains("--keys and --state go together")
-    }
-  })
-}
-
-test "a bad file of keys is refused, and no key is shown" {
-  hex = codec.hex(key_from(64))
-  scenarios.run(main.main, autostart: false, () => {
-    for (file, reason) in [
-      ("{both_keys}5 {hex[1..]}\n", "line 3 isn't an id, a space and 64 hex digits"),
-      ("{both_keys}17 {hex}\n", "line 3 repeats an id"),
-      ("{both_keys}\n{line_for(5, 0)}", "line 4 repeats a key"),
-      ("# 5 {hex}\n", "it lists no keypad"),
-      ("{both_keys}5 {hex}\n", "it lists more keypads than --max-devices"),
-    ] {
-      write_file("keys", file)
-      refusal = run_with("--keys keys --state state --max-devices 2")
-      expect refusal.exit_code == 2
-      expect refusal.stderr == "error: --keys: {reason}\n"
-    }
-
-    refusal = run_with("--keys {hex} --state state")
-    expect refusal.exit_code == 2 and not refusal.stderr.contains(hex)
-  })
-}
-
-test "a folder that's in use stops the start" {
-  with_keys(scenario: () => {
-    refusal = run_with(keyed.join(" "))
-    expect refusal.exit_code == 1 and refusal.stderr.contains("in use by another collector")
-    type_on(Keypad {}, "1#")
-    expect all_entries() == "17 1 E pound\n"
-  })
-}
-
-fn restart() {
-  if each(false, true) { power_loss() } else { kill() }
-  start([])
-}
 
 test "an entry isn't given again after a kill or a power cut" {
   with_keys(scenario: () => {
@@ -213,12 +70,6 @@ test "a replay after a restart doesn't revive an entry that was spoiled or too l
   })
 }
 
-fn restart_with(keys: Str) {
-  kill()
-  write_file("keys", keys)
-  start([])
-}
-
 test "a new key starts afresh, and one that's put back has forgotten nothing" {
   with_keys(scenario: () => {
     var keypad = Keypad { boot: 5 }
@@ -230,7 +81,7 @@ test "a new key starts afresh, and one that's put back has forgotten nothing" {
     type_on(Keypad { first_key_byte: 64, boot: 0 }, "5678#")
     expect all_entries() == "17 5678 E pound\n"
     restart_with(line_for(23, 32))
-    type_on(Keypad { id: 23, first_key_byte: 32 }, "1#")
+    type_on(keypad_23(), "1#")
     expect all_entries() == "23 1 E pound\n"
 
     restart_with(both_keys)
@@ -244,7 +95,7 @@ test "a new key starts afresh, and one that's put back has forgotten nothing" {
 test "a disk that stalls doesn't hold up scans, or put off an expiry" {
   with_keys(scenario: () => {
     since = checkpoint()
-    var other = Keypad { id: 23, first_key_byte: 32 }
+    var other = keypad_23()
     send(other.typing("56"))
     set_disk_fault(each(DiskFault.stalled("var/state"), DiskFault.slow(2s)))
     ended_at = checkpoint().at
@@ -262,10 +113,6 @@ test "a disk that stalls doesn't hold up scans, or put off an expiry" {
   })
 }
 
-fn not_saved(device: Int) -> Text {
-  "warn: dropped an entry that couldn't be saved in time device={device}"
-}
-
 test "entries that can't be saved are dropped and logged on time, and later ones get through" {
   (fault, reason) = each(
     (DiskFault.full, `"var/state/marks": the disk is full`),
@@ -278,7 +125,7 @@ test "entries that can't be saved are dropped and logged on time, and later ones
     var keypad = Keypad {}
     send(keypad.typing("1234#"))
     wait(1s)
-    type_on(Keypad { id: 23, first_key_byte: 32 }, "5678#")
+    type_on(keypad_23(), "5678#")
     expect all_entries(5_500ms) == ""
     failure = "warn: couldn't save the state reason={reason}"
     expect since.log_lines().filter(line => line != failure) == [not_saved(17), not_saved(23)]
@@ -303,8 +150,6 @@ test "SIGTERM waits for an entry to be saved, but not for a disk that never answ
     expect since.log_lines() == if is_stalled { [not_saved(17), stopped_unsaved] } else { [] }
   })
 }
-
-const marks_file = "var/state/marks"
 
 test "idle keypads and empty entries cause no writes, and the state doesn't grow with entries" {
   with_keys(scenario: () => {
@@ -344,17 +189,6 @@ test "the state holds no key, and doesn't depend on the digits" {
   })
 }
 
-test "damaged state stops the start" {
-  with_keys(scenario: () => {
-    type_on(Keypad {}, "1#")
-    expect all_entries() == "17 1 E pound\n"
-    kill()
-    write_file(marks_file, Random.bytes(each(100, 0)))
-    refusal = run_with(keyed.join(" "))
-    expect refusal.exit_code == 1 and refusal.stderr.contains("is damaged")
-  })
-}
-
 // Returns every PIN's digits that the checker gets, even on a line that's cut off.
 fn digits_received(silence: Duration = 500ms) -> Text {
   var digits = ""
@@ -367,7 +201,7 @@ fn digits_received(silence: Duration = 500ms) -> Text {
 
 test "whatever fails while two keypads type, no replay gives any part of an entry again" {
   with_keys(scenario: () => {
-    var first = Keypad {}, second = Keypad { id: 23, first_key_byte: 32 }
+    var first = Keypad {}, second = keypad_23()
     recordings = [first.typing("12#"), second.typing("34#"), first.typing("56#")]
     var received = ""
     simulate(() => {
@@ -391,35 +225,8 @@ test "whatever fails while two keypads type, no replay gives any part of an entr
   })
 }
 
-const only_17: Text = line_for(17, 0)
-const only_23: Text = line_for(23, 32)
-
-fn keypad_23() -> Keypad { Keypad { id: 23, first_key_byte: 32 } }
-
-fn keypad_31() -> Keypad { Keypad { id: 31, first_key_byte: 64 } }
-
-// Writes the file, or removes it, and sends SIGHUP. Returns what's logged, up to the reload's line.
-fn reload(keys: Str?) -> List<Text> {
-  since = checkpoint()
-  if keys is some(file) {
-    reload_config([("keys", file.bytes)])
-  } else {
-    remove_file("keys")
-    reload_config([])
-  }
-
-  scenarios.wait_for(1s, () => since.was_logged("keys"))
-  since.log_lines()
-}
-
-fn reloaded(counts: Str) -> Text { "info: reloaded the keys {counts}" }
-
 fn refused(reason: Str) -> Text {
   "warn: refused the file of keys, and kept the old list reason={reason}"
-}
-
-fn shut_out(device: Int) -> Text {
-  "warn: dropped an entry that was being typed when its keypad was shut out device={device}"
 }
 
 fn expect_discarded(datagrams: Datagrams, as_what: Str) {
@@ -675,11 +482,6 @@ fn while_saves_fail(time: Duration, during: fn()) {
   wait(time)
   set_disk_fault(:ok)
   wait(1s)
-}
-
-fn hold_up() {
-  pause(1_200ms, () => {})
-  wait(100ms)
 }
 
 test "a spoiled entry that ends while saves fail doesn't come back after a kill" {
