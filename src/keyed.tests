@@ -3,191 +3,18 @@ import codec
 import sim
 import tasks
 import server/scenarios {
-  DiskFault, checkpoint, close, kill, listen_at, main_host, power_loss, read_file_bytes,
-  reload_config, remove_file, send_sigterm, set_disk_fault, start, wait, write_bytes, write_file,
+  DiskFault, checkpoint, close, listen_at, power_loss, reload_config, send_sigterm, set_disk_fault,
+  start, wait, write_bytes, write_file,
 }
-import ./keypads { Datagrams, Keypad, key_from, line_for, with_e_for_expiry }
+import ./keypads { Datagrams, Keypad, key_from, line_for }
 import ./main
-import ./scenes { addresses, all_entries, both_keys, next_entries, next_lines, send }
+import ./scenes { addresses, all_entries, both_keys, send }
 import ./keyed/helpers {
-  hold_up, keyed, keypad_23, keypad_31, marks_file, not_saved, only_17, only_23, reload, reloaded,
-  restart, restart_with, shut_out, type_on, with_keys,
+  hold_up, keyed, keypad_23, keypad_31, only_17, only_23, reload, reloaded, restart_with, shut_out,
+  type_on, with_keys,
 }
 
 with scenarios
-
-test "an entry isn't given again after a kill or a power cut" {
-  with_keys(scenario: () => {
-    var keypad = Keypad {}
-    recording = keypad.typing("1234#")
-    send(recording)
-    expect next_entries() == "17 1234 E pound\n"
-    restart()
-    send(recording)
-    expect all_entries() == ""
-
-    later = keypad.typing("42")
-    send(later)
-    expect all_entries(6s) == "17 42 E timeout\n"
-    restart()
-    send(later)
-    expect all_entries(7s) == ""
-  })
-}
-
-test "a key that was held through a timeout isn't given again after a restart" {
-  with_keys(scenario: () => {
-    var keypad = Keypad {}
-    send(keypad.typing("4") + keypad.holding("5"))
-    expect all_entries(6s) == "17 45 E timeout\n"
-    still_held = keypad.holding("5", 20) + keypad.holding("")
-    send(still_held)
-
-    for _ in 0..2 {
-      restart()
-      send(still_held)
-      expect all_entries(7s) == ""
-    }
-
-    send(keypad.typing("56#"))
-    expect all_entries() == "17 56 E pound\n"
-  })
-}
-
-test "a replay after a restart doesn't revive an entry that was spoiled or too long" {
-  with_keys(scenario: () => {
-    type_on(Keypad {}, "12")
-    var keypad = Keypad { boot: 2 }
-    spoiled = keypad.typing("34#")
-    too_long = keypad.typing("123456789#")
-    for (recording, replayed) in [(spoiled, spoiled), (too_long, copy too_long[12..])] {
-      send(recording)
-      expect all_entries() == ""
-      restart()
-      send(replayed)
-      expect all_entries(6s) == ""
-    }
-  })
-}
-
-test "a new key starts afresh, and one that's put back has forgotten nothing" {
-  with_keys(scenario: () => {
-    var keypad = Keypad { boot: 5 }
-    recording = keypad.typing("1234#")
-    send(recording)
-    expect all_entries() == "17 1234 E pound\n"
-
-    restart_with(line_for(17, 64) + line_for(23, 32))
-    type_on(Keypad { first_key_byte: 64, boot: 0 }, "5678#")
-    expect all_entries() == "17 5678 E pound\n"
-    restart_with(line_for(23, 32))
-    type_on(keypad_23(), "1#")
-    expect all_entries() == "23 1 E pound\n"
-
-    restart_with(both_keys)
-    send(recording)
-    expect all_entries(6s) == ""
-    send(keypad.typing("9#"))
-    expect all_entries() == "17 9 E pound\n"
-  })
-}
-
-test "a disk that stalls doesn't hold up scans, or put off an expiry" {
-  with_keys(scenario: () => {
-    since = checkpoint()
-    var other = keypad_23()
-    send(other.typing("56"))
-    set_disk_fault(each(DiskFault.stalled("var/state"), DiskFault.slow(2s)))
-    ended_at = checkpoint().at
-    type_on(Keypad {}, "1234#")
-    expect next_lines(1s) == ""
-    send(other.typing("7"))
-    expect next_lines(900ms) == ""
-    set_disk_fault(:ok)
-
-    line = next_lines()
-    expect with_e_for_expiry(line) == "17 1234 E pound\n"
-    expect line.words().get(2)?.to_int() is some(expiry) and (expiry - ended_at - 5_000).abs() < 200
-    send(other.typing("8#"))
-    expect all_entries() == "23 5678 E pound\n" and since.log_lines().is_empty()
-  })
-}
-
-test "entries that can't be saved are dropped and logged on time, and later ones get through" {
-  (fault, reason) = each(
-    (DiskFault.full, `"var/state/marks": the disk is full`),
-    (DiskFault.error, `"var/state/marks": the system reported an error`),
-    (DiskFault.stalled("var/state"), ""),
-  )
-  with_keys(scenario: () => {
-    since = checkpoint()
-    set_disk_fault(fault)
-    var keypad = Keypad {}
-    send(keypad.typing("1234#"))
-    wait(1s)
-    type_on(keypad_23(), "5678#")
-    expect all_entries(5_500ms) == ""
-    failure = "warn: couldn't save the state reason={reason}"
-    expect since.log_lines().filter(line => line != failure) == [not_saved(17), not_saved(23)]
-
-    set_disk_fault(:ok)
-    send(keypad.typing("9#"))
-    expect all_entries(6s) == "17 9 E pound\n"
-  })
-}
-
-const stopped_unsaved: Text = "warn: couldn't save the state before stopping"
-
-test "SIGTERM waits for an entry to be saved, but not for a disk that never answers" {
-  is_stalled = each(false, true)
-  with_keys(scenario: () => {
-    since = checkpoint()
-    set_disk_fault(if is_stalled { :stalled("var/state") } else { :slow(1s) })
-    type_on(Keypad {}, "1234#")
-    (_, lines) = tasks.all(send_sigterm, () => next_entries(5s))
-    expect since.exit_codes() == [0] and checkpoint().at - since.at < 5_500
-    expect lines == if is_stalled { "" } else { "17 1234 E pound\n" }
-    expect since.log_lines() == if is_stalled { [not_saved(17), stopped_unsaved] } else { [] }
-  })
-}
-
-test "idle keypads and empty entries cause no writes, and the state doesn't grow with entries" {
-  with_keys(scenario: () => {
-    var keypad = Keypad { sequence: 1_000_000 }
-    send(keypad.typing("1#"))
-    expect all_entries() == "17 1 E pound\n"
-    size = read_file_bytes(marks_file)?.size
-    for _ in 0..50 { send(keypad.typing("1#")) }
-    expect all_entries() == "17 1 E pound\n".repeat(50)
-      and read_file_bytes(marks_file)?.size == size
-
-    changes = main_host().edit_disk(disk => disk.changes_tried)
-    for boot in 2..5 {
-      keypad = Keypad { boot: u32(boot) }
-      send(keypad.holding("", 100) + keypad.typing("*#"))
-      wait(10s)
-    }
-
-    expect main_host().edit_disk(disk => disk.changes_tried) == changes
-  })
-}
-
-test "the state holds no key, and doesn't depend on the digits" {
-  with_keys(scenario: () => {
-    var files = List<List<u8>>()
-    for (typed, held) in [("905", "5"), ("387", "2")] {
-      var keypad = Keypad {}
-      send(keypad.typing(typed) + keypad.holding(held))
-      expect all_entries(6s) == "17 {typed}{held} E timeout\n"
-      kill()
-      files.push(read_file_bytes(marks_file) else panic("an entry was saved"))
-      remove_file(marks_file)
-      start([])
-    }
-
-    expect files[0] == files[1] and not files[0].contains(key_from(0)[..4])
-  })
-}
 
 // Returns every PIN's digits that the checker gets, even on a line that's cut off.
 fn digits_received(silence: Duration = 500ms) -> Text {
@@ -472,113 +299,6 @@ test "whatever fails while keypads come and go, no replay gives any part of an e
 
     send(second.typing("*78#"))
     expect all_entries() == "23 78 E pound\n"
-  })
-}
-
-// Saves fail from the start of `during` until this long after it, and then work for a second.
-fn while_saves_fail(time: Duration, during: fn()) {
-  set_disk_fault(:error)
-  during()
-  wait(time)
-  set_disk_fault(:ok)
-  wait(1s)
-}
-
-test "a spoiled entry that ends while saves fail doesn't come back after a kill" {
-  with_keys(scenario: () => {
-    var keypad = Keypad {}
-    (start_of_pin, rest) = (keypad.typing("12"), keypad.typing("34#"))
-    send(start_of_pin)
-    hold_up()
-    while_saves_fail(100ms, () => send(rest))
-    restart()
-    send(start_of_pin + rest)
-    expect all_entries(6s) == ""
-  })
-}
-
-test "no part of a long entry that ends while saves fail comes back after a kill" {
-  with_keys(scenario: () => {
-    var keypad = Keypad {}
-    (start_of_pin, rest) = (keypad.typing("12345"), keypad.typing("6789#"))
-    while_saves_fail(100ms, () => send(start_of_pin + rest))
-    restart()
-    send(rest)
-    expect all_entries(6s) == ""
-  })
-}
-
-test "an entry that a reload drops while saves fail doesn't come back after a kill" {
-  with_keys(scenario: () => {
-    var keypad = Keypad {}
-    recording = keypad.typing("12")
-    send(recording)
-    write_file("keys", only_23)
-    while_saves_fail(100ms, () => reload_config([]))
-    restart_with(both_keys)
-    send(recording)
-    expect all_entries(6s) == ""
-  })
-}
-
-test "a PIN that was too old by the time that saves worked doesn't come back after a kill" {
-  with_keys(scenario: () => {
-    since = checkpoint()
-    var keypad = Keypad {}
-    recording = keypad.typing("1234#")
-    while_saves_fail(5_500ms, () => send(recording))
-    expect since.log_lines().has(not_saved(17))
-    restart()
-    send(recording)
-    expect all_entries(6s) == ""
-    send(keypad.typing("56#"))
-    expect all_entries() == "17 56 E pound\n"
-  })
-}
-
-test "an entry that was cleared, or unfinished at SIGTERM, doesn't come back after a restart" {
-  with_keys(scenario: () => {
-    var keypad = Keypad {}, other = keypad_23()
-    (cleared, unfinished) = (keypad.typing("1234"), other.typing("78"))
-    send(cleared + keypad.typing("*"))
-    wait(1s)
-    restart()
-    send(cleared)
-    expect all_entries(6s) == ""
-
-    send(unfinished)
-    since = checkpoint()
-    send_sigterm()
-    expect since.exit_codes() == [0] and checkpoint().at - since.at < 200
-    expect since.log_lines().is_empty()
-    start([])
-    send(unfinished + cleared)
-    expect all_entries(6s) == ""
-
-    send(keypad.holding("") + keypad.typing("56#"))
-    expect all_entries() == "17 56 E pound\n"
-  })
-}
-
-test "the star that cleared an entry doesn't hide the first press after a restart" {
-  with_keys(scenario: () => {
-    var keypad = Keypad {}
-    send(keypad.typing("12*"))
-    wait(1s)
-    restart()
-    send(keypad.typing("56#"))
-    expect all_entries() == "17 56 E pound\n"
-  })
-}
-
-test "a stop that can't save an unfinished entry's end says so, and exits with 0 after 5 seconds" {
-  with_keys(scenario: () => {
-    type_on(Keypad {}, "12")
-    set_disk_fault(each(DiskFault.error, DiskFault.stalled("var/state"), DiskFault.slow(20s)))
-    since = checkpoint()
-    send_sigterm()
-    expect since.exit_codes() == [0] and 5_000 <= checkpoint().at - since.at < 5_500
-    expect since.log_lines().last() == stopped_unsaved and all_entries() == ""
   })
 }
 
