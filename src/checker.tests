@@ -1,22 +1,11 @@
 import fake_net { ConnectOutcome, Network }
 import system
 import test_peers { Server, Step, with_peers }
+import ./keypads { just_ended }
 
 with fake_net, Outbox = new_outbox(), Log = system.FakeLog.new()
 
 const checker_port = 7001
-
-// By the wall clock, these entries all end in 1970. That gives them an expiry of 5000, and mustn't
-// make them too old to send.
-fn just_ended(device: DeviceId, digits: Str, ending: Ending = :pound) -> Completed {
-  Completed {
-    device,
-    pin: Pin(digits),
-    ending,
-    ended_at: Clock.monotonic(),
-    wall_ended_at: Moment.epoch(),
-  }
-}
 
 fn submit_pin(device: DeviceId, digits: Str, ending: Ending = :pound) {
   expect submit(just_ended(device, digits, ending))

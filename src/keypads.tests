@@ -1,8 +1,12 @@
-// Helpers for tests that play keypads.
+// Helpers for tests that play keypads, or that need their keys or their entries.
 import codec
 import sha256
+import ./checker { Completed, Ending }
+import ./keyring
 import ./keys { Key }
-import ./wire { Bitmap, Scan }
+import ./pin { Pin }
+import ./state { Fingerprint }
+import ./wire { Bitmap, DeviceId, Scan }
 
 pub fn encode(scan: Scan) -> List<u8> {
   var datagram = copy "KPD1".bytes
@@ -28,6 +32,10 @@ pub fn key_from(first: u8) -> List<u8> { List.filled_by(32, at => u8(first + at)
 
 // Returns the line that gives a keypad that key.
 pub fn line_for(device: u32, first: u8) -> Text { "{device} {codec.hex(key_from(first))}\n" }
+
+pub fn fingerprint_of(device: u32, first_key_byte: u8 = 0) -> Fingerprint {
+  state.fingerprint(device, keyring.parse(line_for(device, first_key_byte), 1).keys[device])
+}
 
 pub fn key_for(label: u8) -> Key {
   match label {
@@ -70,6 +78,18 @@ pub fn Keypad.typing(edit self, labels: Str) -> Datagrams {
   }
 
   datagrams
+}
+
+// By the wall clock, these entries all end in 1970. That gives them an expiry of 5000, and mustn't
+// make them too old to send.
+pub fn just_ended(device: DeviceId, digits: Str, ending: Ending = :pound) -> Completed {
+  Completed {
+    device,
+    pin: Pin(digits),
+    ending,
+    ended_at: Clock.monotonic(),
+    wall_ended_at: Moment.epoch(),
+  }
 }
 
 // Replaces the expiry on each of the checker's lines with E.

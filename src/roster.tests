@@ -1,12 +1,8 @@
-import ./keypads { line_for }
+import ./keypads { fingerprint_of, line_for }
 
 // Makes a list from each keypad's id and the first byte of its key.
 fn list_of(keypads: [(DeviceId, u8)]) -> Keyring {
   keyring.parse(keypads.map(((id, first)) => line_for(id, first)).join(""), 9)
-}
-
-fn keypad(id: DeviceId, first: u8) -> Fingerprint {
-  state.fingerprint(id, list_of([(id, first)]).keys[id])
 }
 
 fn finished(changes: Changes) -> Step { :finished(changes, list_of([(0, 0)])) }
@@ -35,8 +31,8 @@ test "the same keypads in another order change nothing" {
 test "keypads that swap their keys have both changed" {
   var roster = Roster.new(list_of([(17, 0), (23, 32)]), Marks.new())
   expect roster.change_to([(17, 32), (23, 0)]) == [
-    :shut_out(23, keypad(23, 32)),
-    :shut_out(17, keypad(17, 0)),
+    :shut_out(23, fingerprint_of(23, 32)),
+    :shut_out(17, fingerprint_of(17, 0)),
     finished(Changes { changed: 2 }),
   ]
 }
@@ -45,17 +41,17 @@ test "a keypad resumes from its own id and key's latest mark, once the others ha
   saved = Mark { boot: 1, sequence: 9, is_key_held: false }
   later = Mark { ..saved, boot: 2 }
   var marks = Marks.new()
-  marks.put(keypad(23, 32), saved)
+  marks.put(fingerprint_of(23, 32), saved)
   var roster = Roster.new(list_of([(17, 0)]), marks)
   expect roster.change_to([(23, 32)]) == [
-    :shut_out(17, keypad(17, 0)),
+    :shut_out(17, fingerprint_of(17, 0)),
     :resume(23, saved),
     finished(Changes { added: 1, removed: 1 }),
   ]
 
-  roster.remember(keypad(23, 32), later)
+  roster.remember(fingerprint_of(23, 32), later)
   expect roster.change_to([(23, 64), (31, 32)])
-    == [:shut_out(23, keypad(23, 32)), finished(Changes { added: 1, changed: 1 })]
+    == [:shut_out(23, fingerprint_of(23, 32)), finished(Changes { added: 1, changed: 1 })]
   expect roster.change_to([(23, 32), (31, 0)]).has(:resume(23, later))
 }
 

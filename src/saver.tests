@@ -3,32 +3,17 @@ import queue
 import sim
 import system { FakeDisk }
 import ./checker { Outbox }
-import ./keypads { line_for }
-import ./keyring
+import ./keypads { fingerprint_of, just_ended }
 import ./pin { Pin }
 
 with Unsaved = Backlog.new(), Outbox = checker.new_outbox(), Log = system.FakeLog.new()
 with Fs, Disk, FileInfo, FileControl = FakeDisk.new()
 
-fn keypad(id: DeviceId, first_key_byte: u8 = 0) -> Fingerprint {
-  state.fingerprint(id, keyring.parse(line_for(id, first_key_byte), 1).keys[id])
-}
-
 fn mark_at(sequence: u32) -> Mark { Mark { boot: 1, sequence, is_key_held: false } }
-
-fn just_ended(device: DeviceId, digits: Str) -> Completed {
-  Completed {
-    device,
-    pin: Pin(digits),
-    ending: :pound,
-    ended_at: Clock.monotonic(),
-    wall_ended_at: Clock.now(),
-  }
-}
 
 fn end_entry(device: DeviceId, sequence: u32, digits: Str) {
   entry = just_ended(device, digits)
-  expect Unsaved.add(Ended { keypad: keypad(device), mark: mark_at(sequence), entry })
+  expect Unsaved.add(Ended { keypad: fingerprint_of(device), mark: mark_at(sequence), entry })
 }
 
 // Runs `producer` beside the saver, and returns the PINs that reached the outbox.
@@ -46,7 +31,7 @@ fn passed_on(producer: concurrent fn()) -> List<Pin> {
   queue.drain<Completed>(request => Outbox.handle(request)).map(entry => entry.pin)
 }
 
-fn saved(device: DeviceId) -> Mark? { state.load("state").get(keypad(device)) }
+fn saved(device: DeviceId) -> Mark? { state.load("state").get(fingerprint_of(device)) }
 
 test "entries are passed on in order, and each keypad's last mark outlasts a power cut" {
   gap = each(0s, 1s)
@@ -64,7 +49,7 @@ test "entries are passed on in order, and each keypad's last mark outlasts a pow
 
 test "an entry that gave no PIN has its mark saved" {
   expect passed_on(() => {
-    expect Unsaved.add(Ended { keypad: keypad(17), mark: mark_at(7), entry: none })
+    expect Unsaved.add(Ended { keypad: fingerprint_of(17), mark: mark_at(7), entry: none })
   }).is_empty()
 
   expect saved(17) == mark_at(7)
@@ -72,11 +57,11 @@ test "an entry that gave no PIN has its mark saved" {
 
 test "one save keeps the marks of an id's old key and its new one" {
   _ = passed_on(() => {
-    expect Unsaved.add(Ended { keypad: keypad(17), mark: mark_at(7), entry: none })
-    expect Unsaved.add(Ended { keypad: keypad(17, 64), mark: mark_at(2), entry: none })
+    expect Unsaved.add(Ended { keypad: fingerprint_of(17), mark: mark_at(7), entry: none })
+    expect Unsaved.add(Ended { keypad: fingerprint_of(17, 64), mark: mark_at(2), entry: none })
   })
 
-  expect saved(17) == mark_at(7) and state.load("state").get(keypad(17, 64)) == mark_at(2)
+  expect saved(17) == mark_at(7) and state.load("state").get(fingerprint_of(17, 64)) == mark_at(2)
 }
 
 test "a failed save is tried again every 250 ms, even once its entries are too old" {
@@ -101,10 +86,10 @@ test "a failed save is tried again every 250 ms, even once its entries are too o
 test "a full queue refuses a PIN, and still saves its mark" {
   pins = passed_on(() => {
     entry = just_ended(17, "1")
-    first = Ended { keypad: keypad(17), mark: mark_at(1), entry }
+    first = Ended { keypad: fingerprint_of(17), mark: mark_at(1), entry }
     for _ in 0..max_queued_entries { expect Unsaved.add(first) }
     expect not Unsaved.add(Ended {
-      keypad: keypad(23),
+      keypad: fingerprint_of(23),
       mark: mark_at(2),
       entry: just_ended(23, "2"),
     })

@@ -1,27 +1,23 @@
 import codec
 import system { FakeDisk }
-import ./keypads { line_for }
+import ./keypads { fingerprint_of }
 
 with Fs, Disk, FileInfo, FileControl = FakeDisk.new()
 
-fn keypad(id: DeviceId, first_key_byte: u8) -> Fingerprint {
-  fingerprint(id, keyring.parse(line_for(id, first_key_byte), 1).keys[id])
-}
-
 fn one_mark(mark: Mark) -> Marks {
   var marks = Marks {}
-  marks.put(keypad(17, 0), mark)
+  marks.put(fingerprint_of(17, 0), mark)
   marks
 }
 
 test "a mark reads back, and only for its own id and key" (mark: Mark) {
   _lock = lock("new/state")
-  expect load("new/state").get(keypad(17, 0)) is none
+  expect load("new/state").get(fingerprint_of(17, 0)) is none
   save("new/state", one_mark(mark))
 
   marks = load("new/state")
-  expect marks.get(keypad(17, 0)) == mark
-  expect marks.get(keypad(17, 32)) is none and marks.get(keypad(23, 0)) is none
+  expect marks.get(fingerprint_of(17, 0)) == mark
+  expect marks.get(fingerprint_of(17, 32)) is none and marks.get(fingerprint_of(23, 0)) is none
 }
 
 test "a file that's changed, cut short or has more after it is damaged" {
@@ -44,4 +40,4 @@ test "a folder can only be locked once at a time" {
 }
 
 // If this changed, the next version would take every keypad for a new one, and accept replays.
-expect codec.hex(keypad(17, 0)) == "e876e0758e28aaab3e124ad97f50362e"
+expect codec.hex(fingerprint_of(17, 0)) == "e876e0758e28aaab3e124ad97f50362e"

@@ -11,6 +11,71 @@ import ../scenes { all_entries, both_keys, send }
 
 with scenarios
 
+// Returns every PIN's digits that the checker gets, even on a line that's cut off.
+fn digits_received(silence: Duration = 500ms) -> Text {
+  var digits = ""
+  loop {
+    reply = write_bytes("checker", [], silence)
+    for line in reply.bytes().utf8_lossy().lines() { digits.add(line.words().get(1) else "") }
+    if reply.is_closed() { close("checker") } else if reply.bytes().is_empty() { return digits }
+  }
+}
+
+// Cuts the power, and replays the recordings, in which no digit is typed twice. `received` has the
+// digits that the checker has got so far.
+fn expect_no_digit_twice(take received: Text, recordings: [Datagrams], start_again: fn()) {
+  received += digits_received(6s)
+  power_loss()
+  close("checker")  // It may be stuck on a connection that stalled.
+  listen_at("checker", 7001)
+  start_again()
+  for recording in recordings { send(recording) }
+  received += digits_received(6s)
+  expect received.bytes.all(digit => received.bytes.count(other => other == digit) == 1)
+}
+
+test "whatever fails while two keypads type, no replay gives any part of an entry again" {
+  with_keys(scenario: () => {
+    var first = Keypad {}, second = keypad_23()
+    recordings = [first.typing("12#"), second.typing("34#"), first.typing("56#")]
+    var received = ""
+    simulate(() => {
+      _ = tasks.map(recordings[..2], recording => send(recording))
+      received += digits_received()
+      send(recordings[2])
+      received += digits_received()
+    })
+
+    expect_no_digit_twice(received, recordings, start_again: () => start([]))
+    send(first.typing("*78#"))
+    expect all_entries() == "17 78 E pound\n"
+  })
+}
+
+test "whatever fails while keypads come and go, no replay gives any part of an entry again" {
+  with_keys(scenario: () => {
+    var first = Keypad {}, second = keypad_23()
+    recordings = [first.typing("12#"), second.typing("34#5")]
+    var received = ""
+    simulate(() => {
+      for file in [only_17, both_keys, only_23] {
+        _ = tasks.map(recordings, recording => send(recording))
+        reload_config([("keys", file.bytes)])
+        received += digits_received()
+      }
+    })
+
+    expect_no_digit_twice(received, recordings, start_again: () => {
+      write_file("keys", only_17)
+      start([])
+      _ = reload(both_keys)
+    })
+
+    send(second.typing("*78#"))
+    expect all_entries() == "23 78 E pound\n"
+  })
+}
+
 type Event =
   | digit
   | many_digits
@@ -27,16 +92,6 @@ type Disk = working | full | broken | stalled
 type Events = List<Event> where it.size <= 8
 
 type Recovery = soon | later | much_later
-
-// Returns every PIN's digits that the checker gets, even on a line that's cut off.
-fn digits_received(silence: Duration = 500ms) -> Text {
-  var digits = ""
-  loop {
-    reply = write_bytes("checker", [], silence)
-    for line in reply.bytes().utf8_lossy().lines() { digits.add(line.words().get(1) else "") }
-    if reply.is_closed() { close("checker") } else if reply.bytes().is_empty() { return digits }
-  }
-}
 
 // Returns what keypad 17 sent meanwhile.
 fn Keypad.go_through(edit self, event: Event) -> Datagrams {
@@ -74,61 +129,6 @@ fn recover_after(time: Duration) {
   wait(time)
   set_disk_fault(:ok, optional: true)
   wait(300ms)
-}
-
-test "whatever fails while two keypads type, no replay gives any part of an entry again" {
-  with_keys(scenario: () => {
-    var first = Keypad {}, second = keypad_23()
-    recordings = [first.typing("12#"), second.typing("34#"), first.typing("56#")]
-    var received = ""
-    simulate(() => {
-      _ = tasks.map(recordings[..2], recording => send(recording))
-      received += digits_received()
-      send(recordings[2])
-      received += digits_received()
-    })
-
-    received += digits_received(6s)
-    power_loss()
-    close("checker")  // It may be stuck on a connection that stalled.
-    listen_at("checker", 7001)
-    start([])
-    for recording in recordings { send(recording) }
-    received += digits_received(6s)
-    expect received.bytes.all(digit => received.bytes.count(other => other == digit) == 1)
-
-    send(first.typing("*78#"))
-    expect all_entries() == "17 78 E pound\n"
-  })
-}
-
-test "whatever fails while keypads come and go, no replay gives any part of an entry again" {
-  with_keys(scenario: () => {
-    var first = Keypad {}, second = keypad_23()
-    recordings = [first.typing("12#"), second.typing("34#5")]
-    var received = ""
-    simulate(() => {
-      for file in [only_17, both_keys, only_23] {
-        _ = tasks.map(recordings, recording => send(recording))
-        reload_config([("keys", file.bytes)])
-        received += digits_received()
-      }
-    })
-
-    received += digits_received(6s)
-    power_loss()
-    close("checker")  // It may be stuck on a connection that stalled.
-    listen_at("checker", 7001)
-    write_file("keys", only_17)
-    start([])
-    _ = reload(both_keys)
-    for recording in recordings { send(recording) }
-    received += digits_received(6s)
-    expect received.bytes.all(digit => received.bytes.count(other => other == digit) == 1)
-
-    send(second.typing("*78#"))
-    expect all_entries() == "23 78 E pound\n"
-  })
 }
 
 test "once an entry has ended and the disk works, no part of a recording brings it back" (
