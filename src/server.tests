@@ -9,7 +9,6 @@ import system
 import test_peers { Server, Step, with_peers }
 import ./checker { Outbox }
 import ./collector { Settings }
-import ./device { Mark }
 import ./keypads { closed, encode, key_from, line_for, sealed, with_e_for_expiry }
 import ./pin { Pin }
 import ./wire { Scan }
@@ -20,50 +19,38 @@ const first_sequence: u32 = 0xffff_ffe0
 const typed: List<(DeviceId, Text)> = [(1, "114#"), (2, "90#"), (3, "7")]
 const expected_lines: List<Text> = ["1 114 E pound", "2 90 E pound", "3 7 E timeout"]
 
-// The real collector, with a record of the furthest that each device's number has been.
-shared type Watched { collector: Collector, furthest: Map<DeviceId, u32> = Map() }
+fn new_table(debounce: u8) -> Collector {
+  Collector.new(Settings { max_devices: 3, debounce, max_digits: 4, entry_timeout: 1s }, [7; 16])
+}
+
+with fake_net,
+  Devices = new_table(debounce: 3),
+  Outbox = checker.new_outbox(),
+  Log = system.FakeLog.new()
+
+with Unsaved = saver.Backlog.new(), Reloads = reload.Handover.new()
+
+// Wraps the table, and records the furthest that each device's number has been.
+shared type Watched { furthest: Map<DeviceId, u32> = Map() }
 
 Watched is Devices {
+  forward spoil_unfinished_entries, time_out, next_deadline, mark_of, typists, remove, resume
+
   fn receive(edit self, scan: Scan, now: MonotonicTime, has_waited: Bool) -> Outcome {
-    outcome = @collector.receive(scan, now, has_waited)
-    if @progress(scan.device) is some(progress) {
+    outcome = Devices.receive(scan, now, has_waited)
+    if progress_of(scan.device) is some(progress) {
       @furthest[scan.device] = max(progress, @furthest.get(scan.device) else 0)
     }
 
     outcome
   }
-
-  fn spoil_unfinished_entries(edit self) { @collector.spoil_unfinished_entries() }
-  fn time_out(edit self, now: MonotonicTime) -> TimedOut? { @collector.time_out(now) }
-  fn mark_of(self, id: DeviceId) -> Mark? { @collector.mark_of(id) }
-  fn typists(self) -> List<DeviceId> { @collector.typists() }
-  fn remove(edit self, id: DeviceId) -> Removed? { @collector.remove(id) }
-
-  fn resume(edit self, id: DeviceId, mark: Mark, now: MonotonicTime) {
-    @collector.resume(id, mark, now)
-  }
-
-  fn next_deadline(self) -> MonotonicTime? { @collector.next_deadline() }
 }
 
-fn Watched.progress(self, id: DeviceId) -> u32? {
-  (try @collector.device(id)?.last_sequence) -% first_sequence
-}
+fn progress_of(id: DeviceId) -> u32? { (try Devices.mark_of(id)).sequence -% first_sequence }
 
-fn new_watched() -> Watched {
-  Watched {
-    collector: Collector.new(
-      Settings { max_devices: 3, debounce: 3, max_digits: 4, entry_timeout: 1s },
-      [7; 16],
-    ),
-  }
-}
-
-with fake_net, Devices = new_watched(), Outbox = checker.new_outbox(), Log = system.FakeLog.new()
-with Unsaved = saver.Backlog.new(), Reloads = reload.Handover.new()
-
-fn no_sequence_went_back() -> Bool {
-  Devices.furthest.all((id, furthest) => Devices.progress(id) == furthest)
+// A device can be ahead of its record, for the step between the table's answer and the wrapper's.
+fn has_reached(furthest: Map<DeviceId, u32>) -> Bool {
+  furthest.all((id, recorded) => progress_of(id) is some(progress) and progress >= recorded)
 }
 
 // A scan every 10 ms. Each key bounces as it closes and opens, and is brushed along with the 5.
@@ -133,7 +120,7 @@ fn run_keypads(socket: net.Socket) -> List<Text> {
   lines.sorted_by(line => line[0])
 }
 
-test "every PIN arrives once, and no sequence number goes back" {
+test "every PIN arrives once, and no sequence number goes back" with Devices = Watched {} {
   // Longer delays at every wait would add up to a real timeout between two presses.
   sim.set_max_delay(1ms)
 
@@ -145,7 +132,8 @@ test "every PIN arrives once, and no sequence number goes back" {
   })
 
   socket = net.listen_udp("127.0.0.1", 8090)
-  lines = always(no_sequence_went_back, () => simulate(only: [], () => run_keypads(socket)))
+  lines =
+    always(() => has_reached(Devices.furthest), () => simulate(only: [], () => run_keypads(socket)))
   expect lines == expected_lines
   expect Devices.furthest.values().sorted() == [21, 65, 87]
 }
@@ -159,7 +147,8 @@ fn is_subsequence(part: [u8], whole: [u8]) -> Bool {
   matched == part.size
 }
 
-test "whatever is lost or fails, no digit is made up or doubled, and no number goes back" {
+test "whatever is lost or fails, no digit is made up or doubled, and no number goes back"
+    with Devices = Watched {} {
   Network.set_faults(fake_net.Faults {
     losses_per_1000: 200,
     duplicates_per_1000: 200,
@@ -169,7 +158,7 @@ test "whatever is lost or fails, no digit is made up or doubled, and no number g
   })
 
   socket = net.listen_udp("127.0.0.1", 8090)
-  lines = always(no_sequence_went_back, () => simulate(() => run_keypads(socket)))
+  lines = always(() => has_reached(Devices.furthest), () => simulate(() => run_keypads(socket)))
   for (device, keys) in typed {
     pins = lines.filter(line => line.starts_with("{device} ")).map(line => line.words().list()[1])
     expect is_subsequence(pins.join(""), keys)
@@ -200,34 +189,14 @@ test "an entry that finds the saver's queue full is logged without its digits" {
   expect Log.lines == ["warn: dropped an entry because too many are waiting to be saved device=17"]
 }
 
-// A table that never asks to be woken, as when the process doesn't get to run at a deadline.
-shared type Oversleeping { collector: Collector }
+// Wraps a table so that it never asks to be woken, as when the process doesn't get to run at a
+// deadline.
+type Oversleeping {}
 
 Oversleeping is Devices {
-  fn receive(edit self, scan: Scan, now: MonotonicTime, has_waited: Bool) -> Outcome {
-    @collector.receive(scan, now, has_waited)
-  }
-
-  fn spoil_unfinished_entries(edit self) { @collector.spoil_unfinished_entries() }
-  fn time_out(edit self, now: MonotonicTime) -> TimedOut? { @collector.time_out(now) }
-  fn mark_of(self, id: DeviceId) -> Mark? { @collector.mark_of(id) }
-  fn typists(self) -> List<DeviceId> { @collector.typists() }
-  fn remove(edit self, id: DeviceId) -> Removed? { @collector.remove(id) }
-
-  fn resume(edit self, id: DeviceId, mark: Mark, now: MonotonicTime) {
-    @collector.resume(id, mark, now)
-  }
+  forward receive, spoil_unfinished_entries, time_out, mark_of, typists, remove, resume
 
   fn next_deadline(self) -> MonotonicTime? { none }
-}
-
-fn new_oversleeping() -> Oversleeping {
-  Oversleeping {
-    collector: Collector.new(
-      Settings { max_devices: 3, debounce: 1, max_digits: 4, entry_timeout: 1s },
-      [7; 16],
-    ),
-  }
 }
 
 fn press(after_ms: Int, device: DeviceId, sequence: u32, key: Str) -> Step {
@@ -235,7 +204,7 @@ fn press(after_ms: Int, device: DeviceId, sequence: u32, key: Str) -> Step {
 }
 
 test "a late press doesn't join an overdue entry, even if it's what wakes the server"
-    with Devices = new_oversleeping() {
+    with Devices = new_table(debounce: 1), Devices = Oversleeping {} {
   Network.set_faults(fake_net.no_faults)
   socket = net.listen_udp("127.0.0.1", 8090)
   _ = tasks.cancel_when(
@@ -336,7 +305,7 @@ fn reload_with(devices: [u8]) -> roster.Changes? {
 }
 
 test "a keypad that's shut out loses its entry, unless that had timed out unnoticed"
-    with Devices = new_oversleeping() {
+    with Devices = new_table(debounce: 1), Devices = Oversleeping {} {
   (after, is_overdue) = each((850ms, false), (950ms, true))
   with_keys(lines_for([1, 2]), () => {
     play([sealed_press(1, 1, "5")])
@@ -356,7 +325,7 @@ test "a keypad that's shut out loses its entry, unless that had timed out unnoti
 }
 
 test "keypads that take the place of others in a full table evict nobody"
-    with Devices = new_oversleeping() {
+    with Devices = new_table(debounce: 1), Devices = Oversleeping {} {
   with_keys(lines_for([1, 2, 3]), () => {
     play([sealed_press(1, 1, "5"), sealed_press(2, 1, ""), sealed_press(3, 1, "")])
     for sequence, others in [[4, 5], [2, 3], [5, 2]] {
