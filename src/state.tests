@@ -32,6 +32,18 @@ test "a file that's changed, cut short or has more after it is damaged" {
   expect decode(file + [0]) is none
 }
 
+test "a file that an earlier version wrote still opens, and is written the same" {
+  file = codec.from_hex(
+    "8153ae6450e876e0758e28aaab3e124ad97f50362e834171cbba2bd3050008506325503e0de32342e19e5a8a416f"
+      + "8a6b834171cbba2bd3010119ea0372944a1792cf141f5d465c39925991bbfb009267f89b5943dfe4d064db124045"
+  ) else panic("that is hex")
+
+  marks = decode(file) else panic("it isn't damaged")
+  expect marks.get(fingerprint_of(17, 0)) == Mark { boot: 5, sequence: 8, is_key_held: false }
+  expect marks.get(fingerprint_of(23, 32)) == Mark { boot: 1, sequence: 1_002, is_key_held: true }
+  expect encode(marks) == file
+}
+
 test "a folder can only be locked once at a time" {
   first = lock("state")
   expect lock("state") fails e and "{e}".contains("in use by another collector")

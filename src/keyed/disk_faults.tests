@@ -1,7 +1,7 @@
 // What happens while the disk is slow or fails.
 import tasks
 import server/scenarios {
-  DiskFault, checkpoint, reload_config, send_sigterm, set_disk_fault, wait, write_file,
+  DiskFault, checkpoint, reload_config, send_sigterm, set_disk_fault, start, wait, write_file,
 }
 import ./helpers {
   hold_up, keypad_23, not_saved, only_23, restart, restart_with, type_on, with_keys,
@@ -139,5 +139,33 @@ test "a stop that can't save an unfinished entry's end says so, and exits with 0
     send_sigterm()
     expect since.exit_codes() == [0] and 5_000 <= checkpoint().at - since.at < 5_500
     expect since.log_lines().last() == stopped_unsaved and all_entries() == ""
+  })
+}
+
+test "a stop goes on once saves work, with the PIN that waited and the unfinished entry's end" {
+  with_keys(scenario: () => {
+    since = checkpoint()
+    var keypad = Keypad {}, other = keypad_23()
+    recording = keypad.typing("1234#") + other.typing("78")
+    set_disk_fault(:error)
+    send(recording)
+    wait(100ms)
+    (stopped_at, lines) = tasks.all(
+      () => {
+        send_sigterm()
+        checkpoint().at
+      },
+      () => {
+        wait(2s)
+        set_disk_fault(:ok)
+        next_entries()
+      },
+    )
+
+    expect lines == "17 1234 E pound\n" and not since.was_logged(stopped_unsaved)
+    expect since.exit_codes() == [0] and stopped_at - since.at < 3_600
+    start([])
+    send(recording)
+    expect all_entries(6s) == ""
   })
 }

@@ -5,8 +5,8 @@ import server/scenarios {
   checkpoint, listen_at, reload_config, send_sigterm, set_disk_fault, wait, write_file,
 }
 import ./helpers {
-  keyed, keypad_23, keypad_31, only_17, only_23, reload, reloaded, restart_with, shut_out, type_on,
-  with_keys,
+  hold_up, keyed, keypad_23, keypad_31, only_17, only_23, reload, reloaded, restart_with, shut_out,
+  type_on, with_keys,
 }
 import ../keypads { Datagrams, Keypad, key_from, line_for }
 import ../main
@@ -232,5 +232,34 @@ test "200 keypads that type through reloads lose no digit, and no line of a relo
     expect lines.lines().sorted().join(",")
       == keypads.map(keypad => "{keypad.id} {keypad.id} E pound").join(",")
     expect since.log_lines().size == 200
+  })
+}
+
+test "an entry that's spoiled and too long is only logged as shut out" {
+  with_keys(scenario: () => {
+    since = checkpoint()
+    type_on(Keypad {}, "123456789")
+    hold_up()
+    _ = reload(only_23)
+    expect all_entries(6s) == ""
+    expect since.log_lines() == [shut_out(17), reloaded("added=0 removed=1 changed=0")]
+  })
+}
+
+// `reload_config` would wait for the server to take the signal, so this sends its own.
+test "a signal that comes during a stop does nothing" {
+  scenarios.run(main.main, autostart: false, files: [("keys", both_keys)], () => {
+    process = scenarios.start_command((addresses + keyed).join(" "))
+    wait(1s)
+    type_on(Keypad {}, "12#")
+    wait(200ms)
+    process.signal(:term)
+    wait(500ms)
+    write_file("keys", only_23)
+    process.signal(:hup)
+    wait(500ms)
+    listen_at("checker", 7001)
+    expect all_entries() == "17 12 E pound\n"
+    expect process.wait_for_exit(1s) == 0 and process.stderr() == ""
   })
 }

@@ -156,3 +156,28 @@ test "the state holds no key, and doesn't depend on the digits" {
     expect files[0] == files[1] and not files[0].contains(key_from(0)[..4])
   })
 }
+
+test "a button that's held through a stop and a start doesn't count again" {
+  with_keys(scenario: () => {
+    since = checkpoint()
+    var keypad = Keypad {}
+    send(keypad.holding("5"))
+    wait(100ms)
+    send_sigterm()
+    start([])
+    send(keypad.holding("5", 20) + keypad.holding("") + keypad.typing("6#"))
+    expect all_entries(6s) == "17 6 E pound\n" and since.log_lines().is_empty()
+  })
+}
+
+test "a boot count only rises from one that was heard or saved" {
+  with_keys(scenario: () => {
+    since = checkpoint()
+    type_on(Keypad { boot: 5 }, "1#")
+    expect all_entries() == "17 1 E pound\n" and since.log_lines().is_empty()
+    restart()
+    type_on(Keypad { boot: 6 }, "2#")
+    expect all_entries() == "17 2 E pound\n"
+    expect since.log_lines() == ["warn: a keypad has rebooted device=17 boot=6"]
+  })
+}

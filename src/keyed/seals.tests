@@ -1,7 +1,7 @@
 // Which datagrams count: their seals and their boot counts.
 import codec
 import server/scenarios { checkpoint }
-import ./helpers { keyed, type_on, with_keys }
+import ./helpers { hold_up, keyed, keypad_23, type_on, with_keys }
 import ../keypads { Keypad, closed, encode, key_from, sealed }
 import ../scenes { all_entries, send, with_server }
 import ../wire { Scan }
@@ -93,5 +93,24 @@ test "a reboot spoils the unfinished entry, and a key that's held across it coun
     send(keypad.holding(""))
     send(keypad.typing("6#"))
     expect all_entries(6s) == "17 6 E pound\n"
+  })
+}
+
+test "an entry that's spoiled twice, or too long as well, is logged with what spoiled it last" {
+  with_keys(scenario: () => {
+    since = checkpoint()
+    var other = keypad_23()
+    type_on(Keypad {}, "123456789")
+    send(other.typing("12"))
+    other = Keypad { ..keypad_23(), boot: 2 }
+    send(other.holding("", 1))
+    hold_up()
+    type_on(Keypad { boot: 2 }, "#")
+    send(other.typing("#"))
+    expect all_entries(6s) == ""
+    expect since.log_lines().filter(line => line.contains("dropped")) == [
+      "warn: dropped an entry that was being typed while its keypad rebooted device=17",
+      "warn: dropped an entry that was being typed while the collector was held up device=23",
+    ]
   })
 }

@@ -1,10 +1,10 @@
 // What stops the start.
 import codec
-import server/scenarios { kill, write_file }
+import server/scenarios { checkpoint, kill, read_file, write_file }
 import ./helpers { keyed, marks_file, type_on, with_keys }
 import ../keypads { Keypad, key_from, line_for }
 import ../main
-import ../scenes { all_entries, both_keys }
+import ../scenes { addresses, all_entries, both_keys }
 
 with scenarios
 
@@ -59,5 +59,23 @@ test "damaged state stops the start" {
     write_file(marks_file, Random.bytes(each(100, 0)))
     refusal = run_with(keyed.join(" "))
     expect refusal.exit_code == 1 and refusal.stderr.contains("is damaged")
+  })
+}
+
+test "a second collector on the same port exits at once, and the first goes on" {
+  options = each("", " --keys keys --state other")
+  with_keys(scenario: () => {
+    since = checkpoint()
+    refusal = scenarios.run_command("{addresses.join(" ")}{options}")
+    expect refusal.exit_code == 1 and refusal.stdout == "" and checkpoint().at - since.at < 3_000
+    type_on(Keypad {}, "1234#")
+    expect all_entries() == "17 1234 E pound\n"
+  })
+}
+
+test "a state that names the file of keys stops the start, and leaves the file alone" {
+  scenarios.run(main.main, autostart: false, files: [("keys", both_keys)], () => {
+    refusal = run_with("--keys keys --state keys")
+    expect refusal.exit_code == 1 and refusal.stdout == "" and read_file("keys") == both_keys
   })
 }
