@@ -188,15 +188,11 @@ pub fn pass_on_entries() -> Bool {
   loop {
     is_done = Unsaved.is_done()
     now = Clock.monotonic()
-    for device in Unsaved.drop_expired(now) {
-      warnings.log(:not_saved, now, () => [("device", "{device}")])
-    }
+    for device in Unsaved.drop_expired(now) { warnings.log_device(:not_saved, now, device) }
 
     for entry in Unsaved.take_saved() {
       device = entry.device
-      if not checker.submit(entry) {
-        warnings.log(:outbox_full, now, () => [("device", "{device}")])
-      }
+      if not checker.submit(entry) { warnings.log_device(:outbox_full, now, device) }
     }
 
     if is_done { return true }

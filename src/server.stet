@@ -353,9 +353,9 @@ fn hand_over(
   wall_ended_at = now.wall - (now.steady - ended_at)
   var entry: Completed? = none
   match typed {
-    :too_long => warnings.log(:too_long, now.steady, () => [("device", "{device}")])
-    :spoiled(:hold_up) => warnings.log(:spoiled, now.steady, () => [("device", "{device}")])
-    :spoiled(:reboot) => warnings.log(:cut_by_reboot, now.steady, () => [("device", "{device}")])
+    :too_long => warnings.log_device(:too_long, now.steady, device)
+    :spoiled(:hold_up) => warnings.log_device(:spoiled, now.steady, device)
+    :spoiled(:reboot) => warnings.log_device(:cut_by_reboot, now.steady, device)
     :cleared => {}
     :pin(pin) => entry = Completed { device, pin, ending, ended_at, wall_ended_at }
   }
@@ -403,10 +403,10 @@ fn pass_on(
     key = listed.keys.get(device) else panic("only listed keypads are heard")
     mark = Devices.mark_of(device) else panic("a device that ends an entry has been heard")
     if not Unsaved.add(Ended { keypad: state.fingerprint(device, key), mark, entry }) {
-      warnings.log(:queue_full, now, () => [("device", "{device}")])
+      warnings.log_device(:queue_full, now, device)
     }
   } else if entry is some(completed) and not checker.submit(completed) {
-    warnings.log(:outbox_full, now, () => [("device", "{device}")])
+    warnings.log_device(:outbox_full, now, device)
   }
 }
 
@@ -462,7 +462,7 @@ fn shut_out(
   Removed { mark, had_entry } = Devices.remove(device) else return
   roster.remember(keypad, mark)
   if had_entry {
-    warnings.log(:cut_by_reload, now, () => [("device", "{device}")])
+    warnings.log_device(:cut_by_reload, now, device)
     _ = Unsaved.add(Ended { keypad, mark, entry: none })
   }
 }

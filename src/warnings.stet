@@ -2,6 +2,7 @@
 // kind has its own limit, and a flood of one can't fill the disk or hide the others.
 import logging
 import rate_limit { Bucket, BucketLimit }
+import ./wire { DeviceId }
 
 const limit = BucketLimit { n: 10, per: 1s, burst: 100 }
 
@@ -49,4 +50,9 @@ pub fn Warnings.log(
   if allowance.skipped > 0 { fields.push(("skipped", "{allowance.skipped}")) }
   allowance.skipped = 0
   logging.warn(warning.message, fields)
+}
+
+// Logs a line whose only field is the device.
+pub fn Warnings.log_device(edit self, warning: Warning, now: MonotonicTime, device: DeviceId) {
+  @log(warning, now, () => [("device", "{device}")])
 }
