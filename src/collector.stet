@@ -53,6 +53,19 @@ pub type Collector {
       == (slot < @devices.size and @devices[slot].entry.is_begun())
   }
 
+// The server's table.
+// allow(slow-guard): `resume` only searches one of the table's buckets.
+pub shared port Devices = Collector {
+  receive,
+  spoil_unfinished_entries,
+  time_out,
+  next_deadline,
+  mark_of,
+  typists,
+  remove,
+  resume,
+}
+
 pub fn Collector.new(settings: Settings, key: HashKey) -> Collector {
   claim result.settings == settings and result.is_keyed_by(key) and result.devices.is_empty()
 

@@ -7,14 +7,15 @@ import serving
 import settings
 import tasks
 import ./checker { Outbox }
-import ./collector { Collector, MaxDevices, Settings }
+import ./collector { Collector, Devices, MaxDevices, Settings }
+import ./dispatch
 import ./id_index { HashKey }
 import ./keyring { BadKeys, Keyring }
 import ./pin
-import ./reload { Handover, Reloads }
+import ./reload { Mailbox, Reloads }
 import ./roster { Roster }
 import ./saver { Backlog, Unsaved }
-import ./server { Devices }
+import ./server
 import ./state { Marks }
 import ./seal
 
@@ -72,18 +73,18 @@ claim never uses Devices.receive except [server.handle_datagram]
 claim never uses Devices.time_out except [server.end_overdue_entry]
 claim never uses Devices.remove except [server.shut_out]
 
-claim never uses server.pass_on except [
+claim never uses dispatch.to_saver_or_outbox except [
   server.end_overdue_entry,
   server.handle_datagram,
-  server.drop_unfinished_entries,
+  dispatch.drop_unfinished_entries,
 ]
 
-claim never uses Unsaved.add except [server.pass_on, server.shut_out]
-claim never uses Unsaved.close except [server.drop_unfinished_entries]
+claim never uses Unsaved.add except [dispatch.to_saver_or_outbox, server.shut_out]
+claim never uses Unsaved.close except [dispatch.drop_unfinished_entries]
 claim never uses Unsaved.begin_save except [saver.save_marks]
 claim never uses Unsaved.finish_save except [saver.save_marks]
-claim never uses Unsaved.take_saved except [saver.pass_on_entries]
-claim never uses checker.submit except [server.pass_on, saver.pass_on_entries]
+claim never uses Unsaved.take_saved except [saver.move_saved_to_outbox]
+claim never uses checker.submit except [dispatch.to_saver_or_outbox, saver.move_saved_to_outbox]
 
 // A new list reaches the server in one way, and only the server can say that it's in force.
 claim never uses Reloads except [reload.put_in_force, server.advance_reload]
@@ -123,7 +124,7 @@ fn main() {
 
   reload.catch_signal()
   options = cli.read<Options>(program)
-  with Unsaved = Backlog.new(), Reloads = Handover.new(), Helpers = cores.Crew<Job>.new() {
+  with Unsaved = Backlog.new(), Reloads = Mailbox.new(), Helpers = cores.Crew<Job>.new() {
     cores.with_threads(Helpers, () => start(options), job => work(job, options))
   }
 }
@@ -221,7 +222,7 @@ fn serve(socket: net.Socket, started_at: MonotonicTime, take roster: Roster?, pe
     },
     () => {
       if not has_keys { return true }
-      has_saved_all = saver.pass_on_entries()
+      has_saved_all = saver.move_saved_to_outbox()
       checker.close_outbox()
       has_saved_all
     },

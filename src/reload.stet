@@ -8,23 +8,23 @@ import tasks
 import ./keyring { BadKeys, Keyring }
 import ./roster { Changes }
 
-pub type Handover {
+pub type Mailbox {
   list: Keyring? = none,                // until the server takes it
   answer: (Changes, Keyring?)? = none,  // with the old list, once the new one is in force
 }
 
-pub locked port Reloads = Handover { offer, take_list, finish, take_answer }
+pub locked port Reloads = Mailbox { offer, take_list, finish, take_answer }
 
 const finished = tasks.Notify.new()
 
-pub fn Handover.new() -> Handover { Handover {} }
+pub fn Mailbox.new() -> Mailbox { Mailbox {} }
 
-pub fn Handover.offer(edit self, take list: Keyring) { @list = list }
+pub fn Mailbox.offer(edit self, take list: Keyring) { @list = list }
 
-pub fn Handover.take_list(edit self) -> Keyring? { @list.take() }
+pub fn Mailbox.take_list(edit self) -> Keyring? { @list.take() }
 
 // `_list` is the one that's now in force, for claims to look back at.
-pub fn Handover.finish(
+pub fn Mailbox.finish(
   edit self,
   changes: Changes,
   take retired: Keyring?,
@@ -34,7 +34,7 @@ pub fn Handover.finish(
   finished.wake_all()
 }
 
-pub fn Handover.take_answer(edit self) -> (Changes, Keyring?)? { @answer.take() }
+pub fn Mailbox.take_answer(edit self) -> (Changes, Keyring?)? { @answer.take() }
 
 // From now on, SIGHUP doesn't end the process, and `run` will see to any that has come.
 pub fn catch_signal() { _ = Reload.wait(-1) }

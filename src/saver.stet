@@ -171,7 +171,7 @@ pub fn save_marks(folder: Path, take marks: Marks) {
 
 // Moves entries to the outbox as they're saved, and drops them on time while the disk fails or
 // stalls. Returns true once the backlog is closed and every mark is saved, or else false.
-pub fn pass_on_entries() -> Bool {
+pub fn move_saved_to_outbox() -> Bool {
   claim before checker.submit(entry) { last Unsaved.take_saved returned saved and saved.has(entry) }
 
   // It only ends with marks unsaved if it has logged that.

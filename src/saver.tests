@@ -21,7 +21,7 @@ fn passed_on(producer: concurrent fn()) -> List<Pin> {
   io.make_folders("state")
   _ = tasks.all(
     () => save_marks("state", state.load("state")),
-    () => { expect pass_on_entries() },
+    () => { expect move_saved_to_outbox() },
     () => {
       producer()
       Unsaved.close(Clock.monotonic())

@@ -1,9 +1,9 @@
 // Feeds the keypads' datagrams to the collector, and passes the entries that end to the checker.
 import net
 import tasks
-import ./checker { Completed, Ending }
-import ./collector { Collector, Outcome, Removed, TimedOut }
-import ./entry { Typed }
+import ./checker { Completed }
+import ./collector { Devices, Outcome, Removed, TimedOut }
+import ./dispatch { Now, drop_unfinished_entries, end_entry, to_saver_or_outbox }
 import ./hold_ups { HoldUps, check_interval }
 import ./keyring { Keyring }
 import ./reload { Reloads }
@@ -24,20 +24,6 @@ const max_datagram_size = 65_535
 const max_reads_between_turns = 32
 const max_turn_time = 20us
 const max_steps_in_turn = 256
-
-// allow(slow-guard): `resume` only searches one of the table's buckets.
-pub shared port Devices = Collector {
-  receive,
-  spoil_unfinished_entries,
-  time_out,
-  next_deadline,
-  mark_of,
-  typists,
-  remove,
-  resume,
-}
-
-data Now { steady: MonotonicTime, wall: Moment }
 
 // What came of trying to read a datagram. Only `empty` shows that none was waiting.
 type Received = datagram(net.Peer) | empty | nothing | failed
@@ -240,11 +226,11 @@ fn time_to_wait() -> Duration {
 // Returns false if no entry is overdue.
 fn end_overdue_entry(edit warnings: Warnings, now: Now, keyring: read Keyring?) -> Bool {
   // The entry that timed out is passed on, once and as its own device's, and nothing else.
-  claim Devices.time_out.calls.size == 1 and pass_on.calls.size <= 1
-  claim pass_on called == (Devices.time_out returned some(_))
+  claim Devices.time_out.calls.size == 1 and to_saver_or_outbox.calls.size <= 1
+  claim to_saver_or_outbox called == (Devices.time_out returned some(_))
 
   // It ended at its deadline, however late that's noticed.
-  claim before pass_on(_, from, entry, keys, _) {
+  claim before to_saver_or_outbox(_, from, entry, keys, _) {
     last Devices.time_out(now.steady) returned some(TimedOut { device, typed, deadline })
       and from == device
       and identical(keys, keyring)
@@ -262,7 +248,7 @@ fn end_overdue_entry(edit warnings: Warnings, now: Now, keyring: read Keyring?) 
   }
 
   TimedOut { device, typed, deadline } = Devices.time_out(now.steady) else return false
-  hand_over(edit warnings, device, typed, :timeout, deadline, now, keyring)
+  end_entry(edit warnings, device, typed, :timeout, deadline, now, keyring)
   true
 }
 
@@ -282,13 +268,14 @@ fn handle_datagram(
 
   // With keys, a datagram that wasn't sealed with its keypad's key only reaches the log.
   claim if keyring is some(listed) and not seal.is_sealed_scan(datagram, listed) {
-    Devices.receive never called and pass_on never called
+    Devices.receive never called and to_saver_or_outbox never called
   }
 
   // The entry that pound ended is passed on, once and as its own device's, and nothing else.
-  claim pass_on.calls.size <= 1
-  claim pass_on called == (Devices.receive returned Outcome { effect: :pressed(some(_)), .. })
-  claim before pass_on(_, from, entry, keys, _) {
+  claim to_saver_or_outbox.calls.size <= 1
+  claim to_saver_or_outbox called
+    == (Devices.receive returned Outcome { effect: :pressed(some(_)), .. })
+  claim before to_saver_or_outbox(_, from, entry, keys, _) {
     last Devices.receive(scan, _, _) returned outcome
       and from == scan.device
       and identical(keys, keyring)
@@ -336,77 +323,8 @@ fn handle_datagram(
       fields
     })
     :pressed(some(typed)) =>
-      hand_over(edit warnings, scan.device, typed, :pound, now.steady, now, keyring)
+      end_entry(edit warnings, scan.device, typed, :pound, now.steady, now, keyring)
     :pressed(none) | :no_press => {}
-  }
-}
-
-fn hand_over(
-  edit warnings: Warnings,
-  device: DeviceId,
-  typed: Typed,
-  ending: Ending,
-  ended_at: MonotonicTime,
-  now: Now,
-  keyring: read Keyring?,
-) {
-  wall_ended_at = now.wall - (now.steady - ended_at)
-  var entry: Completed? = none
-  match typed {
-    :too_long => warnings.log_device(:too_long, now.steady, device)
-    :spoiled(:hold_up) => warnings.log_device(:spoiled, now.steady, device)
-    :spoiled(:reboot) => warnings.log_device(:cut_by_reboot, now.steady, device)
-    :cleared => {}
-    :pin(pin) => entry = Completed { device, pin, ending, ended_at, wall_ended_at }
-  }
-
-  pass_on(edit warnings, device, entry, keyring, now.steady)
-}
-
-// This is the last that the saver hears from the server.
-fn drop_unfinished_entries(edit warnings: Warnings, keyring: Keyring) {
-  // Each of them is passed on, and without its digits.
-  claim last Devices.typists returned ids and every id in ids { pass_on(device: id) called }
-  claim before pass_on(_, _, entry, keys, _) { entry is none and identical(keys, keyring) }
-  claim Unsaved.close called
-  claim before Unsaved.add(_) { Unsaved.close never called }
-
-  now = Clock.monotonic()
-  for device in Devices.typists() {
-    pass_on(edit warnings, device, none, keyring, now)
-    _ = tasks.yield_now()  // There may be a million, and the checker is still owed its entries.
-  }
-
-  Unsaved.close(stopped_at: now)
-}
-
-// Call this as soon as an entry has ended. `entry` is none if it gave no PIN.
-fn pass_on(
-  edit warnings: Warnings,
-  device: DeviceId,
-  take entry: Completed?,
-  keyring: read Keyring?,
-  now: MonotonicTime,
-) {
-  // It goes either to the saver, with its device's mark, or else straight to the checker's outbox.
-  claim Unsaved.add.calls.size == if keyring is not none { 1 } else { 0 }
-  claim checker.submit.calls.size == if keyring is not none or entry is none { 0 } else { 1 }
-  claim before checker.submit(offered) { offered == entry }
-  claim before Unsaved.add(ended) {
-    last Devices.mark_of(device) returned some(mark)
-      and keyring is some(listed)
-      and listed.keys.get(device) is some(key)
-      and ended == Ended { keypad: state.fingerprint(device, key), mark, entry }
-  }
-
-  if keyring is some(listed) {
-    key = listed.keys.get(device) else panic("only listed keypads are heard")
-    mark = Devices.mark_of(device) else panic("a device that ends an entry has been heard")
-    if not Unsaved.add(Ended { keypad: state.fingerprint(device, key), mark, entry }) {
-      warnings.log_device(:queue_full, now, device)
-    }
-  } else if entry is some(completed) and not checker.submit(completed) {
-    warnings.log_device(:outbox_full, now, device)
   }
 }
 

@@ -7,8 +7,8 @@ import settings
 import sim
 import system
 import test_peers { Server, Step, with_peers }
-import ./checker { Outbox }
-import ./collector { Settings }
+import ./checker { Ending, Outbox }
+import ./collector { Collector, Settings }
 import ./keypads { closed, encode, key_from, line_for, sealed, with_e_for_expiry }
 import ./pin { Pin }
 import ./wire { Scan }
@@ -28,7 +28,7 @@ with fake_net,
   Outbox = checker.new_outbox(),
   Log = system.FakeLog.new()
 
-with Unsaved = saver.Backlog.new(), Reloads = reload.Handover.new()
+with Unsaved = saver.Backlog.new(), Reloads = reload.Mailbox.new()
 
 // Wraps the table, and records the furthest that each device's number has been.
 shared type Watched { furthest: Map<DeviceId, u32> = Map() }
@@ -163,30 +163,6 @@ test "whatever is lost or fails, no digit is made up or doubled, and no number g
     pins = lines.filter(line => line.starts_with("{device} ")).map(line => line.words().list()[1])
     expect is_subsequence(pins.join(""), keys)
   }
-}
-
-test "an entry that finds the outbox full is logged without its digits" {
-  var warnings = Warnings.new()
-  for _ in 0..=65_536 {
-    now = read_clocks()
-    hand_over(edit warnings, 17, :pin(Pin("9055")), :pound, now.steady, now, keyring: none)
-  }
-
-  expect Log.lines
-    == ["warn: dropped an entry because too many are waiting for the checker device=17"]
-}
-
-test "an entry that finds the saver's queue full is logged without its digits" {
-  var warnings = Warnings.new()
-  keys = keyring.parse(line_for(17, 0), 1)
-  now = read_clocks()
-  _ = Devices.receive(Scan { device: 17, sequence: 1, bitmap: 0 }, now.steady, false)
-  for _ in 0..=65_536 {
-    hand_over(edit warnings, 17, :pin(Pin("9055")), :pound, now.steady, now, keys)
-  }
-
-  expect Outbox.handle never called
-  expect Log.lines == ["warn: dropped an entry because too many are waiting to be saved device=17"]
 }
 
 // Wraps a table so that it never asks to be woken, as when the process doesn't get to run at a
