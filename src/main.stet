@@ -6,6 +6,7 @@ import net
 import serving
 import settings
 import tasks
+import ./changeover
 import ./checker { Outbox }
 import ./collector { Collector, Devices, MaxDevices, Settings }
 import ./dispatch
@@ -71,7 +72,7 @@ claim never uses files except [files.read, state.lock, state.save]
 claim never uses Devices except [server.collect, resume_keypads]
 claim never uses Devices.receive except [server.handle_datagram]
 claim never uses Devices.time_out except [server.end_overdue_entry]
-claim never uses Devices.remove except [server.shut_out]
+claim never uses Devices.remove except [changeover.shut_out]
 
 claim never uses dispatch.to_saver_or_outbox except [
   server.end_overdue_entry,
@@ -79,7 +80,7 @@ claim never uses dispatch.to_saver_or_outbox except [
   dispatch.drop_unfinished_entries,
 ]
 
-claim never uses Unsaved.add except [dispatch.to_saver_or_outbox, server.shut_out]
+claim never uses Unsaved.add except [dispatch.to_saver_or_outbox, changeover.shut_out]
 claim never uses Unsaved.close except [dispatch.drop_unfinished_entries]
 claim never uses Unsaved.begin_save except [saver.save_marks]
 claim never uses Unsaved.finish_save except [saver.save_marks]
@@ -87,8 +88,8 @@ claim never uses Unsaved.take_saved except [saver.move_saved_to_outbox]
 claim never uses checker.submit except [dispatch.to_saver_or_outbox, saver.move_saved_to_outbox]
 
 // A new list reaches the server in one way, and only the server can say that it's in force.
-claim never uses Reloads except [reload.put_in_force, server.advance_reload]
-claim never uses Reloads.finish except [server.advance_reload]
+claim never uses Reloads except [reload.put_in_force, changeover.advance]
+claim never uses Reloads.finish except [changeover.advance]
 claim never uses reload.put_in_force except [reload.reload]
 
 // From the outbox, there's one way to the checker.

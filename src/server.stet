@@ -1,29 +1,21 @@
 // Feeds the keypads' datagrams to the collector, and passes the entries that end to the checker.
 import net
 import tasks
+import ./changeover { Pace, are_in_force, is_leaving, is_up_to_date }
 import ./checker { Completed }
-import ./collector { Devices, Outcome, Removed, TimedOut }
+import ./collector { Devices, Outcome, TimedOut }
 import ./dispatch { Now, drop_unfinished_entries, end_entry, to_saver_or_outbox }
 import ./hold_ups { HoldUps, check_interval }
 import ./keyring { Keyring }
 import ./reload { Reloads }
 import ./roster { Roster }
-import ./saver { Ended, Unsaved }
 import ./seal
-import ./state { Fingerprint }
 import ./warnings { Warnings }
 import ./wire { DeviceId }
 
 // The socket silently drops a longer datagram, so this is large enough for all to be logged. With
 // 65,536, `Udp.receive_now` would switch the socket to receiving in bursts.
 const max_datagram_size = 65_535
-
-// A reload takes short turns between reads of the socket. Scans come first, so it gets one when the
-// socket is empty. But a flood mustn't keep a stolen keypad on the list, so it gets one anyway
-// after this many datagrams in a row.
-const max_reads_between_turns = 32
-const max_turn_time = 20us
-const max_steps_in_turn = 256
 
 // What came of trying to read a datagram. Only `empty` shows that none was waiting.
 type Received = datagram(net.Peer) | empty | nothing | failed
@@ -64,7 +56,7 @@ pub fn collect(socket: net.Socket, started_at: MonotonicTime, take roster: Roste
       }
   }
 
-  claim before advance_reload(_, _, now) { last Devices.time_out(now) returned none }
+  claim before changeover.advance(_, _, _, _, now) { last Devices.time_out(now) returned none }
 
   claim never uses Udp except [receive_datagram]
 
@@ -99,7 +91,7 @@ pub fn collect(socket: net.Socket, started_at: MonotonicTime, take roster: Roste
   claim never uses Log except [Warnings.log]
 
   var warnings = Warnings.new(), hold_ups = HoldUps.new(started_at), datagram = List<u8>()
-  var has_failed = false, reads_since_turn = 0
+  var has_failed = false, pace = Pace.new()
   datagram.reserve(max_datagram_size + 1)
   loop {
     invariant (roster is none) == (old roster is none)
@@ -128,53 +120,19 @@ pub fn collect(socket: net.Socket, started_at: MonotonicTime, take roster: Roste
       }
     }
 
-    if is_reloading
-        and received is :datagram(_)
-        and reads_since_turn + 1 < max_reads_between_turns {
-      reads_since_turn += 1
-    } else if edit roster is some(listed) {
-      reads_since_turn = 0
-      advance_reload(edit warnings, edit listed, now.steady)
+    if edit roster is some(listed) {
+      changeover.advance(
+        edit warnings,
+        edit listed,
+        edit pace,
+        received is :datagram(_),
+        now.steady,
+      )
     }
   }
 
   if roster is some(listed) { drop_unfinished_entries(edit warnings, listed.keyring) }
   not has_failed
-}
-
-// The keys are those of the latest reload to finish, or else those that the server began with.
-spec fn are_in_force(keys: read Keyring?, first: read Keyring?) -> Bool {
-  (keys is none) == (first is none)
-    and if keys is some(accepted) and first is some(original) {
-      if last Reloads.finish(_, _, list) returned _ {
-        is_kept_of(accepted, list)
-      } else {
-        is_kept_of(accepted, original)
-      }
-    }
-}
-
-// It has no key but the list's, and lacks none that the reload under way would keep.
-spec fn is_kept_of(accepted: Keyring, list: Keyring) -> Bool {
-  (every id, key in accepted.keys { list.keys.get(id) == key })
-    and every id, key in list.keys { accepted.keys.get(id) == key or is_leaving(id, list) }
-}
-
-spec fn is_leaving(id: DeviceId, list: Keyring) -> Bool {
-  last Reloads.take_list returned some(next)
-    and list.keys.get(id) is some(key)
-    and next.keys.get(id) != key
-}
-
-spec fn is_up_to_date(roster: Roster, first: Keyring) -> Bool {
-  (if last Reloads.finish(_, _, list) returned _ {
-    identical(roster.whole, list)
-  } else {
-    identical(roster.whole, first)
-  })
-    and if roster.next is some(next) {
-      last Reloads.take_list returned some(offered) and identical(next, offered)
-    }
 }
 
 // The server doesn't wait while it's behind, so that it finds where the old datagrams end, or while
@@ -325,63 +283,6 @@ fn handle_datagram(
     :pressed(some(typed)) =>
       end_entry(edit warnings, scan.device, typed, :pound, now.steady, now, keyring)
     :pressed(none) | :no_press => {}
-  }
-}
-
-// Does nothing unless a new list has been offered, or is being changed to.
-fn advance_reload(edit warnings: Warnings, edit roster: Roster, now: MonotonicTime) {
-  claim if last Reloads.finish(_, _, list) returned _ {
-    identical(roster.whole, list) and not roster.is_changing()
-  } else {
-    identical(roster.whole, old roster.whole)
-  }
-
-  claim Reloads.take_list called == not (old roster).is_changing()
-  claim if roster.next is some(next) {
-    if last Reloads.take_list returned some(offered) {
-      identical(next, offered)
-    } else {
-      identical(old roster.next, next)
-    }
-  }
-
-  if not roster.is_changing() { roster.begin_change(Reloads.take_list() else return) }
-  spec target = roster.next
-  for _ in 0..max_steps_in_turn {
-    invariant identical(roster.next, target) and identical(roster.whole, old roster.whole)
-    invariant Reloads.finish never called
-
-    match roster.step() else panic("a change is under way") {
-      :nothing => {}
-      :shut_out(device, keypad) => shut_out(edit warnings, edit roster, device, keypad, now)
-      :resume(device, mark) => Devices.resume(device, mark, now)
-      :finished(changes, retired) => return Reloads.finish(changes, retired, roster.whole)
-    }
-
-    if Clock.monotonic() - now >= max_turn_time { return }
-  }
-}
-
-fn shut_out(
-  edit warnings: Warnings,
-  edit roster: Roster,
-  device: DeviceId,
-  keypad: Fingerprint,
-  now: MonotonicTime,
-) {
-  // Its entry is never passed on. Only the mark is saved, so that a replay can't revive it.
-  claim checker.submit never called
-  claim Unsaved.add called == (Devices.remove returned some(Removed { had_entry: true, .. }))
-  claim before Unsaved.add(ended) {
-    last Devices.remove(device) returned some(removed)
-      and ended == Ended { keypad, mark: removed.mark, entry: none }
-  }
-
-  Removed { mark, had_entry } = Devices.remove(device) else return
-  roster.remember(keypad, mark)
-  if had_entry {
-    warnings.log_device(:cut_by_reload, now, device)
-    _ = Unsaved.add(Ended { keypad, mark, entry: none })
   }
 }
 

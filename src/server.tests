@@ -11,7 +11,9 @@ import ./checker { Ending, Outbox }
 import ./collector { Collector, Settings }
 import ./keypads { closed, encode, key_from, line_for, sealed, with_e_for_expiry }
 import ./pin { Pin }
+import ./saver { Unsaved }
 import ./wire { Scan }
+import ./state
 
 // Every keypad counts from here, so its number wraps partway through.
 const first_sequence: u32 = 0xffff_ffe0
