@@ -1,4 +1,5 @@
-// Feeds the keypads' datagrams to the collector, and passes the entries that end to the checker.
+// Reads the keypads' datagrams, and feeds their scans and the time to the table. dispatch.stet
+// takes each entry that ends, and changeover.stet does a reload's work between the reads.
 import net
 import tasks
 import ./changeover { Pace, are_in_force, is_leaving, is_up_to_date }
@@ -20,8 +21,8 @@ const max_datagram_size = 65_535
 // What came of trying to read a datagram. Only `empty` shows that none was waiting.
 type Received = datagram(net.Peer) | empty | nothing | failed
 
-// Returns true once it's canceled, or false if the socket fails. `started_at` is from before the
-// socket was opened.
+// Reads datagrams, and then drops the entries that are left unfinished. Returns true if it was
+// canceled, or false if the socket failed. `started_at` is from before the socket was opened.
 pub fn collect(socket: net.Socket, started_at: MonotonicTime, take roster: Roster? = none) -> Bool {
   require if roster is some(first) { not first.is_changing() }
 
@@ -90,8 +91,20 @@ pub fn collect(socket: net.Socket, started_at: MonotonicTime, take roster: Roste
   // Every line that's logged is held to its kind's limit.
   claim never uses Log except [Warnings.log]
 
-  var warnings = Warnings.new(), hold_ups = HoldUps.new(started_at), datagram = List<u8>()
-  var has_failed = false, pace = Pace.new()
+  var warnings = Warnings.new()
+  was_canceled = read_until_stopped(socket, started_at, edit roster, edit warnings)
+  if roster is some(listed) { drop_unfinished_entries(edit warnings, listed.keyring) }
+  was_canceled
+}
+
+// Returns true once it's canceled, or false if the socket fails.
+fn read_until_stopped(
+  socket: net.Socket,
+  started_at: MonotonicTime,
+  edit roster: Roster?,
+  edit warnings: Warnings,
+) -> Bool {
+  var hold_ups = HoldUps.new(started_at), pace = Pace.new(), datagram = List<u8>()
   datagram.reserve(max_datagram_size + 1)
   loop {
     invariant (roster is none) == (old roster is none)
@@ -99,52 +112,39 @@ pub fn collect(socket: net.Socket, started_at: MonotonicTime, take roster: Roste
       is_up_to_date(current, first.keyring)
     }
 
-    is_reloading = roster is some(listed) and listed.is_changing()
-    received = receive_datagram(socket, edit datagram, not (hold_ups.is_behind() or is_reloading))
-    if tasks.is_canceled() { break }
+    received = receive_datagram(socket, edit datagram, may_wait(hold_ups, roster))
+    if tasks.is_canceled() { return true }
 
     now = read_clocks()
-    if hold_ups.check(now.steady, was_socket_empty: received is :empty) {
-      Devices.spoil_unfinished_entries()
-    }
-
-    while end_overdue_entry(edit warnings, now, roster?.keyring) {}
-
+    catch_up(edit warnings, edit hold_ups, received, now, roster?.keyring)
     match received {
       :datagram(sender) =>
         handle_datagram(edit warnings, datagram, sender, now, hold_ups.is_behind(), roster?.keyring)
       :empty | :nothing => {}
-      :failed => {
-        has_failed = true
-        break
-      }
+      :failed => return false
     }
 
     if edit roster is some(listed) {
-      changeover.advance(
-        edit warnings,
-        edit listed,
-        edit pace,
-        received is :datagram(_),
-        now.steady,
-      )
+      has_read = received is :datagram(_)
+      changeover.advance(edit warnings, edit listed, edit pace, has_read, now.steady)
     }
   }
-
-  if roster is some(listed) { drop_unfinished_entries(edit warnings, listed.keyring) }
-  not has_failed
 }
 
 // The server doesn't wait while it's behind, so that it finds where the old datagrams end, or while
 // it has a reload to get on with.
-fn receive_datagram(socket: net.Socket, edit datagram: List<u8>, may_wait: Bool) -> Received {
+fn may_wait(hold_ups: HoldUps, roster: read Roster?) -> Bool {
+  not (hold_ups.is_behind() or roster is some(listed) and listed.is_changing())
+}
+
+fn receive_datagram(socket: net.Socket, edit datagram: List<u8>, should_wait: Bool) -> Received {
   claim Udp.receive.calls.size + Udp.receive_now.calls.size == 1
   claim (result is :datagram(_))
     == (Udp.receive returned :ok(_, _) or Udp.receive_now returned :ok(_, _))
   claim (result is :empty) == (Udp.receive_now returned :empty)
 
   datagram.clear()
-  if not may_wait {
+  if not should_wait {
     _ = tasks.yield_now()
     return match Udp.receive_now(socket, edit datagram, max_datagram_size) {
       :ok(_, sender) => :datagram(sender)
@@ -179,6 +179,22 @@ spec fn was_just_read(now: Now) -> Bool {
 fn time_to_wait() -> Duration {
   deadline = Devices.next_deadline() else return check_interval
   min(deadline - Clock.monotonic(), check_interval)
+}
+
+// Tells the table what the time since the last read has brought: any hold-up, and then any
+// timeouts.
+fn catch_up(
+  edit warnings: Warnings,
+  edit hold_ups: HoldUps,
+  received: Received,
+  now: Now,
+  keyring: read Keyring?,
+) {
+  if hold_ups.check(now.steady, was_socket_empty: received is :empty) {
+    Devices.spoil_unfinished_entries()
+  }
+
+  while end_overdue_entry(edit warnings, now, keyring) {}
 }
 
 // Returns false if no entry is overdue.
