@@ -104,6 +104,8 @@ fn read_until_stopped(
   edit roster: Roster?,
   edit warnings: Warnings,
 ) -> Bool {
+  proved require if roster is some(first) { not first.is_changing() }
+
   var hold_ups = HoldUps.new(started_at), pace = Pace.new(), datagram = List<u8>()
   datagram.reserve(max_datagram_size + 1)
   loop {
