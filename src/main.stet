@@ -54,9 +54,11 @@ claim before Collector.new(limits, _) {
   }
 }
 
-// The server goes without keys only if the command line gives none.
+// The server goes without keys only if the command line gives neither keys nor a state.
 claim before server.collect(_, _, keys) {
-  any cli.read<Options>(_, _, _, _, _) returned options { (keys is none) == (options.keys is none) }
+  any cli.read<Options>(_, _, _, _, _) returned options {
+    (keys is none) == (options.keys is none) and (keys is none) == (options.state is none)
+  }
 }
 
 // A reload is held to the same number of keypads as the table.
@@ -115,7 +117,7 @@ claim never uses network except [
 ]
 
 // The work that would keep the server from its socket. Each job gets a thread until the stop.
-type Job = save_marks(Marks) | reload_keys
+type Job = save_marks(cli.File, Marks) | reload_keys(cli.File) | ignore_sighups
 
 locked port Helpers = cores.Crew<Job>
 
@@ -126,66 +128,44 @@ fn main() {
   reload.catch_signal()
   options = cli.read<Options>(program)
   with Unsaved = Backlog.new(), Reloads = Mailbox.new(), Helpers = cores.Crew<Job>.new() {
-    cores.with_threads(Helpers, () => start(options), job => work(job, options))
+    cores.with_threads(Helpers, () => start(options), job => work(job, options.max_devices))
   }
 }
 
 fn start(options: Options) {
+  match (options.keys, options.state) {
+    (none, none) => listen(options, new_table(options), none, on_sighup: :ignore_sighups)
+    (some(file), some(folder)) => start_with_keys(options, file, folder)
+    else => fail cli.invalid(program, "--keys and --state go together")
+  }
+}
+
+fn start_with_keys(options: Options, keys_file: cli.File, state_folder: cli.File) {
+  listed = keyring.parse(keyring.read_file(keys_file.path()), options.max_devices) catch e {
+    fail cli.invalid(program, "--keys: {e}")
+  }
+
+  var devices = new_table(options)
+  _lock = state.lock(state_folder.path())
+  marks = state.load(state_folder.path())
+  resume_keypads(edit devices, listed, marks)
+  roster = Roster.new(listed, marks)
+  start_job(:save_marks(state_folder, marks))
+  listen(options, devices, roster, on_sighup: :reload_keys(keys_file))
+}
+
+fn new_table(options: Options) -> Collector {
   Options { debounce, max_digits, entry_timeout, max_devices, .. } = options
-  keyring = read_keys(options)
-  var devices = Collector.new(
+  Collector.new(
     Settings { max_devices, debounce: u8(debounce), max_digits: u8(max_digits), entry_timeout },
     new_hash_key(),
   )
-
-  _lock = if options.state is some(folder) { state.lock(folder.path()) } else { none }
-  var roster: Roster? = none
-  if take keyring is some(listed) and options.state is some(given) {
-    marks = state.load(given.path())
-    resume_keypads(edit devices, listed, marks)
-    roster = Roster.new(listed, marks)
-    start_job(:save_marks(marks))
-  }
-
-  _serving = serving.begin()
-  started_at = Clock.monotonic()
-  socket = net.listen_udp(options.listen.host, options.listen.port)
-  port = LocalPort.of_socket(socket) else panic("an open UDP socket has a port")
-  start_job(:reload_keys)
-  Console.line("listening on {options.listen.line_with_port(port)}")
-
-  with Devices = take devices, Outbox = checker.new_outbox() {
-    serve(socket, started_at, roster, options.checker)
-  }
 }
 
-fn start_job(take job: Job) {
-  if not Helpers.start(job) { fail error.other("the system refused to start a thread") }
-}
-
-fn work(take job: Job, options: Options) {
-  match take job {
-    :save_marks(marks) =>
-      saver.save_marks(options.state?.path() else panic("marks come from --state"), marks)
-    :reload_keys => {
-      keys_file = options.keys?.path()
-      _ = tasks.race(() => Signal.wait_for_term(), () => reload.run(keys_file, options.max_devices))
-    }
-  }
-}
-
-// Returns none if the server runs without keys.
-fn read_keys(options: Options) -> Keyring? {
-  claim if succeeds { (result is none) == (options.keys is none) }
-  claim if succeeds { (result is none) == (options.state is none) }
-
-  if (options.keys is none) != (options.state is none) {
-    fail cli.invalid(program, "--keys and --state go together")
-  }
-
-  keyring.parse(keyring.read_file((try options.keys).path()), options.max_devices) catch e {
-    fail cli.invalid(program, "--keys: {e}")
-  }
+fn new_hash_key() -> HashKey {
+  var key: HashKey = [0; 16]
+  for at, byte in Random.bytes(key.size) { key[at] = byte }
+  key
 }
 
 // Has the table resume each listed keypad that has a mark.
@@ -197,41 +177,84 @@ fn resume_keypads(edit devices: Collector, listed: Keyring, marks: Marks) {
   }
 }
 
-fn new_hash_key() -> HashKey {
-  var key: HashKey = [0; 16]
-  for at, byte in Random.bytes(key.size) { key[at] = byte }
-  key
+fn start_job(take job: Job) {
+  if not Helpers.start(job) { fail error.other("the system refused to start a thread") }
 }
 
-// Runs until SIGTERM, or fails if the socket does. Either way, the entries that had ended are still
-// delivered.
+fn work(take job: Job, max_keypads: Int) {
+  match take job {
+    :save_marks(folder, marks) => saver.save_marks(folder.path(), marks)
+    :reload_keys(file) => until_sigterm(() => reload.run(file.path(), max_keypads))
+    :ignore_sighups => until_sigterm(reload.ignore_signals)
+  }
+}
+
+fn until_sigterm(job: concurrent fn()) { _ = tasks.race(() => Signal.wait_for_term(), job) }
+
+// From here on, the server has keys exactly if it has a roster.
+fn listen(options: Options, take devices: Collector, take roster: Roster?, take on_sighup: Job) {
+  _serving = serving.begin()
+  started_at = Clock.monotonic()
+  socket = net.listen_udp(options.listen.host, options.listen.port)
+  port = LocalPort.of_socket(socket) else panic("an open UDP socket has a port")
+  start_job(on_sighup)
+  Console.line("listening on {options.listen.line_with_port(port)}")
+
+  with Devices = take devices, Outbox = checker.new_outbox() {
+    serve(socket, started_at, roster, options.checker)
+  }
+}
+
+// Runs until SIGTERM, or fails if the socket does. Either way, it stops in this order:
+// 1. The server stops reading, and drops the unfinished entries.
+// 2. With keys, the saver gets up to 5 seconds to save their marks and let its last PINs through.
+// 3. The outbox is closed.
+// 4. Each entry in it is delivered, or gets too old.
 fn serve(socket: net.Socket, started_at: MonotonicTime, take roster: Roster?, peer: settings.Peer) {
   // The core that reads scans does nothing that takes as long as a list does. Even `cores.compute`
   // spends its first 5 ms on its caller's.
   claim never uses files
   claim never uses keyring.parse
 
-  has_keys = roster is not none
-  (was_told_to_stop, is_saved, _) = tasks.all(
+  (stop, _) = tasks.all(
     () => {
-      was_canceled = tasks.cancel_when(
-        () => server.collect(socket, started_at, roster.take()),
-        () => { _ = Signal.wait_for_term() },
-      )
-      if not has_keys { checker.close_outbox() }
-      was_canceled
-    },
-    () => {
-      if not has_keys { return true }
-      has_saved_all = saver.move_saved_to_outbox()
+      stopped = fill_outbox(socket, started_at, roster.take())
       checker.close_outbox()
-      has_saved_all
+      stopped
     },
     () => checker.deliver(peer),
   )
 
-  if not was_told_to_stop { fail error.other("the socket failed") }
+  if not stop.was_asked_for { fail error.other("the socket failed") }
 
   // Returning would wait for the thread that saves, which may be stuck on the disk.
-  if not is_saved { tasks.quit(0) }
+  if stop.has_unsaved_marks { tasks.quit(0) }
+}
+
+type Stop { was_asked_for: Bool, has_unsaved_marks: Bool = false }
+
+// Returns once nothing more will be put in the outbox.
+fn fill_outbox(socket: net.Socket, started_at: MonotonicTime, take roster: Roster?) -> Stop {
+  if roster is none {
+    return Stop { was_asked_for: collect_until_sigterm(socket, started_at, none) }
+  }
+
+  (was_asked_for, has_saved_all) = tasks.all(
+    () => collect_until_sigterm(socket, started_at, roster.take()),
+    () => saver.move_saved_to_outbox(),
+  )
+
+  Stop { was_asked_for, has_unsaved_marks: not has_saved_all }
+}
+
+// Returns false if the socket fails first.
+fn collect_until_sigterm(
+  socket: net.Socket,
+  started_at: MonotonicTime,
+  take roster: Roster?,
+) -> Bool {
+  tasks.cancel_when(
+    () => server.collect(socket, started_at, roster.take()),
+    () => { _ = Signal.wait_for_term() },
+  )
 }

@@ -41,15 +41,21 @@ pub fn catch_signal() { _ = Reload.wait(-1) }
 
 // Returns once it's canceled. Only the owner can cause this module's lines, and may be waiting for
 // one, so they don't go through the log's limiter.
-pub fn run(keys: Path?, max_keypads: Int) {
+pub fn run(path: Path, max_keypads: Int) {
+  on_each_signal(signals_seen => reload(path, max_keypads, signals_seen))
+}
+
+// Takes the place of `run` in a server without keys.
+pub fn ignore_signals() {
+  on_each_signal(_ => logging.warn("ignored SIGHUP, since there's no --keys"))
+}
+
+// `answer` is told how many have come in all. Those that come while it runs share its next call.
+fn on_each_signal(answer: fn(Int)) {
   var seen = 0
   while Reload.wait(seen) is :again(total) {
     seen = total
-    if keys is some(path) {
-      reload(path, max_keypads, seen)
-    } else {
-      logging.warn("ignored SIGHUP, since there's no --keys")
-    }
+    answer(seen)
   }
 }
 
