@@ -4,7 +4,7 @@ import ./collector { Devices, Removed }
 import ./keyring { Keyring }
 import ./reload { Reloads }
 import ./roster { Roster }
-import ./saver { Ended, Unsaved }
+import ./saver { Ended, Saver }
 import ./state { Fingerprint }
 import ./warnings { Warnings }
 import ./wire { DeviceId }
@@ -96,8 +96,8 @@ fn shut_out(
 ) {
   // Its entry is never passed on. Only the mark is saved, so that a replay can't revive it.
   claim checker.submit never called
-  claim Unsaved.add called == (Devices.remove returned some(Removed { had_entry: true, .. }))
-  claim before Unsaved.add(ended) {
+  claim Saver.add called == (Devices.remove returned some(Removed { had_entry: true, .. }))
+  claim before Saver.add(ended) {
     last Devices.remove(device) returned some(removed)
       and ended == Ended { keypad, mark: removed.mark, entry: none }
   }
@@ -106,7 +106,7 @@ fn shut_out(
   roster.remember(keypad, mark)
   if had_entry {
     warnings.log_device(:cut_by_reload, now, device)
-    _ = Unsaved.add(Ended { keypad, mark, entry: none })
+    _ = Saver.add(Ended { keypad, mark, entry: none })
   }
 }
 

@@ -13,7 +13,7 @@ const outbox_size = 65_536
 const max_batch_size = 4_096
 
 // Any later, and the door could open after the person who typed has gone.
-pub const max_age = 5s
+const max_age = 5s
 
 // A full outbox only gets through in time, a batch at a time, if connections open faster than this.
 const slow_connect = 250ms
@@ -35,6 +35,9 @@ pub data Completed {
   ended_at: MonotonicTime,
   wall_ended_at: Moment,
 }
+
+// Once this is false, the entry is dropped, wherever it's waiting.
+pub fn Completed.is_in_time(self, now: MonotonicTime) -> Bool { now - @ended_at <= max_age }
 
 pub shared port Outbox = queue.Queue<Completed> { handle }
 
@@ -165,7 +168,7 @@ fn connect_in_time(
     take try connect_while_needed(checker, edit batch, edit warnings)
 
   // The next connection may be too late for the entries that have come meanwhile. If it will be
-  // slow, that goes for any backlog too.
+  // slow, that goes for the whole outbox too.
   top_up(edit batch, max_batch_size + if connect_time > slow_connect { outbox_size } else { 0 })
   drop_expired(edit batch, Clock.monotonic(), edit warnings)
   if batch.is_empty() { none } else { connection }
@@ -285,7 +288,7 @@ fn drop_expired(edit batch: List<Completed>, now: MonotonicTime, edit warnings: 
   claim batch == (old batch).filter(entry => now - entry.ended_at <= max_age)
 
   size_before = batch.size
-  batch.retain(entry => now - entry.ended_at <= max_age)
+  batch.retain(entry => entry.is_in_time(now))
   if batch.size < size_before {
     warnings.log(:too_old, now, () => [("count", "{size_before - batch.size}")])
   }

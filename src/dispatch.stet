@@ -5,7 +5,7 @@ import ./checker { Completed, Ending }
 import ./collector { Devices }
 import ./entry { Typed }
 import ./keyring { Keyring }
-import ./saver { Ended, Unsaved }
+import ./saver { Ended, Saver }
 import ./state
 import ./warnings { Warnings }
 import ./wire { DeviceId }
@@ -45,10 +45,10 @@ pub fn to_saver_or_outbox(
   now: MonotonicTime,
 ) {
   // It goes either to the saver, with its device's mark, or else straight to the checker's outbox.
-  claim Unsaved.add.calls.size == if keyring is not none { 1 } else { 0 }
+  claim Saver.add.calls.size == if keyring is not none { 1 } else { 0 }
   claim checker.submit.calls.size == if keyring is not none or entry is none { 0 } else { 1 }
   claim before checker.submit(offered) { offered == entry }
-  claim before Unsaved.add(ended) {
+  claim before Saver.add(ended) {
     last Devices.mark_of(device) returned some(mark)
       and keyring is some(listed)
       and listed.keys.get(device) is some(key)
@@ -58,7 +58,7 @@ pub fn to_saver_or_outbox(
   if keyring is some(listed) {
     key = listed.keys.get(device) else panic("only listed keypads are heard")
     mark = Devices.mark_of(device) else panic("a device that ends an entry has been heard")
-    if not Unsaved.add(Ended { keypad: state.fingerprint(device, key), mark, entry }) {
+    if not Saver.add(Ended { keypad: state.fingerprint(device, key), mark, entry }) {
       warnings.log_device(:queue_full, now, device)
     }
   } else if entry is some(completed) and not checker.submit(completed) {
@@ -75,8 +75,8 @@ pub fn drop_unfinished_entries(edit warnings: Warnings, keyring: Keyring) {
     entry is none and identical(keys, keyring)
   }
 
-  claim Unsaved.close called
-  claim before Unsaved.add(_) { Unsaved.close never called }
+  claim Saver.close called
+  claim before Saver.add(_) { Saver.close never called }
 
   now = Clock.monotonic()
   for device in Devices.typists() {
@@ -84,5 +84,5 @@ pub fn drop_unfinished_entries(edit warnings: Warnings, keyring: Keyring) {
     _ = tasks.yield_now()  // There may be a million, and the checker is still owed its entries.
   }
 
-  Unsaved.close(stopped_at: now)
+  Saver.close(stopped_at: now)
 }

@@ -8,7 +8,7 @@ import ./wire { Scan }
 const settings = Settings { max_devices: 1, debounce: 1, max_digits: 4, entry_timeout: 1s }
 
 with Devices = Collector.new(settings, [7; 16]), Log = system.FakeLog.new()
-with Outbox = checker.new_outbox(), Unsaved = saver.Backlog.new()
+with Outbox = checker.new_outbox(), Saver = saver.SaveQueue.new()
 
 test "an entry that finds the outbox full is logged without its digits" {
   var warnings = Warnings.new()

@@ -15,7 +15,7 @@ import ./keyring { BadKeys, Keyring }
 import ./pin
 import ./reload { Mailbox, Reloads }
 import ./roster { Roster }
-import ./saver { Backlog, Unsaved }
+import ./saver { SaveQueue, Saver }
 import ./server
 import ./state { Marks }
 import ./seal
@@ -82,11 +82,11 @@ claim never uses dispatch.to_saver_or_outbox except [
   dispatch.drop_unfinished_entries,
 ]
 
-claim never uses Unsaved.add except [dispatch.to_saver_or_outbox, changeover.shut_out]
-claim never uses Unsaved.close except [dispatch.drop_unfinished_entries]
-claim never uses Unsaved.begin_save except [saver.save_marks]
-claim never uses Unsaved.finish_save except [saver.save_marks]
-claim never uses Unsaved.take_saved except [saver.move_saved_to_outbox]
+claim never uses Saver.add except [dispatch.to_saver_or_outbox, changeover.shut_out]
+claim never uses Saver.close except [dispatch.drop_unfinished_entries]
+claim never uses Saver.begin_save except [saver.save_marks]
+claim never uses Saver.finish_save except [saver.save_marks]
+claim never uses Saver.take_saved except [saver.move_saved_to_outbox]
 claim never uses checker.submit except [dispatch.to_saver_or_outbox, saver.move_saved_to_outbox]
 
 // A new list reaches the server in one way, and only the server can say that it's in force.
@@ -127,7 +127,7 @@ fn main() {
 
   reload.catch_signal()
   options = cli.read<Options>(program)
-  with Unsaved = Backlog.new(), Reloads = Mailbox.new(), Helpers = cores.Crew<Job>.new() {
+  with Saver = SaveQueue.new(), Reloads = Mailbox.new(), Helpers = cores.Crew<Job>.new() {
     cores.with_threads(Helpers, () => start(options), job => work(job, options.max_devices))
   }
 }

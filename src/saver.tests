@@ -6,14 +6,14 @@ import ./checker { Outbox }
 import ./keypads { fingerprint_of, just_ended }
 import ./pin { Pin }
 
-with Unsaved = Backlog.new(), Outbox = checker.new_outbox(), Log = system.FakeLog.new()
+with Saver = SaveQueue.new(), Outbox = checker.new_outbox(), Log = system.FakeLog.new()
 with Fs, Disk, FileInfo, FileControl = FakeDisk.new()
 
 fn mark_at(sequence: u32) -> Mark { Mark { boot: 1, sequence, is_key_held: false } }
 
 fn end_entry(device: DeviceId, sequence: u32, digits: Str) {
   entry = just_ended(device, digits)
-  expect Unsaved.add(Ended { keypad: fingerprint_of(device), mark: mark_at(sequence), entry })
+  expect Saver.add(Ended { keypad: fingerprint_of(device), mark: mark_at(sequence), entry })
 }
 
 // Runs `producer` beside the saver, and returns the PINs that reached the outbox.
@@ -24,7 +24,7 @@ fn passed_on(producer: concurrent fn()) -> List<Pin> {
     () => { expect move_saved_to_outbox() },
     () => {
       producer()
-      Unsaved.close(Clock.monotonic())
+      Saver.close(Clock.monotonic())
     },
   )
 
@@ -49,7 +49,7 @@ test "entries are passed on in order, and each keypad's last mark outlasts a pow
 
 test "an entry that gave no PIN has its mark saved" {
   expect passed_on(() => {
-    expect Unsaved.add(Ended { keypad: fingerprint_of(17), mark: mark_at(7), entry: none })
+    expect Saver.add(Ended { keypad: fingerprint_of(17), mark: mark_at(7), entry: none })
   }).is_empty()
 
   expect saved(17) == mark_at(7)
@@ -57,8 +57,8 @@ test "an entry that gave no PIN has its mark saved" {
 
 test "one save keeps the marks of an id's old key and its new one" {
   _ = passed_on(() => {
-    expect Unsaved.add(Ended { keypad: fingerprint_of(17), mark: mark_at(7), entry: none })
-    expect Unsaved.add(Ended { keypad: fingerprint_of(17, 64), mark: mark_at(2), entry: none })
+    expect Saver.add(Ended { keypad: fingerprint_of(17), mark: mark_at(7), entry: none })
+    expect Saver.add(Ended { keypad: fingerprint_of(17, 64), mark: mark_at(2), entry: none })
   })
 
   expect saved(17) == mark_at(7) and state.load("state").get(fingerprint_of(17, 64)) == mark_at(2)
@@ -87,8 +87,8 @@ test "a full queue refuses a PIN, and still saves its mark" {
   pins = passed_on(() => {
     entry = just_ended(17, "1")
     first = Ended { keypad: fingerprint_of(17), mark: mark_at(1), entry }
-    for _ in 0..max_queued_entries { expect Unsaved.add(first) }
-    expect not Unsaved.add(Ended {
+    for _ in 0..max_queued_entries { expect Saver.add(first) }
+    expect not Saver.add(Ended {
       keypad: fingerprint_of(23),
       mark: mark_at(2),
       entry: just_ended(23, "2"),
@@ -107,7 +107,7 @@ test "the ends of very many dropped entries are all saved, and don't crowd out a
 
   pins = passed_on(() => {
     for gone in dropped {
-      _ = Unsaved.add(Ended { keypad: gone, mark: mark_at(7), entry: none })
+      _ = Saver.add(Ended { keypad: gone, mark: mark_at(7), entry: none })
     }
 
     end_entry(17, 1, "12")

@@ -11,7 +11,7 @@ import ./checker { Ending, Outbox }
 import ./collector { Collector, Settings }
 import ./keypads { closed, encode, key_from, line_for, sealed, with_e_for_expiry }
 import ./pin { Pin }
-import ./saver { Unsaved }
+import ./saver { Saver }
 import ./wire { Scan }
 import ./state
 
@@ -30,7 +30,7 @@ with fake_net,
   Outbox = checker.new_outbox(),
   Log = system.FakeLog.new()
 
-with Unsaved = saver.Backlog.new(), Reloads = reload.Mailbox.new()
+with Saver = saver.SaveQueue.new(), Reloads = reload.Mailbox.new()
 
 // Wraps the table, and records the furthest that each device's number has been.
 shared type Watched { furthest: Map<DeviceId, u32> = Map() }
@@ -292,7 +292,7 @@ test "a keypad that's shut out loses its entry, unless that had timed out unnoti
     _ = tasks.sleep(2s)
   })
 
-  [ended] = Unsaved.add.calls.map(call => call.args.ended) else panic("one mark is saved")
+  [ended] = Saver.add.calls.map(call => call.args.ended) else panic("one mark is saved")
   expect ended.entry?.pin == if is_overdue { Pin("5") } else { none }
   expect Log.lines
     == if is_overdue {
@@ -316,7 +316,7 @@ test "keypads that take the place of others in a full table evict nobody"
     _ = tasks.sleep(10ms)
   })
 
-  expect Unsaved.add.calls.map(call => call.args.ended).map(ended => ended.entry?.pin) == [Pin("5")]
+  expect Saver.add.calls.map(call => call.args.ended).map(ended => ended.entry?.pin) == [Pin("5")]
   expect Log.lines.is_empty()
 }
 

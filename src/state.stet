@@ -63,7 +63,10 @@ pub fn load(folder: Path) -> Marks {
   decode(file) else fail error.other("the state in {folder.display()} is damaged")
 }
 
-// The marks survive a power cut once this returns. It can block its core, as it renames the file.
+// The marks survive a power cut once this returns. `without_blocking` has other threads write and
+// sync the file, so that a cancel needn't wait for the disk. But with package.stet's limits on
+// files, the rename's last step still blocks this thread. So don't call this on the one that reads
+// scans.
 pub fn save(folder: Path, marks: Marks) {
   cores.without_blocking(() => io.save("{folder}/marks", encode(marks)))
 }
