@@ -17,7 +17,7 @@ import ./reload { Mailbox, Reloads }
 import ./roster { Roster }
 import ./saver { SaveQueue, Saver }
 import ./server
-import ./state { Marks }
+import ./state { FileMarks }
 import ./seal
 
 const program = "keypad-collector"
@@ -117,7 +117,7 @@ claim never uses network except [
 ]
 
 // The work that would keep the server from its socket. Each job gets a thread until the stop.
-type Job = save_marks(cli.File, Marks) | reload_keys(cli.File) | ignore_sighups
+type Job = save_marks(cli.File, FileMarks) | reload_keys(cli.File) | ignore_sighups
 
 locked port Helpers = cores.Crew<Job>
 
@@ -169,7 +169,7 @@ fn new_hash_key() -> HashKey {
 }
 
 // Has the table resume each listed keypad that has a mark.
-fn resume_keypads(edit devices: Collector, listed: Keyring, marks: Marks) {
+fn resume_keypads(edit devices: Collector, listed: Keyring, marks: FileMarks) {
   now = Clock.monotonic()
   for id, key in listed.keys {
     // allow(slow-guard): it only searches one of the table's buckets.

@@ -2,8 +2,8 @@
 // time, so that the server can read scans in between, however long the lists are. It uses no ports.
 import ./device { Mark }
 import ./keyring { Keyring }
-import ./mark_table { MarkTable }
-import ./state { Fingerprint, Marks }
+import ./sharded_marks { ShardedMarks }
+import ./state { Fingerprint, FileMarks }
 import ./wire { DeviceId }
 
 // How many ids are new, how many have gone, and how many have a different key.
@@ -15,7 +15,7 @@ pub type Roster {
   old_left: Size = 0,  // how many at the start of `keyring` haven't had their step yet
   new_left: Size = 0,  // the same, of `next`
   changes: Changes = Changes {},
-  marks: MarkTable,  // up to date for the keypads that aren't in the table
+  marks: ShardedMarks,  // up to date for the keypads that aren't in the table
   // The list that `keyring` was when it was last whole.
   pub readonly whole: ProofOnly<Keyring>,
 }
@@ -36,10 +36,10 @@ pub type Roster {
       }
   }
 
-pub fn Roster.new(take keyring: Keyring, marks: Marks) -> Roster {
+pub fn Roster.new(take keyring: Keyring, marks: FileMarks) -> Roster {
   claim identical(result.keyring, keyring) and not result.is_changing()
 
-  Roster { whole: proof_only(keyring), keyring, marks: MarkTable.of(marks) }
+  Roster { whole: proof_only(keyring), keyring, marks: ShardedMarks.of(marks) }
 }
 
 pub fn Roster.is_changing(self) -> Bool { @next is not none }

@@ -24,12 +24,12 @@ fn Roster.change_to(edit self, keypads: [(DeviceId, u8)]) -> List<Step> {
 }
 
 test "the same keypads in another order change nothing" {
-  var roster = Roster.new(list_of([(17, 0), (23, 32)]), Marks.new())
+  var roster = Roster.new(list_of([(17, 0), (23, 32)]), FileMarks.new())
   expect roster.change_to([(23, 32), (17, 0)]) == [finished(Changes {})]
 }
 
 test "keypads that swap their keys have both changed" {
-  var roster = Roster.new(list_of([(17, 0), (23, 32)]), Marks.new())
+  var roster = Roster.new(list_of([(17, 0), (23, 32)]), FileMarks.new())
   expect roster.change_to([(17, 32), (23, 0)]) == [
     :shut_out(23, fingerprint_of(23, 32)),
     :shut_out(17, fingerprint_of(17, 0)),
@@ -40,7 +40,7 @@ test "keypads that swap their keys have both changed" {
 test "a keypad resumes from its own id and key's latest mark, once the others have made room" {
   saved = Mark { boot: 1, sequence: 9, is_key_held: false }
   later = Mark { ..saved, boot: 2 }
-  var marks = Marks.new()
+  var marks = FileMarks.new()
   marks.put(fingerprint_of(23, 32), saved)
   var roster = Roster.new(list_of([(17, 0)]), marks)
   expect roster.change_to([(23, 32)]) == [
@@ -69,7 +69,7 @@ fn keypads_of(listings: [Listing]) -> List<(DeviceId, u8)> {
 
 test "the counts and the steps agree with a plain comparison" (lists: List<[Listing; 4]>) {
   var before = [Listing.unlisted; 4]
-  var roster = Roster.new(list_of(keypads_of(before)), Marks.new())
+  var roster = Roster.new(list_of(keypads_of(before)), FileMarks.new())
   for after in lists {
     var changes = Changes {}, leaving = List<DeviceId>()
     for id in 0..4 {

@@ -12,8 +12,8 @@
 import tasks
 import ./checker { Completed }
 import ./device { Mark }
-import ./mark_table { MarkTable }
-import ./state { Fingerprint, Marks }
+import ./sharded_marks { ShardedMarks }
+import ./state { Fingerprint, FileMarks }
 import ./warnings { Warnings }
 import ./wire { DeviceId }
 
@@ -30,12 +30,12 @@ pub data Ended { keypad: Fingerprint, mark: Mark, entry: Completed? }
 
 // It only keeps each keypad's latest mark, so it needs no limit on those.
 pub type SaveQueue {
-  new_marks: MarkTable = MarkTable.new(),  // those that came since the latest save began
-  is_saving: Bool = false,                 // whether that save has yet to succeed
-  queued: List<Completed> = [],            // the entries whose marks no save has taken yet
-  saving: List<Completed> = [],            // those whose marks the latest save has
-  saved: List<Completed> = [],             // those whose marks are on the disk
-  give_up_at: MonotonicTime? = none,       // set once nothing more will be added
+  new_marks: ShardedMarks = ShardedMarks.new(),  // those that came since the latest save began
+  is_saving: Bool = false,                       // whether that save has yet to succeed
+  queued: List<Completed> = [],                  // the entries whose marks no save has taken yet
+  saving: List<Completed> = [],                  // those whose marks the latest save has
+  saved: List<Completed> = [],                   // those whose marks are on the disk
+  give_up_at: MonotonicTime? = none,             // set once nothing more will be added
 }
 
 pub locked port Saver = SaveQueue {
@@ -87,13 +87,13 @@ pub fn SaveQueue.close(edit self, stopped_at: MonotonicTime) {
 }
 
 // Returns the marks that a save needs, besides those of earlier calls, to cover every entry so far.
-pub fn SaveQueue.begin_save(edit self) -> MarkTable {
+pub fn SaveQueue.begin_save(edit self) -> ShardedMarks {
   claim identical(result, old @new_marks) and @has_unsaved_marks()
   claim @saving == old @saving + old @queued and @queued.is_empty() and @saved == old @saved
 
   @is_saving = true
   @saving.append(replace(edit @queued, []))
-  replace(edit @new_marks, MarkTable.new())
+  replace(edit @new_marks, ShardedMarks.new())
 }
 
 pub fn SaveQueue.finish_save(edit self) {
@@ -144,7 +144,7 @@ pub fn SaveQueue.time_left(self, now: MonotonicTime) -> Duration {
 
 // Returns once the queue is closed and every mark is saved, or it's canceled. `marks` is what the
 // folder has. This needs a thread of its own.
-pub fn save_marks(folder: Path, take marks: Marks) {
+pub fn save_marks(folder: Path, take marks: FileMarks) {
   // A save only counts once it has succeeded, and only for what the queue had before it began.
   claim before Saver.finish_save() {
     last Saver.begin_save returned _

@@ -243,7 +243,7 @@ test "with keys, only a sealed scan reaches the table, and the log says why the 
   ]
 
   _ = tasks.cancel_when(
-    () => collect(socket, Clock.monotonic(), Roster.new(keys, state.Marks.new())),
+    () => collect(socket, Clock.monotonic(), Roster.new(keys, state.FileMarks.new())),
     () => {
       play(datagrams.map(datagram => Step { after_ms: 1, action: :send(datagram) }))
       _ = tasks.sleep(100ms)
@@ -266,7 +266,11 @@ fn with_keys(file: Str, scenario: concurrent fn()) {
   Network.set_faults(fake_net.no_faults)
   socket = net.listen_udp("127.0.0.1", 8090)
   _ = tasks.cancel_when(
-    () => collect(socket, Clock.monotonic(), Roster.new(keyring.parse(file, 3), state.Marks.new())),
+    () => collect(
+      socket,
+      Clock.monotonic(),
+      Roster.new(keyring.parse(file, 3), state.FileMarks.new()),
+    ),
     scenario,
   )
 }
@@ -324,7 +328,7 @@ test "a reload lets waiting scans go first, but doesn't wait for the end of a fl
   Network.set_faults(fake_net.no_faults)
   socket = net.listen_udp("127.0.0.1", 8090)
   others = List.filled_by(600, at => "{100 + at} {(0xabc000 + at).hex(64)}\n").join("")
-  listed = Roster.new(keyring.parse(lines_for([1]) + others, 601), state.Marks.new())
+  listed = Roster.new(keyring.parse(lines_for([1]) + others, 601), state.FileMarks.new())
   play(List.filled_by(200, at => Step { ..sealed_press(1, u32(at), ""), after_ms: 0 }))
   Reloads.offer(keyring.parse(lines_for([2]), 1))
   _ = tasks.cancel_when(

@@ -14,15 +14,16 @@ const checksum_size = 32
 // Stands for an id and a key together, and shows neither.
 pub type Fingerprint = [u8; 16]
 
-// Marks are never removed, since a key that has left the list may come back.
-pub type Marks { pub readonly by_keypad: Map<Fingerprint, Mark> = Map() }
-Marks is Bytes
+// The marks as the file holds them. None is ever removed, since a key that has left the list may
+// come back.
+pub type FileMarks { pub readonly by_keypad: Map<Fingerprint, Mark> = Map() }
+FileMarks is Bytes
 
-pub fn Marks.new() -> Marks { Marks {} }
+pub fn FileMarks.new() -> FileMarks { FileMarks {} }
 
-pub fn Marks.get(self, keypad: Fingerprint) -> Mark? { @by_keypad.get(keypad) }
+pub fn FileMarks.get(self, keypad: Fingerprint) -> Mark? { @by_keypad.get(keypad) }
 
-pub fn Marks.put(edit self, keypad: Fingerprint, mark: Mark) {
+pub fn FileMarks.put(edit self, keypad: Fingerprint, mark: Mark) {
   claim @get(keypad) == mark
 
   @by_keypad[keypad] = mark
@@ -37,17 +38,17 @@ pub fn fingerprint(id: DeviceId, key: SecretKey) -> Fingerprint {
   start
 }
 
-fn encode(marks: Marks) -> List<u8> {
+fn encode(marks: FileMarks) -> List<u8> {
   var file = bytes.encode(marks)
   file.extend(sha256.sha256(file))
   file
 }
 
 // Returns none if the file is damaged.
-fn decode(file: [u8]) -> Marks? {
+fn decode(file: [u8]) -> FileMarks? {
   end = try Size.of(file.size - checksum_size)
   if sha256.sha256(file[..end])[..] != file[end..] { return none }
-  bytes.try_decode<Marks>(file[..end])
+  bytes.try_decode<FileMarks>(file[..end])
 }
 
 // Creates the folder if it's missing. Other collectors are kept out until the result is dropped.
@@ -58,8 +59,8 @@ pub fn lock(folder: Path) -> io.Lock {
   }
 }
 
-pub fn load(folder: Path) -> Marks {
-  file = io.read("{folder}/marks") catch io.Error { reason: :missing, .. } { return Marks {} }
+pub fn load(folder: Path) -> FileMarks {
+  file = io.read("{folder}/marks") catch io.Error { reason: :missing, .. } { return FileMarks {} }
   decode(file) else fail error.other("the state in {folder.display()} is damaged")
 }
 
@@ -67,6 +68,6 @@ pub fn load(folder: Path) -> Marks {
 // sync the file, so that a cancel needn't wait for the disk. But with package.stet's limits on
 // files, the rename's last step still blocks this thread. So don't call this on the one that reads
 // scans.
-pub fn save(folder: Path, marks: Marks) {
+pub fn save(folder: Path, marks: FileMarks) {
   cores.without_blocking(() => io.save("{folder}/marks", encode(marks)))
 }

@@ -4,8 +4,8 @@ import ./keypads { fingerprint_of }
 
 with Fs, Disk, FileInfo, FileControl = FakeDisk.new()
 
-fn one_mark(mark: Mark) -> Marks {
-  var marks = Marks {}
+fn one_mark(mark: Mark) -> FileMarks {
+  var marks = FileMarks {}
   marks.put(fingerprint_of(17, 0), mark)
   marks
 }

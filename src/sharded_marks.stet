@@ -1,35 +1,35 @@
-// Marks by keypad, for the core that reads scans. A single Map of a million stops that core for
-// 20 ms when it grows, so this has 256, and fingerprints spread evenly over them.
+// Marks in memory, for the core that reads scans. FileMarks' single Map would stop that core for
+// 20 ms as it grew to a million, so this has 256, and fingerprints spread evenly over them.
 import ./device { Mark }
-import ./state { Fingerprint, Marks }
+import ./state { Fingerprint, FileMarks }
 
-pub type MarkTable { parts: List<Map<Fingerprint, Mark>> }
+pub type ShardedMarks { parts: List<Map<Fingerprint, Mark>> }
   claim @parts.size == 256
   claim every at, part in @parts {
     every keypad, _ in part { keypad[0] == at }
   }
 
-pub fn MarkTable.new() -> MarkTable {
+pub fn ShardedMarks.new() -> ShardedMarks {
   claim every keypad: Fingerprint { result.get(keypad) is none }
 
-  MarkTable { parts: List.filled(256, Map<Fingerprint, Mark>()) }
+  ShardedMarks { parts: List.filled(256, Map<Fingerprint, Mark>()) }
 }
 
-pub fn MarkTable.of(marks: Marks) -> MarkTable {
-  var table = MarkTable.new()
+pub fn ShardedMarks.of(marks: FileMarks) -> ShardedMarks {
+  var table = ShardedMarks.new()
   for keypad, mark in marks.by_keypad { table.put(keypad, mark) }
   table
 }
 
-pub fn MarkTable.is_empty(self) -> Bool {
+pub fn ShardedMarks.is_empty(self) -> Bool {
   claim every keypad: Fingerprint { not result or @get(keypad) is none }
 
   @parts.all(part => part.is_empty())
 }
 
-pub fn MarkTable.get(self, keypad: Fingerprint) -> Mark? { @parts[keypad[0]].get(keypad) }
+pub fn ShardedMarks.get(self, keypad: Fingerprint) -> Mark? { @parts[keypad[0]].get(keypad) }
 
-pub fn MarkTable.put(edit self, keypad: Fingerprint, mark: Mark) {
+pub fn ShardedMarks.put(edit self, keypad: Fingerprint, mark: Mark) {
   claim every other: Fingerprint {
     @get(other) == if other == keypad { mark } else { (old self).get(other) }
   }
@@ -37,7 +37,7 @@ pub fn MarkTable.put(edit self, keypad: Fingerprint, mark: Mark) {
   @parts[keypad[0]].put(keypad, mark)
 }
 
-pub fn MarkTable.copy_to(self, edit marks: Marks) {
+pub fn ShardedMarks.copy_to(self, edit marks: FileMarks) {
   claim every keypad: Fingerprint {
     marks.get(keypad) == (@get(keypad) else (old marks).get(keypad))
   }

@@ -9,14 +9,14 @@ fn keypad(first: u8, last: u8) -> Fingerprint {
 }
 
 test "a table holds what the file's marks would" (puts: List<(Few, Few, Mark)>) {
-  var table = MarkTable.new(), plain = Marks.new()
+  var table = ShardedMarks.new(), plain = FileMarks.new()
   for (first, last, mark) in puts {
     table.put(keypad(first, last), mark)
     plain.put(keypad(first, last), mark)
   }
 
-  var copied = Marks.new()
-  MarkTable.of(plain).copy_to(edit copied)
+  var copied = FileMarks.new()
+  ShardedMarks.of(plain).copy_to(edit copied)
   expect copied.by_keypad == plain.by_keypad and table.is_empty() == puts.is_empty()
   expect plain.by_keypad.all((known, mark) => table.get(known) == mark)
 }
