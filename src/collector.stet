@@ -281,7 +281,10 @@ pub fn Collector.time_out(edit self, now: MonotonicTime) -> TimedOut? uses nothi
       and @deadline_of(id) is none
       and (old self).device(id) is some(before)
       and entry.is_outcome_of(
-        typed, before.entry.pressed, before.entry.is_spoiled, @settings.max_digits,
+        typed,
+        before.entry.pressed,
+        before.entry.is_spoiled(),
+        @settings.max_digits,
       )
       and every other: DeviceId { other == id or @has_same_device(old self, other) }
   }

@@ -99,7 +99,7 @@ pub spec fn Device.history(self) -> History {
     began_held: @debouncer.began_held,
     scans: @debouncer.scans,
     digits: @entry.pressed,
-    is_spoiled: @entry.is_spoiled,
+    is_spoiled: @entry.is_spoiled(),
   }
 }
 
@@ -188,7 +188,12 @@ pub fn Device.accept(
 
 // Ends the entry. A key that's held stays held, so it doesn't count again in the next entry.
 pub fn Device.time_out(edit self) -> Typed? {
-  claim entry.is_outcome_of(result, old @entry.pressed, old @entry.is_spoiled, @entry.max_digits)
+  claim entry.is_outcome_of(
+    result,
+    old @entry.pressed,
+    (old @entry).is_spoiled(),
+    @entry.max_digits,
+  )
   claim not @entry.is_begun()
   claim identical(self, Device { ..old self, entry: @entry })
 
@@ -206,5 +211,5 @@ pub spec fn is_spoiling_of(after: Device, before: Device) -> Bool {
     and after.entry.max_digits == before.entry.max_digits
     and after.entry.digits == before.entry.digits
     and after.entry.pressed == before.entry.pressed
-    and after.entry.is_spoiled == before.entry.is_begun()
+    and after.entry.is_spoiled() == before.entry.is_begun()
 }

@@ -1,7 +1,7 @@
 import system
 import ./checker { Outbox }
 import ./collector { Collector, Settings }
-import ./keypads { line_for }
+import ./keypads { key_line }
 import ./pin { Pin }
 import ./wire { Scan }
 
@@ -23,7 +23,7 @@ test "an entry that finds the outbox full is logged without its digits" {
 
 test "an entry that finds the saver's queue full is logged without its digits" {
   var warnings = Warnings.new()
-  keys = keyring.parse(line_for(17, 0), 1)
+  keys = keyring.parse(key_line(17, 0), 1)
   now = Now { wall: Clock.now(), steady: Clock.monotonic() }
   _ = Devices.receive(Scan { device: 17, sequence: 1, bitmap: 0 }, now.steady, false)
   for _ in 0..=65_536 {

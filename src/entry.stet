@@ -19,24 +19,24 @@ pub type Entry {
   pub readonly max_digits: MaxDigits,
   pub readonly digits: Text = "",
   is_too_long: Bool = false,
-  pub readonly is_spoiled: Bool = false,
-  spoiled_by: Interruption = :hold_up,  // only for the log
+  spoiled_by: Interruption? = none,  // the latest, if there were several
   // Every digit that was pressed since the entry began, however many.
   pub readonly pressed: ProofOnly<List<u8>> = proof_only([]),
 }
   claim @digits.size <= @max_digits
   claim @is_too_long == (@pressed.size > @max_digits)
   claim if @is_too_long { @digits.size == @max_digits } else { @digits.bytes == @pressed }
-  claim if @is_spoiled { not @digits.is_empty() }
+  claim if @spoiled_by is not none { not @digits.is_empty() }
 
 pub fn Entry.new(max_digits: MaxDigits) -> Entry { Entry { max_digits } }
 
 pub fn Entry.is_begun(self) -> Bool { not @digits.is_empty() }
 
+pub spec fn Entry.is_spoiled(self) -> Bool { @spoiled_by is not none }
+
 // Does nothing to an entry that hasn't begun.
 pub fn Entry.spoil(edit self, cause: Interruption) {
-  @is_spoiled = @is_begun()
-  @spoiled_by = cause
+  if @is_begun() { @spoiled_by = cause }
 }
 
 // A digit is added. Star and pound end an entry that has begun, and only pound returns what it
@@ -44,8 +44,14 @@ pub fn Entry.spoil(edit self, cause: Interruption) {
 pub fn Entry.press(edit self, key: Key, has_waited: Bool = false) -> Typed? {
   claim @max_digits == old @max_digits
   claim @pressed == digits_after(old @pressed, key)
-  claim @is_spoiled == ((old @is_spoiled or has_waited) and not @pressed.is_empty())
-  claim is_outcome_of_press(result, old @pressed, old @is_spoiled or has_waited, key, @max_digits)
+  claim @is_spoiled() == (((old self).is_spoiled() or has_waited) and not @pressed.is_empty())
+  claim is_outcome_of_press(
+    result,
+    old @pressed,
+    (old self).is_spoiled() or has_waited,
+    key,
+    @max_digits,
+  )
 
   match labels[key] {
     '#' => {
@@ -66,11 +72,11 @@ pub fn Entry.press(edit self, key: Key, has_waited: Bool = false) -> Typed? {
 // Ends the entry and returns what it held, or none if it hadn't begun.
 pub fn Entry.finish(edit self) -> Typed? {
   claim @max_digits == old @max_digits and @pressed.is_empty()
-  claim is_outcome_of(result, old @pressed, old @is_spoiled, @max_digits)
+  claim is_outcome_of(result, old @pressed, (old self).is_spoiled(), @max_digits)
 
   if not @is_begun() { return none }
   ended = replace(edit self, Entry.new(@max_digits))
-  if ended.is_spoiled { return :spoiled(ended.spoiled_by) }
+  if ended.spoiled_by is some(cause) { return :spoiled(cause) }
   if ended.is_too_long { :too_long } else { :pin(Pin(ended.digits)) }
 }
 

@@ -31,10 +31,10 @@ pub fn sealed_bits(device: u32, boot: u32, sequence: u32, bits: u16, key: [u8]) 
 pub fn key_from(first: u8) -> List<u8> { List.filled_by(32, at => u8(first + at)) }
 
 // Returns the line that gives a keypad that key.
-pub fn line_for(device: u32, first: u8) -> Text { "{device} {codec.hex(key_from(first))}\n" }
+pub fn key_line(device: u32, first: u8) -> Text { "{device} {codec.hex(key_from(first))}\n" }
 
 pub fn fingerprint_of(device: u32, first_key_byte: u8 = 0) -> Fingerprint {
-  state.fingerprint(device, keyring.parse(line_for(device, first_key_byte), 1).keys[device])
+  state.fingerprint(device, keyring.parse(key_line(device, first_key_byte), 1).keys[device])
 }
 
 pub fn key_for(label: u8) -> Key {

@@ -1,8 +1,8 @@
-import ./keypads { key_from, line_for }
+import ./keypads { key_from, key_line }
 
 test "ids and keys are read in either case, and blank lines and comments are skipped" {
   file = concat([
-    "# doors\n\n \t\n{line_for(17, 0).trim()}\r\n\r\n#",
+    "# doors\n\n \t\n{key_line(17, 0).trim()}\r\n\r\n#",
     [0xff],
     "\n4294967295 {codec.hex(key_from(200)).upper_ascii()}",
   ])
@@ -33,16 +33,16 @@ test "a bad line is refused by its number" {
     " {hex}",
     "23",
   ] {
-    expect parse("# doors\n{line_for(17, 0)}{line}\n", 9) fails :bad_line(3)
+    expect parse("# doors\n{key_line(17, 0)}{line}\n", 9) fails :bad_line(3)
   }
 }
 
 test "an id or a key can't be repeated, however it's spelled" {
-  first = line_for(17, 200)
-  expect parse("{first}\n0{line_for(17, 32)}", 9) fails :repeated_id(3)
-  expect parse("{first}{line_for(23, 200).upper_ascii()}", 9) fails :repeated_key(2)
+  first = key_line(17, 200)
+  expect parse("{first}\n0{key_line(17, 32)}", 9) fails :repeated_id(3)
+  expect parse("{first}{key_line(23, 200).upper_ascii()}", 9) fails :repeated_key(2)
 }
 
 expect parse("", 9) fails :no_keypads
 expect parse("# none yet\n", 9) fails :no_keypads
-expect parse(line_for(17, 0) + line_for(23, 32), 1) fails :too_many_keypads
+expect parse(key_line(17, 0) + key_line(23, 32), 1) fails :too_many_keypads

@@ -1,8 +1,8 @@
-import ./keypads { fingerprint_of, line_for }
+import ./keypads { fingerprint_of, key_line }
 
 // Makes a list from each keypad's id and the first byte of its key.
 fn list_of(keypads: [(DeviceId, u8)]) -> Keyring {
-  keyring.parse(keypads.map(((id, first)) => line_for(id, first)).join(""), 9)
+  keyring.parse(keypads.map(((id, first)) => key_line(id, first)).join(""), 9)
 }
 
 fn finished(changes: Changes) -> Step { :finished(changes, list_of([(0, 0)])) }

@@ -3,11 +3,11 @@ import tasks
 import server/scenarios {
   checkpoint, close, listen_at, main_host, udp_connect_to, wait, write_bytes,
 }
-import ./keypads { line_for, with_e_for_expiry }
+import ./keypads { key_line, with_e_for_expiry }
 import ./main
 
 pub const addresses: List<Str> = ["--listen", "127.0.0.1:8090", "--checker", "127.0.0.1:7001"]
-pub const both_keys: Text = line_for(17, 0) + line_for(23, 32)
+pub const both_keys: Text = key_line(17, 0) + key_line(23, 32)
 
 // The file "keys" lists keypads 17 and 23, though it's only read if the options name it.
 pub fn with_server(options: [Str] = [], scenario: fn()) {

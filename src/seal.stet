@@ -13,10 +13,10 @@ import ./wire { Bitmap, DeviceId, Scan }
 const magic = "KPD2"
 const datagram_size = 34
 
-pub type Reading = scan(Scan) | malformed | unlisted(DeviceId) | wrong_seal(DeviceId)
+pub type Verdict = scan(Scan) | malformed | unlisted(DeviceId) | wrong_seal(DeviceId)
 
 // With keys, only a sealed datagram is a scan. Without them, only a plain one is.
-pub fn read(datagram: [u8], keyring: read Keyring?) -> Reading uses nothing {
+pub fn read(datagram: [u8], keyring: read Keyring?) -> Verdict uses nothing {
   claim if keyring is some(listed) {
     (result is :scan(_)) == is_sealed_scan(datagram, listed)
   } else {
@@ -39,7 +39,7 @@ pub fn read(datagram: [u8], keyring: read Keyring?) -> Reading uses nothing {
   :scan(wire.parse(datagram) else return :malformed)
 }
 
-fn unseal(datagram: [u8], keyring: Keyring) -> Reading {
+fn unseal(datagram: [u8], keyring: Keyring) -> Verdict {
   if datagram.size != datagram_size or not datagram.starts_with(magic) { return :malformed }
   device = datagram.be32(4) else return :malformed
   key = keyring.keys.get(device) else return :unlisted(device)

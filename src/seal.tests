@@ -1,9 +1,9 @@
 import codec
-import ./keypads { closed, encode, key_from, line_for, sealed, sealed_bits }
+import ./keypads { closed, encode, key_from, key_line, sealed, sealed_bits }
 
-fn keys() -> Keyring { keyring.parse(line_for(17, 0) + line_for(23, 32), 2) }
+fn keys() -> Keyring { keyring.parse(key_line(17, 0) + key_line(23, 32), 2) }
 
-test "the ticket's datagrams are read with keys, and not without" {
+test "two known sealed datagrams are read with keys, and not without" {
   (hex, sequence, key) = each(
     ("4b50443200000011000000010000000010937aa477b4afc96bbafd348cfedc7ce388", 0, "7"),
     ("4b504432000000110000000100000001d36f57fbd4a0c0ad1d8e82f644d1e43f1a31", 1, "#"),

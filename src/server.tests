@@ -9,7 +9,7 @@ import system
 import test_peers { Server, Step, with_peers }
 import ./checker { Ending, Outbox }
 import ./collector { Collector, Settings }
-import ./keypads { closed, encode, key_from, line_for, sealed, with_e_for_expiry }
+import ./keypads { closed, encode, key_from, key_line, sealed, with_e_for_expiry }
 import ./pin { Pin }
 import ./saver { Saver }
 import ./wire { Scan }
@@ -231,7 +231,7 @@ test "scans that waited for the server to start are spoiled too" {
 test "with keys, only a sealed scan reaches the table, and the log says why the others didn't" {
   Network.set_faults(fake_net.no_faults)
   socket = net.listen_udp("127.0.0.1", 8090)
-  keys = keyring.parse(line_for(17, 0), 1)
+  keys = keyring.parse(key_line(17, 0), 1)
   scan = Scan { device: 17, boot: 2, sequence: 9, bitmap: closed("5") }
   datagrams = [
     encode(scan),
@@ -280,16 +280,16 @@ fn sealed_press(device: u8, sequence: u32, key: Str) -> Step {
   Step { after_ms: 1, action: :send(sealed(scan, key_from(device))) }
 }
 
-fn lines_for(devices: [u8]) -> Text { devices.map(device => line_for(device, device)).join("") }
+fn key_lines(devices: [u8]) -> Text { devices.map(device => key_line(device, device)).join("") }
 
 fn reload_with(devices: [u8]) -> roster.Changes? {
-  reload.put_in_force(keyring.parse(lines_for(devices), 3))
+  reload.put_in_force(keyring.parse(key_lines(devices), 3))
 }
 
 test "a keypad that's shut out loses its entry, unless that had timed out unnoticed"
     with Devices = new_table(debounce: 1), Devices = Oversleeping {} {
   (after, is_overdue) = each((850ms, false), (950ms, true))
-  with_keys(lines_for([1, 2]), () => {
+  with_keys(key_lines([1, 2]), () => {
     play([sealed_press(1, 1, "5")])
     _ = tasks.sleep(after)
     expect reload_with([2]) == roster.Changes { removed: 1 }
@@ -308,7 +308,7 @@ test "a keypad that's shut out loses its entry, unless that had timed out unnoti
 
 test "keypads that take the place of others in a full table evict nobody"
     with Devices = new_table(debounce: 1), Devices = Oversleeping {} {
-  with_keys(lines_for([1, 2, 3]), () => {
+  with_keys(key_lines([1, 2, 3]), () => {
     play([sealed_press(1, 1, "5"), sealed_press(2, 1, ""), sealed_press(3, 1, "")])
     for sequence, others in [[4, 5], [2, 3], [5, 2]] {
       listed = others.map(device => u8(device))
@@ -328,9 +328,9 @@ test "a reload lets waiting scans go first, but doesn't wait for the end of a fl
   Network.set_faults(fake_net.no_faults)
   socket = net.listen_udp("127.0.0.1", 8090)
   others = List.filled_by(600, at => "{100 + at} {(0xabc000 + at).hex(64)}\n").join("")
-  listed = Roster.new(keyring.parse(lines_for([1]) + others, 601), state.FileMarks.new())
+  listed = Roster.new(keyring.parse(key_lines([1]) + others, 601), state.FileMarks.new())
   play(List.filled_by(200, at => Step { ..sealed_press(1, u32(at), ""), after_ms: 0 }))
-  Reloads.offer(keyring.parse(lines_for([2]), 1))
+  Reloads.offer(keyring.parse(key_lines([2]), 1))
   _ = tasks.cancel_when(
     () => collect(socket, Clock.monotonic(), listed),
     () => { _ = tasks.sleep(100ms) },

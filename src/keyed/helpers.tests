@@ -2,12 +2,12 @@
 import server/scenarios {
   checkpoint, kill, power_loss, reload_config, remove_file, start, wait, write_file,
 }
-import ../keypads { Keypad, line_for }
+import ../keypads { Keypad, key_line }
 import ../scenes { pause, send, with_server }
 
 pub const keyed: List<Str> = ["--keys", "keys", "--state", "var/state"]
-pub const only_17: Text = line_for(17, 0)
-pub const only_23: Text = line_for(23, 32)
+pub const only_17: Text = key_line(17, 0)
+pub const only_23: Text = key_line(23, 32)
 pub const marks_file = "var/state/marks"
 
 pub fn with_keys(options: [Str] = [], scenario: fn()) { with_server(keyed + options, scenario) }

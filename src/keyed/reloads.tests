@@ -8,7 +8,7 @@ import ./helpers {
   hold_up, keyed, keypad_23, keypad_31, only_17, only_23, reload, reloaded, restart_with, shut_out,
   type_on, with_keys,
 }
-import ../keypads { Datagrams, Keypad, key_from, line_for }
+import ../keypads { Datagrams, Keypad, key_from, key_line }
 import ../main
 import ../scenes { addresses, all_entries, both_keys, send }
 
@@ -28,11 +28,11 @@ test "a keypad that's added is heard after the signal, and not before" {
   with_keys(scenario: () => {
     var keypad = Keypad {}, added = keypad_31()
     send(keypad.typing("12"))
-    write_file("keys", both_keys + line_for(31, 64))
+    write_file("keys", both_keys + key_line(31, 64))
     wait(2s)
     expect_discarded(added.typing("9#"), "from an unlisted id")
 
-    expect reload(both_keys + line_for(31, 64)) == [reloaded("added=1 removed=0 changed=0")]
+    expect reload(both_keys + key_line(31, 64)) == [reloaded("added=1 removed=0 changed=0")]
     send(added.typing("56#") + keypad.typing("34#"))
     expect all_entries(6s) == "31 56 E pound\n17 1234 E pound\n"
   })
@@ -52,7 +52,7 @@ test "a keypad whose key is changed loses its entry, and starts afresh" {
   with_keys(scenario: () => {
     var keypad = Keypad { boot: 5 }
     send(keypad.typing("12"))
-    expect reload(line_for(17, 64) + only_23)
+    expect reload(key_line(17, 64) + only_23)
       == [shut_out(17), reloaded("added=0 removed=0 changed=1")]
     expect_discarded(keypad.typing("34#"), "with a wrong seal")
     type_on(Keypad { first_key_byte: 64, boot: 0 }, "5678#")
@@ -64,11 +64,11 @@ test "a file that's refused changes nothing but the log" {
   with_keys(["--max-devices", "2"], () => {
     var keypad = Keypad {}
     send(keypad.typing("12"))
-    expect reload("{line_for(31, 64)}17 {codec.hex(key_from(0))[1..]}\n")
+    expect reload("{key_line(31, 64)}17 {codec.hex(key_from(0))[1..]}\n")
       == [refused("line 2 isn't an id, a space and 64 hex digits")]
     expect reload("") == [refused("it lists no keypad")]
     expect reload(none) == [refused("the file can't be read: no such file or folder")]
-    expect reload(both_keys + line_for(31, 64))
+    expect reload(both_keys + key_line(31, 64))
       == [refused("it lists more keypads than --max-devices")]
 
     type_on(keypad_31(), "9#")
@@ -105,7 +105,7 @@ test "an entry that waits for the checker is delivered after its keypad is remov
 
 test "a keypad that's put back has forgotten nothing, whether or not its entry had ended" {
   (keys, lines) = each(("1234#", "17 1234 E pound\n"), ("12", ""), ("12*", ""))
-  meanwhile = each(only_23, line_for(17, 64))
+  meanwhile = each(only_23, key_line(17, 64))
   with_keys(scenario: () => {
     var keypad = Keypad { boot: 5 }
     recording = keypad.typing(keys)
@@ -148,7 +148,7 @@ test "a key that's held while its keypad is removed and put back counts once" {
 }
 
 test "an entry that waits for the disk is delivered, and saved under the key that typed it" {
-  meanwhile = each(only_23, line_for(17, 64))
+  meanwhile = each(only_23, key_line(17, 64))
   with_keys(scenario: () => {
     var keypad = Keypad {}
     recording = keypad.typing("12#34#")
@@ -211,8 +211,8 @@ test "a signal that comes during a reload isn't lost" {
 
 test "200 keypads that type through reloads lose no digit, and no line of a reload is skipped" {
   keypads = List.filled_by(200, at => Keypad { id: u32(100 + at), first_key_byte: u8(at) })
-  listed = List.filled_by(200, at => line_for(u32(100 + at), u8(at))).join("")
-  files = [listed + line_for(5, 210), listed + line_for(5, 211) + line_for(6, 212), "bad", listed]
+  listed = List.filled_by(200, at => key_line(u32(100 + at), u8(at))).join("")
+  files = [listed + key_line(5, 210), listed + key_line(5, 211) + key_line(6, 212), "bad", listed]
   with_keys(scenario: () => {
     restart_with(listed)
     since = checkpoint()

@@ -3,7 +3,7 @@ import server/scenarios {
   checkpoint, kill, main_host, read_file_bytes, remove_file, send_sigterm, start, wait,
 }
 import ./helpers { keypad_23, marks_file, restart, restart_with, type_on, with_keys }
-import ../keypads { Keypad, key_from, line_for }
+import ../keypads { Keypad, key_from, key_line }
 import ../scenes { all_entries, both_keys, next_entries, send }
 
 with scenarios
@@ -104,10 +104,10 @@ test "a new key starts afresh, and one that's put back has forgotten nothing" {
     send(recording)
     expect all_entries() == "17 1234 E pound\n"
 
-    restart_with(line_for(17, 64) + line_for(23, 32))
+    restart_with(key_line(17, 64) + key_line(23, 32))
     type_on(Keypad { first_key_byte: 64, boot: 0 }, "5678#")
     expect all_entries() == "17 5678 E pound\n"
-    restart_with(line_for(23, 32))
+    restart_with(key_line(23, 32))
     type_on(keypad_23(), "1#")
     expect all_entries() == "23 1 E pound\n"
 

@@ -2,7 +2,7 @@
 import codec
 import server/scenarios { checkpoint, kill, read_file, write_file }
 import ./helpers { keyed, marks_file, type_on, with_keys }
-import ../keypads { Keypad, key_from, line_for }
+import ../keypads { Keypad, key_from, key_line }
 import ../main
 import ../scenes { addresses, all_entries, both_keys }
 
@@ -27,7 +27,7 @@ test "a bad file of keys is refused, and no key is shown" {
     for (file, reason) in [
       ("{both_keys}5 {hex[1..]}\n", "line 3 isn't an id, a space and 64 hex digits"),
       ("{both_keys}17 {hex}\n", "line 3 repeats an id"),
-      ("{both_keys}\n{line_for(5, 0)}", "line 4 repeats a key"),
+      ("{both_keys}\n{key_line(5, 0)}", "line 4 repeats a key"),
       ("# 5 {hex}\n", "it lists no keypad"),
       ("{both_keys}5 {hex}\n", "it lists more keypads than --max-devices"),
     ] {
