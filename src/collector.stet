@@ -1,8 +1,8 @@
 // The table of devices. It uses no ports: callers pass the time, which mustn't go backwards.
+import ./buttons { DebounceCount }
 import ./device { Device, Effect, History, Mark }
 import ./entry { MaxDigits, Typed }
 import ./id_index { HashKey, IdIndex }
-import ./keys { DebounceCount }
 import ./timeline { Timeline }
 import ./wire { DeviceId, Scan }
 
@@ -200,7 +200,7 @@ pub fn Collector.receive(edit self, scan: Scan, now: MonotonicTime, has_waited: 
     == (not (old self).history_of(scan.device).digits.is_empty()
       and @history_of(scan.device).digits.is_empty())
 
-  // A bitmap with several keys closed adds no digit, and ends no entry.
+  // A bitmap with several buttons closed adds no digit, and ends no entry.
   claim if scan.bitmap.count_ones() != 1 {
     result.effect is not :pressed(_)
       and @history_of(scan.device).digits == (old self).history_of(scan.device).digits
@@ -289,7 +289,8 @@ pub fn Collector.time_out(edit self, now: MonotonicTime) -> TimedOut? uses nothi
       and every other: DeviceId { other == id or @has_same_device(old self, other) }
   }
 
-  // Its device only loses the digits. It keeps its number, its held keys and its length of silence.
+  // Its device only loses the digits. It keeps its number, its held buttons and its length of
+  // silence.
   claim if result is some(TimedOut { device: id, .. }) {
     (old self).device(id) is some(before)
       and @device(id) is some(after)

@@ -1,6 +1,6 @@
 // One keypad's state, which only a newer scan can change.
+import ./buttons { DebounceCount, Debouncer, Button }
 import ./entry { Entry, MaxDigits, Typed }
-import ./keys { DebounceCount, Debouncer, Key }
 import ./wire { Bitmap, BootCount, DeviceId, Sequence }
 
 // Compares as RFC 1982 does. Of two numbers that are exactly half the range apart, neither is
@@ -37,8 +37,8 @@ pub fn Device.new(id: DeviceId, debounce: DebounceCount, max_digits: MaxDigits) 
 }
 
 // What has to outlast a restart once an entry has ended: the last scan that was accepted, and
-// whether a key was still held, whose later scans would otherwise press it again. It doesn't say
-// which key, since that's a digit. Star and pound are left out, as they do nothing to an empty
+// whether a button was still held, whose later scans would otherwise press it again. It doesn't say
+// which button, since that's a digit. Star and pound are left out, as they do nothing to an empty
 // entry.
 pub data Mark { boot: BootCount, sequence: Sequence, is_key_held: Bool }
 
@@ -83,12 +83,12 @@ pub spec fn is_stale(device: Device, boot: BootCount, sequence: Sequence) -> Boo
 // Whether a scan with this boot count shows that the keypad has rebooted.
 pub fn Device.is_rise(self, boot: BootCount) -> Bool { @last_sequence is not none and boot > @boot }
 
-// `pressed` holds the entry that the key ended, if it ended one.
+// `pressed` holds the entry that the button ended, if it ended one.
 pub type Effect = stale | no_press | pressed(Typed?)
 
 // What a keypad has sent, as far as that matters to its next scan.
 pub spec data History {
-  began_held: Bool,     // whether every key was taken for held at first
+  began_held: Bool,     // whether every button was taken for held at first
   scans: List<Bitmap>,  // every bitmap that was accepted
   digits: List<u8>,     // every digit that was pressed since its entry began, however many
   is_spoiled: Bool,
@@ -108,8 +108,8 @@ pub spec fn History.after_reboot_if(self, has_rebooted: Bool) -> History {
   History { ..self, is_spoiled: @is_spoiled or has_rebooted and not @digits.is_empty() }
 }
 
-// An accepted scan presses a key exactly when the debouncer's rule says so. That key then does to
-// the entry what the entry's rules say, and otherwise the entry stays as it was.
+// An accepted scan presses a button exactly when the debouncer's rule says so. That button then
+// does to the entry what the entry's rules say, and otherwise the entry stays as it was.
 pub spec fn is_effect_of(
   effect: Effect,
   bitmap: Bitmap,
@@ -125,19 +125,19 @@ pub spec fn is_effect_of(
       :stale => false
       :no_press => after.digits == before.digits
         and after.is_spoiled == before.is_spoiled
-        and every key: Key {
-          not keys.is_press(before.scans, bitmap, key, debounce, before.began_held)
+        and every button: Button {
+          not buttons.is_press(before.scans, bitmap, button, debounce, before.began_held)
         }
-      :pressed(typed) => any key: Key {
-        keys.is_press(before.scans, bitmap, key, debounce, before.began_held)
-          and after.digits == entry.digits_after(before.digits, key)
+      :pressed(typed) => any button: Button {
+        buttons.is_press(before.scans, bitmap, button, debounce, before.began_held)
+          and after.digits == entry.digits_after(before.digits, button)
           and after.is_spoiled
             == ((before.is_spoiled or has_waited) and not after.digits.is_empty())
           and entry.is_outcome_of_press(
             typed,
             before.digits,
             before.is_spoiled or has_waited,
-            key,
+            button,
             max_digits,
           )
       }
@@ -169,7 +169,7 @@ pub fn Device.accept(
       @entry.max_digits,
     )
 
-  // Only a press or a reboot changes the entry, and a bitmap with several keys closed is never a
+  // Only a press or a reboot changes the entry, and a bitmap with several buttons closed is never a
   // press.
   claim result is :pressed(_) or (old self).is_rise(boot) or identical(@entry, old @entry)
   claim if bitmap.count_ones() != 1 { result is not :pressed(_) }
@@ -182,11 +182,11 @@ pub fn Device.accept(
 
   @boot = boot
   @last_sequence = sequence
-  key = @debouncer.scan(bitmap) else return :no_press
-  :pressed(@entry.press(key, has_waited))
+  button = @debouncer.scan(bitmap) else return :no_press
+  :pressed(@entry.press(button, has_waited))
 }
 
-// Ends the entry. A key that's held stays held, so it doesn't count again in the next entry.
+// Ends the entry. A button that's held stays held, so it doesn't count again in the next entry.
 pub fn Device.time_out(edit self) -> Typed? {
   claim entry.is_outcome_of(
     result,

@@ -1,5 +1,5 @@
-// Assembles one keypad's key presses into a PIN entry.
-import ./keys { Key }
+// Assembles one keypad's button presses into a PIN entry.
+import ./buttons { Button }
 import ./pin { Pin }
 
 pub type MaxDigits = u8 where it >= 1
@@ -10,10 +10,10 @@ pub type Typed = pin(Pin) | too_long | spoiled(Interruption) | cleared
 
 pub type Interruption = hold_up | reboot
 
-// The keys' labels, row by row.
+// The buttons' labels, row by row.
 const labels = "123456789*0#"
-pub const star: Key = 9
-pub const pound: Key = 11
+pub const star: Button = 9
+pub const pound: Button = 11
 
 pub type Entry {
   pub readonly max_digits: MaxDigits,
@@ -41,19 +41,19 @@ pub fn Entry.spoil(edit self, cause: Interruption) {
 
 // A digit is added. Star and pound end an entry that has begun, and only pound returns what it
 // held. A digit or a pound that has waited through a hold-up spoils the entry.
-pub fn Entry.press(edit self, key: Key, has_waited: Bool = false) -> Typed? {
+pub fn Entry.press(edit self, button: Button, has_waited: Bool = false) -> Typed? {
   claim @max_digits == old @max_digits
-  claim @pressed == digits_after(old @pressed, key)
+  claim @pressed == digits_after(old @pressed, button)
   claim @is_spoiled() == (((old self).is_spoiled() or has_waited) and not @pressed.is_empty())
   claim is_outcome_of_press(
     result,
     old @pressed,
     (old self).is_spoiled() or has_waited,
-    key,
+    button,
     @max_digits,
   )
 
-  match labels[key] {
+  match labels[button] {
     '#' => {
       if has_waited { @spoil(:hold_up) }
       return @finish()
@@ -80,21 +80,27 @@ pub fn Entry.finish(edit self) -> Typed? {
   if ended.is_too_long { :too_long } else { :pin(Pin(ended.digits)) }
 }
 
-// Key 9 is star, 10 is zero and 11 is pound.
-pub spec fn digits_after(pressed: [u8], key: Key) -> [u8] {
-  if key < 9 { pressed + [u8('1' + key)] } else if key == 10 { pressed + ['0'] } else { [] }
+// Button 9 is star, 10 is zero and 11 is pound.
+pub spec fn digits_after(pressed: [u8], button: Button) -> [u8] {
+  if button < 9 {
+    pressed + [u8('1' + button)]
+  } else if button == 10 {
+    pressed + ['0']
+  } else {
+    []
+  }
 }
 
-// Of the keys, only pound can give a PIN, and only star can clear an entry.
+// Of the buttons, only pound can give a PIN, and only star can clear an entry.
 pub spec fn is_outcome_of_press(
   typed: Typed?,
   pressed: [u8],
   is_spoiled: Bool,
-  key: Key,
+  button: Button,
   max_digits: Int,
 ) -> Bool {
-  if key == 11 { return is_outcome_of(typed, pressed, is_spoiled, max_digits) }
-  if key == 9 and not pressed.is_empty() { typed is some(:cleared) } else { typed is none }
+  if button == 11 { return is_outcome_of(typed, pressed, is_spoiled, max_digits) }
+  if button == 9 and not pressed.is_empty() { typed is some(:cleared) } else { typed is none }
 }
 
 // A PIN is all of the digits that were pressed, in order, and never just some of them.

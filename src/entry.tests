@@ -1,8 +1,8 @@
-import ./keypads { key_for }
+import ./keypads { button_for }
 
 // Presses these keys, and returns the entries that ended.
 fn Entry.type_in(edit self, keys: Str) -> List<Typed> {
-  keys.bytes.filter_map(label => @press(key_for(label)))
+  keys.bytes.filter_map(label => @press(button_for(label)))
 }
 
 test "pound ends an entry, and the next starts empty" {

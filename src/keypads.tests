@@ -1,9 +1,9 @@
 // Helpers for tests that play keypads, or that need their keys or their entries.
 import codec
 import sha256
+import ./buttons { Button }
 import ./checker { Completed, Ending }
 import ./keyring
-import ./keys { Key }
 import ./pin { Pin }
 import ./state { Fingerprint }
 import ./wire { Bitmap, DeviceId, Scan }
@@ -37,18 +37,18 @@ pub fn fingerprint_of(device: u32, first_key_byte: u8 = 0) -> Fingerprint {
   state.fingerprint(device, keyring.parse(key_line(device, first_key_byte), 1).keys[device])
 }
 
-pub fn key_for(label: u8) -> Key {
+pub fn button_for(label: u8) -> Button {
   match label {
     '1'..='9' => label - '1'
     '*' => 9
     '0' => 10
     '#' => 11
-    else => panic("there's no such key")
+    else => panic("there's no such button")
   }
 }
 
-// Returns the bitmap with just these keys closed.
-pub fn closed(labels: Str) -> Bitmap { u16(labels.bytes.sum(label => 1 << key_for(label))) }
+// Returns the bitmap with just these buttons closed.
+pub fn closed(labels: Str) -> Bitmap { u16(labels.bytes.sum(label => 1 << button_for(label))) }
 
 pub type Datagrams = List<List<u8>>
 

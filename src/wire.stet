@@ -12,7 +12,7 @@ pub type DeviceId = u32
 pub type BootCount = u32
 pub type Sequence = u32
 
-// Bit `3 * row + column` is set if that key of the 4 by 3 matrix is closed.
+// Bit `3 * row + column` is set if that button of the 4 by 3 matrix is closed.
 pub type Bitmap = u16 where it < 1 << 12
 
 // A plain datagram has no boot count, and counts as having 0.
