@@ -1,4 +1,4 @@
-// Each character is a scan: `a` or `b` for that key alone, `X` for both and `.` for neither.
+// Each character is a scan: `a` or `b` for that button alone, `X` for both and `.` for neither.
 // Returns the same, with only the scans that completed a press left in.
 fn presses(scans: Str, count: DebounceCount = 3) -> Text {
   var debouncer = Debouncer.new(count), pressed = ""
@@ -21,7 +21,7 @@ fn presses(scans: Str, count: DebounceCount = 3) -> Text {
   pressed
 }
 
-test "a key counts once it has stayed closed for the debounce count" {
+test "a button counts once it has stayed closed for the debounce count" {
   expect presses("aaa") == "..a"
   expect presses("aa.aa.a.aaa") == "..........a"
   expect presses("aabbaab") == "......."
@@ -29,24 +29,24 @@ test "a key counts once it has stayed closed for the debounce count" {
   expect presses("a".repeat(600), count: 255) == "{".".repeat(254)}a{".".repeat(345)}"
 }
 
-test "a held key counts once, even if it bounces or another key is brushed" {
+test "a held button counts once, even if it bounces or another button is brushed" {
   expect presses("aaaaaaaaa") == "..a......"
   expect presses("aaa..aaaa") == "..a......"
   expect presses("aaaXXXaaa") == "..a......"
 }
 
-test "a key counts again after it has stayed open" {
+test "a button counts again after it has stayed open" {
   expect presses("aaa...aaa") == "..a.....a"
   expect presses("aaabbbaaa") == "..a..b..a"
 }
 
-test "scans with two keys closed don't count toward a press" {
+test "scans with two buttons closed don't count toward a press" {
   expect presses("XXXXXX") == "......"
   expect presses("aaXaa") == "....."
   expect presses("aaaXXXbbb") == "..a.....b"
 }
 
-test "only a bitmap with one key closed presses anything" {
+test "only a bitmap with one button closed presses anything" {
   for bitmap in 0..4096 {
     var debouncer = Debouncer.new(1)
     expect debouncer.scan(u16(bitmap))

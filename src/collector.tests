@@ -6,8 +6,8 @@ fn new_collector(max_devices: MaxDevices) -> Collector {
   Collector.new(Settings { max_devices, debounce: 1, max_digits: 4, entry_timeout: 5s }, [7; 16])
 }
 
-fn Collector.hear(edit self, device: DeviceId, sequence: u32, keys: Str = "") -> Outcome {
-  @receive(Scan { device, sequence, bitmap: closed(keys) }, Clock.monotonic(), has_waited: false)
+fn Collector.hear(edit self, device: DeviceId, sequence: u32, buttons: Str = "") -> Outcome {
+  @receive(Scan { device, sequence, bitmap: closed(buttons) }, Clock.monotonic(), has_waited: false)
 }
 
 fn timed_out(device: DeviceId, digits: Str, deadline: MonotonicTime) -> TimedOut {
@@ -50,8 +50,8 @@ test "a newcomer inherits nothing from the device whose slot it takes" {
 
 test "a keypad that keeps scanning outlasts a flood of forged ids" {
   var collector = new_collector(100)
-  for sequence, key in ["1", "2", "3", "4"] {
-    _ = collector.hear(0, u32(sequence), key)
+  for sequence, button in ["1", "2", "3", "4"] {
+    _ = collector.hear(0, u32(sequence), button)
     for forged in 1..100 { _ = collector.hear(u32(sequence * 100 + forged), 0, "9") }
   }
 
@@ -79,8 +79,8 @@ test "an entry times out after its last press, whether or not its keypad keeps s
 test "an entry that was ended, cleared or evicted doesn't time out" {
   var collector = new_collector(1)
   _ = collector.hear(1, 0, "1")
-  (device, keys) = each((1, "#"), (1, "*"), (2, ""))
-  _ = collector.hear(u32(device), 1, keys)
+  (device, buttons) = each((1, "#"), (1, "*"), (2, ""))
+  _ = collector.hear(u32(device), 1, buttons)
   expect collector.next_deadline() is none
 }
 
@@ -104,7 +104,7 @@ test "after a restart, scans up to the mark are stale, and the next press counts
   var collector = new_collector(2)
   _ = collector.hear(1, 8, "5")
   _ = collector.hear(1, 9, "#")
-  expect collector.mark_of(1) == Mark { boot: 0, sequence: 9, is_key_held: false }
+  expect collector.mark_of(1) == Mark { boot: 0, sequence: 9, is_button_held: false }
 
   collector = collector.restarted(1)
   expect collector.hear(1, 8, "5").effect == :stale and collector.hear(1, 9, "#").effect == :stale
@@ -112,17 +112,17 @@ test "after a restart, scans up to the mark are stale, and the next press counts
   expect collector.hear(1, 11, "#").effect == :pressed(:pin(Pin("5")))
 }
 
-test "a key that was held at a timeout doesn't count again after a restart" {
+test "a button that was held at a timeout doesn't count again after a restart" {
   digit = each("1", "5", "0")
   var collector = new_collector(2)
   _ = collector.hear(1, 8, digit)
   _ = tasks.sleep(5s)
   expect collector.time_out(Clock.monotonic()) is not none
-  expect collector.mark_of(1) == Mark { boot: 0, sequence: 8, is_key_held: true }
+  expect collector.mark_of(1) == Mark { boot: 0, sequence: 8, is_button_held: true }
 
   collector = collector.restarted(1)
-  for sequence, keys in [digit, "{digit}9", digit, ""] {
-    expect collector.hear(1, u32(9 + sequence), keys).effect == :no_press
+  for sequence, buttons in [digit, "{digit}9", digit, ""] {
+    expect collector.hear(1, u32(9 + sequence), buttons).effect == :no_press
   }
 
   expect collector.hear(1, 13, digit).effect == :pressed(none)
@@ -139,7 +139,7 @@ test "a device that's removed loses its entry and makes room, and the others not
   }
 
   expect collector.remove(gone)
-    == Removed { mark: Mark { boot: 0, sequence: 9, is_key_held: true }, had_entry: true }
+    == Removed { mark: Mark { boot: 0, sequence: 9, is_button_held: true }, had_entry: true }
   expect collector.remove(gone) is none
   expect collector.hear(4, 0).evicted is none
 

@@ -1,4 +1,5 @@
 // One keypad's state, which only a newer scan can change.
+import bytes { Bytes }
 import ./buttons { DebounceCount, Debouncer, Button }
 import ./entry { Entry, MaxDigits, Typed }
 import ./wire { Bitmap, BootCount, DeviceId, Sequence }
@@ -40,14 +41,15 @@ pub fn Device.new(id: DeviceId, debounce: DebounceCount, max_digits: MaxDigits) 
 // whether a button was still held, whose later scans would otherwise press it again. It doesn't say
 // which button, since that's a digit. Star and pound are left out, as they do nothing to an empty
 // entry.
-pub data Mark { boot: BootCount, sequence: Sequence, is_key_held: Bool }
+pub data Mark { boot: BootCount, sequence: Sequence, is_button_held: Bool }
+Mark is Bytes { is_button_held as "is_key_held" }  // The file has this name.
 
 // Returns none if the device has never been heard.
 pub fn Device.mark(self) -> Mark? {
   Mark {
     boot: @boot,
     sequence: try @last_sequence,
-    is_key_held: @debouncer.is_holding_other_than([entry.star, entry.pound]),
+    is_button_held: @debouncer.is_holding_other_than([entry.star, entry.pound]),
   }
 }
 
@@ -64,7 +66,7 @@ pub fn Device.resumed(
     boot: mark.boot,
     last_sequence: mark.sequence,
     entry: Entry.new(max_digits),
-    debouncer: Debouncer.new(debounce, began_held: mark.is_key_held),
+    debouncer: Debouncer.new(debounce, began_held: mark.is_button_held),
   }
 }
 
@@ -72,7 +74,7 @@ pub spec fn is_resumed_from(device: Device, mark: Mark) -> Bool {
   device.boot == mark.boot
     and device.last_sequence == mark.sequence
     and device.history()
-      == History { began_held: mark.is_key_held, scans: [], digits: [], is_spoiled: false }
+      == History { began_held: mark.is_button_held, scans: [], digits: [], is_spoiled: false }
 }
 
 pub spec fn is_stale(device: Device, boot: BootCount, sequence: Sequence) -> Bool {

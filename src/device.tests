@@ -13,7 +13,7 @@ test "a PIN can be typed while the sequence number wraps" {
   expect device.accept(5, closed("#")) == :pressed(:pin(Pin("7")))
 }
 
-test "copies of one scan don't debounce a key" {
+test "copies of one scan don't debounce a button" {
   var device = Device.new(1, debounce: 2, max_digits: 4)
   expect device.accept(9, closed("7")) == :no_press
   expect device.accept(9, closed("7")) == :stale
@@ -21,7 +21,7 @@ test "copies of one scan don't debounce a key" {
   expect device.entry.digits == ""
 }
 
-test "a late scan doesn't release a held key, and nor does a timeout" {
+test "a late scan doesn't release a held button, and nor does a timeout" {
   var device = Device.new(1, debounce: 1, max_digits: 4)
   expect device.accept(2, closed("7")) == :pressed(none)
   expect device.accept(1, closed("")) == :stale
@@ -40,7 +40,7 @@ test "a higher boot count is newer whatever its number, and boot counts don't wr
   expect device.accept(1, 0, boot: 0) == :stale
 }
 
-test "a reboot spoils an unfinished entry, and a key that's held across it counts once" {
+test "a reboot spoils an unfinished entry, and a button that's held across it counts once" {
   var device = Device.new(1, debounce: 1, max_digits: 4)
   expect device.accept(9, closed("7"), boot: 1) == :pressed(none)
   expect device.accept(0, closed("7"), boot: 2) == :no_press

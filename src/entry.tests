@@ -1,8 +1,8 @@
 import ./keypads { button_for }
 
-// Presses these keys, and returns the entries that ended.
-fn Entry.type_in(edit self, keys: Str) -> List<Typed> {
-  keys.bytes.filter_map(label => @press(button_for(label)))
+// Presses these buttons, and returns the entries that ended.
+fn Entry.type_in(edit self, buttons: Str) -> List<Typed> {
+  buttons.bytes.filter_map(label => @press(button_for(label)))
 }
 
 test "pound ends an entry, and the next starts empty" {

@@ -48,7 +48,7 @@ pub fn button_for(label: u8) -> Button {
 }
 
 // Returns the bitmap with just these buttons closed.
-pub fn closed(labels: Str) -> Bitmap { u16(labels.bytes.sum(label => 1 << button_for(label))) }
+pub fn closed(buttons: Str) -> Bitmap { u16(buttons.bytes.sum(label => 1 << button_for(label))) }
 
 pub type Datagrams = List<List<u8>>
 
@@ -57,10 +57,10 @@ pub data Keypad { id: u32 = 17, first_key_byte: u8? = 0, boot: u32 = 1, sequence
 
 pub fn plain_keypad(id: u32 = 17) -> Keypad { Keypad { id, first_key_byte: none } }
 
-pub fn Keypad.holding(edit self, labels: Str, scans: Int = 3) -> Datagrams {
+pub fn Keypad.holding(edit self, buttons: Str, scans: Int = 3) -> Datagrams {
   var datagrams = Datagrams()
   for _ in 0..scans {
-    scan = Scan { device: @id, boot: @boot, sequence: @sequence, bitmap: closed(labels) }
+    scan = Scan { device: @id, boot: @boot, sequence: @sequence, bitmap: closed(buttons) }
     datagrams.push(
       if @first_key_byte is some(first) { sealed(scan, key_from(first)) } else { encode(scan) }
     )
@@ -70,10 +70,10 @@ pub fn Keypad.holding(edit self, labels: Str, scans: Int = 3) -> Datagrams {
   datagrams
 }
 
-pub fn Keypad.typing(edit self, labels: Str) -> Datagrams {
+pub fn Keypad.typing(edit self, buttons: Str) -> Datagrams {
   var datagrams = Datagrams()
-  for at in 0..labels.size {
-    datagrams.append(@holding(labels[at..at + 1]))
+  for at in 0..buttons.size {
+    datagrams.append(@holding(buttons[at..at + 1]))
     datagrams.append(@holding(""))
   }
 

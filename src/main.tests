@@ -13,10 +13,10 @@ import ./wire { Scan }
 with scenarios
 
 // Types on each of these keypads in no time.
-fn type_at_once(devices: [u32], edit sequence: u32, keys: Str) {
+fn type_at_once(devices: [u32], edit sequence: u32, buttons: Str) {
   :ok(socket) = Udp.connect("127.0.0.1", 8090) else panic("the network is up")
-  for at in 0..keys.size {
-    for bitmap in List.filled(3, closed(keys[at..at + 1])) + [0, 0, 0] {
+  for at in 0..buttons.size {
+    for bitmap in List.filled(3, closed(buttons[at..at + 1])) + [0, 0, 0] {
       sequence += 1
       for device in devices {
         expect Udp.write(socket, encode(Scan { device, sequence, bitmap })) is :sent
@@ -42,8 +42,8 @@ test "a PIN reaches the checker once, and is never logged, even when it's replay
 }
 
 // A leak needn't spell the PIN out, so this expects the very same output whatever was typed. The
-// malformed and the replayed datagram both have a key closed.
-test "the log doesn't depend on the keys that were pressed, whatever becomes of their entry" {
+// malformed and the replayed datagram both have a button closed.
+test "the log doesn't depend on the buttons that were pressed, whatever becomes of their entry" {
   digits = each("9055", "1", "3872")
   with_server(["--max-digits", "4", "--max-devices", "1"], () => {
     since = checkpoint()
@@ -203,7 +203,7 @@ test "a short pause spoils nothing, and nor does a time without traffic" {
   })
 }
 
-// A plain model of what the checker and the log get when keypads 17 and 18 type the same keys.
+// A plain model of what the checker and the log get when keypads 17 and 18 type the same buttons.
 type Expected { digits: Text = "", is_spoiled: Bool = false, lines: Text = "", drops: Int = 0 }
 
 fn Expected.end(edit self, ending: Str) {
@@ -216,13 +216,13 @@ fn Expected.end(edit self, ending: Str) {
   self = Expected { lines: @lines, drops: @drops }
 }
 
-fn Expected.type_in(edit self, keys: Str, has_waited: Bool) {
-  for key in keys.chars {
-    match key {
+fn Expected.type_in(edit self, buttons: Str, has_waited: Bool) {
+  for button in buttons.chars {
+    match button {
       '#' => @end("pound")
       '*' => self = Expected { lines: @lines, drops: @drops }
       else => {
-        @digits.push_char(key)
+        @digits.push_char(button)
         @is_spoiled = @is_spoiled or has_waited
       }
     }
@@ -286,8 +286,8 @@ test "the debounce count and the maximum come from the options" {
     expect next_entries() == ""
     expect since.was_logged("dropped an entry with too many digits device=17")
 
-    for (keys, scans) in [("1", 2), ("2", 1), ("34", 9), ("5", 9), ("#", 2)] {
-      send_slowly(keypad.holding(keys, scans))
+    for (buttons, scans) in [("1", 2), ("2", 1), ("34", 9), ("5", 9), ("#", 2)] {
+      send_slowly(keypad.holding(buttons, scans))
     }
 
     expect next_entries() == "17 15 E pound\n"

@@ -12,7 +12,7 @@ type Keypad {
   id: u32,
   boot: Int,
   sequence: Int,
-  scans: List<Text> = [],  // the labels of the keys that were closed in each
+  scans: List<Text> = [],  // the labels of the buttons that were closed in each
   held: Set<Text> = Set(),
   digits: Text = "",
   spoiled_by: Interruption? = none,
@@ -35,13 +35,17 @@ fn Keypad.finish(edit self, max_digits: Int) -> Typed? {
   }
 }
 
-// Returns the key that this scan presses, if any.
-fn Keypad.scan(edit self, keys: Str, debounce: Int) -> Text? {
-  @scans.push(keys)
+// Returns the button that this scan presses, if any.
+fn Keypad.scan(edit self, buttons: Str, debounce: Int) -> Text? {
+  @scans.push(buttons)
   if @scans.size < debounce { return none }
   latest = @scans[@scans.size - debounce..]
-  @held.retain(key => latest.any(scan => scan.contains(key)))
-  if keys.size == 1 and latest.all(scan => scan == keys) and @held.add(keys) { keys } else { none }
+  @held.retain(button => latest.any(scan => scan.contains(button)))
+  if buttons.size == 1 and latest.all(scan => scan == buttons) and @held.add(buttons) {
+    buttons
+  } else {
+    none
+  }
 }
 
 fn Model.receive(
@@ -49,7 +53,7 @@ fn Model.receive(
   id: u32,
   boot: Int,
   sequence: Int,
-  keys: Str,
+  buttons: Str,
   now: MonotonicTime,
   has_waited: Bool,
 ) -> Outcome {
@@ -66,14 +70,15 @@ fn Model.receive(
   }
 
   var outcome = Outcome { effect: :no_press, evicted, has_rebooted }
-  if keypad.scan(keys, @settings.debounce) is some(key) {
+  if keypad.scan(buttons, @settings.debounce) is some(button) {
     keypad.pressed_at = now
     if has_waited { keypad.spoiled_by = :hold_up }
-    outcome.effect = :pressed(if key == "#" { keypad.finish(@settings.max_digits) } else { none })
-    if key == "*" {
+    outcome.effect =
+      :pressed(if button == "#" { keypad.finish(@settings.max_digits) } else { none })
+    if button == "*" {
       if keypad.finish(@settings.max_digits) is not none { outcome.effect = :pressed(:cleared) }
-    } else if key != "#" {
-      keypad.digits += key
+    } else if button != "#" {
+      keypad.digits += button
     }
   }
 
@@ -87,7 +92,7 @@ fn Model.remove(edit self, id: u32) -> Removed? {
     mark: Mark {
       boot: u32(keypad.boot),
       sequence: u32(keypad.sequence),
-      is_key_held: keypad.held.any(key => key != "#" and key != "*"),
+      is_button_held: keypad.held.any(button => button != "#" and button != "*"),
     },
     had_entry: keypad.digits != "",
   }
@@ -140,7 +145,7 @@ test "the collector agrees with the model" (devices: Small, debounce: Small, max
 
     // Most bursts come from the same keypad as the last, so that entries get long.
     if Sim.below(4) == 0 { id = Sim.below(sequences.size) }
-    keys = sim.one_of(bitmaps)
+    buttons = sim.one_of(bitmaps)
     has_waited = Sim.below(16) == 0
     if Sim.below(16) == 0 { boots[id] += 1 }
     boot = if Sim.below(16) == 0 { boots[id] - 1 } else { boots[id] }
@@ -150,11 +155,11 @@ test "the collector agrees with the model" (devices: Small, debounce: Small, max
         device: u32(id),
         boot: u32(boot),
         sequence: u32(sequences[id]),
-        bitmap: closed(keys),
+        bitmap: closed(buttons),
       }
 
       expect collector.receive(scan, now, has_waited)
-        == model.receive(u32(id), boot, sequences[id], keys, now, has_waited)
+        == model.receive(u32(id), boot, sequences[id], buttons, now, has_waited)
     }
   }
 }

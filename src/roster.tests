@@ -38,7 +38,7 @@ test "keypads that swap their keys have both changed" {
 }
 
 test "a keypad resumes from its own id and key's latest mark, once the others have made room" {
-  saved = Mark { boot: 1, sequence: 9, is_key_held: false }
+  saved = Mark { boot: 1, sequence: 9, is_button_held: false }
   later = Mark { ..saved, boot: 2 }
   var marks = FileMarks.new()
   marks.put(fingerprint_of(23, 32), saved)

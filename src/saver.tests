@@ -9,7 +9,7 @@ import ./pin { Pin }
 with Saver = SaveQueue.new(), Outbox = checker.new_outbox(), Log = system.FakeLog.new()
 with Fs, Disk, FileInfo, FileControl = FakeDisk.new()
 
-fn mark_at(sequence: u32) -> Mark { Mark { boot: 1, sequence, is_key_held: false } }
+fn mark_at(sequence: u32) -> Mark { Mark { boot: 1, sequence, is_button_held: false } }
 
 fn end_entry(device: DeviceId, sequence: u32, digits: Str) {
   entry = just_ended(device, digits)

@@ -1,6 +1,6 @@
-// Several keypads type at once, while their keys bounce and their datagrams are repeated, replayed
-// and reordered. test_peers only dials over TCP, so it plays the checker, and `play` sends the
-// keypads' scripts over UDP.
+// Several keypads type at once, while their buttons bounce and their datagrams are repeated,
+// replayed and reordered. test_peers only dials over TCP, so it plays the checker, and `play` sends
+// the keypads' scripts over UDP.
 import fake_net { Network }
 import queue
 import settings
@@ -55,16 +55,16 @@ fn has_reached(furthest: Map<DeviceId, u32>) -> Bool {
   furthest.all((id, recorded) => progress_of(id) is some(progress) and progress >= recorded)
 }
 
-// A scan every 10 ms. Each key bounces as it closes and opens, and is brushed along with the 5.
-// Every third scan is sent twice, and is followed by a replay of one from the key before.
-fn script(device: DeviceId, keys: Str) -> List<Step> {
+// A scan every 10 ms. Each button bounces as it closes and opens, and is brushed along with the 5.
+// Every third scan is sent twice, and is followed by a replay of one from the button before.
+fn script(device: DeviceId, buttons: Str) -> List<Step> {
   var datagrams = List<List<u8>>(), steps = List<Step>()
-  for at in 0..keys.size {
-    key = keys[at..at + 1]
-    for shape in "k.kkkkkkkk++.k........".bytes {
+  for at in 0..buttons.size {
+    button = buttons[at..at + 1]
+    for shape in "b.bbbbbbbb++.b........".bytes {
       bitmap = closed(match shape {
-        'k' => key
-        '+' => "{key}5"
+        'b' => button
+        '+' => "{button}5"
         else => ""
       })
 
@@ -94,7 +94,7 @@ fn serve_keypads(socket: net.Socket) {
   _ = tasks.cancel_when(
     () => collect(socket, Clock.monotonic()),
     () => {
-      _ = tasks.map(typed, ((device, keys)) => play(script(device, keys)))
+      _ = tasks.map(typed, ((device, buttons)) => play(script(device, buttons)))
       _ = tasks.sleep(2s)
     },
   )
@@ -161,9 +161,9 @@ test "whatever is lost or fails, no digit is made up or doubled, and no number g
 
   socket = net.listen_udp("127.0.0.1", 8090)
   lines = always(() => has_reached(Devices.furthest), () => simulate(() => run_keypads(socket)))
-  for (device, keys) in typed {
+  for (device, buttons) in typed {
     pins = lines.filter(line => line.starts_with("{device} ")).map(line => line.words().list()[1])
-    expect is_subsequence(pins.join(""), keys)
+    expect is_subsequence(pins.join(""), buttons)
   }
 }
 
@@ -177,8 +177,8 @@ Oversleeping is Devices {
   fn next_deadline(self) -> MonotonicTime? { none }
 }
 
-fn press(after_ms: Int, device: DeviceId, sequence: u32, key: Str) -> Step {
-  Step { after_ms, action: :send(encode(Scan { device, sequence, bitmap: closed(key) })) }
+fn press(after_ms: Int, device: DeviceId, sequence: u32, button: Str) -> Step {
+  Step { after_ms, action: :send(encode(Scan { device, sequence, bitmap: closed(button) })) }
 }
 
 test "a late press doesn't join an overdue entry, even if it's what wakes the server"
@@ -275,8 +275,8 @@ fn with_keys(file: Str, scenario: concurrent fn()) {
   )
 }
 
-fn sealed_press(device: u8, sequence: u32, key: Str) -> Step {
-  scan = Scan { device, sequence, bitmap: closed(key) }
+fn sealed_press(device: u8, sequence: u32, button: Str) -> Step {
+  scan = Scan { device, sequence, bitmap: closed(button) }
   Step { after_ms: 1, action: :send(sealed(scan, key_from(device))) }
 }
 

@@ -16,7 +16,7 @@ pub fn keypad_23() -> Keypad { Keypad { id: 23, first_key_byte: 32 } }
 
 pub fn keypad_31() -> Keypad { Keypad { id: 31, first_key_byte: 64 } }
 
-pub fn type_on(take keypad: Keypad, keys: Str) { send(keypad.typing(keys)) }
+pub fn type_on(take keypad: Keypad, buttons: Str) { send(keypad.typing(buttons)) }
 
 pub fn hold_up() {
   pause(1_200ms, () => {})

@@ -79,7 +79,7 @@ test "a file that's refused changes nothing but the log" {
   })
 }
 
-test "a keypad that's the same keeps its entry and its held key, among 10,000" {
+test "a keypad that's the same keeps its entry and its held button, among 10,000" {
   lines = [only_17] + List.filled_by(9_999, at => "{100 + at} {(0xabc000 + at).hex(64)}\n")
   with_keys(scenario: () => {
     restart_with(lines.join(""))
@@ -104,11 +104,11 @@ test "an entry that waits for the checker is delivered after its keypad is remov
 }
 
 test "a keypad that's put back has forgotten nothing, whether or not its entry had ended" {
-  (keys, lines) = each(("1234#", "17 1234 E pound\n"), ("12", ""), ("12*", ""))
+  (buttons, lines) = each(("1234#", "17 1234 E pound\n"), ("12", ""), ("12*", ""))
   meanwhile = each(only_23, key_line(17, 64))
   with_keys(scenario: () => {
     var keypad = Keypad { boot: 5 }
-    recording = keypad.typing(keys)
+    recording = keypad.typing(buttons)
     send(recording)
     _ = reload(meanwhile)
     type_on(Keypad { first_key_byte: 64, boot: 9 }, "*")
@@ -135,7 +135,7 @@ test "a keypad that's added resumes from the mark that an earlier run saved" {
   })
 }
 
-test "a key that's held while its keypad is removed and put back counts once" {
+test "a button that's held while its keypad is removed and put back counts once" {
   with_keys(scenario: () => {
     var keypad = Keypad {}
     send(keypad.holding("5"))

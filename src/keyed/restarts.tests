@@ -27,7 +27,7 @@ test "an entry isn't given again after a kill or a power cut" {
   })
 }
 
-test "a key that was held through a timeout isn't given again after a restart" {
+test "a button that was held through a timeout isn't given again after a restart" {
   with_keys(scenario: () => {
     var keypad = Keypad {}
     send(keypad.typing("4") + keypad.holding("5"))

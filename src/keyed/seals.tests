@@ -69,7 +69,7 @@ test "a higher boot count is newer, a lower one is stale, and they don't wrap" {
   })
 }
 
-test "a reboot spoils the unfinished entry, and a key that's held across it counts once" {
+test "a reboot spoils the unfinished entry, and a button that's held across it counts once" {
   with_keys(scenario: () => {
     since = checkpoint()
     type_on(Keypad {}, "12")
