@@ -9,15 +9,10 @@ import os
 import signal
 import socket
 import sys
-import tempfile
 import time
 
 sys.path.insert(0, os.path.join(os.path.dirname(os.path.abspath(__file__)), "..", "test"))
-from run import TABLE_SIZE, bitmaps, key_of, logged, replace_keys, running, sealed, wait_until_logged
-
-
-def list_keypads(count):
-    replace_keys(f"{device} {key_of(device).hex()}\n" for device in range(count))
+from harness import TABLE_SIZE, bitmaps, check, list_keypads, logged, run_checks, running, sealed, wait_until_logged
 
 
 def fixed_port():
@@ -61,10 +56,14 @@ def counting(checker):
     checker.listen()
     pins = collections.Counter()
     ours, theirs = multiprocessing.Pipe()
-    multiprocessing.get_context("fork").Process(target=serve, args=(theirs,), daemon=True).start()
-    yield pins
-    ours.send("stop")
-    pins.update((int(words[0]), words[1]) for words in map(str.split, ours.recv().splitlines()))
+    process = multiprocessing.get_context("fork").Process(target=serve, args=(theirs,), daemon=True)
+    process.start()
+    try:
+        yield pins
+        ours.send("stop")
+        pins.update((int(words[0]), words[1]) for words in map(str.split, ours.recv().splitlines()))
+    finally:
+        process.kill()  # If this check has failed, the next still needs a quiet machine.
 
 
 def typing(keypads, scans, times):
@@ -87,8 +86,8 @@ def reload_while_typing(listed, keypads, rate, seconds, times, signal_at, port, 
     datagrams = typing(keypads, round(rate * seconds), times)
     per_second = keypads * rate
     earlier, later = datagrams[: round(per_second * signal_at)], datagrams[round(per_second * signal_at) :]
-    list_keypads(listed)
-    options = ["--keys", "keys", "--state", tempfile.mkdtemp(dir="."), "--max-devices", str(listed)]
+    list_keypads(range(listed))
+    options = ["--keys", "keys", "--state", "state", "--max-devices", str(listed)]
     with running(*options, "--entry-timeout", "10m", port=port) as (server, udp, checker), counting(checker) as pins:
         prepare(udp)
         send_evenly(udp, earlier, per_second)
@@ -101,22 +100,26 @@ def reload_while_typing(listed, keypads, rate, seconds, times, signal_at, port, 
     assert pins == right, f"{(right - pins).total()} PINs were lost or wrong, and {lost} scans were lost"
 
 
+@check
 def check_busy_site_with_small_socket():
     reload_while_typing(listed=65_536, keypads=10_000, rate=10, seconds=6, times=1, signal_at=2.5, port=0)
 
 
+@check
 def check_busy_site_with_longest_list():
     reload_while_typing(TABLE_SIZE, keypads=3_000, rate=50, seconds=3.6, times=5, signal_at=1.5, port=fixed_port())
 
 
+@check
 def check_busy_site_while_all_others_are_shut_out():
     def begin_entries_and_unlist(udp):
         send_all(udp, [sealed(device, at, 1) for device in range(3_000, TABLE_SIZE) for at in range(3)])
-        list_keypads(3_000)
+        list_keypads(range(3_000))
 
     reload_while_typing(TABLE_SIZE, 3_000, 50, 9, 14, 0.5, fixed_port(), prepare=begin_entries_and_unlist)
 
 
+@check
 def check_dropping_every_entry():
     """Every keypad but 0 has an unfinished entry, which a reload drops, or else SIGTERM does."""
     presses = [sealed(device, 0, 1) for device in range(1, TABLE_SIZE)]
@@ -124,12 +127,12 @@ def check_dropping_every_entry():
     for has_reload in [True, False]:
         options = ["--keys", "keys", "--state", f"dropped-{has_reload}", "--max-devices", str(TABLE_SIZE)]
         options += ["--debounce", "1", "--entry-timeout", "10m"]
-        list_keypads(TABLE_SIZE)
+        list_keypads(range(TABLE_SIZE))
         with running(*options, port=fixed_port()) as (server, udp, checker), counting(checker) as pins:
             send_all(udp, presses)
             typed, sequences = 0, itertools.count()
             if has_reload:
-                list_keypads(1)
+                list_keypads(range(1))
                 server.send_signal(signal.SIGHUP)
                 began_at = time.monotonic()
                 while time.monotonic() < began_at + 3 or "reloaded" not in logged():
@@ -143,14 +146,11 @@ def check_dropping_every_entry():
         assert pins == collections.Counter({(0, "12"): typed}), f"of {typed} PINs, it got {pins}"
         assert "save" not in logged()
 
-        list_keypads(TABLE_SIZE)
+        list_keypads(range(TABLE_SIZE))
         with running(*options, port=fixed_port()) as (_, udp, checker), counting(checker) as pins:
             send_all(udp, presses + pounds)
         assert not pins, f"{len(pins)} dropped digits came back"
 
 
-os.environ["PROGRAM"] = os.path.abspath(os.environ["PROGRAM"])
-with tempfile.TemporaryDirectory() as folder, contextlib.chdir(folder):
-    for name in sys.argv[1:] or [name for name in list(globals()) if name.startswith("check_")]:
-        globals()[name]()
-        print(name, "passed")
+if __name__ == "__main__":
+    run_checks()

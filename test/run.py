@@ -1,7 +1,7 @@
 #!/usr/bin/env python3
-"""Checks the built server on real sockets, with its largest table. PROGRAM is its path."""
+"""Checks the built server on real sockets, with its largest table. PROGRAM is its path, and the
+arguments may name the checks to run."""
 import contextlib
-import hmac
 import itertools
 import os
 import re
@@ -12,32 +12,14 @@ import struct
 import subprocess
 import time
 
-TABLE_SIZE = 1_000_000
-
-
-@contextlib.contextmanager
-def running(*options, port=0):
-    """Yields the server, a socket that sends to it, and the checker's socket, not yet listening."""
-    with socket.socket() as checker, socket.socket(type=socket.SOCK_DGRAM) as udp, open("log", "w") as log:
-        checker.bind(("127.0.0.1", 0))
-        checker.settimeout(20)
-        addresses = ["--listen", f"127.0.0.1:{port}", "--checker", "127.0.0.1:%d" % checker.getsockname()[1]]
-        command = [os.environ["PROGRAM"], *addresses, *options]
-        with subprocess.Popen(command, stdout=subprocess.PIPE, stderr=log) as server:
-            try:
-                udp.connect(("127.0.0.1", int(server.stdout.readline().split(b":")[-1])))
-                yield server, udp, checker
-            finally:
-                server.kill()
+from harness import (
+    TABLE_SIZE, bitmaps, check, key_line, key_of, list_keypads, logged, replace_keys, run_checks, running, sealed,
+    wait_until_logged,
+)
 
 
 def datagram(device, sequence, bitmap):
     return struct.pack(">4sIIH", b"KPD1", device, sequence % 2**32, bitmap)
-
-
-def bitmaps(keys, scans):
-    for key in keys:
-        yield from [1 << "123456789*0#".index(key)] * scans + [0] * scans
 
 
 def next_entries(checker):
@@ -47,18 +29,7 @@ def next_entries(checker):
         return re.sub(r"(?m)^(\d+ \d+) \d+ ", r"\1 E ", lines.read())
 
 
-def logged():
-    with open("log") as log:
-        return log.read()
-
-
-def wait_until_logged(text):
-    deadline = time.monotonic() + 20
-    while text not in logged():
-        assert time.monotonic() < deadline, f"never logged: {text}"
-        time.sleep(0.01)
-
-
+@check
 def check_longest_pin_outlasts_shutdown():
     """The checker only starts to listen after the server has been told to stop."""
     pin = ("1234567890" * 26)[:255]
@@ -76,11 +47,12 @@ def check_longest_pin_outlasts_shutdown():
         assert server.wait(10) == 0
 
 
-def type_in(udp, keys, sequences):
-    for bitmap in bitmaps(keys, 3):
+def type_in(udp, buttons, sequences):
+    for bitmap in bitmaps(buttons, 3):
         udp.send(datagram(17, next(sequences), bitmap))
 
 
+@check
 def check_hung_checker_can_tell_a_line_is_old():
     with running() as (_, udp, checker):
         checker.listen()
@@ -103,6 +75,7 @@ def paused(server, seconds):
     server.send_signal(signal.SIGCONT)
 
 
+@check
 def check_hold_up():
     """A PIN waits behind as many other scans as are sure to fit in the socket."""
     with running() as (server, udp, checker):
@@ -132,6 +105,7 @@ def build_backlog(udp, checker):
     return 1_000 * len("1000 1 1799314497250 pound\n")
 
 
+@check
 def check_nothing_is_sent_late():
     """A checker takes the start of a backlog and stalls. It never gets the rest."""
     with running("--debounce", "1") as (server, udp, checker):
@@ -151,6 +125,7 @@ def check_nothing_is_sent_late():
         assert 0 < in_time < backlog_size, "the checker never stalled"
 
 
+@check
 def check_unread_entries_are_logged():
     """A checker shuts down its side first, as if it had finished, and then closes without reading."""
     with running("--debounce", "1") as (_, udp, checker):
@@ -162,6 +137,7 @@ def check_unread_entries_are_logged():
         wait_until_logged("reason=they weren't all received")
 
 
+@check
 def check_flood():
     """A real keypad still gets through while forged ids churn a full table."""
     with running("--max-devices", str(TABLE_SIZE)) as (server, udp, checker):
@@ -178,7 +154,7 @@ def check_flood():
             flood(10_000)
         assert next(forged_ids) - 1_000 > TABLE_SIZE
 
-        # The socket may lose some of a flood, so each key is held for many scans.
+        # The socket may lose some of a flood, so each button is held for many scans.
         for sequence, bitmap in enumerate(bitmaps("9055#", 200)):
             udp.send(datagram(17, sequence, bitmap))
             flood(100)
@@ -189,27 +165,16 @@ def check_flood():
         assert logged().count("\n") <= 100 + 10 * (time.monotonic() - started)
 
 
-def key_of(device):
-    return device.to_bytes(32, "big")
-
-
-def sealed(device, sequence, bitmap):
-    head = struct.pack(">4sIII", b"KPD2", device, 1, sequence)
-    pad = int.from_bytes(hmac.digest(key_of(device), head, "sha256")[:2], "big")
-    body = head + struct.pack(">H", bitmap ^ pad)
-    return body + hmac.digest(key_of(device), body, "sha256")[:16]
-
-
+@check
 def check_replay_after_kill():
     """With the longest list of keys, a burst of entries is given once, though the server is killed."""
-    with open("keys", "w") as keys:
-        keys.writelines(f"{device} {key_of(device).hex()}\n" for device in range(TABLE_SIZE))
+    list_keypads(range(TABLE_SIZE))
     options = ["--keys", "keys", "--state", "var/state", "--max-devices", str(TABLE_SIZE), "--debounce", "1"]
     devices = range(0, TABLE_SIZE, 50_000)  # as many as are sure to fit in the socket at once
 
-    def type_on_all(udp, keys):
+    def type_on_all(udp, buttons):
         for device in devices:
-            for sequence, bitmap in enumerate(bitmaps(keys, 1)):
+            for sequence, bitmap in enumerate(bitmaps(buttons, 1)):
                 udp.send(sealed(device, sequence, bitmap))
 
     def expect_from_all(checker, digits):
@@ -224,11 +189,11 @@ def check_replay_after_kill():
         assert result.returncode == 1
         return result.stderr
 
-    for keys, digits in [("1#", "1"), ("1#2#", "2")]:
+    for buttons, digits in [("1#", "1"), ("1#2#", "2")]:
         with running(*options) as (_, udp, checker):
             checker.listen()
             assert "in use" in refusal()
-            type_on_all(udp, keys)
+            type_on_all(udp, buttons)
             expect_from_all(checker, digits)
 
     for name in os.listdir("var/state"):
@@ -237,24 +202,19 @@ def check_replay_after_kill():
     assert "damaged" in refusal()
 
 
-def replace_keys(lines):
-    with open("keys.new", "w") as keys:
-        keys.writelines(lines)
-    os.replace("keys.new", "keys")
-
-
+@check
 def check_reload_of_longest_list():
     """Keypad 0 keeps typing while all the others are kept, given new keys, and then removed."""
-    lines = [f"{device} {key_of(device).hex()}\n" for device in range(TABLE_SIZE)]
-    rekeyed = lines[:1] + [f"{device} f{key_of(device).hex()[1:]}\n" for device in range(1, TABLE_SIZE)]
+    lines = [key_line(device) for device in range(TABLE_SIZE)]
+    rekeyed = lines[:1] + [key_line(device, b"\xf0" + key_of(device)[1:]) for device in range(1, TABLE_SIZE)]
     replace_keys(lines)
     options = ["--keys", "keys", "--state", "reloaded", "--max-devices", str(TABLE_SIZE), "--entry-timeout", "1m"]
     with running(*options) as (server, udp, checker):
         checker.listen()
         sequences = itertools.count()
 
-        def type_slowly(keys):
-            for bitmap in bitmaps(keys, 3):
+        def type_slowly(buttons):
+            for bitmap in bitmaps(buttons, 3):
                 udp.send(sealed(0, next(sequences), bitmap))
                 time.sleep(0.005)
 
@@ -284,19 +244,21 @@ def check_reload_of_longest_list():
         assert logged().count("\n") == 5
 
 
+@check
 def check_read_that_hangs():
     """Nobody writes to the pipe that takes the file's place. The next reload still works."""
-    replace_keys([f"17 {key_of(17).hex()}\n"])
+    list_keypads([17])
     with running("--keys", "keys", "--state", "reloaded") as (server, _, _):
         os.remove("keys")
         os.mkfifo("keys")
         server.send_signal(signal.SIGHUP)
         time.sleep(0.3)
-        replace_keys([f"23 {key_of(23).hex()}\n"])
+        list_keypads([23])
         server.send_signal(signal.SIGHUP)
         wait_until_logged("added=1 removed=1 changed=0")
 
 
+@check
 def check_sighup_without_keys():
     with running() as (server, udp, checker):
         checker.listen()
@@ -309,13 +271,4 @@ def check_sighup_without_keys():
 
 
 if __name__ == "__main__":
-    check_longest_pin_outlasts_shutdown()
-    check_hung_checker_can_tell_a_line_is_old()
-    check_hold_up()
-    check_nothing_is_sent_late()
-    check_unread_entries_are_logged()
-    check_flood()
-    check_replay_after_kill()
-    check_reload_of_longest_list()
-    check_read_that_hangs()
-    check_sighup_without_keys()
+    run_checks()
