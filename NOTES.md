@@ -17,18 +17,19 @@ README.md explains the terms. FILE is what `--keys` names, and DIR is what `--st
 ## Other rules
 - The debounce count is of accepted scans. A lost datagram neither counts nor starts the count again.
 - A scan with several buttons closed starts a press's count again. A button that's left alone after that counts once it has been alone for the debounce count, unless it had counted already.
-- Pound with no digits before it does nothing.
-- An entry that times out ends at its deadline, even if the collector notices later, or shuts its keypad out before it notices. Its expiry is then fixed, and doesn't follow a later jump of the wall clock.
+- A `#` or `*` with no digits before it does nothing, and causes no new mark.
+- An entry that times out ends at its deadline, even if the collector notices later, or shuts its keypad out before it notices. Its expiry and its 5 seconds are then fixed, and don't follow a later jump of the wall clock.
 - After a hold-up, every datagram counts as having waited until the socket is found empty, so a few that came just after it may too. Under a flood that keeps it from emptying, the first 200,000 do.
-- A press has waited if the scan that completes its debounce count has. It's timed from when that scan is read.
-- A dropped entry is logged with one reason. Being shut out comes first, then being spoiled, and then being too long. If both a hold-up and a reboot spoiled it, the later one is given.
+- A press has waited if the scan that completes its debounce count has. It's timed from when that scan is read. Scans that waited still count for sequence numbers, held buttons and silence.
+- An entry that's too long, spoiled or shut out is logged with its keypad's id, and one reason. Being shut out comes first, then being spoiled, and then being too long. If both a hold-up and a reboot spoiled it, the later one is given.
 - A discarded datagram doesn't end a keypad's silence, so replays can't keep it in the table. An evicted keypad's unfinished entry is dropped.
 - Up to 65,536 entries wait for the checker, and up to 65,536 PINs for the next save. A further one is dropped and logged, and its mark is saved all the same.
+- While entries wait for the checker, an attempt to connect begins every 250 ms. Each gets 5 seconds, and the first that opens is used.
 - Entries go to the checker in batches of up to 4,096, one connection at a time. A batch is filled up when its connection opens. If that took over 250 ms, it takes every waiting entry, however many. A stalled connection holds up later entries until it's reset, and takes with it whatever of its batch hadn't arrived, even the newer entries.
 - A stop drops unfinished entries without logging them, and waits until those that had ended are sent or too old. Scans that are still in the socket aren't read. A failure of the socket stops the collector in the same way.
 - In FILE, a line may end in CR LF, and one of only spaces or tabs is blank. Any other extra space makes a bad line.
 - A datagram with a good seal, and a button outside the matrix, is malformed.
-- A keypad's first boot count isn't a rise, unless DIR has a lower one for it. The datagram that brings a rise spoils the entry first, and then counts as a scan.
+- A keypad's first boot count isn't logged as a reboot, unless DIR has a lower one for it. The datagram that brings a higher count spoils the entry first, and then counts as a scan, so a button that's held across a reboot counts once.
 - DIR knows a keypad by its id and key together, and keeps a mark for each such pair that has ever ended an entry. A DIR without its file is taken for a new one.
 - A reload takes effect between the signal and its line in the log. Keypads that are removed or changed are shut out one at a time, and then the new keys are all let in together.
 - SIGHUPs that come during the start, or during a reload, cause one more reload after it. If FILE was still being read, that read is given up, so the two share one line in the log. One that comes during a stop does nothing.
