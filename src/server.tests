@@ -32,27 +32,36 @@ with fake_net,
 
 with Saver = saver.SaveQueue.new(), Reloads = reload.Mailbox.new()
 
-// Wraps the table, and records the furthest that each device's number has been.
-shared type Watched { furthest: Map<DeviceId, u32> = Map() }
+// The furthest that each device's number has been from `first_sequence`.
+type Record { furthest: Map<DeviceId, u32> = Map() }
+
+fn Record.note(edit self, id: DeviceId, sequence: u32) {
+  @furthest[id] = max(sequence -% first_sequence, @furthest.get(id) else 0)
+}
+
+shared port Progress = Record { note }
+
+with Progress = Record {}
+
+// Wraps the table, and notes the number of each scan that it accepts.
+type Watched {}
 
 Watched is Devices {
   forward spoil_unfinished_entries, time_out, next_deadline, mark_of, typists, remove, resume
 
-  fn receive(edit self, scan: Scan, now: MonotonicTime, has_waited: Bool) -> Outcome {
+  fn receive(self, scan: Scan, now: MonotonicTime, has_waited: Bool) -> Outcome {
     outcome = Devices.receive(scan, now, has_waited)
-    if progress_of(scan.device) is some(progress) {
-      @furthest[scan.device] = max(progress, @furthest.get(scan.device) else 0)
-    }
-
+    if outcome.effect is not :stale { Progress.note(scan.device, scan.sequence) }
     outcome
   }
 }
 
-fn progress_of(id: DeviceId) -> u32? { (try Devices.mark_of(id)).sequence -% first_sequence }
-
-// A device can be ahead of its record, for the step between the table's answer and the wrapper's.
-fn has_reached(furthest: Map<DeviceId, u32>) -> Bool {
-  furthest.all((id, recorded) => progress_of(id) is some(progress) and progress >= recorded)
+// This runs at every step, so it reads the table directly. Calls through the port would leave a
+// simulation time for fewer faults. A device is ahead of its record until its scan is noted.
+fn no_sequence_went_back() -> Bool {
+  Progress.furthest.all((id, furthest) => {
+    Devices.device(id)?.last_sequence is some(last) and last -% first_sequence >= furthest
+  })
 }
 
 // A scan every 10 ms. Each button bounces as it closes and opens, and is brushed along with the 5.
@@ -92,7 +101,7 @@ fn play(steps: [Step]) {
 
 fn serve_keypads(socket: net.Socket) {
   _ = tasks.cancel_when(
-    () => collect(socket, Clock.monotonic()),
+    () => with Devices = Watched {} { collect(socket, Clock.monotonic()) },
     () => {
       _ = tasks.map(typed, ((device, buttons)) => play(script(device, buttons)))
       _ = tasks.sleep(2s)
@@ -122,7 +131,7 @@ fn run_keypads(socket: net.Socket) -> List<Text> {
   lines.sorted_by(line => line[0])
 }
 
-test "every PIN arrives once, and no sequence number goes back" with Devices = Watched {} {
+test "every PIN arrives once, and no sequence number goes back" {
   // Longer delays at every wait would add up to a real timeout between two presses.
   sim.set_max_delay(1ms)
 
@@ -134,10 +143,9 @@ test "every PIN arrives once, and no sequence number goes back" with Devices = W
   })
 
   socket = net.listen_udp("127.0.0.1", 8090)
-  lines =
-    always(() => has_reached(Devices.furthest), () => simulate(only: [], () => run_keypads(socket)))
+  lines = always(no_sequence_went_back, () => simulate(only: [], () => run_keypads(socket)))
   expect lines == expected_lines
-  expect Devices.furthest.values().sorted() == [21, 65, 87]
+  expect Progress.furthest.values().sorted() == [21, 65, 87]
 }
 
 fn is_subsequence(part: [u8], whole: [u8]) -> Bool {
@@ -149,8 +157,7 @@ fn is_subsequence(part: [u8], whole: [u8]) -> Bool {
   matched == part.size
 }
 
-test "whatever is lost or fails, no digit is made up or doubled, and no number goes back"
-    with Devices = Watched {} {
+test "whatever is lost or fails, no digit is made up or doubled, and no number goes back" {
   Network.set_faults(fake_net.Faults {
     losses_per_1000: 200,
     duplicates_per_1000: 200,
@@ -160,7 +167,7 @@ test "whatever is lost or fails, no digit is made up or doubled, and no number g
   })
 
   socket = net.listen_udp("127.0.0.1", 8090)
-  lines = always(() => has_reached(Devices.furthest), () => simulate(() => run_keypads(socket)))
+  lines = always(no_sequence_went_back, () => simulate(() => run_keypads(socket)))
   for (device, buttons) in typed {
     pins = lines.filter(line => line.starts_with("{device} ")).map(line => line.words().list()[1])
     expect is_subsequence(pins.join(""), buttons)
